@@ -1,0 +1,3 @@
+# stacktrials
+
+Finds the stacking rule that causes the least digging in a container bay.

@@ -1,0 +1,82 @@
+// One bay of containers. Only this module can change a stack, and only at its top.
+
+// A lane keeps a container in 32 bits, which is where the ranges of Ticket and Hour come from.
+pub const max_stacks = 24
+pub const max_tiers = 10
+
+pub type StackCount = Int where 2 <= it <= max_stacks
+pub type TierCount = Int where 2 <= it <= max_tiers
+
+// Tells apart the containers that are in the bay together. When one leaves, the next to arrive
+// gets its ticket.
+pub type Ticket = Int where 0 <= it < 256
+
+// Whole hours since a trial began.
+pub type Hour = Int where 0 <= it < 1 << 15
+
+// This is all that a rule can learn of a container, so the time at which its truck will really come
+// must never be added here.
+pub data Container { ticket: Ticket, booked: Hour }
+
+pub data Shape { stacks: StackCount, tiers: TierCount }
+
+pub fn Shape.slots(self) -> Int { @stacks * @tiers }
+
+// The most containers that leave room to dig out the bottom of a full stack.
+pub fn Shape.capacity(self) -> Int { @slots() - (@tiers - 1) }
+
+// Each stack is listed from the ground up.
+pub type Bay { pub readonly shape: Shape, pub readonly stacks: List<List<Container>> }
+  claim @stacks.size == @shape.stacks
+
+  // No stack is ever higher than the limit.
+  claim every stack in @stacks { stack.size <= @shape.tiers }
+
+// How many times this container is in the bay.
+pub spec fn Bay.copies(self, container: Container) -> Int {
+  @stacks.sum(stack => stack.count(each => each == container))
+}
+
+pub fn Bay.new(shape: Shape) -> Bay {
+  claim result.shape == shape
+  claim every stack in result.stacks { stack.is_empty() }
+
+  Bay { shape, stacks: List.filled(shape.stacks, List<Container>()) }
+}
+
+pub fn Bay.has_room(self, stack: Size) -> Bool {
+  stack < @stacks.size and @stacks[stack].size < @shape.tiers
+}
+
+// Returns the stack that has the container with this ticket.
+pub fn Bay.stack_of(self, ticket: Ticket) -> Size? {
+  @stacks.find_where(stack => stack.any(container => container.ticket == ticket))
+}
+
+pub fn Bay.put(edit self, stack: Size, container: Container) {
+  proved require @has_room(stack)
+
+  // The container goes on top, and nothing else moves.
+  claim @shape == old @shape
+  claim @stacks[stack] == (old @stacks)[stack] + [container]
+  claim every other in 0..@stacks.size { other == stack or @stacks[other] == (old @stacks)[other] }
+  claim every each: Container {
+    @copies(each) == (old self).copies(each) + Int(each == container)
+  }
+
+  @stacks[stack].push(container)
+}
+
+pub fn Bay.lift(edit self, stack: Size) -> Container {
+  proved require stack < @stacks.size and not @stacks[stack].is_empty()
+
+  // The top container comes off, and nothing else moves.
+  claim @shape == old @shape
+  claim @stacks[stack] + [result] == (old @stacks)[stack]
+  claim every other in 0..@stacks.size { other == stack or @stacks[other] == (old @stacks)[other] }
+  claim every each: Container {
+    @copies(each) == (old self).copies(each) - Int(each == result)
+  }
+
+  @stacks[stack].pop() else panic("the stack isn't empty")
+}
