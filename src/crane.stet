@@ -1,0 +1,85 @@
+// The plain simulation, which plays one bay a move at a time. It's what the lanes are checked
+// against, so it must share no logic with them.
+import ./bay { Bay, Container, Shape, Ticket }
+import ./rule { Rule }
+import ./trial { Outcome, Trial }
+
+// An extra move, which takes a container off the one that a truck has come for.
+pub data Shift { container: Container, to: Size }
+
+// All that the crane did for one truck, in order. The shifts and the pickup are from stack `from`.
+pub data Service { from: Size, shifts: List<Shift>, picked_up: Container, arrival_to: Size }
+
+fn place(edit bay: Bay, rule: Rule, container: Container, barred: Size?) -> Size {
+  claim bay.shape == (old bay).shape
+  claim every each: Container {
+    bay.copies(each) == (old bay).copies(each) + Int(each == container)
+  }
+
+  stack = rule.choose(bay, container, barred) else panic("a bay within its capacity has room")
+  bay.put(stack, container)
+  stack
+}
+
+// Digs out the container that has `ticket`, hands it over, and stacks the one that arrives. It
+// isn't told the time, or anything of the trucks to come.
+pub fn serve(edit bay: Bay, rule: Rule, ticket: Ticket, arrival: Container) -> Service {
+  claim result.picked_up.ticket == ticket
+
+  // That container leaves, the new one comes in, and no other is lost or doubled.
+  claim every each: Container {
+    bay.copies(each)
+      == (old bay).copies(each) - Int(each == result.picked_up) + Int(each == arrival)
+  }
+
+  from = bay.stack_of(ticket) else panic("every ticket of a trial is in the bay")
+  var shifts = List<Shift>()
+  loop {
+    invariant from < bay.stacks.size
+    invariant every each: Container { bay.copies(each) == (old bay).copies(each) }
+
+    if bay.stacks[from].is_empty() { panic("the wanted container is in this stack") }
+    container = bay.lift(from)
+    if container.ticket == ticket {
+      arrival_to = place(edit bay, rule, arrival, none)
+      return Service { from, shifts, picked_up: container, arrival_to }
+    }
+
+    shifts.push(Shift { container, to: place(edit bay, rule, container, from) })
+  }
+}
+
+// Returns the bay as it stands after the opening containers and the first `visit_count` trucks.
+pub fn bay_after(shape: Shape, rule: Rule, trial: Trial, visit_count: Size) -> Bay {
+  require trial.opening.size <= shape.capacity(), visit_count <= trial.visits.size
+
+  var bay = Bay.new(shape)
+  for ticket, booked in trial.opening {
+    _ = place(edit bay, rule, Container { ticket, booked }, none)
+  }
+
+  for visit in trial.visits[..visit_count] {
+    _ = serve(edit bay, rule, visit.ticket, visit.arrival())
+  }
+
+  bay
+}
+
+pub fn play(shape: Shape, rule: Rule, trial: Trial) -> Outcome {
+  var bay = bay_after(shape, rule, trial, 0), moves_by_day = Map<Int, Int>()
+  for visit in trial.visits {
+    service = serve(edit bay, rule, visit.ticket, visit.arrival())
+    day = trial.day_of(visit)
+    if day >= 1 { moves_by_day.get_or_insert(day, 0) += service.shifts.size }
+  }
+
+  var outcome = Outcome {}
+  for day, moves in moves_by_day {
+    outcome.extra_moves += moves
+    if moves > outcome.worst_day_moves {
+      (outcome.worst_day, outcome.worst_day_moves) = (day, moves)
+    }
+  }
+
+  outcome
+}

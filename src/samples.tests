@@ -1,0 +1,46 @@
+// Generated bays, rules and trials, which favor ties, full bays and the ends of each range.
+import sim
+import ./bay { Hour, Shape, max_stacks, max_tiers }
+import ./rule { Rule, Weight, built_in, max_weight }
+import ./trial { Trial, Visit }
+
+pub fn any_shape() -> Shape {
+  if Sim.below(12) == 0 {
+    return Shape { stacks: 2 + Sim.below(max_stacks - 1), tiers: 2 + Sim.below(max_tiers - 1) }
+  }
+
+  Shape { stacks: 2 + Sim.below(4), tiers: 2 + Sim.below(4) }
+}
+
+fn any_weight() -> Weight {
+  sim.one_of([0, 0, 1, -1, 3, 40, -700, max_weight, -max_weight])
+}
+
+pub fn any_rule() -> Rule {
+  if Sim.below(3) == 0 { return built_in[Sim.below(built_in.size)].rule }
+  Rule {
+    height: any_weight(),
+    empty: any_weight(),
+    buries: any_weight(),
+    buried: any_weight(),
+    overrun: any_weight(),
+    slack: any_weight(),
+    margin: sim.one_of([0, 0, 1, 5, 365 * 24]),
+  }
+}
+
+fn any_hour() -> Hour {
+  sim.one_of([Sim.below(4), Sim.below(100), 32_767 - Sim.below(2)])
+}
+
+// The trucks come in any order at all, whatever was booked.
+pub fn any_trial(shape: Shape) -> Trial {
+  containers = sim.one_of([shape.capacity(), 1 + Sim.below(shape.capacity())])
+  var visits = List<Visit>(), minute = 0
+  for _ in 0..Sim.below(25) {
+    minute += sim.one_of([0, 1, 360, 1440])
+    visits.push(Visit { minute, ticket: Sim.below(containers), next_booked: any_hour() })
+  }
+
+  Trial { opening: List.filled_by(containers, _ => any_hour()), visits, warm_up_days: Sim.below(3) }
+}

@@ -1,0 +1,26 @@
+// One sequence of arrivals and pickups. It doesn't depend on any rule, so all of them can play it.
+import ./bay { Container, Hour, Ticket }
+
+pub const minutes_per_day = 24 * 60
+
+// Minutes since a trial began.
+pub type Minute = Int where 0 <= it < 60 << 15
+
+// A truck really comes at `minute`, for the container that has `ticket`. The container that arrives
+// in its place is booked for `next_booked`.
+pub data Visit { minute: Minute, ticket: Ticket, next_booked: Hour }
+
+pub fn Visit.arrival(self) -> Container { Container { ticket: @ticket, booked: @next_booked } }
+
+// `opening` has the booked hour of each container that the bay starts with, by ticket.
+pub data Trial { opening: List<Hour>, visits: List<Visit>, warm_up_days: Size }
+  where every visit in visits { visit.ticket < opening.size }
+
+// Days that count are numbered from 1, so those of the warm-up are 0 or less.
+pub fn Trial.day_of(self, visit: Visit) -> Int {
+  visit.minute / minutes_per_day + 1 - @warm_up_days
+}
+
+// What a trial cost under one rule. The worst day is the first that had the most extra moves, or 0
+// if none had any.
+pub data Outcome { extra_moves: Int = 0, worst_day: Int = 0, worst_day_moves: Int = 0 }
