@@ -1,0 +1,60 @@
+// Makes up trials from what the planner knows of the terminal's traffic.
+import random
+import ./bay { Hour }
+import ./stays { Span, Stays }
+import ./trial { Trial, Visit, minutes_per_day }
+
+pub type Percent = Int where 0 <= it <= 100
+
+// The warm-up, these days and one more stay have to fit in an Hour.
+pub type DayCount = Int where 1 <= it <= 365
+
+pub data Traffic {
+  stays: Stays,
+  spread: Span,     // How far a truck can be from its booked hour, early or late.
+  missed: Percent,  // The trucks that miss their appointment, and come a whole stay later.
+  days: DayCount,
+  seed: u64,
+}
+
+// Long enough for the opening containers, which were all stacked at once, to be due to leave.
+pub fn Traffic.warm_up_days(self) -> Size { @stays.longest_hours().ceil_div(24) }
+
+// Draws the minute at which a truck really comes.
+fn Traffic.truck_minute(self, edit rng: random.Rng, arrived: Int, booked: Hour) -> Int {
+  require arrived < booked * 60
+  claim result > arrived
+
+  missed_by = if rng.below(100) < @missed { @stays.draw_hours(edit rng) } else { 0 }
+  choices = @spread.hours * 60 + 1
+  loop {
+    // The difference of two draws makes small errors likelier than large ones.
+    error = rng.below(choices) - rng.below(choices)
+    minute = (booked + missed_by) * 60 + rng.below(60) + error
+    if minute > arrived { return minute }
+  }
+}
+
+// Returns the trial with this number, for a bay that always has this many containers.
+pub fn Traffic.trial(self, number: Int, containers: Size) -> Trial {
+  var rng = random.stream(@seed, number), opening = List<Hour>(), visits = List<Visit>()
+  warm_up_days = @warm_up_days()
+  end = (warm_up_days + @days) * minutes_per_day
+
+  // Follows each ticket through all the containers that have it, one after another.
+  for ticket in 0..containers {
+    // An opening container is already partway through its stay.
+    first_stay = @stays.draw_hours(edit rng)
+    first_booked = rng.below(first_stay)
+    opening.push(first_booked)
+    var minute = @truck_minute(edit rng, -1, first_booked)
+    while minute < end {
+      next_booked = minute / 60 + @stays.draw_hours(edit rng)
+      visits.push(Visit { minute, ticket, next_booked })
+      minute = @truck_minute(edit rng, minute, next_booked)
+    }
+  }
+
+  visits.sort_by_int(visit => visit.minute)
+  Trial { opening, visits, warm_up_days }
+}
