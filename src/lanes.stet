@@ -6,6 +6,7 @@
 //
 // The arithmetic wraps only to keep guards out of the vector code. The ranges of Weight, Margin and
 // Hour keep a score within 1.3 billion.
+import cpu/simd
 import ./bay { Container, Shape }
 import ./rule { Rule }
 import ./trial { Outcome, Trial }
@@ -56,43 +57,33 @@ pub fn Batch.new(trials: [Trial]) -> Batch {
   Batch { steps, starts, trial_count: trials.size, containers }
 }
 
-// `slots` has `tiers` rows for each stack. A stack is kept from its top down, so that the top is in
-// the same row in every lane, and the vacant slots come last.
-type Bays { tiers: Size, slots: List<Row>, heights: List<Row> }
+// A stack is kept from its top down, so that the top is in the same row in every lane, and the
+// vacant slots come last. With `tiers` known to the compiler, the loops over them are unrolled.
+data Stack<tiers> { slots: [Row; tiers], height: Row }
+type Bays<tiers> { stacks: List<Stack<tiers>> }
 
-fn Bays.new(shape: Shape) -> Bays {
-  Bays {
-    tiers: shape.tiers,
-    slots: List.filled(shape.slots(), [vacant; lane_count]),
-    heights: List.filled(shape.stacks, [i32(0); lane_count]),
-  }
+fn empty_bays<tiers>(stack_count: Size) -> Bays<tiers> {
+  empty = Stack<tiers> { slots: [[vacant; lane_count]; tiers], height: [0; lane_count] }
+  Bays { stacks: List.filled(stack_count, empty) }
 }
 
-// Returns the stack that has each lane's wanted container, or nothing.
-inline fn Bays.find(self, wanted: Row) -> Row {
-  var found: Row = [nothing; lane_count]
-  for stack in 0..@heights.size {
-    number = i32.wrap(stack)
-    for slot in @slots[stack * @tiers..(stack + 1) * @tiers] {
+// Takes the top container off the stack that has each lane's wanted container. Returns that stack
+// and the container, or nothing for both.
+inline fn Bays.lift(edit self, wanted: Row) -> (Row, Row) {
+  var from: Row = [nothing; lane_count], lifted: Row = [nothing; lane_count]
+  for at, edit stack in @stacks {
+    number = i32.wrap(at)
+    for tier in 0..tiers {
       for k in 0..lane_count {
-        found[k] = if slot[k] == wanted[k] { number } else { found[k] }
+        from[k] = if stack.slots[tier][k] == wanted[k] { number } else { from[k] }
       }
     }
-  }
 
-  found
-}
-
-// Takes the top container off each lane's stack `from`, and returns it, or nothing.
-inline fn Bays.lift(edit self, from: Row) -> Row {
-  var lifted: Row = [nothing; lane_count]
-  for stack, edit height in @heights {
-    number = i32.wrap(stack)
     var below: Row = [vacant; lane_count]
-    for edit slot in reverse @slots[stack * @tiers..(stack + 1) * @tiers] {
-      was = slot
+    for tier in reverse 0..tiers {
+      was = stack.slots[tier]
       for k in 0..lane_count {
-        slot[k] = if from[k] == number { below[k] } else { was[k] }
+        stack.slots[tier][k] = if from[k] == number { below[k] } else { was[k] }
       }
 
       below = was
@@ -100,29 +91,29 @@ inline fn Bays.lift(edit self, from: Row) -> Row {
 
     for k in 0..lane_count {
       lifted[k] = if from[k] == number { below[k] } else { lifted[k] }
-      height[k] = if from[k] == number { height[k] -% 1 } else { height[k] }
+      stack.height[k] = stack.height[k] -% (if from[k] == number { 1 } else { 0 })
     }
   }
 
-  lifted
+  (from, lifted)
 }
 
 // Sets each lane's container on top of its stack `to`.
 inline fn Bays.put(edit self, to: Row, container: Row) {
-  for stack, edit height in @heights {
-    number = i32.wrap(stack)
+  for at, edit stack in @stacks {
+    number = i32.wrap(at)
     var above = container
-    for edit slot in @slots[stack * @tiers..(stack + 1) * @tiers] {
-      was = slot
+    for tier in 0..tiers {
+      was = stack.slots[tier]
       for k in 0..lane_count {
-        slot[k] = if to[k] == number { above[k] } else { was[k] }
+        stack.slots[tier][k] = if to[k] == number { above[k] } else { was[k] }
       }
 
       above = was
     }
 
     for k in 0..lane_count {
-      height[k] = if to[k] == number { height[k] +% 1 } else { height[k] }
+      stack.height[k] = stack.height[k] +% (if to[k] == number { 1 } else { 0 })
     }
   }
 }
@@ -132,7 +123,7 @@ inline fn Bays.put(edit self, to: Row, container: Row) {
 inline fn Bays.choose(self, rule: Rule, container: Row, barred: Row) -> Row {
   (per_height, if_empty, if_buries) = (i32(rule.height), i32(rule.empty), i32(rule.buries))
   (per_buried, per_overrun, per_slack) = (i32(rule.buried), i32(rule.overrun), i32(rule.slack))
-  (margin, limit) = (i32(rule.margin), i32.wrap(@tiers))
+  (margin, limit) = (i32(rule.margin), i32(tiers))
   var due: Row = [0; lane_count], packed_due: Row = [0; lane_count]
   for k in 0..lane_count {
     due[k] = (container[k] >> ticket_bits) +% margin
@@ -140,10 +131,11 @@ inline fn Bays.choose(self, rule: Rule, container: Row, barred: Row) -> Row {
   }
 
   var best: Row = [nothing; lane_count], best_score: Row = [i32.max_value(); lane_count]
-  for stack, height in @heights {
-    number = i32.wrap(stack)
+  for at, stack in @stacks {
+    (number, height) = (i32.wrap(at), stack.height)
     var soonest: Row = [vacant; lane_count], burying: Row = [if_buries; lane_count]
-    for slot in @slots[stack * @tiers..(stack + 1) * @tiers] {
+    for tier in 0..tiers {
+      slot = stack.slots[tier]
       for k in 0..lane_count {
         soonest[k] = min(soonest[k], slot[k])
         burying[k] = if slot[k] < packed_due[k] { burying[k] +% per_buried } else { burying[k] }
@@ -189,6 +181,7 @@ inline fn Counts.add(edit self, day: Row, digging_in: Row) {
 }
 
 simd fn Bays.run(edit self, rule: Rule, batch: Batch) -> Counts {
+  simd.enable_gathers()
   var counts = Counts {}, at = batch.starts
   loop {
     var wanted: Row = [0; lane_count], arriving: Row = [0; lane_count], day: Row = [0; lane_count]
@@ -201,8 +194,7 @@ simd fn Bays.run(edit self, rule: Rule, batch: Batch) -> Counts {
     for k in 0..lane_count { latest = max(latest, arriving[k]) }
     if latest == nothing { return counts }
 
-    from = @find(wanted)
-    lifted = @lift(from)
+    (from, lifted) = @lift(wanted)
     var container: Row = [0; lane_count], digging_in: Row = [0; lane_count]
     for k in 0..lane_count {
       is_reached = lifted[k] == wanted[k]
@@ -216,12 +208,28 @@ simd fn Bays.run(edit self, rule: Rule, batch: Batch) -> Counts {
   }
 }
 
+fn Batch.counts<tiers>(self, stack_count: Size, rule: Rule) -> Counts {
+  var bays = empty_bays<tiers>(stack_count)
+  bays.run(rule, self)
+}
+
 // Returns the outcome of each trial.
 pub fn Batch.play(self, shape: Shape, rule: Rule) -> List<Outcome> {
   require @containers <= shape.capacity()
 
-  var bays = Bays.new(shape)
-  counts = bays.run(rule, self)
+  counts = match shape.tiers {
+    2 => @counts<2>(shape.stacks, rule)
+    3 => @counts<3>(shape.stacks, rule)
+    4 => @counts<4>(shape.stacks, rule)
+    5 => @counts<5>(shape.stacks, rule)
+    6 => @counts<6>(shape.stacks, rule)
+    7 => @counts<7>(shape.stacks, rule)
+    8 => @counts<8>(shape.stacks, rule)
+    9 => @counts<9>(shape.stacks, rule)
+    10 => @counts<10>(shape.stacks, rule)
+    else => panic("every TierCount has an arm")
+  }
+
   List.filled_by(@trial_count, lane => Outcome {
     extra_moves: counts.extra_moves[lane],
     worst_day: counts.worst_day[lane],

@@ -5,25 +5,48 @@ import ./rule { max_weight }
 import ./samples { any_rule, any_shape, any_trial }
 import ./trial { Visit }
 
-// Unpacks one lane's bay, with each stack from the ground up.
-fn Bays.stacks(self, lane: Size) -> List<List<Container>> {
-  List.filled_by(@heights.size, stack => {
-    slots = @slots[stack * @tiers..(stack + 1) * @tiers].map(row => row[lane])
-    height = @heights[stack][lane]
-    expect slots[height..].all(slot => slot == vacant)
-    slots[..height].reversed().map(slot => Container { ticket: slot % 256, booked: slot / 256 })
-  })
+// Unpacks one lane's stack, from the ground up.
+fn Stack.containers(self, lane: Size) -> List<Container> {
+  slots = @slots.map(row => row[lane])
+  height = @height[lane]
+  expect slots[height..].all(slot => slot == vacant)
+  slots[..height].reversed().map(slot => Container { ticket: slot % 256, booked: slot / 256 })
+}
+
+fn expect_plain_bays<tiers>(shape: Shape, rule: Rule, trials: [Trial]) {
+  var bays = empty_bays<tiers>(shape.stacks)
+  _ = bays.run(rule, Batch.new(trials))
+  for lane, trial in trials {
+    expect bays.stacks.map(stack => stack.containers(lane))
+      == crane.bay_after(shape, rule, trial, trial.visits.size).stacks
+  }
 }
 
 fn expect_plain_results(shape: Shape, rule: Rule, trials: [Trial]) {
-  batch = Batch.new(trials)
-  expect batch.play(shape, rule) == trials.map(trial => crane.play(shape, rule, trial))
-
-  var bays = Bays.new(shape)
-  _ = bays.run(rule, batch)
-  for lane, trial in trials {
-    expect bays.stacks(lane) == crane.bay_after(shape, rule, trial, trial.visits.size).stacks
+  expect Batch.new(trials).play(shape, rule) == trials.map(trial => crane.play(shape, rule, trial))
+  match shape.tiers {
+    2 => expect_plain_bays<2>(shape, rule, trials)
+    3 => expect_plain_bays<3>(shape, rule, trials)
+    4 => expect_plain_bays<4>(shape, rule, trials)
+    5 => expect_plain_bays<5>(shape, rule, trials)
+    6 => expect_plain_bays<6>(shape, rule, trials)
+    7 => expect_plain_bays<7>(shape, rule, trials)
+    8 => expect_plain_bays<8>(shape, rule, trials)
+    9 => expect_plain_bays<9>(shape, rule, trials)
+    10 => expect_plain_bays<10>(shape, rule, trials)
+    else => panic("every TierCount has an arm")
   }
+}
+
+test "every height limit has its own code" {
+  shape = Shape { stacks: 3, tiers: each(2..max_tiers + 1) }
+  trial = Trial {
+    opening: List.filled_by(shape.capacity(), ticket => ticket * 7 % 11),
+    visits: List.filled_by(30, n => Visit { minute: n, ticket: n % 5, next_booked: n * 5 % 13 }),
+    warm_up_days: 0,
+  }
+
+  expect_plain_results(shape, Rule { buried: 1 }, [trial])
 }
 
 test "each lane ends with the plain simulation's counts and bay" (_run: u8) {

@@ -56,5 +56,7 @@ pub fn Traffic.trial(self, number: Int, containers: Size) -> Trial {
   }
 
   visits.sort_by_int(visit => visit.minute)
+
+  // allow(slow-guard): it's one quick pass over visits that took far longer to draw.
   Trial { opening, visits, warm_up_days }
 }
