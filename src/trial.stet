@@ -21,6 +21,9 @@ pub fn Trial.day_of(self, visit: Visit) -> Int {
   visit.minute / minutes_per_day + 1 - @warm_up_days
 }
 
+// The pickups that come after the warm-up.
+pub fn Trial.pickups(self) -> Int { @visits.count(visit => @day_of(visit) >= 1) }
+
 // What a trial cost under one rule. The worst day is the first that had the most extra moves, or 0
 // if none had any.
 pub data Outcome { extra_moves: Int = 0, worst_day: Int = 0, worst_day_moves: Int = 0 }

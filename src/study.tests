@@ -1,0 +1,50 @@
+import ./crane
+import ./rule { built_in }
+import ./stays { Span, Stays }
+
+fn study_of(trials: TrialCount, spread: Int = 3, days: Int = 2) -> Study {
+  stays = Stays.read("4h-20h") else panic("refused")
+  traffic = Traffic { stays, spread: Span { hours: spread }, missed: 0, days, seed: 9 }
+  Study { shape: Shape { stacks: 4, tiers: 3 }, traffic, trials }
+}
+
+const two_thirds = Level { percent: 67, containers: 8 }
+
+test "a level is rounded to whole containers, and has to leave room to dig" {
+  shape = Shape { stacks: 6, tiers: 5 }
+  expect [1, 2, 45, 88, 89, 100].map(percent => Level.of(shape, percent)?.containers)
+    == [none, 1, 14, 26, none, none]
+}
+
+test "the totals are those of the plain simulation, whether or not the last batch is full" {
+  study = Study { ..study_of(each(1, 16, 35)), first_trial: each(0, -50) }
+  rules = [built_in[1].rule, built_in[4].rule]
+  expected = rules.map(rule => {
+    var tally = Tally {}
+    for number in study.first_trial..study.first_trial + study.trials {
+      trial = study.traffic.trial(number, 8)
+      pickups = trial.visits.count(visit => visit.minute >= 1440)
+      tally.add(Tally.of(number, pickups, crane.play(study.shape, rule, trial)))
+    }
+
+    tally
+  })
+
+  expect study.tallies(two_thirds, rules) == expected
+}
+
+test "fewer moves rank higher, and a tie shares a rank" {
+  entries = [built_in[0], built_in[4], NamedRule { ..built_in[4], name: "twin" }]
+  ranking = study_of(16).rank(two_thirds, entries)
+  expect ranking.standings.map(standing => "{standing.rank} {standing.entry.name}")
+    == ["1 min-max", "1 twin", "3 leftmost"]
+}
+
+// A rule that could see the future would keep its lead.
+test "min-max loses its lead over the lowest stack when bookings say little" {
+  rules = [built_in[1].rule, built_in[4].rule]
+  reliable = study_of(16, spread: 0, days: 5).tallies(two_thirds, rules)
+  erratic = study_of(16, spread: 200, days: 30).tallies(two_thirds, rules)
+  expect reliable[1].extra_moves * 10 < reliable[0].extra_moves * 7
+  expect erratic[1].extra_moves > erratic[0].extra_moves
+}
