@@ -1,17 +1,24 @@
+// Plays thousands of arrival and pickup sequences in a container bay, and ranks stacking rules.
 import cli
-import ./bay { Shape, StackCount, TierCount }
+import io
+import system
+import ./options { Options }
+import ./report
+import ./rule { built_in }
 
-// Finds the stacking rule that causes the least digging in a container bay.
-data Options {
-  stacks: StackCount = 6,  // stacks in the bay
-  tiers: TierCount = 5,    // the height limit of a stack
+// Prints each part as soon as it's known, since a large study takes a while.
+fn run(options: Options) {
+  study = options.study()
+  levels = options.levels()
+  Console.print(report.heading(study))
+  for level in levels { Console.print(report.table(study.rank(level, built_in))) }
 }
-
-Options is cli.Cli
 
 fn main() -> u8 {
   options = cli.read<Options>("stacktrials") catch e { return cli.report(e) }
-  shape = Shape { stacks: options.stacks, tiers: options.tiers }
-  Console.print("The bay can work with {shape.capacity()} containers in its {shape.slots()} slots.")
+  run(options) catch conflict {
+    return io.report(2, "stacktrials: {system.unquoted_line(conflict.message)}")
+  }
+
   0
 }

@@ -1,11 +1,72 @@
 // These tests run the real main on a simulated machine.
-import server/scenarios { run_command }
+import server/scenarios { CommandResult, run_command }
+import ./bay { Shape }
+import ./crane
+import ./stays { Span, Stays }
+import ./traffic { Traffic }
 
 fn with_tool(scene: fn()) { scenarios.run(main, autostart: false, scene) }
 
-test "the bay's dimensions are checked" with scenarios {
+const small = "--stacks 3 --tiers 3 --fullness 70 --stays 6h-1d --spread 2h --missed 10 --trials 40 --days 2 --seed 7"
+
+test "a small study's report" with scenarios {
+  expected = """
+    Bay     3 stacks, 3 high
+    Stays   6h-1d
+    Trucks  up to 2h early or late, and 10% miss their appointment
+    Trials  40 trials of 2 days at each level, from seed 7
+
+    70% full: 6 containers, 694 pickups
+    rank  rule           extra moves  per 100 pickups  +/-  worst day
+       1  min-max                404             58.2  4.9          9
+       2  cautious               406             58.5  4.8          9
+       3  nearest-time           429             61.8  4.3         11
+       4  fewest-buried          454             65.4  5.3         11
+       5  lowest                 498             71.8  4.2         12
+       6  leftmost               605             87.2  4.2         13
+
+    """
+
+  with_tool(() => { expect run_command(small).stdout.starts_with(expected) })
+}
+
+test "the printed counts are those of the plain simulation" with scenarios {
+  stays = Stays.read("6h-1d") else panic("refused")
+  traffic = Traffic { stays, spread: Span { hours: 2 }, missed: 10, days: 2, seed: 7 }
+  trials = List.filled_by(40, number => traffic.trial(number, 6))
   with_tool(() => {
-    expect run_command("--stacks 3 --tiers 4").stdout.contains("9 containers")
-    expect run_command("--stacks 1").exit_code == 2
+    rows = run_command(small).stdout.lines().map(line => line.words().map(word => "{word}"))
+    for entry in built_in {
+      outcomes = trials.map(trial => crane.play(Shape { stacks: 3, tiers: 3 }, entry.rule, trial))
+      row = rows.first_where(words => words.get(1) == entry.name) else panic("a rule is missing")
+      expect row[2].to_int() == outcomes.sum(outcome => outcome.extra_moves)
+      expect row[5].to_int() == outcomes.map(outcome => outcome.worst_day_moves).max()
+    }
+  })
+}
+
+test "a study with no pickups has no rates" with scenarios {
+  with_tool(() => {
+    result = run_command("--stays 365d --days 1 --trials 1 --fullness 5")
+    expect result.exit_code == 0
+    expect result.stdout.contains(
+      "   1  lowest                   0                -    -          0"
+    )
+  })
+}
+
+fn refusal(message: Str) -> CommandResult {
+  CommandResult { exit_code: 2, stderr: "stacktrials: {message}\n" }
+}
+
+test "bad options are refused before anything is printed" with scenarios {
+  with_tool(() => {
+    expect run_command("--stacks 1") == refusal("--stacks must be 2 to 24 (see --help)")
+    expect run_command("--trials 0") == refusal("--trials must be at least 1 (see --help)")
+    expect run_command("--fullness 50,101")
+      == refusal("--fullness must be percentages, such as 50,70 (see --help)")
+    expect run_command("--fullness 50,95") == refusal(
+      "--fullness must be from 2 to 88, for this bay to have a container and room to dig"
+    )
   })
 }

@@ -1,0 +1,73 @@
+// The command line, and the checks that it has to pass before anything is played.
+import cli
+import ./bay { Shape, StackCount, TierCount }
+import ./stays { Span, Stays, usual }
+import ./study { Level, Study, TrialCount }
+import ./traffic { DayCount, Percent, Traffic }
+
+// Finds the stacking rule that causes the least digging in a container bay.
+pub data Options {
+  stacks: StackCount = 6,             // stacks in the bay
+  tiers: TierCount = 5,               // the height limit of a stack
+  fullness: Percents?,                // percentages of the slots to fill (40,60,80 by default)
+  stays: Stays = usual,               // booked stays: ranges of hours or days, each with its share
+  spread: Span = Span { hours: 12 },  // how early or late a truck can be
+  missed: Percent = 5,                // the percentage of trucks that come a whole stay late
+  trials: TrialCount = 4000,          // sequences to play at each level
+  days: DayCount = 30,                // days in each sequence
+  seed: u64 = 1,                      // chooses the sequences
+}
+
+pub Options is cli.Cli {
+  fullness as "--fullness LIST", stays as "--stays LIST", spread as "--spread TIME"
+}
+
+pub data Percents { all: List<Percent> }
+
+pub Percents is Shown {
+  fn text(self) -> Text { @all.map(percent => "{percent}").join(",") }
+}
+
+pub Percents is FromText {
+  misfit = "must be percentages, such as 50,70"
+
+  fn read(text: Str) -> Percents? {
+    var all = List<Percent>()
+    for part in text.split(',') { all.push(try Percent.of(try part.parse_digits(10))) }
+    Percents { all }
+  }
+}
+
+// Options that are each valid, but don't go together.
+pub data Conflict { message: Text }
+
+pub fn Options.study(self) -> Study {
+  Study {
+    shape: Shape { stacks: @stacks, tiers: @tiers },
+    traffic: Traffic { stays: @stays, spread: @spread, missed: @missed, days: @days, seed: @seed },
+    trials: @trials,
+  }
+}
+
+const usual_percents: List<Percent> = [40, 60, 80]
+
+// Returns the levels from emptiest to fullest.
+pub fn Options.levels(self) -> List<Level> {
+  shape = @study().shape
+  var levels = match @fullness {
+    none => usual_percents.filter_map(percent => Level.of(shape, percent))
+    some(chosen) => chosen.all.sorted().map(percent => chosen_level(shape, percent))
+  }
+
+  levels.dedup_by(level => level.containers)
+  levels
+}
+
+fn chosen_level(shape: Shape, percent: Percent) -> Level {
+  if Level.of(shape, percent) is some(level) { return level }
+  possible = List.filled_by(101, each => each).filter(each => Level.of(shape, each) is not none)
+  range = "from {possible[0]} to {possible[possible.size - 1]}"
+  fail Conflict {
+    message: "--fullness must be {range}, for this bay to have a container and room to dig",
+  }
+}

@@ -1,0 +1,45 @@
+// Words the rankings.
+import unicode
+import ./study { Ranking, Standing, Study }
+
+pub fn heading(study: Study) -> Text {
+  (shape, traffic) = (study.shape, study.traffic)
+  """
+    Bay     {shape.stacks} stacks, {shape.tiers} high
+    Stays   {traffic.stays}
+    Trucks  up to {traffic.spread} early or late, and {traffic.missed}% miss their appointment
+    Trials  {counted(study.trials, "trial")} of {counted(traffic.days, "day")} at each level, from seed {traffic.seed}
+
+    """
+}
+
+pub fn counted(count: Int, noun: Str) -> Text {
+  "{count.with_commas()} {noun}{if count == 1 { "" } else { "s" }}"
+}
+
+fn per_hundred(rate: F64?) -> Text {
+  if rate is some(known) { (100.0 * known).to_fixed(1) } else { "-" }
+}
+
+fn row(standing: Standing) -> List<Text> {
+  tally = standing.tally
+  [
+    "{standing.rank}",
+    standing.entry.name,
+    tally.extra_moves.with_commas(),
+    per_hundred(tally.rate()),
+    per_hundred(tally.uncertainty()),
+    tally.worst_day_moves().with_commas(),
+  ]
+}
+
+pub fn table(ranking: Ranking) -> Text {
+  level = ranking.level
+  pickups = ranking.standings[0].tally.pickups  // Every rule had the same ones.
+  var rows: List<List<Text>> = [
+    ["rank", "rule", "extra moves", "per 100 pickups", "+/-", "worst day"],
+  ]
+  rows.append(ranking.standings.map(row))
+  "{level.percent}% full: {counted(level.containers, "container")}, {counted(pickups, "pickup")}\n"
+    + unicode.format_table(rows, [:right, :left, :right, :right, :right, :right])
+}
