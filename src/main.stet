@@ -3,6 +3,7 @@ import cli
 import io
 import system
 import ./options { Options }
+import ./replay
 import ./report
 import ./rule { built_in }
 
@@ -10,8 +11,15 @@ import ./rule { built_in }
 fn run(options: Options) {
   study = options.study()
   levels = options.levels()
+  options.check_replay(built_in)
   Console.print(report.heading(study))
-  for level in levels { Console.print(report.table(study.rank(level, built_in))) }
+  for at, level in levels {
+    ranking = study.rank(level, built_in)
+    Console.print(report.table(ranking))
+    if at == levels.size - 1 {
+      Console.print(replay.worst_day(study, level, options.replayed(ranking)).trim_end())
+    }
+  }
 }
 
 fn main() -> u8 {

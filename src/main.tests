@@ -45,6 +45,16 @@ test "the printed counts are those of the plain simulation" with scenarios {
   })
 }
 
+test "the winner's worst day is replayed at the fullest level, unless a rule is named"
+    with scenarios {
+  with_tool(() => {
+    winner = run_command("{small} --fullness 70,30").stdout
+    expect winner.contains("The worst day for min-max at 70% full")
+    expect winner.contains("The day ends, after 9 extra moves")
+    expect run_command("{small} --replay leftmost").stdout.contains("ends, after 13 extra moves")
+  })
+}
+
 test "a study with no pickups has no rates" with scenarios {
   with_tool(() => {
     result = run_command("--stays 365d --days 1 --trials 1 --fullness 5")
@@ -62,6 +72,9 @@ fn refusal(message: Str) -> CommandResult {
 test "bad options are refused before anything is printed" with scenarios {
   with_tool(() => {
     expect run_command("--stacks 1") == refusal("--stacks must be 2 to 24 (see --help)")
+    expect run_command("--replay best") == refusal(
+      "--replay must be one of leftmost, lowest, fewest-buried, nearest-time, min-max, cautious"
+    )
     expect run_command("--trials 0") == refusal("--trials must be at least 1 (see --help)")
     expect run_command("--fullness 50,101")
       == refusal("--fullness must be percentages, such as 50,70 (see --help)")

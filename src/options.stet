@@ -1,25 +1,30 @@
 // The command line, and the checks that it has to pass before anything is played.
 import cli
 import ./bay { Shape, StackCount, TierCount }
+import ./rule { NamedRule }
 import ./stays { Span, Stays, usual }
-import ./study { Level, Study, TrialCount }
+import ./study { Level, Ranking, Standing, Study, TrialCount }
 import ./traffic { DayCount, Percent, Traffic }
 
 // Finds the stacking rule that causes the least digging in a container bay.
 pub data Options {
-  stacks: StackCount = 6,             // stacks in the bay
-  tiers: TierCount = 5,               // the height limit of a stack
-  fullness: Percents?,                // percentages of the slots to fill (40,60,80 by default)
-  stays: Stays = usual,               // booked stays: ranges of hours or days, each with its share
+  stacks: StackCount = 6,  // stacks in the bay
+  tiers: TierCount = 5,  // the height limit of a stack
+  fullness: Percents?,  // percentages of the slots to fill (40,60,80 by default)
+  stays: Stays = usual,  // booked stays: ranges of hours or days, each with its share
   spread: Span = Span { hours: 12 },  // how early or late a truck can be
-  missed: Percent = 5,                // the percentage of trucks that come a whole stay late
-  trials: TrialCount = 4000,          // sequences to play at each level
-  days: DayCount = 30,                // days in each sequence
-  seed: u64 = 1,                      // chooses the sequences
+  missed: Percent = 5,  // the percentage of trucks that come a whole stay late
+  replay: Text?,  // the rule whose worst day is shown (the fullest level's winner by default)
+  trials: TrialCount = 4000,  // sequences to play at each level
+  days: DayCount = 30,  // days in each sequence
+  seed: u64 = 1,  // chooses the sequences
 }
 
 pub Options is cli.Cli {
-  fullness as "--fullness LIST", stays as "--stays LIST", spread as "--spread TIME"
+  fullness as "--fullness LIST",
+  stays as "--stays LIST",
+  spread as "--spread TIME",
+  replay as "--replay NAME"
 }
 
 pub data Percents { all: List<Percent> }
@@ -70,4 +75,16 @@ fn chosen_level(shape: Shape, percent: Percent) -> Level {
   fail Conflict {
     message: "--fullness must be {range}, for this bay to have a container and room to dig",
   }
+}
+
+pub fn Options.check_replay(self, entries: [NamedRule]) {
+  names = entries.map(entry => entry.name)
+  if @replay is some(name) and not names.has(name) {
+    fail Conflict { message: "--replay must be one of {names.join(", ")}" }
+  }
+}
+
+pub fn Options.replayed(self, ranking: Ranking) -> Standing {
+  name = @replay else return ranking.standings[0]
+  ranking.standings.first_where(each => each.entry.name == name) else panic("the name was checked")
 }

@@ -12,7 +12,7 @@ test "the usual levels are those that fit the bay" {
 test "every bay has a usual level" {
   for stacks in 2..=max_stacks {
     for tiers in 2..=max_tiers {
-      expect not Options { stacks, tiers, fullness: none }.levels().is_empty()
+      expect not Options { stacks, tiers, fullness: none, replay: none }.levels().is_empty()
     }
   }
 }

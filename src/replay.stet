@@ -1,0 +1,125 @@
+// Plays a bad day again in the plain simulation, and tells it move by move.
+import ./bay { Bay, Container, Hour, Shape, Ticket }
+import ./crane { Service }
+import ./report { counted }
+import ./rule { Rule }
+import ./study { Level, Standing, Study }
+import ./trial { Trial, Visit, minutes_per_day }
+
+// Numbers the day's containers from 1 in the order of their bookings, so that a reader can see in a
+// drawing what a rule saw. `arrivals` has the numbers of those that are still to come.
+type Labels { by_ticket: Map<Ticket, Int>, arrivals: Deque<Int>, width: Size }
+
+fn Labels.new(bay: Bay, visits: [Visit]) -> Labels {
+  present = bay.stacks.flat_map(stack => copy stack)
+  containers = present + visits.map(visit => visit.arrival())
+  var numbers = List.filled(containers.size, 0)
+  in_booked_order = List.filled_by(containers.size, at => at).sorted_by(at => containers[at].booked)
+  for earlier, at in in_booked_order { numbers[at] = earlier + 1 }
+
+  var labels = Labels { by_ticket: Map(), arrivals: Deque(), width: "{containers.size}".size }
+  for at, container in present { labels.by_ticket[container.ticket] = numbers[at] }
+  for number in numbers[present.size..] { labels.arrivals.push_back(number) }
+  labels
+}
+
+fn Labels.of(self, container: Container) -> Int {
+  @by_ticket.get(container.ticket) else panic("every container in the bay has a label")
+}
+
+fn Labels.admit(edit self, container: Container) {
+  @by_ticket[container.ticket] = @arrivals.pop_front() else panic("every arrival has a label")
+}
+
+fn letter(stack: Size) -> Char { Char(u8('A' + stack)) }
+
+// Returns lines of equal length, from the top tier down to the stacks' letters.
+fn drawing(bay: Bay, labels: Labels, wanted: Ticket?) -> List<Text> {
+  var lines = List<Text>()
+  for tier in reverse 0..bay.shape.tiers {
+    cells = bay.stacks.map(stack => {
+      container = stack.get(tier) else return " {".".pad_start(labels.width)} "
+      label = "{labels.of(container)}".pad_start(labels.width)
+      if wanted == container.ticket { "[{label}]" } else { " {label} " }
+    })
+
+    lines.push(cells.join(""))
+  }
+
+  letters =
+    List.filled_by(bay.stacks.size, stack => " {"{letter(stack)}".pad_start(labels.width)} ")
+  lines.push(letters.join(""))
+  lines
+}
+
+fn side_by_side(picture: [Text], words: [Text]) -> Text {
+  lines = List.filled_by(max(picture.size, words.size), at => {
+    left = picture.get(at) else " ".repeat(picture[0].size)
+    "{"  {left}   {words.get(at) else ""}".trim_end()}\n"
+  })
+
+  lines.join("")
+}
+
+fn clock(minute: Size) -> Text {
+  "{(minute % minutes_per_day / 60).zero_pad(2)}:{(minute % 60).zero_pad(2)}"
+}
+
+// Words a booked hour as it would be said at the minute `now`.
+fn booking(booked: Hour, now: Size) -> Text {
+  days = booked / 24 - now / minutes_per_day
+  day = match days {
+    0 => "today"
+    1 => "tomorrow"
+    -1 => "yesterday"
+    else => if days > 0 { "in {days} days" } else { "{-days} days ago" }
+  }
+
+  "booked for {clock(booked * 60)} {day}"
+}
+
+// Tells of one truck, with the crane's moves beside a picture of the bay as the truck found it.
+fn tell_visit(edit labels: Labels, visit: Visit, service: Service, picture: [Text]) -> Text {
+  (wanted, from) = (labels.of(service.picked_up), letter(service.from))
+  var moves = service.shifts.map(
+    shift => "{labels.of(shift.container)} moves from {from} to {letter(shift.to)}"
+  )
+  moves.push("{wanted} leaves from {from}")
+  labels.admit(visit.arrival())
+  (arrival, to) = (labels.of(visit.arrival()), letter(service.arrival_to))
+  moves.push("{arrival} arrives on {to}, {booking(visit.next_booked, visit.minute)}")
+  booked = booking(service.picked_up.booked, visit.minute)
+  "\n{clock(visit.minute)}  A truck comes for {wanted}, {booked}\n" + side_by_side(picture, moves)
+}
+
+// Returns the story of one day, and its number of extra moves.
+fn tell_day(shape: Shape, rule: Rule, trial: Trial, day: Int) -> (Text, Int) {
+  first = trial.visits.partition_point(visit => trial.day_of(visit) < day)
+  visits = trial.visits[first..trial.visits.partition_point(visit => trial.day_of(visit) <= day)]
+  var bay = crane.bay_after(shape, rule, trial, first)
+  var labels = Labels.new(bay, visits), text = "", extra_moves = 0
+  for visit in visits {
+    picture = drawing(bay, labels, visit.ticket)
+    service = crane.serve(edit bay, rule, visit.ticket, visit.arrival())
+    text.add(tell_visit(edit labels, visit, service, picture))
+    extra_moves += service.shifts.size
+  }
+
+  cost = "{counted(extra_moves, "extra move")} for {counted(visits.size, "pickup")}"
+  text.add("\n24:00  The day ends, after {cost}\n")
+  text.add(side_by_side(drawing(bay, labels, none), []))
+  (text, extra_moves)
+}
+
+pub fn worst_day(study: Study, level: Level, standing: Standing) -> Text {
+  subject = "{standing.entry.name} at {level.percent}% full"
+  worst =
+    standing.tally.worst else return "There's no bad day to replay: {subject} never had to dig.\n"
+  trial = study.traffic.trial(worst.trial, level.containers)
+  (story, extra_moves) = tell_day(study.shape, standing.entry.rule, trial, worst.day)
+  if extra_moves != worst.extra_moves { panic("the lanes and the plain simulation disagree") }
+
+  "The worst day for {subject} was day {worst.day} of trial {(worst.trial + 1).with_commas()}.\n"
+    + "Containers are numbered in the order of their bookings, so 1 is due first.\n"
+    + story
+}
