@@ -5,16 +5,16 @@ import system
 import ./options { Options }
 import ./replay
 import ./report
-import ./rule { built_in }
 
 // Prints each part as soon as it's known, since a large study takes a while.
 fn run(options: Options) {
   study = options.study()
   levels = options.levels()
-  options.check_replay(built_in)
-  Console.print(report.heading(study))
+  entries = options.entries()
+  options.check_names(entries.map(entry => entry.name))
+  Console.print(report.heading(study, entries))
   for at, level in levels {
-    ranking = study.rank(level, built_in)
+    ranking = study.rank(level, entries)
     Console.print(report.table(ranking))
     if at == levels.size - 1 {
       Console.print(replay.worst_day(study, level, options.replayed(ranking)).trim_end())
@@ -24,8 +24,8 @@ fn run(options: Options) {
 
 fn main() -> u8 {
   options = cli.read<Options>("stacktrials") catch e { return cli.report(e) }
-  run(options) catch conflict {
-    return io.report(2, "stacktrials: {system.unquoted_line(conflict.message)}")
+  run(options) catch refusal {
+    return io.report(2, "stacktrials: {system.unquoted_line(refusal.message)}")
   }
 
   0

@@ -2,6 +2,7 @@
 import server/scenarios { CommandResult, run_command }
 import ./bay { Shape }
 import ./crane
+import ./rule { built_in }
 import ./stays { Span, Stays }
 import ./traffic { Traffic }
 
@@ -15,6 +16,12 @@ test "a small study's report" with scenarios {
     Stays   6h-1d
     Trucks  up to 2h early or late, and 10% miss their appointment
     Trials  40 trials of 2 days at each level, from seed 7
+    Rules   leftmost:
+            lowest:height=1
+            fewest-buried:height=1,buried=100
+            nearest-time:overrun=1,slack=1
+            min-max:empty=10000,buries=20000,overrun=1,slack=1
+            cautious:empty=10000,buries=20000,overrun=1,slack=1,margin=6
 
     70% full: 6 containers, 694 pickups
     rank  rule           extra moves  per 100 pickups  +/-  worst day
@@ -55,6 +62,14 @@ test "the winner's worst day is replayed at the fullest level, unless a rule is 
   })
 }
 
+test "a planner's rule is ranked and replayed like any other" with scenarios {
+  with_tool(() => {
+    output = run_command("{small} --rule flat:height=5 --replay flat").stdout
+    expect output.contains("   5  flat                   498             71.8  4.2         12\n")
+    expect output.contains("The worst day for flat")
+  })
+}
+
 test "a study with no pickups has no rates" with scenarios {
   with_tool(() => {
     result = run_command("--stays 365d --days 1 --trials 1 --fullness 5")
@@ -75,6 +90,8 @@ test "bad options are refused before anything is printed" with scenarios {
     expect run_command("--replay best") == refusal(
       "--replay must be one of leftmost, lowest, fewest-buried, nearest-time, min-max, cautious"
     )
+    expect run_command("--rule lowest:height=2") == refusal("two rules are named lowest")
+    expect run_command("--rule a:slack=1,slack=2") == refusal("--rule sets a term twice")
     expect run_command("--trials 0") == refusal("--trials must be at least 1 (see --help)")
     expect run_command("--fullness 50,101")
       == refusal("--fullness must be percentages, such as 50,70 (see --help)")

@@ -1,9 +1,10 @@
 // The command line, and the checks that it has to pass before anything is played.
 import cli
 import ./bay { Shape, StackCount, TierCount }
-import ./rule { NamedRule }
+import ./rule { NamedRule, built_in }
 import ./stays { Span, Stays, usual }
 import ./study { Level, Ranking, Standing, Study, TrialCount }
+import ./terms
 import ./traffic { DayCount, Percent, Traffic }
 
 // Finds the stacking rule that causes the least digging in a container bay.
@@ -14,6 +15,7 @@ pub data Options {
   stays: Stays = usual,  // booked stays: ranges of hours or days, each with its share
   spread: Span = Span { hours: 12 },  // how early or late a truck can be
   missed: Percent = 5,  // the percentage of trucks that come a whole stay late
+  rule: List<Text>,  // a rule of your own to rank as well, such as mine:height=1,buried=100
   replay: Text?,  // the rule whose worst day is shown (the fullest level's winner by default)
   trials: TrialCount = 4000,  // sequences to play at each level
   days: DayCount = 30,  // days in each sequence
@@ -24,6 +26,7 @@ pub Options is cli.Cli {
   fullness as "--fullness LIST",
   stays as "--stays LIST",
   spread as "--spread TIME",
+  rule as "--rule RULE",
   replay as "--replay NAME"
 }
 
@@ -43,8 +46,8 @@ pub Percents is FromText {
   }
 }
 
-// Options that are each valid, but don't go together.
-pub data Conflict { message: Text }
+// A mistake in the options that their types can't catch.
+pub data Refusal { message: Text }
 
 pub fn Options.study(self) -> Study {
   Study {
@@ -72,15 +75,31 @@ fn chosen_level(shape: Shape, percent: Percent) -> Level {
   if Level.of(shape, percent) is some(level) { return level }
   possible = List.filled_by(101, each => each).filter(each => Level.of(shape, each) is not none)
   range = "from {possible[0]} to {possible[possible.size - 1]}"
-  fail Conflict {
+  fail Refusal {
     message: "--fullness must be {range}, for this bay to have a container and room to dig",
   }
 }
 
-pub fn Options.check_replay(self, entries: [NamedRule]) {
-  names = entries.map(entry => entry.name)
+// Returns the built-in rules and then the planner's.
+pub fn Options.entries(self) -> List<NamedRule> {
+  var entries = copy built_in
+  for text in @rule {
+    entries.push(terms.parse(text) catch mistake {
+      fail Refusal { message: "--rule {mistake.message}" }
+    })
+  }
+
+  entries
+}
+
+// Checks that each rule has its own name, and that --replay is one of them.
+pub fn Options.check_names(self, names: [Text]) {
+  for at, name in names {
+    if names[..at].has(name) { fail Refusal { message: "two rules are named {name}" } }
+  }
+
   if @replay is some(name) and not names.has(name) {
-    fail Conflict { message: "--replay must be one of {names.join(", ")}" }
+    fail Refusal { message: "--replay must be one of {names.join(", ")}" }
   }
 }
 

@@ -12,7 +12,7 @@ test "the usual levels are those that fit the bay" {
 test "every bay has a usual level" {
   for stacks in 2..=max_stacks {
     for tiers in 2..=max_tiers {
-      expect not Options { stacks, tiers, fullness: none, replay: none }.levels().is_empty()
+      expect not containers_for("--stacks {stacks} --tiers {tiers}").is_empty()
     }
   }
 }
@@ -22,5 +22,5 @@ test "chosen levels are sorted, and those that come to the same are played once"
 }
 
 test "a chosen level that doesn't fit is refused" {
-  expect containers_for("--fullness 50,{each(0, 1, 89, 100)}") fails Conflict { .. }
+  expect containers_for("--fullness 50,{each(0, 1, 89, 100)}") fails Refusal { .. }
 }

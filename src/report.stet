@@ -1,14 +1,19 @@
 // Words the rankings.
 import unicode
+import ./rule { NamedRule }
 import ./study { Ranking, Standing, Study }
+import ./terms
 
-pub fn heading(study: Study) -> Text {
+pub fn heading(study: Study, entries: [NamedRule]) -> Text {
   (shape, traffic) = (study.shape, study.traffic)
+  trials = "{counted(study.trials, "trial")} of {counted(traffic.days, "day")}"
+  rules = entries.map(entry => terms.written(entry)).join("\n        ")
   """
     Bay     {shape.stacks} stacks, {shape.tiers} high
     Stays   {traffic.stays}
     Trucks  up to {traffic.spread} early or late, and {traffic.missed}% miss their appointment
-    Trials  {counted(study.trials, "trial")} of {counted(traffic.days, "day")} at each level, from seed {traffic.seed}
+    Trials  {trials} at each level, from seed {traffic.seed}
+    Rules   {rules}
 
     """
 }
