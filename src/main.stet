@@ -2,16 +2,23 @@
 import cli
 import io
 import system
-import ./options { Options }
+import ./options { Options, tuned_name }
 import ./replay
 import ./report
+import ./rule { NamedRule }
+import ./tuning
 
 // Prints each part as soon as it's known, since a large study takes a while.
 fn run(options: Options) {
   study = options.study()
   levels = options.levels()
-  entries = options.entries()
-  options.check_names(entries.map(entry => entry.name))
+  var entries = options.entries()
+  options.check_names(entries)
+  if options.tune {
+    rule = tuning.tuned(study, levels, entries.map(entry => entry.rule))
+    entries.push(NamedRule { name: tuned_name, rule })
+  }
+
   Console.print(report.heading(study, entries))
   for at, level in levels {
     ranking = study.rank(level, entries)

@@ -70,6 +70,15 @@ test "a planner's rule is ranked and replayed like any other" with scenarios {
   })
 }
 
+test "a tuned rule can be passed back in, and then does the same" with scenarios {
+  tiny = "--stacks 3 --tiers 2 --fullness 60 --stays 6h-1d --trials 4 --days 1 --replay tuned"
+  with_tool(() => {
+    output = run_command("{tiny} --tune").stdout
+    rule = output.words().first_where(word => word.starts_with("tuned:")) else panic("not listed")
+    expect run_command("{tiny} --rule {rule}").stdout == output
+  })
+}
+
 test "a study with no pickups has no rates" with scenarios {
   with_tool(() => {
     result = run_command("--stays 365d --days 1 --trials 1 --fullness 5")
@@ -92,6 +101,7 @@ test "bad options are refused before anything is printed" with scenarios {
     )
     expect run_command("--rule lowest:height=2") == refusal("two rules are named lowest")
     expect run_command("--rule a:slack=1,slack=2") == refusal("--rule sets a term twice")
+    expect run_command("--tune --rule tuned:") == refusal("two rules are named tuned")
     expect run_command("--trials 0") == refusal("--trials must be at least 1 (see --help)")
     expect run_command("--fullness 50,101")
       == refusal("--fullness must be percentages, such as 50,70 (see --help)")

@@ -16,6 +16,7 @@ pub data Options {
   spread: Span = Span { hours: 12 },  // how early or late a truck can be
   missed: Percent = 5,  // the percentage of trucks that come a whole stay late
   rule: List<Text>,  // a rule of your own to rank as well, such as mine:height=1,buried=100
+  tune: Bool,  // search for better weights, and rank them as the rule "tuned"
   replay: Text?,  // the rule whose worst day is shown (the fullest level's winner by default)
   trials: TrialCount = 4000,  // sequences to play at each level
   days: DayCount = 30,  // days in each sequence
@@ -92,8 +93,12 @@ pub fn Options.entries(self) -> List<NamedRule> {
   entries
 }
 
-// Checks that each rule has its own name, and that --replay is one of them.
-pub fn Options.check_names(self, names: [Text]) {
+pub const tuned_name = "tuned"
+
+// Checks that each rule will have its own name, and that --replay is one of them.
+pub fn Options.check_names(self, entries: [NamedRule]) {
+  var names = entries.map(entry => entry.name)
+  if @tune { names.push(tuned_name) }
   for at, name in names {
     if names[..at].has(name) { fail Refusal { message: "two rules are named {name}" } }
   }
