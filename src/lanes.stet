@@ -25,36 +25,40 @@ fn packed(container: Container) -> i32 { i32((container.booked << ticket_bits) |
 // One truck. An opening container has nothing leaving, and a lane ends at nothing arriving.
 data Step { leaving: i32, arriving: i32, day: i32 }
 
-// The steps of up to 16 trials, one trial after another. It's packed once, for all the rules.
-pub type Batch { steps: List<Step>, starts: Row, trial_count: Size, containers: Size }
+const end = Step { leaving: nothing, arriving: nothing, day: 0 }
 
-pub fn Batch.new(trials: [Trial]) -> Batch {
-  require trials.size <= lane_count
+// The steps of up to 16 trials, one trial after another. It's packed once, for all the rules. Lanes
+// that have no trial start at the first step, and so end at once.
+pub type Batch {
+  steps: List<Step> = [end],
+  starts: Row = [0; lane_count],
+  trial_count: Size = 0,
+  most_containers: Size = 0,
+}
 
-  // Lanes that have no trial start at this first step, and so end at once.
-  end = Step { leaving: nothing, arriving: nothing, day: 0 }
-  var steps: List<Step> = [end], starts: Row = [0; lane_count], containers: Size = 0
-  steps.reserve(trials.sum(trial => trial.opening.size + trial.visits.size + 1))
-  for lane, trial in trials {
-    starts[lane] = i32(steps.size)
-    containers = max(containers, trial.opening.size)
-    var by_ticket = List<i32>()
-    for ticket, booked in trial.opening {
-      arriving = packed(Container { ticket, booked })
-      steps.push(Step { leaving: nothing, arriving, day: 0 })
-      by_ticket.push(arriving)
-    }
+pub fn Batch.new() -> Batch { Batch {} }
 
-    for visit in trial.visits {
-      arriving = packed(visit.arrival())
-      leaving = replace(edit by_ticket[visit.ticket], arriving)
-      steps.push(Step { leaving, arriving, day: i32(trial.day_of(visit)) })
-    }
+// Gives the trial the next lane.
+pub fn Batch.add(edit self, trial: Trial) {
+  require @trial_count < lane_count
 
-    steps.push(end)
+  @starts[@trial_count] = i32(@steps.size)
+  @trial_count += 1
+  @most_containers = max(@most_containers, trial.opening.size)
+  var by_ticket = List<i32>()
+  for ticket, booked in trial.opening {
+    arriving = packed(Container { ticket, booked })
+    @steps.push(Step { leaving: nothing, arriving, day: 0 })
+    by_ticket.push(arriving)
   }
 
-  Batch { steps, starts, trial_count: trials.size, containers }
+  for visit in trial.visits {
+    arriving = packed(visit.arrival())
+    leaving = replace(edit by_ticket[visit.ticket], arriving)
+    @steps.push(Step { leaving, arriving, day: i32(trial.day_of(visit)) })
+  }
+
+  @steps.push(end)
 }
 
 // A stack is kept from its top down, so that the top is in the same row in every lane, and the
@@ -215,7 +219,7 @@ fn Batch.counts<tiers>(self, stack_count: Size, rule: Rule) -> Counts {
 
 // Returns the outcome of each trial.
 pub fn Batch.play(self, shape: Shape, rule: Rule) -> List<Outcome> {
-  require @containers <= shape.capacity()
+  require @most_containers <= shape.capacity()
 
   counts = match shape.tiers {
     2 => @counts<2>(shape.stacks, rule)

@@ -13,9 +13,15 @@ fn Stack.containers(self, lane: Size) -> List<Container> {
   slots[..height].reversed().map(slot => Container { ticket: slot % 256, booked: slot / 256 })
 }
 
+fn batch_of(trials: [Trial]) -> Batch {
+  var batch = Batch.new()
+  for trial in trials { batch.add(trial) }
+  batch
+}
+
 fn expect_plain_bays<tiers>(shape: Shape, rule: Rule, trials: [Trial]) {
   var bays = empty_bays<tiers>(shape.stacks)
-  _ = bays.run(rule, Batch.new(trials))
+  _ = bays.run(rule, batch_of(trials))
   for lane, trial in trials {
     expect bays.stacks.map(stack => stack.containers(lane))
       == crane.bay_after(shape, rule, trial, trial.visits.size).stacks
@@ -23,7 +29,7 @@ fn expect_plain_bays<tiers>(shape: Shape, rule: Rule, trials: [Trial]) {
 }
 
 fn expect_plain_results(shape: Shape, rule: Rule, trials: [Trial]) {
-  expect Batch.new(trials).play(shape, rule) == trials.map(trial => crane.play(shape, rule, trial))
+  expect batch_of(trials).play(shape, rule) == trials.map(trial => crane.play(shape, rule, trial))
   match shape.tiers {
     2 => expect_plain_bays<2>(shape, rule, trials)
     3 => expect_plain_bays<3>(shape, rule, trials)

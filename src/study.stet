@@ -33,12 +33,13 @@ pub fn Study.tallies(self, level: Level, rules: [Rule]) -> List<Tally> {
     (edit totals, batch_number) => {
       done = batch_number * lane_count
       first = @first_trial + done
-      trials = List.filled_by(
-        min(lane_count, @trials - done),
-        lane => @traffic.trial(first + lane, level.containers),
-      )
-      pickups = trials.map(trial => trial.pickups())
-      batch = Batch.new(trials)
+      var batch = Batch.new(), pickups = List<Int>()
+      for lane in 0..min(lane_count, @trials - done) {
+        trial = @traffic.trial(first + lane, level.containers)
+        batch.add(trial)
+        pickups.push(trial.pickups())
+      }
+
       for at, rule in rules {
         for lane, outcome in batch.play(@shape, rule) {
           totals[at].add(Tally.of(first + lane, pickups[lane], outcome))
