@@ -93,3 +93,22 @@ test "the largest scores fit in a lane, in the largest bay" {
 
   expect_plain_results(shape, rule, [trial])
 }
+
+test "the moves so far are the same whichever trucks come later" (_run: u8) {
+  shape = any_shape()
+  past = Trial { ..any_trial(shape), warm_up_days: 1 }
+
+  // The later trucks are dated in the warm-up, so that only the past is counted.
+  futures = List.filled_by(lane_count, length => {
+    later = List.filled_by(length, _ => Visit {
+      minute: 0,
+      ticket: Sim.below(past.opening.size),
+      next_booked: 9,
+    })
+
+    Trial { ..past, visits: past.visits + later }
+  })
+
+  outcomes = batch_of(futures).play(shape, any_rule())
+  expect outcomes.all(outcome => outcome == outcomes[0])
+}
