@@ -37,8 +37,10 @@ pub spec fn Bay.copies(self, container: Container) -> Int {
   @stacks.sum(stack => stack.count(each => each == container))
 }
 
+pub fn Bay.size(self) -> Int { @stacks.sum(stack => stack.size) }
+
 pub fn Bay.new(shape: Shape) -> Bay {
-  claim result.shape == shape
+  claim result.shape == shape and result.size() == 0
   claim every stack in result.stacks { stack.is_empty() }
 
   Bay { shape, stacks: List.filled(shape.stacks, List<Container>()) }
@@ -57,7 +59,7 @@ pub fn Bay.put(edit self, stack: Size, container: Container) {
   proved require @has_room(stack)
 
   // The container goes on top, and nothing else moves.
-  claim @shape == old @shape
+  claim @shape == old @shape and @size() == (old self).size() + 1
   claim @stacks[stack] == (old @stacks)[stack] + [container]
   claim every other in 0..@stacks.size { other == stack or @stacks[other] == (old @stacks)[other] }
   claim every each: Container {
@@ -71,7 +73,7 @@ pub fn Bay.lift(edit self, stack: Size) -> Container {
   proved require stack < @stacks.size and not @stacks[stack].is_empty()
 
   // The top container comes off, and nothing else moves.
-  claim @shape == old @shape
+  claim @shape == old @shape and @size() == (old self).size() - 1
   claim @stacks[stack] + [result] == (old @stacks)[stack]
   claim every other in 0..@stacks.size { other == stack or @stacks[other] == (old @stacks)[other] }
   claim every each: Container {
@@ -79,4 +81,20 @@ pub fn Bay.lift(edit self, stack: Size) -> Container {
   }
 
   @stacks[stack].pop() else panic("the stack isn't empty")
+}
+
+// While the crane holds a container, a bay within its capacity has room for it, even outside the
+// stack that's being dug.
+pub proof fn has_room_somewhere(bay: Bay, barred: Size?) {
+  require bay.size() < bay.shape.capacity()
+  require if barred is some(stack) { stack < bay.stacks.size and not bay.stacks[stack].is_empty() }
+  claim any stack in 0..bay.stacks.size { barred != stack and bay.has_room(stack) }
+
+  except = barred else 0
+  others = bay.stacks.without(except)
+  sum_without(bay.stacks, except, stack => stack.size)
+  if every stack in others { stack.size >= bay.shape.tiers } {
+    sum_le(others, _ => bay.shape.tiers, stack => stack.size)
+    prove bay.stacks[except].is_empty()
+  }
 }

@@ -1,6 +1,6 @@
 // The plain simulation, which plays one bay a move at a time. It's what the lanes are checked
 // against, so it must share no logic with them.
-import ./bay { Bay, Container, Shape, Ticket }
+import ./bay { Bay, Container, Shape, Ticket, has_room_somewhere }
 import ./rule { Rule }
 import ./trial { Outcome, Trial }
 
@@ -11,12 +11,21 @@ pub data Shift { container: Container, to: Size }
 pub data Service { from: Size, shifts: List<Shift>, picked_up: Container, arrival_to: Size }
 
 fn place(edit bay: Bay, rule: Rule, container: Container, barred: Size?) -> Size {
-  claim bay.shape == (old bay).shape
+  proved require bay.size() < bay.shape.capacity()
+  proved require if barred is some(stack) {
+    stack < bay.stacks.size and not bay.stacks[stack].is_empty()
+  }
+
+  claim bay.shape == (old bay).shape and bay.size() == (old bay).size() + 1
+  claim if barred is some(stack) { bay.stacks[stack] == (old bay).stacks[stack] }
   claim every each: Container {
     bay.copies(each) == (old bay).copies(each) + Int(each == container)
   }
 
-  stack = rule.choose(bay, container, barred) else panic("a bay within its capacity has room")
+  choice = rule.choose(bay, container, barred)
+  proof has_room_somewhere(bay, barred)
+  prove choice is not none
+  stack = choice else panic("it's proved that there's room")
   bay.put(stack, container)
   stack
 }
@@ -24,6 +33,8 @@ fn place(edit bay: Bay, rule: Rule, container: Container, barred: Size?) -> Size
 // Digs out the container that has `ticket`, hands it over, and stacks the one that arrives. It
 // isn't told the time, or anything of the trucks to come.
 pub fn serve(edit bay: Bay, rule: Rule, ticket: Ticket, arrival: Container) -> Service {
+  require bay.size() <= bay.shape.capacity()
+  claim bay.shape == (old bay).shape and bay.size() == (old bay).size()
   claim result.picked_up.ticket == ticket
 
   // That container leaves, the new one comes in, and no other is lost or doubled.
@@ -35,10 +46,11 @@ pub fn serve(edit bay: Bay, rule: Rule, ticket: Ticket, arrival: Container) -> S
   from = bay.stack_of(ticket) else panic("every ticket of a trial is in the bay")
   var shifts = List<Shift>()
   loop {
-    invariant from < bay.stacks.size
+    invariant bay.shape == (old bay).shape and bay.size() == (old bay).size()
+    invariant from < bay.stacks.size and bay.stacks[from].any(each => each.ticket == ticket)
     invariant every each: Container { bay.copies(each) == (old bay).copies(each) }
+    decreases bay.stacks[from].size
 
-    if bay.stacks[from].is_empty() { panic("the wanted container is in this stack") }
     container = bay.lift(from)
     if container.ticket == ticket {
       arrival_to = place(edit bay, rule, arrival, none)
