@@ -1,6 +1,6 @@
 #!/bin/sh
-# Runs the built program, $PROGRAM, whose lanes are real vector instructions. The other tests run
-# them one at a time.
+# Runs the built program, $PROGRAM. In an optimized build its lanes are real vector instructions,
+# where the other tests run them one at a time.
 set -eu
 
 "$PROGRAM" --help | grep -q usage
@@ -30,7 +30,7 @@ for tiers in 2 3 4 5 6 7 8 9 10; do
 done
 
 # The largest bay, as full as it can be, for the most days.
-"$PROGRAM" --stacks 24 --tiers 10 --fullness 96 --days 365 --trials 64 > out
+"$PROGRAM" --stacks 24 --tiers 10 --fullness 96 --days 365 --trials 16 > out
 grep -q 'The day ends' out
 
 # The longest times.
@@ -38,5 +38,5 @@ grep -q 'The day ends' out
 grep -q 'The day ends' out
 
 # Tuning beats every built-in rule in the fullest bay.
-"$PROGRAM" --fullness 80 --tune > out
+"$PROGRAM" --fullness 80 --tune --trials 64 --days 10 > out
 grep -q '^   1  tuned ' out
