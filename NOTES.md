@@ -18,3 +18,19 @@ SPEC.md is a short brief, so these were decided here. Each changes the numbers.
 5. A rule sees booked pickup times, and never when a truck will really come.
 6. The comparison is fair: every rule meets the same trucks, and the same options give the same
    report.
+
+## Other rules
+- Fullness is a share of all the slots, rounded to the nearest container. Levels that come to the
+  same number of containers are played once.
+- A level has to leave `tiers - 1` slots free, or the bottom of a full stack couldn't be dug out. A
+  fuller level that's asked for is refused, and a default one is left out.
+- The limits on the bay and on times are there because a lane keeps a container in 32 bits: 8 to
+  tell it from the others, and 15 for its booked hour. Its score has to fit in 32 bits too.
+- A trial begins with containers that are partway through their stays, and a warm-up of the longest
+  stay, in whole days, which isn't counted.
+- Bookings are for a whole hour, and even a reliable truck comes at any minute of it. A truck never
+  comes before its container, so a spread that's longer than the stay makes trucks late on average.
+- Trucks come at all hours, with no nights or weekends.
+- A stay range with no share has a share of 1, and shares needn't add up to 100.
+- Rules with equal counts share a rank. Of equally bad days, the first is replayed.
+- `+/-` is shown as `-` with fewer than 30 trials, and so is the rate if there were no pickups.

@@ -1,3 +1,109 @@
 # stacktrials
 
-Finds the stacking rule that causes the least digging in a container bay.
+Finds the stacking rule that causes the least digging in a container bay. It plays thousands of
+arrival and pickup sequences, ranks the rules by their extra moves at each fullness level, and
+replays the winner's worst day move by move.
+
+    stet build -o stacktrials
+    ./stacktrials --stacks 5 --tiers 4 --fullness 75 --stays 2d-6d --spread 6h
+
+```text
+75% full: 15 containers, 429,037 pickups
+rank  rule           extra moves  per 100 pickups  +/-  worst day
+   1  min-max            396,058             92.3  0.3         19
+   2  cautious           405,505             94.5  0.3         19
+   3  nearest-time       415,013             96.7  0.3         18
+   4  fewest-buried      442,372            103.1  0.2         16
+   5  lowest             506,395            118.0  0.2         18
+   6  leftmost           577,646            134.6  0.2         20
+
+The worst day for min-max at 75% full was day 13 of trial 3,473.
+Containers are numbered in the order of their bookings, so 1 is due first.
+
+00:03  A truck comes for 3, booked for 00:00 today
+   13   .  18   .  10    13 moves from A to B
+  [ 3]  .   5   .   4    3 leaves from A
+    7  24   9   .   6    23 arrives on B, booked for 07:00 in 4 days
+   12   8  11   1   2
+    A   B   C   D   E
+```
+
+An extra move takes a container off the one that a truck has come for. `+/-` is the 95% confidence
+interval of the rate beside it, and `worst day` is the most extra moves in one day of any trial.
+
+## Options
+
+| Option | Default | Meaning |
+|-|-|-|
+| `--stacks N` | 6 | Stacks in the bay, from 2 to 24 |
+| `--tiers N` | 5 | The height limit, from 2 to 10 |
+| `--fullness LIST` | `40,60,80` | Percentages of the slots to keep filled |
+| `--stays LIST` | `1d-3d:60,3d-10d:40` | Booked stays, from `1h` to `365d`. Here 60 in 100 are for 1 to 3 days |
+| `--spread TIME` | `12h` | How early or late a truck can be. Small errors are likelier |
+| `--missed N` | 5 | The percentage of trucks that miss their appointment and come a whole stay later |
+| `--rule RULE` | | A rule of your own to rank as well. It can be repeated |
+| `--tune` | | Search for better weights, and rank them as `tuned` |
+| `--replay NAME` | the winner | The rule whose worst day is replayed, at the fullest level |
+| `--trials N` | 4000 | Sequences to play at each level |
+| `--days N` | 30 | Days in each sequence, up to 365 |
+| `--seed N` | 1 | Chooses the sequences |
+
+A mistake in the options exits with 2.
+
+## Stacking rules
+
+A rule scores each stack that has room, and the container goes on the lowest score, or the leftmost
+in a tie. That holds both for an arrival and for a container that's dug out. The container is *due*
+`margin` hours after its booking, and it *buries* those in the stack that are booked before then.
+
+| Weight | Is added |
+|-|-|
+| `height` | for each container in the stack |
+| `empty` | if the stack is empty |
+| `buries` | if it would bury any container |
+| `buried` | for each container that it would bury |
+| `overrun` | if it would bury any, for each hour that it's due after the stack's soonest booking |
+| `slack` | if it would bury none, for each hour that it's due before the stack's soonest booking |
+
+Weights are whole numbers from -30000 to 30000, and any that you leave out are 0. The report lists
+every rule in the form that `--rule` takes, so you can start from one of them.
+
+    ./stacktrials --rule mine:height=-5,buried=300,overrun=1,margin=2 --replay mine
+    ./stacktrials --spread 3d --missed 20 --fullness 70 --tune
+
+`--tune` looks for one rule with the fewest extra moves over all the levels, so give it one level to
+get a rule for that level. It practices on other trials than those that it's ranked on. It finds a
+good rule, which may not be the best.
+
+## Speed
+
+Sixteen bays are played at once, one in each SIMD lane, on every core. On four cores with AVX-512
+the default study takes 0.1 s, and about twice that with AVX2. The lanes are some 13 times as fast
+as the plain simulation. `--tune` takes 5 s in the default bay, and a minute in one of 12 by 8.
+Memory is about 13 MB, and grows with the pickups in one trial, to 450 MB a core for a year of
+one-hour stays in the largest bay.
+
+## What's proved and what's tested
+
+There are two simulations. The lanes (src/lanes.stet) count the moves for the tables, and a plain
+one (src/crane.stet) plays the replay.
+
+**Proved, of the plain simulation:**
+- Only the top container of a stack ever moves, and no stack is higher than the limit.
+- A truck leaves with the container that it came for, and no other is lost or doubled.
+- The crane always has room to set a container down.
+- A container goes on the lowest-scoring stack that has room, and never back on the stack that it's
+  being dug out of. Working out the score is only tested.
+
+**Only tested:**
+- The lanes give the plain simulation's counts, and have the same containers in the same places
+  after each truck. That's how the rules above are checked for the lanes.
+- A rule never sees when a truck will really come. It's given only the stacks and the container to
+  place, which hold booked times alone, and a test changes the later trucks to see that the earlier
+  counts stay the same.
+- The traffic follows the options, every rule meets the same trucks, and the same options give the
+  same report.
+- The ranking, the tuning and the printed report. One test reads the replay back and follows its
+  moves.
+
+**Checked on every run:** the replayed day has as many extra moves as the lanes counted for it.
