@@ -90,10 +90,11 @@ one (src/crane.stet) plays the replay.
 
 **Proved, of the plain simulation:**
 - Only the top container of a stack ever moves, and no stack is higher than the limit.
-- A truck leaves with the container that it came for, and no other is lost or doubled.
+- A truck leaves with a container that has the number it asked for, and no other is lost or doubled.
+  That no two containers in the bay have the same number is only tested.
 - The crane always has room to set a container down.
-- A container goes on the lowest-scoring stack that has room, and never back on the stack that it's
-  being dug out of. Working out the score is only tested.
+- A rule picks the lowest-scoring stack that has room, apart from the one that's being dug.
+  Working out the score is only tested.
 
 **Only tested:**
 - The lanes give the plain simulation's counts, and have the same containers in the same places

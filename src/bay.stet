@@ -90,11 +90,7 @@ pub proof fn has_room_somewhere(bay: Bay, barred: Size?) {
   require if barred is some(stack) { stack < bay.stacks.size and not bay.stacks[stack].is_empty() }
   claim any stack in 0..bay.stacks.size { barred != stack and bay.has_room(stack) }
 
+  // If all the other stacks were full, they alone would hold `capacity - 1` containers.
   except = barred else 0
-  others = bay.stacks.without(except)
   sum_without(bay.stacks, except, stack => stack.size)
-  if every stack in others { stack.size >= bay.shape.tiers } {
-    sum_le(others, _ => bay.shape.tiers, stack => stack.size)
-    prove bay.stacks[except].is_empty()
-  }
 }

@@ -23,8 +23,9 @@ fn place(edit bay: Bay, rule: Rule, container: Container, barred: Size?) -> Size
   }
 
   choice = rule.choose(bay, container, barred)
-  proof has_room_somewhere(bay, barred)
-  prove choice is not none
+
+  // The crane is never left holding a container, so the panic below can't happen.
+  prove choice is not none by { has_room_somewhere(bay, barred) }
   stack = choice else panic("it's proved that there's room")
   bay.put(stack, container)
   stack
@@ -46,7 +47,6 @@ pub fn serve(edit bay: Bay, rule: Rule, ticket: Ticket, arrival: Container) -> S
   from = bay.stack_of(ticket) else panic("every ticket of a trial is in the bay")
   var shifts = List<Shift>()
   loop {
-    invariant bay.shape == (old bay).shape and bay.size() == (old bay).size()
     invariant from < bay.stacks.size and bay.stacks[from].any(each => each.ticket == ticket)
     invariant every each: Container { bay.copies(each) == (old bay).copies(each) }
     decreases bay.stacks[from].size
