@@ -1,46 +1,76 @@
 import sim
-import ./bay { max_stacks, max_tiers }
+import ./bay { Container, max_tiers }
 import ./crane
 import ./rule { max_weight }
 import ./samples { any_rule, any_shape, any_trial }
-import ./trial { Visit }
+import ./trial { Trial, Visit }
 
-// Unpacks one lane's stack, from the ground up.
-fn Stack.containers(self, lane: Size) -> List<Container> {
-  slots = @slots.map(row => row[lane])
-  height = @height[lane]
-  expect slots[height..].all(slot => slot == vacant)
-  slots[..height].reversed().map(slot => Container { ticket: slot % 256, booked: slot / 256 })
+fn tape_of(trials: [Trial]) -> Tape {
+  var tape = Tape.new()
+  for number, trial in trials { tape.add(number, trial) }
+  tape
 }
 
-fn batch_of(trials: [Trial]) -> Batch {
-  var batch = Batch.new()
-  for trial in trials { batch.add(trial) }
-  batch
+// Unpacks a lane's stacks from the ground up, as they'll be once its crane has set its load down.
+fn Lanes.stacks(self, count: StackCount, lane: Size) -> List<List<Container>> {
+  List.filled_by(count, at => {
+    slots = @bays.stacks[at].slots.map(row => row[lane])
+    height = slots.count(slot => slot != vacant)
+    expect slots[height..].all(slot => slot == vacant)
+    var keys = slots[..height].reversed()
+    if Int(@cranes.to[lane]) == at { keys.push(@cranes.holding[lane]) }
+    keys.map(key => Container { ticket: key % 256, booked: key / 256 })
+  })
 }
 
-fn expect_plain_bays<tiers>(shape: Shape, rule: Rule, trials: [Trial]) {
-  var bays = empty_bays<tiers>(shape.stacks)
-  _ = bays.run(rule, batch_of(trials))
-  for lane, trial in trials {
-    expect bays.stacks.map(stack => stack.containers(lane))
-      == crane.bay_after(shape, rule, trial, trial.visits.size).stacks
+// Gives each trial a lane, and returns its bay after each of its rounds.
+fn bays_by_round<tiers>(shape: Shape, rule: Rule, trials: [Trial]) -> List<List<Bay>> {
+  (count, weights, tape) = (shape.stacks, Weights.new(rule), tape_of(trials))
+  var lanes = new_lanes<tiers>(), bays = trials.map(_ => List<Bay>()), ended: u64 = 0
+  var free = lanes_where<n>(_ => true)
+  while ended.count_ones() < trials.size {
+    for lane in 0..n {
+      start = tape.tracks[lane % trials.size].start
+      if has(free, lane) { lanes.begin(count, weights, tape, lane, start) }
+    }
+
+    free = lanes.round(count, weights, tape)
+    for lane, edit history in bays {
+      if not has(ended, lane) { history.push(lanes.stacks(count, lane)) }
+      if has(free, lane) { ended |= u64(1) << lane }
+    }
+  }
+
+  bays
+}
+
+type Bay = List<List<Container>>
+
+fn histories(shape: Shape, rule: Rule, trials: [Trial]) -> List<List<Bay>> {
+  match shape.tiers {
+    2 => bays_by_round<2>(shape, rule, trials)
+    3 => bays_by_round<3>(shape, rule, trials)
+    4 => bays_by_round<4>(shape, rule, trials)
+    5 => bays_by_round<5>(shape, rule, trials)
+    6 => bays_by_round<6>(shape, rule, trials)
+    7 => bays_by_round<7>(shape, rule, trials)
+    8 => bays_by_round<8>(shape, rule, trials)
+    9 => bays_by_round<9>(shape, rule, trials)
+    10 => bays_by_round<10>(shape, rule, trials)
+    else => panic("every TierCount has an arm")
   }
 }
 
+fn expect_plain_costs(shape: Shape, rule: Rule, trials: [Trial]) {
+  expect play(tape_of(trials), shape, rule)
+    == trials.map(trial => crane.play(shape, rule, trial).cost())
+}
+
 fn expect_plain_results(shape: Shape, rule: Rule, trials: [Trial]) {
-  expect batch_of(trials).play(shape, rule) == trials.map(trial => crane.play(shape, rule, trial))
-  match shape.tiers {
-    2 => expect_plain_bays<2>(shape, rule, trials)
-    3 => expect_plain_bays<3>(shape, rule, trials)
-    4 => expect_plain_bays<4>(shape, rule, trials)
-    5 => expect_plain_bays<5>(shape, rule, trials)
-    6 => expect_plain_bays<6>(shape, rule, trials)
-    7 => expect_plain_bays<7>(shape, rule, trials)
-    8 => expect_plain_bays<8>(shape, rule, trials)
-    9 => expect_plain_bays<9>(shape, rule, trials)
-    10 => expect_plain_bays<10>(shape, rule, trials)
-    else => panic("every TierCount has an arm")
+  expect_plain_costs(shape, rule, trials)
+  for lane, history in histories(shape, rule, trials) {
+    trial = trials[lane]
+    expect history.last() == crane.bay_after(shape, rule, trial, trial.visits.size).stacks
   }
 }
 
@@ -59,6 +89,12 @@ test "each lane ends with the plain simulation's counts and bay" (_run: u8) {
   shape = any_shape()
   trials = List.filled_by(sim.one_of([lane_count, Sim.below(lane_count)]), _ => any_trial(shape))
   expect_plain_results(shape, any_rule(), trials)
+}
+
+test "a lane's next trial isn't affected by its last" (_run: u8) {
+  shape = Shape { stacks: 2 + Sim.below(2), tiers: 2 + Sim.below(2) }
+  trials = List.filled_by(lane_count + 1 + Sim.below(2 * lane_count), _ => any_trial(shape))
+  expect_plain_costs(shape, any_rule(), trials)
 }
 
 test "the bays agree after every truck" (_run: u8) {
@@ -96,12 +132,10 @@ test "the largest scores fit in a lane, in the largest bay" {
 
 test "the moves so far are the same whichever trucks come later" (_run: u8) {
   shape = any_shape()
-  past = Trial { ..any_trial(shape), warm_up_days: 1 }
-
-  // The later trucks are dated in the warm-up, so that only the past is counted.
+  past = any_trial(shape)
   futures = List.filled_by(lane_count, length => {
     later = List.filled_by(length, _ => Visit {
-      minute: 0,
+      minute: past.visits.last()?.minute else 0,
       ticket: Sim.below(past.opening.size),
       next_booked: 9,
     })
@@ -109,6 +143,7 @@ test "the moves so far are the same whichever trucks come later" (_run: u8) {
     Trial { ..past, visits: past.visits + later }
   })
 
-  outcomes = batch_of(futures).play(shape, any_rule())
-  expect outcomes.all(outcome => outcome == outcomes[0])
+  // The first lane has no later trucks.
+  by_lane = histories(shape, any_rule(), futures)
+  expect by_lane.all(history => history.starts_with(by_lane[0]))
 }

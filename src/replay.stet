@@ -116,10 +116,11 @@ pub fn worst_day(study: Study, level: Level, standing: Standing) -> Text {
   worst =
     standing.tally.worst else return "There's no bad day to replay: {subject} never had to dig.\n"
   trial = study.traffic.trial(worst.trial, level.containers)
-  (story, extra_moves) = tell_day(study.shape, standing.entry.rule, trial, worst.day)
+  day = crane.play(study.shape, standing.entry.rule, trial).worst_day
+  (story, extra_moves) = tell_day(study.shape, standing.entry.rule, trial, day)
   if extra_moves != worst.extra_moves { panic("the lanes and the plain simulation disagree") }
 
-  "The worst day for {subject} was day {worst.day} of trial {(worst.trial + 1).with_commas()}.\n"
+  "The worst day for {subject} was day {day} of trial {(worst.trial + 1).with_commas()}.\n"
     + "Containers are numbered in the order of their bookings, so 1 is due first.\n"
     + story
 }

@@ -24,7 +24,7 @@ test "the totals are those of the plain simulation, whether or not the last batc
     for number in study.first_trial..study.first_trial + study.trials {
       trial = study.traffic.trial(number, 8)
       pickups = trial.visits.count(visit => visit.minute >= 1440)
-      tally.add(Tally.of(number, pickups, crane.play(study.shape, rule, trial)))
+      tally.add(Tally.of(number, pickups, crane.play(study.shape, rule, trial).cost()))
     }
 
     tally

@@ -1,13 +1,18 @@
 // What one rule cost over many trials. The sums are exact, so their order doesn't matter.
-import ./trial { Outcome }
+import ./trial { Cost }
 
-pub data BadDay { trial: Int, day: Int, extra_moves: Int }
+pub data BadDay { trial: Int, extra_moves: Int }
+
+fn BadDay.is_worse_than(self, worst: BadDay?) -> Bool {
+  other = worst else return true
+  (@extra_moves, other.trial) > (other.extra_moves, @trial)
+}
 
 pub data Tally {
   trials: Int = 0,
   pickups: Int = 0,
   extra_moves: Int = 0,
-  worst: BadDay? = none,  // The first of the worst days, or none if there was no digging.
+  worst: BadDay? = none,  // The lowest trial with the worst day, or none if none had digging.
 
   // These three give the uncertainty.
   pickups_squared: i128 = 0,
@@ -15,29 +20,29 @@ pub data Tally {
   pickups_by_moves: i128 = 0,
 }
 
-pub fn Tally.of(trial: Int, pickups: Int, outcome: Outcome) -> Tally {
-  worst = BadDay { trial, day: outcome.worst_day, extra_moves: outcome.worst_day_moves }
+pub fn Tally.of(trial: Int, pickups: Int, cost: Cost) -> Tally {
+  worst = BadDay { trial, extra_moves: cost.worst_day_moves }
   Tally {
     trials: 1,
     pickups,
-    extra_moves: outcome.extra_moves,
+    extra_moves: cost.extra_moves,
     worst: if worst.extra_moves > 0 { worst } else { none },
     pickups_squared: i128(pickups) * pickups,
-    moves_squared: i128(outcome.extra_moves) * outcome.extra_moves,
-    pickups_by_moves: i128(pickups) * outcome.extra_moves,
+    moves_squared: i128(cost.extra_moves) * cost.extra_moves,
+    pickups_by_moves: i128(pickups) * cost.extra_moves,
   }
 }
 
 pub fn Tally.worst_day_moves(self) -> Int { @worst?.extra_moves else 0 }
 
-pub fn Tally.add(edit self, later: Tally) {
-  @trials += later.trials
-  @pickups += later.pickups
-  @extra_moves += later.extra_moves
-  if later.worst_day_moves() > @worst_day_moves() { @worst = later.worst }
-  @pickups_squared += later.pickups_squared
-  @moves_squared += later.moves_squared
-  @pickups_by_moves += later.pickups_by_moves
+pub fn Tally.add(edit self, other: Tally) {
+  @trials += other.trials
+  @pickups += other.pickups
+  @extra_moves += other.extra_moves
+  if other.worst is some(day) and day.is_worse_than(@worst) { @worst = day }
+  @pickups_squared += other.pickups_squared
+  @moves_squared += other.moves_squared
+  @pickups_by_moves += other.pickups_by_moves
 }
 
 // Extra moves per pickup, or none if there were no pickups.

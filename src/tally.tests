@@ -1,18 +1,22 @@
-// Each trial is given as its pickups and extra moves, all on its second day.
+// Each trial is given as its pickups and extra moves, all on one day.
 fn tally_of(trials: [(Int, Int)]) -> Tally {
   var tally = Tally {}
   for number, (pickups, moves) in trials {
-    outcome = Outcome { extra_moves: moves, worst_day: 2, worst_day_moves: moves }
-    tally.add(Tally.of(number, pickups, outcome))
+    tally.add(Tally.of(number, pickups, Cost { extra_moves: moves, worst_day_moves: moves }))
   }
 
   tally
 }
 
 test "the worst day is the first with the most moves" {
-  expect tally_of([(5, 1), (5, 4), (5, 4), (5, 0)]).worst
-    == BadDay { trial: 1, day: 2, extra_moves: 4 }
+  expect tally_of([(5, 1), (5, 4), (5, 4), (5, 0)]).worst == BadDay { trial: 1, extra_moves: 4 }
   expect tally_of([(5, 0)]).worst is none
+}
+
+test "the worst day is the same whichever order the trials are added in" {
+  var tally = Tally {}
+  for number in [7, 3, 5] { tally.add(Tally.of(number, 5, Cost { worst_day_moves: 4 })) }
+  expect tally.worst?.trial == 3
 }
 
 test "the rate is over all pickups" {

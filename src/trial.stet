@@ -27,3 +27,10 @@ pub fn Trial.pickups(self) -> Int { @visits.count(visit => @day_of(visit) >= 1) 
 // What a trial cost under one rule. The worst day is the first that had the most extra moves, or 0
 // if none had any.
 pub data Outcome { extra_moves: Int = 0, worst_day: Int = 0, worst_day_moves: Int = 0 }
+
+// The part of an outcome that the lanes count. Only a replay needs to know which day was the worst.
+pub data Cost { extra_moves: Int = 0, worst_day_moves: Int = 0 }
+
+pub fn Outcome.cost(self) -> Cost {
+  Cost { extra_moves: @extra_moves, worst_day_moves: @worst_day_moves }
+}
