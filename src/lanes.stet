@@ -14,26 +14,26 @@ import cpu/simd512
 import ./bay { Shape, StackCount, max_stacks }
 import ./mask { has, lanes_where }
 import ./rule { Rule }
-import ./tape { Tape, key_mask, tie_bits, trial_ends }
+import ./scores
+import ./tape { Tape }
 import ./trial { Cost }
+import ./word { Shift, Word }
 
-pub const lane_count = 16
-const n = lane_count
-
-type Row = [u32; n]
-
-const vacant = u32.max_value()  // An empty slot, which is later than any container.
+// The lanes fill a vector of 64 bytes, with words of 16 bits where those will do.
+const narrow_lanes = 32
+pub const wide_lanes = 16
 
 // A rule as the lanes use it.
-data Weights {
-  base: u32,
-  height: u32,
-  empty: u32,
-  buries: u32,
-  buried: u32,
-  per_hour_buried: u32,  // This and `slack` are both for each hour from due to soonest.
-  slack: u32,
-  margin: u32,
+data Weights<W: Word> {
+  base: W,
+  height: W,
+  empty: W,
+  buries: W,
+  buried: W,
+  per_hour_buried: W,  // This and `slack` are both for each hour from due to soonest.
+  slack: W,
+  margin: W,
+  tie_bits: Shift,
 
   // The work for a weight of 0 is skipped.
   needs_height: Bool,
@@ -41,17 +41,24 @@ data Weights {
   needs_soonest: Bool,
 }
 
-fn Weights.new(rule: Rule) -> Weights {
-  base = 1 << 31  // The ranges of Weight, Margin and Hour keep a score within 1.3 billion of 0.
+// Returns none unless a word can hold every score and due time, below the one that means "vacant".
+fn weights_for<W: Word>(rule: Rule, shape: Shape, tape: Tape) -> Weights<W>? {
+  (low, high) = scores.range(rule, shape.tiers, tape.span)
+  most = W.most.number()
+  if high - low >= most or tape.width.key_mask + (rule.margin << tape.tie_bits) >= most {
+    return none
+  }
+
   Weights {
-    base: u32(base),
-    height: u32.wrap(rule.height),
-    empty: u32(base + rule.empty),
-    buries: u32.wrap(rule.buries),
-    buried: u32.wrap(rule.buried),
-    per_hour_buried: u32.wrap(-rule.overrun),
-    slack: u32.wrap(rule.slack),
-    margin: u32(rule.margin),
+    base: W.modulo(-low),
+    height: W.modulo(rule.height),
+    empty: W.modulo(rule.empty - low),
+    buries: W.modulo(rule.buries),
+    buried: W.modulo(rule.buried),
+    per_hour_buried: W.modulo(-rule.overrun),
+    slack: W.modulo(rule.slack),
+    margin: W.modulo(rule.margin),
+    tie_bits: tape.tie_bits,
     needs_height: rule.height != 0,
     needs_count: rule.buried != 0,
     needs_soonest: rule.buries != 0 or rule.overrun != 0 or rule.slack != 0,
@@ -59,37 +66,38 @@ fn Weights.new(rule: Rule) -> Weights {
 }
 
 // A stack is kept from its top down, so that the top is in the same row in every lane, and the
-// vacant slots come last. With `tiers` known to the compiler, the loops over them are unrolled.
-data Stack<tiers> {
-  slots: [Row; tiers],
-  height_score: Row,  // The base, and what its height adds.
-  number: Row,        // Loading this is cheaper than broadcasting the loop's counter.
+// vacant slots come last. Those hold `W.most`, which is later than any container. With `tiers`
+// known to the compiler, the loops over them are unrolled.
+data Stack<W: Word, tiers, n> {
+  slots: [[W; n]; tiers],
+  height_score: [W; n],  // The base, and what its height adds.
+  number: [W; n],        // Loading this is cheaper than broadcasting the loop's counter.
 }
 
 // This is an array and not a List, whose rows wouldn't be aligned with cache lines.
-type Bays<tiers> {
-  stacks: [Stack<tiers>; max_stacks],
+type Bays<W: Word, tiers, n> {
+  stacks: [Stack<W, tiers, n>; max_stacks],
   undisturbed: [u64; max_stacks],  // For each stack, the lanes that aren't digging in it.
 }
 
 // The container that each lane's crane holds, and the stack that it's going to.
-data Cranes { holding: Row, to: Row }
+data Cranes<W: Word, n> { holding: [W; n], to: [W; n] }
 
 // Sets down the cranes' containers, and then lifts the top off the stack that has the wanted one.
 // Returns what was lifted, which is `wanted` if that isn't in the bay.
 inline fn Bays.put_and_lift(
   edit self,
   count: StackCount,
-  weights: Weights,
-  cranes: Cranes,
-  wanted: Row,
+  weights: Weights<W>,
+  cranes: Cranes<W, n>,
+  wanted: [W; n],
   needs_height: Bool,
-) -> Row {
+) -> [W; n] {
   var lifted = copy wanted
   for at in 0..count {
     edit stack = @stacks[at]
     passed_over = lanes_where<n>(k => cranes.to[k] != stack.number[k])
-    var slots = [[vacant; n]; tiers + 1], above = cranes.holding
+    var slots = [[W.most; n]; tiers + 1], above = cranes.holding
     for tier in 0..tiers {
       was = stack.slots[tier]
       for k in 0..n {
@@ -122,8 +130,8 @@ inline fn Bays.put_and_lift(
     if needs_height {
       for k in 0..n {
         was = stack.height_score[k]
-        score = if has(passed_over, k) { was -% weights.height } else { was }
-        stack.height_score[k] = if has(keeps, k) { score +% weights.height } else { score }
+        score = if has(passed_over, k) { was.minus(weights.height) } else { was }
+        stack.height_score[k] = if has(keeps, k) { score.plus(weights.height) } else { score }
       }
     }
   }
@@ -136,18 +144,18 @@ inline fn Bays.put_and_lift(
 inline fn Bays.choose(
   self,
   count: StackCount,
-  weights: Weights,
-  container: Row,
+  weights: Weights<W>,
+  container: [W; n],
   needs_count: Bool,
   needs_soonest: Bool,
-) -> Row {
-  var due: Row = [0; n], due_key: Row = [0; n]
+) -> [W; n] {
+  var due = [W.most; n], due_key = [W.most; n]
   for k in 0..n {
-    due[k] = (container[k] >> tie_bits) +% weights.margin
-    due_key[k] = due[k] <<% tie_bits
+    due[k] = container[k].shifted_down(weights.tie_bits).plus(weights.margin)
+    due_key[k] = due[k].shifted_up(weights.tie_bits)
   }
 
-  var best: Row = [vacant; n], best_score: Row = [u32.max_value(); n]
+  var best = [W.most; n], best_score = [W.most; n]
   for at in 0..count {
     stack = @stacks[at]
     var score = copy stack.height_score
@@ -157,7 +165,7 @@ inline fn Bays.choose(
       for tier in 0..tiers - 1 {
         for k in 0..n {
           is_buried = stack.slots[tier][k] < due_key[k]
-          score[k] = if is_buried { score[k] +% weights.buried } else { score[k] }
+          score[k] = if is_buried { score[k].plus(weights.buried) } else { score[k] }
         }
       }
     }
@@ -170,16 +178,16 @@ inline fn Bays.choose(
 
       for k in 0..n {
         buries = soonest[k] < due_key[k]
-        hours = (soonest[k] >> tie_bits) -% due[k]
-        timing = hours *% (if buries { weights.per_hour_buried } else { weights.slack })
-        score[k] = (if buries { score[k] +% weights.buries } else { score[k] }) +% timing
+        hours = soonest[k].shifted_down(weights.tie_bits).minus(due[k])
+        timing = hours.times(if buries { weights.per_hour_buried } else { weights.slack })
+        score[k] = (if buries { score[k].plus(weights.buries) } else { score[k] }).plus(timing)
       }
     }
 
     undisturbed = @undisturbed[at]
     for k in 0..n {
-      total = if stack.slots[0][k] == vacant { weights.empty } else { score[k] }
-      has_room = stack.slots[tiers - 1][k] == vacant
+      total = if stack.slots[0][k] == W.most { weights.empty } else { score[k] }
+      has_room = stack.slots[tiers - 1][k] == W.most
       is_better = has(undisturbed, k) & has_room & (total < best_score[k])
       best[k] = if is_better { stack.number[k] } else { best[k] }
       best_score[k] = if is_better { total } else { best_score[k] }
@@ -190,12 +198,33 @@ inline fn Bays.choose(
 }
 
 // Each lane's step. The one after it is read a round early, to hide the time that reading takes.
-data Reader { wanted: Row, arriving: Row, next_at: [i32; n], next_wanted: Row, next_arriving: Row }
+data Reader<W: Word, n> {
+  wanted: [W; n],
+  arriving: [W; n],
+  next_at: [i32; n],
+  next_wanted: [W; n],
+  next_arriving: [W; n],
+}
+
+inline fn step_at<W: Word>(tape: Tape, at: Size) -> (W, W) {
+  (leaving, arriving) = tape.step(at)
+  (W.low_bits_of(leaving), W.low_bits_of(arriving))
+}
 
 inline fn Reader.read_ahead(edit self, tape: Tape) {
-  for k in 0..n {
-    at = @next_at[k] *% 2
-    (@next_wanted[k], @next_arriving[k]) = (tape.words[at], tape.words[at +% 1])
+  if n == wide_lanes and tape.width is :wide {
+    for k in 0..n {
+      at = @next_at[k] *% 2
+      @next_wanted[k] = W.low_bits_of(tape.words[at])
+      @next_arriving[k] = W.low_bits_of(tape.words[at +% 1])
+    }
+  } else {
+    var words = [u32(0); n]
+    for k in 0..n { words[k] = tape.words[@next_at[k]] }
+    for k in 0..n {
+      @next_wanted[k] = W.low_bits_of(words[k] & 0xffff)
+      @next_arriving[k] = W.low_bits_of(words[k] >> 16)
+    }
   }
 }
 
@@ -213,26 +242,33 @@ inline fn Reader.advance(edit self, tape: Tape, reached: u64) {
 }
 
 // `per_move` is 0 until a lane's warm-up ends, and then 1.
-data Counts { per_move: Row, extra_moves: Row, today: Row, worst_day: Row }
+data Counts<W: Word, n> { per_move: [W; n], extra_moves: [W; n], today: [W; n], worst_day: [W; n] }
 
 inline fn Counts.add(edit self, digging: u64, day_ends: u64) {
   for k in 0..n {
     (moves, today) = (@extra_moves[k], @today[k])
-    @extra_moves[k] = if has(digging, k) { moves +% @per_move[k] } else { moves }
-    so_far = if has(digging, k) { today +% @per_move[k] } else { today }
+    @extra_moves[k] = if has(digging, k) { moves.plus(@per_move[k]) } else { moves }
+    so_far = if has(digging, k) { today.plus(@per_move[k]) } else { today }
     @worst_day[k] = max(@worst_day[k], so_far)
-    @today[k] = if has(day_ends, k) { 0 } else { so_far }
-    @per_move[k] = if has(day_ends, k) { 1 } else { @per_move[k] }
+    @today[k] = if has(day_ends, k) { W.low_bits_of(0) } else { so_far }
+    @per_move[k] = if has(day_ends, k) { W.low_bits_of(1) } else { @per_move[k] }
   }
 }
 
-type Lanes<tiers> { bays: Bays<tiers>, cranes: Cranes, reader: Reader, counts: Counts }
+type Lanes<W: Word, tiers, n> {
+  bays: Bays<W, tiers, n>,
+  cranes: Cranes<W, n>,
+  reader: Reader<W, n>,
+  counts: Counts<W, n>,
+  key_mask: W,
+  trial_ends: W,
+}
 
 // `begin` sets each lane's values.
-inline fn new_lanes<tiers>() -> Lanes<tiers> {
-  unset: Row = [vacant; n]
-  stack = Stack<tiers> { slots: [unset; tiers], height_score: unset, number: unset }
-  var lanes = Lanes<tiers> {
+inline fn new_lanes<W: Word, tiers, n>(tape: Tape) -> Lanes<W, tiers, n> {
+  unset = [W.most; n]
+  stack = Stack<W, tiers, n> { slots: [unset; tiers], height_score: unset, number: unset }
+  var lanes = Lanes<W, tiers, n> {
     bays: Bays { stacks: [stack; max_stacks], undisturbed: [0; max_stacks] },
     cranes: Cranes { holding: unset, to: unset },
     reader: Reader {
@@ -243,9 +279,11 @@ inline fn new_lanes<tiers>() -> Lanes<tiers> {
       next_arriving: unset,
     },
     counts: Counts { per_move: unset, extra_moves: unset, today: unset, worst_day: unset },
+    key_mask: W.low_bits_of(tape.width.key_mask),
+    trial_ends: W.low_bits_of(tape.width.trial_ends()),
   }
 
-  for at in 0..max_stacks { lanes.bays.stacks[at].number = [u32(at); n] }
+  for at in 0..max_stacks { lanes.bays.stacks[at].number = [W.modulo(at); n] }
   lanes
 }
 
@@ -253,7 +291,7 @@ inline fn new_lanes<tiers>() -> Lanes<tiers> {
 inline fn Lanes.begin(
   edit self,
   count: StackCount,
-  weights: Weights,
+  weights: Weights<W>,
   tape: Tape,
   lane: Size,
   start: Size,
@@ -262,34 +300,35 @@ inline fn Lanes.begin(
 
   for at in 0..count {
     edit stack = @bays.stacks[at]
-    for tier in 0..tiers { stack.slots[tier][lane] = vacant }
+    for tier in 0..tiers { stack.slots[tier][lane] = W.most }
     stack.height_score[lane] = weights.base
   }
 
   edit counts = @counts
-  (counts.per_move[lane], counts.extra_moves[lane]) = (0, 0)
-  (counts.today[lane], counts.worst_day[lane]) = (0, 0)
-  @cranes.to[lane] = vacant
+  zero = W.modulo(0)
+  (counts.per_move[lane], counts.extra_moves[lane]) = (zero, zero)
+  (counts.today[lane], counts.worst_day[lane]) = (zero, zero)
+  @cranes.to[lane] = W.most
   edit reader = @reader
-  words = tape.words[2 * start..]
-  (reader.wanted[lane], reader.arriving[lane]) = (words[0], words[1])
-  (reader.next_wanted[lane], reader.next_arriving[lane]) = (words[2], words[3])
+  (reader.wanted[lane], reader.arriving[lane]) = step_at<W>(tape, start)
+  (reader.next_wanted[lane], reader.next_arriving[lane]) = step_at<W>(tape, start + 1)
   reader.next_at[lane] = i32(start + 1)
 }
 
 // Plays a round, and returns the lanes whose trials it ended. The branches on the weights are out
 // here so that each gets a loop over the stacks with no branch in it.
-inline fn Lanes.round(edit self, count: StackCount, weights: Weights, tape: Tape) -> u64 {
+inline fn Lanes.round(edit self, count: StackCount, weights: Weights<W>, tape: Tape) -> u64 {
   (wanted, arriving) = (@reader.wanted, @reader.arriving)
+  (key_mask, trial_ends) = (@key_mask, @trial_ends)
   lifted = if weights.needs_height {
     @bays.put_and_lift(count, weights, @cranes, wanted, true)
   } else {
     @bays.put_and_lift(count, weights, @cranes, wanted, false)
   }
 
-  var holding: Row = [0; n]
+  var holding = [W.most; n]
   for k in 0..n {
-    holding[k] = if lifted[k] == wanted[k] { arriving[k] & key_mask } else { lifted[k] }
+    holding[k] = if lifted[k] == wanted[k] { arriving[k].masked(key_mask) } else { lifted[k] }
   }
 
   to = match (weights.needs_count, weights.needs_soonest) {
@@ -308,17 +347,17 @@ inline fn Lanes.round(edit self, count: StackCount, weights: Weights, tape: Tape
   lanes_where<n>(k => @reader.arriving[k] == trial_ends)
 }
 
-simd fn run<tiers>(count: StackCount, weights: Weights, tape: Tape) -> List<Cost> {
+simd fn run<W: Word, tiers, n>(count: StackCount, weights: Weights<W>, tape: Tape) -> List<Cost> {
   simd512.enable()
   simd.enable_gathers()
-  var lanes = new_lanes<tiers>(), costs = List.filled(tape.tracks.size, Cost {})
+  var lanes = new_lanes<W, tiers, n>(tape), costs = List.filled(tape.tracks.size, Cost {})
   var playing = [costs.size; n], begun = 0, finished = 0, free = lanes_where<n>(_ => true)
   while finished < costs.size {
     lane = masks.first_set_bit(free)
     if playing[lane] < costs.size {
       costs[playing[lane]] = Cost {
-        extra_moves: lanes.counts.extra_moves[lane],
-        worst_day_moves: lanes.counts.worst_day[lane],
+        extra_moves: lanes.counts.extra_moves[lane].number(),
+        worst_day_moves: lanes.counts.worst_day[lane].number(),
       }
 
       finished += 1
@@ -328,13 +367,8 @@ simd fn run<tiers>(count: StackCount, weights: Weights, tape: Tape) -> List<Cost
     // Once the trials run out, a lane plays the first one again, and nobody reads its counts. That
     // spares every round a test for idle lanes.
     playing[lane] = begun
-    lanes.begin(
-      count,
-      weights,
-      tape,
-      lane,
-      tape.tracks[if begun < costs.size { begun } else { 0 }].start,
-    )
+    track = tape.tracks[if begun < costs.size { begun } else { 0 }]
+    lanes.begin(count, weights, tape, lane, track.start)
     begun += 1
     free = masks.clear_first_set_bit(free)
     while free == 0 { free = lanes.round(count, weights, tape) }
@@ -343,21 +377,29 @@ simd fn run<tiers>(count: StackCount, weights: Weights, tape: Tape) -> List<Cost
   costs
 }
 
+fn play_in<W: Word, n>(tape: Tape, shape: Shape, weights: Weights<W>) -> List<Cost> {
+  match shape.tiers {
+    2 => run<W, 2, n>(shape.stacks, weights, tape)
+    3 => run<W, 3, n>(shape.stacks, weights, tape)
+    4 => run<W, 4, n>(shape.stacks, weights, tape)
+    5 => run<W, 5, n>(shape.stacks, weights, tape)
+    6 => run<W, 6, n>(shape.stacks, weights, tape)
+    7 => run<W, 7, n>(shape.stacks, weights, tape)
+    8 => run<W, 8, n>(shape.stacks, weights, tape)
+    9 => run<W, 9, n>(shape.stacks, weights, tape)
+    10 => run<W, 10, n>(shape.stacks, weights, tape)
+    else => panic("every TierCount has an arm")
+  }
+}
+
 // Returns the cost of each of the tape's tracks.
 pub fn play(tape: Tape, shape: Shape, rule: Rule) -> List<Cost> {
   require tape.most_containers <= shape.capacity()
 
-  (count, weights) = (shape.stacks, Weights.new(rule))
-  match shape.tiers {
-    2 => run<2>(count, weights, tape)
-    3 => run<3>(count, weights, tape)
-    4 => run<4>(count, weights, tape)
-    5 => run<5>(count, weights, tape)
-    6 => run<6>(count, weights, tape)
-    7 => run<7>(count, weights, tape)
-    8 => run<8>(count, weights, tape)
-    9 => run<9>(count, weights, tape)
-    10 => run<10>(count, weights, tape)
-    else => panic("every TierCount has an arm")
+  if weights_for<u16>(rule, shape, tape) is some(weights) {
+    return play_in<u16, narrow_lanes>(tape, shape, weights)
   }
+
+  weights = weights_for<u32>(rule, shape, tape) else panic("the ranges of Weight and Hour fit")
+  play_in<u32, wide_lanes>(tape, shape, weights)
 }

@@ -2,31 +2,64 @@ import sim
 import ./bay { Container, max_tiers }
 import ./crane
 import ./rule { max_weight }
-import ./samples { any_rule, any_shape, any_trial }
+import ./samples { any_end, any_rule, any_shape, any_trial }
 import ./trial { Trial, Visit }
 
-fn tape_of(trials: [Trial]) -> Tape {
-  var tape = Tape.new()
-  for number, trial in trials { tape.add(number, trial) }
+type Bay = List<List<Container>>
+
+fn with_trials(take tape: Tape, trials: [Trial]) -> Tape? {
+  for number, trial in trials {
+    if not tape.add(number, trial) { return none }
+  }
+
   tape
 }
 
+// Returns the trials on a wide tape, and on the tightest narrow one if they fit it.
+fn tapes_of(trials: [Trial]) -> List<Tape> {
+  hours = trials.flat_map(trial => trial.opening + trial.visits.map(visit => visit.next_booked))
+  (first, last) = (hours.min() else 0, hours.max() else 0)
+  var tapes: List<Tape> = [Tape.wide()]
+  if last < 32_767 { tapes.push(Tape.narrow(last + 1, last - first)) }
+  tapes.filter_map(tape => with_trials(tape, trials))
+}
+
 // Unpacks a lane's stacks from the ground up, as they'll be once its crane has set its load down.
-fn Lanes.stacks(self, count: StackCount, lane: Size) -> List<List<Container>> {
+fn Lanes.stacks(self, count: StackCount, lane: Size, containers: Map<Int, Container>) -> Bay {
   List.filled_by(count, at => {
     slots = @bays.stacks[at].slots.map(row => row[lane])
-    height = slots.count(slot => slot != vacant)
-    expect slots[height..].all(slot => slot == vacant)
+    height = slots.count(slot => slot != W.most)
+    expect slots[height..].all(slot => slot == W.most)
     var keys = slots[..height].reversed()
-    if Int(@cranes.to[lane]) == at { keys.push(@cranes.holding[lane]) }
-    keys.map(key => Container { ticket: key % 256, booked: key / 256 })
+    if @cranes.to[lane].number() == at { keys.push(@cranes.holding[lane]) }
+    keys.map(key => containers.get(key.number()) else panic("no such container arrived"))
   })
 }
 
+fn containers_by_key(tape: Tape, track: Size, trial: Trial) -> Map<Int, Container> {
+  opening = List.filled_by(trial.opening.size, ticket => Container {
+    ticket,
+    booked: trial.opening[ticket],
+  })
+
+  var containers = Map<Int, Container>()
+  for at, container in opening + trial.visits.map(visit => visit.arrival()) {
+    (_, arriving) = tape.step(tape.tracks[track].start + at)
+    containers[arriving & tape.width.key_mask] = container
+  }
+
+  containers
+}
+
 // Gives each trial a lane, and returns its bay after each of its rounds.
-fn bays_by_round<tiers>(shape: Shape, rule: Rule, trials: [Trial]) -> List<List<Bay>> {
-  (count, weights, tape) = (shape.stacks, Weights.new(rule), tape_of(trials))
-  var lanes = new_lanes<tiers>(), bays = trials.map(_ => List<Bay>()), ended: u64 = 0
+fn bays_by_round<W: Word, tiers, n>(
+  count: StackCount,
+  weights: Weights<W>,
+  tape: Tape,
+  trials: [Trial],
+) -> List<List<Bay>> {
+  containers = List.filled_by(trials.size, track => containers_by_key(tape, track, trials[track]))
+  var lanes = new_lanes<W, tiers, n>(tape), bays = trials.map(_ => List<Bay>()), ended: u64 = 0
   var free = lanes_where<n>(_ => true)
   while ended.count_ones() < trials.size {
     for lane in 0..n {
@@ -36,7 +69,7 @@ fn bays_by_round<tiers>(shape: Shape, rule: Rule, trials: [Trial]) -> List<List<
 
     free = lanes.round(count, weights, tape)
     for lane, edit history in bays {
-      if not has(ended, lane) { history.push(lanes.stacks(count, lane)) }
+      if not has(ended, lane) { history.push(lanes.stacks(count, lane, containers[lane])) }
       if has(free, lane) { ended |= u64(1) << lane }
     }
   }
@@ -44,26 +77,43 @@ fn bays_by_round<tiers>(shape: Shape, rule: Rule, trials: [Trial]) -> List<List<
   bays
 }
 
-type Bay = List<List<Container>>
-
-fn histories(shape: Shape, rule: Rule, trials: [Trial]) -> List<List<Bay>> {
+fn histories_in<W: Word, n>(
+  shape: Shape,
+  rule: Rule,
+  tape: Tape,
+  trials: [Trial],
+) -> List<List<Bay>>? {
+  weights = try weights_for<W>(rule, shape, tape)
   match shape.tiers {
-    2 => bays_by_round<2>(shape, rule, trials)
-    3 => bays_by_round<3>(shape, rule, trials)
-    4 => bays_by_round<4>(shape, rule, trials)
-    5 => bays_by_round<5>(shape, rule, trials)
-    6 => bays_by_round<6>(shape, rule, trials)
-    7 => bays_by_round<7>(shape, rule, trials)
-    8 => bays_by_round<8>(shape, rule, trials)
-    9 => bays_by_round<9>(shape, rule, trials)
-    10 => bays_by_round<10>(shape, rule, trials)
+    2 => bays_by_round<W, 2, n>(shape.stacks, weights, tape, trials)
+    3 => bays_by_round<W, 3, n>(shape.stacks, weights, tape, trials)
+    4 => bays_by_round<W, 4, n>(shape.stacks, weights, tape, trials)
+    5 => bays_by_round<W, 5, n>(shape.stacks, weights, tape, trials)
+    6 => bays_by_round<W, 6, n>(shape.stacks, weights, tape, trials)
+    7 => bays_by_round<W, 7, n>(shape.stacks, weights, tape, trials)
+    8 => bays_by_round<W, 8, n>(shape.stacks, weights, tape, trials)
+    9 => bays_by_round<W, 9, n>(shape.stacks, weights, tape, trials)
+    10 => bays_by_round<W, 10, n>(shape.stacks, weights, tape, trials)
     else => panic("every TierCount has an arm")
   }
 }
 
+// Returns each trial's bay after each round, having checked that every kind of tape and of lane
+// that can play the trials gives the same.
+fn histories(shape: Shape, rule: Rule, trials: [Trial]) -> List<List<Bay>> {
+  var all = List<List<List<Bay>>>()
+  for tape in tapes_of(trials) {
+    all.push(histories_in<u32, wide_lanes>(shape, rule, tape, trials) else panic("any rule fits"))
+    if histories_in<u16, narrow_lanes>(shape, rule, tape, trials) is some(found) { all.push(found) }
+  }
+
+  expect all.all(each => each == all[0])
+  all[0]
+}
+
 fn expect_plain_costs(shape: Shape, rule: Rule, trials: [Trial]) {
-  expect play(tape_of(trials), shape, rule)
-    == trials.map(trial => crane.play(shape, rule, trial).cost())
+  expected = trials.map(trial => crane.play(shape, rule, trial).cost())
+  for tape in tapes_of(trials) { expect play(tape, shape, rule) == expected }
 }
 
 fn expect_plain_results(shape: Shape, rule: Rule, trials: [Trial]) {
@@ -87,13 +137,16 @@ test "every height limit has its own code" {
 
 test "each lane ends with the plain simulation's counts and bay" (_run: u8) {
   shape = any_shape()
-  trials = List.filled_by(sim.one_of([lane_count, Sim.below(lane_count)]), _ => any_trial(shape))
+  end = any_end()
+  trials =
+    List.filled_by(sim.one_of([wide_lanes, Sim.below(wide_lanes)]), _ => any_trial(shape, end))
   expect_plain_results(shape, any_rule(), trials)
 }
 
 test "a lane's next trial isn't affected by its last" (_run: u8) {
   shape = Shape { stacks: 2 + Sim.below(2), tiers: 2 + Sim.below(2) }
-  trials = List.filled_by(lane_count + 1 + Sim.below(2 * lane_count), _ => any_trial(shape))
+  end = any_end()
+  trials = List.filled_by(narrow_lanes + 1 + Sim.below(narrow_lanes), _ => any_trial(shape, end))
   expect_plain_costs(shape, any_rule(), trials)
 }
 
@@ -101,7 +154,7 @@ test "the bays agree after every truck" (_run: u8) {
   shape = any_shape()
   trial = any_trial(shape)
   beginnings =
-    List.filled_by(lane_count, n => Trial { ..trial, visits: copy trial.visits.first_items(n) })
+    List.filled_by(wide_lanes, n => Trial { ..trial, visits: copy trial.visits.first_items(n) })
   expect_plain_results(shape, any_rule(), beginnings)
 }
 
@@ -130,10 +183,36 @@ test "the largest scores fit in a lane, in the largest bay" {
   expect_plain_results(shape, rule, [trial])
 }
 
+test "a rule gets 16-bit lanes just when its scores and due times fit them" {
+  shape = Shape { stacks: 3, tiers: 3 }
+  trial = Trial {
+    opening: [2000, 0, 2000, 1, 0, 1999, 2000],
+    visits: List.filled_by(20, n => Visit {
+      minute: n,
+      ticket: n * 3 % 7,
+      next_booked: n % 2 * 2000,
+    }),
+    warm_up_days: 0,
+  }
+
+  // The scores run from `empty` to 2,000 hours' worth, and a key has 4 bits for ties.
+  (rule, fits) = each(
+    (Rule { overrun: 30, empty: -5534 }, true),
+    (Rule { overrun: 30, empty: -5535 }, false),
+    (Rule { slack: -30, empty: 5534 }, true),
+    (Rule { slack: -30, empty: 5535 }, false),
+    (Rule { buried: 1, margin: 2047 }, true),
+    (Rule { buried: 1, margin: 2048 }, false),
+  )
+
+  expect (weights_for<u16>(rule, shape, tapes_of([trial])[1]) is not none) == fits
+  expect_plain_results(shape, rule, [trial])
+}
+
 test "the moves so far are the same whichever trucks come later" (_run: u8) {
   shape = any_shape()
   past = any_trial(shape)
-  futures = List.filled_by(lane_count, length => {
+  futures = List.filled_by(wide_lanes, length => {
     later = List.filled_by(length, _ => Visit {
       minute: past.visits.last()?.minute else 0,
       ticket: Sim.below(past.opening.size),

@@ -29,18 +29,26 @@ pub fn any_rule() -> Rule {
   }
 }
 
-fn any_hour() -> Hour {
-  sim.one_of([Sim.below(4), Sim.below(100), 32_767 - Sim.below(2)])
+// An hour for all the bookings to come before. The first two suit a narrow tape.
+pub fn any_end() -> Int { sim.one_of([100, 1023, 32_768]) }
+
+fn any_hour(end: Int) -> Hour {
+  sim.one_of([Sim.below(4), Sim.below(100), end - 1 - Sim.below(2)])
 }
 
 // The trucks come in any order at all, whatever was booked.
-pub fn any_trial(shape: Shape) -> Trial {
+pub fn any_trial(shape: Shape, chosen_end: Int? = none) -> Trial {
+  end = chosen_end else any_end()
   containers = sim.one_of([shape.capacity(), 1 + Sim.below(shape.capacity())])
   var visits = List<Visit>(), minute = 0
   for _ in 0..Sim.below(25) {
     minute += sim.one_of([0, 1, 360, 1440])
-    visits.push(Visit { minute, ticket: Sim.below(containers), next_booked: any_hour() })
+    visits.push(Visit { minute, ticket: Sim.below(containers), next_booked: any_hour(end) })
   }
 
-  Trial { opening: List.filled_by(containers, _ => any_hour()), visits, warm_up_days: Sim.below(3) }
+  Trial {
+    opening: List.filled_by(containers, _ => any_hour(end)),
+    visits,
+    warm_up_days: Sim.below(3),
+  }
 }

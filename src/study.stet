@@ -1,7 +1,7 @@
 // Plays every rule on the same trials, on all cores, and ranks the rules.
 import parallel
 import ./bay { Shape }
-import ./lanes { lane_count }
+import ./lanes { wide_lanes }
 import ./rule { NamedRule, Rule }
 import ./tally { Tally }
 import ./tape { Tape }
@@ -38,27 +38,47 @@ fn Study.play(self, take tape: Tape, rules: [Rule], edit totals: [Tally]) {
   }
 }
 
+// Plays `count` trials from the one numbered `first`, each on a narrow tape if it fits.
+fn Study.play_batch(
+  self,
+  level: Level,
+  first: Int,
+  count: Int,
+  rules: [Rule],
+  edit totals: [Tally],
+) {
+  var narrow = Tape.narrow(@traffic.booking_end(), @traffic.booking_span()), wide = Tape.wide()
+  for number in first..first + count {
+    trial = @traffic.trial(number, level.containers)
+    if narrow.add(number, trial) { continue }
+    _ = wide.add(number, trial)
+    if wide.tracks.size % wide_lanes == 0 and wide.words.size > long_tape_words {
+      @play(replace(edit wide, Tape.wide()), rules, edit totals)
+    }
+  }
+
+  @play(narrow, rules, edit totals)
+  @play(wide, rules, edit totals)
+}
+
+// A small study has small batches, so that the cores can share it.
+fn Study.batch_size(self) -> Int {
+  var size = max_batch_size
+  while size > wide_lanes and size * 8 > @trials { size /= 2 }
+  size
+}
+
 // Returns a tally for each rule.
 pub fn Study.tallies(self, level: Level, rules: [Rule]) -> List<Tally> {
   parts = 256  // Enough to keep every core busy until the end.
-  batch_size = min(max_batch_size, @trials.ceil_div(16).round_up(lane_count))
+  batch_size = @batch_size()
   parallel.fold(
     @trials.ceil_div(batch_size),
     parts,
     List.filled(rules.size, Tally {}),
     (edit totals, batch) => {
       done = batch * batch_size
-      var tape = Tape.new()
-      for count in done..done + min(batch_size, @trials - done) {
-        if tape.tracks.size % lane_count == 0 and tape.words.size > long_tape_words {
-          @play(replace(edit tape, Tape.new()), rules, edit totals)
-        }
-
-        number = @first_trial + count
-        tape.add(number, @traffic.trial(number, level.containers))
-      }
-
-      @play(tape, rules, edit totals)
+      @play_batch(level, @first_trial + done, min(batch_size, @trials - done), rules, edit totals)
     },
     (edit totals, take later) => {
       for at, tally in later { totals[at].add(tally) }

@@ -33,6 +33,24 @@ test "the totals are those of the plain simulation, whether or not the last batc
   expect study.tallies(two_thirds, rules) == expected
 }
 
+test "trials that are too crowded for a narrow tape count like the rest" {
+  // A long warm-up leaves a key one bit for ties, which is enough for some of these trials.
+  stays = Stays.read("2d-4d:999,300d") else panic("refused")
+  traffic = Traffic { stays, spread: Span { hours: 0 }, missed: 0, days: 30, seed: 1 }
+  study = Study { ..study_of(20), traffic }
+  var narrow = Tape.narrow(traffic.booking_end(), traffic.booking_span()), expected = Tally {}
+  for number in 0..20 {
+    trial = traffic.trial(number, 8)
+    _ = narrow.add(number, trial)
+    expected.add(
+      Tally.of(number, trial.pickups(), crane.play(study.shape, built_in[4].rule, trial).cost())
+    )
+  }
+
+  expect 0 < narrow.tracks.size < 20
+  expect study.tallies(two_thirds, [built_in[4].rule]) == [expected]
+}
+
 test "fewer moves rank higher, and a tie shares a rank" {
   entries = [built_in[0], built_in[4], NamedRule { ..built_in[4], name: "twin" }]
   ranking = study_of(16).rank(two_thirds, entries)

@@ -1,60 +1,117 @@
 // Trials in the form that the lanes read. They're packed once, for all the rules.
-import ./bay { Container }
+//
+// A container is packed as a key, which has its booked hour above a few bits that break ties. So
+// one comparison orders two bookings, and no two containers in a bay have the same key. A step is
+// the key that leaves and the key that arrives.
+import ./bay { Container, Hour }
 import ./trial { Trial }
+import ./word { Shift }
 
-// A container is packed as a key, which has its booked hour above its ticket. So one comparison
-// orders two bookings, and no two containers in a bay have the same key.
-pub const tie_bits = 8
-pub const key_mask: u32 = (1 << 23) - 1
+pub table Width | key_mask: u32 | words_per_step: Size {
+  // Breaks ties by counting the trial's bookings for each hour. A step has its leaving key in the
+  // low half of its word. A trial that's long or crowded doesn't fit.
+  narrow        | 0x7fff        | 1
 
-// A step is two words: the key that leaves, and the key that arrives. The bit above a key marks
-// the special cases.
-const nothing = key_mask + 1  // What leaves when an opening container arrives.
-const day_ends = key_mask + 1  // Is added to the last arrival before each day that counts.
-pub const trial_ends = key_mask + day_ends  // What arrives in the step after a trial's last.
+  // Breaks ties by ticket, which suits any trial.
+  wide          | 0x7f_ffff     | 2
+}
+
+// The bit above a key marks the special cases. Alone, it's what leaves when an opening container
+// arrives. It's also added to the last arrival before each day that counts.
+pub fn Width.mark(self) -> u32 { @key_mask + 1 }
+
+// What arrives in the step after a trial's last.
+pub fn Width.trial_ends(self) -> u32 { @key_mask + @mark() }
+
+// With no more steps than this, a trial's extra moves can be counted in 16 bits.
+pub const max_narrow_steps = 4096
 
 // Where a trial's steps are, and what a tally needs to know of it.
 pub data Track { number: Int, start: Size, steps: Size, pickups: Int }
 
-// The lanes read a step ahead, so the words always end with a spare step.
 pub type Tape {
-  pub readonly words: List<u32> = [0, 0],
+  pub readonly width: Width,
+  pub readonly tie_bits: Shift,
+  pub readonly span: Hour,        // No two bookings that are in a bay together are further apart.
+  pub readonly words: List<u32>,  // The lanes read a step ahead, so these end with a spare step.
   pub readonly tracks: List<Track> = [],
   pub readonly most_containers: Size = 0,
 }
 
-pub fn Tape.new() -> Tape { Tape {} }
+pub fn Tape.wide() -> Tape {
+  Tape { width: :wide, tie_bits: 8, span: 32_767, words: [0, 0] }
+}
 
-fn key_of(container: Container) -> u32 { u32((container.booked << tie_bits) | container.ticket) }
+// Returns a tape for trials whose bookings are all before `end`, and within `span` of each other
+// while they're in the bay.
+pub fn Tape.narrow(end: Hour, span: Hour) -> Tape {
+  Tape { width: :narrow, tie_bits: min(15 - end.bit_width(), 7), span, words: [0] }
+}
 
-fn Tape.push(edit self, leaving: u32, arriving: u32) { @words.extend([leaving, arriving]) }
-
-pub fn Tape.add(edit self, number: Int, trial: Trial) {
-  require trial.opening.size > 0
-
-  @words.truncate(@words.size - 2)
-  steps = trial.opening.size + trial.visits.size
-  @tracks.push(Track { number, start: @words.size / 2, steps, pickups: trial.pickups() })
-  @most_containers = max(@most_containers, trial.opening.size)
-  var by_ticket = List<u32>(), day = 0
-  for ticket, booked in trial.opening {
-    arriving = key_of(Container { ticket, booked })
-    @push(nothing, arriving)
-    by_ticket.push(arriving)
+// Returns the keys that leave and arrive.
+pub fn Tape.step(self, at: Size) -> (u32, u32) {
+  match @width {
+    :narrow => (@words[at] & 0xffff, @words[at] >> 16)
+    :wide => (@words[2 * at], @words[2 * at + 1])
   }
+}
 
-  for visit in trial.visits {
-    if trial.day_of(visit) > day {
-      day = trial.day_of(visit)
-      @words[@words.size - 1] += day_ends
+// Returns a key for each container of the trial, in the order of their arrivals, if they all fit.
+fn Tape.keys(self, trial: Trial) -> List<u32>? {
+  var keys = List<u32>()
+  var bookings = List.filled(if @width is :narrow { 1 << (15 - @tie_bits) } else { 0 }, u8(0))
+  for at in 0..trial.opening.size + trial.visits.size {
+    container = if at < trial.opening.size {
+      Container { ticket: at, booked: trial.opening[at] }
+    } else {
+      trial.visits[at - trial.opening.size].arrival()
     }
 
-    arriving = key_of(visit.arrival())
-    @push(replace(edit by_ticket[visit.ticket], arriving), arriving)
+    var tie: Int = container.ticket
+    if @width is :narrow {
+      tie = bookings[container.booked]
+      if at == max_narrow_steps or tie == 1 << @tie_bits { return none }
+      bookings[container.booked] += 1
+    }
+
+    keys.push(u32((container.booked << @tie_bits) | tie))
   }
 
-  @push(nothing, trial_ends)
+  keys
+}
+
+fn Tape.push(edit self, leaving: u32, arriving: u32) {
+  match @width {
+    :narrow => @words.push(leaving | (arriving << 16))
+    :wide => @words.extend([leaving, arriving])
+  }
+}
+
+// Returns false, and adds nothing, if the tape is too narrow for the trial.
+pub fn Tape.add(edit self, number: Int, trial: Trial) -> Bool {
+  require trial.opening.size > 0
+
+  keys = @keys(trial) else return false
+  @words.truncate(@words.size - @width.words_per_step)
+  start = @words.size / @width.words_per_step
+  @tracks.push(Track { number, start, steps: keys.size, pickups: trial.pickups() })
+  @most_containers = max(@most_containers, trial.opening.size)
+  var by_ticket = copy keys[..trial.opening.size], day = 0
+  for at, key in keys {
+    next = at + 1 - by_ticket.size  // The visit after this step.
+    next_day = if trial.visits.get(next) is some(visit) { trial.day_of(visit) } else { day }
+    arriving = if next_day > day { key + @width.mark() } else { key }
+    day = max(day, next_day)
+    if trial.visits.get(next - 1) is some(visit) {
+      @push(replace(edit by_ticket[visit.ticket], key), arriving)
+    } else {
+      @push(@width.mark(), arriving)
+    }
+  }
+
+  @push(@width.mark(), @width.trial_ends())
   @push(0, 0)
+  true
 }
 
 // With the short trials left until last, the lanes run out of work at nearly the same time.

@@ -20,6 +20,13 @@ pub data Traffic {
 // Long enough for the opening containers, which were all stacked at once, to be due to leave.
 pub fn Traffic.warm_up_days(self) -> Size { @stays.longest_hours().ceil_div(24) }
 
+// Every booking is for an hour before this one.
+pub fn Traffic.booking_end(self) -> Hour { (@warm_up_days() + @days) * 24 + @stays.longest_hours() }
+
+// The most that two bookings can be apart, while both containers are in the bay. One can be a whole
+// stay ahead, and the other overdue by a missed appointment and the spread.
+pub fn Traffic.booking_span(self) -> Hour { 2 * @stays.longest_hours() + @spread.hours }
+
 // Draws the minute at which a truck really comes.
 fn Traffic.truck_minute(self, edit rng: random.Rng, arrived: Int, booked: Hour) -> Int {
   require arrived < booked * 60

@@ -52,3 +52,14 @@ test "the longest times that the options allow fit" {
   traffic = traffic_of("365d", spread: each(0, 8760), missed: each(0, 100), days: 365)
   expect traffic.trial(0, 231).visits.size > 100
 }
+
+test "the bookings in a bay are within the traffic's span, and before its end" {
+  traffic = traffic_of(each("1h", "1h-5h", "3h:9,2d"), each(0, 1, 30), each(0, 50), days: 4)
+  trial = traffic.trial(0, 12)
+  var booked = copy trial.opening
+  for visit in trial.visits {
+    booked[visit.ticket] = visit.next_booked
+    expect booked.all(hour => (hour - visit.next_booked).abs() <= traffic.booking_span())
+    expect visit.next_booked < traffic.booking_end()
+  }
+}

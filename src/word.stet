@@ -1,0 +1,43 @@
+// The unsigned numbers that a lane can work in. A vector holds twice as many lanes for each halving
+// of the word. Arithmetic is modulo the word's size, as the instructions' is.
+
+pub type Shift = Int where 0 <= it <= 8
+
+pub trait Word: Plain + Ordered {
+  const most: Self
+  modulo(number: Int) -> Self
+  low_bits_of(word: u32) -> Self
+  number(self) -> Int
+  plus(self, other: Self) -> Self
+  minus(self, other: Self) -> Self
+  times(self, other: Self) -> Self
+  masked(self, mask: Self) -> Self
+  shifted_down(self, bits: Shift) -> Self
+  shifted_up(self, bits: Shift) -> Self
+}
+
+pub u16 is Word {
+  most = u16.max_value()
+  inline fn modulo(number: Int) -> u16 { u16.wrap(number) }
+  inline fn low_bits_of(word: u32) -> u16 { u16.wrap(word) }
+  inline fn number(self) -> Int { self }
+  inline fn plus(self, other: u16) -> u16 { self +% other }
+  inline fn minus(self, other: u16) -> u16 { self -% other }
+  inline fn times(self, other: u16) -> u16 { self *% other }
+  inline fn masked(self, mask: u16) -> u16 { self & mask }
+  inline fn shifted_down(self, bits: Shift) -> u16 { self >> bits }
+  inline fn shifted_up(self, bits: Shift) -> u16 { self <<% bits }
+}
+
+pub u32 is Word {
+  most = u32.max_value()
+  inline fn modulo(number: Int) -> u32 { u32.wrap(number) }
+  inline fn low_bits_of(word: u32) -> u32 { word }
+  inline fn number(self) -> Int { self }
+  inline fn plus(self, other: u32) -> u32 { self +% other }
+  inline fn minus(self, other: u32) -> u32 { self -% other }
+  inline fn times(self, other: u32) -> u32 { self *% other }
+  inline fn masked(self, mask: u32) -> u32 { self & mask }
+  inline fn shifted_down(self, bits: Shift) -> u32 { self >> bits }
+  inline fn shifted_up(self, bits: Shift) -> u32 { self <<% bits }
+}
