@@ -28,10 +28,11 @@ pub Span is FromText {
   }
 }
 
-type Share = u32 where it >= 1
+pub type Share = u32 where it >= 1
 
 // Every whole number of hours from `shortest` to `longest` is equally likely.
-data Band { shortest: Span, longest: Span, share: Share } where 1 <= shortest.hours <= longest.hours
+pub data Band { shortest: Span, longest: Span, share: Share }
+  where 1 <= shortest.hours <= longest.hours
 
 fn parse_band(text: Str) -> Band? {
   (range, share_text) = text.cut(':')
@@ -43,7 +44,7 @@ fn parse_band(text: Str) -> Band? {
   Band { shortest, longest, share }
 }
 
-pub type Stays { bands: List<Band> } where bands.size > 0
+pub type Stays { pub readonly bands: List<Band> } where bands.size > 0
 
 pub const usual: Stays = Stays.read("1d-3d:60,3d-10d:40") else panic("it's well formed")
 

@@ -1,6 +1,7 @@
 // Plays every rule on the same trials, on all cores, and ranks the rules.
 import parallel
 import ./bay { Shape }
+import ./draws
 import ./lanes { wide_lanes }
 import ./rule { NamedRule, Rule }
 import ./tally { Tally }
@@ -47,15 +48,13 @@ fn Study.play_batch(
   rules: [Rule],
   edit totals: [Tally],
 ) {
-  var narrow = Tape.narrow(@traffic.booking_end(), @traffic.booking_span()), wide = Tape.wide()
-  for number in first..first + count {
-    trial = @traffic.trial(number, level.containers)
-    if narrow.add(number, trial) { continue }
+  var narrow = draws.tape_for(@traffic), wide = Tape.wide()
+  draws.add_trials(edit narrow, @traffic, first, count, level.containers, (number, trial) => {
     _ = wide.add(number, trial)
     if wide.tracks.size % wide_lanes == 0 and wide.words.size > long_tape_words {
       @play(replace(edit wide, Tape.wide()), rules, edit totals)
     }
-  }
+  })
 
   @play(narrow, rules, edit totals)
   @play(wide, rules, edit totals)

@@ -38,7 +38,7 @@ test "trials that are too crowded for a narrow tape count like the rest" {
   stays = Stays.read("2d-4d:999,300d") else panic("refused")
   traffic = Traffic { stays, spread: Span { hours: 0 }, missed: 0, days: 30, seed: 1 }
   study = Study { ..study_of(20), traffic }
-  var narrow = Tape.narrow(traffic.booking_end(), traffic.booking_span()), expected = Tally {}
+  var narrow = draws.tape_for(traffic), expected = Tally {}
   for number in 0..20 {
     trial = traffic.trial(number, 8)
     _ = narrow.add(number, trial)

@@ -3,7 +3,10 @@
 // A container is packed as a key, which has its booked hour above a few bits that break ties. So
 // one comparison orders two bookings, and no two containers in a bay have the same key. A step is
 // the key that leaves and the key that arrives.
+import cpu/simd
+import cpu/simd512
 import ./bay { Container, Hour }
+import ./row_sort { Row, lane_count }
 import ./trial { Trial }
 import ./word { Shift }
 
@@ -112,6 +115,39 @@ pub fn Tape.add(edit self, number: Int, trial: Trial) -> Bool {
   @push(@width.mark(), @width.trial_ends())
   @push(0, 0)
   true
+}
+
+// A trial whose narrow steps run down one lane of some rows.
+pub data Column { lane: Size, number: Int, steps: Size, pickups: Int }
+
+pub simd fn Tape.add_columns(edit self, rows: [Row], columns: [Column], containers: Size) {
+  require @width is :narrow
+
+  simd512.enable()
+  simd.enable_gathers()
+  @most_containers = max(@most_containers, containers)
+  spare = @words.size - 1 + columns.sum(column => column.steps + 1)
+  var at = [i32(spare); lane_count], end = [i32(spare); lane_count], start = @words.size - 1
+  for column in columns {
+    @tracks.push(Track {
+      number: column.number,
+      start,
+      steps: column.steps,
+      pickups: column.pickups,
+    })
+
+    (at[column.lane], end[column.lane]) = (i32(start), i32(start + column.steps))
+    start += column.steps + 1
+  }
+
+  // A lane that has no more steps writes over its trial's end, or the spare step.
+  @words.grow_to(spare + 1, 0)
+  for row in rows {
+    for k in 0..lane_count { @words[at[k]] = row[k] }
+    for k in 0..lane_count { at[k] = min(at[k] +% 1, end[k]) }
+  }
+
+  for place in end { @words[place] = @width.mark() | (@width.trial_ends() << 16) }
 }
 
 // With the short trials left until last, the lanes run out of work at nearly the same time.

@@ -1,0 +1,77 @@
+import sim
+import ./stays { Span }
+
+fn traffic_of(stays: Str, spread: Int, missed: Int, days: Int, seed: u64 = 1) -> Traffic {
+  parsed = Stays.read(stays) else panic("refused")
+  Traffic { stays: parsed, spread: Span { hours: spread }, missed, days, seed }
+}
+
+// A step without the bits that break ties, which the two ways of drawing number differently.
+data Meaning { leaving_since_step: Int?, booked: Int, day_ends: Bool }
+
+// Returns each trial's pickups and steps, by its number.
+fn meanings(tape: Tape) -> Map<Int, (Int, List<Meaning>)> {
+  Map.of(tape.tracks, track => {
+    var arrivals = Map<u32, Int>(), steps = List<Meaning>()
+    for at in 0..track.steps {
+      (leaving, arriving) = tape.step(track.start + at)
+      key = arriving & tape.width.key_mask
+      expect (leaving == mark or arrivals.has(leaving)) and not arrivals.has(key)
+      steps.push(Meaning {
+        leaving_since_step: arrivals.get(leaving),
+        booked: key >> tape.tie_bits,
+        day_ends: arriving >= mark,
+      })
+
+      arrivals[key] = at
+    }
+
+    expect tape.step(track.start + track.steps) == (mark, tape.width.trial_ends())
+    expect track.start + track.steps + 1 < tape.words.size
+    (track.number, (track.pickups, steps))
+  })
+}
+
+// Returns how many of the trials were drawn in lanes, and how many fit the tape.
+fn expect_plain_trials(traffic: Traffic, first: Int, count: Size, containers: Size) -> (Int, Int) {
+  var plain = tape_for(traffic), plain_misfits = List<Int>()
+  for number in first..first + count {
+    if not plain.add(number, traffic.trial(number, containers)) { plain_misfits.push(number) }
+  }
+
+  var tape = tape_for(traffic), misfits = List<Int>(), scratch = tape_for(traffic)
+  add_trials(edit tape, traffic, first, count, containers, (number, _) => misfits.push(number))
+  expect meanings(tape) == meanings(plain) and misfits == plain_misfits
+  expect tape.tracks.is_empty() or tape.most_containers == containers
+  (count - add_in_lanes(edit scratch, traffic, first, count, containers).size, tape.tracks.size)
+}
+
+test "a planner's traffic is drawn in lanes, and gives the plain trials" {
+  traffic = traffic_of("1d-3d:50,3d-7d:35,7d-21d:15", spread: 8, missed: 10, days: 30)
+  expect expect_plain_trials(traffic, each(-20, 0), 21, 34) == (21, 21)
+}
+
+test "any traffic gives the plain trials" (seed: u64) {
+  traffic = traffic_of(
+    sim.one_of(["1h", "1h-9h", "2d", "1h:3,5h-30h,3d:2", "2h:70000,1d-2d:90000", "40d-365d"]),
+    spread: sim.one_of([0, 1, 12, 300, 8760]),
+    missed: sim.one_of([0, 10, 100]),
+    days: sim.one_of([1, 2, 5]),
+    seed,
+  )
+
+  _ = expect_plain_trials(traffic, Sim.below(9) - 4, 1 + Sim.below(20), 1 + Sim.below(6))
+}
+
+test "a trial that the lanes can't be sure of is drawn in the plain way" {
+  (some_doubt, _) = expect_plain_trials(traffic_of("1d:9000000,2d:9000000", 1, 10, 9), 0, 16, 6)
+  expect 0 < some_doubt < 16
+  expect expect_plain_trials(traffic_of("1d:4294967295,2d", 1, 10, 9), 0, 3, 6) == (0, 3)
+  expect expect_plain_trials(traffic_of("365d", 1, 10, 365), 0, 3, 2) == (0, 3)
+}
+
+test "a trial that's too crowded or too long is a misfit" {
+  expect expect_plain_trials(traffic_of("1h", 0, 0, 1), 0, 2, 129) == (0, 0)
+  (in_lanes, fitting) = expect_plain_trials(traffic_of("1h-3h", 0, 0, 16), 0, 8, 20)
+  expect 0 < in_lanes < 8 and fitting == in_lanes
+}
