@@ -150,5 +150,12 @@ pub simd fn Tape.add_columns(edit self, rows: [Row], columns: [Column], containe
   for place in end { @words[place] = @width.mark() | (@width.trial_ends() << 16) }
 }
 
+// Drops the tracks that were added after the first `count`. They mustn't have been reordered.
+pub fn Tape.keep_first(edit self, count: Size) {
+  dropped = @tracks.get(count) else return
+  @words.truncate((dropped.start + 1) * @width.words_per_step)
+  @tracks.truncate(count)
+}
+
 // With the short trials left until last, the lanes run out of work at nearly the same time.
 pub fn Tape.put_longest_first(edit self) { @tracks.sort_by(track => -track.steps) }

@@ -1,4 +1,5 @@
 // Searches for the weights that dig least in this bay.
+import ./practice { Practice }
 import ./rule { Rule }
 import ./study { Level, Study }
 import ./terms { Term }
@@ -17,39 +18,35 @@ fn practice_for(study: Study) -> Study {
 
 data Found { rule: Rule, extra_moves: Int }
 
-// Returns the first of the rules with the fewest extra moves, over all the levels.
-fn best_of(practice: Study, levels: [Level], rules: [Rule]) -> Found {
-  var found = rules.map(rule => Found { rule, extra_moves: 0 })
-  for level in levels {
-    for at, tally in practice.tallies(level, rules) { found[at].extra_moves += tally.extra_moves }
-  }
-
-  found.min_by(each => each.extra_moves) else panic("there's at least one rule")
-}
-
-// Changes one term at a time, for as long as that helps.
-fn improved(practice: Study, levels: [Level], start: Rule) -> Found {
+// Tries each number for one term of each rule. A rule moves to the first that has the fewest extra
+// moves, if that's fewer than it had. They're all played together, to keep every core busy.
+fn improve(edit practice: Practice, edit bests: [Found], term: Term) {
   numbers = [0] + ladder + ladder.map(number => -number)
-  var best = best_of(practice, levels, [start])
-  loop {
-    before = best.extra_moves
-    for term in Term.all {
-      found = best_of(
-        practice,
-        levels,
-        numbers.filter_map(number => terms.changed(best.rule, term, number)),
-      )
-      if found.extra_moves < best.extra_moves { best = found }
-    }
+  var rules = List<Rule>(), owners = List<Size>()
+  for at, best in bests {
+    rules.append(numbers.filter_map(number => terms.changed(best.rule, term, number)))
+    owners.grow_to(rules.size, at)
+  }
 
-    if best.extra_moves == before { return best }
+  for at, extra_moves in practice.extra_moves(rules) {
+    edit best = bests[owners[at]]
+    if extra_moves < best.extra_moves { best = Found { rule: rules[at], extra_moves } }
   }
 }
 
-// A search can get stuck near where it started, so it starts once from each of the rules.
+// Changes one term at a time, for as long as that helps. A search can get stuck near where it
+// started, so it starts once from each of the rules.
 pub fn tuned(study: Study, levels: [Level], starts: [Rule]) -> Rule {
-  practice = practice_for(study)
-  results = starts.map(start => improved(practice, levels, start))
-  best = results.min_by(found => found.extra_moves) else panic("there's at least one rule")
+  var practice = Practice(practice_for(study), levels)
+  moves = practice.extra_moves(starts)
+  var bests = List.filled_by(starts.size, at => Found { rule: starts[at], extra_moves: moves[at] })
+  loop {
+    // A search that has ended asks only what it asked in its last pass, which is remembered.
+    before = copy bests
+    for term in Term.all { improve(edit practice, edit bests, term) }
+    if bests == before { break }
+  }
+
+  best = bests.min_by(found => found.extra_moves) else panic("there's at least one rule")
   best.rule
 }

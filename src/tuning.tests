@@ -1,4 +1,5 @@
 import ./bay { Shape }
+import ./rule { built_in }
 import ./stays { Span, Stays }
 import ./traffic { Traffic }
 
@@ -9,4 +10,57 @@ test "tuning the leftmost rule makes it dig far less, on trials that the search 
   level = Level { percent: 50, containers: 6 }
   tallies = study.tallies(level, [Rule {}, tuned(study, [level], [Rule {}])])
   expect tallies[1].extra_moves * 2 < tallies[0].extra_moves
+}
+
+// Returns the first of the rules with the fewest extra moves, over all the levels.
+fn best_of(practice: Study, levels: [Level], rules: [Rule]) -> Found {
+  var found = rules.map(rule => Found { rule, extra_moves: 0 })
+  for level in levels {
+    for at, tally in practice.tallies(level, rules) { found[at].extra_moves += tally.extra_moves }
+  }
+
+  found.min_by(each => each.extra_moves) else panic("there's at least one rule")
+}
+
+// Changes one term at a time, for as long as that helps.
+fn improved(practice: Study, levels: [Level], start: Rule) -> Found {
+  numbers = [0] + ladder + ladder.map(number => -number)
+  var best = best_of(practice, levels, [start])
+  loop {
+    before = best.extra_moves
+    for term in Term.all {
+      found = best_of(
+        practice,
+        levels,
+        numbers.filter_map(number => terms.changed(best.rule, term, number)),
+      )
+      if found.extra_moves < best.extra_moves { best = found }
+    }
+
+    if best.extra_moves == before { return best }
+  }
+}
+
+// The search with no shortcuts, which plays every rule to the end whenever it comes up.
+fn plain_tuned(study: Study, levels: [Level], starts: [Rule]) -> Rule {
+  practice = practice_for(study)
+  results = starts.map(start => improved(practice, levels, start))
+  best = results.min_by(found => found.extra_moves) else panic("there's at least one rule")
+  best.rule
+}
+
+test "the search ends where the plain one does" {
+  (stays, missed, seed) = each(("4h-20h", 0, 3), ("2h-5h:3,1d", 30, 4))
+  traffic = Traffic {
+    stays: Stays.read(stays) else panic("refused"),
+    spread: Span { hours: 2 },
+    missed,
+    days: 1,
+    seed: u64(seed),
+  }
+
+  study = Study { shape: Shape { stacks: 3, tiers: 3 }, traffic, trials: 4 }
+  levels = [Level { percent: 44, containers: 4 }, Level { percent: 67, containers: 6 }]
+  starts = [built_in[0].rule, built_in[2].rule, built_in[5].rule]
+  expect tuned(study, levels, starts) == plain_tuned(study, levels, starts)
 }

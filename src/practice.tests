@@ -1,0 +1,43 @@
+import ./bay { Shape }
+import ./crane
+import ./rule { built_in }
+import ./stays { Span, Stays }
+import ./traffic { Traffic }
+
+// A long warm-up leaves a key one bit for ties, which is too few for the fullest level.
+fn mixed_practice() -> Practice {
+  stays = Stays.read("2d-4d:999,300d") else panic("refused")
+  traffic = Traffic { stays, spread: Span { hours: 0 }, missed: 0, days: 30, seed: 1 }
+  study = Study { shape: Shape { stacks: 5, tiers: 3 }, traffic, trials: 4, first_trial: -4 }
+  Practice(study, levels)
+}
+
+const levels: List<Level> = [
+  Level { percent: 13, containers: 2 },
+  Level { percent: 87, containers: 13 },
+  Level { percent: 20, containers: 3 },
+]
+
+fn plain_moves(study: Study, rule: Rule) -> Int {
+  var total = 0
+  for level in levels {
+    for number in -4..0 {
+      total += crane.play(
+        study.shape,
+        rule,
+        study.traffic.trial(number, level.containers),
+      ).extra_moves
+    }
+  }
+
+  total
+}
+
+test "a rule's moves are the plain simulation's, whether or not a level is kept on tape" {
+  var practice = mixed_practice()
+  expect practice.other_levels == [levels[1]] and practice.tape.tracks.size == 8
+  rules = [built_in[0].rule, built_in[4].rule, built_in[0].rule]
+  expected = rules.map(rule => plain_moves(practice.study, rule))
+  expect practice.extra_moves(rules[..1]) == expected[..1]
+  expect practice.extra_moves(rules) == expected
+}
