@@ -255,6 +255,16 @@ inline fn Counts.add(edit self, digging: u64, day_ends: u64) {
   }
 }
 
+inline fn Counts.cost(self, lane: Size) -> Cost {
+  Cost { extra_moves: @extra_moves[lane].number(), worst_day_moves: @worst_day[lane].number() }
+}
+
+inline fn Counts.all_moves(self) -> Int {
+  var total = 0
+  for k in 0..n { total += @extra_moves[k].number() }
+  total
+}
+
 type Lanes<W: Word, tiers, n> {
   bays: Bays<W, tiers, n>,
   cranes: Cranes<W, n>,
@@ -347,19 +357,25 @@ inline fn Lanes.round(edit self, count: StackCount, weights: Weights<W>, tape: T
   lanes_where<n>(k => @reader.arriving[k] == trial_ends)
 }
 
-simd fn run<W: Word, tiers, n>(count: StackCount, weights: Weights<W>, tape: Tape) -> List<Cost> {
+simd fn run<W: Word, tiers, n>(
+  count: StackCount,
+  weights: Weights<W>,
+  tape: Tape,
+  limit: Int,
+) -> List<Cost>? {
   simd512.enable()
   simd.enable_gathers()
   var lanes = new_lanes<W, tiers, n>(tape), costs = List.filled(tape.tracks.size, Cost {})
-  var playing = [costs.size; n], begun = 0, finished = 0, free = lanes_where<n>(_ => true)
+  var playing = [costs.size; n], begun = 0, finished = 0, finished_moves = 0
+  var free = lanes_where<n>(_ => true)
   while finished < costs.size {
     lane = masks.first_set_bit(free)
     if playing[lane] < costs.size {
-      costs[playing[lane]] = Cost {
-        extra_moves: lanes.counts.extra_moves[lane].number(),
-        worst_day_moves: lanes.counts.worst_day[lane].number(),
-      }
-
+      cost = lanes.counts.cost(lane)
+      costs[playing[lane]] = cost
+      moves_in_lanes = if begun <= costs.size { lanes.counts.all_moves() } else { cost.extra_moves }
+      if finished_moves + moves_in_lanes >= limit { return none }
+      finished_moves += cost.extra_moves
       finished += 1
       if finished == costs.size { break }
     }
@@ -377,29 +393,34 @@ simd fn run<W: Word, tiers, n>(count: StackCount, weights: Weights<W>, tape: Tap
   costs
 }
 
-fn play_in<W: Word, n>(tape: Tape, shape: Shape, weights: Weights<W>) -> List<Cost> {
+fn play_in<W: Word, n>(tape: Tape, shape: Shape, weights: Weights<W>, limit: Int) -> List<Cost>? {
   match shape.tiers {
-    2 => run<W, 2, n>(shape.stacks, weights, tape)
-    3 => run<W, 3, n>(shape.stacks, weights, tape)
-    4 => run<W, 4, n>(shape.stacks, weights, tape)
-    5 => run<W, 5, n>(shape.stacks, weights, tape)
-    6 => run<W, 6, n>(shape.stacks, weights, tape)
-    7 => run<W, 7, n>(shape.stacks, weights, tape)
-    8 => run<W, 8, n>(shape.stacks, weights, tape)
-    9 => run<W, 9, n>(shape.stacks, weights, tape)
-    10 => run<W, 10, n>(shape.stacks, weights, tape)
+    2 => run<W, 2, n>(shape.stacks, weights, tape, limit)
+    3 => run<W, 3, n>(shape.stacks, weights, tape, limit)
+    4 => run<W, 4, n>(shape.stacks, weights, tape, limit)
+    5 => run<W, 5, n>(shape.stacks, weights, tape, limit)
+    6 => run<W, 6, n>(shape.stacks, weights, tape, limit)
+    7 => run<W, 7, n>(shape.stacks, weights, tape, limit)
+    8 => run<W, 8, n>(shape.stacks, weights, tape, limit)
+    9 => run<W, 9, n>(shape.stacks, weights, tape, limit)
+    10 => run<W, 10, n>(shape.stacks, weights, tape, limit)
     else => panic("every TierCount has an arm")
   }
 }
 
-// Returns the cost of each of the tape's tracks.
-pub fn play(tape: Tape, shape: Shape, rule: Rule) -> List<Cost> {
+// Returns the cost of each of the tape's tracks, or none as soon as their extra moves reach
+// `limit`.
+pub fn play_below(tape: Tape, shape: Shape, rule: Rule, limit: Int) -> List<Cost>? {
   require tape.most_containers <= shape.capacity()
 
   if weights_for<u16>(rule, shape, tape) is some(weights) {
-    return play_in<u16, narrow_lanes>(tape, shape, weights)
+    return play_in<u16, narrow_lanes>(tape, shape, weights, limit)
   }
 
   weights = weights_for<u32>(rule, shape, tape) else panic("the ranges of Weight and Hour fit")
-  play_in<u32, wide_lanes>(tape, shape, weights)
+  play_in<u32, wide_lanes>(tape, shape, weights, limit)
+}
+
+pub fn play(tape: Tape, shape: Shape, rule: Rule) -> List<Cost> {
+  play_below(tape, shape, rule, Int.max_value()) else panic("there can't be that many moves")
 }

@@ -113,7 +113,11 @@ fn histories(shape: Shape, rule: Rule, trials: [Trial]) -> List<List<Bay>> {
 
 fn expect_plain_costs(shape: Shape, rule: Rule, trials: [Trial]) {
   expected = trials.map(trial => crane.play(shape, rule, trial).cost())
-  for tape in tapes_of(trials) { expect play(tape, shape, rule) == expected }
+  moves = expected.sum(cost => cost.extra_moves)
+  for tape in tapes_of(trials) {
+    expect play_below(tape, shape, rule, moves + 1) == expected
+    expect trials.is_empty() or play_below(tape, shape, rule, moves) is none
+  }
 }
 
 fn expect_plain_results(shape: Shape, rule: Rule, trials: [Trial]) {

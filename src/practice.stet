@@ -1,4 +1,5 @@
-// The trials that a search tries its rules on. They're drawn once, and no rule is played twice.
+// The trials that a search tries its rules on. They're drawn once, what each rule cost is
+// remembered, and a rule is given up as soon as it can't win.
 import parallel
 import ./draws
 import ./lanes
@@ -6,11 +7,17 @@ import ./rule { Rule }
 import ./study { Level, Study }
 import ./tape { Tape }
 
+// What's known of a rule's extra moves over all the levels.
+type Moves = exactly(Int) | at_least(Int)
+
+// Asks for a rule's extra moves, but only if they're below `limit`.
+pub data Question { rule: Rule, limit: Int = Int.max_value() }
+
 pub type Practice {
   study: Study,
   tape: Tape,                 // The trials of every level that fits a narrow tape.
   other_levels: List<Level>,  // These could take far more memory, so they're drawn for each use.
-  known: Map<Rule, Int> = Map(),
+  known: Map<Rule, Moves> = Map(),
 }
 
 pub fn Practice.new(study: Study, levels: [Level]) -> Practice {
@@ -37,21 +44,44 @@ pub fn Practice.new(study: Study, levels: [Level]) -> Practice {
   Practice { study, tape, other_levels }
 }
 
-fn Practice.play(self, rules: [Rule]) -> List<Int> {
-  var totals = parallel.map(rules, rule => {
-    lanes.play(@tape, @study.shape, rule).sum(cost => cost.extra_moves)
-  })
-
+fn Practice.play(self, questions: [Question]) -> List<Moves> {
+  var untaped = List.filled(questions.size, 0)
   for level in @other_levels {
-    for at, tally in @study.tallies(level, rules) { totals[at] += tally.extra_moves }
+    tallies = @study.tallies(level, questions.map(question => question.rule))
+    for at, tally in tallies { untaped[at] += tally.extra_moves }
   }
 
-  totals
+  parallel.filled_by(questions.size, at => {
+    Question { rule, limit } = questions[at]
+    costs = lanes.play_below(@tape, @study.shape, rule, limit - untaped[at])
+    match costs {
+      some(all) => Moves.exactly(untaped[at] + all.sum(cost => cost.extra_moves))
+      none => Moves.at_least(limit)
+    }
+  })
 }
 
-// Returns each rule's extra moves over all the levels.
-pub fn Practice.extra_moves(edit self, rules: [Rule]) -> List<Int> {
-  new = Set.of(rules.filter(rule => not @known.has(rule))).keys()
-  for at, moves in @play(new) { @known[new[at]] = moves }
-  rules.map(rule => @known.get(rule) else panic("it has been played"))
+fn Practice.can_answer(self, question: Question) -> Bool {
+  match @known.get(question.rule) {
+    some(:exactly(_)) => true
+    some(:at_least(moves)) => moves >= question.limit
+    none => false
+  }
+}
+
+// Returns each rule's extra moves, or none if they aren't below its limit.
+pub fn Practice.answers(edit self, questions: [Question]) -> List<Int?> {
+  var open = Map<Rule, Question>()
+  for question in questions {
+    if @can_answer(question) { continue }
+    edit asked = open.get_or_insert(question.rule, question)
+    asked.limit = max(asked.limit, question.limit)
+  }
+
+  played = @play(open.values())
+  for at, rule in open.keys() { @known[rule] = played[at] }
+  questions.map(question => match @known.get(question.rule) {
+    some(:exactly(moves)) if moves < question.limit => some(moves)
+    else => none
+  })
 }

@@ -37,7 +37,22 @@ test "a rule's moves are the plain simulation's, whether or not a level is kept 
   var practice = mixed_practice()
   expect practice.other_levels == [levels[1]] and practice.tape.tracks.size == 8
   rules = [built_in[0].rule, built_in[4].rule, built_in[0].rule]
-  expected = rules.map(rule => plain_moves(practice.study, rule))
-  expect practice.extra_moves(rules[..1]) == expected[..1]
-  expect practice.extra_moves(rules) == expected
+  expected = rules.map(rule => some(plain_moves(practice.study, rule)))
+  questions = rules.map(rule => Question { rule })
+  expect practice.answers(questions[..1]) == expected[..1]
+  expect practice.answers(questions) == expected
+}
+
+test "an answer depends on its limit, and not on what else is asked" {
+  var practice = mixed_practice()
+  rule = built_in[1].rule
+  moves = plain_moves(practice.study, rule)
+  limits: List<Int> = each([1, moves, moves + 1], [moves + 1, moves, 1], [moves, moves + 1, moves])
+  questions = limits.map(limit => Question { rule, limit })
+  expected = limits.map(limit => if limit > moves { some(moves) } else { none })
+  if each(true, false) {
+    expect practice.answers(questions) == expected
+  } else {
+    for at, question in questions { expect practice.answers([question]) == [expected[at]] }
+  }
 }

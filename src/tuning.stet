@@ -1,5 +1,5 @@
 // Searches for the weights that dig least in this bay.
-import ./practice { Practice }
+import ./practice { Practice, Question }
 import ./rule { Rule }
 import ./study { Level, Study }
 import ./terms { Term }
@@ -22,15 +22,19 @@ data Found { rule: Rule, extra_moves: Int }
 // moves, if that's fewer than it had. They're all played together, to keep every core busy.
 fn improve(edit practice: Practice, edit bests: [Found], term: Term) {
   numbers = [0] + ladder + ladder.map(number => -number)
-  var rules = List<Rule>(), owners = List<Size>()
+  var questions = List<Question>(), askers = List<Size>()
   for at, best in bests {
-    rules.append(numbers.filter_map(number => terms.changed(best.rule, term, number)))
-    owners.grow_to(rules.size, at)
+    for rule in numbers.filter_map(number => terms.changed(best.rule, term, number)) {
+      questions.push(Question { rule, limit: best.extra_moves })
+      askers.push(at)
+    }
   }
 
-  for at, extra_moves in practice.extra_moves(rules) {
-    edit best = bests[owners[at]]
-    if extra_moves < best.extra_moves { best = Found { rule: rules[at], extra_moves } }
+  for at, answer in practice.answers(questions) {
+    edit best = bests[askers[at]]
+    if answer is some(extra_moves) and extra_moves < best.extra_moves {
+      best = Found { rule: questions[at].rule, extra_moves }
+    }
   }
 }
 
@@ -38,8 +42,12 @@ fn improve(edit practice: Practice, edit bests: [Found], term: Term) {
 // started, so it starts once from each of the rules.
 pub fn tuned(study: Study, levels: [Level], starts: [Rule]) -> Rule {
   var practice = Practice(practice_for(study), levels)
-  moves = practice.extra_moves(starts)
-  var bests = List.filled_by(starts.size, at => Found { rule: starts[at], extra_moves: moves[at] })
+  moves = practice.answers(starts.map(rule => Question { rule }))
+  var bests = List.filled_by(starts.size, at => Found {
+    rule: starts[at],
+    extra_moves: moves[at] else panic("there was no limit"),
+  })
+
   loop {
     // A search that has ended asks only what it asked in its last pass, which is remembered.
     before = copy bests
