@@ -4,6 +4,7 @@ import parallel
 import ./draws
 import ./lanes
 import ./rule { Rule }
+import ./scores { Signature }
 import ./study { Level, Study }
 import ./tape { Tape }
 
@@ -17,7 +18,7 @@ pub type Practice {
   study: Study,
   tape: Tape,                 // The trials of every level that fits a narrow tape.
   other_levels: List<Level>,  // These could take far more memory, so they're drawn for each use.
-  known: Map<Rule, Moves> = Map(),
+  known: Map<Signature, Moves> = Map(),
 }
 
 pub fn Practice.new(study: Study, levels: [Level]) -> Practice {
@@ -61,27 +62,29 @@ fn Practice.play(self, questions: [Question]) -> List<Moves> {
   })
 }
 
-fn Practice.can_answer(self, question: Question) -> Bool {
-  match @known.get(question.rule) {
+fn Practice.can_answer(self, signature: Signature, limit: Int) -> Bool {
+  match @known.get(signature) {
     some(:exactly(_)) => true
-    some(:at_least(moves)) => moves >= question.limit
+    some(:at_least(moves)) => moves >= limit
     none => false
   }
 }
 
-// Returns each rule's extra moves, or none if they aren't below its limit.
+// Returns each rule's extra moves, or none if they aren't below its limit. Of the rules that make
+// the same moves, only the first is played.
 pub fn Practice.answers(edit self, questions: [Question]) -> List<Int?> {
-  var open = Map<Rule, Question>()
-  for question in questions {
-    if @can_answer(question) { continue }
-    edit asked = open.get_or_insert(question.rule, question)
+  signatures = questions.map(each => scores.signature(each.rule, @study.shape.tiers, @tape.span))
+  var open = Map<Signature, Question>()
+  for at, question in questions {
+    if @can_answer(signatures[at], question.limit) { continue }
+    edit asked = open.get_or_insert(signatures[at], question)
     asked.limit = max(asked.limit, question.limit)
   }
 
   played = @play(open.values())
-  for at, rule in open.keys() { @known[rule] = played[at] }
-  questions.map(question => match @known.get(question.rule) {
-    some(:exactly(moves)) if moves < question.limit => some(moves)
+  for at, signature in open.keys() { @known[signature] = played[at] }
+  List.filled_by(questions.size, at => match @known.get(signatures[at]) {
+    some(:exactly(moves)) if moves < questions[at].limit => some(moves)
     else => none
   })
 }

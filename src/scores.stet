@@ -1,4 +1,5 @@
 // Every score that a rule can give to a stack that has room, worked out ahead of any trial.
+import leb128
 import ./bay { Hour, TierCount }
 import ./rule { Rule }
 
@@ -30,4 +31,59 @@ pub fn range(rule: Rule, tiers: TierCount, span: Hour) -> (Int, Int) {
   var low = Int.max_value(), high = Int.min_value()
   for run in runs(rule, tiers, span) { (low, high) = (min(low, run.low), max(high, run.high)) }
   (low, high)
+}
+
+// Rescales runs that overlap, keeping the order of their scores, to begin at `start`. If all their
+// steps are multiples of a unit, a score is some units and a remainder, and only the remainders'
+// order matters. Returns the first score after theirs.
+fn rescale(edit all: [Run], group: [Int], start: Int) -> Int {
+  var unit = 0, end = start
+  for at in group { unit = unit.gcd(all[at].step) }
+  unit = max(unit, 1)
+  low = all[group[0]].low
+  var remainders = group.map(at => (all[at].low - low) % unit)
+  remainders.sort()
+  remainders.dedup()
+  for at in group {
+    edit run = all[at]
+    rank = remainders.partition_point(remainder => remainder < (run.low - low) % unit)
+    run = Run {
+      low: start + (run.low - low) / unit * remainders.size + rank,
+      high: start + (run.high - low) / unit * remainders.size + rank,
+      step: run.step / unit * remainders.size,
+    }
+
+    end = max(end, run.high + 1)
+  }
+
+  end
+}
+
+// The same runs, with the gaps between their scores closed up. Two scores compare as they did.
+fn closed_up(take all: List<Run>) -> List<Run> {
+  by_low = List.filled_by(all.size, at => at).sorted_by(at => all[at].low)
+  var first = 0, start = 0, high = Int.min_value()
+  for place, at in by_low {
+    high = max(high, all[at].high)
+    if by_low.get(place + 1) is some(next) and all[next].low <= high { continue }
+    start = rescale(edit all, by_low[first..=place], start)
+    first = place + 1
+  }
+
+  all
+}
+
+// Rules that have the same signature put all stacks in the same order, and so make the same moves.
+// Once a weight outweighs the rest, for one, its size makes no difference.
+pub type Signature = List<u8>
+
+pub fn signature(rule: Rule, tiers: TierCount, span: Hour) -> Signature {
+  var bytes = List<u8>()
+  leb128.put_zigzag(edit bytes, rule.margin)
+  for run in closed_up(runs(rule, tiers, span)) {
+    leb128.put_zigzag(edit bytes, run.low)
+    leb128.put_zigzag(edit bytes, run.step)
+  }
+
+  bytes
 }
