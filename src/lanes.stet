@@ -19,7 +19,8 @@ import ./tape { Tape }
 import ./trial { Cost }
 import ./word { Shift, Word }
 
-// The lanes fill a vector of 64 bytes, with words of 16 bits where those will do.
+// The lanes fill a vector of 64 bytes, with the smallest words that will do.
+const ticket_lanes = 64
 const narrow_lanes = 32
 pub const wide_lanes = 16
 
@@ -242,7 +243,7 @@ inline fn Reader.advance(edit self, tape: Tape, reached: u64) {
 }
 
 // `per_move` is 0 until a lane's warm-up ends, and then 1.
-data Counts<W: Word, n> { per_move: [W; n], extra_moves: [W; n], today: [W; n], worst_day: [W; n] }
+data Counts<C: Word, n> { per_move: [C; n], extra_moves: [C; n], today: [C; n], worst_day: [C; n] }
 
 inline fn Counts.add(edit self, digging: u64, day_ends: u64) {
   for k in 0..n {
@@ -250,8 +251,8 @@ inline fn Counts.add(edit self, digging: u64, day_ends: u64) {
     @extra_moves[k] = if has(digging, k) { moves.plus(@per_move[k]) } else { moves }
     so_far = if has(digging, k) { today.plus(@per_move[k]) } else { today }
     @worst_day[k] = max(@worst_day[k], so_far)
-    @today[k] = if has(day_ends, k) { W.low_bits_of(0) } else { so_far }
-    @per_move[k] = if has(day_ends, k) { W.low_bits_of(1) } else { @per_move[k] }
+    @today[k] = if has(day_ends, k) { C.low_bits_of(0) } else { so_far }
+    @per_move[k] = if has(day_ends, k) { C.low_bits_of(1) } else { @per_move[k] }
   }
 }
 
@@ -265,20 +266,21 @@ inline fn Counts.all_moves(self) -> Int {
   total
 }
 
-type Lanes<W: Word, tiers, n> {
+type Lanes<W: Word, C: Word, tiers, n> {
   bays: Bays<W, tiers, n>,
   cranes: Cranes<W, n>,
   reader: Reader<W, n>,
-  counts: Counts<W, n>,
+  counts: Counts<C, n>,
   key_mask: W,
   trial_ends: W,
 }
 
-// `begin` sets each lane's values.
-inline fn new_lanes<W: Word, tiers, n>(tape: Tape) -> Lanes<W, tiers, n> {
-  unset = [W.most; n]
+// `begin` sets each lane's values. They mustn't start as a constant, or the compiler (Stet 55)
+// gives up on optimizing `run`, which is then 100 times slower.
+inline fn new_lanes<W: Word, C: Word, tiers, n>(tape: Tape) -> Lanes<W, C, tiers, n> {
+  (unset, uncounted) = ([W.modulo(tape.span); n], [C.modulo(tape.span); n])
   stack = Stack<W, tiers, n> { slots: [unset; tiers], height_score: unset, number: unset }
-  var lanes = Lanes<W, tiers, n> {
+  var lanes = Lanes<W, C, tiers, n> {
     bays: Bays { stacks: [stack; max_stacks], undisturbed: [0; max_stacks] },
     cranes: Cranes { holding: unset, to: unset },
     reader: Reader {
@@ -288,7 +290,12 @@ inline fn new_lanes<W: Word, tiers, n>(tape: Tape) -> Lanes<W, tiers, n> {
       next_wanted: unset,
       next_arriving: unset,
     },
-    counts: Counts { per_move: unset, extra_moves: unset, today: unset, worst_day: unset },
+    counts: Counts {
+      per_move: uncounted,
+      extra_moves: uncounted,
+      today: uncounted,
+      worst_day: uncounted,
+    },
     key_mask: W.low_bits_of(tape.width.key_mask),
     trial_ends: W.low_bits_of(tape.width.trial_ends()),
   }
@@ -315,7 +322,7 @@ inline fn Lanes.begin(
   }
 
   edit counts = @counts
-  zero = W.modulo(0)
+  zero = C.modulo(0)
   (counts.per_move[lane], counts.extra_moves[lane]) = (zero, zero)
   (counts.today[lane], counts.worst_day[lane]) = (zero, zero)
   @cranes.to[lane] = W.most
@@ -341,7 +348,8 @@ inline fn Lanes.round(edit self, count: StackCount, weights: Weights<W>, tape: T
     holding[k] = if lifted[k] == wanted[k] { arriving[k].masked(key_mask) } else { lifted[k] }
   }
 
-  to = match (weights.needs_count, weights.needs_soonest) {
+  has_bookings = n != ticket_lanes
+  to = match (has_bookings and weights.needs_count, has_bookings and weights.needs_soonest) {
     (true, true) => @bays.choose(count, weights, holding, true, true)
     (true, false) => @bays.choose(count, weights, holding, true, false)
     (false, true) => @bays.choose(count, weights, holding, false, true)
@@ -357,7 +365,7 @@ inline fn Lanes.round(edit self, count: StackCount, weights: Weights<W>, tape: T
   lanes_where<n>(k => @reader.arriving[k] == trial_ends)
 }
 
-simd fn run<W: Word, tiers, n>(
+simd fn run<W: Word, C: Word, tiers, n>(
   count: StackCount,
   weights: Weights<W>,
   tape: Tape,
@@ -365,7 +373,7 @@ simd fn run<W: Word, tiers, n>(
 ) -> List<Cost>? {
   simd512.enable()
   simd.enable_gathers()
-  var lanes = new_lanes<W, tiers, n>(tape), costs = List.filled(tape.tracks.size, Cost {})
+  var lanes = new_lanes<W, C, tiers, n>(tape), costs = List.filled(tape.tracks.size, Cost {})
   var playing = [costs.size; n], begun = 0, finished = 0, finished_moves = 0
   var free = lanes_where<n>(_ => true)
   while finished < costs.size {
@@ -393,17 +401,22 @@ simd fn run<W: Word, tiers, n>(
   costs
 }
 
-fn play_in<W: Word, n>(tape: Tape, shape: Shape, weights: Weights<W>, limit: Int) -> List<Cost>? {
+fn play_in<W: Word, C: Word, n>(
+  tape: Tape,
+  shape: Shape,
+  weights: Weights<W>,
+  limit: Int,
+) -> List<Cost>? {
   match shape.tiers {
-    2 => run<W, 2, n>(shape.stacks, weights, tape, limit)
-    3 => run<W, 3, n>(shape.stacks, weights, tape, limit)
-    4 => run<W, 4, n>(shape.stacks, weights, tape, limit)
-    5 => run<W, 5, n>(shape.stacks, weights, tape, limit)
-    6 => run<W, 6, n>(shape.stacks, weights, tape, limit)
-    7 => run<W, 7, n>(shape.stacks, weights, tape, limit)
-    8 => run<W, 8, n>(shape.stacks, weights, tape, limit)
-    9 => run<W, 9, n>(shape.stacks, weights, tape, limit)
-    10 => run<W, 10, n>(shape.stacks, weights, tape, limit)
+    2 => run<W, C, 2, n>(shape.stacks, weights, tape, limit)
+    3 => run<W, C, 3, n>(shape.stacks, weights, tape, limit)
+    4 => run<W, C, 4, n>(shape.stacks, weights, tape, limit)
+    5 => run<W, C, 5, n>(shape.stacks, weights, tape, limit)
+    6 => run<W, C, 6, n>(shape.stacks, weights, tape, limit)
+    7 => run<W, C, 7, n>(shape.stacks, weights, tape, limit)
+    8 => run<W, C, 8, n>(shape.stacks, weights, tape, limit)
+    9 => run<W, C, 9, n>(shape.stacks, weights, tape, limit)
+    10 => run<W, C, 10, n>(shape.stacks, weights, tape, limit)
     else => panic("every TierCount has an arm")
   }
 }
@@ -412,13 +425,20 @@ fn play_in<W: Word, n>(tape: Tape, shape: Shape, weights: Weights<W>, limit: Int
 // `limit`.
 pub fn play_below(tape: Tape, shape: Shape, rule: Rule, limit: Int) -> List<Cost>? {
   require tape.most_containers <= shape.capacity()
+  require tape.width is not :tickets or scores.ignores_bookings(rule)
+
+  if tape.width is :tickets {
+    weights =
+      weights_for<u8>(scores.with_small_weights(rule), shape, tape) else panic("they're small")
+    return play_in<u8, u16, ticket_lanes>(tape, shape, weights, limit)
+  }
 
   if weights_for<u16>(rule, shape, tape) is some(weights) {
-    return play_in<u16, narrow_lanes>(tape, shape, weights, limit)
+    return play_in<u16, u16, narrow_lanes>(tape, shape, weights, limit)
   }
 
   weights = weights_for<u32>(rule, shape, tape) else panic("the ranges of Weight and Hour fit")
-  play_in<u32, wide_lanes>(tape, shape, weights, limit)
+  play_in<u32, u32, wide_lanes>(tape, shape, weights, limit)
 }
 
 pub fn play(tape: Tape, shape: Shape, rule: Rule) -> List<Cost> {

@@ -52,14 +52,14 @@ fn containers_by_key(tape: Tape, track: Size, trial: Trial) -> Map<Int, Containe
 }
 
 // Gives each trial a lane, and returns its bay after each of its rounds.
-fn bays_by_round<W: Word, tiers, n>(
+fn bays_by_round<W: Word, C: Word, tiers, n>(
   count: StackCount,
   weights: Weights<W>,
   tape: Tape,
   trials: [Trial],
 ) -> List<List<Bay>> {
   containers = List.filled_by(trials.size, track => containers_by_key(tape, track, trials[track]))
-  var lanes = new_lanes<W, tiers, n>(tape), bays = trials.map(_ => List<Bay>()), ended: u64 = 0
+  var lanes = new_lanes<W, C, tiers, n>(tape), bays = trials.map(_ => List<Bay>()), ended: u64 = 0
   var free = lanes_where<n>(_ => true)
   while ended.count_ones() < trials.size {
     for lane in 0..n {
@@ -77,7 +77,7 @@ fn bays_by_round<W: Word, tiers, n>(
   bays
 }
 
-fn histories_in<W: Word, n>(
+fn histories_in<W: Word, C: Word, n>(
   shape: Shape,
   rule: Rule,
   tape: Tape,
@@ -85,15 +85,15 @@ fn histories_in<W: Word, n>(
 ) -> List<List<Bay>>? {
   weights = try weights_for<W>(rule, shape, tape)
   match shape.tiers {
-    2 => bays_by_round<W, 2, n>(shape.stacks, weights, tape, trials)
-    3 => bays_by_round<W, 3, n>(shape.stacks, weights, tape, trials)
-    4 => bays_by_round<W, 4, n>(shape.stacks, weights, tape, trials)
-    5 => bays_by_round<W, 5, n>(shape.stacks, weights, tape, trials)
-    6 => bays_by_round<W, 6, n>(shape.stacks, weights, tape, trials)
-    7 => bays_by_round<W, 7, n>(shape.stacks, weights, tape, trials)
-    8 => bays_by_round<W, 8, n>(shape.stacks, weights, tape, trials)
-    9 => bays_by_round<W, 9, n>(shape.stacks, weights, tape, trials)
-    10 => bays_by_round<W, 10, n>(shape.stacks, weights, tape, trials)
+    2 => bays_by_round<W, C, 2, n>(shape.stacks, weights, tape, trials)
+    3 => bays_by_round<W, C, 3, n>(shape.stacks, weights, tape, trials)
+    4 => bays_by_round<W, C, 4, n>(shape.stacks, weights, tape, trials)
+    5 => bays_by_round<W, C, 5, n>(shape.stacks, weights, tape, trials)
+    6 => bays_by_round<W, C, 6, n>(shape.stacks, weights, tape, trials)
+    7 => bays_by_round<W, C, 7, n>(shape.stacks, weights, tape, trials)
+    8 => bays_by_round<W, C, 8, n>(shape.stacks, weights, tape, trials)
+    9 => bays_by_round<W, C, 9, n>(shape.stacks, weights, tape, trials)
+    10 => bays_by_round<W, C, 10, n>(shape.stacks, weights, tape, trials)
     else => panic("every TierCount has an arm")
   }
 }
@@ -103,8 +103,12 @@ fn histories_in<W: Word, n>(
 fn histories(shape: Shape, rule: Rule, trials: [Trial]) -> List<List<Bay>> {
   var all = List<List<List<Bay>>>()
   for tape in tapes_of(trials) {
-    all.push(histories_in<u32, wide_lanes>(shape, rule, tape, trials) else panic("any rule fits"))
-    if histories_in<u16, narrow_lanes>(shape, rule, tape, trials) is some(found) { all.push(found) }
+    all.push(
+      histories_in<u32, u32, wide_lanes>(shape, rule, tape, trials) else panic("any rule fits")
+    )
+    if histories_in<u16, u16, narrow_lanes>(shape, rule, tape, trials) is some(found) {
+      all.push(found)
+    }
   }
 
   expect all.all(each => each == all[0])
@@ -152,6 +156,43 @@ test "a lane's next trial isn't affected by its last" (_run: u8) {
   end = any_end()
   trials = List.filled_by(narrow_lanes + 1 + Sim.below(narrow_lanes), _ => any_trial(shape, end))
   expect_plain_costs(shape, any_rule(), trials)
+}
+
+test "a rule that ignores bookings makes the same moves with only tickets" (_run: u8) {
+  (shape, weights) = (any_shape(), any_rule())
+  rule = Rule { height: weights.height, empty: weights.empty, margin: weights.margin }
+  trials = List.filled_by(sim.one_of([1, 5, ticket_lanes + 9]), _ => any_trial(shape, 100))
+  var tape = with_trials(Tape.narrow(100, 99), trials) else panic("there's room for 128 ties")
+  tape.forget_bookings()
+  expect (tape.width is :tickets) == trials.all(trial => trial.opening.size <= 127)
+  expect play(tape, shape, rule) == trials.map(trial => crane.play(shape, rule, trial).cost())
+  if tape.width is not :tickets or trials.size > ticket_lanes { return }
+  small = scores.with_small_weights(rule)
+  found = histories_in<u8, u16, ticket_lanes>(shape, small, tape, trials) else panic("it's small")
+  expect found.map(tickets_in) == histories(shape, rule, trials).map(tickets_in)
+}
+
+fn tickets_in(history: List<Bay>) -> List<List<List<Int>>> {
+  history.map(bay => bay.map(stack => stack.map(container => Int(container.ticket))))
+}
+
+test "tickets are used for as many containers as a byte has room for" {
+  (shape, containers) = (Shape { stacks: 14, tiers: 10 }, each(127, 128))
+  trial = Trial {
+    opening: List.filled_by(containers, ticket => ticket),
+    visits: List.filled_by(9, day => Visit {
+      minute: day * 1440,
+      ticket: containers - 1 - day % 3 * 40,
+      next_booked: 200,
+    }),
+    warm_up_days: 0,
+  }
+
+  var tape = copy tapes_of([trial])[1]
+  tape.forget_bookings()
+  expect (tape.width is :tickets) == (containers == 127)
+  rule = Rule { height: each(-1, 0, 1) }
+  expect play(tape, shape, rule) == [crane.play(shape, rule, trial).cost()]
 }
 
 test "the bays agree after every truck" (_run: u8) {

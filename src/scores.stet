@@ -1,6 +1,6 @@
 // Every score that a rule can give to a stack that has room, worked out ahead of any trial.
 import leb128
-import ./bay { Hour, TierCount }
+import ./bay { Hour, TierCount, max_tiers }
 import ./rule { Rule }
 
 // The scores of the stacks that have one height and would bury one number of containers. They
@@ -86,4 +86,18 @@ pub fn signature(rule: Rule, tiers: TierCount, span: Hour) -> Signature {
   }
 
   bytes
+}
+
+pub fn ignores_bookings(rule: Rule) -> Bool {
+  rule.buries == 0 and rule.buried == 0 and rule.overrun == 0 and rule.slack == 0
+}
+
+// Returns a rule that makes the same moves, and whose scores fit in a byte. Each container counts
+// 2, which leaves the odd numbers for an empty stack that falls between two heights.
+pub fn with_small_weights(rule: Rule) -> Rule {
+  require ignores_bookings(rule)
+
+  unit = max(rule.height.abs(), 1)
+  containers = rule.empty.floor_div(unit).clamp(-max_tiers, max_tiers)
+  Rule { height: 2 * rule.height.sign(), empty: 2 * containers + Int(rule.empty % unit != 0) }
 }

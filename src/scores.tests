@@ -67,3 +67,12 @@ expect are_alike(Rule { overrun: 1, buried: 3000 }, Rule { overrun: 1, buried: 3
 expect are_alike(Rule { height: 1, overrun: 10 }, Rule { height: 1, overrun: 10_000 })
 expect not are_alike(Rule { overrun: 1, buried: 500 }, Rule { overrun: 1, buried: 3000 })
 expect not are_alike(Rule { buried: 1 }, Rule { buried: 1, margin: 1 })
+
+test "small weights put the stacks in the order that the large ones did" {
+  for height in [-max_weight, -3, -1, 0, 1, 3, max_weight] {
+    for empty in [-max_weight, max_weight].list() + List.filled_by(71, at => at - 35) {
+      rule = Rule { height, empty }
+      expect signature(with_small_weights(rule), max_tiers, 0) == signature(rule, max_tiers, 0)
+    }
+  }
+}

@@ -4,6 +4,7 @@ import ./bay { Shape }
 import ./draws
 import ./lanes { wide_lanes }
 import ./rule { NamedRule, Rule }
+import ./scores
 import ./tally { Tally }
 import ./tape { Tape }
 import ./traffic { Percent, Traffic }
@@ -31,10 +32,16 @@ const long_tape_words = 1 << 18
 
 fn Study.play(self, take tape: Tape, rules: [Rule], edit totals: [Tally]) {
   tape.put_longest_first()
-  for at, rule in rules {
-    for place, cost in lanes.play(tape, @shape, rule) {
-      track = tape.tracks[place]
-      totals[at].add(Tally.of(track.number, track.pickups, cost))
+
+  // The rules that ignore bookings go last, since they play faster once the tape has none.
+  for is_last in [false, true] {
+    if is_last { tape.forget_bookings() }
+    for at, rule in rules {
+      if scores.ignores_bookings(rule) != is_last { continue }
+      for place, cost in lanes.play(tape, @shape, rule) {
+        track = tape.tracks[place]
+        totals[at].add(Tally.of(track.number, track.pickups, cost))
+      }
     }
   }
 }

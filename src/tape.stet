@@ -11,6 +11,10 @@ import ./trial { Trial }
 import ./word { Shift }
 
 pub table Width | key_mask: u32 | words_per_step: Size {
+  // Has only tickets, for the rules that ignore bookings. Its steps are laid out as narrow ones
+  // are.
+  tickets       | 0x7f          | 1
+
   // Breaks ties by counting the trial's bookings for each hour. A step has its leaving key in the
   // low half of its word. A trial that's long or crowded doesn't fit.
   narrow        | 0x7fff        | 1
@@ -54,7 +58,7 @@ pub fn Tape.narrow(end: Hour, span: Hour) -> Tape {
 // Returns the keys that leave and arrive.
 pub fn Tape.step(self, at: Size) -> (u32, u32) {
   match @width {
-    :narrow => (@words[at] & 0xffff, @words[at] >> 16)
+    :tickets | :narrow => (@words[at] & 0xffff, @words[at] >> 16)
     :wide => (@words[2 * at], @words[2 * at + 1])
   }
 }
@@ -85,14 +89,14 @@ fn Tape.keys(self, trial: Trial) -> List<u32>? {
 
 fn Tape.push(edit self, leaving: u32, arriving: u32) {
   match @width {
-    :narrow => @words.push(leaving | (arriving << 16))
+    :tickets | :narrow => @words.push(leaving | (arriving << 16))
     :wide => @words.extend([leaving, arriving])
   }
 }
 
 // Returns false, and adds nothing, if the tape is too narrow for the trial.
 pub fn Tape.add(edit self, number: Int, trial: Trial) -> Bool {
-  require trial.opening.size > 0
+  require trial.opening.size > 0, @width is not :tickets
 
   keys = @keys(trial) else return false
   @words.truncate(@words.size - @width.words_per_step)
@@ -155,6 +159,25 @@ pub fn Tape.keep_first(edit self, count: Size) {
   dropped = @tracks.get(count) else return
   @words.truncate((dropped.start + 1) * @width.words_per_step)
   @tracks.truncate(count)
+}
+
+// Turns a narrow tape's keys into tickets, if there are few enough.
+pub fn Tape.forget_bookings(edit self) {
+  if @width is not :narrow or @most_containers > Width.tickets.key_mask { return }
+  (@width, @tie_bits, @span) = (:tickets, 0, 0)
+  var ticket_of = [u8(0); 1 << 15]
+  for track in @tracks {
+    for at, edit step in @words[track.start..track.start + track.steps] {
+      (leaving, arriving) = (step & 0xffff, step >> 16)
+      is_opening = leaving > Width.narrow.key_mask
+      ticket = if is_opening { u8(at) } else { ticket_of[leaving] }
+      ticket_of[arriving & Width.narrow.key_mask] = ticket
+      day_ends = (arriving >> 8) & @width.mark()
+      step = (if is_opening { @width.mark() } else { ticket }) | ((day_ends | ticket) << 16)
+    }
+
+    @words[track.start + track.steps] = @width.mark() | (@width.trial_ends() << 16)
+  }
 }
 
 // With the short trials left until last, the lanes run out of work at nearly the same time.

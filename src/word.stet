@@ -16,6 +16,19 @@ pub trait Word: Plain + Ordered {
   shifted_up(self, bits: Shift) -> Self
 }
 
+pub u8 is Word {
+  most = u8.max_value()
+  inline fn modulo(number: Int) -> u8 { u8.wrap(number) }
+  inline fn low_bits_of(word: u32) -> u8 { u8.wrap(word) }
+  inline fn number(self) -> Int { self }
+  inline fn plus(self, other: u8) -> u8 { self +% other }
+  inline fn minus(self, other: u8) -> u8 { self -% other }
+  inline fn times(self, other: u8) -> u8 { self *% other }
+  inline fn masked(self, mask: u8) -> u8 { self & mask }
+  inline fn shifted_down(self, bits: Shift) -> u8 { u8.wrap(u16(self) >> bits) }
+  inline fn shifted_up(self, bits: Shift) -> u8 { u8.wrap(u16(self) <<% bits) }
+}
+
 pub u16 is Word {
   most = u16.max_value()
   inline fn modulo(number: Int) -> u16 { u16.wrap(number) }
