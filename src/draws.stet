@@ -3,6 +3,7 @@
 //
 // As in the lanes, arithmetic on rows wraps only to keep guards out of the vector code. The ranges
 // of the options keep every hour and minute below 2^22.
+import hint
 import random
 import cpu/simd
 import cpu/simd512
@@ -35,21 +36,30 @@ fn Generators.new(seed: u64, first_stream: Int) -> Generators {
   all
 }
 
-// Does `Rng.below` in the `drawing` lanes. That takes the top of a 64-bit draw times the bound, and
-// this uses only the draw's upper half. The lower half matters about once in 2^32 / bound draws,
-// and then the lane is marked as doubtful.
+// Does `Rng.below` in the `drawing` lanes, which takes the top of a 64-bit draw times the bound.
 inline fn Generators.below(edit self, bound: Row, drawing: u64 = every_lane) -> Row {
-  var products = [u64(0); lane_count]
+  var draws = [u64(0); lane_count], products = [u64(0); lane_count]
   for k in 0..lane_count {
     (a, b, c, d) = (@a[k], @b[k], @c[k], @d[k])
-    products[k] = (((b *% 5).rotate_left(7) *% 9) >> 32) *% u64(bound[k])
+    draws[k] = (b *% 5).rotate_left(7) *% 9
+    products[k] = (draws[k] >> 32) *% u64(bound[k])
     @a[k] = if has(drawing, k) { a ^ b ^ d } else { a }
     @b[k] = if has(drawing, k) { a ^ b ^ c } else { b }
     @c[k] = if has(drawing, k) { a ^ c ^ (b <<% 17) } else { c }
     @d[k] = if has(drawing, k) { (b ^ d).rotate_left(45) } else { d }
   }
 
-  @doubtful |= lanes_where<lane_count>(k => u32.wrap(products[k]) +% bound[k] <= bound[k])
+  // The draw's lower half matters only about once in 2^32 / bound draws. Far more rarely, an Rng
+  // would reject the draw and take another, and then the lane is marked as doubtful.
+  if lanes_where<lane_count>(k => u32.wrap(products[k]) +% bound[k] <= bound[k]) != 0 {
+    hint.cold_path()
+    for k in 0..lane_count {
+      products[k] = products[k] +% (((draws[k] & 0xffff_ffff) *% u64(bound[k])) >> 32)
+    }
+
+    @doubtful |= lanes_where<lane_count>(k => u32.wrap(products[k]) == 0)
+  }
+
   var numbers: Row = [0; lane_count]
   for k in 0..lane_count { numbers[k] = u32.wrap(products[k] >> 32) }
   numbers
@@ -248,6 +258,8 @@ fn add_in_lanes(
   bands = if minutes + 1 < 1 << (32 - place_bits) { Bands.of(traffic.stays) } else { none }
   some(stays) = bands else return List.filled_by(count, at => first + at)
   var left_out = List<Int>(), drawn = Drawn {}
+  drawn.steps.reserve(max_narrow_steps)
+  drawn.arrivals.reserve(max_narrow_steps)
   for done in 0..count by lane_count {
     failed = drawn.draw(traffic, stays, first + done, containers, tape.tie_bits)
     row_sort.sort(edit drawn.arrivals)
@@ -268,8 +280,17 @@ fn add_in_lanes(
   left_out
 }
 
-pub fn tape_for(traffic: Traffic) -> Tape {
-  Tape.narrow(traffic.booking_end(), traffic.booking_span())
+// A little more than most trials have, to reserve memory by.
+fn ample_steps(traffic: Traffic, containers: Size) -> Size {
+  hours = (traffic.warm_up_days() + traffic.days) * 24
+  min(containers * (2 + hours / traffic.stays.mean_hours()), max_narrow_steps)
+}
+
+// Returns a narrow tape, with room for about this many trials of this many containers.
+pub fn tape_for(traffic: Traffic, trials: Size = 0, containers: Size = 0) -> Tape {
+  var tape = Tape.narrow(traffic.booking_end(), traffic.booking_span())
+  tape.reserve(trials, ample_steps(traffic, containers))
+  tape
 }
 
 // Adds `count` trials from the one numbered `first` to a tape from `tape_for`. Any that it's too

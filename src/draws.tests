@@ -63,9 +63,30 @@ test "any traffic gives the plain trials" (seed: u64) {
   _ = expect_plain_trials(traffic, Sim.below(9) - 4, 1 + Sim.below(20), 1 + Sim.below(6))
 }
 
-test "a trial that the lanes can't be sure of is drawn in the plain way" {
-  (some_doubt, _) = expect_plain_trials(traffic_of("1d:9000000,2d:9000000", 1, 10, 9), 0, 16, 6)
-  expect 0 < some_doubt < 16
+test "each lane draws what its Rng does, for any bound" (seed: u64) {
+  bound = sim.one_of([1, 60, 9_000_000, (1 << 31) + 1, Int(u32.max_value())])
+  var generators = Generators.new(seed, 5)
+  var rngs = List.filled_by(lane_count, k => random.stream(seed, 5 + k))
+  for _ in 0..20 {
+    for k, number in generators.below([u32(bound); lane_count]) {
+      expect Int(number) == rngs[k].below(bound)
+    }
+  }
+}
+
+test "a draw that an Rng would reject makes its lane doubtful" {
+  var generators = Generators.new(1, 0)
+  generators.b[3] = 0
+  _ = generators.below([100; lane_count])
+  expect generators.doubtful == 1 << 3
+}
+
+test "large shares are drawn in lanes" {
+  expect expect_plain_trials(traffic_of("1d:2000000000,2d:2000000001", 1, 10, 9), 0, 16, 6)
+    == (16, 16)
+}
+
+test "a trial that the lanes have no room for is drawn in the plain way" {
   expect expect_plain_trials(traffic_of("1d:4294967295,2d", 1, 10, 9), 0, 3, 6) == (0, 3)
   expect expect_plain_trials(traffic_of("365d", 1, 10, 365), 0, 3, 2) == (0, 3)
 }

@@ -22,7 +22,11 @@ pub type Practice {
 }
 
 pub fn Practice.new(study: Study, levels: [Level]) -> Practice {
-  var tape = draws.tape_for(study.traffic), other_levels = List<Level>()
+  require levels.size > 0
+
+  mean_containers = levels.sum(level => level.containers).ceil_div(levels.size)
+  var tape = draws.tape_for(study.traffic, levels.size * study.trials, mean_containers)
+  var other_levels = List<Level>()
   for level in levels {
     var fits = true
     before = tape.tracks.size

@@ -79,6 +79,12 @@ pub fn Stays.longest_hours(self) -> HourCount {
   band.longest.hours
 }
 
+// Rounds down.
+pub fn Stays.mean_hours(self) -> Int {
+  total = @bands.sum(band => Int(band.share) * (band.shortest.hours + band.longest.hours))
+  total / (2 * @bands.sum(band => Int(band.share)))
+}
+
 pub fn Stays.draw_hours(self, edit rng: random.Rng) -> HourCount {
   var pick = rng.below(@bands.sum(band => Int(band.share)))
   for band in @bands {

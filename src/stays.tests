@@ -11,7 +11,7 @@ test "stays print as they were written" {
 
 test "stays are drawn from their bands, by their shares" {
   stays = Stays.read("1d:1,2h-4h:3") else panic("refused")
-  expect stays.longest_hours() == 24
+  expect stays.longest_hours() == 24 and stays.mean_hours() == 8
   var rng = random.new(1), counts = Map<Int, Int>()
   for _ in 0..8000 { counts.increment(stays.draw_hours(edit rng)) }
   expect counts.keys().sorted() == [2, 3, 4, 24]

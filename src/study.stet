@@ -27,7 +27,7 @@ pub fn Level.of(shape: Shape, percent: Percent) -> Level? {
 pub data Study { shape: Shape, traffic: Traffic, trials: TrialCount, first_trial: Int = 0 }
 
 // The lanes idle only at the end of a tape, so a longer tape saves time, and a shorter one memory.
-const max_batch_size = 128
+const max_batch_size = 64
 const long_tape_words = 1 << 18
 
 fn Study.play(self, take tape: Tape, rules: [Rule], edit totals: [Tally]) {
@@ -55,7 +55,8 @@ fn Study.play_batch(
   rules: [Rule],
   edit totals: [Tally],
 ) {
-  var narrow = draws.tape_for(@traffic), wide = Tape.wide()
+  // Every level asks for the same room, so that each can reuse the last one's memory.
+  var narrow = draws.tape_for(@traffic, count, @shape.capacity()), wide = Tape.wide()
   draws.add_trials(edit narrow, @traffic, first, count, level.containers, (number, trial) => {
     _ = wide.add(number, trial)
     if wide.tracks.size % wide_lanes == 0 and wide.words.size > long_tape_words {

@@ -55,6 +55,12 @@ pub fn Tape.narrow(end: Hour, span: Hour) -> Tape {
   Tape { width: :narrow, tie_bits: min(15 - end.bit_width(), 7), span, words: [0] }
 }
 
+// Makes room ahead of time, since a list that grows leaves its old copies in memory.
+pub fn Tape.reserve(edit self, trials: Size, steps_each: Size) {
+  @words.reserve(trials * (steps_each + 1) * @width.words_per_step)
+  @tracks.reserve(trials)
+}
+
 // Returns the keys that leave and arrive.
 pub fn Tape.step(self, at: Size) -> (u32, u32) {
   match @width {
