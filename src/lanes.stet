@@ -40,13 +40,22 @@ data Weights<W: Word> {
   needs_height: Bool,
   needs_count: Bool,
   needs_soonest: Bool,
+
+  // The hours can take a score beyond its word, so it has a signed one above that. It's a quarter
+  // more work, where lanes that are twice as wide would be double.
+  needs_high_word: Bool,
 }
 
-// Returns none unless a word can hold every score and due time, below the one that means "vacant".
+// Returns none unless words can hold every score and due time, below the one that means "vacant".
 fn weights_for<W: Word>(rule: Rule, shape: Shape, tape: Tape) -> Weights<W>? {
-  (low, high) = scores.range(rule, shape.tiers, tape.span)
   most = W.most.number()
-  if high - low >= most or tape.width.key_mask + (rule.margin << tape.tie_bits) >= most {
+  if tape.width.key_mask + (rule.margin << tape.tie_bits) >= most { return none }
+  (lowest, highest) = scores.range(rule, shape.tiers, tape.span)
+  needs_high_word = highest - lowest >= most
+  in_low_word = if needs_high_word { Rule { ..rule, overrun: 0, slack: 0 } } else { rule }
+  (low, high) = scores.range(in_low_word, shape.tiers, tape.span)
+  if high - low >= most { return none }
+  if needs_high_word and (most != u16.max_value() or tape.span + rule.margin > i16.max_value()) {
     return none
   }
 
@@ -63,6 +72,7 @@ fn weights_for<W: Word>(rule: Rule, shape: Shape, tape: Tape) -> Weights<W>? {
     needs_height: rule.height != 0,
     needs_count: rule.buried != 0,
     needs_soonest: rule.buries != 0 or rule.overrun != 0 or rule.slack != 0,
+    needs_high_word,
   }
 }
 
@@ -149,6 +159,7 @@ inline fn Bays.choose(
   container: [W; n],
   needs_count: Bool,
   needs_soonest: Bool,
+  needs_high_word: Bool = false,
 ) -> [W; n] {
   var due = [W.most; n], due_key = [W.most; n]
   for k in 0..n {
@@ -156,10 +167,13 @@ inline fn Bays.choose(
     due_key[k] = due[k].shifted_up(weights.tie_bits)
   }
 
-  var best = [W.most; n], best_score = [W.most; n]
+  (zero, one) = (W.modulo(0), W.modulo(1))
+  var best = [W.most; n]
+  var best_score = [W.most; n]
+  var best_high = [W.most.shifted_down(1).minus(one); n]
   for at in 0..count {
     stack = @stacks[at]
-    var score = copy stack.height_score
+    var score = copy stack.height_score, high = [zero; n]
 
     // The last tier is vacant in any stack that can be chosen, so these two leave it out.
     if needs_count {
@@ -180,18 +194,33 @@ inline fn Bays.choose(
       for k in 0..n {
         buries = soonest[k] < due_key[k]
         hours = soonest[k].shifted_down(weights.tie_bits).minus(due[k])
-        timing = hours.times(if buries { weights.per_hour_buried } else { weights.slack })
+        per_hour = if buries { weights.per_hour_buried } else { weights.slack }
+        timing = hours.times(per_hour)
         score[k] = (if buries { score[k].plus(weights.buries) } else { score[k] }).plus(timing)
+        if needs_high_word {
+          above = hours.high_times(per_hour)
+          high[k] = if score[k] < timing { above.plus(one) } else { above }
+        }
       }
     }
 
     undisturbed = @undisturbed[at]
     for k in 0..n {
-      total = if stack.slots[0][k] == W.most { weights.empty } else { score[k] }
+      is_empty = stack.slots[0][k] == W.most
+      total = if is_empty { weights.empty } else { score[k] }
+      var is_lower = total < best_score[k]
+      total_high = if is_empty { zero } else { high[k] }
+      if needs_high_word {
+        // This is a subtraction with a borrow.
+        is_lower =
+          total_high.is_below_signed(if is_lower { best_high[k].plus(one) } else { best_high[k] })
+      }
+
       has_room = stack.slots[tiers - 1][k] == W.most
-      is_better = has(undisturbed, k) & has_room & (total < best_score[k])
+      is_better = has(undisturbed, k) & has_room & is_lower
       best[k] = if is_better { stack.number[k] } else { best[k] }
       best_score[k] = if is_better { total } else { best_score[k] }
+      best_high[k] = if is_better { total_high } else { best_high[k] }
     }
   }
 
@@ -350,6 +379,8 @@ inline fn Lanes.round(edit self, count: StackCount, weights: Weights<W>, tape: T
 
   has_bookings = n != ticket_lanes
   to = match (has_bookings and weights.needs_count, has_bookings and weights.needs_soonest) {
+    _ if n == narrow_lanes and weights.needs_high_word =>
+      @bays.choose(count, weights, holding, true, true, true)
     (true, true) => @bays.choose(count, weights, holding, true, true)
     (true, false) => @bays.choose(count, weights, holding, true, false)
     (false, true) => @bays.choose(count, weights, holding, false, true)

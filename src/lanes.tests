@@ -228,6 +228,29 @@ test "the largest scores fit in a lane, in the largest bay" {
   expect_plain_results(shape, rule, [trial])
 }
 
+// Returns 0 if 16-bit lanes can't play the rule.
+fn words_in_score(rule: Rule, shape: Shape, tape: Tape) -> Int {
+  weights = weights_for<u16>(rule, shape, tape) else return 0
+  1 + Int(weights.needs_high_word)
+}
+
+test "a score has two words only while its hours fit in a signed one" {
+  shape = Shape { stacks: 3, tiers: 2 }
+  trial = Trial {
+    opening: [0, 32_000, 9, 1],
+    visits: List.filled_by(9, at => Visit {
+      minute: at,
+      ticket: 1 + at % 3,
+      next_booked: 31_999 - at,
+    }),
+    warm_up_days: 0,
+  }
+
+  rule = Rule { overrun: each(max_weight, -max_weight), margin: each(767, 768, 2000) }
+  expect words_in_score(rule, shape, tapes_of([trial])[1]) == if rule.margin == 767 { 2 } else { 0 }
+  expect_plain_results(shape, rule, [trial])
+}
+
 test "a rule gets 16-bit lanes just when its scores and due times fit them" {
   shape = Shape { stacks: 3, tiers: 3 }
   trial = Trial {
@@ -241,16 +264,19 @@ test "a rule gets 16-bit lanes just when its scores and due times fit them" {
   }
 
   // The scores run from `empty` to 2,000 hours' worth, and a key has 4 bits for ties.
-  (rule, fits) = each(
-    (Rule { overrun: 30, empty: -5534 }, true),
-    (Rule { overrun: 30, empty: -5535 }, false),
-    (Rule { slack: -30, empty: 5534 }, true),
-    (Rule { slack: -30, empty: 5535 }, false),
-    (Rule { buried: 1, margin: 2047 }, true),
-    (Rule { buried: 1, margin: 2048 }, false),
+  (rule, words) = each(
+    (Rule { overrun: 30, empty: -5534 }, 1),
+    (Rule { overrun: 30, empty: -5535 }, 2),
+    (Rule { slack: -30, empty: 5534 }, 1),
+    (Rule { slack: -30, empty: 5535 }, 2),
+    (Rule { slack: max_weight, overrun: -max_weight, buried: 7, margin: 2047 }, 2),
+    (Rule { slack: -max_weight, overrun: max_weight, height: max_weight, empty: -5534 }, 2),
+    (Rule { slack: -max_weight, overrun: max_weight, height: max_weight, empty: -5535 }, 0),
+    (Rule { buried: 1, margin: 2047 }, 1),
+    (Rule { buried: 1, margin: 2048 }, 0),
   )
 
-  expect (weights_for<u16>(rule, shape, tapes_of([trial])[1]) is not none) == fits
+  expect words_in_score(rule, shape, tapes_of([trial])[1]) == words
   expect_plain_results(shape, rule, [trial])
 }
 
