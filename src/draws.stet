@@ -3,7 +3,6 @@
 //
 // As in the lanes, arithmetic on rows wraps only to keep guards out of the vector code. The ranges
 // of the options keep every hour and minute below 2^22.
-import hint
 import random
 import cpu/simd
 import cpu/simd512
@@ -52,7 +51,6 @@ inline fn Generators.below(edit self, bound: Row, drawing: u64 = every_lane) -> 
   // The draw's lower half matters only about once in 2^32 / bound draws. Far more rarely, an Rng
   // would reject the draw and take another, and then the lane is marked as doubtful.
   if lanes_where<lane_count>(k => u32.wrap(products[k]) +% bound[k] <= bound[k]) != 0 {
-    hint.cold_path()
     for k in 0..lane_count {
       products[k] = products[k] +% (((draws[k] & 0xffff_ffff) *% u64(bound[k])) >> 32)
     }
