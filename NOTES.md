@@ -24,8 +24,8 @@ SPEC.md is a short brief, so these were decided here. Each changes the numbers.
   same number of containers are played once.
 - A level has to leave `tiers - 1` slots free, or the bottom of a full stack couldn't be dug out. A
   fuller level that's asked for is refused, and a default one is left out.
-- The limits on the bay and on times are there because a lane keeps a container in 32 bits: 8 to
-  tell it from the others, and 15 for its booked hour. Its score has to fit in 32 bits too.
+- The limits on the bay and on times are there because the widest lanes keep a container in 32
+  bits: 8 to tell it from the others, and 15 for its booked hour. Its score has to fit in 32 bits too.
 - A trial begins with containers that are partway through their stays, and a warm-up of the longest
   stay, in whole days, which isn't counted.
 - Bookings are for a whole hour, and even a reliable truck comes at any minute of it. A truck never

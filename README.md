@@ -77,11 +77,25 @@ good rule, which may not be the best.
 
 ## Speed
 
-Sixteen bays are played at once, one in each SIMD lane, on every core. On four cores with AVX-512
-the default study takes 0.1 s, and about twice that with AVX2. The lanes are some 13 times as fast
-as the plain simulation. `--tune` takes 5 s in the default bay, and a minute in one of 12 by 8.
-Memory is about 13 MB, and grows with the pickups in one trial, to 450 MB a core for a year of
-one-hour stays in the largest bay.
+Each SIMD lane plays its own bay, on every core. These times are for four cores with AVX-512.
+
+| Job | Time | Memory |
+|-|-|-|
+| The default study | 0.02 s | 3 MB |
+| A 10 by 6 bay: ten rules, five levels, 20,000 trials of 90 days | 2 s | 4.6 MB |
+| `--tune` in an 8 by 5 bay, at three levels | 0.65 s | 4.5 MB |
+| A 24 by 10 bay at 96%: 64 trials of a year of one-hour stays | 5 s | 320 MB |
+
+With only AVX2, the second and third take about five times as long.
+
+- Trials are drawn and sorted 16 at a time (src/draws.stet), and packed once for all the rules
+  (src/tape.stet).
+- The lanes use the smallest words that will do: 64 bays at a time for a rule that ignores bookings,
+  32 for most others, and 16 for the rest. A trial with over 4,096 containers, or with many booked
+  for the same hour, is drawn by itself and gets the 16. That's several times slower, and its memory
+  grows with its length.
+- `--tune` keeps its practice trials, plays only one of the rules that would make the same moves, and
+  stops playing a rule once it can't win (src/practice.stet). None of that changes what it finds.
 
 ## What's proved and what's tested
 
@@ -97,14 +111,17 @@ one (src/crane.stet) plays the replay.
   Working out the score is only tested.
 
 **Only tested:**
-- The lanes give the plain simulation's counts, and have the same containers in the same places
-  after each truck. That's how the rules above are checked for the lanes.
+- The lanes of each width give the plain simulation's counts, and have the same containers in the
+  same places after each truck. That's how the rules above are checked for the lanes.
 - A rule never sees when a truck will really come. It's given only the stacks and the container to
-  place, which hold booked times alone, and a test changes the later trucks to see that the earlier
-  counts stay the same.
+  place, which hold booked times and a number that it ignores. A test changes the later trucks to
+  see that the earlier moves stay the same.
+- The trials that are drawn 16 at a time are the ones that plain code draws singly.
+- `--tune` finds the rule that a search with no shortcuts finds.
 - The traffic follows the options, every rule meets the same trucks, and the same options give the
   same report.
 - The ranking, the tuning and the printed report. One test reads the replay back and follows its
   moves.
 
-**Checked on every run:** the replayed day has as many extra moves as the lanes counted for it.
+**Checked on every run:** in the replayed trial, the plain simulation's worst day has as many extra
+moves as the lanes counted.

@@ -1,6 +1,6 @@
 // One bay of containers. Only this module can change a stack, and only at its top.
 
-// A lane keeps a container in 32 bits, which is where the ranges of Ticket and Hour come from.
+// A wide lane keeps a container in 32 bits, which is where the ranges of Ticket and Hour come from.
 pub const max_stacks = 24
 pub const max_tiers = 10
 
