@@ -32,6 +32,16 @@ pub type Bay { pub readonly shape: Shape, pub readonly stacks: List<List<Contain
   // No stack is ever higher than the limit.
   claim every stack in @stacks { stack.size <= @shape.tiers }
 
+  // No two containers share a ticket.
+  claim every ticket: Ticket { holders_in(@stacks, ticket) <= 1 }
+
+spec fn holders_in(stacks: [List<Container>], ticket: Int) -> Int {
+  stacks.sum(stack => stack.count(each => each.ticket == ticket))
+}
+
+// How many containers in the bay have this ticket.
+pub spec fn Bay.holders(self, ticket: Int) -> Int { holders_in(@stacks, ticket) }
+
 // How many times this container is in the bay.
 pub spec fn Bay.copies(self, container: Container) -> Int {
   @stacks.sum(stack => stack.count(each => each == container))
@@ -42,6 +52,7 @@ pub fn Bay.size(self) -> Int { @stacks.sum(stack => stack.size) }
 pub fn Bay.new(shape: Shape) -> Bay {
   claim result.shape == shape and result.size() == 0
   claim every stack in result.stacks { stack.is_empty() }
+  claim every ticket: Ticket { result.holders(ticket) == 0 }
 
   Bay { shape, stacks: List.filled(shape.stacks, List<Container>()) }
 }
@@ -56,7 +67,7 @@ pub fn Bay.stack_of(self, ticket: Ticket) -> Size? {
 }
 
 pub fn Bay.put(edit self, stack: Size, container: Container) {
-  proved require @has_room(stack)
+  proved require @has_room(stack) and @holders(container.ticket) == 0
 
   // The container goes on top, and nothing else moves.
   claim @shape == old @shape and @size() == (old self).size() + 1
@@ -64,6 +75,10 @@ pub fn Bay.put(edit self, stack: Size, container: Container) {
   claim every other in 0..@stacks.size { other == stack or @stacks[other] == (old @stacks)[other] }
   claim every each: Container {
     @copies(each) == (old self).copies(each) + Int(each == container)
+  }
+
+  claim every ticket: Ticket {
+    @holders(ticket) == (old self).holders(ticket) + Int(ticket == container.ticket)
   }
 
   @stacks[stack].push(container)
@@ -78,6 +93,11 @@ pub fn Bay.lift(edit self, stack: Size) -> Container {
   claim every other in 0..@stacks.size { other == stack or @stacks[other] == (old @stacks)[other] }
   claim every each: Container {
     @copies(each) == (old self).copies(each) - Int(each == result)
+  }
+
+  claim @holders(result.ticket) == 0
+  claim every ticket: Ticket {
+    @holders(ticket) == (old self).holders(ticket) - Int(ticket == result.ticket)
   }
 
   @stacks[stack].pop() else panic("the stack isn't empty")

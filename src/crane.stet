@@ -11,7 +11,7 @@ pub data Shift { container: Container, to: Size }
 pub data Service { from: Size, shifts: List<Shift>, picked_up: Container, arrival_to: Size }
 
 fn place(edit bay: Bay, rule: Rule, container: Container, barred: Size?) -> Size {
-  proved require bay.size() < bay.shape.capacity()
+  proved require bay.size() < bay.shape.capacity() and bay.holders(container.ticket) == 0
   proved require if barred is some(stack) {
     stack < bay.stacks.size and not bay.stacks[stack].is_empty()
   }
@@ -20,6 +20,10 @@ fn place(edit bay: Bay, rule: Rule, container: Container, barred: Size?) -> Size
   claim if barred is some(stack) { bay.stacks[stack] == (old bay).stacks[stack] }
   claim every each: Container {
     bay.copies(each) == (old bay).copies(each) + Int(each == container)
+  }
+
+  claim every ticket: Ticket {
+    bay.holders(ticket) == (old bay).holders(ticket) + Int(ticket == container.ticket)
   }
 
   choice = rule.choose(bay, container, barred)
@@ -35,8 +39,12 @@ fn place(edit bay: Bay, rule: Rule, container: Container, barred: Size?) -> Size
 // isn't told the time, or anything of the trucks to come.
 pub fn serve(edit bay: Bay, rule: Rule, ticket: Ticket, arrival: Container) -> Service {
   require bay.size() <= bay.shape.capacity()
+  proved require arrival.ticket == ticket
   claim bay.shape == (old bay).shape and bay.size() == (old bay).size()
-  claim result.picked_up.ticket == ticket
+
+  // The truck leaves with the only container that has its ticket.
+  claim result.picked_up.ticket == ticket and (old bay).holders(ticket) == 1
+  claim every each: Ticket { bay.holders(each) == (old bay).holders(each) }
 
   // That container leaves, the new one comes in, and no other is lost or doubled.
   claim every each: Container {
@@ -49,6 +57,7 @@ pub fn serve(edit bay: Bay, rule: Rule, ticket: Ticket, arrival: Container) -> S
   loop {
     invariant from < bay.stacks.size and bay.stacks[from].any(each => each.ticket == ticket)
     invariant every each: Container { bay.copies(each) == (old bay).copies(each) }
+    invariant every each: Ticket { bay.holders(each) == (old bay).holders(each) }
     decreases bay.stacks[from].size
 
     container = bay.lift(from)
@@ -65,8 +74,13 @@ pub fn serve(edit bay: Bay, rule: Rule, ticket: Ticket, arrival: Container) -> S
 pub fn bay_after(shape: Shape, rule: Rule, trial: Trial, visit_count: Size) -> Bay {
   require trial.opening.size <= shape.capacity(), visit_count <= trial.visits.size
 
+  // It has one container for each of the trial's tickets, and no other.
+  claim every ticket: Ticket { result.holders(ticket) == Int(ticket < trial.opening.size) }
+
   var bay = Bay.new(shape)
   for ticket, booked in trial.opening {
+    invariant every each: Ticket { bay.holders(each) == Int(each < ticket) }
+
     _ = place(edit bay, rule, Container { ticket, booked }, none)
   }
 

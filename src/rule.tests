@@ -8,7 +8,7 @@ fn bay_of(stacks: [List<Hour>]) -> Bay {
   for at, stack in stacks {
     for hour in stack {
       if not bay.has_room(at) { panic("the stack is too high") }
-      bay.put(at, booked_at(hour))
+      bay.put(at, Container { ticket: bay.size(), booked: hour })
     }
   }
 
