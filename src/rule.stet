@@ -18,10 +18,52 @@ pub data Rule {
   margin: Margin = 0,
 }
 
+// All that a rule sees of a stack, which comes from booked hours alone. `hours` runs from the due
+// hour to the stack's soonest booking, so it's negative if any container would be buried.
+pub spec data Outlook { height: Int, buried: Int, hours: Int }
+
+pub spec fn outlook(stack: [Container], due: Int) -> Outlook {
+  claim result.height == stack.size and 0 <= result.buried <= stack.size
+  claim result.buried == stack.count(below => below.booked < due)
+  claim (result.buried > 0) == (result.hours < 0)
+  claim every below in stack { below.booked >= due + result.hours }
+  claim if stack.is_empty() {
+    result.hours == 0
+  } else {
+    any below in stack { below.booked == due + result.hours }
+  }
+
+  top = stack.last() else return Outlook { height: 0, buried: 0, hours: 0 }
+  rest = outlook(stack[..stack.size - 1], due)
+  Outlook {
+    height: rest.height + 1,
+    buried: rest.buried + Int(top.booked < due),
+    hours: if rest.height == 0 { top.booked - due } else { min(rest.hours, top.booked - due) },
+  }
+}
+
+// What the weights mean.
+pub spec fn Rule.weighed(self, seen: Outlook) -> Int {
+  if seen.height == 0 { return @empty }
+  @height * seen.height
+    + if seen.buried > 0 {
+      @buries + @buried * seen.buried - @overrun * seen.hours
+    } else {
+      @slack * seen.hours
+    }
+}
+
+pub spec fn Rule.score_for(self, stack: [Container], booked: Int) -> Int {
+  @weighed(outlook(stack, booked + @margin))
+}
+
 pub fn Rule.score(self, stack: [Container], container: Container) -> Int {
+  claim result == @score_for(stack, container.booked)
+
   due = container.booked + @margin
   soonest = stack.min_by(below => below.booked) else return @empty
   buried = stack.count(below => below.booked < due)
+  prove buried == outlook(stack, due).buried
   timing = if buried > 0 {
     @buries + @buried * buried + @overrun * (due - soonest.booked)
   } else {
@@ -46,7 +88,8 @@ pub fn Rule.choose(self, bay: Bay, container: Container, barred: Size?) -> Size?
   claim if result is some(chosen) {
     every stack in 0..bay.stacks.size {
       if is_open(bay, stack, barred) {
-        lead = @score(bay.stacks[stack], container) - @score(bay.stacks[chosen], container)
+        lead = @score_for(bay.stacks[stack], container.booked)
+          - @score_for(bay.stacks[chosen], container.booked)
         lead > 0 or (lead == 0 and chosen <= stack)
       }
     }
@@ -55,7 +98,7 @@ pub fn Rule.choose(self, bay: Bay, container: Container, barred: Size?) -> Size?
   var best: Size? = none, best_score = 0
   for at, stack in bay.stacks {
     invariant if best is some(chosen) {
-      chosen < at and best_score == @score(bay.stacks[chosen], container)
+      chosen < at and best_score == @score_for(bay.stacks[chosen], container.booked)
     }
 
     if barred == at or not bay.has_room(at) { continue }

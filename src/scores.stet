@@ -1,23 +1,51 @@
 // Every score that a rule can give to a stack that has room, worked out ahead of any trial.
 import leb128
 import ./bay { Hour, TierCount, max_tiers }
-import ./rule { Rule }
+import ./rule { Outlook, Rule }
+
+// Whether a rule with this margin can meet such a stack, among those that have room. `span` is the
+// most that two bookings can be apart, while both containers are in the bay.
+pub spec fn is_possible(seen: Outlook, margin: Int, tiers: Int, span: Int) -> Bool {
+  0 <= seen.buried <= seen.height < tiers
+    and (seen.buried > 0) == (seen.hours < 0)
+    and -(span + margin) <= seen.hours <= span
+    and (seen.height > 0 or seen.hours == 0)
+}
 
 // The scores of the stacks that have one height and would bury one number of containers. They
 // differ only in the hours between the container and their soonest, which add `step` each.
 pub data Run { low: Int, high: Int, step: Int }
+
+// Whether one of the runs reaches over this score.
+spec fn is_covered(all: [Run], score: Int) -> Bool {
+  any run in all { run.low <= score <= run.high }
+}
 
 fn run_of(constant: Int, step: Int, least_hours: Int, most_hours: Int) -> Run {
   (first, last) = (constant + step * least_hours, constant + step * most_hours)
   Run { low: min(first, last), high: max(first, last), step }
 }
 
-// `span` is the most that two bookings can be apart, while both containers are in the bay.
 pub fn runs(rule: Rule, tiers: TierCount, span: Hour) -> List<Run> {
+  claim every seen: Outlook {
+    if is_possible(seen, rule.margin, tiers, span) { is_covered(result, rule.weighed(seen)) }
+  }
+
   var all: List<Run> = [run_of(rule.empty, 0, 0, 0)]
   for height in 1..tiers {
+    invariant every seen: Outlook {
+      if is_possible(seen, rule.margin, height, span) { is_covered(all, rule.weighed(seen)) }
+    }
+
     all.push(run_of(rule.height * height, rule.slack, 0, span))
-    for buried in 1..=height {
+    for buried in 1..height + 1 {
+      invariant every seen: Outlook {
+        if is_possible(seen, rule.margin, height + 1, span)
+            and (seen.height < height or seen.buried < buried) {
+          is_covered(all, rule.weighed(seen))
+        }
+      }
+
       constant = rule.height * height + rule.buries + rule.buried * buried
       all.push(run_of(constant, rule.overrun, 1, max(1, span + rule.margin)))
     }
@@ -28,8 +56,18 @@ pub fn runs(rule: Rule, tiers: TierCount, span: Hour) -> List<Run> {
 
 // Returns the lowest and the highest.
 pub fn range(rule: Rule, tiers: TierCount, span: Hour) -> (Int, Int) {
+  claim every seen: Outlook {
+    if is_possible(seen, rule.margin, tiers, span) { result.0 <= rule.weighed(seen) <= result.1 }
+  }
+
   var low = Int.max_value(), high = Int.min_value()
-  for run in runs(rule, tiers, span) { (low, high) = (min(low, run.low), max(high, run.high)) }
+  all = runs(rule, tiers, span)
+  for at, run in all {
+    invariant every done in all[..at] { low <= done.low and done.high <= high }
+
+    (low, high) = (min(low, run.low), max(high, run.high))
+  }
+
   (low, high)
 }
 
@@ -96,6 +134,15 @@ pub fn ignores_bookings(rule: Rule) -> Bool {
 // 2, which leaves the odd numbers for an empty stack that falls between two heights.
 pub fn with_small_weights(rule: Rule) -> Rule {
   require ignores_bookings(rule)
+  claim ignores_bookings(result) and result.margin == 0
+  claim result.height.abs() <= 2 and result.empty.abs() <= 2 * max_tiers + 1
+  claim every a: Outlook {
+    every b: Outlook {
+      if 0 <= a.height < max_tiers and 0 <= b.height < max_tiers {
+        (result.weighed(a) < result.weighed(b)) == (rule.weighed(a) < rule.weighed(b))
+      }
+    }
+  }
 
   unit = max(rule.height.abs(), 1)
   containers = rule.empty.floor_div(unit).clamp(-max_tiers, max_tiers)
