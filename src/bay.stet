@@ -35,7 +35,7 @@ pub type Bay { pub readonly shape: Shape, pub readonly stacks: List<List<Contain
   // No two containers share a ticket.
   claim every ticket: Ticket { holders_in(@stacks, ticket) <= 1 }
 
-spec fn holders_in(stacks: [List<Container>], ticket: Int) -> Int {
+pub spec fn holders_in(stacks: [List<Container>], ticket: Int) -> Int {
   stacks.sum(stack => stack.count(each => each.ticket == ticket))
 }
 

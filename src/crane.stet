@@ -1,6 +1,7 @@
 // The plain simulation, which plays one bay a move at a time. It's what the lanes are checked
 // against, so it must share no logic with them.
 import ./bay { Bay, Container, Shape, Ticket, has_room_somewhere }
+import ./model { Game, arrival_at, day_at, nowhere, spot_of, steps_of, with_top }
 import ./rule { Rule }
 import ./trial { Outcome, Trial }
 
@@ -17,6 +18,13 @@ fn place(edit bay: Bay, rule: Rule, container: Container, barred: Size?) -> Size
   }
 
   claim bay.shape == (old bay).shape and bay.size() == (old bay).size() + 1
+  claim result == Game { shape: bay.shape, rule }.choice(
+    (old bay).stacks,
+    container.booked,
+    barred else nowhere,
+    bay.stacks.size,
+  )
+  claim bay.stacks == with_top((old bay).stacks, result, container)
   claim if barred is some(stack) { bay.stacks[stack] == (old bay).stacks[stack] }
   claim every each: Container {
     bay.copies(each) == (old bay).copies(each) + Int(each == container)
@@ -42,6 +50,11 @@ pub fn serve(edit bay: Bay, rule: Rule, ticket: Ticket, arrival: Container) -> S
   proved require arrival.ticket == ticket
   claim bay.shape == (old bay).shape and bay.size() == (old bay).size()
 
+  // It makes the model's moves.
+  spec game = Game { shape: (old bay).shape, rule }
+  spec spot = spot_of((old bay).stacks, ticket)
+  claim bay.stacks == game.served((old bay).stacks, arrival) and result.shifts.size == spot.depth
+
   // The truck leaves with the only container that has its ticket.
   claim result.picked_up.ticket == ticket and (old bay).holders(ticket) == 1
   claim every each: Ticket { bay.holders(each) == (old bay).holders(each) }
@@ -53,20 +66,31 @@ pub fn serve(edit bay: Bay, rule: Rule, ticket: Ticket, arrival: Container) -> S
   }
 
   from = bay.stack_of(ticket) else panic("every ticket of a trial is in the bay")
+  proof if bay.stacks[from].find_where(each => each.ticket == ticket) is some(tier) {
+    model.is_found(bay.stacks, from, tier)
+  }
+
   var shifts = List<Shift>()
   loop {
     invariant from < bay.stacks.size and bay.stacks[from].any(each => each.ticket == ticket)
     invariant every each: Container { bay.copies(each) == (old bay).copies(each) }
     invariant every each: Ticket { bay.holders(each) == (old bay).holders(each) }
+    invariant bay.stacks == game.moved((old bay).stacks, arrival, shifts.size)
+    invariant spot_of(bay.stacks, ticket).stack == from
+      and spot_of(bay.stacks, ticket).depth == spot.depth - shifts.size
     decreases bay.stacks[from].size
 
+    spec before = bay.stacks
+    proof model.is_found(before, from, before[from].size - 1)
     container = bay.lift(from)
+    prove bay.stacks == model.lift(before, arrival).stacks
     if container.ticket == ticket {
       arrival_to = place(edit bay, rule, arrival, none)
       return Service { from, shifts, picked_up: container, arrival_to }
     }
 
     shifts.push(Shift { container, to: place(edit bay, rule, container, from) })
+    proof model.digging_gets_closer(game, before, arrival)
   }
 }
 
@@ -74,17 +98,27 @@ pub fn serve(edit bay: Bay, rule: Rule, ticket: Ticket, arrival: Container) -> S
 pub fn bay_after(shape: Shape, rule: Rule, trial: Trial, visit_count: Size) -> Bay {
   require trial.opening.size <= shape.capacity(), visit_count <= trial.visits.size
 
+  spec game = Game { shape, rule }
+  claim result.shape == shape and result.size() == trial.opening.size
+  claim result.stacks == game.stacks(steps_of(trial), trial.opening.size + visit_count)
+
   // It has one container for each of the trial's tickets, and no other.
   claim every ticket: Ticket { result.holders(ticket) == Int(ticket < trial.opening.size) }
 
   var bay = Bay.new(shape)
   for ticket, booked in trial.opening {
     invariant every each: Ticket { bay.holders(each) == Int(each < ticket) }
+    invariant bay.stacks == game.stacks(steps_of(trial), ticket)
 
+    prove bay.holders(ticket) == 0
+    prove spot_of(bay.stacks, ticket).stack == nowhere
+    proof unfold game.moved(bay.stacks, Container { ticket, booked }, 1) 2
     _ = place(edit bay, rule, Container { ticket, booked }, none)
   }
 
-  for visit in trial.visits[..visit_count] {
+  for at, visit in trial.visits[..visit_count] {
+    invariant bay.stacks == game.stacks(steps_of(trial), trial.opening.size + at)
+
     _ = serve(edit bay, rule, visit.ticket, visit.arrival())
   }
 
@@ -92,19 +126,64 @@ pub fn bay_after(shape: Shape, rule: Rule, trial: Trial, visit_count: Size) -> B
 }
 
 pub fn play(shape: Shape, rule: Rule, trial: Trial) -> Outcome {
+  require trial.opening.size <= shape.capacity()
+  spec game = Game { shape, rule }
+  spec steps = steps_of(trial)
+  spec is_in_order = every at in 1..trial.visits.size {
+    trial.visits[at - 1].minute <= trial.visits[at].minute
+  }
+
+  claim if is_in_order { game.costs(steps, result.cost()) }
+
   var bay = bay_after(shape, rule, trial, 0), moves_by_day = Map<Int, Int>()
-  for visit in trial.visits {
+  proof model.opening_is_free(game, trial, trial.opening.size)
+  for at, visit in trial.visits {
+    spec count = game.count(steps, trial.opening.size + at)
+    spec today = day_at(trial, trial.opening.size + at)
+
+    invariant bay.shape == shape and bay.stacks == game.stacks(steps, trial.opening.size + at)
+    invariant if is_in_order { moves_by_day.values().sum() == count.extra_moves }
+    invariant if is_in_order {
+      every _, moves in moves_by_day { 0 <= moves <= count.worst_day }
+    }
+
+    invariant if is_in_order {
+      count.worst_day == 0 or any _, moves in moves_by_day { moves == count.worst_day }
+    }
+
+    invariant if is_in_order and at < trial.visits.size {
+      count.is_counting == (today > 0)
+        and count.today == (moves_by_day.get(today) else 0)
+        and every day, _ in moves_by_day { 0 < day <= today }
+    }
+
     service = serve(edit bay, rule, visit.ticket, visit.arrival())
     day = trial.day_of(visit)
     if day >= 1 { moves_by_day.get_or_insert(day, 0) += service.shifts.size }
   }
 
+  prove if is_in_order {
+    moves_by_day.values().sum() == game.count(steps, steps.size).extra_moves
+  }
+
   var outcome = Outcome {}
   for day, moves in moves_by_day {
+    invariant every each, moves_then in moves_by_day {
+      _rest.has(each) or moves_then <= outcome.worst_day_moves
+    }
+
+    invariant outcome.worst_day_moves == 0
+      or any _, moves_then in moves_by_day { moves_then == outcome.worst_day_moves }
+
     outcome.extra_moves += moves
     if moves > outcome.worst_day_moves {
       (outcome.worst_day, outcome.worst_day_moves) = (day, moves)
     }
+  }
+
+  prove outcome.extra_moves == moves_by_day.values().sum()
+  prove if is_in_order {
+    outcome.worst_day_moves == game.count(steps, steps.size).worst_day
   }
 
   outcome
