@@ -41,6 +41,8 @@ fn expect_plain_trials(traffic: Traffic, first: Int, count: Size, containers: Si
 
   var tape = tape_for(traffic), misfits = List<Int>(), scratch = tape_for(traffic)
   add_trials(edit tape, traffic, first, count, containers, (number, _) => misfits.push(number))
+  tape.check()
+  plain.check()
   expect meanings(tape) == meanings(plain) and misfits == plain_misfits
   expect tape.tracks.is_empty() or tape.most_containers == containers
   (count - add_in_lanes(edit scratch, traffic, first, count, containers).size, tape.tracks.size)

@@ -12,6 +12,7 @@ fn with_trials(take tape: Tape, trials: [Trial]) -> Tape? {
     if not tape.add(number, trial) { return none }
   }
 
+  tape.check()
   tape
 }
 

@@ -105,6 +105,13 @@ pub spec fn Game.served(self, stacks: Stacks, arrival: Container) -> Stacks {
 // A container arrives, once any that had its ticket has left. A day that counts may begin after it.
 pub spec data Step { arrival: Container, day_ends: Bool }
 
+// The two differ in nothing but their bookings.
+pub spec fn have_same_trucks(a: [Step], b: [Step]) -> Bool {
+  a.size == b.size and every at, step in a {
+    step.arrival.ticket == b[at].arrival.ticket and step.day_ends == b[at].day_ends
+  }
+}
+
 // The stacks after the first `done` steps.
 pub spec fn Game.stacks(self, steps: [Step], done: Int) -> Stacks {
   if done <= 0 or done > steps.size { return range_list(0, @shape.stacks).map(_ => []) }

@@ -20,6 +20,7 @@ pub type Practice {
   other_levels: List<Level>,  // These could take far more memory, so they're drawn for each use.
   known: Map<Signature, Moves> = Map(),
 }
+  claim @tape.is_sound()
 
 pub fn Practice.new(study: Study, levels: [Level]) -> Practice {
   require levels.size > 0
@@ -46,6 +47,7 @@ pub fn Practice.new(study: Study, levels: [Level]) -> Practice {
   }
 
   tape.put_longest_first()
+  tape.check()
   Practice { study, tape, other_levels }
 }
 

@@ -32,6 +32,7 @@ const long_tape_words = 1 << 18
 
 fn Study.play(self, take tape: Tape, rules: [Rule], edit totals: [Tally]) {
   tape.put_longest_first()
+  tape.check()
 
   // The rules that ignore bookings go last, since they play faster once the tape has none.
   for is_last in [false, true] {

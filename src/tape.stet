@@ -6,21 +6,24 @@
 import cpu/simd
 import cpu/simd512
 import ./bay { Container, Hour }
+import ./model { Step, has_tickets, have_same_trucks, present }
 import ./row_sort { Row, lane_count }
 import ./trial { Trial }
 import ./word { Shift }
 
-pub table Width | key_mask: u32 | words_per_step: Size {
+part tape_check, proofs/tape
+
+pub table Width | key_mask: u32 | words_per_step: Size | max_steps: Size {
   // Has only tickets, for the rules that ignore bookings. Its steps are laid out as narrow ones
   // are.
-  tickets       | 0x7f          | 1
+  tickets       | 0x7f          | 1                    | max_narrow_steps
 
   // Breaks ties by counting the trial's bookings for each hour. A step has its leaving key in the
   // low half of its word. A trial that's long or crowded doesn't fit.
-  narrow        | 0x7fff        | 1
+  narrow        | 0x7fff        | 1                    | max_narrow_steps
 
   // Breaks ties by ticket, which suits any trial.
-  wide          | 0x7f_ffff     | 2
+  wide          | 0x7f_ffff     | 2                    | 1 << 28
 }
 
 // The bit above a key marks the special cases. Alone, it's what leaves when an opening container
@@ -35,6 +38,10 @@ pub const max_narrow_steps = 4096
 
 // Where a trial's steps are, and what a tally needs to know of it.
 pub data Track { number: Int, start: Size, steps: Size, pickups: Int }
+
+fn Track.is_apart_from(self, other: Track) -> Bool {
+  @start + @steps < other.start or other.start + other.steps < @start
+}
 
 pub type Tape {
   pub readonly width: Width,
@@ -63,9 +70,15 @@ pub fn Tape.reserve(edit self, trials: Size, steps_each: Size) {
 
 // Returns the keys that leave and arrive.
 pub fn Tape.step(self, at: Size) -> (u32, u32) {
-  match @width {
-    :tickets | :narrow => (@words[at] & 0xffff, @words[at] >> 16)
-    :wide => (@words[2 * at], @words[2 * at + 1])
+  claim result == (@leaving(at), @arriving(at))
+
+  @width.step_in(@words, at)
+}
+
+inline fn Width.step_in(self, words: [u32], at: Size) -> (u32, u32) {
+  match self {
+    :tickets | :narrow => (words[at] & 0xffff, words[at] >> 16)
+    :wide => (words[2 * at], words[2 * at + 1])
   }
 }
 
@@ -167,22 +180,91 @@ pub fn Tape.keep_first(edit self, count: Size) {
   @tracks.truncate(count)
 }
 
-// Turns a narrow tape's keys into tickets, if there are few enough.
-pub fn Tape.forget_bookings(edit self) {
-  if @width is not :narrow or @most_containers > Width.tickets.key_mask { return }
-  (@width, @tie_bits, @span) = (:tickets, 0, 0)
-  var ticket_of = [u8(0); 1 << 15]
-  for track in @tracks {
-    for at, edit step in @words[track.start..track.start + track.steps] {
-      (leaving, arriving) = (step & 0xffff, step >> 16)
-      is_opening = leaving > Width.narrow.key_mask
-      ticket = if is_opening { u8(at) } else { ticket_of[leaving] }
-      ticket_of[arriving & Width.narrow.key_mask] = ticket
-      day_ends = (arriving >> 8) & @width.mark()
-      step = (if is_opening { @width.mark() } else { ticket }) | ((day_ends | ticket) << 16)
+// Turns one track's keys into tickets. `narrow` is the tape as it was.
+fn forget_in(
+  edit words: [u32],
+  edit ticket_of: [u8; 1 << 15],
+  narrow: ProofOnly<Tape>,
+  track: ProofOnly<Track>,
+) {
+  proved require narrow.width is :narrow
+    and narrow.is_sound_track(track)
+    and narrow.most_containers <= 127
+  proved require words.size == track.steps
+    and every at, word in words { word == narrow.word(track.start + at) }
+  claim every at, word in words { word == narrow.ticket_word(track, at) }
+
+  var containers: u8 = 0
+  for at, edit step in words {
+    spec keys = narrow.keys_after(track, at)
+
+    invariant containers == keys.size and keys.size <= 127 and are_distinct(keys)
+    invariant every ticket, key in keys { ticket_of[key] == ticket }
+    invariant every place, word in words {
+      word
+        == if place < at {
+          narrow.ticket_word(track, place)
+        } else {
+          narrow.word(track.start + place)
+        }
     }
 
-    @words[track.start + track.steps] = @width.mark() | (@width.trial_ends() << 16)
+    prove narrow.is_sound_step(track, at) by { unfold narrow.is_sound_track(track) }
+    proof unfold narrow.is_sound_step(track, at)
+    (leaving, arriving) = (step & 0xffff, step >> 16)
+    is_opening = leaving > Width.narrow.key_mask
+    ticket = if is_opening { containers } else { ticket_of[leaving] }
+    prove ticket == narrow.ticket(track, at)
+    containers += u8(is_opening)
+    ticket_of[arriving & Width.narrow.key_mask] = ticket
+    day_ends = (arriving >> 8) & Width.tickets.mark()
+    step = (if is_opening { Width.tickets.mark() } else { ticket }) | ((day_ends | ticket) << 16)
+    prove step == narrow.ticket_word(track, at)
+  }
+}
+
+// Turns a narrow tape's keys into tickets, if there are few enough. It holds the same trials
+// afterward, apart from their bookings.
+pub fn Tape.forget_bookings(edit self) {
+  require every b in 0..@tracks.size {
+    every a in 0..b { @tracks[a].is_apart_from(@tracks[b]) }
+  }
+
+  proved require @is_sound()
+  claim @is_sound() and @tracks == old @tracks and @most_containers == old @most_containers
+  claim every track in @tracks { have_same_trucks(@steps(track), (old self).steps(track)) }
+
+  if @width is not :narrow or @most_containers > Width.tickets.key_mask { return }
+
+  // A ticket takes all of its key's bits, so every container is booked for hour 0.
+  spec narrow = self
+  (@width, @tie_bits, @span) = (:tickets, 7, 0)
+  var ticket_of = [u8(0); 1 << 15]
+  for at, track in @tracks {
+    invariant @words.size == narrow.words.size
+    invariant every done in 0..at { has_ticket_words(@words, narrow, @tracks[done]) }
+    invariant every later in at..@tracks.size { agree_on(@words, narrow.words, @tracks[later]) }
+
+    spec before = @words
+    end = track.start + track.steps
+    forget_in(edit @words[track.start..end], edit ticket_of, proof_only(narrow), proof_only(track))
+    @words[end] = Width.tickets.mark() | (Width.tickets.trial_ends() << 16)
+    prove every place in 0..before.size {
+      track.start <= place <= end or @words[place] == before[place]
+    }
+
+    prove every place in track.start..end {
+      @words[place] == narrow.ticket_word(track, place - track.start)
+    }
+
+    prove has_ticket_words(@words, narrow, track)
+    prove every other in 0..@tracks.size { other == at or agree_on(@words, before, @tracks[other]) }
+  }
+
+  prove every track in @tracks {
+    @is_sound_track(track) and have_same_trucks(@steps(track), narrow.steps(track))
+  } by {
+    tickets_hold_the_trial(narrow, self, track)
   }
 }
 
