@@ -11,13 +11,16 @@
 import masks
 import cpu/simd
 import cpu/simd512
-import ./bay { Shape, StackCount, max_stacks }
+import ./bay { Container, Shape, StackCount, max_stacks }
 import ./mask { has, lanes_where }
-import ./rule { Rule }
-import ./scores
+import ./model { Game }
+import ./rule { Outlook, Rule, outlook }
+import ./scores { is_possible }
 import ./tape { Tape }
 import ./trial { Cost }
 import ./word { Shift, Word }
+
+part proofs/lane_scores
 
 // The lanes fill a vector of 64 bytes, with the smallest words that will do.
 const ticket_lanes = 64
@@ -44,10 +47,18 @@ data Weights<W: Word> {
   // The hours can take a score beyond its word, so it has a signed one above that. It's a quarter
   // more work, where lanes that are twice as wide would be double.
   needs_high_word: Bool,
+
+  game: ProofOnly<Game>,
+  tape: ProofOnly<Tape>,
+  lowest: ProofOnly<Int>,  // The score that a word of 0 stands for.
 }
 
 // Returns none unless words can hold every score and due time, below the one that means "vacant".
 fn weights_for<W: Word>(rule: Rule, shape: Shape, tape: Tape) -> Weights<W>? {
+  claim if result is some(weights) {
+    weights.fit() and weights.game == Game { shape, rule } and weights.tape == tape
+  }
+
   most = W.most.number()
   if tape.width.key_mask + (rule.margin << tape.tie_bits) >= most { return none }
   (lowest, highest) = scores.range(rule, shape.tiers, tape.span)
@@ -73,7 +84,54 @@ fn weights_for<W: Word>(rule: Rule, shape: Shape, tape: Tape) -> Weights<W>? {
     needs_count: rule.buried != 0,
     needs_soonest: rule.buries != 0 or rule.overrun != 0 or rule.slack != 0,
     needs_high_word,
+    game: proof_only(Game { shape, rule }),
+    tape: proof_only(tape),
+    lowest: proof_only(low),
   }
+}
+
+// Returns the hour that a container is due, and the first key of that hour.
+inline fn Weights.due(self, container: W) -> (W, W) {
+  hour = container.shifted_down(@tie_bits).plus(@margin)
+  (hour, hour.shifted_up(@tie_bits))
+}
+
+// Adds what one tier scores, in the lanes where its container would be buried.
+inline fn Weights.with_buried<W: Word, n>(
+  self,
+  score: [W; n],
+  tier: [W; n],
+  due_key: [W; n],
+) -> [W; n] {
+  claim every k in 0..n {
+    result[k] == if tier[k] < due_key[k] { score[k].plus(@buried) } else { score[k] }
+  }
+
+  var sum = copy score
+  for k in 0..n {
+    sum[k] = if tier[k] < due_key[k] { score[k].plus(@buried) } else { score[k] }
+  }
+
+  sum
+}
+
+inline fn lesser<W: Word, n>(a: [W; n], b: [W; n]) -> [W; n] {
+  claim every k in 0..n { result[k] == min(a[k], b[k]) }
+
+  var row = copy a
+  for k in 0..n { row[k] = min(a[k], b[k]) }
+  row
+}
+
+// Adds what a stack's soonest key scores. Returns the sum, and the word above it.
+inline fn Weights.with_timing(self, score: W, soonest: W, due: W, due_key: W) -> (W, W) {
+  buries = soonest < due_key
+  hours = soonest.shifted_down(@tie_bits).minus(due)
+  per_hour = if buries { @per_hour_buried } else { @slack }
+  timing = hours.times(per_hour)
+  sum = (if buries { score.plus(@buries) } else { score }).plus(timing)
+  above = hours.high_times(per_hour)
+  (sum, if sum < timing { above.plus(W.modulo(1)) } else { above })
 }
 
 // A stack is kept from its top down, so that the top is in the same row in every lane, and the
@@ -150,6 +208,136 @@ inline fn Bays.put_and_lift(
   lifted
 }
 
+// A score in each lane. `high` is 0 unless the weights need it.
+data Scores<W: Word, n> { low: [W; n], high: [W; n] }
+
+// When the lanes' containers are due.
+data Dues<W: Word, n> { hour: [W; n], key: [W; n] }
+
+inline fn Weights.with_timings<W: Word, n>(
+  self,
+  score: [W; n],
+  soonest: [W; n],
+  due: Dues<W, n>,
+  needs_high_word: Bool,
+) -> Scores<W, n> {
+  claim every k in 0..n {
+    (low, high) = @with_timing(score[k], soonest[k], due.hour[k], due.key[k])
+    result.low[k] == low and result.high[k] == if needs_high_word { high } else { W.modulo(0) }
+  }
+
+  var low = copy score, high = [W.modulo(0); n]
+  for k in 0..n {
+    (sum, above) = @with_timing(score[k], soonest[k], due.hour[k], due.key[k])
+    (low[k], high[k]) = (sum, if needs_high_word { above } else { W.modulo(0) })
+  }
+
+  Scores { low, high }
+}
+
+// An empty stack has a score of its own.
+inline fn Weights.unless_empty<W: Word, n>(self, score: Scores<W, n>, top: [W; n]) -> Scores<W, n> {
+  claim every k in 0..n {
+    (result.low[k], result.high[k])
+      == if top[k] == W.most { (@empty, W.modulo(0)) } else { (score.low[k], score.high[k]) }
+  }
+
+  var low = copy score.low, high = copy score.high
+  for k in 0..n {
+    low[k] = if top[k] == W.most { @empty } else { score.low[k] }
+    high[k] = if top[k] == W.most { W.modulo(0) } else { score.high[k] }
+  }
+
+  Scores { low, high }
+}
+
+// Scores the stack in each lane. Where it's full, the score means nothing.
+inline fn Stack.scores(
+  self,
+  weights: Weights<W>,
+  due: Dues<W, n>,
+  needs_count: Bool,
+  needs_soonest: Bool,
+  needs_high_word: Bool,
+) -> Scores<W, n> {
+  spec can_score = weights.game.shape.tiers == tiers
+    and weights.can_do_with(needs_count, needs_soonest, needs_high_word)
+  claim every k in 0..n {
+    every pile: Pile {
+      if can_score
+          and @shows(k, weights, pile)
+          and weights.can_weigh(pile, due.hour[k], due.key[k]) {
+        weights.is_score(
+          result.low[k],
+          result.high[k],
+          outlook(pile.containers, due.hour[k].number()),
+        )
+      }
+    }
+  }
+
+  var score = copy @height_score
+
+  // The last tier is vacant in any stack that can be chosen, so these two leave it out.
+  if needs_count {
+    for tier in 0..tiers - 1 {
+      invariant every k in 0..n {
+        score[k] == added(
+          @height_score[k],
+          weights.buried,
+          buried_in_top(@column(k), tier, due.key[k].number()),
+        )
+      }
+
+      score = weights.with_buried(score, @slots[tier], due.key)
+    }
+  }
+
+  var timed = Scores { low: score, high: [W.modulo(0); n] }
+  if needs_soonest {
+    var soonest = copy @slots[0]
+    for tier in 1..tiers - 1 {
+      invariant every k in 0..n { soonest[k].number() == soonest_in_top(@column(k), tier) }
+
+      soonest = lesser(soonest, @slots[tier])
+    }
+
+    timed = weights.with_timings(score, soonest, due, needs_high_word)
+  }
+
+  total = weights.unless_empty(timed, @slots[0])
+  prove every k in 0..n {
+    if can_score {
+      (total.low[k], total.high[k]) == weights.lane_score(
+        @column(k),
+        @height_score[k],
+        due.hour[k],
+        due.key[k],
+        needs_count,
+        needs_soonest,
+      )
+    }
+  }
+
+  prove every k in 0..n {
+    every pile: Pile {
+      if can_score
+          and @shows(k, weights, pile)
+          and weights.can_weigh(pile, due.hour[k], due.key[k]) {
+        weights.is_score(
+          total.low[k],
+          total.high[k],
+          outlook(pile.containers, due.hour[k].number()),
+        )
+      }
+    }
+  } by {
+    scores_exactly(weights, pile, @column(k), due.hour[k], due.key[k], needs_count, needs_soonest)
+  }
+
+  total
+}
+
 // Scores every stack, and returns each lane's best. This is all of the rule, and it can't see the
 // tape, which holds the future.
 inline fn Bays.choose(
@@ -161,66 +349,30 @@ inline fn Bays.choose(
   needs_soonest: Bool,
   needs_high_word: Bool = false,
 ) -> [W; n] {
-  var due = [W.most; n], due_key = [W.most; n]
-  for k in 0..n {
-    due[k] = container[k].shifted_down(weights.tie_bits).plus(weights.margin)
-    due_key[k] = due[k].shifted_up(weights.tie_bits)
-  }
+  var due = Dues { hour: [W.most; n], key: [W.most; n] }
+  for k in 0..n { (due.hour[k], due.key[k]) = weights.due(container[k]) }
 
-  (zero, one) = (W.modulo(0), W.modulo(1))
+  one = W.modulo(1)
   var best = [W.most; n]
   var best_score = [W.most; n]
   var best_high = [W.most.shifted_down(1).minus(one); n]
   for at in 0..count {
     stack = @stacks[at]
-    var score = copy stack.height_score, high = [zero; n]
-
-    // The last tier is vacant in any stack that can be chosen, so these two leave it out.
-    if needs_count {
-      for tier in 0..tiers - 1 {
-        for k in 0..n {
-          is_buried = stack.slots[tier][k] < due_key[k]
-          score[k] = if is_buried { score[k].plus(weights.buried) } else { score[k] }
-        }
-      }
-    }
-
-    if needs_soonest {
-      var soonest = copy stack.slots[0]
-      for tier in 1..tiers - 1 {
-        for k in 0..n { soonest[k] = min(soonest[k], stack.slots[tier][k]) }
-      }
-
-      for k in 0..n {
-        buries = soonest[k] < due_key[k]
-        hours = soonest[k].shifted_down(weights.tie_bits).minus(due[k])
-        per_hour = if buries { weights.per_hour_buried } else { weights.slack }
-        timing = hours.times(per_hour)
-        score[k] = (if buries { score[k].plus(weights.buries) } else { score[k] }).plus(timing)
-        if needs_high_word {
-          above = hours.high_times(per_hour)
-          high[k] = if score[k] < timing { above.plus(one) } else { above }
-        }
-      }
-    }
-
+    Scores { low, high } = stack.scores(weights, due, needs_count, needs_soonest, needs_high_word)
     undisturbed = @undisturbed[at]
     for k in 0..n {
-      is_empty = stack.slots[0][k] == W.most
-      total = if is_empty { weights.empty } else { score[k] }
-      var is_lower = total < best_score[k]
-      total_high = if is_empty { zero } else { high[k] }
+      var is_lower = low[k] < best_score[k]
       if needs_high_word {
         // This is a subtraction with a borrow.
         is_lower =
-          total_high.is_below_signed(if is_lower { best_high[k].plus(one) } else { best_high[k] })
+          high[k].is_below_signed(if is_lower { best_high[k].plus(one) } else { best_high[k] })
       }
 
       has_room = stack.slots[tiers - 1][k] == W.most
       is_better = has(undisturbed, k) & has_room & is_lower
       best[k] = if is_better { stack.number[k] } else { best[k] }
-      best_score[k] = if is_better { total } else { best_score[k] }
-      best_high[k] = if is_better { total_high } else { best_high[k] }
+      best_score[k] = if is_better { low[k] } else { best_score[k] }
+      best_high[k] = if is_better { high[k] } else { best_high[k] }
     }
   }
 
