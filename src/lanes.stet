@@ -12,15 +12,15 @@ import masks
 import cpu/simd
 import cpu/simd512
 import ./bay { Container, Shape, StackCount, max_stacks }
-import ./mask { has, lanes_where }
-import ./model { Game }
+import ./mask { blend, has, lanes_where }
+import ./model { Game, Lift, nowhere }
 import ./rule { Outlook, Rule, outlook }
 import ./scores { is_possible }
 import ./tape { Tape }
 import ./trial { Cost }
 import ./word { Shift, Word }
 
-part proofs/lane_scores
+part proofs/lane_scores, proofs/lane_moves
 
 // The lanes fill a vector of 64 bytes, with the smallest words that will do.
 const ticket_lanes = 64
@@ -152,6 +152,117 @@ type Bays<W: Word, tiers, n> {
 // The container that each lane's crane holds, and the stack that it's going to.
 data Cranes<W: Word, n> { holding: [W; n], to: [W; n] }
 
+// Not gaining a container is one tier less than gaining it, and keeping the top is one more than
+// losing it. That way round, each is one masked instruction.
+inline fn Weights.after_move<W: Word, n>(
+  self,
+  height_score: [W; n],
+  passed_over: u64,
+  keeps: u64,
+) -> [W; n] {
+  claim every k in 0..n {
+    score = if has(passed_over, k) { height_score[k].minus(@height) } else { height_score[k] }
+    result[k] == if has(keeps, k) { score.plus(@height) } else { score }
+  }
+
+  var row = copy height_score
+  for k in 0..n {
+    score = if has(passed_over, k) { height_score[k].minus(@height) } else { height_score[k] }
+    row[k] = if has(keeps, k) { score.plus(@height) } else { score }
+  }
+
+  row
+}
+
+// Sets down the containers that are coming to this stack, and then lifts its top in the lanes where
+// it has the wanted one. Returns the lanes where that one isn't in it afterward.
+inline fn Stack.put_and_lift(
+  edit self,
+  weights: Weights<W>,
+  cranes: Cranes<W, n>,
+  wanted: [W; n],
+  edit lifted: [W; n],
+  needs_height: Bool,
+) -> u64 {
+  claim @number == old @number
+
+  // Only the top container moves.
+  claim every k in 0..n {
+    every pile: Pile {
+      key = wanted[k].number()
+      if (old self).will_show(k, weights, cranes, pile)
+          and wanted[k] != W.most
+          and weights.can_skip_height(needs_height) {
+        @shows(k, weights, pile.dug_for(key))
+          and has(result, k) == not pile.dug_for(key).keys.has(key)
+          and lifted[k].number()
+            == if pile.keys.has(key) { pile.slot(0, 0) } else { (old lifted)[k].number() }
+      }
+    }
+  }
+
+  spec before = self
+  passed_over = lanes_where<n>(k => cranes.to[k] != @number[k])
+  var slots = [[W.most; n]; tiers + 1], above = cranes.holding
+  for tier in 0..tiers {
+    invariant above == if tier == 0 { cranes.holding } else { @slots[tier - 1] }
+    invariant every row in 0..tiers + 1 {
+      every k in 0..n {
+        slots[row][k] == if row < tier { before.loaded(cranes, k, row) } else { W.most }
+      }
+    }
+
+    was = @slots[tier]
+    slots[tier] = blend(passed_over, was, above)
+    above = was
+  }
+
+  undisturbed = lanes_where<n>(k => {
+    var is_elsewhere = true
+    for tier in 1..tiers { is_elsewhere = is_elsewhere & (slots[tier][k] != wanted[k]) }
+    is_elsewhere
+  })
+
+  keeps = lanes_where<n>(k => has(undisturbed, k) & (slots[0][k] != wanted[k]))
+  for tier in 0..tiers {
+    invariant every row in 0..tier {
+      every k in 0..n { @slots[row][k] == slots[row + Int(not has(keeps, k))][k] }
+    }
+
+    @slots[tier] = blend(keeps, slots[tier], slots[tier + 1])
+  }
+
+  lifted = blend(keeps, lifted, slots[0])
+  if needs_height {
+    @height_score = weights.after_move(@height_score, passed_over, keeps)
+  }
+
+  prove every k in 0..n {
+    every pile: Pile {
+      key = wanted[k].number()
+      if before.will_show(k, weights, cranes, pile)
+          and wanted[k] != W.most
+          and weights.can_skip_height(needs_height) {
+        @shows(k, weights, pile.dug_for(key))
+          and has(undisturbed, k) == not pile.dug_for(key).keys.has(key)
+          and lifted[k].number()
+            == if pile.keys.has(key) { pile.slot(0, 0) } else { (old lifted)[k].number() }
+      }
+    }
+  } by {
+    prove every row in 0..tiers + 1 { slots[row][k].number() == pile.slot(row, W.most.number()) }
+    finds_the_key(pile, wanted[k].number(), W.most.number())
+    prove has(undisturbed, k) == not pile.below_top().keys.has(wanted[k].number())
+    prove has(keeps, k) == not pile.keys.has(wanted[k].number())
+    prove @height_score[k]
+        == added(weights.base, weights.height, pile.dug_for(wanted[k].number()).keys.size) by {
+      heights_step(weights.base, weights.height, pile.keys.size)
+    }
+  }
+
+  undisturbed
+}
+
 // Sets down the cranes' containers, and then lifts the top off the stack that has the wanted one.
 // Returns what was lifted, which is `wanted` if that isn't in the bay.
 inline fn Bays.put_and_lift(
@@ -162,47 +273,37 @@ inline fn Bays.put_and_lift(
   wanted: [W; n],
   needs_height: Bool,
 ) -> [W; n] {
+  claim every at in 0..max_stacks { @stacks[at].number == (old self).stacks[at].number }
+  claim every k in 0..n {
+    every plan: Plan {
+      if (old self).will_show(k, count, weights, cranes, plan.before)
+          and plan.lifts(wanted[k])
+          and weights.can_skip_height(needs_height) {
+        @shows(k, count, weights, plan) and result[k].number() == plan.lifted
+      }
+    }
+  }
+
   var lifted = copy wanted
   for at in 0..count {
-    edit stack = @stacks[at]
-    passed_over = lanes_where<n>(k => cranes.to[k] != stack.number[k])
-    var slots = [[W.most; n]; tiers + 1], above = cranes.holding
-    for tier in 0..tiers {
-      was = stack.slots[tier]
-      for k in 0..n {
-        slots[tier][k] = if has(passed_over, k) { was[k] } else { above[k] }
-      }
-
-      above = was
+    invariant every other in 0..max_stacks {
+      @stacks[other].number == (old self).stacks[other].number
+        and (other < at or @stacks[other] == (old self).stacks[other])
     }
 
-    undisturbed = lanes_where<n>(k => {
-      var is_elsewhere = true
-      for tier in 1..tiers { is_elsewhere = is_elsewhere & (slots[tier][k] != wanted[k]) }
-      is_elsewhere
-    })
-
-    @undisturbed[at] = undisturbed
-    keeps = lanes_where<n>(k => has(undisturbed, k) & (slots[0][k] != wanted[k]))
-    for tier in 0..tiers {
-      for k in 0..n {
-        stack.slots[tier][k] = if has(keeps, k) { slots[tier][k] } else { slots[tier + 1][k] }
+    invariant every k in 0..n {
+      every plan: Plan {
+        if (old self).will_show(k, count, weights, cranes, plan.before)
+            and plan.lifts(wanted[k])
+            and weights.can_skip_height(needs_height) {
+          @shows(k, at, weights, plan)
+            and lifted[k].number()
+              == if 0 <= plan.from < at { plan.lifted } else { wanted[k].number() }
+        }
       }
     }
 
-    for k in 0..n {
-      lifted[k] = if has(keeps, k) { lifted[k] } else { slots[0][k] }
-    }
-
-    // Not gaining a container is one tier less than gaining it, and keeping the top is one more
-    // than losing it. That way round, each is one masked instruction.
-    if needs_height {
-      for k in 0..n {
-        was = stack.height_score[k]
-        score = if has(passed_over, k) { was.minus(weights.height) } else { was }
-        stack.height_score[k] = if has(keeps, k) { score.plus(weights.height) } else { score }
-      }
-    }
+    @undisturbed[at] = @stacks[at].put_and_lift(weights, cranes, wanted, edit lifted, needs_height)
   }
 
   lifted
@@ -213,6 +314,14 @@ data Scores<W: Word, n> { low: [W; n], high: [W; n] }
 
 // When the lanes' containers are due.
 data Dues<W: Word, n> { hour: [W; n], key: [W; n] }
+
+inline fn Weights.dues<W: Word, n>(self, container: [W; n]) -> Dues<W, n> {
+  claim every k in 0..n { (result.hour[k], result.key[k]) == @due(container[k]) }
+
+  var hour = [W.most; n], key = [W.most; n]
+  for k in 0..n { (hour[k], key[k]) = @due(container[k]) }
+  Dues { hour, key }
+}
 
 inline fn Weights.with_timings<W: Word, n>(
   self,
@@ -338,6 +447,49 @@ inline fn Stack.scores(
   total
 }
 
+// Each lane's best stack so far.
+data Best<W: Word, n> { stack: [W; n], score: Scores<W, n> }
+
+// Takes the candidate in each lane where it's open and scores lower.
+inline fn Best.consider(
+  edit self,
+  weights: Weights<W>,
+  candidate: Best<W, n>,
+  last_tier: [W; n],
+  undisturbed: u64,
+  needs_high_word: Bool,
+) {
+  claim every k in 0..n {
+    was = (old self).worth(k, weights)
+    if weights.fit() and needs_high_word == weights.needs_high_word and was <= weights.ceiling() {
+      is_open = has(undisturbed, k) and last_tier[k] == W.most
+      @lane(k)
+        == if is_open and candidate.worth(k, weights) < was {
+          candidate.lane(k)
+        } else {
+          (old self).lane(k)
+        }
+    }
+  }
+
+  proof unfold weights.fit()
+  for k in 0..n {
+    (low, high) = (candidate.score.low[k], candidate.score.high[k])
+    (best_low, best_high) = (@score.low[k], @score.high[k])
+    var is_lower = low < best_low
+    if needs_high_word {
+      // This is a subtraction with a borrow.
+      is_lower =
+        high.is_below_signed(if is_lower { best_high.plus(W.modulo(1)) } else { best_high })
+    }
+
+    is_better = has(undisturbed, k) & (last_tier[k] == W.most) & is_lower
+    @stack[k] = if is_better { candidate.stack[k] } else { @stack[k] }
+    @score.low[k] = if is_better { low } else { best_low }
+    @score.high[k] = if is_better { high } else { best_high }
+  }
+}
+
 // Scores every stack, and returns each lane's best. This is all of the rule, and it can't see the
 // tape, which holds the future.
 inline fn Bays.choose(
@@ -349,34 +501,71 @@ inline fn Bays.choose(
   needs_soonest: Bool,
   needs_high_word: Bool = false,
 ) -> [W; n] {
-  var due = Dues { hour: [W.most; n], key: [W.most; n] }
-  for k in 0..n { (due.hour[k], due.key[k]) = weights.due(container[k]) }
+  spec can_choose = @is_numbered()
+    and weights.fit()
+    and weights.game.shape.tiers == tiers
+    and weights.can_do_with(needs_count, needs_soonest, needs_high_word)
 
-  one = W.modulo(1)
-  var best = [W.most; n]
-  var best_score = [W.most; n]
-  var best_high = [W.most.shifted_down(1).minus(one); n]
-  for at in 0..count {
-    stack = @stacks[at]
-    Scores { low, high } = stack.scores(weights, due, needs_count, needs_soonest, needs_high_word)
-    undisturbed = @undisturbed[at]
-    for k in 0..n {
-      var is_lower = low[k] < best_score[k]
-      if needs_high_word {
-        // This is a subtraction with a borrow.
-        is_lower =
-          high[k].is_below_signed(if is_lower { best_high[k].plus(one) } else { best_high[k] })
+  // It's the model's choice, which comes from the bookings alone.
+  claim every k in 0..n {
+    every plan: Plan {
+      if can_choose
+          and @shows(k, count, weights, plan)
+          and plan.places(container[k], count, weights) {
+        is_stack(result[k], weights.game.destination(plan.lift))
       }
-
-      has_room = stack.slots[tiers - 1][k] == W.most
-      is_better = has(undisturbed, k) & has_room & is_lower
-      best[k] = if is_better { stack.number[k] } else { best[k] }
-      best_score[k] = if is_better { low[k] } else { best_score[k] }
-      best_high[k] = if is_better { high[k] } else { best_high[k] }
     }
   }
 
-  best
+  due = weights.dues(container)
+  high = W.most.shifted_down(1).minus(W.modulo(1))
+  var best = Best { stack: [W.most; n], score: Scores { low: [W.most; n], high: [high; n] } }
+  proof unfold weights.fit()
+  for at in 0..count {
+    invariant every k in 0..n {
+      every plan: Plan {
+        if can_choose
+            and @shows(k, count, weights, plan)
+            and plan.places(container[k], count, weights) {
+          weights.is_best(best.lane(k), plan.lift, at)
+        }
+      }
+    }
+
+    spec before = best
+    stack = @stacks[at]
+    score = stack.scores(weights, due, needs_count, needs_soonest, needs_high_word)
+    best.consider(
+      weights,
+      Best { stack: stack.number, score },
+      stack.slots[tiers - 1],
+      @undisturbed[at],
+      needs_high_word,
+    )
+    prove every k in 0..n {
+      every plan: Plan {
+        if can_choose
+            and @shows(k, count, weights, plan)
+            and plan.places(container[k], count, weights) {
+          weights.is_best(best.lane(k), plan.lift, at + 1)
+        }
+      }
+    } by {
+      is_weighable(weights, plan, container[k], count, at)
+      prove stack.shows(k, weights, plan.rest[at])
+      prove (stack.slots[tiers - 1][k] == W.most) == (plan.rest[at].keys.size < tiers)
+      prove weights.is_best(before.lane(k), plan.lift, at)
+      best_goes_on(
+        weights,
+        plan.lift,
+        at,
+        before.lane(k),
+        (stack.number[k], score.low[k], score.high[k]),
+      )
+    }
+  }
+
+  best.stack
 }
 
 // Each lane's step. The one after it is read a round early, to hide the time that reading takes.
