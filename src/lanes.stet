@@ -13,14 +13,14 @@ import cpu/simd
 import cpu/simd512
 import ./bay { Container, Shape, StackCount, max_stacks }
 import ./mask { blend, has, lanes_where }
-import ./model { Game, Lift, nowhere }
+import ./model { Count, Game, Lift, Stacks, Step, has_exactly, lift, nowhere, spot_of }
 import ./rule { Outlook, Rule, outlook }
 import ./scores { is_possible }
-import ./tape { Tape }
+import ./tape { Tape, Track }
 import ./trial { Cost }
 import ./word { Shift, Word }
 
-part proofs/lane_scores, proofs/lane_moves
+part proofs/lane_scores, proofs/lane_moves, proofs/lane_progress, proofs/lane_ledger
 
 // The lanes fill a vector of 64 bytes, with the smallest words that will do.
 const ticket_lanes = 64
@@ -55,6 +55,12 @@ data Weights<W: Word> {
 
 // Returns none unless words can hold every score and due time, below the one that means "vacant".
 fn weights_for<W: Word>(rule: Rule, shape: Shape, tape: Tape) -> Weights<W>? {
+  claim if result is some(weights) {
+    tape.width.trial_ends() <= W.most.number()
+      and (W.most.number() == 0xffff or not weights.needs_high_word)
+      and (weights.needs_count or weights.needs_soonest) != scores.ignores_bookings(rule)
+  }
+
   claim if result is some(weights) {
     weights.fit() and weights.game == Game { shape, rule } and weights.tape == tape
   }
@@ -583,6 +589,13 @@ inline fn step_at<W: Word>(tape: Tape, at: Size) -> (W, W) {
 }
 
 inline fn Reader.read_ahead(edit self, tape: Tape) {
+  claim @wanted == old @wanted and @arriving == old @arriving and @next_at == old @next_at
+  claim every k in 0..n {
+    if (n == wide_lanes or tape.width is not :wide) and 0 <= @next_at[k] <= 1 << 29 {
+      @has_read_ahead(k, tape)
+    }
+  }
+
   if n == wide_lanes and tape.width is :wide {
     for k in 0..n {
       at = @next_at[k] *% 2
@@ -600,6 +613,15 @@ inline fn Reader.read_ahead(edit self, tape: Tape) {
 }
 
 inline fn Reader.advance(edit self, tape: Tape, reached: u64) {
+  claim every k in 0..n {
+    at = (old self).next_at[k] - 1
+    if (n == wide_lanes or tape.width is not :wide)
+        and (old self).is_at(k, tape, at)
+        and 0 <= at < (1 << 29) - 1 {
+      @is_at(k, tape, at + Int(has(reached, k)))
+    }
+  }
+
   for k in 0..n {
     @wanted[k] = if has(reached, k) { @next_wanted[k] } else { @wanted[k] }
     @arriving[k] = if has(reached, k) { @next_arriving[k] } else { @arriving[k] }
@@ -616,6 +638,17 @@ inline fn Reader.advance(edit self, tape: Tape, reached: u64) {
 data Counts<C: Word, n> { per_move: [C; n], extra_moves: [C; n], today: [C; n], worst_day: [C; n] }
 
 inline fn Counts.add(edit self, digging: u64, day_ends: u64) {
+  // No count wraps while there's room for one more.
+  claim every k in 0..n {
+    was = (old self).of(k)
+    count = was.plus(Int(has(digging, k)))
+    if (old self).show(k, was)
+        and was.today <= was.worst_day <= was.extra_moves
+        and count.extra_moves <= C.most.number() {
+      @show(k, if has(day_ends, k) { count.next_day() } else { count })
+    }
+  }
+
   for k in 0..n {
     (moves, today) = (@extra_moves[k], @today[k])
     @extra_moves[k] = if has(digging, k) { moves.plus(@per_move[k]) } else { moves }
@@ -631,8 +664,15 @@ inline fn Counts.cost(self, lane: Size) -> Cost {
 }
 
 inline fn Counts.all_moves(self) -> Int {
+  claim result == @moves().sum()
+
   var total = 0
-  for k in 0..n { total += @extra_moves[k].number() }
+  for k in 0..n {
+    invariant total == @moves()[..k].sum()
+
+    total += @extra_moves[k].number()
+  }
+
   total
 }
 
@@ -648,6 +688,8 @@ type Lanes<W: Word, C: Word, tiers, n> {
 // `begin` sets each lane's values. They mustn't start as a constant, or the compiler (Stet 55)
 // gives up on optimizing `run`, which is then 100 times slower.
 inline fn new_lanes<W: Word, C: Word, tiers, n>(tape: Tape) -> Lanes<W, C, tiers, n> {
+  claim result.are_set_up(tape)
+
   (unset, uncounted) = ([W.modulo(tape.span); n], [C.modulo(tape.span); n])
   stack = Stack<W, tiers, n> { slots: [unset; tiers], height_score: unset, number: unset }
   var lanes = Lanes<W, C, tiers, n> {
@@ -670,8 +712,32 @@ inline fn new_lanes<W: Word, C: Word, tiers, n>(tape: Tape) -> Lanes<W, C, tiers
     trial_ends: W.low_bits_of(tape.width.trial_ends()),
   }
 
-  for at in 0..max_stacks { lanes.bays.stacks[at].number = [W.modulo(at); n] }
+  for at in 0..max_stacks {
+    invariant every done in 0..at {
+      every k in 0..n { lanes.bays.stacks[done].number[k].number() == done }
+    }
+
+    lanes.bays.stacks[at].number = [W.modulo(at); n]
+  }
+
   lanes
+}
+
+inline fn Stack.empty_lane(edit self, weights: Weights<W>, lane: Size) {
+  require lane < n
+  claim @number == old @number and @is_empty_in(lane, weights) and @differs_only_in(lane, old self)
+
+  for tier in 0..tiers {
+    invariant every row in 0..tiers {
+      every k in 0..n {
+        @slots[row][k] == if row < tier and k == lane { W.most } else { (old self).slots[row][k] }
+      }
+    }
+
+    @slots[tier][lane] = W.most
+  }
+
+  @height_score[lane] = weights.base
 }
 
 // Empties a lane's bay, and gives it the trial that begins at the step `start`.
@@ -684,11 +750,28 @@ inline fn Lanes.begin(
   start: Size,
 ) {
   require lane < n
+  proved require @are_set_up(tape) and weights.tape == tape and weights.game.shape.stacks == count
+  claim @are_set_up(tape)
+  claim every now: Progress {
+    if now.is_start(weights.game, tape, start) { @is_at(lane, weights, now) }
+  }
+
+  // The other lanes go on as they were.
+  claim every k in 0..n {
+    every now: Progress {
+      if k != lane and (old self).is_at(k, weights, now) { @is_at(k, weights, now) }
+    }
+  }
 
   for at in 0..count {
-    edit stack = @bays.stacks[at]
-    for tier in 0..tiers { stack.slots[tier][lane] = W.most }
-    stack.height_score[lane] = weights.base
+    invariant every other in 0..max_stacks {
+      (stack, was) = (@bays.stacks[other], (old self).bays.stacks[other])
+      stack.number == was.number
+        and stack.differs_only_in(lane, was)
+        and (other >= at or stack.is_empty_in(lane, weights))
+    }
+
+    @bays.stacks[at].empty_lane(weights, lane)
   }
 
   edit counts = @counts
@@ -700,11 +783,66 @@ inline fn Lanes.begin(
   (reader.wanted[lane], reader.arriving[lane]) = step_at<W>(tape, start)
   (reader.next_wanted[lane], reader.next_arriving[lane]) = step_at<W>(tape, start + 1)
   reader.next_at[lane] = i32(start + 1)
+  prove every now: Progress {
+    if now.is_start(weights.game, tape, start) { @is_at(lane, weights, now) }
+  } by {
+    begins_empty(now)
+    unfold @is_at(lane, weights, now)
+  }
+
+  prove every k in 0..n {
+    every now: Progress {
+      if k != lane and (old self).is_at(k, weights, now) { @is_at(k, weights, now) }
+    }
+  } by {
+    unfold @is_at(k, weights, now)
+    unfold (old self).is_at(k, weights, now)
+    prove every at in 0..count {
+      @bays.stacks[at].will_show(k, weights, @cranes, now.piles()[at])
+    } by {
+      prove (old self).bays.stacks[at].will_show(k, weights, (old self).cranes, now.piles()[at])
+      prove @bays.stacks[at].differs_only_in(lane, (old self).bays.stacks[at])
+    }
+  }
+}
+
+// A crane that has lifted the wanted container swaps it for the arrival.
+inline fn loads<W: Word, n>(
+  lifted: [W; n],
+  wanted: [W; n],
+  arriving: [W; n],
+  key_mask: W,
+) -> [W; n] {
+  claim every k in 0..n {
+    result[k] == if lifted[k] == wanted[k] { arriving[k].masked(key_mask) } else { lifted[k] }
+  }
+
+  var row = [W.most; n]
+  for k in 0..n {
+    row[k] = if lifted[k] == wanted[k] { arriving[k].masked(key_mask) } else { lifted[k] }
+  }
+
+  row
 }
 
 // Plays a round, and returns the lanes whose trials it ended. The branches on the weights are out
 // here so that each gets a loop over the stacks with no branch in it.
 inline fn Lanes.round(edit self, count: StackCount, weights: Weights<W>, tape: Tape) -> u64 {
+  proved require @are_set_up(tape)
+    and weights.tape == tape
+    and suits<W, C, n>(weights)
+    and weights.game.shape == Shape { stacks: count, tiers }
+  claim @are_set_up(tape) and every k in n..64 { not has(result, k) }
+
+  // Each lane makes the model's next move.
+  claim every k in 0..n {
+    every now: Progress {
+      if (old self).is_at(k, weights, now) and not now.is_over() {
+        @is_at(k, weights, now.next()) and has(result, k) == now.next().is_over()
+      }
+    }
+  }
+
   (wanted, arriving) = (@reader.wanted, @reader.arriving)
   (key_mask, trial_ends) = (@key_mask, @trial_ends)
   lifted = if weights.needs_height {
@@ -713,11 +851,7 @@ inline fn Lanes.round(edit self, count: StackCount, weights: Weights<W>, tape: T
     @bays.put_and_lift(count, weights, @cranes, wanted, false)
   }
 
-  var holding = [W.most; n]
-  for k in 0..n {
-    holding[k] = if lifted[k] == wanted[k] { arriving[k].masked(key_mask) } else { lifted[k] }
-  }
-
+  holding = loads(lifted, wanted, arriving, key_mask)
   has_bookings = n != ticket_lanes
   to = match (has_bookings and weights.needs_count, has_bookings and weights.needs_soonest) {
     _ if n == narrow_lanes and weights.needs_high_word =>
@@ -734,7 +868,54 @@ inline fn Lanes.round(edit self, count: StackCount, weights: Weights<W>, tape: T
   day_ends = lanes_where<n>(k => has(reached, k) & (arriving[k] > key_mask))
   @counts.add(lanes_where<n>(k => lifted[k] != wanted[k]), day_ends)
   @reader.advance(tape, reached)
-  lanes_where<n>(k => @reader.arriving[k] == trial_ends)
+  ended = lanes_where<n>(k => @reader.arriving[k] == trial_ends)
+  prove every k in 0..n {
+    every now: Progress {
+      if (old self).is_at(k, weights, now) and not now.is_over() {
+        @is_at(k, weights, now.next()) and has(ended, k) == now.next().is_over()
+      }
+    }
+  } by {
+    (plan, next) = (now.plan(), now.next())
+    (wanted_key, arriving_key) = ((old self).reader.wanted[k], (old self).reader.arriving[k])
+    unfold (old self).is_at(k, weights, now)
+    unfold @is_at(k, weights, next)
+    heights_are_known(weights)
+    plan_is_right(now)
+    progress_goes_on(now)
+    count_is_bounded(now)
+    count_is_bounded(next)
+    prove wanted_key.number() == tape.leaving(now.at())
+      and arriving_key.number() == tape.arriving(now.at())
+    prove plan.lifts(wanted_key)
+      and (old self).bays.will_show(k, count, weights, (old self).cranes, plan.before)
+    prove @bays.shows(k, count, weights, plan) and lifted[k].number() == plan.lifted
+    prove has(reached, k) == not now.is_digging()
+    prove plan.places(holding[k], count, weights)
+    prove is_stack(to[k], weights.game.destination(plan.lift))
+    prove @bays.will_show(k, count, weights, @cranes, next.piles())
+    prove @counts.show(k, next.count())
+    prove @reader.is_at(k, tape, next.at())
+  }
+
+  ended
+}
+
+// Each track's extra moves in the model.
+pub spec fn moves_by_track(game: Game, tape: Tape) -> [Int] {
+  claim every moves in result { moves >= 0 }
+
+  tape.tracks.map(track => game.extra_moves(tape.steps(track)))
+}
+
+// Each track has the model's cost, or else there's no answer, because their total reaches the
+// limit.
+pub spec fn is_answer(game: Game, tape: Tape, limit: Int, answer: List<Cost>?) -> Bool {
+  total = moves_by_track(game, tape).sum()
+  costs = answer else return total >= limit
+  costs.size == tape.tracks.size
+    and (total < limit or costs.is_empty())
+    and every at, track in tape.tracks { game.costs(tape.steps(track), costs[at]) }
 }
 
 simd fn run<W: Word, C: Word, tiers, n>(
@@ -743,20 +924,67 @@ simd fn run<W: Word, C: Word, tiers, n>(
   tape: Tape,
   limit: Int,
 ) -> List<Cost>? {
+  proved require weights.tape == tape
+    and suits<W, C, n>(weights)
+    and weights.game.shape == Shape { stacks: count, tiers }
+    and is_playable(weights.game, tape)
+  claim is_answer(weights.game, tape, limit, result)
+
   simd512.enable()
   simd.enable_gathers()
   var lanes = new_lanes<W, C, tiers, n>(tape), costs = List.filled(tape.tracks.size, Cost {})
   var playing = [costs.size; n], begun = 0, finished = 0, finished_moves = 0
   var free = lanes_where<n>(_ => true)
+  spec game = weights.game
+  spec var ledger = Ledger {
+    is_finished: tape.tracks.map(_ => false),
+    left: moves_by_track(game, tape),
+  }
+
+  spec var progress = range_list(0, n)
+    .map(_ => Progress { game, tape, track: Track { number: 0, start: 0, steps: 0, pickups: 0 } })
   while finished < costs.size {
+    invariant free != 0
+      and begun >= 0
+      and lanes.are_set_up(tape)
+      and (finished == 0 or finished_moves < limit)
+    invariant ledger.is_kept(game, tape, costs, finished, finished_moves)
+      and ledger.allows(playing, begun)
+    invariant lanes.are_playing(weights, progress, playing, begun, free)
+
     lane = masks.first_set_bit(free)
+    prove lane < n and has(free, lane) and (begun >= n or lane == begun)
     if playing[lane] < costs.size {
       cost = lanes.counts.cost(lane)
       costs[playing[lane]] = cost
       moves_in_lanes = if begun <= costs.size { lanes.counts.all_moves() } else { cost.extra_moves }
+      prove lane < begun and n <= begun and lanes.is_at(lane, weights, progress[lane])
+      proof count_is_bounded(progress[lane])
+      prove game.costs(tape.steps(tape.tracks[playing[lane]]), cost)
+      prove cost.extra_moves == ledger.left[playing[lane]]
+      prove every moves in ledger.left { moves >= 0 }
+      prove if begun <= costs.size { cost.extra_moves <= moves_in_lanes <= ledger.left.sum() } by {
+        prove every k in 0..n {
+          0 <= playing[k] < costs.size and 0 <= lanes.counts.moves()[k] <= ledger.left[playing[k]]
+        } by {
+          prove lanes.is_at(k, weights, progress[k])
+          count_is_bounded(progress[k])
+        }
+
+        prove cost.extra_moves == lanes.counts.moves()[lane]
+        parts_are_within(ledger.left, playing, lanes.counts.moves())
+      }
+
+      prove cost.extra_moves <= moves_in_lanes <= ledger.left.sum()
       if finished_moves + moves_in_lanes >= limit { return none }
+      spec ledger = Ledger {
+        is_finished: ledger.is_finished.with_item_at(playing[lane], true),
+        left: ledger.left.with_item_at(playing[lane], 0),
+      }
+
       finished_moves += cost.extra_moves
       finished += 1
+      prove ledger.is_kept(game, tape, costs, finished, finished_moves)
       if finished == costs.size { break }
     }
 
@@ -765,11 +993,26 @@ simd fn run<W: Word, C: Word, tiers, n>(
     playing[lane] = begun
     track = tape.tracks[if begun < costs.size { begun } else { 0 }]
     lanes.begin(count, weights, tape, lane, track.start)
+    spec progress = progress.with_item_at(lane, Progress { game, tape, track })
+    prove progress[lane].is_start(game, tape, track.start)
     begun += 1
     free = masks.clear_first_set_bit(free)
-    while free == 0 { free = lanes.round(count, weights, tape) }
+    prove ledger.allows(playing, begun)
+    while free == 0 {
+      invariant lanes.are_set_up(tape)
+        and lanes.are_playing(weights, progress, playing, begun, free)
+
+      prove begun >= n by { prove not has(free, n - 1) }
+      prove every k in 0..n {
+        not has(free, k) and lanes.is_at(k, weights, progress[k]) and not progress[k].is_over()
+      }
+
+      free = lanes.round(count, weights, tape)
+      spec progress = progress.map(now => now.next())
+    }
   }
 
+  proof ledger_is_closed(ledger, game, tape, costs, finished_moves)
   costs
 }
 
@@ -779,6 +1022,12 @@ fn play_in<W: Word, C: Word, n>(
   weights: Weights<W>,
   limit: Int,
 ) -> List<Cost>? {
+  proved require weights.tape == tape
+    and weights.game.shape == shape
+    and suits<W, C, n>(weights)
+    and is_playable(weights.game, tape)
+  claim is_answer(weights.game, tape, limit, result)
+
   match shape.tiers {
     2 => run<W, C, 2, n>(shape.stacks, weights, tape, limit)
     3 => run<W, C, 3, n>(shape.stacks, weights, tape, limit)
@@ -798,6 +1047,8 @@ fn play_in<W: Word, C: Word, n>(
 pub fn play_below(tape: Tape, shape: Shape, rule: Rule, limit: Int) -> List<Cost>? {
   require tape.most_containers <= shape.capacity()
   require tape.width is not :tickets or scores.ignores_bookings(rule)
+  proved require tape.is_sound()
+  claim tape.width is :tickets or is_answer(Game { shape, rule }, tape, limit, result)
 
   if tape.width is :tickets {
     weights =
@@ -814,5 +1065,7 @@ pub fn play_below(tape: Tape, shape: Shape, rule: Rule, limit: Int) -> List<Cost
 }
 
 pub fn play(tape: Tape, shape: Shape, rule: Rule) -> List<Cost> {
+  proved require tape.is_sound()
+
   play_below(tape, shape, rule, Int.max_value()) else panic("there can't be that many moves")
 }

@@ -144,6 +144,8 @@ pub spec fn Game.count(self, steps: [Step], done: Int) -> Count {
   if step.day_ends { count.next_day() } else { count }
 }
 
+pub spec fn Game.extra_moves(self, steps: [Step]) -> Int { @count(steps, steps.size).extra_moves }
+
 pub spec fn Game.costs(self, steps: [Step], cost: Cost) -> Bool {
   count = @count(steps, steps.size)
   cost.extra_moves == count.extra_moves and cost.worst_day_moves == count.worst_day

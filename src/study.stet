@@ -36,6 +36,8 @@ fn Study.play(self, take tape: Tape, rules: [Rule], edit totals: [Tally]) {
 
   // The rules that ignore bookings go last, since they play faster once the tape has none.
   for is_last in [false, true] {
+    invariant tape.is_sound()
+
     if is_last { tape.forget_bookings() }
     for at, rule in rules {
       if scores.ignores_bookings(rule) != is_last { continue }

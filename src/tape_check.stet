@@ -73,6 +73,12 @@ pub spec fn Tape.is_sound_step(self, track: Track, at: Int) -> Bool {
 pub spec fn Tape.is_sound_track(self, track: Track) -> Bool {
   opaque
 
+  claim if result {
+    0 < track.steps <= @width.max_steps
+      and track.start + track.steps < max_tape_steps
+      and @arriving(track.start + track.steps) == @width.trial_ends()
+  }
+
   0 < track.steps <= @width.max_steps
     and track.start + track.steps < max_tape_steps
     and @arriving(track.start + track.steps) == @width.trial_ends()

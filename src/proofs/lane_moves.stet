@@ -73,9 +73,11 @@ spec data Plan {
 
 // The plan's first half is the digging for this key.
 spec fn Plan.lifts<W: Word>(self, wanted: W) -> Bool {
-  key = wanted.number()
-  wanted != W.most
-    and @rest.size == @before.size
+  wanted != W.most and @digs_for(wanted.number())
+}
+
+spec fn Plan.digs_for(self, key: Int) -> Bool {
+  @rest.size == @before.size
     and @lifted == (if 0 <= @from < @before.size { @before[@from].slot(0, 0) } else { key })
     and every at, pile in @before {
       pile.keys.has(key) == (at == @from)

@@ -167,3 +167,21 @@ pub proof fn opening_is_free(game: Game, trial: Trial, done: Int) {
 
   if done > 0 { opening_is_free(game, trial, done - 1) }
 }
+
+// A truck takes at most nine extra moves, and none is ever taken off the count.
+pub proof fn counts_are_bounded(game: Game, steps: [Step], done: Int) {
+  require has_tickets(steps, game.shape.capacity()) and 0 <= done <= steps.size
+  claim game.count(steps, done).extra_moves <= 9 * done
+
+  if done > 0 {
+    counts_are_bounded(game, steps, done - 1)
+    steps_keep_all(game, steps, done - 1)
+  }
+}
+
+pub proof fn counts_grow(game: Game, steps: [Step], done: Int, later: Int) {
+  require 0 <= done <= later <= steps.size
+  claim game.count(steps, done).extra_moves <= game.count(steps, later).extra_moves
+
+  if done < later { counts_grow(game, steps, done, later - 1) }
+}

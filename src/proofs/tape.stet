@@ -71,3 +71,54 @@ proof fn tickets_hold_the_trial(narrow: Tape, tape: Tape, track: Track) {
     keys_are_tickets(narrow, tape, track, at + 1)
   }
 }
+
+// A sound track's keys are those of the containers that its trial has in the bay.
+pub proof fn keys_match(tape: Tape, track: Track, done: Int) {
+  require tape.is_sound_track(track) and 0 <= done <= track.steps
+
+  spec keys = tape.keys_after(track, done)
+  spec containers = present(tape.steps(track), done)
+  claim keys.size == containers.size and keys.size <= tape.most_containers
+  claim every ticket, key in keys { containers[ticket].booked == key >> tape.tie_bits }
+  claim are_distinct(keys) and tape.are_within_span(keys)
+
+  unfold tape.is_sound_track(track)
+  if done > 0 {
+    keys_match(tape, track, done - 1)
+    step_is_read(tape, track, done - 1)
+    unfold tape.is_sound_step(track, done - 1)
+  }
+}
+
+pub proof fn step_is_read(tape: Tape, track: Track, at: Int) {
+  require tape.is_sound_track(track) and 0 <= at < track.steps
+
+  spec step = tape.steps(track)[at]
+  spec keys = tape.keys_after(track, at)
+  spec ticket = tape.ticket(track, at)
+  claim tape.is_sound_step(track, at)
+  claim step.arrival.ticket == ticket and ticket <= keys.size and ticket < tape.most_containers
+  claim step.arrival.booked == tape.key(track.start + at) >> tape.tie_bits
+  claim step.day_ends == (tape.arriving(track.start + at) > tape.width.key_mask)
+  claim tape.leaving(track.start + at)
+    == if ticket < keys.size { keys[ticket] } else { tape.width.mark() }
+  claim tape.arriving(track.start + at) < tape.width.trial_ends()
+
+  unfold tape.is_sound_track(track)
+  unfold tape.is_sound_step(track, at)
+  unfold tape.steps(track)
+  prove tape.key(track.start + at) >> tape.tie_bits <= 32_767 by { cases tape.tie_bits }
+}
+
+pub proof fn has_its_tickets(tape: Tape, track: Track, most: Int) {
+  require tape.is_sound_track(track) and tape.most_containers <= most
+  claim has_tickets(tape.steps(track), most)
+
+  prove every at in 0..track.steps {
+    ticket = tape.steps(track)[at].arrival.ticket
+    ticket <= present(tape.steps(track), at).size and ticket < most
+  } by {
+    keys_match(tape, track, at)
+    step_is_read(tape, track, at)
+  }
+}

@@ -1,0 +1,103 @@
+// Why every track is counted once, and why a run gives up only when its total reaches the limit.
+part of lanes
+
+spec fn is_playable(game: Game, tape: Tape) -> Bool {
+  tape.is_sound() and tape.most_containers <= game.shape.capacity()
+}
+
+// `left` has the moves of each track that isn't finished, and 0 for the rest.
+spec data Ledger { is_finished: List<Bool>, left: List<Int> }
+
+spec fn Ledger.is_kept(
+  self,
+  game: Game,
+  tape: Tape,
+  costs: [Cost],
+  finished: Int,
+  finished_moves: Int,
+) -> Bool {
+  @is_finished.size == tape.tracks.size
+    and @left.size == tape.tracks.size
+    and costs.size == tape.tracks.size
+    and finished == @is_finished.count(each => each)
+    and finished_moves + @left.sum() == moves_by_track(game, tape).sum()
+    and every at, track in tape.tracks {
+      if @is_finished[at] {
+        @left[at] == 0 and game.costs(tape.steps(track), costs[at])
+      } else {
+        @left[at] == moves_by_track(game, tape)[at]
+      }
+    }
+}
+
+// No track is in two lanes, or in one after it's finished.
+spec fn Ledger.allows(self, playing: [Int], begun: Int) -> Bool {
+  (every at, is_over in @is_finished { at < begun or not is_over })
+    and (every k, at in playing {
+      at >= 0
+        and (at >= @is_finished.size or (at < begun and not @is_finished[at]))
+        and (begun > @is_finished.size or k >= begun or at < @is_finished.size)
+    })
+    and every b in 0..playing.size {
+      every a in 0..b { playing[a] != playing[b] or playing[a] >= @is_finished.size }
+    }
+}
+
+// Parts of different items add up to no more than all of the items.
+proof fn parts_are_within(items: [Int], picks: [Int], parts: [Int]) {
+  require picks.size == parts.size and every item in items { item >= 0 }
+  require every k, at in picks { 0 <= at < items.size and parts[k] <= items[at] }
+  require every b in 0..picks.size {
+    every a in 0..b { picks[a] != picks[b] }
+  }
+
+  decreases picks.size
+  claim parts.sum() <= items.sum()
+
+  if picks.size > 0 {
+    last = picks.size - 1
+    parts_are_within(items.with_item_at(picks[last], 0), picks[..last], parts[..last])
+  }
+}
+
+spec fn Counts.moves(self) -> [Int] { range_list(0, n).map(k => @extra_moves[k].number()) }
+
+// Each lane that has begun is partway through the track that `playing` names, or else is free.
+spec fn Lanes.are_playing(
+  self,
+  weights: Weights<W>,
+  progress: [Progress],
+  playing: [Int],
+  begun: Int,
+  free: u64,
+) -> Bool {
+  progress.size == n
+    and playing.size == n
+    and (every k in n..64 { not has(free, k) })
+    and every k in 0..n {
+      if k < begun {
+        @is_at(k, weights, progress[k])
+          and has(free, k) == progress[k].is_over()
+          and (begun >= n or not has(free, k))
+          and (playing[k] >= weights.tape.tracks.size
+            or weights.tape.tracks.get(playing[k]) == progress[k].track)
+      } else {
+        has(free, k) and playing[k] == weights.tape.tracks.size
+      }
+    }
+}
+
+proof fn ledger_is_closed(
+  ledger: Ledger,
+  game: Game,
+  tape: Tape,
+  costs: [Cost],
+  finished_moves: Int,
+) {
+  require ledger.is_kept(game, tape, costs, costs.size, finished_moves)
+  claim finished_moves == moves_by_track(game, tape).sum()
+  claim every at, track in tape.tracks { game.costs(tape.steps(track), costs[at]) }
+
+  prove every is_over in ledger.is_finished { is_over }
+  prove every moves in ledger.left { moves == 0 }
+}
