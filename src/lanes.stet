@@ -15,6 +15,7 @@ import ./bay { Container, Shape, StackCount, max_stacks }
 import ./mask { blend, has, lanes_where }
 import ./model { Count, Game, Lift, Stacks, Step, has_exactly, lift, nowhere, spot_of }
 import ./rule { Outlook, Rule, outlook }
+import ./same_moves
 import ./scores { is_possible }
 import ./tape { Tape, Track }
 import ./trial { Cost }
@@ -63,6 +64,11 @@ fn weights_for<W: Word>(rule: Rule, shape: Shape, tape: Tape) -> Weights<W>? {
 
   claim if result is some(weights) {
     weights.fit() and weights.game == Game { shape, rule } and weights.tape == tape
+  }
+
+  claim if tape.width.key_mask + (rule.margin << tape.tie_bits) < W.most.number()
+      and 2 * scores.reach(rule) < W.most.number() {
+    result is not none
   }
 
   most = W.most.number()
@@ -1048,11 +1054,16 @@ pub fn play_below(tape: Tape, shape: Shape, rule: Rule, limit: Int) -> List<Cost
   require tape.most_containers <= shape.capacity()
   require tape.width is not :tickets or scores.ignores_bookings(rule)
   proved require tape.is_sound()
-  claim tape.width is :tickets or is_answer(Game { shape, rule }, tape, limit, result)
+  claim is_answer(Game { shape, rule }, tape, limit, result)
 
   if tape.width is :tickets {
-    weights =
-      weights_for<u8>(scores.with_small_weights(rule), shape, tape) else panic("they're small")
+    small = scores.with_small_weights(rule)
+    found = weights_for<u8>(small, shape, tape)
+
+    // The panic below can't happen.
+    prove found is not none
+    weights = found else panic("they're small")
+    proof small_weights_cost_the_same(Game { shape, rule: small }, Game { shape, rule }, tape)
     return play_in<u8, u16, ticket_lanes>(tape, shape, weights, limit)
   }
 
@@ -1060,12 +1071,18 @@ pub fn play_below(tape: Tape, shape: Shape, rule: Rule, limit: Int) -> List<Cost
     return play_in<u16, u16, narrow_lanes>(tape, shape, weights, limit)
   }
 
-  weights = weights_for<u32>(rule, shape, tape) else panic("the ranges of Weight and Hour fit")
+  found = weights_for<u32>(rule, shape, tape)
+
+  // Nor can this one, so every rule has lanes that can play it.
+  prove found is not none
+  weights = found else panic("the ranges of Weight and Hour fit")
   play_in<u32, u32, wide_lanes>(tape, shape, weights, limit)
 }
 
 pub fn play(tape: Tape, shape: Shape, rule: Rule) -> List<Cost> {
   proved require tape.is_sound()
+  claim result.size == tape.tracks.size
+  claim every at, track in tape.tracks { Game { shape, rule }.costs(tape.steps(track), result[at]) }
 
   play_below(tape, shape, rule, Int.max_value()) else panic("there can't be that many moves")
 }

@@ -21,6 +21,18 @@ spec fn is_covered(all: [Run], score: Int) -> Bool {
   any run in all { run.low <= score <= run.high }
 }
 
+// No score of this rule is further from 0, whatever the bay and the span.
+pub spec fn reach(rule: Rule) -> Int {
+  rule.empty.abs()
+    + rule.buries.abs()
+    + 9 * (rule.height.abs() + rule.buried.abs())
+    + max(rule.overrun.abs(), rule.slack.abs()) * (32_767 + 8760)
+}
+
+spec fn is_modest(run: Run, rule: Rule) -> Bool {
+  -reach(rule) <= run.low <= run.high <= reach(rule)
+}
+
 fn run_of(constant: Int, step: Int, least_hours: Int, most_hours: Int) -> Run {
   (first, last) = (constant + step * least_hours, constant + step * most_hours)
   Run { low: min(first, last), high: max(first, last), step }
@@ -31,14 +43,18 @@ pub fn runs(rule: Rule, tiers: TierCount, span: Hour) -> List<Run> {
     if is_possible(seen, rule.margin, tiers, span) { is_covered(result, rule.weighed(seen)) }
   }
 
+  claim result.size > 0 and every run in result { is_modest(run, rule) }
+
   var all: List<Run> = [run_of(rule.empty, 0, 0, 0)]
   for height in 1..tiers {
+    invariant all.size > 0 and every run in all { is_modest(run, rule) }
     invariant every seen: Outlook {
       if is_possible(seen, rule.margin, height, span) { is_covered(all, rule.weighed(seen)) }
     }
 
     all.push(run_of(rule.height * height, rule.slack, 0, span))
     for buried in 1..height + 1 {
+      invariant all.size > 0 and every run in all { is_modest(run, rule) }
       invariant every seen: Outlook {
         if is_possible(seen, rule.margin, height + 1, span)
             and (seen.height < height or seen.buried < buried) {
@@ -60,9 +76,12 @@ pub fn range(rule: Rule, tiers: TierCount, span: Hour) -> (Int, Int) {
     if is_possible(seen, rule.margin, tiers, span) { result.0 <= rule.weighed(seen) <= result.1 }
   }
 
+  claim -reach(rule) <= result.0 and result.1 <= reach(rule)
+
   var low = Int.max_value(), high = Int.min_value()
   all = runs(rule, tiers, span)
   for at, run in all {
+    invariant -reach(rule) <= low and high <= reach(rule)
     invariant every done in all[..at] { low <= done.low and done.high <= high }
 
     (low, high) = (min(low, run.low), max(high, run.high))
@@ -130,19 +149,25 @@ pub fn ignores_bookings(rule: Rule) -> Bool {
   rule.buries == 0 and rule.buried == 0 and rule.overrun == 0 and rule.slack == 0
 }
 
+// Neither rule looks at bookings, and they put every two heights in the same order.
+pub spec fn order_heights_alike(a: Rule, b: Rule) -> Bool {
+  ignores_bookings(a) and ignores_bookings(b) and every x in 0..max_tiers {
+    every y in 0..max_tiers {
+      (at_height(a, x) < at_height(a, y)) == (at_height(b, x) < at_height(b, y))
+    }
+  }
+}
+
+pub spec fn at_height(rule: Rule, height: Int) -> Int {
+  rule.weighed(Outlook { height, buried: 0, hours: 0 })
+}
+
 // Returns a rule that makes the same moves, and whose scores fit in a byte. Each container counts
 // 2, which leaves the odd numbers for an empty stack that falls between two heights.
 pub fn with_small_weights(rule: Rule) -> Rule {
   require ignores_bookings(rule)
-  claim ignores_bookings(result) and result.margin == 0
-  claim result.height.abs() <= 2 and result.empty.abs() <= 2 * max_tiers + 1
-  claim every a: Outlook {
-    every b: Outlook {
-      if 0 <= a.height < max_tiers and 0 <= b.height < max_tiers {
-        (result.weighed(a) < result.weighed(b)) == (rule.weighed(a) < rule.weighed(b))
-      }
-    }
-  }
+  claim result.margin == 0 and result.height.abs() <= 2 and result.empty.abs() <= 2 * max_tiers + 1
+  claim order_heights_alike(result, rule)
 
   unit = max(rule.height.abs(), 1)
   containers = rule.empty.floor_div(unit).clamp(-max_tiers, max_tiers)

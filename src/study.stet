@@ -3,7 +3,9 @@ import parallel
 import ./bay { Shape }
 import ./draws
 import ./lanes { wide_lanes }
+import ./model { Game, have_same_trucks }
 import ./rule { NamedRule, Rule }
+import ./same_moves
 import ./scores
 import ./tally { Tally }
 import ./tape { Tape }
@@ -30,23 +32,89 @@ pub data Study { shape: Shape, traffic: Traffic, trials: TrialCount, first_trial
 const max_batch_size = 64
 const long_tape_words = 1 << 18
 
+// The model's extra moves under a rule, over all of a tape's tracks.
+pub spec fn Study.moves(self, rule: Rule, tape: Tape) -> Int {
+  lanes.moves_by_track(Game { shape: @shape, rule }, tape).sum()
+}
+
+fn Study.charge(self, tape: Tape, rule: Rule, edit total: Tally) {
+  proved require tape.is_sound()
+  claim total.extra_moves == old total.extra_moves + @moves(rule, tape)
+
+  for at, cost in lanes.play(tape, @shape, rule) {
+    invariant total.extra_moves
+      == old total.extra_moves
+        + lanes.moves_by_track(Game { shape: @shape, rule }, tape)[..at].sum()
+
+    track = tape.tracks[at]
+    total.add(Tally.of(track.number, track.pickups, cost))
+  }
+}
+
 fn Study.play(self, take tape: Tape, rules: [Rule], edit totals: [Tally]) {
+  require totals.size == rules.size
+
+  // Every rule is charged the model's moves for every track.
+  claim every at, rule in rules {
+    totals[at].extra_moves == (old totals)[at].extra_moves + @moves(rule, tape)
+  }
+
+  spec unsorted = tape
   tape.put_longest_first()
   tape.check()
+  spec drawn = tape
 
   // The rules that ignore bookings go last, since they play faster once the tape has none.
-  for is_last in [false, true] {
-    invariant tape.is_sound()
+  for at, rule in rules {
+    invariant every other, each in rules {
+      totals[other].extra_moves
+        == (old totals)[other].extra_moves
+          + if other < at and not scores.ignores_bookings(each) { @moves(each, drawn) } else { 0 }
+    }
 
-    if is_last { tape.forget_bookings() }
-    for at, rule in rules {
-      if scores.ignores_bookings(rule) != is_last { continue }
-      for place, cost in lanes.play(tape, @shape, rule) {
-        track = tape.tracks[place]
-        totals[at].add(Tally.of(track.number, track.pickups, cost))
-      }
+    if not scores.ignores_bookings(rule) { @charge(tape, rule, edit totals[at]) }
+  }
+
+  tape.forget_bookings()
+  for at, rule in rules {
+    invariant every other, each in rules {
+      totals[other].extra_moves
+        == (old totals)[other].extra_moves
+          + if other < at or not scores.ignores_bookings(each) { @moves(each, drawn) } else { 0 }
+    }
+
+    if scores.ignores_bookings(rule) {
+      proof bookings_can_be_forgotten(Game { shape: @shape, rule }, drawn, tape)
+      @charge(tape, rule, edit totals[at])
     }
   }
+
+  prove every rule in rules { @moves(rule, drawn) == @moves(rule, unsorted) } by {
+    order_is_ignored(Game { shape: @shape, rule }, unsorted, drawn)
+  }
+}
+
+proof fn bookings_can_be_forgotten(game: Game, before: Tape, after: Tape) {
+  require scores.ignores_bookings(game.rule) and after.tracks == before.tracks
+  require every track in after.tracks { have_same_trucks(after.steps(track), before.steps(track)) }
+  claim lanes.moves_by_track(game, after) == lanes.moves_by_track(game, before)
+
+  prove every track in after.tracks {
+    game.extra_moves(after.steps(track)) == game.extra_moves(before.steps(track))
+  } by {
+    same_moves.heights_decide(game, game, after.steps(track), before.steps(track))
+  }
+}
+
+proof fn order_is_ignored(game: Game, before: Tape, after: Tape) {
+  require is_permutation(after.tracks, before.tracks)
+  require every track in after.tracks { after.steps(track) == before.steps(track) }
+  claim lanes.moves_by_track(game, after).sum() == lanes.moves_by_track(game, before).sum()
+
+  prove lanes.moves_by_track(game, after)
+    == after.tracks.map(track => game.extra_moves(before.steps(track)))
+
+  permutation_sum(after.tracks, before.tracks, track => game.extra_moves(before.steps(track)))
 }
 
 // Plays `count` trials from the one numbered `first`, each on a narrow tape if it fits.

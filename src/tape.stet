@@ -269,4 +269,12 @@ pub fn Tape.forget_bookings(edit self) {
 }
 
 // With the short trials left until last, the lanes run out of work at nearly the same time.
-pub fn Tape.put_longest_first(edit self) { @tracks.sort_by(track => -track.steps) }
+pub fn Tape.put_longest_first(edit self) {
+  claim is_permutation(@tracks, old @tracks)
+  claim every track in @tracks { @steps(track) == (old self).steps(track) }
+
+  @tracks.sort_by(track => -track.steps)
+  prove every track in @tracks { @steps(track) == (old self).steps(track) } by {
+    same_words_same_steps(self, old self, track)
+  }
+}

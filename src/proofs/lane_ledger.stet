@@ -101,3 +101,14 @@ proof fn ledger_is_closed(
   prove every is_over in ledger.is_finished { is_over }
   prove every moves in ledger.left { moves == 0 }
 }
+
+proof fn small_weights_cost_the_same(small: Game, game: Game, tape: Tape) {
+  require small.shape == game.shape and scores.order_heights_alike(small.rule, game.rule)
+  claim every track in tape.tracks {
+    small.count(tape.steps(track), track.steps) == game.count(tape.steps(track), track.steps)
+  } by {
+    same_moves.heights_decide(small, game, tape.steps(track), tape.steps(track))
+  }
+
+  claim moves_by_track(small, tape) == moves_by_track(game, tape)
+}

@@ -122,3 +122,13 @@ pub proof fn has_its_tickets(tape: Tape, track: Track, most: Int) {
     step_is_read(tape, track, at)
   }
 }
+
+proof fn same_words_same_steps(a: Tape, b: Tape, track: Track) {
+  require a.width == b.width and a.tie_bits == b.tie_bits and a.words == b.words
+  claim a.steps(track) == b.steps(track)
+
+  prove every done in 0..track.steps { a.keys_after(track, done) == b.keys_after(track, done) }
+
+  unfold a.steps(track)
+  unfold b.steps(track)
+}
