@@ -43,6 +43,13 @@ test "a rule's moves are the plain simulation's, whether or not a level is kept 
   expect practice.answers(questions) == expected
 }
 
+test "a planner's levels all fit the tape, which is the case that's proved" {
+  stays = Stays.read("1d-3d:50,3d-7d:35,7d-21d:15") else panic("refused")
+  traffic = Traffic { stays, spread: Span { hours: 8 }, missed: 10, days: 30, seed: 1 }
+  study = Study { shape: Shape { stacks: 8, tiers: 5 }, traffic, trials: 16 }
+  expect Practice(study, [Level { percent: 85, containers: 34 }]).other_levels.is_empty()
+}
+
 test "an answer depends on its limit, and not on what else is asked" {
   var practice = mixed_practice()
   rule = built_in[1].rule

@@ -1,8 +1,21 @@
 // When two rules make the same moves, which is what the shortcuts of the lanes and the search rest
 // on.
 import ./bay { Container }
-import ./model { Game, Lift, Stacks, Step, have_same_trucks, lift, spot_of }
-import ./scores { at_height, order_heights_alike }
+import ./model {
+  Game, Lift, Stacks, Step, has_exactly, have_same_trucks, lift, nowhere, present, spot_of,
+}
+import ./rule { outlook }
+import ./scores { at_height, is_possible, order_alike, order_heights_alike }
+import ./tape { Tape, Track, has_its_tickets, keys_match }
+
+// Rules that order alike all the stacks within a tape's span cost the same on each of its tracks.
+pub proof fn order_decides(a: Game, b: Game, tape: Tape, track: Track) {
+  require a.shape == b.shape and order_alike(a.rule, b.rule, a.shape.tiers, tape.span)
+  require tape.is_sound_track(track) and tape.most_containers <= a.shape.capacity()
+  claim a.count(tape.steps(track), track.steps) == b.count(tape.steps(track), track.steps)
+
+  stacks_stay_alike(a, b, tape, track, track.steps)
+}
 
 // Rules that ignore bookings, and order heights alike, cost the same whatever was booked.
 pub proof fn heights_decide(a: Game, b: Game, steps_a: [Step], steps_b: [Step]) {
@@ -94,6 +107,106 @@ proof fn tickets_stay_alike(a: Game, b: Game, steps_a: [Step], steps_b: [Step], 
       arrival_a,
       arrival_b,
       spot_of(stacks_a, arrival_a.ticket).depth + 1,
+    )
+  }
+}
+
+spec fn are_within(containers: [Container], span: Int) -> Bool {
+  every a in containers {
+    every b in containers { a.booked - b.booked <= span }
+  }
+}
+
+proof fn track_is_within_span(tape: Tape, track: Track, done: Int) {
+  require tape.is_sound_track(track) and 0 <= done <= track.steps
+  claim are_within(present(tape.steps(track), done), tape.span)
+
+  keys_match(tape, track, done)
+  (containers, keys) = (present(tape.steps(track), done), tape.keys_after(track, done))
+  prove every a in 0..keys.size {
+    every b in 0..keys.size {
+      (keys[a] >> tape.tie_bits) - (keys[b] >> tape.tie_bits) <= tape.span
+    }
+  }
+}
+
+proof fn orders_choose_alike(a: Game, b: Game, lifted: Lift, span: Int, among: Int) {
+  require a.shape == b.shape and order_alike(a.rule, b.rule, a.shape.tiers, span)
+  require every stack in lifted.stacks {
+    stack.size >= a.shape.tiers
+      or is_possible(
+        outlook(stack, lifted.load.booked + a.rule.margin),
+        a.rule.margin,
+        a.shape.tiers,
+        span,
+      )
+  }
+
+  claim a.choice(lifted.stacks, lifted.load.booked, lifted.barred, among)
+    == b.choice(lifted.stacks, lifted.load.booked, lifted.barred, among)
+
+  if among > 0 { orders_choose_alike(a, b, lifted, span, among - 1) }
+}
+
+proof fn stacks_move_alike(
+  a: Game,
+  b: Game,
+  stacks: Stacks,
+  containers: [Container],
+  arrival: Container,
+  span: Int,
+  moves: Int,
+) {
+  require a.shape == b.shape and order_alike(a.rule, b.rule, a.shape.tiers, span)
+  require has_exactly(a.shape, stacks, containers, nowhere)
+    and model.can_admit(a.shape, containers, arrival)
+  require are_within(containers, span) and are_within(model.admitted(containers, arrival), span)
+  require moves <= spot_of(stacks, arrival.ticket).depth + 1
+  claim a.moved(stacks, arrival, moves) == b.moved(stacks, arrival, moves)
+
+  if moves > 0 {
+    stacks_move_alike(a, b, stacks, containers, arrival, span, moves - 1)
+    model.digging_keeps_all(a, stacks, containers, arrival, moves - 1)
+    before = a.moved(stacks, arrival, moves - 1)
+    model.lifting_keeps_all(a.shape, before, containers, arrival)
+    (lifted, next) = (lift(before, arrival), model.after_lift(before, containers, arrival))
+    prove are_within(next, span) and next[lifted.load.ticket] == lifted.load
+    prove every stack in lifted.stacks {
+      every each in stack {
+        next[each.ticket] == each and (each.booked - lifted.load.booked).abs() <= span
+      }
+    }
+
+    orders_choose_alike(a, b, lifted, span, lifted.stacks.size)
+  }
+}
+
+proof fn stacks_stay_alike(a: Game, b: Game, tape: Tape, track: Track, done: Int) {
+  spec steps = tape.steps(track)
+
+  require a.shape == b.shape and order_alike(a.rule, b.rule, a.shape.tiers, tape.span)
+  require tape.is_sound_track(track)
+    and tape.most_containers <= a.shape.capacity()
+    and 0 <= done <= track.steps
+
+  claim a.stacks(steps, done) == b.stacks(steps, done)
+    and a.count(steps, done) == b.count(steps, done)
+
+  if done > 0 {
+    stacks_stay_alike(a, b, tape, track, done - 1)
+    has_its_tickets(tape, track, a.shape.capacity())
+    model.steps_keep_all(a, steps, done - 1)
+    track_is_within_span(tape, track, done - 1)
+    track_is_within_span(tape, track, done)
+    (stacks, arrival) = (a.stacks(steps, done - 1), steps[done - 1].arrival)
+    stacks_move_alike(
+      a,
+      b,
+      stacks,
+      present(steps, done - 1),
+      arrival,
+      tape.span,
+      spot_of(stacks, arrival.ticket).depth + 1,
     )
   }
 }

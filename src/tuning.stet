@@ -18,9 +18,25 @@ fn practice_for(study: Study) -> Study {
 
 data Found { rule: Rule, extra_moves: Int }
 
+spec fn are_true(bests: [Found], practice: Practice) -> Bool {
+  every best in bests { best.extra_moves == practice.moves(best.rule) }
+}
+
+spec fn is_progress(bests: [Found], starts: [Rule], practice: Practice) -> Bool {
+  bests.size == starts.size
+    and if practice.is_taped() {
+      are_true(bests, practice)
+        and every at, best in bests { best.extra_moves <= practice.moves(starts[at]) }
+    }
+}
+
 // Tries each number for one term of each rule. A rule moves to the first that has the fewest extra
 // moves, if that's fewer than it had. They're all played together, to keep every core busy.
 fn improve(edit practice: Practice, edit bests: [Found], term: Term) {
+  claim practice.is_same_as(old practice)
+  claim every at, best in bests { best.extra_moves <= (old bests)[at].extra_moves }
+  claim if practice.is_taped() and are_true(old bests, practice) { are_true(bests, practice) }
+
   numbers = [0] + ladder + ladder.map(number => -number)
   var questions = List<Question>(), askers = List<Size>()
   for at, best in bests {
@@ -31,6 +47,9 @@ fn improve(edit practice: Practice, edit bests: [Found], term: Term) {
   }
 
   for at, answer in practice.answers(questions) {
+    invariant every other, best in bests { best.extra_moves <= (old bests)[other].extra_moves }
+    invariant if practice.is_taped() and are_true(old bests, practice) { are_true(bests, practice) }
+
     edit best = bests[askers[at]]
     if answer is some(extra_moves) and extra_moves < best.extra_moves {
       best = Found { rule: questions[at].rule, extra_moves }
@@ -40,21 +59,38 @@ fn improve(edit practice: Practice, edit bests: [Found], term: Term) {
 
 // Changes one term at a time, for as long as that helps. A search can get stuck near where it
 // started, so it starts once from each of the rules.
-pub fn tuned(study: Study, levels: [Level], starts: [Rule]) -> Rule {
-  var practice = Practice(practice_for(study), levels)
+fn search(edit practice: Practice, starts: [Rule]) -> Rule {
+  // On the practice trials, it does at least as well as each rule that it starts from.
+  claim if (old practice).is_taped() {
+    every start in starts { (old practice).moves(result) <= (old practice).moves(start) }
+  }
+
   moves = practice.answers(starts.map(rule => Question { rule }))
   var bests = List.filled_by(starts.size, at => Found {
     rule: starts[at],
     extra_moves: moves[at] else panic("there was no limit"),
   })
 
+  spec first = old practice
   loop {
+    invariant practice.is_same_as(first) and is_progress(bests, starts, first)
+
     // A search that has ended asks only what it asked in its last pass, which is remembered.
     before = copy bests
-    for term in Term.all { improve(edit practice, edit bests, term) }
+    for term in Term.all {
+      invariant practice.is_same_as(first) and is_progress(bests, starts, first)
+
+      improve(edit practice, edit bests, term)
+    }
+
     if bests == before { break }
   }
 
   best = bests.min_by(found => found.extra_moves) else panic("there's at least one rule")
   best.rule
+}
+
+pub fn tuned(study: Study, levels: [Level], starts: [Rule]) -> Rule {
+  var practice = Practice(practice_for(study), levels)
+  search(edit practice, starts)
 }

@@ -1,4 +1,6 @@
 import ./bay { Shape }
+import ./crane
+import ./draws
 import ./rule { built_in }
 import ./stays { Span, Stays }
 import ./traffic { Traffic }
@@ -63,4 +65,20 @@ test "the search ends where the plain one does" {
   levels = [Level { percent: 44, containers: 4 }, Level { percent: 67, containers: 6 }]
   starts = [built_in[0].rule, built_in[2].rule, built_in[5].rule]
   expect tuned(study, levels, starts) == plain_tuned(study, levels, starts)
+}
+
+// The proof of this leaves out a level that's too crowded for the tape, as the fuller one here is.
+test "the tuned rule digs no more on its practice trials than any that it started from" {
+  stays = Stays.read("3d-4d:999,300d") else panic("refused")
+  traffic = Traffic { stays, spread: Span { hours: 0 }, missed: 0, days: 30, seed: 1 }
+  study = Study { shape: Shape { stacks: 5, tiers: 2 }, traffic, trials: 2 }
+  levels = [Level { percent: 20, containers: 2 }, Level { percent: 90, containers: 9 }]
+  starts = [built_in[1].rule, built_in[4].rule]
+  trials = [-2, -1].flat_map(number => levels.map(level => traffic.trial(number, level.containers)))
+  var tape = draws.tape_for(traffic)
+  expect not trials.all(trial => tape.add(0, trial))
+  moves = [tuned(study, levels, starts), starts[0], starts[1]].map(
+    rule => trials.sum(trial => crane.play(study.shape, rule, trial).extra_moves)
+  )
+  expect moves.min() == moves[0]
 }
