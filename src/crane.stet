@@ -129,9 +129,7 @@ pub fn play(shape: Shape, rule: Rule, trial: Trial) -> Outcome {
   require trial.opening.size <= shape.capacity()
   spec game = Game { shape, rule }
   spec steps = steps_of(trial)
-  spec is_in_order = every at in 1..trial.visits.size {
-    trial.visits[at - 1].minute <= trial.visits[at].minute
-  }
+  spec is_in_order = trial.is_in_order()
 
   claim if is_in_order { game.costs(steps, result.cost()) }
 

@@ -188,6 +188,13 @@ pub spec fn present(steps: [Step], done: Int) -> [Container] {
   admitted(present(steps, done - 1), steps[done - 1].arrival)
 }
 
+// No two of their bookings are further apart than `span`.
+pub spec fn are_within(containers: [Container], span: Int) -> Bool {
+  every a in containers {
+    every b in containers { a.booked - b.booked <= span }
+  }
+}
+
 // Tickets are given out in order, and to no more than `most` containers.
 pub spec fn has_tickets(steps: [Step], most: Int) -> Bool {
   every at, step in steps {

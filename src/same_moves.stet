@@ -2,7 +2,8 @@
 // on.
 import ./bay { Container }
 import ./model {
-  Game, Lift, Stacks, Step, has_exactly, have_same_trucks, lift, nowhere, present, spot_of,
+  Game, Lift, Stacks, Step, are_within, has_exactly, have_same_trucks, lift, nowhere, present,
+  spot_of,
 }
 import ./rule { outlook }
 import ./scores { at_height, is_possible, order_alike, order_heights_alike }
@@ -108,12 +109,6 @@ proof fn tickets_stay_alike(a: Game, b: Game, steps_a: [Step], steps_b: [Step], 
       arrival_b,
       spot_of(stacks_a, arrival_a.ticket).depth + 1,
     )
-  }
-}
-
-spec fn are_within(containers: [Container], span: Int) -> Bool {
-  every a in containers {
-    every b in containers { a.booked - b.booked <= span }
   }
 }
 

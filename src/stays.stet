@@ -75,6 +75,8 @@ pub Stays is FromText {
 }
 
 pub fn Stays.longest_hours(self) -> HourCount {
+  claim result >= 1 and every band in @bands { band.longest.hours <= result }
+
   band = @bands.max_by(each => each.longest.hours) else panic("there's at least one band")
   band.longest.hours
 }
@@ -86,6 +88,8 @@ pub fn Stays.mean_hours(self) -> Int {
 }
 
 pub fn Stays.draw_hours(self, edit rng: random.Rng) -> HourCount {
+  claim 1 <= result <= @longest_hours()
+
   var pick = rng.below(@bands.sum(band => Int(band.share)))
   for band in @bands {
     if pick < band.share { return rng.between(band.shortest.hours, band.longest.hours) }

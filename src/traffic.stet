@@ -1,8 +1,11 @@
 // Makes up trials from what the planner knows of the terminal's traffic.
 import random
 import ./bay { Hour }
+import ./model { are_within, present, steps_of }
 import ./stays { Span, Stays }
 import ./trial { Trial, Visit, minutes_per_day }
+
+part proofs/traffic
 
 pub type Percent = Int where 0 <= it <= 100
 
@@ -30,7 +33,7 @@ pub fn Traffic.booking_span(self) -> Hour { 2 * @stays.longest_hours() + @spread
 // Draws the minute at which a truck really comes.
 fn Traffic.truck_minute(self, edit rng: random.Rng, arrived: Int, booked: Hour) -> Int {
   require arrived < booked * 60
-  claim result > arrived
+  claim arrived < result and result / 60 <= @last_hour(booked)
 
   missed_by = if rng.below(100) < @missed { @stays.draw_hours(edit rng) } else { 0 }
   choices = @spread.hours * 60 + 1
@@ -44,26 +47,57 @@ fn Traffic.truck_minute(self, edit rng: random.Rng, arrived: Int, booked: Hour) 
 
 // Returns the trial with this number, for a bay that always has this many containers.
 pub fn Traffic.trial(self, number: Int, containers: Size) -> Trial {
+  require containers <= 256
+  claim result.opening.size == containers and result.is_in_order()
+
+  // The span covers every two bookings that are ever in the bay together.
+  claim every done in 0..steps_of(result).size + 1 {
+    are_within(present(steps_of(result), done), @booking_span())
+  }
+
   var rng = random.stream(@seed, number), opening = List<Hour>(), visits = List<Visit>()
   warm_up_days = @warm_up_days()
   end = (warm_up_days + @days) * minutes_per_day
 
   // Follows each ticket through all the containers that have it, one after another.
   for ticket in 0..containers {
+    invariant opening.size == ticket and every visit in visits { visit.ticket < ticket }
+    invariant @is_followed(opening, visits, none)
+
     // An opening container is already partway through its stay.
     first_stay = @stays.draw_hours(edit rng)
     first_booked = rng.below(first_stay)
     opening.push(first_booked)
     var minute = @truck_minute(edit rng, -1, first_booked)
+    spec var pending = Pending { ticket, arrived: -1, booked: first_booked }
     while minute < end {
+      invariant every visit in visits { visit.ticket <= ticket }
+      invariant @is_followed(opening, visits, pending) and pending.ticket == ticket
+      invariant pending.arrived < minute
+        and 0 <= minute
+        and minute / 60 <= @last_hour(pending.booked)
+
       next_booked = minute / 60 + @stays.draw_hours(edit rng)
+      proof a_visit_follows(self, opening, visits, pending, Visit { minute, ticket, next_booked })
       visits.push(Visit { minute, ticket, next_booked })
+      spec pending = Pending { ticket, arrived: minute, booked: next_booked }
       minute = @truck_minute(edit rng, minute, next_booked)
     }
   }
 
+  spec unsorted = visits
   visits.sort_by_int(visit => visit.minute)
+  prove every visit in unsorted { visits.has(visit) }
+  prove every visit in visits { unsorted.has(visit) }
+  prove @is_followed(opening, visits, none)
 
   // allow(slow-guard): it's one quick pass over visits that took far longer to draw.
-  Trial { opening, visits, warm_up_days }
+  trial = Trial { opening, visits, warm_up_days }
+  prove every done in 0..steps_of(trial).size + 1 {
+    are_within(present(steps_of(trial), done), @booking_span())
+  } by {
+    span_is_kept(self, trial, done)
+  }
+
+  trial
 }

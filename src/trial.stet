@@ -16,6 +16,12 @@ pub fn Visit.arrival(self) -> Container { Container { ticket: @ticket, booked: @
 pub data Trial { opening: List<Hour>, visits: List<Visit>, warm_up_days: Size }
   where every visit in visits { visit.ticket < opening.size }
 
+pub spec fn Trial.is_in_order(self) -> Bool {
+  every b in 0..@visits.size {
+    every a in 0..b { @visits[a].minute <= @visits[b].minute }
+  }
+}
+
 // Days that count are numbered from 1, so those of the warm-up are 0 or less.
 pub fn Trial.day_of(self, visit: Visit) -> Int {
   visit.minute / minutes_per_day + 1 - @warm_up_days
