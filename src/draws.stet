@@ -14,6 +14,8 @@ import ./traffic { Traffic }
 import ./trial { Trial, minutes_per_day }
 import ./word { Shift }
 
+part proofs/draws
+
 const every_lane: u64 = (1 << lane_count) - 1
 
 // A `random.Rng` in each lane, which is xoshiro256**.
@@ -37,6 +39,14 @@ fn Generators.new(seed: u64, first_stream: Int) -> Generators {
 
 // Does `Rng.below` in the `drawing` lanes, which takes the top of a 64-bit draw times the bound.
 inline fn Generators.below(edit self, bound: Row, drawing: u64 = every_lane) -> Row {
+  // Each draw is scaled as an Rng scales it, even the rare ones that tests all but never meet.
+  claim every k in 0..lane_count {
+    draw = (old self).next_draw(k)
+    if bound[k] >= 1 and not has(@doubtful, k) {
+      random.is_unbiased_draw(bound[k], draw) and result[k] == random.scale_to_range(bound[k], draw)
+    }
+  }
+
   var draws = [u64(0); lane_count], products = [u64(0); lane_count]
   for k in 0..lane_count {
     (a, b, c, d) = (@a[k], @b[k], @c[k], @d[k])
@@ -48,6 +58,12 @@ inline fn Generators.below(edit self, bound: Row, drawing: u64 = every_lane) -> 
     @d[k] = if has(drawing, k) { (b ^ d).rotate_left(45) } else { d }
   }
 
+  prove every k in 0..lane_count {
+    draws[k] == (old self).next_draw(k) and products[k] == (draws[k] >> 32) * bound[k]
+  }
+
+  spec upper = products
+
   // The draw's lower half matters only about once in 2^32 / bound draws. Far more rarely, an Rng
   // would reject the draw and take another, and then the lane is marked as doubtful.
   if lanes_where<lane_count>(k => u32.wrap(products[k]) +% bound[k] <= bound[k]) != 0 {
@@ -55,7 +71,27 @@ inline fn Generators.below(edit self, bound: Row, drawing: u64 = every_lane) -> 
       products[k] = products[k] +% (((draws[k] & 0xffff_ffff) *% u64(bound[k])) >> 32)
     }
 
-    @doubtful |= lanes_where<lane_count>(k => u32.wrap(products[k]) == 0)
+    prove every k in 0..lane_count {
+      products[k] == upper[k] +% (((draws[k] & 0xffff_ffff) *% u64(bound[k])) >> 32)
+    }
+
+    unsure = lanes_where<lane_count>(k => u32.wrap(products[k]) == 0)
+    @doubtful |= unsure
+    prove every k in 0..lane_count {
+      if bound[k] >= 1 and not has(@doubtful, k) { is_scaled(draws[k], bound[k], products[k]) }
+    } by {
+      halves_give_the_product(draws[k], bound[k])
+      prove not has(unsure, k)
+      prove (draws[k] & 0xffff_ffff) * bound[k] <= u64.max_value()
+      prove products[k] == upper[k] + (((draws[k] & 0xffff_ffff) * bound[k]) >> 32)
+    }
+  } else {
+    prove every k in 0..lane_count {
+      bound[k] == 0 or is_scaled(draws[k], bound[k], products[k])
+    } by {
+      prove u32.wrap(products[k]) +% bound[k] > bound[k]
+      halves_give_the_product(draws[k], bound[k])
+    }
   }
 
   var numbers: Row = [0; lane_count]

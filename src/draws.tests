@@ -53,6 +53,16 @@ test "a planner's traffic is drawn in lanes, and gives the plain trials" {
   expect expect_plain_trials(traffic, each(-20, 0), 21, 34) == (21, 21)
 }
 
+test "the longest trials that the lanes draw are the plain ones" {
+  busy = traffic_of("1d-3d:50,3d-7d:35,7d-21d:15", spread: 8, missed: 10, days: 120)
+  expect expect_plain_trials(busy, 0, 3, 120) == (3, 3)
+
+  // An arrival's minute has 20 bits, which is 728 days. A key then has none for ties, so a trial
+  // that books an hour twice is a misfit.
+  expect expect_plain_trials(traffic_of("20d-363d", 300, 10, 365), 0, 16, 5) == (16, 16)
+  expect expect_plain_trials(traffic_of("20d-364d", 300, 10, 365), 0, 16, 5) == (0, 15)
+}
+
 test "any traffic gives the plain trials" (seed: u64) {
   traffic = traffic_of(
     sim.one_of(["1h", "1h-9h", "2d", "1h:3,5h-30h,3d:2", "2h:70000,1d-2d:90000", "40d-365d"]),

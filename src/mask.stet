@@ -3,10 +3,12 @@
 
 pub inline fn lanes_where<n>(is_set: fn(Size) -> Bool) -> u64 {
   claim every k in 0..64 { has(result, k) == (k < n and is_set(k)) }
+  claim (result == 0) == every k in 0..n { not is_set(k) }
 
   var mask: u64 = 0
   for k in 0..n {
     invariant every lane in 0..64 { has(mask, lane) == (lane < k and is_set(lane)) }
+    invariant (mask == 0) == every lane in 0..k { not is_set(lane) }
 
     mask |= if is_set(k) { u64(1) << k } else { 0 }
   }

@@ -1,6 +1,7 @@
 // Sorts 16 lists at once, one in each lane, by a bitonic network. That compares the same places
 // whatever is in them, so it needs no branches.
 import cpu/simd512
+import ./mask { lanes_where }
 
 pub const lane_count = 16
 pub type Row = [u32; lane_count]
@@ -42,8 +43,30 @@ inline fn with_block(edit rows: [Row], place: fn(Size) -> Size, step: fn(edit Bl
   }
 }
 
+inline fn is_sorted(rows: [Row]) -> Bool {
+  claim result == every at in 1..rows.size {
+    every k in 0..lane_count { rows[at - 1][k] <= rows[at][k] }
+  }
+
+  var disordered: u64 = 0
+  for at in 1..rows.size {
+    invariant (disordered == 0) == every done in 1..at {
+      every k in 0..lane_count { rows[done - 1][k] <= rows[done][k] }
+    }
+
+    disordered |= lanes_where<lane_count>(k => rows[at - 1][k] > rows[at][k])
+  }
+
+  disordered == 0
+}
+
 // Sorts each lane from the first row to the last.
 pub simd fn sort(edit rows: [Row]) {
+  // The network isn't proved. This holds because every call checks it.
+  claim every at in 1..rows.size {
+    every k in 0..lane_count { rows[at - 1][k] <= rows[at][k] }
+  }
+
   simd512.enable()
   for start in 0..rows.size by block {
     with_block(
@@ -100,4 +123,6 @@ pub simd fn sort(edit rows: [Row]) {
 
     sorted *= 2
   }
+
+  if not is_sorted(rows) { panic("the network left a lane out of order") }
 }

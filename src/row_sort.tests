@@ -21,3 +21,10 @@ test "each lane is sorted, at every size up to a few merges" {
 test "each lane is sorted, at sizes around the later merges" {
   expect_sorted(each(255, 257, 700, 1024, 1025, 2500, 4096), 1, 1 << 32)
 }
+
+test "the check catches one pair that's out of order, in any lane" {
+  var rows = List.filled_by(3, at => [u32(at); lane_count])
+  expect is_sorted(rows)
+  rows[each(0, 1)][each(0..lane_count)] = 3
+  expect not is_sorted(rows)
+}

@@ -6,12 +6,12 @@
 import cpu/simd
 import cpu/simd512
 import ./bay { Container, Hour }
-import ./model { Step, has_tickets, have_same_trucks, present }
+import ./model { Step, arrival_at, day_at, has_tickets, have_same_trucks, present, steps_of }
 import ./row_sort { Row, lane_count }
 import ./trial { Trial }
 import ./word { Shift }
 
-part tape_check, proofs/tape
+part tape_check, proofs/tape, proofs/packing
 
 pub table Width | key_mask: u32 | words_per_step: Size | max_steps: Size {
   // Has only tickets, for the rules that ignore bookings. Its steps are laid out as narrow ones
@@ -51,6 +51,7 @@ pub type Tape {
   pub readonly tracks: List<Track> = [],
   pub readonly most_containers: Size = 0,
 }
+  claim @width is not :wide or (@tie_bits == 8 and @words.size % 2 == 0)
 
 pub fn Tape.wide() -> Tape {
   Tape { width: :wide, tie_bits: 8, span: 32_767, words: [0, 0] }
@@ -84,9 +85,27 @@ inline fn Width.step_in(self, words: [u32], at: Size) -> (u32, u32) {
 
 // Returns a key for each container of the trial, in the order of their arrivals, if they all fit.
 fn Tape.keys(self, trial: Trial) -> List<u32>? {
+  proved require @width is not :tickets and trial.opening.size <= 256
+  claim if result is some(keys) {
+    keys.size == steps_of(trial).size and @are_keys_for(trial, keys)
+  }
+
   var keys = List<u32>()
   var bookings = List.filled(if @width is :narrow { 1 << (15 - @tie_bits) } else { 0 }, u8(0))
   for at in 0..trial.opening.size + trial.visits.size {
+    invariant keys.size == at and @are_keys_for(trial, keys)
+    invariant every done, key in keys {
+      booked = arrival_at(trial, done).booked
+      tie = key - (booked << @tie_bits)
+      if @width is :narrow {
+        booked < bookings.size and tie < bookings[booked]
+      } else {
+        tie == arrival_at(trial, done).ticket
+      }
+    }
+
+    invariant @width is :wide or every count in bookings { count <= 1 << @tie_bits }
+
     container = if at < trial.opening.size {
       Container { ticket: at, booked: trial.opening[at] }
     } else {
@@ -100,6 +119,8 @@ fn Tape.keys(self, trial: Trial) -> List<u32>? {
       bookings[container.booked] += 1
     }
 
+    prove container == arrival_at(trial, at)
+    proof key_is_packed(container.booked, tie, @tie_bits, @width)
     keys.push(u32((container.booked << @tie_bits) | tie))
   }
 
@@ -107,6 +128,12 @@ fn Tape.keys(self, trial: Trial) -> List<u32>? {
 }
 
 fn Tape.push(edit self, leaving: u32, arriving: u32) {
+  proved require @width is :wide or (leaving <= 0xffff and arriving <= 0xffff)
+  claim identical(self, Tape { ..old self, words: @words })
+    and @words.size == old @words.size + @width.words_per_step
+  claim @leaving(@step_count() - 1) == leaving and @arriving(@step_count() - 1) == arriving
+  claim @agrees_with(old self, (old self).step_count())
+
   match @width {
     :tickets | :narrow => @words.push(leaving | (arriving << 16))
     :wide => @words.extend([leaving, arriving])
@@ -115,7 +142,16 @@ fn Tape.push(edit self, leaving: u32, arriving: u32) {
 
 // Returns false, and adds nothing, if the tape is too narrow for the trial.
 pub fn Tape.add(edit self, number: Int, trial: Trial) -> Bool {
-  require trial.opening.size > 0, @width is not :tickets
+  require 0 < trial.opening.size <= 256, @width is not :tickets
+
+  // The new track holds the trial, and the steps before it stay as they were.
+  claim if result and trial.is_in_order() {
+    @tracks.last() is some(track)
+      and @tracks == old @tracks + [track]
+      and @steps(track) == steps_of(trial)
+  }
+
+  claim @agrees_with(old self, (old self).step_count() - 1)
 
   keys = @keys(trial) else return false
   @words.truncate(@words.size - @width.words_per_step)
@@ -124,6 +160,12 @@ pub fn Tape.add(edit self, number: Int, trial: Trial) -> Bool {
   @most_containers = max(@most_containers, trial.opening.size)
   var by_ticket = copy keys[..trial.opening.size], day = 0
   for at, key in keys {
+    invariant @width == old @width and @tie_bits == old @tie_bits and @tracks.last()?.start == start
+    invariant @step_count() == start + at and @agrees_with(old self, start)
+    invariant by_ticket == held(trial, keys, max(at, trial.opening.size))
+    invariant not trial.is_in_order() or at == keys.size or day == day_at(trial, at)
+    invariant not trial.is_in_order() or every done in 0..at { @has_step(trial, keys, start, done) }
+
     next = at + 1 - by_ticket.size  // The visit after this step.
     next_day = if trial.visits.get(next) is some(visit) { trial.day_of(visit) } else { day }
     arriving = if next_day > day { key + @width.mark() } else { key }
@@ -137,6 +179,10 @@ pub fn Tape.add(edit self, number: Int, trial: Trial) -> Bool {
 
   @push(@width.mark(), @width.trial_ends())
   @push(0, 0)
+  proof if trial.is_in_order() {
+    track_holds_the_trial(self, trial, keys, @tracks[@tracks.size - 1])
+  }
+
   true
 }
 

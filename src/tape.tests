@@ -1,6 +1,6 @@
 import ./trial { Visit }
 
-fn steps_of(tape: Tape) -> List<(u32, u32)> {
+fn packed_steps(tape: Tape) -> List<(u32, u32)> {
   List.filled_by(tape.tracks[0].steps + 1, at => tape.step(at))
 }
 
@@ -14,7 +14,7 @@ test "a narrow tape numbers each hour's bookings, and marks the days that count"
   var tape = Tape.narrow(0x7ff, 100)
   expect tape.add(7, Trial { opening: [3, 3], visits, warm_up_days: 1 })
   expect tape.tracks == [Track { number: 7, start: 0, steps: 5, pickups: 2 }]
-  expect steps_of(tape) == [
+  expect packed_steps(tape) == [
     (0x8000, 0x30),
     (0x8000, 0x31),
     (0x31, 0x8032),
