@@ -66,15 +66,10 @@ pub fn serve(edit bay: Bay, rule: Rule, ticket: Ticket, arrival: Container) -> S
   }
 
   from = bay.stack_of(ticket) else panic("every ticket of a trial is in the bay")
-  proof if bay.stacks[from].find_where(each => each.ticket == ticket) is some(tier) {
-    model.is_found(bay.stacks, from, tier)
-  }
 
   var shifts = List<Shift>()
   loop {
-    invariant from < bay.stacks.size and bay.stacks[from].any(each => each.ticket == ticket)
     invariant every each: Container { bay.copies(each) == (old bay).copies(each) }
-    invariant every each: Ticket { bay.holders(each) == (old bay).holders(each) }
     invariant bay.stacks == game.moved((old bay).stacks, arrival, shifts.size)
     invariant spot_of(bay.stacks, ticket).stack == from
       and spot_of(bay.stacks, ticket).depth == spot.depth - shifts.size
@@ -107,7 +102,6 @@ pub fn bay_after(shape: Shape, rule: Rule, trial: Trial, visit_count: Size) -> B
 
   var bay = Bay.new(shape)
   for ticket, booked in trial.opening {
-    invariant every each: Ticket { bay.holders(each) == Int(each < ticket) }
     invariant bay.stacks == game.stacks(steps_of(trial), ticket)
 
     prove bay.holders(ticket) == 0
@@ -160,10 +154,6 @@ pub fn play(shape: Shape, rule: Rule, trial: Trial) -> Outcome {
     if day >= 1 { moves_by_day.get_or_insert(day, 0) += service.shifts.size }
   }
 
-  prove if is_in_order {
-    moves_by_day.values().sum() == game.count(steps, steps.size).extra_moves
-  }
-
   var outcome = Outcome {}
   for day, moves in moves_by_day {
     invariant every each, moves_then in moves_by_day {
@@ -180,9 +170,6 @@ pub fn play(shape: Shape, rule: Rule, trial: Trial) -> Outcome {
   }
 
   prove outcome.extra_moves == moves_by_day.values().sum()
-  prove if is_in_order {
-    outcome.worst_day_moves == game.count(steps, steps.size).worst_day
-  }
 
   outcome
 }

@@ -79,17 +79,11 @@ inline fn Generators.below(edit self, bound: Row, drawing: u64 = every_lane) -> 
     @doubtful |= unsure
     prove every k in 0..lane_count {
       if bound[k] >= 1 and not has(@doubtful, k) { is_scaled(draws[k], bound[k], products[k]) }
-    } by {
-      halves_give_the_product(draws[k], bound[k])
-      prove not has(unsure, k)
-      prove (draws[k] & 0xffff_ffff) * bound[k] <= u64.max_value()
-      prove products[k] == upper[k] + (((draws[k] & 0xffff_ffff) * bound[k]) >> 32)
     }
   } else {
     prove every k in 0..lane_count {
       bound[k] == 0 or is_scaled(draws[k], bound[k], products[k])
     } by {
-      prove u32.wrap(products[k]) +% bound[k] > bound[k]
       halves_give_the_product(draws[k], bound[k])
     }
   }

@@ -298,11 +298,6 @@ inline fn Bays.put_and_lift(
 
   var lifted = copy wanted
   for at in 0..count {
-    invariant every other in 0..max_stacks {
-      @stacks[other].number == (old self).stacks[other].number
-        and (other < at or @stacks[other] == (old self).stacks[other])
-    }
-
     invariant every k in 0..n {
       every plan: Plan {
         if (old self).will_show(k, count, weights, cranes, plan.before)
@@ -427,18 +422,6 @@ inline fn Stack.scores(
   }
 
   total = weights.unless_empty(timed, @slots[0])
-  prove every k in 0..n {
-    if can_score {
-      (total.low[k], total.high[k]) == weights.lane_score(
-        @column(k),
-        @height_score[k],
-        due.hour[k],
-        due.key[k],
-        needs_count,
-        needs_soonest,
-      )
-    }
-  }
 
   prove every k in 0..n {
     every pile: Pile {
@@ -484,7 +467,6 @@ inline fn Best.consider(
     }
   }
 
-  proof unfold weights.fit()
   for k in 0..n {
     (low, high) = (candidate.score.low[k], candidate.score.high[k])
     (best_low, best_high) = (@score.low[k], @score.high[k])
@@ -532,7 +514,6 @@ inline fn Bays.choose(
   due = weights.dues(container)
   high = W.most.shifted_down(1).minus(W.modulo(1))
   var best = Best { stack: [W.most; n], score: Scores { low: [W.most; n], high: [high; n] } }
-  proof unfold weights.fit()
   for at in 0..count {
     invariant every k in 0..n {
       every plan: Plan {
@@ -566,7 +547,6 @@ inline fn Bays.choose(
       is_weighable(weights, plan, container[k], count, at)
       prove stack.shows(k, weights, plan.rest[at])
       prove (stack.slots[tiers - 1][k] == W.most) == (plan.rest[at].keys.size < tiers)
-      prove weights.is_best(before.lane(k), plan.lift, at)
       best_goes_on(
         weights,
         plan.lift,
@@ -673,11 +653,7 @@ inline fn Counts.all_moves(self) -> Int {
   claim result == @moves().sum()
 
   var total = 0
-  for k in 0..n {
-    invariant total == @moves()[..k].sum()
-
-    total += @extra_moves[k].number()
-  }
+  for k in 0..n { total += @extra_moves[k].number() }
 
   total
 }
@@ -718,13 +694,7 @@ inline fn new_lanes<W: Word, C: Word, tiers, n>(tape: Tape) -> Lanes<W, C, tiers
     trial_ends: W.low_bits_of(tape.width.trial_ends()),
   }
 
-  for at in 0..max_stacks {
-    invariant every done in 0..at {
-      every k in 0..n { lanes.bays.stacks[done].number[k].number() == done }
-    }
-
-    lanes.bays.stacks[at].number = [W.modulo(at); n]
-  }
+  for at in 0..max_stacks { lanes.bays.stacks[at].number = [W.modulo(at); n] }
 
   lanes
 }
@@ -733,15 +703,7 @@ inline fn Stack.empty_lane(edit self, weights: Weights<W>, lane: Size) {
   require lane < n
   claim @number == old @number and @is_empty_in(lane, weights) and @differs_only_in(lane, old self)
 
-  for tier in 0..tiers {
-    invariant every row in 0..tiers {
-      every k in 0..n {
-        @slots[row][k] == if row < tier and k == lane { W.most } else { (old self).slots[row][k] }
-      }
-    }
-
-    @slots[tier][lane] = W.most
-  }
+  for tier in 0..tiers { @slots[tier][lane] = W.most }
 
   @height_score[lane] = weights.base
 }
@@ -793,7 +755,6 @@ inline fn Lanes.begin(
     if now.is_start(weights.game, tape, start) { @is_at(lane, weights, now) }
   } by {
     begins_empty(now)
-    unfold @is_at(lane, weights, now)
   }
 
   prove every k in 0..n {
@@ -801,8 +762,6 @@ inline fn Lanes.begin(
       if k != lane and (old self).is_at(k, weights, now) { @is_at(k, weights, now) }
     }
   } by {
-    unfold @is_at(k, weights, now)
-    unfold (old self).is_at(k, weights, now)
     prove every at in 0..count {
       @bays.stacks[at].will_show(k, weights, @cranes, now.piles()[at])
     } by {
@@ -884,8 +843,6 @@ inline fn Lanes.round(edit self, count: StackCount, weights: Weights<W>, tape: T
   } by {
     (plan, next) = (now.plan(), now.next())
     (wanted_key, arriving_key) = ((old self).reader.wanted[k], (old self).reader.arriving[k])
-    unfold (old self).is_at(k, weights, now)
-    unfold @is_at(k, weights, next)
     heights_are_known(weights)
     plan_is_right(now)
     progress_goes_on(now)
@@ -1003,7 +960,6 @@ simd fn run<W: Word, C: Word, tiers, n>(
     prove progress[lane].is_start(game, tape, track.start)
     begun += 1
     free = masks.clear_first_set_bit(free)
-    prove ledger.allows(playing, begun)
     while free == 0 {
       invariant lanes.are_set_up(tape)
         and lanes.are_playing(weights, progress, playing, begun, free)

@@ -82,15 +82,12 @@ proof fn one_rule_speaks_for_all(
       study.moves(other, tape) == study.moves(rule, tape)
     }
   } by {
-    scores.one_signature_one_order(signature, rule, other, study.shape.tiers, tape.span)
     (a, b) = (Game { shape: study.shape, rule }, Game { shape: study.shape, rule: other })
     prove every track in tape.tracks {
       a.extra_moves(tape.steps(track)) == b.extra_moves(tape.steps(track))
     } by {
       same_moves.order_decides(a, b, tape, track)
     }
-
-    prove lanes.moves_by_track(a, tape) == lanes.moves_by_track(b, tape)
   }
 }
 
@@ -132,7 +129,6 @@ fn Practice.play(self, questions: [Question]) -> List<Moves> {
 
   var untaped = List.filled(questions.size, 0)
   for level in @other_levels {
-    invariant untaped.size == questions.size
     invariant not @other_levels.is_empty() or every moves in untaped { moves == 0 }
 
     tallies = @study.tallies(level, questions.map(question => question.rule))
@@ -148,8 +144,6 @@ fn Practice.play_tape(self, question: Question, untaped: Int) -> Moves {
 
   Question { rule, limit } = question
   costs = lanes.play_below(@tape, @study.shape, rule, limit - untaped) else return :at_least(limit)
-  prove costs.map(cost => cost.extra_moves)
-    == lanes.moves_by_track(Game { shape: @study.shape, rule }, @tape)
   :exactly(untaped + costs.sum(cost => cost.extra_moves))
 }
 

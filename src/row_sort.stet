@@ -50,10 +50,6 @@ inline fn is_sorted(rows: [Row]) -> Bool {
 
   var disordered: u64 = 0
   for at in 1..rows.size {
-    invariant (disordered == 0) == every done in 1..at {
-      every k in 0..lane_count { rows[done - 1][k] <= rows[done][k] }
-    }
-
     disordered |= lanes_where<lane_count>(k => rows[at - 1][k] > rows[at][k])
   }
 

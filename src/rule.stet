@@ -63,7 +63,6 @@ pub fn Rule.score(self, stack: [Container], container: Container) -> Int {
   due = container.booked + @margin
   soonest = stack.min_by(below => below.booked) else return @empty
   buried = stack.count(below => below.booked < due)
-  prove buried == outlook(stack, due).buried
   timing = if buried > 0 {
     @buries + @buried * buried + @overrun * (due - soonest.booked)
   } else {

@@ -38,12 +38,6 @@ spec fn have_same_tickets(a: Stacks, b: Stacks) -> Bool {
 proof fn spots_are_alike(a: Stacks, b: Stacks, ticket: Int) {
   require have_same_tickets(a, b)
   claim spot_of(a, ticket) == spot_of(b, ticket)
-
-  unfold spot_of(a, ticket)
-  unfold spot_of(b, ticket)
-  prove every at in 0..a.size {
-    a[at].any(each => each.ticket == ticket) == b[at].any(each => each.ticket == ticket)
-  }
 }
 
 proof fn heights_choose_alike(a: Game, b: Game, lift_a: Lift, lift_b: Lift, among: Int) {
@@ -81,8 +75,6 @@ proof fn tickets_move_alike(
       (a.moved(stacks_a, arrival_a, moves - 1), b.moved(stacks_b, arrival_b, moves - 1))
     spots_are_alike(before_a, before_b, arrival_a.ticket)
     (lift_a, lift_b) = (lift(before_a, arrival_a), lift(before_b, arrival_b))
-    prove have_same_tickets(lift_a.stacks, lift_b.stacks)
-      and lift_a.load.ticket == lift_b.load.ticket
     heights_choose_alike(a, b, lift_a, lift_b, lift_a.stacks.size)
   }
 }
@@ -117,12 +109,6 @@ proof fn track_is_within_span(tape: Tape, track: Track, done: Int) {
   claim are_within(present(tape.steps(track), done), tape.span)
 
   keys_match(tape, track, done)
-  (containers, keys) = (present(tape.steps(track), done), tape.keys_after(track, done))
-  prove every a in 0..keys.size {
-    every b in 0..keys.size {
-      (keys[a] >> tape.tie_bits) - (keys[b] >> tape.tie_bits) <= tape.span
-    }
-  }
 }
 
 proof fn orders_choose_alike(a: Game, b: Game, lifted: Lift, span: Int, among: Int) {
@@ -165,12 +151,6 @@ proof fn stacks_move_alike(
     before = a.moved(stacks, arrival, moves - 1)
     model.lifting_keeps_all(a.shape, before, containers, arrival)
     (lifted, next) = (lift(before, arrival), model.after_lift(before, containers, arrival))
-    prove are_within(next, span) and next[lifted.load.ticket] == lifted.load
-    prove every stack in lifted.stacks {
-      every each in stack {
-        next[each.ticket] == each and (each.booked - lifted.load.booked).abs() <= span
-      }
-    }
 
     orders_choose_alike(a, b, lifted, span, lifted.stacks.size)
   }
@@ -191,7 +171,6 @@ proof fn stacks_stay_alike(a: Game, b: Game, tape: Tape, track: Track, done: Int
     stacks_stay_alike(a, b, tape, track, done - 1)
     has_its_tickets(tape, track, a.shape.capacity())
     model.steps_keep_all(a, steps, done - 1)
-    track_is_within_span(tape, track, done - 1)
     track_is_within_span(tape, track, done)
     (stacks, arrival) = (a.stacks(steps, done - 1), steps[done - 1].arrival)
     stacks_move_alike(

@@ -102,18 +102,12 @@ fn Scale.of(all: [Run], group: [Int], start: Int) -> Scale {
   for done, at in group {
     invariant unit >= 0 and every each in group[..done] { divides(unit, all[each].step) }
 
-    spec before = unit
     unit = unit.gcd(all[at].step)
-    prove every each in group[..done] { divides(unit, all[each].step) } by {
-      divisors_chain(unit, before, all[each].step)
-    }
   }
 
   unit = max(unit, 1)
-  prove every at in group { divides(unit, all[at].step) }
   low = all[group[0]].low
   var remainders = group.map(at => (all[at].low - low) % unit)
-  prove every at in group { remainders.has((all[at].low - low) % unit) }
   remainders.sort()
   remainders.dedup()
   Scale { low, unit, remainders, start }
@@ -130,7 +124,6 @@ fn Scale.applied(self, run: Run) -> Run {
     step: run.step / @unit * @remainders.size,
   }
 
-  proof scale_turns(self, run, scaled, rank)
   scaled
 }
 
@@ -161,10 +154,6 @@ fn rescale(edit all: [Run], group: [Int], start: Int) -> Int {
     end = max(end, all[at].high + 1)
   }
 
-  prove every at in group { lands_in((old all)[at], all[at], start, end) } by {
-    scale_lands(scale, (old all)[at], all[at], end)
-  }
-
   prove every a in group {
     every b in group { keep_order((old all)[a], (old all)[b], all[a], all[b]) }
   } by {
@@ -185,7 +174,6 @@ fn closed_up(take all: List<Run>) -> List<Run> {
   spec given = all
   numbers = List.filled_by(all.size, at => at)
   by_low = numbers.sorted_by(at => all[at].low)
-  prove is_ordering(given, by_low)
   var first = 0, start = 0, high = Int.min_value()
   for place, at in by_low {
     invariant 0 <= first <= place
@@ -225,17 +213,11 @@ pub fn signature(rule: Rule, tiers: TierCount, span: Hour) -> Signature {
   var bytes = List<u8>()
   put(edit bytes, rule.margin)
   spec var numbers: List<Int> = [rule.margin]
-  for at, run in closed {
+  for run in closed {
     invariant bytes == spelled(numbers) and every number in numbers { is_int(number) }
-    invariant numbers.size == 2 * at + 1 and numbers[0] == rule.margin
-    invariant every done in 0..at {
-      numbers[2 * done + 1] == closed[done].low and numbers[2 * done + 2] == closed[done].step
-    }
 
     put(edit bytes, run.low)
     put(edit bytes, run.step)
-    prove spelled(numbers + [run.low] + [run.step])
-      == spelled(numbers) + spelled([run.low]) + spelled([run.step])
     spec numbers = numbers + [run.low] + [run.step]
   }
 

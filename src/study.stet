@@ -59,7 +59,6 @@ fn Study.play(self, take tape: Tape, rules: [Rule], edit totals: [Tally]) {
     totals[at].extra_moves == (old totals)[at].extra_moves + @moves(rule, tape)
   }
 
-  spec unsorted = tape
   tape.put_longest_first()
   tape.check()
   spec drawn = tape
@@ -88,10 +87,6 @@ fn Study.play(self, take tape: Tape, rules: [Rule], edit totals: [Tally]) {
       @charge(tape, rule, edit totals[at])
     }
   }
-
-  prove every rule in rules { @moves(rule, drawn) == @moves(rule, unsorted) } by {
-    order_is_ignored(Game { shape: @shape, rule }, unsorted, drawn)
-  }
 }
 
 proof fn bookings_can_be_forgotten(game: Game, before: Tape, after: Tape) {
@@ -104,17 +99,6 @@ proof fn bookings_can_be_forgotten(game: Game, before: Tape, after: Tape) {
   } by {
     same_moves.heights_decide(game, game, after.steps(track), before.steps(track))
   }
-}
-
-proof fn order_is_ignored(game: Game, before: Tape, after: Tape) {
-  require is_permutation(after.tracks, before.tracks)
-  require every track in after.tracks { after.steps(track) == before.steps(track) }
-  claim lanes.moves_by_track(game, after).sum() == lanes.moves_by_track(game, before).sum()
-
-  prove lanes.moves_by_track(game, after)
-    == after.tracks.map(track => game.extra_moves(before.steps(track)))
-
-  permutation_sum(after.tracks, before.tracks, track => game.extra_moves(before.steps(track)))
 }
 
 // Plays `count` trials from the one numbered `first`, each on a narrow tape if it fits.

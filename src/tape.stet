@@ -104,8 +104,6 @@ fn Tape.keys(self, trial: Trial) -> List<u32>? {
       }
     }
 
-    invariant @width is :wide or every count in bookings { count <= 1 << @tie_bits }
-
     container = if at < trial.opening.size {
       Container { ticket: at, booked: trial.opening[at] }
     } else {
@@ -119,7 +117,6 @@ fn Tape.keys(self, trial: Trial) -> List<u32>? {
       bookings[container.booked] += 1
     }
 
-    prove container == arrival_at(trial, at)
     proof key_is_packed(container.booked, tie, @tie_bits, @width)
     keys.push(u32((container.booked << @tie_bits) | tie))
   }
@@ -160,7 +157,6 @@ pub fn Tape.add(edit self, number: Int, trial: Trial) -> Bool {
   @most_containers = max(@most_containers, trial.opening.size)
   var by_ticket = copy keys[..trial.opening.size], day = 0
   for at, key in keys {
-    invariant @width == old @width and @tie_bits == old @tie_bits and @tracks.last()?.start == start
     invariant @step_count() == start + at and @agrees_with(old self, start)
     invariant by_ticket == held(trial, keys, max(at, trial.opening.size))
     invariant not trial.is_in_order() or at == keys.size or day == day_at(trial, at)
@@ -255,8 +251,7 @@ fn forget_in(
         }
     }
 
-    prove narrow.is_sound_step(track, at) by { unfold narrow.is_sound_track(track) }
-    proof unfold narrow.is_sound_step(track, at)
+    prove narrow.is_sound_step(track, at)
     (leaving, arriving) = (step & 0xffff, step >> 16)
     is_opening = leaving > Width.narrow.key_mask
     ticket = if is_opening { containers } else { ticket_of[leaving] }
@@ -265,7 +260,6 @@ fn forget_in(
     ticket_of[arriving & Width.narrow.key_mask] = ticket
     day_ends = (arriving >> 8) & Width.tickets.mark()
     step = (if is_opening { Width.tickets.mark() } else { ticket }) | ((day_ends | ticket) << 16)
-    prove step == narrow.ticket_word(track, at)
   }
 }
 
@@ -287,24 +281,13 @@ pub fn Tape.forget_bookings(edit self) {
   (@width, @tie_bits, @span) = (:tickets, 7, 0)
   var ticket_of = [u8(0); 1 << 15]
   for at, track in @tracks {
-    invariant @words.size == narrow.words.size
+    // The tracks before this one have tickets, and the rest still have their keys.
     invariant every done in 0..at { has_ticket_words(@words, narrow, @tracks[done]) }
     invariant every later in at..@tracks.size { agree_on(@words, narrow.words, @tracks[later]) }
 
-    spec before = @words
     end = track.start + track.steps
     forget_in(edit @words[track.start..end], edit ticket_of, proof_only(narrow), proof_only(track))
     @words[end] = Width.tickets.mark() | (Width.tickets.trial_ends() << 16)
-    prove every place in 0..before.size {
-      track.start <= place <= end or @words[place] == before[place]
-    }
-
-    prove every place in track.start..end {
-      @words[place] == narrow.ticket_word(track, place - track.start)
-    }
-
-    prove has_ticket_words(@words, narrow, track)
-    prove every other in 0..@tracks.size { other == at or agree_on(@words, before, @tracks[other]) }
   }
 
   prove every track in @tracks {
@@ -320,7 +303,4 @@ pub fn Tape.put_longest_first(edit self) {
   claim every track in @tracks { @steps(track) == (old self).steps(track) }
 
   @tracks.sort_by(track => -track.steps)
-  prove every track in @tracks { @steps(track) == (old self).steps(track) } by {
-    same_words_same_steps(self, old self, track)
-  }
 }

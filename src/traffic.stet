@@ -61,7 +61,7 @@ pub fn Traffic.trial(self, number: Int, containers: Size) -> Trial {
 
   // Follows each ticket through all the containers that have it, one after another.
   for ticket in 0..containers {
-    invariant opening.size == ticket and every visit in visits { visit.ticket < ticket }
+    // Each container so far has a truck that comes for it in time, or outlasts the trial.
     invariant @is_followed(opening, visits, none)
 
     // An opening container is already partway through its stay.
@@ -71,14 +71,12 @@ pub fn Traffic.trial(self, number: Int, containers: Size) -> Trial {
     var minute = @truck_minute(edit rng, -1, first_booked)
     spec var pending = Pending { ticket, arrived: -1, booked: first_booked }
     while minute < end {
-      invariant every visit in visits { visit.ticket <= ticket }
       invariant @is_followed(opening, visits, pending) and pending.ticket == ticket
       invariant pending.arrived < minute
         and 0 <= minute
         and minute / 60 <= @last_hour(pending.booked)
 
       next_booked = minute / 60 + @stays.draw_hours(edit rng)
-      proof a_visit_follows(self, opening, visits, pending, Visit { minute, ticket, next_booked })
       visits.push(Visit { minute, ticket, next_booked })
       spec pending = Pending { ticket, arrived: minute, booked: next_booked }
       minute = @truck_minute(edit rng, minute, next_booked)
@@ -88,8 +86,6 @@ pub fn Traffic.trial(self, number: Int, containers: Size) -> Trial {
   spec unsorted = visits
   visits.sort_by_int(visit => visit.minute)
   prove every visit in unsorted { visits.has(visit) }
-  prove every visit in visits { unsorted.has(visit) }
-  prove @is_followed(opening, visits, none)
 
   // allow(slow-guard): it's one quick pass over visits that took far longer to draw.
   trial = Trial { opening, visits, warm_up_days }

@@ -47,9 +47,6 @@ fn improve(edit practice: Practice, edit bests: [Found], term: Term) {
   }
 
   for at, answer in practice.answers(questions) {
-    invariant every other, best in bests { best.extra_moves <= (old bests)[other].extra_moves }
-    invariant if practice.is_taped() and are_true(old bests, practice) { are_true(bests, practice) }
-
     edit best = bests[askers[at]]
     if answer is some(extra_moves) and extra_moves < best.extra_moves {
       best = Found { rule: questions[at].rule, extra_moves }

@@ -29,8 +29,4 @@ proof fn halves_give_the_product(draw: u64, bound: u32) {
   claim upper % (1 << 32) == 0
     or upper % (1 << 32) + bound >= 1 << 32
     or is_scaled(draw, bound, upper)
-
-  lower = (draw & 0xffff_ffff) * bound
-  prove draw * bound == upper * (1 << 32) + lower and 0 <= lower < bound * (1 << 32)
-  prove (1 << 64) % Int(bound) < 1 << 32
 }

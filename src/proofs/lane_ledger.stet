@@ -97,9 +97,6 @@ proof fn ledger_is_closed(
   require ledger.is_kept(game, tape, costs, costs.size, finished_moves)
   claim finished_moves == moves_by_track(game, tape).sum()
   claim every at, track in tape.tracks { game.costs(tape.steps(track), costs[at]) }
-
-  prove every is_over in ledger.is_finished { is_over }
-  prove every moves in ledger.left { moves == 0 }
 }
 
 proof fn small_weights_cost_the_same(small: Game, game: Game, tape: Tape) {

@@ -46,10 +46,6 @@ proof fn finds_the_key(pile: Pile, key: Int, vacant: Int) {
   claim pile.below_top().keys.has(key)
     == any tier in 1..pile.keys.size { pile.slot(tier, vacant) == key }
   claim pile.keys.has(key) == (pile.slot(0, vacant) == key or pile.below_top().keys.has(key))
-
-  prove every at in 0..pile.keys.size {
-    pile.slot(pile.keys.size - 1 - at, vacant) == pile.keys[at]
-  }
 }
 
 proof fn heights_step<W: Word>(base: W, each: W, height: Int) {
@@ -175,14 +171,6 @@ proof fn is_weighable<W: Word>(weights: Weights<W>, plan: Plan, load: W, count: 
   claim pile.containers == plan.lift.stacks[at] and pile.keys.size == pile.containers.size
   claim every key in pile.keys { key < W.most.number() }
   claim pile.keys.size >= weights.game.shape.tiers or weights.can_weigh(pile, due.0, due.1)
-
-  unfold weights.fit()
-  unfold plan.can_place(weights.game, weights.tape)
-  unfold weights.can_weigh(pile, due.0, due.1)
-  prove due.0.number() == plan.lift.load.booked + weights.game.rule.margin
-      and due.1.number() == due.0.number() << weights.tie_bits by {
-    cases weights.tie_bits
-  }
 }
 
 proof fn best_goes_on<W: Word>(

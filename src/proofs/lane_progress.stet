@@ -120,10 +120,6 @@ proof fn keys_find_it(
   } by {
     model.is_found(stacks, at, tier)
   }
-
-  prove every each in stacks[at] {
-    each.ticket < keys.size and (keys[each.ticket] == wanted) == (each.ticket == ticket)
-  }
 }
 
 proof fn plan_digs(
@@ -154,22 +150,17 @@ proof fn plan_digs(
   claim plan.digs_for(wanted) and (plan.lifted == wanted) == (depth == 0)
   claim depth == 0 or plan.load == plan.lifted
 
-  model.lifting_keeps_all(shape, stacks, containers, arrival)
   prove every at in 0..stacks.size {
     plan.before[at].keys.has(wanted) == (at == plan.from)
       and plan.rest[at] == plan.before[at].dug_for(wanted)
       and plan.rest[at].keys.has(wanted) == (at == plan.lift.barred)
   } by {
     keys_find_it(shape, stacks, containers, keys, arrival.ticket, wanted, at)
-    prove at != plan.from or plan.before[at].keys[stacks[at].size - 1 - depth] == wanted
-    prove plan.before[at].keys.has(wanted) == (at == plan.from)
     prove every each in plan.lift.stacks[at] {
       each.ticket < keys.size and (depth > 0 or each.ticket != arrival.ticket)
     }
 
     prove plan.rest[at].keys == pile_of(plan.lift.stacks[at], keys).keys
-    prove plan.rest[at] == plan.before[at].dug_for(wanted)
-    prove at != plan.lift.barred or plan.rest[at].keys[stacks[at].size - 1 - depth] == wanted
   }
 
   if plan.from != nowhere {
@@ -191,7 +182,6 @@ proof fn plan_places(game: Game, tape: Tape, plan: Plan, containers: [Container]
 
   claim plan.can_place(game, tape)
 
-  unfold plan.can_place(game, tape)
   prove every stack in plan.lift.stacks {
     every each in stack {
       each.ticket < keys.size
@@ -213,9 +203,6 @@ proof fn plan_leads_on(game: Game, plan: Plan, keys: [Int]) {
     to,
     game.shape.tiers,
   )
-
-  prove pile_of(plan.lift.stacks[to] + [plan.lift.load], keys).keys
-    == plan.rest[to].keys + [plan.load]
 }
 
 // The bay of a lane that's partway through a sound track has all that it should.
@@ -256,9 +243,6 @@ proof fn plan_is_right(now: Progress) {
   claim plan.load == if now.is_digging() { plan.lifted } else { now.tape.key(now.at()) }
   claim plan.leads_to(now.next().piles(), now.game.destination(plan.lift), now.game.shape.tiers)
 
-  unfold now.plan()
-  unfold now.piles()
-  unfold now.next().piles()
   stacks_are_whole(now)
   (arrival, containers) = (now.steps()[now.done].arrival, model.present(now.steps(), now.done))
   tape.keys_match(now.tape, now.track, now.done)
@@ -266,7 +250,6 @@ proof fn plan_is_right(now: Progress) {
   tape.step_is_read(now.tape, now.track, now.done)
   model.lifting_keeps_all(now.game.shape, now.stacks(), containers, arrival)
   model.a_move_keeps_all(now.game, now.stacks(), containers, arrival)
-  prove plan == plan_for(now.stacks(), arrival, now.keys(), now.next().keys(), wanted)
   plan_digs(
     now.game.shape,
     now.stacks(),
@@ -299,7 +282,6 @@ proof fn count_is_bounded(now: Progress) {
   claim count.extra_moves <= 9 * now.track.steps
   claim not now.is_over() or count == now.game.count(now.steps(), now.track.steps)
 
-  unfold now.count()
   tape.has_its_tickets(now.tape, now.track, now.game.shape.capacity())
   model.counts_are_bounded(now.game, now.steps(), now.track.steps)
   if not now.is_over() {
@@ -326,8 +308,6 @@ proof fn progress_goes_on(now: Progress) {
       now.count()
     }
 
-  unfold now.count()
-  unfold next.count()
   tape.step_is_read(now.tape, now.track, now.done)
   if not next.is_over() { tape.step_is_read(now.tape, now.track, next.done) }
 }
@@ -416,15 +396,10 @@ proof fn begins_empty(now: Progress) {
   require now.done == 0 and now.moves == 0
   claim now.count() == Count {} and now.piles().size == now.game.shape.stacks and now.depth() >= 0
   claim every pile in now.piles() { pile.keys.is_empty() }
-
-  unfold now.count()
-  unfold now.piles()
 }
 
 // The weights' own rules, out of all that `fit` says.
 proof fn heights_are_known<W: Word>(weights: Weights<W>) {
   require weights.fit()
   claim weights.can_skip_height(weights.needs_height)
-
-  unfold weights.fit()
 }

@@ -50,8 +50,6 @@ spec fn soonest_in_top(column: [Int], among: Int) -> Int {
 proof fn keys_keep_order(key: Int, hour: Int, tie_bits: Shift) {
   require key >= 0 and hour >= 0
   claim (key < hour << tie_bits) == (key >> tie_bits < hour)
-
-  cases tie_bits
 }
 
 proof fn counts_the_buried(pile: Pile, column: [Int], among: Int, due_key: Int, vacant: Int) {
@@ -105,11 +103,6 @@ proof fn sums_wrap<W: Word>(x: W, y: W, a: Int, b: Int) {
 proof fn products_wrap<W: Word>(x: W, y: W, a: Int, b: Int) {
   require wraps(x, a) and wraps(y, b)
   claim wraps(x.times(y), a * b)
-
-  size = W.most.number() + 1
-  (p, q) = (a.floor_div(size), b.floor_div(size))
-  prove a == p * size + x.number() and b == q * size + y.number()
-  prove a * b == x.number() * y.number() + size * (p * b + q * x.number())
 }
 
 // `high_times` and `times` are the two halves of a signed product.
@@ -118,9 +111,6 @@ proof fn products_are_whole<W: Word>(x: W, y: W, a: Int, b: Int) {
   claim (a * b).abs() <= 0x7fff * 30_000
   claim W.most.number() != 0xffff
     or signed(x.high_times(y)) * 0x1_0000 + x.times(y).number() == a * b
-
-  products_wrap(x, y, a, b)
-  prove W.most.number() != 0xffff or (signed(x) == a and signed(y) == b)
 }
 
 spec fn added<W: Word>(start: W, each: W, times: Int) -> W {
@@ -131,10 +121,7 @@ proof fn additions_wrap<W: Word>(start: W, each: W, a: Int, b: Int, times: Int) 
   require wraps(start, a) and wraps(each, b) and times >= 0
   claim wraps(added(start, each, times), a + b * times)
 
-  if times > 0 {
-    additions_wrap(start, each, a, b, times - 1)
-    sums_wrap(added(start, each, times - 1), each, a + b * (times - 1), b)
-  }
+  if times > 0 { additions_wrap(start, each, a, b, times - 1) }
 }
 
 // The number that a score's words stand for.
@@ -258,15 +245,11 @@ proof fn timing_is_exact<W: Word>(
   hours = soonest.shifted_down(weights.tie_bits).minus(due)
   per_hour = if seen.hours < 0 { weights.per_hour_buried } else { weights.slack }
   partial = if seen.hours < 0 { score.plus(weights.buries) } else { score }
-  prove wraps(hours, seen.hours)
-  sums_wrap(score, weights.buries, counted, rule.buries)
   products_wrap(hours, per_hour, seen.hours, rate)
   sums_wrap(partial, hours.times(per_hour), flat, seen.hours * rate)
   prove flat + seen.hours * rate == rule.weighed(seen) - weights.lowest
-  prove 0 <= weights.in_low_word().weighed(seen) - weights.lowest < W.most.number()
   if weights.needs_high_word {
     prove flat == weights.in_low_word().weighed(seen) - weights.lowest
-    prove partial.number() == flat
     products_are_whole(hours, per_hour, seen.hours, rate)
   }
 }

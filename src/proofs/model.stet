@@ -14,11 +14,7 @@ pub proof fn is_found(stacks: Stacks, at: Int, tier: Int) {
   ticket = stacks[at][tier].ticket
   spot = spot_of(stacks, ticket)
   prove holders_in(stacks, ticket) <= 1
-  prove stacks[at].count(each => each.ticket == ticket) >= 1
-  prove spot.stack != nowhere
   prove stacks[spot.stack].count(each => each.ticket == ticket) >= 1
-  prove spot.stack == at
-  prove stacks[at].count(each => each.ticket == ticket) <= 1
 }
 
 // The containers that belong in the bay once the crane has set down what it lifts.
@@ -44,7 +40,6 @@ pub proof fn lifting_keeps_all(
   claim next.get(lifted.load.ticket) == lifted.load
   claim has_exactly(shape, lifted.stacks, next, lifted.load.ticket)
 
-  prove holders_in(stacks, arrival.ticket) == Int(arrival.ticket < containers.size)
   prove every ticket: Ticket {
     holders_in(lifted.stacks, ticket) == Int(ticket < next.size and ticket != lifted.load.ticket)
   }

@@ -84,8 +84,6 @@ proof fn keys_are_held(tape: Tape, trial: Trial, keys: [u32], track: Track, done
     prove every ticket, key in tape.keys_after(track, at) {
       (key == tape.leaving(track.start + at)) == (ticket == arrival_at(trial, at).ticket)
     }
-
-    prove tape.ticket(track, at) == arrival_at(trial, at).ticket
   }
 }
 
@@ -96,6 +94,5 @@ proof fn track_holds_the_trial(tape: Tape, trial: Trial, keys: [u32], track: Tra
   unfold tape.steps(track)
   prove every at in 0..keys.size { tape.steps(track)[at] == steps_of(trial)[at] } by {
     keys_are_held(tape, trial, keys, track, at + 1)
-    prove tape.has_step(trial, keys, track.start, at)
   }
 }

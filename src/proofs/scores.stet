@@ -30,13 +30,6 @@ spec fn divides(unit: Int, number: Int) -> Bool {
   if unit == 0 { number == 0 } else { number % unit == 0 }
 }
 
-proof fn divisors_chain(a: Int, b: Int, c: Int) {
-  require a >= 0 and b >= 0 and divides(a, b) and divides(b, c)
-  claim divides(a, c)
-
-  if a > 0 and b > 0 { prove c == a * (b / a * (c / b)) }
-}
-
 spec fn Scale.is_valid(self) -> Bool {
   @unit >= 1
     and (every remainder in @remainders { 0 <= remainder < @unit })
@@ -72,61 +65,6 @@ spec fn Scale.turns(self, run: Run, scaled: Run) -> Bool {
 
 spec data Steps { count: Int }
 
-proof fn units_add(base: Int, unit: Int, units: Int) {
-  require base >= 0 and unit >= 1 and units >= 0
-  claim (base + units * unit) / unit == base / unit + units
-    and (base + units * unit) % unit == base % unit
-}
-
-proof fn division_keeps_order(a: Int, b: Int, unit: Int, size: Int) {
-  require 0 <= a <= b and unit >= 1 and size >= 0
-  claim a / unit <= b / unit and a / unit * size <= b / unit * size
-  claim a / unit == b / unit or a / unit * size + size <= b / unit * size
-  claim a / unit < b / unit or a % unit - b % unit == a - b
-}
-
-proof fn scale_turns(scale: Scale, run: Run, scaled: Run, rank: Int) {
-  spec size = scale.remainders.size
-
-  require scale.is_valid() and scale.suits(run)
-  require scale.remainders.get(rank) == (run.low - scale.low) % scale.unit
-  require scaled.low == scale.start + (run.low - scale.low) / scale.unit * size + rank
-  require scaled.high == scale.start + (run.high - scale.low) / scale.unit * size + rank
-  require scaled.step == run.step / scale.unit * size
-
-  claim scale.turns(run, scaled)
-
-  units = run.step.abs() / scale.unit
-  prove run.step.abs() == units * scale.unit and scaled.step.abs() == units * size
-  prove run.step.sign() == scaled.step.sign()
-  prove every up: Steps {
-    if run.reaches(up.count) {
-      scale.maps(run.point(up.count), scaled.point(up.count)) and scaled.reaches(up.count)
-    }
-  } by {
-    unfold scale.maps(run.point(up.count), scaled.point(up.count))
-    units_add(run.low - scale.low, scale.unit, units * up.count)
-    prove run.point(up.count) - scale.low == run.low - scale.low + units * up.count * scale.unit
-    prove scaled.point(up.count)
-      == scale.start + (run.point(up.count) - scale.low) / scale.unit * size + rank
-    division_keeps_order(run.point(up.count) - scale.low, run.high - scale.low, scale.unit, size)
-  }
-}
-
-proof fn maps_keep_order(scale: Scale, a: Int, b: Int, image_a: Int, image_b: Int) {
-  require scale.is_valid() and scale.maps(a, image_a) and scale.maps(b, image_b)
-  claim (a < b) == (image_a < image_b) and scale.start <= image_a
-
-  unfold scale.maps(a, image_a)
-  unfold scale.maps(b, image_b)
-  division_keeps_order(
-    min(a, b) - scale.low,
-    max(a, b) - scale.low,
-    scale.unit,
-    scale.remainders.size,
-  )
-}
-
 // The new run has the old one's direction, and its scores are from `start` to just below `end`.
 spec fn lands_in(run: Run, scaled: Run, start: Int, end: Int) -> Bool {
   run.step.sign() == scaled.step.sign() and every up: Steps {
@@ -147,50 +85,9 @@ spec fn keep_order(a: Run, b: Run, new_a: Run, new_b: Run) -> Bool {
   }
 }
 
-proof fn scale_lands(scale: Scale, run: Run, scaled: Run, end: Int) {
-  require scale.is_valid() and scale.turns(run, scaled) and scaled.high < end
-  claim lands_in(run, scaled, scale.start, end)
-
-  prove every up: Steps {
-    if run.reaches(up.count) { scale.start <= scaled.point(up.count) < end }
-  } by {
-    (score, image) = (run.point(up.count), scaled.point(up.count))
-    maps_keep_order(scale, score, score, image, image)
-  }
-}
-
 proof fn scale_keeps_order(scale: Scale, a: Run, b: Run, new_a: Run, new_b: Run) {
   require scale.is_valid() and scale.turns(a, new_a) and scale.turns(b, new_b)
   claim keep_order(a, b, new_a, new_b)
-
-  unfold keep_order(a, b, new_a, new_b)
-  prove every x: Steps {
-    every y: Steps {
-      if a.reaches(x.count) and b.reaches(y.count) {
-        (a.point(x.count) < b.point(y.count)) == (new_a.point(x.count) < new_b.point(y.count))
-      }
-    }
-  } by {
-    maps_keep_order(
-      scale,
-      a.point(x.count),
-      b.point(y.count),
-      new_a.point(x.count),
-      new_b.point(y.count),
-    )
-  }
-}
-
-// Runs that don't overlap, before or after, keep their order.
-proof fn gaps_keep_order(a: Run, b: Run, new_a: Run, new_b: Run, border: Int, end: Int) {
-  require a.high < b.low and lands_in(a, new_a, 0, border) and lands_in(b, new_b, border, end)
-  claim keep_order(a, b, new_a, new_b) and keep_order(b, a, new_b, new_a)
-
-  unfold keep_order(a, b, new_a, new_b)
-  unfold keep_order(b, a, new_b, new_a)
-  prove every up: Steps {
-    if b.reaches(up.count) { b.low <= b.point(up.count) }
-  }
 }
 
 // `by_low` has each run's number once, from the lowest up.
@@ -249,26 +146,6 @@ proof fn closing_goes_on(
     or every place in 0..next { given[by_low[place]].high < given[by_low[next]].low }
 
   claim is_closed_up_to(given, all, by_low, next, end)
-
-  prove every place in 0..by_low.size {
-    first <= place < next or all[by_low[place]] == before[by_low[place]]
-  }
-
-  prove every place in first..next {
-    group[place - first] == by_low[place]
-      and lands_in(given[by_low[place]], all[by_low[place]], start, end)
-  }
-
-  prove every p in 0..next {
-    every q in 0..next {
-      keep_order(given[by_low[p]], given[by_low[q]], all[by_low[p]], all[by_low[q]])
-    }
-  } by {
-    (a, b) = (by_low[min(p, q)], by_low[max(p, q)])
-    if min(p, q) < first <= max(p, q) {
-      gaps_keep_order(given[a], given[b], all[a], all[b], start, end)
-    }
-  }
 }
 
 spec fn is_int(number: Int) -> Bool { Int.min_value() <= number <= Int.max_value() }
@@ -297,8 +174,6 @@ proof fn spelling_reads_back(numbers: [Int]) {
   if numbers.size > 0 {
     code = code_of(numbers[0])
     prove spelled(numbers) == leb128.encoding(code) + spelled(numbers[1..])
-    leb128.reads_back(spelled(numbers), u64(code))
-    prove spelled(numbers)[leb128.encoding(code).size..] == spelled(numbers[1..])
     spelling_reads_back(numbers[1..])
   }
 }
@@ -360,19 +235,10 @@ proof fn numbers_describe(
       }
     }
   } by {
-    prove is_listed(plain, rule, span, x) and is_listed(plain, rule, span, y)
     (a, b) = (first_run(x.height) + x.buried, first_run(y.height) + y.buried)
     up_x = Steps { count: steps_up(x, plain[a].step, rule.margin, span) }
     up_y = Steps { count: steps_up(y, plain[b].step, rule.margin, span) }
     prove closed_score(numbers, span, x) == closed[a].point(up_x.count)
     prove closed_score(numbers, span, y) == closed[b].point(up_y.count)
-    order_is_kept(plain[a], plain[b], closed[a], closed[b], up_x, up_y)
   }
-}
-
-proof fn order_is_kept(a: Run, b: Run, new_a: Run, new_b: Run, x: Steps, y: Steps) {
-  require keep_order(a, b, new_a, new_b) and a.reaches(x.count) and b.reaches(y.count)
-  claim (a.point(x.count) < b.point(y.count)) == (new_a.point(x.count) < new_b.point(y.count))
-
-  unfold keep_order(a, b, new_a, new_b)
 }

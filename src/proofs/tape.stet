@@ -44,13 +44,9 @@ proof fn keys_are_tickets(narrow: Tape, tape: Tape, track: Track, done: Int) {
   if done > 0 {
     at = done - 1
     keys_are_tickets(narrow, tape, track, at)
-    unfold narrow.is_sound_track(track)
     prove narrow.is_sound_step(track, at)
-    unfold narrow.is_sound_step(track, at)
-    unfold tape.is_sound_step(track, at)
     prove 0 <= narrow.ticket(track, at) < 127
     prove tape.word(track.start + at) == narrow.ticket_word(track, at)
-    prove tape.key(track.start + at) == narrow.ticket(track, at)
     prove tape.ticket(track, at) == narrow.ticket(track, at)
   }
 }
@@ -59,10 +55,6 @@ proof fn tickets_hold_the_trial(narrow: Tape, tape: Tape, track: Track) {
   require is_ticket_tape_of(tape, narrow, track)
   claim tape.is_sound_track(track) and have_same_trucks(tape.steps(track), narrow.steps(track))
 
-  unfold narrow.is_sound_track(track)
-  unfold tape.is_sound_track(track)
-  unfold narrow.steps(track)
-  unfold tape.steps(track)
   prove every at in 0..track.steps {
     tape.is_sound_step(track, at)
       and tape.ticket(track, at) == narrow.ticket(track, at)
@@ -82,11 +74,9 @@ pub proof fn keys_match(tape: Tape, track: Track, done: Int) {
   claim every ticket, key in keys { containers[ticket].booked == key >> tape.tie_bits }
   claim are_distinct(keys) and tape.are_within_span(keys)
 
-  unfold tape.is_sound_track(track)
   if done > 0 {
     keys_match(tape, track, done - 1)
     step_is_read(tape, track, done - 1)
-    unfold tape.is_sound_step(track, done - 1)
   }
 }
 
@@ -104,10 +94,7 @@ pub proof fn step_is_read(tape: Tape, track: Track, at: Int) {
     == if ticket < keys.size { keys[ticket] } else { tape.width.mark() }
   claim tape.arriving(track.start + at) < tape.width.trial_ends()
 
-  unfold tape.is_sound_track(track)
   unfold tape.is_sound_step(track, at)
-  unfold tape.steps(track)
-  prove tape.key(track.start + at) >> tape.tie_bits <= 32_767 by { cases tape.tie_bits }
 }
 
 pub proof fn has_its_tickets(tape: Tape, track: Track, most: Int) {
@@ -119,16 +106,5 @@ pub proof fn has_its_tickets(tape: Tape, track: Track, most: Int) {
     ticket <= present(tape.steps(track), at).size and ticket < most
   } by {
     keys_match(tape, track, at)
-    step_is_read(tape, track, at)
   }
-}
-
-proof fn same_words_same_steps(a: Tape, b: Tape, track: Track) {
-  require a.width == b.width and a.tie_bits == b.tie_bits and a.words == b.words
-  claim a.steps(track) == b.steps(track)
-
-  prove every done in 0..track.steps { a.keys_after(track, done) == b.keys_after(track, done) }
-
-  unfold a.steps(track)
-  unfold b.steps(track)
 }

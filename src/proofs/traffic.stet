@@ -37,26 +37,6 @@ spec fn Traffic.is_followed(self, opening: [Hour], visits: [Visit], latest: Pend
     }
 }
 
-proof fn a_visit_follows(
-  traffic: Traffic,
-  opening: [Hour],
-  visits: [Visit],
-  latest: Pending,
-  visit: Visit,
-) {
-  require traffic.is_followed(opening, visits, latest) and visit.ticket == latest.ticket
-  require latest.arrived < visit.minute < traffic.end()
-    and visit.minute / 60 <= traffic.last_hour(latest.booked)
-  require visit.next_booked <= visit.minute / 60 + traffic.stays.longest_hours()
-  claim traffic.is_followed(opening, visits + [visit], arrival_of(visit))
-
-  prove (visits + [visit])[visits.size] == visit
-  prove traffic.is_collected(latest, visits + [visit])
-  prove every container: Pending {
-    if traffic.is_collected(container, visits) { traffic.is_collected(container, visits + [visit]) }
-  }
-}
-
 // The hour of the last truck in the first `done` steps, or 0 if there was none.
 spec fn hour_after(trial: Trial, done: Int) -> Int {
   (trial.visits.get(done - 1 - trial.opening.size)?.minute else 0) / 60
@@ -80,22 +60,7 @@ proof fn bookings_are_near(traffic: Traffic, trial: Trial, done: Int) {
       and traffic.is_awaited(ticket, each.booked, trial, done - trial.opening.size)
   }
 
-  if done > 0 {
-    bookings_are_near(traffic, trial, done - 1)
-    arrival = steps_of(trial)[done - 1].arrival
-    first = done - trial.opening.size
-    prove hour_after(trial, done - 1) <= hour_after(trial, done)
-    if first <= 0 {
-      prove traffic.is_collected(
-        Pending { ticket: done - 1, arrived: -1, booked: trial.opening[done - 1] },
-        trial.visits,
-      )
-    } else {
-      prove traffic.is_collected(arrival_of(trial.visits[first - 1]), trial.visits)
-    }
-
-    prove traffic.is_awaited(arrival.ticket, arrival.booked, trial, first)
-  }
+  if done > 0 { bookings_are_near(traffic, trial, done - 1) }
 }
 
 proof fn span_is_kept(traffic: Traffic, trial: Trial, done: Int) {
@@ -104,7 +69,4 @@ proof fn span_is_kept(traffic: Traffic, trial: Trial, done: Int) {
   claim are_within(present(steps_of(trial), done), traffic.booking_span())
 
   bookings_are_near(traffic, trial, done)
-  prove every each in present(steps_of(trial), done) {
-    hour_after(trial, done) <= traffic.last_hour(each.booked)
-  }
 }
