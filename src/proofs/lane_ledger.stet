@@ -30,6 +30,12 @@ spec fn Ledger.is_kept(
     }
 }
 
+spec fn Ledger.with_finished(self, at: Int) -> Ledger {
+  require 0 <= at < min(@is_finished.size, @left.size)
+
+  Ledger { is_finished: @is_finished.with_item_at(at, true), left: @left.with_item_at(at, 0) }
+}
+
 // No track is in two lanes, or in one after it's finished.
 spec fn Ledger.allows(self, playing: [Int], begun: Int) -> Bool {
   (every at, is_over in @is_finished { at < begun or not is_over })
@@ -85,6 +91,48 @@ spec fn Lanes.are_playing(
         has(free, k) and playing[k] == weights.tape.tracks.size
       }
     }
+}
+
+// A free lane has its track's cost, and no lane has counted more than its track has left to add.
+proof fn lane_is_finished<W: Word, C: Word, tiers, n>(
+  lanes: Lanes<W, C, tiers, n>,
+  weights: Weights<W>,
+  ledger: Ledger,
+  progress: [Progress],
+  playing: [Int],
+  begun: Int,
+  free: u64,
+  lane: Int,
+) {
+  spec game = weights.game
+  spec tape = weights.tape
+  spec moves = lanes.counts.moves()
+
+  require lanes.are_playing(weights, progress, playing, begun, free)
+    and ledger.allows(playing, begun)
+  require ledger.is_finished.size == tape.tracks.size and ledger.left.size == tape.tracks.size
+  require every at, is_over in ledger.is_finished {
+    ledger.left[at] == if is_over { 0 } else { moves_by_track(game, tape)[at] }
+  }
+
+  require 0 <= lane < n and has(free, lane) and playing[lane] < tape.tracks.size
+
+  claim n <= begun and game.costs(tape.steps(tape.tracks[playing[lane]]), lanes.counts.cost(lane))
+  claim moves[lane] == ledger.left[playing[lane]] and moves[lane] <= ledger.left.sum()
+  claim if begun <= tape.tracks.size { moves[lane] <= moves.sum() <= ledger.left.sum() } by {
+    prove every k in 0..n {
+      0 <= playing[k] < tape.tracks.size and 0 <= moves[k] <= ledger.left[playing[k]]
+    } by {
+      prove lanes.is_at(k, weights, progress[k])
+      count_is_bounded(progress[k])
+    }
+
+    parts_are_within(ledger.left, playing, moves)
+  }
+
+  prove lane < begun and lanes.is_at(lane, weights, progress[lane])
+  count_is_bounded(progress[lane])
+  prove every each in ledger.left { each >= 0 }
 }
 
 proof fn ledger_is_closed(
