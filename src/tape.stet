@@ -85,6 +85,7 @@ inline fn Width.step_in(self, words: [u32], at: Size) -> (u32, u32) {
 
 // Returns a key for each container of the trial, in the order of their arrivals, if they all fit.
 fn Tape.keys(self, trial: Trial) -> List<u32>? {
+  claim result is not none or @width is :narrow
   proved require @width is not :tickets and trial.opening.size <= 256
   claim if result is some(keys) {
     keys.size == steps_of(trial).size and @are_keys_for(trial, keys)
@@ -140,6 +141,9 @@ fn Tape.push(edit self, leaving: u32, arriving: u32) {
 // Returns false, and adds nothing, if the tape is too narrow for the trial.
 pub fn Tape.add(edit self, number: Int, trial: Trial) -> Bool {
   require 0 < trial.opening.size <= 256, @width is not :tickets
+
+  // A wide tape takes any trial, so a study can't drop one.
+  claim result or @width is :narrow
 
   // The new track holds the trial, and the steps before it stay as they were.
   claim if result and trial.is_in_order() {
