@@ -18,6 +18,7 @@ SPEC.md is a short brief, so these were decided here. Each changes the numbers.
 5. A rule sees booked pickup times, and never when a truck will really come.
 6. The comparison is fair: every rule meets the same trucks, and the same options give the same
    report.
+7. On its practice trials, the tuned rule digs no more than any rule that it starts from.
 
 ## Other rules
 - Fullness is a share of all the slots, rounded to the nearest container. Levels that come to the

@@ -100,28 +100,51 @@ With only AVX2, the second and third take about five times as long.
 ## What's proved and what's tested
 
 There are two simulations. The lanes (src/lanes.stet) count the moves for the tables, and a plain
-one (src/crane.stet) plays the replay.
+one (src/crane.stet) plays the replay. Both are proved to follow one model (src/model.stet), which
+never runs, and is the place to read what a move and a count are. The proofs are about calls that
+return. They don't say that the program ends, or that it never stops at one of its own checks.
 
-**Proved, of the plain simulation:**
+**Proved, of the model, and so of both simulations:**
 - Only the top container of a stack ever moves, and no stack is higher than the limit.
-- A truck leaves with a container that has the number it asked for, and no other is lost or doubled.
-  That no two containers in the bay have the same number is only tested.
-- The crane always has room to set a container down.
-- A rule picks the lowest-scoring stack that has room, apart from the one that's being dug.
-  Working out the score is only tested.
+- No container is lost or doubled, and no two in a bay have the same number. A truck leaves with the
+  one that it came for, and the crane always has room to set a container down.
+- A rule picks the leftmost of the lowest-scoring stacks that have room, apart from the one that's
+  being dug. A score comes from the weights, the stack's height and booked hours alone.
+- The bay after a truck is the same whichever trucks come later, and whenever they do.
+
+**Proved, of how the counts are made:**
+- The plain simulation has the model's stacks after each truck. It has the model's extra moves, in
+  all and on the worst day.
+- The lanes give those same two counts for each trial on a tape that has passed the check below.
+  That holds for every rule, bay and width of lane. So no score, due time or count is spoiled by
+  wrapping, and every rule has a width that fits it.
+- Playing a rule that ignores bookings with small weights, on a tape of tickets, changes no count.
+- Each rule's total goes up by the model's extra moves for every trial on a tape.
+- In a trial that's drawn singly, the span covers every two bookings that are in the bay together.
+  When it's packed on a tape, its track holds that trial.
+- Rules with one signature put the stacks in the same order, and have the same extra moves.
+- If every level fits the practice tape, none of `--tune`'s shortcuts changes a rule's count, and the
+  tuned rule digs no more on that tape than any rule that it starts from. Ordinary traffic fits.
+  Levels with very long or crowded trials don't, and then this is only tested.
+
+**Checked on every run,** which stops with a panic if one fails:
+- Every tape, before it's played (src/tape_check.stet). What leaves was in the bay, no two
+  containers in a bay share a key, their bookings are within the span, and a trial has few enough
+  steps for its counts. It's proved that a tape which passes has all that the lanes rely on. This
+  takes about 4% of a large study's time.
+- The sort of the trials that are drawn 16 at a time leaves each of them in order.
+- In the replayed trial, the plain simulation's worst day has as many extra moves as the lanes
+  counted.
 
 **Only tested:**
-- The lanes of each width give the plain simulation's counts, and have the same containers in the
-  same places after each truck. That's how the rules above are checked for the lanes.
-- A rule never sees when a truck will really come. It's given only the stacks and the container to
-  place, which hold booked times and a number that it ignores. A test changes the later trucks to
-  see that the earlier moves stay the same.
-- The trials that are drawn 16 at a time are the ones that plain code draws singly.
+- The trials that are drawn 16 at a time, which are nearly all of them, are the ones that plain code
+  draws singly. Only their scaling of a random draw to a range is proved. A slip elsewhere could
+  give other trials that pass the check, though every rule would still meet the same ones.
+- Each trial is put on a tape once and stays there, and the totals of the tapes are added up. The
+  same goes for the pickups, the `+/-`, and which day of which trial was the worst.
+- The model's score is the one in the table of weights above.
 - `--tune` finds the rule that a search with no shortcuts finds.
-- The traffic follows the options, every rule meets the same trucks, and the same options give the
-  same report.
-- The ranking, the tuning and the printed report. One test reads the replay back and follows its
-  moves.
-
-**Checked on every run:** in the replayed trial, the plain simulation's worst day has as many extra
-moves as the lanes counted.
+- The traffic follows the options, and the same options give the same report.
+- The ranking and the printed report. One test reads the replay back and follows its moves.
+- The vector code stays optimized. test/speed.sh reads the compiler's notes, and limits the time
+  that each width of lane takes. It would miss a slowdown of a few times that had no note.
