@@ -10,6 +10,16 @@ fn study_of(trials: TrialCount, spread: Int = 3, days: Int = 2) -> Study {
 
 const two_thirds = Level { percent: 67, containers: 8 }
 
+fn plain_tally(study: Study, level: Level, rule: Rule) -> Tally {
+  var tally = Tally {}
+  for number in 0..study.trials {
+    trial = study.traffic.trial(number, level.containers)
+    tally.add(Tally.of(number, trial.pickups(), crane.play(study.shape, rule, trial).cost()))
+  }
+
+  tally
+}
+
 test "a level is rounded to whole containers, and has to leave room to dig" {
   shape = Shape { stacks: 6, tiers: 5 }
   expect [1, 2, 45, 88, 89, 100].map(percent => Level.of(shape, percent)?.containers)
@@ -38,17 +48,35 @@ test "trials that are too crowded for a narrow tape count like the rest" {
   stays = Stays.read("2d-4d:999,300d") else panic("refused")
   traffic = Traffic { stays, spread: Span { hours: 0 }, missed: 0, days: 30, seed: 1 }
   study = Study { ..study_of(20), traffic }
-  var narrow = draws.tape_for(traffic), expected = Tally {}
-  for number in 0..20 {
-    trial = traffic.trial(number, 8)
-    _ = narrow.add(number, trial)
-    expected.add(
-      Tally.of(number, trial.pickups(), crane.play(study.shape, built_in[4].rule, trial).cost())
-    )
+  var narrow = draws.tape_for(traffic)
+  for number in 0..20 { _ = narrow.add(number, traffic.trial(number, 8)) }
+  expect 0 < narrow.tracks.size < 20
+  rule = built_in[4].rule
+  expect study.tallies(two_thirds, [rule]) == [plain_tally(study, two_thirds, rule)]
+}
+
+// The last of these has more batches than `tallies` has parts, so a part plays several.
+test "a large study counts each trial once, whatever the size of its batches" {
+  (trials, batch_size) = each((257, 32), (513, 64), (16_500, 64))
+  study = Study { ..study_of(trials, days: 1), shape: Shape { stacks: 2, tiers: 2 } }
+  (level, rule) = (Level { percent: 75, containers: 3 }, built_in[4].rule)
+  expect study.batch_size() == batch_size
+  expect study.tallies(level, [rule]) == [plain_tally(study, level, rule)]
+}
+
+test "a batch that's too long for one wide tape counts each trial once" {
+  stays = Stays.read("1h-3h") else panic("refused")
+  traffic = Traffic { stays, spread: Span { hours: 0 }, missed: 0, days: 240, seed: 1 }
+  study = Study { shape: Shape { stacks: 2, tiers: 2 }, traffic, trials: wide_lanes + 1 }
+  (level, rule) = (Level { percent: 75, containers: 3 }, built_in[4].rule)
+  var wide = Tape.wide(), totals = [Tally {}]
+  for number in 0..wide_lanes {
+    _ = wide.add(number, traffic.trial(number, level.containers))
   }
 
-  expect 0 < narrow.tracks.size < 20
-  expect study.tallies(two_thirds, [built_in[4].rule]) == [expected]
+  expect wide.words.size > long_tape_words
+  study.play_batch(level, 0, study.trials, [rule], edit totals)
+  expect totals[0] == plain_tally(study, level, rule)
 }
 
 test "fewer moves rank higher, and a tie shares a rank" {
