@@ -18,9 +18,9 @@ const levels: List<Level> = [
   Level { percent: 20, containers: 3 },
 ]
 
-fn plain_moves(study: Study, rule: Rule) -> Int {
+fn plain_moves(study: Study, rule: Rule, played: [Level] = levels) -> Int {
   var total = 0
-  for level in levels {
+  for level in played {
     for number in -4..0 {
       total += crane.play(
         study.shape,
@@ -41,6 +41,20 @@ test "a rule's moves are the plain simulation's, whether or not a level is kept 
   questions = rules.map(rule => Question { rule })
   expect practice.answers(questions[..1]) == expected[..1]
   expect practice.answers(questions) == expected
+}
+
+test "levels that fit the tape only in part are each counted once" {
+  study = mixed_practice().study
+  crowded = [Level { percent: 33, containers: 5 }, Level { percent: 40, containers: 6 }]
+  for level in crowded {
+    var tape = draws.tape_for(study.traffic)
+    draws.add_trials(edit tape, study.traffic, -4, 4, level.containers, (_, _) => {})
+    expect 0 < tape.tracks.size < 4
+  }
+
+  var practice = Practice(study, crowded)
+  rule = built_in[4].rule
+  expect practice.answers([Question { rule }]) == [some(plain_moves(study, rule, crowded))]
 }
 
 test "a planner's levels all fit the tape, which is the case that's proved" {
