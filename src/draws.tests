@@ -93,6 +93,13 @@ test "a draw that an Rng would reject makes its lane doubtful" {
   expect generators.doubtful == 1 << 3
 }
 
+test "a trial whose lane is doubtful is drawn in the plain way" {
+  // With this seed, the first draw of trial 0 is 0, which an Rng rejects.
+  seed: u64 = 14_092_058_508_772_706_262
+  traffic = traffic_of("1d-3d:60,3d-10d:40", spread: 12, missed: 5, days: 2, seed)
+  expect expect_plain_trials(traffic, 0, 16, 6) == (15, 16)
+}
+
 test "large shares are drawn in lanes" {
   expect expect_plain_trials(traffic_of("1d:2000000000,2d:2000000001", 1, 10, 9), 0, 16, 6)
     == (16, 16)
