@@ -9,6 +9,12 @@ import ./traffic { Traffic }
 fn with_tool(scene: fn()) { scenarios.run(main, autostart: false, scene) }
 
 const small = "--stacks 3 --tiers 3 --fullness 70 --stays 6h-1d --spread 2h --missed 10 --trials 40 --days 2 --seed 7"
+const small_bay = Shape { stacks: 3, tiers: 3 }
+
+fn small_traffic() -> Traffic {
+  stays = Stays.read("6h-1d") else panic("refused")
+  Traffic { stays, spread: Span { hours: 2 }, missed: 10, days: 2, seed: 7 }
+}
 
 test "a small study's report" with scenarios {
   expected = """
@@ -38,13 +44,11 @@ test "a small study's report" with scenarios {
 }
 
 test "the printed counts are those of the plain simulation" with scenarios {
-  stays = Stays.read("6h-1d") else panic("refused")
-  traffic = Traffic { stays, spread: Span { hours: 2 }, missed: 10, days: 2, seed: 7 }
-  trials = List.filled_by(40, number => traffic.trial(number, 6))
+  trials = List.filled_by(40, number => small_traffic().trial(number, 6))
   with_tool(() => {
     rows = run_command(small).stdout.lines().map(line => line.words().map(word => "{word}"))
     for entry in built_in {
-      outcomes = trials.map(trial => crane.play(Shape { stacks: 3, tiers: 3 }, entry.rule, trial))
+      outcomes = trials.map(trial => crane.play(small_bay, entry.rule, trial))
       row = rows.first_where(words => words.get(1) == entry.name) else panic("a rule is missing")
       expect row[2].to_int() == outcomes.sum(outcome => outcome.extra_moves)
       expect row[5].to_int() == outcomes.map(outcome => outcome.worst_day_moves).max()
@@ -59,6 +63,20 @@ test "the winner's worst day is replayed at the fullest level, unless a rule is 
     expect winner.contains("The worst day for min-max at 70% full")
     expect winner.contains("The day ends, after 9 extra moves")
     expect run_command("{small} --replay leftmost").stdout.contains("ends, after 13 extra moves")
+  })
+}
+
+test "the replay names the first of the worst days, and counts trials from 1" with scenarios {
+  entry = built_in[each(0..built_in.size)]
+  outcomes = List.filled_by(
+    40,
+    number => crane.play(small_bay, entry.rule, small_traffic().trial(number, 6)),
+  )
+  most = outcomes.map(outcome => outcome.worst_day_moves).max()
+  first = outcomes.find_where(outcome => outcome.worst_day_moves == most) else panic("no trials")
+  with_tool(() => {
+    output = run_command("{small} --replay {entry.name}").stdout
+    expect output.contains(" was day {outcomes[first].worst_day} of trial {first + 1}.\n")
   })
 }
 
