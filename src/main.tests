@@ -4,6 +4,7 @@ import ./bay { Shape }
 import ./crane
 import ./rule { built_in }
 import ./stays { Span, Stays }
+import ./terms
 import ./traffic { Traffic }
 
 fn with_tool(scene: fn()) { scenarios.run(main, autostart: false, scene) }
@@ -94,6 +95,24 @@ test "a tuned rule can be passed back in, and then does the same" with scenarios
     output = run_command("{tiny} --tune").stdout
     rule = output.words().first_where(word => word.starts_with("tuned:")) else panic("not listed")
     expect run_command("{tiny} --rule {rule}").stdout == output
+  })
+}
+
+// On these trials, a search does worse than this rule if it leaves out the rule or either level.
+test "the tuned rule digs no more than a planner's, over the practice trials of all the levels"
+    with scenarios {
+  mine = "mine:height=9,empty=9,buries=9,buried=-9,overrun=7"
+  options = "--stacks 3 --tiers 3 --fullness 45,70 --stays 6h-1d --trials 4 --days 1 --seed 3"
+  traffic = Traffic { ..small_traffic(), spread: Span { hours: 12 }, missed: 5, days: 1, seed: 3 }
+  practice =
+    [4, 6].flat_map(containers => List.filled_by(4, at => traffic.trial(at - 4, containers)))
+  with_tool(() => {
+    output = run_command("{options} --rule {mine} --tune").stdout
+    tuned = output.words().first_where(word => word.starts_with("tuned:")) else panic("not listed")
+    moves = [terms.parse(tuned), terms.parse(mine)].map(
+      entry => practice.sum(trial => crane.play(small_bay, entry.rule, trial).extra_moves)
+    )
+    expect moves[0] <= moves[1]
   })
 }
 
