@@ -2,6 +2,11 @@
 
 ## Open questions
 SPEC.md is a short brief, so these were decided here. Each changes the numbers.
+- **Should the counts be those of a bay that has settled?** Today they start after a warm-up of one
+  longest stay, which is enough for the default traffic but not for all. At 80% full,
+  `--stays 1d:95,60d:5 --missed 20` has fewest-buried first over 30 days and nearest-time over 365,
+  and with `--stays 10d` min-max goes from 123.8 to 110.2, where `+/-` is 0.5. A warm-up ten times as
+  long would settle both. It would change every report, and triple the work of the default study.
 - **How is a fullness level held?** A new container arrives as soon as one has been picked up, so
   the bay stays at exactly that level. A real bay drifts, and takes its arrivals in bursts.
 - **What is a day?** 24 hours of a longer trial, since containers stay for days. The bad day is the
@@ -9,6 +14,8 @@ SPEC.md is a short brief, so these were decided here. Each changes the numbers.
 - **May the crane tidy up?** No. It moves only what is above the wanted container, and only within
   the bay.
 - **Is a missed appointment booked again?** No. The rule goes on seeing the old booking.
+- **How late is a truck that missed its appointment?** By a stay that's drawn afresh from `--stays`,
+  and not by its own container's. So with `1d:95,60d:5`, a one-day container can be 60 days overdue.
 
 ## Rules that must always hold
 1. Only the top container of a stack ever moves.

@@ -31,6 +31,10 @@ Containers are numbered in the order of their bookings, so 1 is due first.
 An extra move takes a container off the one that a truck has come for. `+/-` is the 95% confidence
 interval of the rate beside it, and `worst day` is the most extra moves in one day of any trial.
 
+The rates are for the days that are played, after a warm-up of the longest stay. If the stays are
+nearly all the same, or a few are far longer than the rest, the bay may not have settled by then.
+`+/-` doesn't allow for that, and even the winner can change, so check with `--days 365`.
+
 ## Options
 
 | Option | Default | Meaning |
