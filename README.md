@@ -76,8 +76,8 @@ every rule in the form that `--rule` takes, so you can start from one of them.
     ./stacktrials --spread 3d --missed 20 --fullness 70 --tune
 
 `--tune` looks for one rule with the fewest extra moves over all the levels, so give it one level to
-get a rule for that level. It practices on other trials than those that it's ranked on. It finds a
-good rule, which may not be the best.
+get a rule for that level. It starts from each built-in rule and each of yours, and practices on
+other trials than those that it's ranked on. It finds a good rule, which may not be the best.
 
 ## Speed
 
@@ -95,9 +95,13 @@ With only AVX2, the second and third take about five times as long.
 - Trials are drawn and sorted 16 at a time (src/draws.stet), and packed once for all the rules
   (src/tape.stet).
 - The lanes use the smallest words that will do: 64 bays at a time for a rule that ignores bookings,
-  32 for most others, and 16 for the rest. A trial with over 4,096 containers, or with many booked
-  for the same hour, is drawn by itself and gets the 16. That's several times slower, and its memory
-  grows with its length.
+  32 for most others, and 16 for the rest.
+- A trial is *crowded* if it has over 4,096 containers in all, or too many booked for the same hour.
+  The longer the trial, the fewer that takes. With the default stays, crowded trials begin at 151
+  days in the default bay, and by 90 days in the largest. They're drawn singly and played 16 at a
+  time, which is several times slower, and their memory grows with their length. So `--tune` in a 24
+  by 10 bay takes 35 s for 60 days and 140 s for 90, and the last job above takes 1.2 GB with
+  `--spread 0 --missed 0`.
 - `--tune` keeps its practice trials, plays only one of the rules that would make the same moves, and
   stops playing a rule once it can't win (src/practice.stet). None of that changes what it finds.
 
@@ -126,10 +130,11 @@ return. They don't say that the program ends, or that it never stops at one of i
 - Each rule's total goes up by the model's extra moves for every trial on a tape.
 - In a trial that's drawn singly, the span covers every two bookings that are in the bay together.
   When it's packed on a tape, its track holds that trial.
-- Rules with one signature put the stacks in the same order, and have the same extra moves.
-- If every level fits the practice tape, none of `--tune`'s shortcuts changes a rule's count, and the
-  tuned rule digs no more on that tape than any rule that it starts from. Ordinary traffic fits.
-  Levels with very long or crowded trials don't, and then this is only tested.
+- Rules that `--tune` takes to be alike put the stacks in the same order, and have the same extra
+  moves.
+- If no practice trial is crowded, none of `--tune`'s shortcuts changes a rule's count, and the tuned
+  rule digs no more on the practice tape than any rule that it starts from. If even one is crowded,
+  as with `--tune --days 180`, this is only tested, and the report doesn't say so.
 
 **Checked on every run,** which stops with a panic if one fails:
 - Every tape, before it's played (src/tape_check.stet). What leaves was in the bay, no two
@@ -141,13 +146,15 @@ return. They don't say that the program ends, or that it never stops at one of i
   counted.
 
 **Only tested:**
-- The trials that are drawn 16 at a time, which are nearly all of them, are the ones that plain code
-  draws singly. Only their scaling of a random draw to a range is proved. A slip elsewhere could
-  give other trials that pass the check, though every rule would still meet the same ones.
+- The trials that are drawn 16 at a time, which are nearly all that aren't crowded, are the ones
+  that plain code draws singly. Only their scaling of a random draw to a range is proved. A slip
+  elsewhere could give other trials that pass the check, though every rule would still meet the same
+  ones.
 - Each trial is put on a tape once and stays there, and the totals of the tapes are added up. The
   same goes for the pickups, the `+/-`, and which day of which trial was the worst.
 - The model's score is the one in the table of weights above.
-- `--tune` finds the rule that a search with no shortcuts finds.
+- `--tune` practices at every level, starts from your rules too, and finds the rule that a search
+  with no shortcuts finds.
 - The traffic follows the options, and the same options give the same report.
 - The ranking and the printed report. One test reads the replay back and follows its moves.
 - The vector code stays optimized. test/speed.sh reads the compiler's notes, and limits the time

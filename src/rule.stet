@@ -111,7 +111,7 @@ pub fn Rule.choose(self, bay: Bay, container: Container, barred: Size?) -> Size?
 pub data NamedRule { name: Text, rule: Rule }
 
 // Buries nothing if it can, on the stack that it fits most tightly, and otherwise buries the stack
-// that's needed last.
+// that's needed last. These weights say so only while bookings are under 10,000 hours apart.
 const min_max = Rule { empty: 10_000, buries: 20_000, overrun: 1, slack: 1 }
 
 pub const built_in: List<NamedRule> = [
