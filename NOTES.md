@@ -1,21 +1,7 @@
 # Notes
 
 ## Open questions
-SPEC.md is a short brief, so these were decided here. Each changes the numbers.
-- **Should the counts be those of a bay that has settled?** Today they start after a warm-up of one
-  longest stay, which is enough for the default traffic but not for all. At 80% full,
-  `--stays 1d:95,60d:5 --missed 20` has fewest-buried first over 30 days and nearest-time over 365,
-  and with `--stays 10d` min-max goes from 123.8 to 110.2, where `+/-` is 0.5. A warm-up ten times as
-  long would settle both. It would change every report, and triple the work of the default study.
-- **How is a fullness level held?** A new container arrives as soon as one has been picked up, so
-  the bay stays at exactly that level. A real bay drifts, and takes its arrivals in bursts.
-- **What is a day?** 24 hours of a longer trial, since containers stay for days. The bad day is the
-  one with the most extra moves in any trial.
-- **May the crane tidy up?** No. It moves only what is above the wanted container, and only within
-  the bay.
-- **Is a missed appointment booked again?** No. The rule goes on seeing the old booking.
-- **How late is a truck that missed its appointment?** By a stay that's drawn afresh from `--stays`,
-  and not by its own container's. So with `1d:95,60d:5`, a one-day container can be 60 days overdue.
+None.
 
 ## Rules that must always hold
 1. Only the top container of a stack ever moves.
@@ -26,19 +12,37 @@ SPEC.md is a short brief, so these were decided here. Each changes the numbers.
 6. The comparison is fair: every rule meets the same trucks, and the same options give the same
    report.
 7. On its practice trials, the tuned rule digs no more than any rule that it starts from.
+8. The rates in a "Not settled" line are those of a plain simulation of the same trials. Each
+   counted move and pickup falls in exactly one of the two parts.
+9. Judging whether a level has settled changes nothing else in the report, not even the tuned rule
+   or the replay.
 
 ## Other rules
 - Fullness is a share of all the slots, rounded to the nearest container. Levels that come to the
   same number of containers are played once.
+- An arrival follows each pickup at once, so the bay stays at exactly its level.
+- The crane doesn't tidy up. It moves only what is above the wanted container, and only within the
+  bay.
+- A day is 24 hours of a trial. The bad day is the one with the most extra moves in any trial.
 - A level has to leave `tiers - 1` slots free, or the bottom of a full stack couldn't be dug out. A
   fuller level that's asked for is refused, and a default one is left out.
 - The limits on the bay and on times are there because the widest lanes keep a container in 32
   bits: 8 to tell it from the others, and 15 for its booked hour. Its score has to fit in 32 bits too.
 - A trial begins with containers that are partway through their stays, and a warm-up of the longest
-  stay, in whole days, which isn't counted.
+  stay, in whole days, which isn't counted. It's no longer for a bay that's slow to settle.
 - Bookings are for a whole hour, and even a reliable truck comes at any minute of it. A truck never
   comes before its container, so a spread that's longer than the stay makes trucks late on average.
+- A truck that misses its appointment is late by a stay that's drawn afresh from `--stays`, so with
+  `1d:95,60d:5` a one-day container can be 60 days overdue. It isn't booked again, and a rule goes on
+  seeing the old booking.
 - Trucks come at all hours, with no nights or weekends.
 - A stay range with no share has a share of 1, and shares needn't add up to 100.
 - Rules with equal counts share a rank. Of equally bad days, the first is replayed.
 - `+/-` is shown as `-` with fewer than 30 trials, and so is the rate if there were no pickups.
+- The counted days have two parts: half of `--days`, rounded down, and the rest. A rule drifts if its
+  rates in them differ, either way, by more than 2 per 100 pickups and by more than four times its
+  `+/-`, all before rounding. A difference of exactly 2 isn't a drift.
+- A level where any ranked rule drifts gets one "Not settled" line under its table, and the exit
+  code stays 0. Of the rules that drift, it names the one whose rates differ most, or the first in
+  the table in a tie. It suggests `--days 365`, unless that's what was played.
+- A level isn't judged with fewer than 30 trials, or if either part has no pickups.
