@@ -44,7 +44,7 @@ nearly all the same, or a few are far longer than the rest, the bay may not have
 | `--fullness LIST` | `40,60,80` | Percentages of the slots to keep filled |
 | `--stays LIST` | `1d-3d:60,3d-10d:40` | Booked stays, from `1h` to `365d`. Here 60 in 100 are for 1 to 3 days |
 | `--spread TIME` | `12h` | How early or late a truck can be. Small errors are likelier |
-| `--missed N` | 5 | The percentage of trucks that miss their appointment and come a whole stay later |
+| `--missed N` | 5 | The percentage of trucks that miss their appointment. Each is late by a stay that's drawn afresh from `--stays`, not by its own container's, and isn't booked again |
 | `--rule RULE` | | A rule of your own to rank as well. It can be repeated |
 | `--tune` | | Search for better weights, and rank them as `tuned` |
 | `--replay NAME` | the winner | The rule whose worst day is replayed, at the fullest level |
