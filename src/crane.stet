@@ -127,7 +127,7 @@ pub fn play(shape: Shape, rule: Rule, trial: Trial) -> Outcome {
 
   claim if is_in_order { game.costs(steps, result.cost()) }
 
-  var bay = bay_after(shape, rule, trial, 0), moves_by_day = Map<Int, Int>()
+  var bay = bay_after(shape, rule, trial, 0), moves_by_day = Map<Int, Int>(), second_part_moves = 0
   proof model.opening_is_free(game, trial, trial.opening.size)
   for at, visit in trial.visits {
     spec count = game.count(steps, trial.opening.size + at)
@@ -152,9 +152,10 @@ pub fn play(shape: Shape, rule: Rule, trial: Trial) -> Outcome {
     service = serve(edit bay, rule, visit.ticket, visit.arrival())
     day = trial.day_of(visit)
     if day >= 1 { moves_by_day.get_or_insert(day, 0) += service.shifts.size }
+    if day > trial.first_part_days { second_part_moves += service.shifts.size }
   }
 
-  var outcome = Outcome {}
+  var outcome = Outcome { second_part_moves }
   for day, moves in moves_by_day {
     invariant every each, moves_then in moves_by_day {
       _rest.has(each) or moves_then <= outcome.worst_day_moves

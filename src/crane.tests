@@ -4,14 +4,14 @@ import ./trial { Visit }
 const small = Shape { stacks: 2, tiers: 3 }
 
 // Under the leftmost rule, all three containers start in one stack, with ticket 0 at the bottom.
-fn three_visits(warm_up_days: Size) -> Trial {
+fn three_visits(warm_up_days: Size, first_part_days: Size = 2) -> Trial {
   visits: List<Visit> = [
     Visit { minute: 1439, ticket: 0, next_booked: 50 },  // Tickets 2 and 1 move to the right.
     Visit { minute: 1440, ticket: 2, next_booked: 60 },  // Ticket 1 moves back, onto the new 0.
     Visit { minute: 2879, ticket: 1, next_booked: 70 },  // The new 2 moves off it.
   ]
 
-  Trial { opening: [10, 20, 30], visits, warm_up_days }
+  Trial { opening: [10, 20, 30], visits, warm_up_days, first_part_days }
 }
 
 test "the containers above the wanted one move to other stacks, top first" {
@@ -28,6 +28,14 @@ test "the first of two equally bad days is the worst, and the warm-up isn't coun
   expect play(small, Rule {}, three_visits(1))
     == Outcome { extra_moves: 2, worst_day: 1, worst_day_moves: 2 }
   expect play(small, Rule {}, three_visits(2)) == Outcome {}
+}
+
+test "the second part begins at the midnight after the first part's last day" {
+  (warm_up_days, first_part_days, pickups, moves) =
+    each((0, 0, 3, 4), (0, 1, 2, 2), (0, 2, 0, 0), (1, 0, 2, 2), (1, 1, 0, 0))
+  trial = three_visits(warm_up_days, first_part_days)
+  expect trial.second_part_pickups() == pickups
+  expect play(small, Rule {}, trial).second_part_moves == moves
 }
 
 test "the moves that are reported are legal, and are all that happened" (_run: u8) {

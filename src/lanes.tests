@@ -139,6 +139,7 @@ test "every height limit has its own code" {
     opening: List.filled_by(shape.capacity(), ticket => ticket * 7 % 11),
     visits: List.filled_by(30, n => Visit { minute: n, ticket: n % 5, next_booked: n * 5 % 13 }),
     warm_up_days: 0,
+    first_part_days: 0,
   }
 
   expect_plain_results(shape, Rule { buried: 1 }, [trial])
@@ -187,6 +188,7 @@ test "tickets are used for as many containers as a byte has room for" {
       next_booked: 200,
     }),
     warm_up_days: 0,
+    first_part_days: 0,
   }
 
   var tape = copy tapes_of([trial])[1]
@@ -224,6 +226,7 @@ test "the largest scores fit in a lane, in the largest bay" {
       next_booked: n % 2 * 32_767,
     }),
     warm_up_days: 0,
+    first_part_days: 0,
   }
 
   expect_plain_results(shape, rule, [trial])
@@ -245,6 +248,7 @@ test "a score has two words only while its hours fit in a signed one" {
       next_booked: 31_999 - at,
     }),
     warm_up_days: 0,
+    first_part_days: 0,
   }
 
   rule = Rule { overrun: each(max_weight, -max_weight), margin: each(767, 768, 2000) }
@@ -262,6 +266,7 @@ test "a rule gets 16-bit lanes just when its scores and due times fit them" {
       next_booked: n % 2 * 2000,
     }),
     warm_up_days: 0,
+    first_part_days: 0,
   }
 
   // The scores run from `empty` to 2,000 hours' worth, and a key has 4 bits for ties.

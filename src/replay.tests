@@ -12,7 +12,7 @@ test "a day is told move by move" {
     Visit { minute: 2880, ticket: 1, next_booked: 90 },
   ]
 
-  trial = Trial { opening: [23, 50, 1], visits, warm_up_days: 1 }
+  trial = Trial { opening: [23, 50, 1], visits, warm_up_days: 1, first_part_days: 1 }
   expected = """
 
     01:05  A truck comes for 1, booked for 23:00 yesterday

@@ -50,5 +50,6 @@ pub fn any_trial(shape: Shape, chosen_end: Int? = none) -> Trial {
     opening: List.filled_by(containers, _ => any_hour(end)),
     visits,
     warm_up_days: Sim.below(3),
+    first_part_days: Sim.below(5),
   }
 }

@@ -12,7 +12,7 @@ test "a narrow tape numbers each hour's bookings, and marks the days that count"
   ]
 
   var tape = Tape.narrow(0x7ff, 100)
-  expect tape.add(7, Trial { opening: [3, 3], visits, warm_up_days: 1 })
+  expect tape.add(7, Trial { opening: [3, 3], visits, warm_up_days: 1, first_part_days: 1 })
   expect tape.tracks == [Track { number: 7, start: 0, steps: 5, pickups: 2 }]
   expect packed_steps(tape) == [
     (0x8000, 0x30),
@@ -27,7 +27,7 @@ test "a narrow tape numbers each hour's bookings, and marks the days that count"
 test "a narrow tape refuses a trial with too many ties or steps, and a wide one takes it" {
   (ties, steps, fits) = each((4, 4096, true), (5, 10, false), (1, 4097, false))
   visits = List.filled_by(steps - ties, n => Visit { minute: n, ticket: 0, next_booked: n + 1 })
-  trial = Trial { opening: List.filled(ties, 0), visits, warm_up_days: 0 }
+  trial = Trial { opening: List.filled(ties, 0), visits, warm_up_days: 0, first_part_days: 1 }
   var narrow = Tape.narrow(8000, 8000), wide = Tape.wide()
   expect narrow.add(0, trial) == fits and wide.add(0, trial)
   expect narrow.tracks.size == Int(fits)
@@ -41,7 +41,7 @@ fn short_tape(width: Width, span: Hour = 10) -> Tape {
   ]
 
   var tape = Tape { ..if width is :wide { Tape.wide() } else { Tape.narrow(100, 0) }, span }
-  expect tape.add(0, Trial { opening: [3, 4], visits, warm_up_days: 0 })
+  expect tape.add(0, Trial { opening: [3, 4], visits, warm_up_days: 0, first_part_days: 1 })
   tape
 }
 

@@ -23,6 +23,9 @@ pub data Traffic {
 // Long enough for the opening containers, which were all stacked at once, to be due to leave.
 pub fn Traffic.warm_up_days(self) -> Size { @stays.longest_hours().ceil_div(24) }
 
+// The days that count are split in two, to see whether the bay has settled.
+pub fn Traffic.first_part_days(self) -> Size { @days / 2 }
+
 // Every booking is for an hour before this one.
 pub fn Traffic.booking_end(self) -> Hour { (@warm_up_days() + @days) * 24 + @stays.longest_hours() }
 
@@ -88,7 +91,7 @@ pub fn Traffic.trial(self, number: Int, containers: Size) -> Trial {
   prove every visit in unsorted { visits.has(visit) }
 
   // allow(slow-guard): it's one quick pass over visits that took far longer to draw.
-  trial = Trial { opening, visits, warm_up_days }
+  trial = Trial { opening, visits, warm_up_days, first_part_days: @first_part_days() }
   prove every done in 0..steps_of(trial).size + 1 {
     are_within(present(steps_of(trial), done), @booking_span())
   } by {

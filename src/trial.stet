@@ -12,9 +12,14 @@ pub data Visit { minute: Minute, ticket: Ticket, next_booked: Hour }
 
 pub fn Visit.arrival(self) -> Container { Container { ticket: @ticket, booked: @next_booked } }
 
-// `opening` has the booked hour of each container that the bay starts with, by ticket.
-pub data Trial { opening: List<Hour>, visits: List<Visit>, warm_up_days: Size }
-  where every visit in visits { visit.ticket < opening.size }
+// `opening` has the booked hour of each container that the bay starts with, by ticket. The days
+// that count come after the warm-up, in two parts.
+pub data Trial {
+  opening: List<Hour>,
+  visits: List<Visit>,
+  warm_up_days: Size,
+  first_part_days: Size,
+} where every visit in visits { visit.ticket < opening.size }
 
 pub spec fn Trial.is_in_order(self) -> Bool {
   every b in 0..@visits.size {
@@ -30,9 +35,19 @@ pub fn Trial.day_of(self, visit: Visit) -> Int {
 // The pickups that come after the warm-up.
 pub fn Trial.pickups(self) -> Int { @visits.count(visit => @day_of(visit) >= 1) }
 
+// The pickups of the second part, which are the last of a trial that's in order.
+pub fn Trial.second_part_pickups(self) -> Size {
+  @visits.size - @visits.partition_point(visit => @day_of(visit) <= @first_part_days)
+}
+
 // What a trial cost under one rule. The worst day is the first that had the most extra moves, or 0
 // if none had any.
-pub data Outcome { extra_moves: Int = 0, worst_day: Int = 0, worst_day_moves: Int = 0 }
+pub data Outcome {
+  extra_moves: Int = 0,
+  second_part_moves: Int = 0,
+  worst_day: Int = 0,
+  worst_day_moves: Int = 0,
+}
 
 // The part of an outcome that the lanes count. Only a replay needs to know which day was the worst.
 pub data Cost { extra_moves: Int = 0, worst_day_moves: Int = 0 }
