@@ -245,13 +245,19 @@ simd fn Drawn.draw(
 }
 
 // Replaces each of the sorted arrivals by its step, and marks the days. Returns each lane's number
-// of steps and of pickups.
-simd fn Drawn.put_in_order(edit self, warm_up_days: Size) -> (Row, Row) {
+// of steps, of pickups, and of pickups in the second part.
+simd fn Drawn.put_in_order(
+  edit self,
+  warm_up_days: Size,
+  first_part_days: Size,
+) -> (Row, Row, Row) {
   simd512.enable()
   simd.enable_gathers()
   (warm_up, last_place) = (u32(warm_up_days), u32(@arrivals.size - 1))
+  first_part = u32(first_part_days)
   var step_count: Row = [0; lane_count]
   var pickups: Row = [0; lane_count]
+  var second_part: Row = [0; lane_count]
   var next_day: Row = [0; lane_count]
   for edit row in reverse @arrivals {
     var place = [i32(0); lane_count], step: Row = [0; lane_count]
@@ -268,10 +274,11 @@ simd fn Drawn.put_in_order(edit self, warm_up_days: Size) -> (Row, Row) {
       next_day[k] = day
       step_count[k] = if is_step { step_count[k] +% 1 } else { step_count[k] }
       pickups[k] = if day > 0 { pickups[k] +% 1 } else { pickups[k] }
+      second_part[k] = if day > first_part { second_part[k] +% 1 } else { second_part[k] }
     }
   }
 
-  (step_count, pickups)
+  (step_count, pickups, second_part)
 }
 
 // Adds the trials that can be drawn in lanes, and returns the numbers of the rest.
@@ -291,14 +298,21 @@ fn add_in_lanes(
   for done in 0..count by lane_count {
     failed = drawn.draw(traffic, stays, first + done, containers, tape.tie_bits)
     row_sort.sort(edit drawn.arrivals)
-    (steps, pickups) = drawn.put_in_order(traffic.warm_up_days())
+    (steps, pickups, second_part) =
+      drawn.put_in_order(traffic.warm_up_days(), traffic.first_part_days())
     var columns = List<Column>()
     for lane in 0..min(lane_count, count - done) {
       number = first + done + lane
       if has(failed, lane) {
         left_out.push(number)
       } else {
-        columns.push(Column { lane, number, steps: steps[lane], pickups: pickups[lane] })
+        columns.push(Column {
+          lane,
+          number,
+          steps: steps[lane],
+          pickups: pickups[lane],
+          second_part_pickups: second_part[lane],
+        })
       }
     }
 

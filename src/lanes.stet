@@ -370,8 +370,8 @@ simd fn run<W: Word, C: Word, tiers, n>(
     left: moves_by_track(game, tape),
   }
 
-  spec var progress = range_list(0, n)
-    .map(_ => Progress { game, tape, track: Track { number: 0, start: 0, steps: 0, pickups: 0 } })
+  spec no_track = Track { number: 0, start: 0, steps: 0, pickups: 0, second_part_pickups: 0 }
+  spec var progress = range_list(0, n).map(_ => Progress { game, tape, track: no_track })
   while finished < costs.size {
     invariant free != 0
       and begun >= 0

@@ -37,7 +37,10 @@ pub fn Width.trial_ends(self) -> u32 { @key_mask + @mark() }
 pub const max_narrow_steps = 4096
 
 // Where a trial's steps are, and what a tally needs to know of it.
-pub data Track { number: Int, start: Size, steps: Size, pickups: Int }
+pub data Track { number: Int, start: Size, steps: Size, pickups: Int, second_part_pickups: Size }
+
+// How many steps come before the second part.
+pub fn Track.split(self) -> Int { @steps - @second_part_pickups }
 
 fn Track.is_apart_from(self, other: Track) -> Bool {
   @start + @steps < other.start or other.start + other.steps < @start
@@ -157,7 +160,14 @@ pub fn Tape.add(edit self, number: Int, trial: Trial) -> Bool {
   keys = @keys(trial) else return false
   @words.truncate(@words.size - @width.words_per_step)
   start = @words.size / @width.words_per_step
-  @tracks.push(Track { number, start, steps: keys.size, pickups: trial.pickups() })
+  @tracks.push(Track {
+    number,
+    start,
+    steps: keys.size,
+    pickups: trial.pickups(),
+    second_part_pickups: trial.second_part_pickups(),
+  })
+
   @most_containers = max(@most_containers, trial.opening.size)
   var by_ticket = copy keys[..trial.opening.size], day = 0
   for at, key in keys {
@@ -187,7 +197,7 @@ pub fn Tape.add(edit self, number: Int, trial: Trial) -> Bool {
 }
 
 // A trial whose narrow steps run down one lane of some rows.
-pub data Column { lane: Size, number: Int, steps: Size, pickups: Int }
+pub data Column { lane: Size, number: Int, steps: Size, pickups: Int, second_part_pickups: Size }
 
 pub simd fn Tape.add_columns(edit self, rows: [Row], columns: [Column], containers: Size) {
   require @width is :narrow
@@ -203,6 +213,7 @@ pub simd fn Tape.add_columns(edit self, rows: [Row], columns: [Column], containe
       start,
       steps: column.steps,
       pickups: column.pickups,
+      second_part_pickups: column.second_part_pickups,
     })
 
     (at[column.lane], end[column.lane]) = (i32(start), i32(start + column.steps))

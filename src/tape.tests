@@ -13,7 +13,8 @@ test "a narrow tape numbers each hour's bookings, and marks the days that count"
 
   var tape = Tape.narrow(0x7ff, 100)
   expect tape.add(7, Trial { opening: [3, 3], visits, warm_up_days: 1, first_part_days: 1 })
-  expect tape.tracks == [Track { number: 7, start: 0, steps: 5, pickups: 2 }]
+  expect tape.tracks
+    == [Track { number: 7, start: 0, steps: 5, pickups: 2, second_part_pickups: 0 }]
   expect packed_steps(tape) == [
     (0x8000, 0x30),
     (0x8000, 0x31),
@@ -22,6 +23,14 @@ test "a narrow tape numbers each hour's bookings, and marks the days that count"
     (0x30, 0x201),
     (0x8000, 0xffff),
   ]
+}
+
+test "a track is split by the day of each pickup, even where days pass with none" {
+  visits = [0, 1, 4, 4, 9].map(day => Visit { minute: day * 1440, ticket: 0, next_booked: 9 })
+  (first_part_days, split) = each((0, 2), (1, 3), (3, 3), (4, 5), (8, 5), (9, 6))
+  var tape = each(Tape.narrow(100, 100), Tape.wide())
+  expect tape.add(0, Trial { opening: [3], visits, warm_up_days: 1, first_part_days })
+  expect tape.tracks[0].split() == split
 }
 
 test "a narrow tape refuses a trial with too many ties or steps, and a wide one takes it" {
@@ -53,7 +62,15 @@ fn Tape.set_step(edit self, at: Size, leaving: u32, arriving: u32) {
   }
 }
 
-type Fault = absent_leaves | leaves_twice | shared_key | early_end | no_end | too_many | no_steps
+type Fault =
+  | absent_leaves
+  | leaves_twice
+  | shared_key
+  | early_end
+  | no_end
+  | too_many
+  | no_steps
+  | long_second_part
 
 test "the check passes a sound tape, and catches each kind of fault" {
   var tape = short_tape(each(Width.narrow, :wide))
@@ -67,6 +84,7 @@ test "the check passes a sound tape, and catches each kind of fault" {
     :no_end => tape.set_step(4, tape.width.mark(), 0)
     :too_many => tape.most_containers = 1
     :no_steps => tape.tracks[0].steps = 0
+    :long_second_part => tape.tracks[0].second_part_pickups = 5
   }
 
   expect not tape.passes_all()
@@ -88,6 +106,7 @@ test "a narrow track can't have more steps than 16 bits can count the moves of" 
   tape.words =
     List.filled_by(steps, at => u32(if at == 0 { 0x8000 } else { at - 1 }) | (u32(at) << 16))
   tape.words.extend([0xffff_8000, 0])
-  (tape.tracks, tape.most_containers) = ([Track { number: 0, start: 0, steps, pickups: 0 }], 1)
+  (tape.tracks, tape.most_containers) =
+    ([Track { number: 0, start: 0, steps, pickups: 0, second_part_pickups: 0 }], 1)
   expect tape.passes_all() == is_sound
 }

@@ -75,11 +75,13 @@ pub spec fn Tape.is_sound_track(self, track: Track) -> Bool {
 
   claim if result {
     0 < track.steps <= @width.max_steps
+      and track.split() >= 0
       and track.start + track.steps < max_tape_steps
       and @arriving(track.start + track.steps) == @width.trial_ends()
   }
 
   0 < track.steps <= @width.max_steps
+    and track.split() >= 0
     and track.start + track.steps < max_tape_steps
     and @arriving(track.start + track.steps) == @width.trial_ends()
     and @most_containers < 256
@@ -128,6 +130,8 @@ inline fn Tape.passes(self, track: Track, edit roster: Roster, width: Width) -> 
   if last != trial_ends or @most_containers >= 256 or key_mask >> @tie_bits > 32_767 {
     return false
   }
+
+  if track.split() < 0 { return false }
 
   roster.keys = [no_key; 256]
   words = @words[track.start * width.words_per_step..][..track.steps * width.words_per_step]
