@@ -90,9 +90,15 @@ inline fn Reader.advance(edit self, tape: Tape, reached: u64) {
 }
 
 // `per_move` is 0 until a lane's warm-up ends, and then 1.
-data Counts<C: Word, n> { per_move: [C; n], extra_moves: [C; n], today: [C; n], worst_day: [C; n] }
+data Counts<C: Word, n> {
+  per_move: [C; n],
+  extra_moves: [C; n],
+  second_part: [C; n],
+  today: [C; n],
+  worst_day: [C; n],
+}
 
-inline fn Counts.add(edit self, digging: u64, day_ends: u64) {
+inline fn Counts.add(edit self, digging: u64, in_second_part: u64, day_ends: u64) {
   // No count wraps while there's room for one more.
   claim every k in 0..n {
     was = (old self).of(k)
@@ -105,8 +111,14 @@ inline fn Counts.add(edit self, digging: u64, day_ends: u64) {
   }
 
   for k in 0..n {
-    (moves, today) = (@extra_moves[k], @today[k])
+    (moves, second_part, today) = (@extra_moves[k], @second_part[k], @today[k])
     @extra_moves[k] = if has(digging, k) { moves.plus(@per_move[k]) } else { moves }
+    @second_part[k] = if has(digging & in_second_part, k) {
+      second_part.plus(@per_move[k])
+    } else {
+      second_part
+    }
+
     so_far = if has(digging, k) { today.plus(@per_move[k]) } else { today }
     @worst_day[k] = max(@worst_day[k], so_far)
     @today[k] = if has(day_ends, k) { C.low_bits_of(0) } else { so_far }
@@ -115,7 +127,11 @@ inline fn Counts.add(edit self, digging: u64, day_ends: u64) {
 }
 
 inline fn Counts.cost(self, lane: Size) -> Cost {
-  Cost { extra_moves: @extra_moves[lane].number(), worst_day_moves: @worst_day[lane].number() }
+  Cost {
+    extra_moves: @extra_moves[lane].number(),
+    second_part_moves: @second_part[lane].number(),
+    worst_day_moves: @worst_day[lane].number(),
+  }
 }
 
 inline fn Counts.all_moves(self) -> Int {
@@ -131,6 +147,7 @@ type Lanes<W: Word, C: Word, tiers, n> {
   cranes: Cranes<W, n>,
   reader: Reader<W, n>,
   counts: Counts<C, n>,
+  split_at: [i32; n],  // The step of the tape at which each lane's second part begins.
   key_mask: W,
   trial_ends: W,
 }
@@ -155,9 +172,11 @@ inline fn new_lanes<W: Word, C: Word, tiers, n>(tape: Tape) -> Lanes<W, C, tiers
     counts: Counts {
       per_move: uncounted,
       extra_moves: uncounted,
+      second_part: uncounted,
       today: uncounted,
       worst_day: uncounted,
     },
+    split_at: [0; n],
     key_mask: W.low_bits_of(tape.width.key_mask),
     trial_ends: W.low_bits_of(tape.width.trial_ends()),
   }
@@ -174,20 +193,20 @@ inline fn Stack.empty_lane(edit self, weights: Weights<W>, lane: Size) {
   @height_score[lane] = weights.base
 }
 
-// Empties a lane's bay, and gives it the trial that begins at the step `start`.
+// Empties a lane's bay, and gives it a track's trial.
 inline fn Lanes.begin(
   edit self,
   count: StackCount,
   weights: Weights<W>,
   tape: Tape,
   lane: Size,
-  start: Size,
+  track: Track,
 ) {
   require lane < n
   proved require @are_set_up(tape) and weights.tape == tape and weights.game.shape.stacks == count
   claim @are_set_up(tape)
   claim every now: Progress {
-    if now.is_start(weights.game, tape, start) { @is_at(lane, weights, now) }
+    if now.is_start(weights.game, tape, track) { @is_at(lane, weights, now) }
   }
 
   // The other lanes go on as they were.
@@ -212,13 +231,16 @@ inline fn Lanes.begin(
   zero = C.modulo(0)
   (counts.per_move[lane], counts.extra_moves[lane]) = (zero, zero)
   (counts.today[lane], counts.worst_day[lane]) = (zero, zero)
+  counts.second_part[lane] = zero
+  start = track.start
+  @split_at[lane] = i32(start + track.split())
   @cranes.to[lane] = W.most
   edit reader = @reader
   (reader.wanted[lane], reader.arriving[lane]) = step_at<W>(tape, start)
   (reader.next_wanted[lane], reader.next_arriving[lane]) = step_at<W>(tape, start + 1)
   reader.next_at[lane] = i32(start + 1)
   prove every now: Progress {
-    if now.is_start(weights.game, tape, start) { @is_at(lane, weights, now) }
+    if now.is_start(weights.game, tape, track) { @is_at(lane, weights, now) }
   } by {
     begins_empty(now)
   }
@@ -297,7 +319,8 @@ inline fn Lanes.round(edit self, count: StackCount, weights: Weights<W>, tape: T
   @cranes = Cranes { holding, to }
   reached = lanes_where<n>(k => lifted[k] == wanted[k])
   day_ends = lanes_where<n>(k => has(reached, k) & (arriving[k] > key_mask))
-  @counts.add(lanes_where<n>(k => lifted[k] != wanted[k]), day_ends)
+  in_second_part = lanes_where<n>(k => @reader.next_at[k] > @split_at[k])
+  @counts.add(lanes_where<n>(k => lifted[k] != wanted[k]), in_second_part, day_ends)
   @reader.advance(tape, reached)
   ended = lanes_where<n>(k => @reader.arriving[k] == trial_ends)
   prove every k in 0..n {
@@ -400,9 +423,9 @@ simd fn run<W: Word, C: Word, tiers, n>(
     // spares every round a test for idle lanes.
     playing[lane] = begun
     track = tape.tracks[if begun < costs.size { begun } else { 0 }]
-    lanes.begin(count, weights, tape, lane, track.start)
+    lanes.begin(count, weights, tape, lane, track)
     spec progress = progress.with_item_at(lane, Progress { game, tape, track })
-    prove progress[lane].is_start(game, tape, track.start)
+    prove progress[lane].is_start(game, tape, track)
     begun += 1
     free = masks.clear_first_set_bit(free)
     while free == 0 {

@@ -64,8 +64,8 @@ fn bays_by_round<W: Word, C: Word, tiers, n>(
   var free = lanes_where<n>(_ => true)
   while ended.count_ones() < trials.size {
     for lane in 0..n {
-      start = tape.tracks[lane % trials.size].start
-      if has(free, lane) { lanes.begin(count, weights, tape, lane, start) }
+      track = tape.tracks[lane % trials.size]
+      if has(free, lane) { lanes.begin(count, weights, tape, lane, track) }
     }
 
     free = lanes.round(count, weights, tape)

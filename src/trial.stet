@@ -50,8 +50,12 @@ pub data Outcome {
 }
 
 // The part of an outcome that the lanes count. Only a replay needs to know which day was the worst.
-pub data Cost { extra_moves: Int = 0, worst_day_moves: Int = 0 }
+pub data Cost { extra_moves: Int = 0, second_part_moves: Int = 0, worst_day_moves: Int = 0 }
 
 pub fn Outcome.cost(self) -> Cost {
-  Cost { extra_moves: @extra_moves, worst_day_moves: @worst_day_moves }
+  Cost {
+    extra_moves: @extra_moves,
+    second_part_moves: @second_part_moves,
+    worst_day_moves: @worst_day_moves,
+  }
 }

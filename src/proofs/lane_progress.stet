@@ -375,8 +375,8 @@ spec fn Lanes.is_at(self, k: Int, weights: Weights<W>, now: Progress) -> Bool {
     and @counts.show(k, now.count())
 }
 
-spec fn Progress.is_start(self, game: Game, tape: Tape, start: Int) -> Bool {
-  self == Progress { game, tape, track: @track } and @track.start == start and @is_valid()
+spec fn Progress.is_start(self, game: Game, tape: Tape, track: Track) -> Bool {
+  self == Progress { game, tape, track } and @is_valid()
 }
 
 spec fn Stack.is_empty_in(self, k: Int, weights: Weights<W>) -> Bool {
