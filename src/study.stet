@@ -47,7 +47,7 @@ fn Study.charge(self, tape: Tape, rule: Rule, edit total: Tally) {
         + lanes.moves_by_track(Game { shape: @shape, rule }, tape)[..at].sum()
 
     track = tape.tracks[at]
-    total.add(Tally.of(track.number, track.pickups, cost))
+    total.add(Tally.of(track.number, track.pickups, track.second_part_pickups, cost))
   }
 }
 

@@ -14,7 +14,9 @@ fn plain_tally(study: Study, level: Level, rule: Rule) -> Tally {
   var tally = Tally {}
   for number in 0..study.trials {
     trial = study.traffic.trial(number, level.containers)
-    tally.add(Tally.of(number, trial.pickups(), crane.play(study.shape, rule, trial).cost()))
+    second_part = trial.visits.count(visit => trial.day_of(visit) * 2 > study.traffic.days)
+    cost = crane.play(study.shape, rule, trial).cost()
+    tally.add(Tally.of(number, trial.pickups(), second_part, cost))
   }
 
   tally
@@ -34,7 +36,8 @@ test "the totals are those of the plain simulation, whether or not the last batc
     for number in study.first_trial..study.first_trial + study.trials {
       trial = study.traffic.trial(number, 8)
       pickups = trial.visits.count(visit => visit.minute >= 1440)
-      tally.add(Tally.of(number, pickups, crane.play(study.shape, rule, trial).cost()))
+      second_part = trial.visits.count(visit => visit.minute >= 2880)
+      tally.add(Tally.of(number, pickups, second_part, crane.play(study.shape, rule, trial).cost()))
     }
 
     tally
@@ -77,6 +80,26 @@ test "a batch that's too long for one wide tape counts each trial once" {
   expect wide.words.size > long_tape_words
   study.play_batch(level, 0, study.trials, [rule], edit totals)
   expect totals[0] == plain_tally(study, level, rule)
+}
+
+// Most days have no truck here, and a tape doesn't mark those.
+test "what the second part leaves is what the trials cost if they stop after the first" {
+  (days, first_part_days) = each((1, 0), (2, 1), (21, 10), (365, 182))
+  stays = Stays.read("20d-40d") else panic("refused")
+  traffic = Traffic { stays, spread: Span { hours: 2 }, missed: 5, days, seed: 1 }
+  study = Study { ..study_of(20), traffic }
+  stopped = List.filled_by(study.trials, number => {
+    var trial = traffic.trial(number, two_thirds.containers)
+    trial.visits.retain(visit => visit.minute < (40 + first_part_days) * 1440)
+    trial
+  })
+
+  rules = built_in.map(entry => entry.rule)
+  for at, tally in study.tallies(two_thirds, rules) {
+    expect tally.pickups - tally.second_part_pickups == stopped.sum(trial => trial.pickups())
+    expect tally.extra_moves - tally.second_part_moves
+      == stopped.sum(trial => crane.play(study.shape, rules[at], trial).extra_moves)
+  }
 }
 
 test "fewer moves rank higher, and a tie shares a rank" {

@@ -14,19 +14,25 @@ pub data Tally {
   extra_moves: Int = 0,
   worst: BadDay? = none,  // The lowest trial with the worst day, or none if none had digging.
 
+  // How many of those were in the second part of the days. The rest were in the first.
+  second_part_pickups: Int = 0,
+  second_part_moves: Int = 0,
+
   // These three give the uncertainty.
   pickups_squared: i128 = 0,
   moves_squared: i128 = 0,
   pickups_by_moves: i128 = 0,
 }
 
-pub fn Tally.of(trial: Int, pickups: Int, cost: Cost) -> Tally {
+pub fn Tally.of(trial: Int, pickups: Int, second_part_pickups: Int, cost: Cost) -> Tally {
   worst = BadDay { trial, extra_moves: cost.worst_day_moves }
   Tally {
     trials: 1,
     pickups,
     extra_moves: cost.extra_moves,
     worst: if worst.extra_moves > 0 { worst } else { none },
+    second_part_pickups,
+    second_part_moves: cost.second_part_moves,
     pickups_squared: i128(pickups) * pickups,
     moves_squared: i128(cost.extra_moves) * cost.extra_moves,
     pickups_by_moves: i128(pickups) * cost.extra_moves,
@@ -40,6 +46,8 @@ pub fn Tally.add(edit self, other: Tally) {
   @pickups += other.pickups
   @extra_moves += other.extra_moves
   if other.worst is some(day) and day.is_worse_than(@worst) { @worst = day }
+  @second_part_pickups += other.second_part_pickups
+  @second_part_moves += other.second_part_moves
   @pickups_squared += other.pickups_squared
   @moves_squared += other.moves_squared
   @pickups_by_moves += other.pickups_by_moves

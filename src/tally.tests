@@ -2,7 +2,7 @@
 fn tally_of(trials: [(Int, Int)]) -> Tally {
   var tally = Tally {}
   for number, (pickups, moves) in trials {
-    tally.add(Tally.of(number, pickups, Cost { extra_moves: moves, worst_day_moves: moves }))
+    tally.add(Tally.of(number, pickups, 0, Cost { extra_moves: moves, worst_day_moves: moves }))
   }
 
   tally
@@ -15,7 +15,10 @@ test "the worst day is the first with the most moves" {
 
 test "the worst day is the same whichever order the trials are added in" {
   var tally = Tally {}
-  for number in [7, 3, 5] { tally.add(Tally.of(number, 5, Cost { worst_day_moves: 4 })) }
+  for number in [7, 3, 5] {
+    tally.add(Tally.of(number, 5, 0, Cost { worst_day_moves: 4 }))
+  }
+
   expect tally.worst?.trial == 3
 }
 
