@@ -53,9 +53,30 @@ pub fn Tally.add(edit self, other: Tally) {
   @pickups_by_moves += other.pickups_by_moves
 }
 
+// What was counted over some of the days.
+pub data Period { pickups: Int, extra_moves: Int }
+
 // Extra moves per pickup, or none if there were no pickups.
-pub fn Tally.rate(self) -> F64? {
+pub fn Period.rate(self) -> F64? {
   if @pickups == 0 { none } else { F64(@extra_moves) / F64(@pickups) }
+}
+
+pub fn Tally.rate(self) -> F64? {
+  Period { pickups: @pickups, extra_moves: @extra_moves }.rate()
+}
+
+// The first part of the counted days, and the second.
+pub fn Tally.parts(self) -> (Period, Period) {
+  claim result.0.pickups + result.1.pickups == @pickups
+  claim result.0.extra_moves + result.1.extra_moves == @extra_moves
+
+  second = Period { pickups: @second_part_pickups, extra_moves: @second_part_moves }
+  first = Period {
+    pickups: @pickups - second.pickups,
+    extra_moves: @extra_moves - second.extra_moves,
+  }
+
+  (first, second)
 }
 
 // Half the width of the rate's 95% confidence interval. Pickups in one trial affect each other, so
