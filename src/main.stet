@@ -22,7 +22,7 @@ fn run(options: Options) {
   Console.print(report.heading(study, entries))
   for at, level in levels {
     ranking = study.rank(level, entries)
-    Console.print(report.table(ranking))
+    Console.print(report.table(ranking) + report.warning(ranking, study.traffic))
     if at == levels.size - 1 {
       Console.print(replay.worst_day(study, level, options.replayed(ranking)).trim_end())
     }

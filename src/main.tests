@@ -126,6 +126,52 @@ test "a study with no pickups has no rates" with scenarios {
   })
 }
 
+const one_stay = "--stays 7d --spread 2h --missed 0 --fullness 60 --days 21 --seed 3"
+
+fn warnings(options: Str) -> List<Text> {
+  result = run_command(options)
+  expect result.exit_code == 0
+  result.stdout.lines().filter(line => line.starts_with("Not settled")).map(line => "{line}")
+}
+
+test "a level that hasn't settled gets a line under its table, from 30 trials on" with scenarios {
+  expected = """
+       6  leftmost             2,552            157.5  7.8         18
+    Not settled: cautious goes from 61.7 to 70.0 per 100 pickups after day 10. Try --days 365.
+
+    The worst day
+    """
+
+  with_tool(() => {
+    expect run_command("{one_stay} --trials 30").stdout.contains(expected)
+    expect warnings("{one_stay} --trials 29").is_empty()
+  })
+}
+
+test "a warning's rates are those of the plain simulation, a truck at a time" with scenarios {
+  stays = Stays.read("7d") else panic("refused")
+  traffic = Traffic { stays, spread: Span { hours: 2 }, missed: 0, days: 21, seed: 3 }
+  cautious = built_in[5].rule
+  var moves = [0, 0], pickups = [0, 0]
+  for number in 0..30 {
+    trial = traffic.trial(number, 18)
+    var bay = crane.bay_after(Shape { stacks: 6, tiers: 5 }, cautious, trial, 0)
+    for visit in trial.visits {
+      service = crane.serve(edit bay, cautious, visit.ticket, visit.arrival())
+      if visit.minute < 7 * 1440 { continue }
+      which = Int(visit.minute >= (7 + 10) * 1440)
+      moves[which] += service.shifts.size
+      pickups[which] += 1
+    }
+  }
+
+  rates = [0, 1].map(which => (100.0 * F64(moves[which]) / F64(pickups[which])).to_fixed(1))
+  with_tool(() => {
+    expect warnings("{one_stay} --trials 30")[0]
+      .contains("cautious goes from {rates[0]} to {rates[1]} ")
+  })
+}
+
 fn refusal(message: Str) -> CommandResult {
   CommandResult { exit_code: 2, stderr: "stacktrials: {message}\n" }
 }

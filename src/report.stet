@@ -1,8 +1,10 @@
 // Words the rankings.
 import unicode
+import ./drift
 import ./rule { NamedRule }
 import ./study { Ranking, Standing, Study }
 import ./terms
+import ./traffic { Traffic, max_days }
 
 pub fn heading(study: Study, entries: [NamedRule]) -> Text {
   (shape, traffic) = (study.shape, study.traffic)
@@ -47,4 +49,14 @@ pub fn table(ranking: Ranking) -> Text {
   rows.append(ranking.standings.map(row))
   "{level.percent}% full: {counted(level.containers, "container")}, {counted(pickups, "pickup")}\n"
     + unicode.format_table(rows, [:right, :left, :right, :right, :right, :right])
+}
+
+// Returns the line that goes under a level's table, or nothing if no rule drifts there.
+pub fn warning(ranking: Ranking, traffic: Traffic) -> Text {
+  standing = drift.largest(ranking) else return ""
+  (first, second) = standing.tally.parts()
+  rates = "from {per_hundred(first.rate())} to {per_hundred(second.rate())} per 100 pickups"
+  day = traffic.first_part_days()
+  advice = if traffic.days < max_days { " Try --days {max_days}." } else { "" }
+  "Not settled: {standing.entry.name} goes {rates} after day {day}.{advice}\n"
 }

@@ -10,7 +10,8 @@ part proofs/traffic
 pub type Percent = Int where 0 <= it <= 100
 
 // The warm-up, these days and one more stay have to fit in an Hour.
-pub type DayCount = Int where 1 <= it <= 365
+pub const max_days = 365
+pub type DayCount = Int where 1 <= it <= max_days
 
 pub data Traffic {
   stays: Stays,
