@@ -135,6 +135,7 @@ pub fn play(shape: Shape, rule: Rule, trial: Trial) -> Outcome {
 
     invariant bay.shape == shape and bay.stacks == game.stacks(steps, trial.opening.size + at)
     invariant if is_in_order { moves_by_day.values().sum() == count.extra_moves }
+    invariant if is_in_order { second_part_moves == count.second_part }
     invariant if is_in_order {
       every _, moves in moves_by_day { 0 <= moves <= count.worst_day }
     }

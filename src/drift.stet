@@ -21,6 +21,12 @@ fn drifts(tally: Tally) -> Bool {
       and tally.second_part_pickups != tally.pickups
   }
 
+  // Nobody is warned of a rule that ends at the rate that the table gives it.
+  claim if tally.second_part_moves * tally.pickups
+      == tally.extra_moves * tally.second_part_pickups {
+    not result
+  }
+
   uncertainty = tally.uncertainty() else return false
   (first, second) = tally.parts()
   if first.pickups == 0 or second.pickups == 0 { return false }
@@ -30,6 +36,15 @@ fn drifts(tally: Tally) -> Bool {
 
 // Of the rules that drift, returns the first of those whose rates differ most.
 pub fn largest(ranking: Ranking) -> Standing? {
+  claim if result is some(named) { drifts(named.tally) and ranking.standings.has(named) }
+
+  // No drift goes without a warning, or is passed over for a smaller one.
+  claim every each in ranking.standings {
+    if drifts(each.tally) {
+      result is some(named) and gap(named.tally) >= gap(each.tally)
+    }
+  }
+
   drifting = ranking.standings.filter(standing => drifts(standing.tally))
   drifting.max_by(standing => gap(standing.tally))
 }

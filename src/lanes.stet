@@ -102,9 +102,10 @@ inline fn Counts.add(edit self, digging: u64, in_second_part: u64, day_ends: u64
   // No count wraps while there's room for one more.
   claim every k in 0..n {
     was = (old self).of(k)
-    count = was.plus(Int(has(digging, k)))
+    count = was.plus(Int(has(digging, k)), has(in_second_part, k))
     if (old self).show(k, was)
         and was.today <= was.worst_day <= was.extra_moves
+        and was.second_part <= was.extra_moves
         and count.extra_moves <= C.most.number() {
       @show(k, if has(day_ends, k) { count.next_day() } else { count })
     }
@@ -346,6 +347,7 @@ inline fn Lanes.round(edit self, count: StackCount, weights: Weights<W>, tape: T
     prove plan.places(holding[k], count, weights)
     prove is_stack(to[k], weights.game.destination(plan.lift))
     prove @bays.will_show(k, count, weights, @cranes, next.piles())
+    prove has(in_second_part, k) == now.in_second_part()
     prove @counts.show(k, next.count())
     prove @reader.is_at(k, tape, next.at())
   }

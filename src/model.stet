@@ -103,12 +103,14 @@ pub spec fn Game.served(self, stacks: Stacks, arrival: Container) -> Stacks {
 }
 
 // A container arrives, once any that had its ticket has left. A day that counts may begin after it.
-pub spec data Step { arrival: Container, day_ends: Bool }
+pub spec data Step { arrival: Container, day_ends: Bool, in_second_part: Bool }
 
 // The two differ in nothing but their bookings.
 pub spec fn have_same_trucks(a: [Step], b: [Step]) -> Bool {
   a.size == b.size and every at, step in a {
-    step.arrival.ticket == b[at].arrival.ticket and step.day_ends == b[at].day_ends
+    step.arrival.ticket == b[at].arrival.ticket
+      and step.day_ends == b[at].day_ends
+      and step.in_second_part == b[at].in_second_part
   }
 }
 
@@ -122,14 +124,22 @@ pub spec fn Game.stacks(self, steps: [Step], done: Int) -> Stacks {
 pub spec data Count {
   is_counting: Bool = false,
   extra_moves: Int = 0,
+  second_part: Int = 0,  // Those of the extra moves that were for the second part's trucks.
   today: Int = 0,
   worst_day: Int = 0,
 }
 
-pub spec fn Count.plus(self, moves: Int) -> Count {
+pub spec fn Count.plus(self, moves: Int, in_second_part: Bool) -> Count {
   if not @is_counting { return self }
   today = @today + moves
-  Count { ..self, extra_moves: @extra_moves + moves, today, worst_day: max(@worst_day, today) }
+  second_part = @second_part + if in_second_part { moves } else { 0 }
+  Count {
+    ..self,
+    extra_moves: @extra_moves + moves,
+    second_part,
+    today,
+    worst_day: max(@worst_day, today),
+  }
 }
 
 pub spec fn Count.next_day(self) -> Count { Count { ..self, is_counting: true, today: 0 } }
@@ -137,10 +147,12 @@ pub spec fn Count.next_day(self) -> Count { Count { ..self, is_counting: true, t
 // The count after the first `done` steps.
 pub spec fn Game.count(self, steps: [Step], done: Int) -> Count {
   claim 0 <= result.today <= result.worst_day <= result.extra_moves
+  claim 0 <= result.second_part <= result.extra_moves
 
   if done <= 0 or done > steps.size { return Count {} }
   step = steps[done - 1]
-  count = @count(steps, done - 1).plus(spot_of(@stacks(steps, done - 1), step.arrival.ticket).depth)
+  moves = spot_of(@stacks(steps, done - 1), step.arrival.ticket).depth
+  count = @count(steps, done - 1).plus(moves, step.in_second_part)
   if step.day_ends { count.next_day() } else { count }
 }
 
@@ -148,7 +160,9 @@ pub spec fn Game.extra_moves(self, steps: [Step]) -> Int { @count(steps, steps.s
 
 pub spec fn Game.costs(self, steps: [Step], cost: Cost) -> Bool {
   count = @count(steps, steps.size)
-  cost.extra_moves == count.extra_moves and cost.worst_day_moves == count.worst_day
+  cost.extra_moves == count.extra_moves
+    and cost.second_part_moves == count.second_part
+    and cost.worst_day_moves == count.worst_day
 }
 
 // The day of a trial's step, which is 0 in the warm-up.
@@ -166,13 +180,14 @@ pub spec fn arrival_at(trial: Trial, at: Int) -> Container {
 }
 
 // A trial's opening containers, and then its visits. All that's left of the trucks' real times is
-// their order, and where the days end.
+// their order, and where the days and the first part end.
 pub spec fn steps_of(trial: Trial) -> [Step] {
   require trial.opening.size <= 256
 
   range_list(0, trial.opening.size + trial.visits.size).map(at => Step {
     arrival: arrival_at(trial, at),
     day_ends: day_at(trial, at + 1) > day_at(trial, at),
+    in_second_part: day_at(trial, at) > trial.first_part_days,
   })
 }
 

@@ -54,7 +54,7 @@ pub fn Tally.add(edit self, other: Tally) {
 }
 
 // What was counted over some of the days.
-pub data Period { pickups: Int, extra_moves: Int }
+pub data Period { pickups: Size, extra_moves: Size }
 
 // Extra moves per pickup, or none if there were no pickups.
 pub fn Period.rate(self) -> F64? {

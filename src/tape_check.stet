@@ -43,6 +43,7 @@ pub spec fn Tape.steps(self, track: Track) -> [Step] {
       booked: min(@key(track.start + at) >> @tie_bits, 32_767),
     },
     day_ends: @arriving(track.start + at) > @width.key_mask,
+    in_second_part: at >= track.split(),
   })
 }
 

@@ -37,6 +37,13 @@ pub fn Trial.pickups(self) -> Int { @visits.count(visit => @day_of(visit) >= 1) 
 
 // The pickups of the second part, which are the last of a trial that's in order.
 pub fn Trial.second_part_pickups(self) -> Size {
+  claim result <= @visits.size
+  claim if @is_in_order() {
+    every at, visit in @visits {
+      (@day_of(visit) > @first_part_days) == (at >= @visits.size - result)
+    }
+  }
+
   @visits.size - @visits.partition_point(visit => @day_of(visit) <= @first_part_days)
 }
 

@@ -23,6 +23,7 @@ spec fn Progress.is_valid(self) -> Bool {
 
 spec fn Progress.is_over(self) -> Bool { @done == @track.steps }
 spec fn Progress.is_digging(self) -> Bool { @moves < @depth() }
+spec fn Progress.in_second_part(self) -> Bool { @done >= @track.split() }
 
 spec fn Progress.next(self) -> Progress {
   if @is_digging() {
@@ -35,7 +36,7 @@ spec fn Progress.next(self) -> Progress {
 spec fn Progress.count(self) -> Count {
   opaque
 
-  @game.count(@steps(), @done).plus(@moves)
+  @game.count(@steps(), @done).plus(@moves, @in_second_part())
 }
 
 spec fn Progress.stacks(self) -> Stacks {
@@ -279,7 +280,7 @@ proof fn count_is_bounded(now: Progress) {
     <= count.worst_day
     <= count.extra_moves
     <= now.game.extra_moves(now.steps())
-  claim count.extra_moves <= 9 * now.track.steps
+  claim 0 <= count.second_part <= count.extra_moves <= 9 * now.track.steps
   claim not now.is_over() or count == now.game.count(now.steps(), now.track.steps)
 
   tape.has_its_tickets(now.tape, now.track, now.game.shape.capacity())
@@ -301,7 +302,7 @@ proof fn progress_goes_on(now: Progress) {
   claim next.is_over() == (next.tape.arriving(next.at()) == now.tape.width.trial_ends())
   claim next.count()
     == if now.is_digging() {
-      now.count().plus(1)
+      now.count().plus(1, now.in_second_part())
     } else if arriving > now.tape.width.key_mask {
       now.count().next_day()
     } else {
@@ -331,6 +332,7 @@ spec fn Counts.of(self, k: Int) -> Count {
   Count {
     is_counting: @per_move[k].number() == 1,
     extra_moves: @extra_moves[k].number(),
+    second_part: @second_part[k].number(),
     today: @today[k].number(),
     worst_day: @worst_day[k].number(),
   }
@@ -372,6 +374,7 @@ spec fn Lanes.is_at(self, k: Int, weights: Weights<W>, now: Progress) -> Bool {
     and now.tape == weights.tape
     and @bays.will_show(k, now.game.shape.stacks, weights, @cranes, now.piles())
     and @reader.is_at(k, now.tape, now.at())
+    and @split_at[k] == now.track.start + now.track.split()
     and @counts.show(k, now.count())
 }
 

@@ -89,6 +89,10 @@ proof fn keys_are_held(tape: Tape, trial: Trial, keys: [u32], track: Track, done
 
 proof fn track_holds_the_trial(tape: Tape, trial: Trial, keys: [u32], track: Track) {
   require tape.has_steps(trial, keys, track)
+  require every at in 0..keys.size {
+    (at >= track.split()) == (day_at(trial, at) > trial.first_part_days)
+  }
+
   claim tape.steps(track) == steps_of(trial)
 
   unfold tape.steps(track)

@@ -90,6 +90,7 @@ pub proof fn step_is_read(tape: Tape, track: Track, at: Int) {
   claim step.arrival.ticket == ticket and ticket <= keys.size and ticket < tape.most_containers
   claim step.arrival.booked == tape.key(track.start + at) >> tape.tie_bits
   claim step.day_ends == (tape.arriving(track.start + at) > tape.width.key_mask)
+  claim step.in_second_part == (at >= track.split())
   claim tape.leaving(track.start + at)
     == if ticket < keys.size { keys[ticket] } else { tape.width.mark() }
   claim tape.arriving(track.start + at) < tape.width.trial_ends()
