@@ -37,14 +37,28 @@ pub spec fn Study.moves(self, rule: Rule, tape: Tape) -> Int {
   lanes.moves_by_track(Game { shape: @shape, rule }, tape).sum()
 }
 
+// Each track's extra moves in the second part, in the model.
+spec fn second_parts(game: Game, tape: Tape) -> [Int] {
+  tape.tracks.map(track => game.count(tape.steps(track), track.steps).second_part)
+}
+
+// A total has gone up by the model's moves on a tape, in all and in the second part.
+spec fn Study.has_charged(self, rule: Rule, tape: Tape, before: Tally, after: Tally) -> Bool {
+  after.extra_moves == before.extra_moves + @moves(rule, tape)
+    and after.second_part_moves
+      == before.second_part_moves + second_parts(Game { shape: @shape, rule }, tape).sum()
+}
+
 fn Study.charge(self, tape: Tape, rule: Rule, edit total: Tally) {
   proved require tape.is_sound()
-  claim total.extra_moves == old total.extra_moves + @moves(rule, tape)
+  claim @has_charged(rule, tape, old total, total)
 
   for at, cost in lanes.play(tape, @shape, rule) {
     invariant total.extra_moves
       == old total.extra_moves
         + lanes.moves_by_track(Game { shape: @shape, rule }, tape)[..at].sum()
+    invariant total.second_part_moves
+      == old total.second_part_moves + second_parts(Game { shape: @shape, rule }, tape)[..at].sum()
 
     track = tape.tracks[at]
     total.add(Tally.of(track.number, track.pickups, track.second_part_pickups, cost))
@@ -55,9 +69,7 @@ fn Study.play(self, take tape: Tape, rules: [Rule], edit totals: [Tally]) {
   require totals.size == rules.size
 
   // Every rule is charged the model's moves for every track.
-  claim every at, rule in rules {
-    totals[at].extra_moves == (old totals)[at].extra_moves + @moves(rule, tape)
-  }
+  claim every at, rule in rules { @has_charged(rule, tape, (old totals)[at], totals[at]) }
 
   tape.put_longest_first()
   tape.check()
@@ -66,9 +78,11 @@ fn Study.play(self, take tape: Tape, rules: [Rule], edit totals: [Tally]) {
   // The rules that ignore bookings go last, since they play faster once the tape has none.
   for at, rule in rules {
     invariant every other, each in rules {
-      totals[other].extra_moves
-        == (old totals)[other].extra_moves
-          + if other < at and not scores.ignores_bookings(each) { @moves(each, drawn) } else { 0 }
+      if other < at and not scores.ignores_bookings(each) {
+        @has_charged(each, drawn, (old totals)[other], totals[other])
+      } else {
+        totals[other] == (old totals)[other]
+      }
     }
 
     if not scores.ignores_bookings(rule) { @charge(tape, rule, edit totals[at]) }
@@ -77,9 +91,11 @@ fn Study.play(self, take tape: Tape, rules: [Rule], edit totals: [Tally]) {
   tape.forget_bookings()
   for at, rule in rules {
     invariant every other, each in rules {
-      totals[other].extra_moves
-        == (old totals)[other].extra_moves
-          + if other < at or not scores.ignores_bookings(each) { @moves(each, drawn) } else { 0 }
+      if other < at or not scores.ignores_bookings(each) {
+        @has_charged(each, drawn, (old totals)[other], totals[other])
+      } else {
+        totals[other] == (old totals)[other]
+      }
     }
 
     if scores.ignores_bookings(rule) {
@@ -93,9 +109,10 @@ proof fn bookings_can_be_forgotten(game: Game, before: Tape, after: Tape) {
   require scores.ignores_bookings(game.rule) and after.tracks == before.tracks
   require every track in after.tracks { have_same_trucks(after.steps(track), before.steps(track)) }
   claim lanes.moves_by_track(game, after) == lanes.moves_by_track(game, before)
+  claim second_parts(game, after) == second_parts(game, before)
 
   prove every track in after.tracks {
-    game.extra_moves(after.steps(track)) == game.extra_moves(before.steps(track))
+    game.count(after.steps(track), track.steps) == game.count(before.steps(track), track.steps)
   } by {
     same_moves.heights_decide(game, game, after.steps(track), before.steps(track))
   }
