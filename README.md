@@ -31,9 +31,27 @@ Containers are numbered in the order of their bookings, so 1 is due first.
 An extra move takes a container off the one that a truck has come for. `+/-` is the 95% confidence
 interval of the rate beside it, and `worst day` is the most extra moves in one day of any trial.
 
+## When a level hasn't settled
+
 The rates are for the days that are played, after a warm-up of the longest stay. If the stays are
 nearly all the same, or a few are far longer than the rest, the bay may not have settled by then.
-`+/-` doesn't allow for that, and even the winner can change, so check with `--days 365`.
+`+/-` doesn't allow for that, and even the winner can change. So a level's table may be followed
+by a warning, as it is with `--stays 7d --spread 2h --missed 0 --fullness 80`:
+
+```text
+Not settled: lowest goes from 145.1 to 125.3 per 100 pickups after day 15. Try --days 365.
+```
+
+The counted days are split in two parts: half of `--days`, rounded down, and the rest. A rule
+*drifts* if its rates in the two, over all the trials, differ by more than 2 and also by more than
+four times its `+/-`. Of the rules that drift, the line names the one whose rates differ most, but
+it puts the whole ranking in doubt. Counting more days is the remedy: here nearest-time wins over 30
+days, and cautious over 365. The line can still appear with `--days 365`, without the advice. The
+exit code is 0 either way.
+
+The check compares only two parts, so it can miss a slow drift or a swing, and with few trials the
+line now and then appears by chance. A level isn't judged at all with fewer than 30 trials, or if
+either part has no pickups, as with `--days 1`.
 
 ## Options
 
@@ -122,25 +140,31 @@ return. They don't say that the program ends, or that it never stops at one of i
 
 **Proved, of how the counts are made:**
 - The plain simulation has the model's stacks after each truck. It has the model's extra moves, in
-  all and on the worst day.
-- The lanes give those same two counts for each trial on a tape that has passed the check below.
+  all, in the second part of the days and on the worst day.
+- The lanes give those same three counts for each trial on a tape that has passed the check below.
   That holds for every rule, bay and width of lane. So no score, due time or count is spoiled by
   wrapping, and every rule has a width that fits it.
 - Playing a rule that ignores bookings with small weights, on a tape of tickets, changes no count.
-- Each rule's total goes up by the model's extra moves for every trial on a tape.
+- Each rule's total goes up by the model's extra moves for every trial on a tape, in all and in the
+  second part. The first part has the rest of the moves and pickups, so none is in both or neither.
 - In a trial that's drawn singly, the span covers every two bookings that are in the bay together.
-  When it's packed on a tape, its track holds that trial.
+  When it's packed on a tape, its track holds that trial, and splits it after the same day.
 - Rules that `--tune` takes to be alike put the stacks in the same order, and have the same extra
   moves.
 - If no practice trial is crowded, none of `--tune`'s shortcuts changes a rule's count, and the tuned
   rule digs no more on the practice tape than any rule that it starts from. If even one is crowded,
   as with `--tune --days 180`, this is only tested, and the report doesn't say so.
 
+**Proved, of the warning:**
+- No rule is found to drift with fewer than 30 trials, with a part that has no pickups, or with the
+  same rate in both parts.
+- If any rules are found to drift, one of them is picked for the warning, and otherwise none is.
+
 **Checked on every run,** which stops with a panic if one fails:
 - Every tape, before it's played (src/tape_check.stet). What leaves was in the bay, no two
-  containers in a bay share a key, their bookings are within the span, and a trial has few enough
-  steps for its counts. It's proved that a tape which passes has all that the lanes rely on. This
-  takes about 4% of a large study's time.
+  containers in a bay share a key, their bookings are within the span, a trial has few enough
+  steps for its counts, and its second part lies within it. It's proved that a tape which passes has
+  all that the lanes rely on. This takes about 4% of a large study's time.
 - The sort of the trials that are drawn 16 at a time leaves each of them in order.
 - In the replayed trial, the plain simulation's worst day has as many extra moves as the lanes
   counted.
@@ -151,7 +175,9 @@ return. They don't say that the program ends, or that it never stops at one of i
   elsewhere could give other trials that pass the check, though every rule would still meet the same
   ones.
 - Each trial is put on a tape once and stays there, and the totals of the tapes are added up. The
-  same goes for the pickups, the `+/-`, and which day of which trial was the worst.
+  same goes for the pickups of each part, the `+/-`, and which day of which trial was the worst.
+- The first part is half of the days, and the trials that are drawn 16 at a time are split there.
+- How far apart a rule's two rates are, the two limits on that, and which rule is named in a tie.
 - The model's score is the one in the table of weights above.
 - `--tune` practices at every level, starts from your rules too, and finds the rule that a search
   with no shortcuts finds.
