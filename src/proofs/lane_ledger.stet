@@ -131,7 +131,6 @@ proof fn lane_is_finished<W: Word, C: Word, tiers, n>(
   }
 
   prove lane < begun and lanes.is_at(lane, weights, progress[lane])
-  count_is_bounded(progress[lane])
   prove every each in ledger.left { each >= 0 }
 }
 

@@ -250,6 +250,8 @@ proof fn timing_is_exact<W: Word>(
   prove flat + seen.hours * rate == rule.weighed(seen) - weights.lowest
   if weights.needs_high_word {
     prove flat == weights.in_low_word().weighed(seen) - weights.lowest
+
+    // The two words together hold the whole product of the hours and their weight.
     products_are_whole(hours, per_hour, seen.hours, rate)
   }
 }

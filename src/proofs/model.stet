@@ -12,9 +12,7 @@ pub proof fn is_found(stacks: Stacks, at: Int, tier: Int) {
     == Spot { stack: at, depth: stacks[at].size - 1 - tier }
 
   ticket = stacks[at][tier].ticket
-  spot = spot_of(stacks, ticket)
   prove holders_in(stacks, ticket) <= 1
-  prove stacks[spot.stack].count(each => each.ticket == ticket) >= 1
 }
 
 // The containers that belong in the bay once the crane has set down what it lifts.
@@ -45,9 +43,6 @@ pub proof fn lifting_keeps_all(
   }
 
   prove holders_in(lifted.stacks, lifted.load.ticket) == 0
-  prove every stack in lifted.stacks {
-    every each in stack { each.ticket != lifted.load.ticket }
-  }
 }
 
 proof fn has_room(game: Game, lifted: Lift) {

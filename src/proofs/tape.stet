@@ -44,7 +44,6 @@ proof fn keys_are_tickets(narrow: Tape, tape: Tape, track: Track, done: Int) {
   if done > 0 {
     at = done - 1
     keys_are_tickets(narrow, tape, track, at)
-    prove narrow.is_sound_step(track, at)
     prove 0 <= narrow.ticket(track, at) < 127
     prove tape.word(track.start + at) == narrow.ticket_word(track, at)
     prove tape.ticket(track, at) == narrow.ticket(track, at)
