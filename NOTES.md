@@ -4,6 +4,8 @@
 None.
 
 ## Rules that must always hold
+The first seven hold on a gate log too, where each bay is a trial.
+
 1. Only the top container of a stack ever moves.
 2. No stack is ever higher than the height limit.
 3. No container is lost or doubled, and a truck leaves with the one that it came for.
@@ -16,6 +18,8 @@ None.
    counted move and pickup falls in exactly one of the two parts.
 9. Judging whether a level has settled changes nothing else in the report, not even the tuned rule
    or the replay.
+10. The weights that are tuned on a log never depend on the stays in the bays that they're ranked on.
+11. Without `--log`, nothing that's there for logs changes a report or slows it down.
 
 ## Other rules
 - Fullness is a share of all the slots, rounded to the nearest container. Levels that come to the
@@ -46,3 +50,20 @@ None.
   code stays 0. Of the rules that drift, it names the one whose rates differ most, or the first in
   the table in a tie. It suggests `--days 365`, unless that's what was played.
 - A level isn't judged with fewer than 30 trials, or if either part has no pickups.
+
+### With `--log`
+The rules above about levels, the warm-up, drawn trucks and settling don't apply to a log.
+
+- A log is UTF-8. Names of columns, bays and containers are compared exactly, with their case and
+  spaces, so `07` and `7` are two bays. A column that's ignored may be repeated.
+- A line of only spaces is blank. Any other row has as many cells as the header, or is malformed.
+- A time has every digit, from `00:00` to `23:59:59`, and every day has 24 hours. Seconds order the
+  events, but the replay doesn't show them.
+- The limit of 1,000 days is to the second, and covers bookings too. Exactly 1,000 is allowed.
+- A container may arrive in the second that it left, in any bay.
+- Of several faults, the first bad row is named, or else the earliest impossible arrival. A row that
+  takes up several lines is named by its first. Bays that are kept for tuning are checked too.
+- A ranked bay with no pickups still counts toward the 30 that `+/-` needs.
+- `--tune` practices on every odd-numbered bay, however many there are.
+- In the replay, arrivals that follow one another make one paragraph. A control character in a name
+  is shown as U+FFFD.
