@@ -14,7 +14,7 @@ pub data Options {
   fullness: Percents?,  // percentages of the slots to fill (40,60,80 by default)
   stays: Stays = usual,  // booked stays: ranges of hours or days, each with its share
   spread: Span = Span { hours: 12 },  // how early or late a truck can be
-  missed: Percent = 5,  // the percentage of trucks that come a whole stay late
+  missed: Percent = 5,  // the percentage of trucks that come late by a stay drawn afresh
   rule: List<Text>,  // a rule of your own to rank as well, such as mine:height=1,buried=100
   tune: Bool,  // search for better weights, and rank them as the rule "tuned"
   replay: Text?,  // the rule whose worst day is shown (the fullest level's winner by default)

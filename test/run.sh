@@ -4,6 +4,7 @@
 set -eu
 
 "$PROGRAM" --help | grep -q usage
+"$PROGRAM" --help | grep -q -e '--missed .* a stay drawn afresh'
 
 code=0
 "$PROGRAM" --fullness 100 > out 2> err || code=$?
