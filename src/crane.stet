@@ -1,15 +1,18 @@
 // The plain simulation, which plays one bay a move at a time. It's what the lanes are checked
 // against, so it must share no logic with them.
 import ./bay { Bay, Container, Shape, Ticket, has_room_somewhere }
-import ./model { Game, arrival_at, day_at, nowhere, spot_of, steps_of, with_top }
+import ./model { Game, Lift, arrival_at, day_at, nowhere, spot_of, steps_of, with_top }
 import ./rule { Rule }
 import ./trial { Outcome, Trial }
 
 // An extra move, which takes a container off the one that a truck has come for.
 pub data Shift { container: Container, to: Size }
 
-// All that the crane did for one truck, in order. The shifts and the pickup are from stack `from`.
-pub data Service { from: Size, shifts: List<Shift>, picked_up: Container, arrival_to: Size }
+// All that the crane did to hand over one container, in order. It was all from stack `from`.
+pub data Pickup { from: Size, shifts: List<Shift>, container: Container }
+
+// A pickup, and where the arrival that followed it was stacked.
+pub data Service { pickup: Pickup, arrival_to: Size }
 
 fn place(edit bay: Bay, rule: Rule, container: Container, barred: Size?) -> Size {
   proved require bay.size() < bay.shape.capacity() and bay.holders(container.ticket) == 0
@@ -43,34 +46,46 @@ fn place(edit bay: Bay, rule: Rule, container: Container, barred: Size?) -> Size
   stack
 }
 
-// Digs out the container that has `ticket`, hands it over, and stacks the one that arrives. It
-// isn't told the time, or anything of the trucks to come.
-pub fn serve(edit bay: Bay, rule: Rule, ticket: Ticket, arrival: Container) -> Service {
+// Digs out the container that has `ticket`, and hands it over. It isn't told the time, or anything
+// of the trucks to come.
+pub fn pick_up(edit bay: Bay, rule: Rule, ticket: Ticket) -> Pickup {
   require bay.size() <= bay.shape.capacity()
-  proved require arrival.ticket == ticket
-  claim bay.shape == (old bay).shape and bay.size() == (old bay).size()
+  claim bay.shape == (old bay).shape and bay.size() == (old bay).size() - 1
 
-  // It makes the model's moves.
+  // It makes the model's moves, which are the same whatever arrives next.
   spec game = Game { shape: (old bay).shape, rule }
   spec spot = spot_of((old bay).stacks, ticket)
-  claim bay.stacks == game.served((old bay).stacks, arrival) and result.shifts.size == spot.depth
-
-  // The truck leaves with the only container that has its ticket.
-  claim result.picked_up.ticket == ticket and (old bay).holders(ticket) == 1
-  claim every each: Ticket { bay.holders(each) == (old bay).holders(each) }
-
-  // That container leaves, the new one comes in, and no other is lost or doubled.
-  claim every each: Container {
-    bay.copies(each)
-      == (old bay).copies(each) - Int(each == result.picked_up) + Int(each == arrival)
+  claim result.shifts.size == spot.depth
+  claim every next: Container {
+    if next.ticket == ticket {
+      game.dug_out((old bay).stacks, next)
+        == Lift { stacks: bay.stacks, load: next, barred: nowhere }
+    }
   }
 
-  from = bay.stack_of(ticket) else panic("every ticket of a trial is in the bay")
+  // The truck leaves with the only container that has its ticket.
+  claim result.container.ticket == ticket and (old bay).holders(ticket) == 1
+  claim every each: Ticket {
+    bay.holders(each) == (old bay).holders(each) - Int(each == ticket)
+  }
+
+  // No other is lost or doubled.
+  claim every each: Container {
+    bay.copies(each) == (old bay).copies(each) - Int(each == result.container)
+  }
+
+  from = bay.stack_of(ticket) else panic("a truck comes only for a container that's in the bay")
 
   var shifts = List<Shift>()
   loop {
     invariant every each: Container { bay.copies(each) == (old bay).copies(each) }
-    invariant bay.stacks == game.moved((old bay).stacks, arrival, shifts.size)
+    invariant every each: Ticket { bay.holders(each) == (old bay).holders(each) }
+    invariant every next: Container {
+      if next.ticket == ticket {
+        bay.stacks == game.moved((old bay).stacks, next, shifts.size)
+      }
+    }
+
     invariant spot_of(bay.stacks, ticket).stack == from
       and spot_of(bay.stacks, ticket).depth == spot.depth - shifts.size
     decreases bay.stacks[from].size
@@ -78,15 +93,36 @@ pub fn serve(edit bay: Bay, rule: Rule, ticket: Ticket, arrival: Container) -> S
     spec before = bay.stacks
     proof model.is_found(before, from, before[from].size - 1)
     container = bay.lift(from)
-    prove bay.stacks == model.lift(before, arrival).stacks
-    if container.ticket == ticket {
-      arrival_to = place(edit bay, rule, arrival, none)
-      return Service { from, shifts, picked_up: container, arrival_to }
-    }
-
+    prove bay.stacks == model.without_top(before, from)
+    if container.ticket == ticket { return Pickup { from, shifts, container } }
     shifts.push(Shift { container, to: place(edit bay, rule, container, from) })
-    proof model.digging_gets_closer(game, before, arrival)
+    proof model.digging_gets_closer(game, before, Container { ticket, booked: 0 })
   }
+}
+
+// Hands over the container that has `ticket`, and stacks the one that arrives in its place.
+pub fn serve(edit bay: Bay, rule: Rule, ticket: Ticket, arrival: Container) -> Service {
+  proved require arrival.ticket == ticket
+  claim bay.shape == (old bay).shape and bay.size() == (old bay).size()
+
+  // It makes the model's moves.
+  spec game = Game { shape: (old bay).shape, rule }
+  spec spot = spot_of((old bay).stacks, ticket)
+  claim bay.stacks == game.served((old bay).stacks, arrival)
+    and result.pickup.shifts.size == spot.depth
+
+  // The truck leaves with the only container that has its ticket.
+  claim result.pickup.container.ticket == ticket and (old bay).holders(ticket) == 1
+  claim every each: Ticket { bay.holders(each) == (old bay).holders(each) }
+
+  // That container leaves, the new one comes in, and no other is lost or doubled.
+  claim every each: Container {
+    bay.copies(each)
+      == (old bay).copies(each) - Int(each == result.pickup.container) + Int(each == arrival)
+  }
+
+  pickup = pick_up(edit bay, rule, ticket)
+  Service { pickup, arrival_to: place(edit bay, rule, arrival, none) }
 }
 
 // Returns the bay as it stands after the opening containers and the first `visit_count` trucks.
@@ -152,8 +188,11 @@ pub fn play(shape: Shape, rule: Rule, trial: Trial) -> Outcome {
 
     service = serve(edit bay, rule, visit.ticket, visit.arrival())
     day = trial.day_of(visit)
-    if day >= 1 { moves_by_day.get_or_insert(day, 0) += service.shifts.size }
-    if day > trial.first_part_days { second_part_moves += service.shifts.size }
+    if day >= 1 {
+      moves_by_day.get_or_insert(day, 0) += service.pickup.shifts.size
+    }
+
+    if day > trial.first_part_days { second_part_moves += service.pickup.shifts.size }
   }
 
   var outcome = Outcome { second_part_moves }

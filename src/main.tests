@@ -160,7 +160,7 @@ test "a warning's rates are those of the plain simulation, a truck at a time" wi
       service = crane.serve(edit bay, cautious, visit.ticket, visit.arrival())
       if visit.minute < 7 * 1440 { continue }
       which = Int(visit.minute >= (7 + 10) * 1440)
-      moves[which] += service.shifts.size
+      moves[which] += service.pickup.shifts.size
       pickups[which] += 1
     }
   }

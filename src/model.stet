@@ -102,6 +102,11 @@ pub spec fn Game.served(self, stacks: Stacks, arrival: Container) -> Stacks {
   @moved(stacks, arrival, spot_of(stacks, arrival.ticket).depth + 1)
 }
 
+// Halfway through a truck's last move: its container has left, and the arrival isn't yet stacked.
+pub spec fn Game.dug_out(self, stacks: Stacks, arrival: Container) -> Lift {
+  lift(@moved(stacks, arrival, spot_of(stacks, arrival.ticket).depth), arrival)
+}
+
 // A container arrives, once any that had its ticket has left. A day that counts may begin after it.
 pub spec data Step { arrival: Container, day_ends: Bool, in_second_part: Bool }
 

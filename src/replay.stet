@@ -80,15 +80,15 @@ fn booking(booked: Hour, now: Size) -> Text {
 
 // Tells of one truck, with the crane's moves beside a picture of the bay as the truck found it.
 fn tell_visit(edit labels: Labels, visit: Visit, service: Service, picture: [Text]) -> Text {
-  (wanted, from) = (labels.of(service.picked_up), letter(service.from))
-  var moves = service.shifts.map(
+  (wanted, from) = (labels.of(service.pickup.container), letter(service.pickup.from))
+  var moves = service.pickup.shifts.map(
     shift => "{labels.of(shift.container)} moves from {from} to {letter(shift.to)}"
   )
   moves.push("{wanted} leaves from {from}")
   labels.admit(visit.arrival())
   (arrival, to) = (labels.of(visit.arrival()), letter(service.arrival_to))
   moves.push("{arrival} arrives on {to}, {booking(visit.next_booked, visit.minute)}")
-  booked = booking(service.picked_up.booked, visit.minute)
+  booked = booking(service.pickup.container.booked, visit.minute)
   "\n{clock(visit.minute)}  A truck comes for {wanted}, {booked}\n" + side_by_side(picture, moves)
 }
 
@@ -102,7 +102,7 @@ fn tell_day(shape: Shape, rule: Rule, trial: Trial, day: Int) -> (Text, Int) {
     picture = drawing(bay, labels, visit.ticket)
     service = crane.serve(edit bay, rule, visit.ticket, visit.arrival())
     text.add(tell_visit(edit labels, visit, service, picture))
-    extra_moves += service.shifts.size
+    extra_moves += service.pickup.shifts.size
   }
 
   cost = "{counted(extra_moves, "extra move")} for {counted(visits.size, "pickup")}"
