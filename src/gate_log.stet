@@ -1,6 +1,7 @@
 // A terminal's own records, as CSV with a row for each stay.
 import csv
 import time
+import ./bay { Shape }
 
 // `left` is none if the container is still there. A time has no zone, so it's kept as if in UTC.
 pub data Stay {
@@ -102,4 +103,66 @@ pub fn parse(file: [u8]) -> List<Stay> {
 
   if stays.is_empty() { fail Fault { message: "there are no stays" } }
   stays
+}
+
+pub type Kind = pickup | arrival
+
+// A container passes the gate, at one end of the stay with this index.
+pub data Passage { time: Moment, kind: Kind, stay: Size }
+
+// At the same time, pickups go before arrivals, and each keep the order of their rows.
+pub fn passages(stays: [Stay]) -> List<Passage> {
+  var all = List<Passage>()
+  for at, stay in stays {
+    all.push(Passage { time: stay.arrived, kind: :arrival, stay: at })
+    if stay.left is some(left) { all.push(Passage { time: left, kind: :pickup, stay: at }) }
+  }
+
+  all.sort_by_int(passage => 2 * passage.time.seconds() + Int(passage.kind is :arrival))
+  all
+}
+
+pub fn Stay.earliest(self) -> Moment { min(@arrived, @booked) }
+
+fn Stay.latest(self) -> Moment { max(@left else @arrived, @booked) }
+
+const max_days = 1000
+
+fn check_span(stays: [Stay]) {
+  first = stays.min_by(stay => stay.earliest()) else return
+  last = stays.max_by(stay => stay.latest()) else return
+  if last.latest() - first.earliest() > 24h * max_days {
+    (from, to) = (time.date(first.earliest()), time.date(last.latest()))
+    times = "{from} on line {first.line} and {to} on line {last.line}"
+    fail Fault { message: "{times} are over {max_days.with_commas()} days apart" }
+  }
+}
+
+// Checks that the stays can all be played in bays of this shape.
+pub fn check(stays: [Stay], shape: Shape) {
+  check_span(stays)
+  var bay_of = Map<Text, Text>(), containers_in = Map<Text, Int>()
+  for passage in passages(stays) {
+    stay = stays[passage.stay]
+    edit containers = containers_in.get_or_insert(stay.bay, 0)
+    match passage.kind {
+      :pickup => {
+        _ = bay_of.swap_remove(stay.container)
+        containers -= 1
+      }
+      :arrival => {
+        if bay_of.get(stay.container) is some(bay) {
+          fail fault_at(stay.line, "{stay.container} arrives while it's still in bay {bay}")
+        }
+
+        if containers == shape.capacity() {
+          limit = "with these --stacks and --tiers, a bay holds {containers} and has room to dig"
+          fail fault_at(stay.line, "{stay.container} overfills bay {stay.bay}: {limit}")
+        }
+
+        bay_of[stay.container] = stay.bay
+        containers += 1
+      }
+    }
+  }
 }
