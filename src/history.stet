@@ -1,0 +1,53 @@
+// What happened in one bay of a gate log. It doesn't depend on any rule, or on any other bay.
+import time
+import ./bay { Container, Ticket }
+import ./gate_log { Kind, Stay }
+import ./trial { Minute, minutes_per_day }
+
+// A container arrives, or its truck comes for it. `name` is what the log calls it.
+pub data Event { minute: Minute, kind: Kind, container: Container, name: Text }
+
+pub fn Event.day(self) -> Size { @minute / minutes_per_day }
+
+// Minutes, booked hours and days are counted from 0 at `start`, which is a midnight. `fullest` is
+// the most containers that are in the bay together.
+pub data History { bay: Text, start: Moment, events: List<Event>, fullest: Size }
+
+pub fn History.date(self, day: Int) -> time.Date { time.date(@start + 24h * day) }
+
+pub fn History.pickups(self) -> Int { @events.count(event => event.kind is :pickup) }
+
+// The stays are those of one bay, from a log that has passed its check.
+fn History.of(stays: [Stay]) -> History {
+  first = stays.min_by(stay => stay.earliest()) else panic("a bay has a stay")
+  start = time.date(first.earliest()).start_of_day()
+  var history = History { bay: first.bay, start, events: [], fullest: 0 }
+
+  // An arrival gets a ticket that has been handed back, or else a new one.
+  var tickets = List<Ticket>.filled(stays.size, 0), handed_back = List<Ticket>()
+  for passage in gate_log.passages(stays) {
+    edit ticket = tickets[passage.stay]
+    match passage.kind {
+      :pickup => handed_back.push(ticket)
+      :arrival => {
+        ticket = handed_back.pop() else history.fullest
+        history.fullest = max(history.fullest, ticket + 1)
+      }
+    }
+
+    stay = stays[passage.stay]
+    history.events.push(Event {
+      minute: (passage.time - start).seconds() / 60,
+      kind: passage.kind,
+      container: Container { ticket, booked: (stay.booked - start).seconds() / 3600 },
+      name: stay.container,
+    })
+  }
+
+  history
+}
+
+// Returns the bays in the order of their first rows.
+pub fn by_bay(stays: [Stay]) -> List<History> {
+  stays.group_by(stay => stay.bay).map((_, own) => History.of(own))
+}
