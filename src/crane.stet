@@ -1,6 +1,7 @@
 // The plain simulation, which plays one bay a move at a time. It's what the lanes are checked
 // against, so it must share no logic with them.
 import ./bay { Bay, Container, Shape, Ticket, has_room_somewhere }
+import ./history { Event }
 import ./model { Game, Lift, arrival_at, day_at, nowhere, spot_of, steps_of, with_top }
 import ./rule { Rule }
 import ./trial { Outcome, Trial }
@@ -211,6 +212,40 @@ pub fn play(shape: Shape, rule: Rule, trial: Trial) -> Outcome {
   }
 
   prove outcome.extra_moves == moves_by_day.values().sum()
+
+  outcome
+}
+
+// Stacks a log's arrival, which takes no other container's place.
+pub fn admit(edit bay: Bay, rule: Rule, container: Container) -> Size {
+  require bay.size() < bay.shape.capacity(), bay.stack_of(container.ticket) is none
+
+  place(edit bay, rule, container, none)
+}
+
+// Returns the extra moves that the event took.
+fn handle(edit bay: Bay, rule: Rule, event: Event) -> Size {
+  match event.kind {
+    :pickup => pick_up(edit bay, rule, event.container.ticket).shifts.size
+    :arrival => {
+      _ = admit(edit bay, rule, event.container)
+      0
+    }
+  }
+}
+
+// Plays a log's events in a bay that starts empty. Every pickup counts.
+pub fn play_log(shape: Shape, rule: Rule, events: [Event]) -> Outcome {
+  var bay = Bay.new(shape), outcome = Outcome {}, day = 0, today = 0
+  for event in events {
+    if event.day() != day { (day, today) = (event.day(), 0) }
+    moves = handle(edit bay, rule, event)
+    outcome.extra_moves += moves
+    today += moves
+    if today > outcome.worst_day_moves {
+      (outcome.worst_day, outcome.worst_day_moves) = (day, today)
+    }
+  }
 
   outcome
 }

@@ -1,6 +1,8 @@
-// Generated bays, rules and trials, which favor ties, full bays and the ends of each range.
+// Generated bays, rules, trials and logs, which favor ties, full bays and the ends of each range.
 import sim
+import time
 import ./bay { Hour, Shape, max_stacks, max_tiers }
+import ./gate_log { Stay }
 import ./rule { Rule, Weight, built_in, max_weight }
 import ./trial { Trial, Visit }
 
@@ -52,4 +54,31 @@ pub fn any_trial(shape: Shape, chosen_end: Int? = none) -> Trial {
     warm_up_days: Sim.below(3),
     first_part_days: Sim.below(5),
   }
+}
+
+// One bay's stays, which often come and go in the same second, and around midnight.
+pub fn any_stays(shape: Shape, bay: Str) -> List<Stay> {
+  var stays = List<Stay>(), inside = List<Size>()
+  var now = time.parse("2028-02-27T23:59:59Z") else panic("refused")
+  for number in 0..1 + Sim.below(20) {
+    while not inside.is_empty() and (inside.size == shape.capacity() or Sim.below(3) == 0) {
+      edit stay = stays[inside.swap_remove(Sim.below(inside.size))]
+      now = max(now + sim.one_of([0s, 1s, 6h, 24h]), stay.arrived + 1s)
+      stay.left = now
+    }
+
+    now += sim.one_of([0s, 0s, 1s, 6h])
+    booked = now + sim.one_of([-300 * 24h, -1s, 0s, 30m * Sim.below(200), 600 * 24h])
+    inside.push(number)
+    stays.push(Stay { line: 0, bay, container: "{bay}-{number}", arrived: now, booked, left: none })
+  }
+
+  stays
+}
+
+// The rows of all the bays are mixed up.
+pub fn any_log(shape: Shape, bays: Size) -> List<Stay> {
+  var stays = List.filled_by(bays, bay => any_stays(shape, "{bay}")).flat_map(own => copy own)
+  for at in 1..stays.size { stays.swap(at, Sim.below(at + 1)) }
+  stays
 }

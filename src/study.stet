@@ -171,8 +171,7 @@ pub data Standing { rank: Int, entry: NamedRule, tally: Tally }
 pub data Ranking { level: Level, standings: List<Standing> }
 
 // Rules that tie share a rank, and keep their order.
-pub fn Study.rank(self, level: Level, entries: [NamedRule]) -> Ranking {
-  tallies = @tallies(level, entries.map(entry => entry.rule))
+pub fn Ranking.of(level: Level, entries: [NamedRule], tallies: [Tally]) -> Ranking {
   standings = List.filled_by(entries.size, at => Standing {
     rank: 1 + tallies.count(other => other.extra_moves < tallies[at].extra_moves),
     entry: entries[at],
@@ -180,4 +179,8 @@ pub fn Study.rank(self, level: Level, entries: [NamedRule]) -> Ranking {
   })
 
   Ranking { level, standings: standings.sorted_by(standing => standing.rank) }
+}
+
+pub fn Study.rank(self, level: Level, entries: [NamedRule]) -> Ranking {
+  Ranking.of(level, entries, @tallies(level, entries.map(entry => entry.rule)))
 }

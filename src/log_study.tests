@@ -1,0 +1,86 @@
+import sim
+import time
+import ./samples { any_log, any_rule, any_shape }
+import ./tally { BadDay }
+
+// A slow model, from the words of README.md. A stack holds the stays themselves.
+fn booked_hour(stay: Stay) -> Int { stay.booked.seconds().floor_div(3600) }
+
+fn slow_score(rule: Rule, stack: [Stay], stay: Stay) -> Int {
+  hours = stack.map(below => booked_hour(below) - (booked_hour(stay) + rule.margin))
+  soonest = hours.min() else return rule.empty
+  buried = hours.count(each => each < 0)
+  if buried == 0 { return rule.height * stack.size + rule.slack * soonest }
+  rule.height * stack.size + rule.buries + rule.buried * buried - rule.overrun * soonest
+}
+
+fn slow_place(edit stacks: [List<Stay>], tiers: Int, rule: Rule, stay: Stay, dug: Int = -1) {
+  open = List.filled_by(stacks.size, at => at).filter(at => at != dug and stacks[at].size < tiers)
+  best = open.min_by(at => slow_score(rule, stacks[at], stay)) else panic("there's no room")
+  stacks[best].push(stay)
+}
+
+// Returns one bay's extra moves on each date.
+fn slow_days(shape: Shape, rule: Rule, stays: [Stay]) -> List<(time.Date, Int)> {
+  var stacks = List.filled(shape.stacks, List<Stay>()), days = Map<time.Date, Int>()
+  times = stays.map(stay => stay.arrived) + stays.filter_map(stay => stay.left)
+  for now in Set.of(times.sorted()) {
+    for stay in stays.filter(each => each.left == now) {
+      from = stacks.find_where(stack => stack.has(stay)) else panic("it's lost")
+      while stacks[from].pop() is some(top) and top != stay {
+        slow_place(edit stacks, shape.tiers, rule, top, from)
+        days.increment(time.date(now))
+      }
+    }
+
+    for stay in stays.filter(each => each.arrived == now) {
+      slow_place(edit stacks, shape.tiers, rule, stay)
+    }
+  }
+
+  days.map((date, moves) => (date, moves))
+}
+
+test "the counts and the worst day are those of a slow model" (_run: u8) {
+  (shape, rule) = (any_shape(), any_rule())
+  stays = any_log(shape, 1 + Sim.below(3))
+  study = LogStudy(shape, stays)
+  tally = study.rank([NamedRule { name: "any", rule }]).standings[0].tally
+  var days = List<(time.Date, BadDay)>()
+  for trial, bay in Set.of(stays.map(stay => stay.bay)).keys() {
+    for (date, extra_moves) in slow_days(shape, rule, stays.filter(stay => stay.bay == bay)) {
+      days.push((date, BadDay { trial, extra_moves }))
+    }
+  }
+
+  worst = days.min_by(day => -day.1.extra_moves)
+  expect tally.pickups == stays.count(stay => stay.left is not none)
+  expect tally.extra_moves == days.sum(day => day.1.extra_moves)
+  expect tally.worst == worst.map(day => day.1)
+  if worst is some((date, day)) {
+    bay = study.ranked[day.trial]
+    expect bay.date(crane.play_log(shape, rule, bay.events).worst_day) == date
+  }
+}
+
+// A log in which each bay gets so many containers, which stay.
+fn filled(counts: [Int]) -> List<Stay> {
+  var text = "bay,container,arrived,booked,left\n"
+  for bay, count in counts {
+    for at in 0..count {
+      text.add("{bay},{bay}-{at},2027-01-04 08:00,2027-01-05 08:00,\n")
+    }
+  }
+
+  gate_log.parse(text)
+}
+
+test "the level is the fullest bay's, with half a percent rounded up" {
+  (stacks, containers, percent) = each((4, 1, 13), (4, 7, 88), (3, 2, 33), (3, 4, 67))
+  study = LogStudy(Shape { stacks, tiers: 2 }, filled([1, containers, 1]))
+  expect study.level() == Level { percent, containers }
+}
+
+test "every bay is a trial, even with no pickups" {
+  expect LogStudy(Shape { stacks: 2, tiers: 2 }, filled([1; 30])).tally(Rule {}).trials == 30
+}
