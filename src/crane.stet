@@ -234,6 +234,13 @@ fn handle(edit bay: Bay, rule: Rule, event: Event) -> Size {
   }
 }
 
+// Returns the bay as it stands after these events of a log.
+pub fn bay_after_log(shape: Shape, rule: Rule, events: [Event]) -> Bay {
+  var bay = Bay.new(shape)
+  for event in events { _ = handle(edit bay, rule, event) }
+  bay
+}
+
 // Plays a log's events in a bay that starts empty. Every pickup counts.
 pub fn play_log(shape: Shape, rule: Rule, events: [Event]) -> Outcome {
   var bay = Bay.new(shape), outcome = Outcome {}, day = 0, today = 0

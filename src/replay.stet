@@ -1,6 +1,9 @@
 // Plays a bad day again in the plain simulation, and tells it move by move.
+import printf
 import ./bay { Bay, Container, Hour, Shape, Ticket }
-import ./crane { Service }
+import ./crane { Pickup, Service }
+import ./history { Event }
+import ./log_study { LogStudy }
 import ./report { counted }
 import ./rule { Rule }
 import ./study { Level, Standing, Study }
@@ -10,9 +13,9 @@ import ./trial { Trial, Visit, minutes_per_day }
 // drawing what a rule saw. `arrivals` has the numbers of those that are still to come.
 type Labels { by_ticket: Map<Ticket, Int>, arrivals: Deque<Int>, width: Size }
 
-fn Labels.new(bay: Bay, visits: [Visit]) -> Labels {
+fn Labels.new(bay: Bay, arrivals: [Container]) -> Labels {
   present = bay.stacks.flat_map(stack => copy stack)
-  containers = present + visits.map(visit => visit.arrival())
+  containers = present + arrivals
   var numbers = List.filled(containers.size, 0)
   in_booked_order = List.filled_by(containers.size, at => at).sorted_by(at => containers[at].booked)
   for earlier, at in in_booked_order { numbers[at] = earlier + 1 }
@@ -78,18 +81,37 @@ fn booking(booked: Hour, now: Size) -> Text {
   "booked for {clock(booked * 60)} {day}"
 }
 
-// Tells of one truck, with the crane's moves beside a picture of the bay as the truck found it.
-fn tell_visit(edit labels: Labels, visit: Visit, service: Service, picture: [Text]) -> Text {
-  (wanted, from) = (labels.of(service.pickup.container), letter(service.pickup.from))
-  var moves = service.pickup.shifts.map(
+fn moves_of(pickup: Pickup, labels: Labels) -> List<Text> {
+  from = letter(pickup.from)
+  var moves = pickup.shifts.map(
     shift => "{labels.of(shift.container)} moves from {from} to {letter(shift.to)}"
   )
-  moves.push("{wanted} leaves from {from}")
+  moves.push("{labels.of(pickup.container)} leaves from {from}")
+  moves
+}
+
+fn truck_line(minute: Size, wanted: Str, booked: Hour) -> Text {
+  "\n{clock(minute)}  A truck comes for {wanted}, {booking(booked, minute)}\n"
+}
+
+fn arrival_words(minute: Size, arrival: Str, booked: Hour, to: Size) -> Text {
+  "{arrival} arrives on {letter(to)}, {booking(booked, minute)}"
+}
+
+// Tells of one truck, with the crane's moves beside a picture of the bay as the truck found it.
+fn tell_visit(edit labels: Labels, visit: Visit, service: Service, picture: [Text]) -> Text {
+  wanted = service.pickup.container
+  truck = truck_line(visit.minute, "{labels.of(wanted)}", wanted.booked)
+  var moves = moves_of(service.pickup, labels)
   labels.admit(visit.arrival())
-  (arrival, to) = (labels.of(visit.arrival()), letter(service.arrival_to))
-  moves.push("{arrival} arrives on {to}, {booking(visit.next_booked, visit.minute)}")
-  booked = booking(service.pickup.container.booked, visit.minute)
-  "\n{clock(visit.minute)}  A truck comes for {wanted}, {booked}\n" + side_by_side(picture, moves)
+  arrival = "{labels.of(visit.arrival())}"
+  moves.push(arrival_words(visit.minute, arrival, visit.next_booked, service.arrival_to))
+  truck + side_by_side(picture, moves)
+}
+
+fn tell_end(bay: Bay, labels: Labels, extra_moves: Int, pickups: Int) -> Text {
+  cost = "{counted(extra_moves, "extra move")} for {counted(pickups, "pickup")}"
+  "\n24:00  The day ends, after {cost}\n" + side_by_side(drawing(bay, labels, none), [])
 }
 
 // Returns the story of one day, and its number of extra moves.
@@ -97,7 +119,7 @@ fn tell_day(shape: Shape, rule: Rule, trial: Trial, day: Int) -> (Text, Int) {
   first = trial.visits.partition_point(visit => trial.day_of(visit) < day)
   visits = trial.visits[first..trial.visits.partition_point(visit => trial.day_of(visit) <= day)]
   var bay = crane.bay_after(shape, rule, trial, first)
-  var labels = Labels.new(bay, visits), text = "", extra_moves = 0
+  var labels = Labels.new(bay, visits.map(visit => visit.arrival())), text = "", extra_moves = 0
   for visit in visits {
     picture = drawing(bay, labels, visit.ticket)
     service = crane.serve(edit bay, rule, visit.ticket, visit.arrival())
@@ -105,22 +127,69 @@ fn tell_day(shape: Shape, rule: Rule, trial: Trial, day: Int) -> (Text, Int) {
     extra_moves += service.pickup.shifts.size
   }
 
-  cost = "{counted(extra_moves, "extra move")} for {counted(visits.size, "pickup")}"
-  text.add("\n24:00  The day ends, after {cost}\n")
-  text.add(side_by_side(drawing(bay, labels, none), []))
-  (text, extra_moves)
+  (text + tell_end(bay, labels, extra_moves, visits.size), extra_moves)
+}
+
+fn no_bad_day(subject: Str) -> Text {
+  "There's no bad day to replay: {subject} never had to dig.\n"
+}
+
+fn introduction(subject: Str, day: Str) -> Text {
+  "The worst day for {subject} was {day}.\n"
+    + "Containers are numbered in the order of their bookings, so 1 is due first.\n"
 }
 
 pub fn worst_day(study: Study, level: Level, standing: Standing) -> Text {
   subject = "{standing.entry.name} at {level.percent}% full"
-  worst =
-    standing.tally.worst else return "There's no bad day to replay: {subject} never had to dig.\n"
+  worst = standing.tally.worst else return no_bad_day(subject)
   trial = study.traffic.trial(worst.trial, level.containers)
   day = crane.play(study.shape, standing.entry.rule, trial).worst_day
   (story, extra_moves) = tell_day(study.shape, standing.entry.rule, trial, day)
   if extra_moves != worst.extra_moves { panic("the lanes and the plain simulation disagree") }
 
-  "The worst day for {subject} was day {day} of trial {(worst.trial + 1).with_commas()}.\n"
-    + "Containers are numbered in the order of their bookings, so 1 is due first.\n"
-    + story
+  introduction(subject, "day {day} of trial {(worst.trial + 1).with_commas()}") + story
+}
+
+// A log's names come from someone else's file, so they mustn't be able to control the terminal.
+fn named(event: Event, labels: Labels) -> Text {
+  "{labels.of(event.container)} ({printf.replace_control_chars(event.name)})"
+}
+
+// Arrivals get no picture, and those that follow one another make one paragraph.
+fn tell_logged_day(shape: Shape, rule: Rule, all: [Event], day: Int) -> Text {
+  first = all.partition_point(event => event.day() < day)
+  events = all[first..all.partition_point(event => event.day() <= day)]
+  arrivals = events.filter(event => event.kind is :arrival).map(event => event.container)
+  var bay = crane.bay_after_log(shape, rule, all[..first])
+  var labels = Labels.new(bay, arrivals), text = "", extra_moves = 0
+  for at, event in events {
+    Event { minute, container, .. } = event
+    match event.kind {
+      :pickup => {
+        picture = drawing(bay, labels, container.ticket)
+        pickup = crane.pick_up(edit bay, rule, container.ticket)
+        text.add(truck_line(minute, named(event, labels), container.booked))
+        text.add(side_by_side(picture, moves_of(pickup, labels)))
+        extra_moves += pickup.shifts.size
+      }
+      :arrival => {
+        to = crane.admit(edit bay, rule, container)
+        labels.admit(container)
+        if at == 0 or events[at - 1].kind is :pickup { text.add("\n") }
+        words = arrival_words(minute, named(event, labels), container.booked, to)
+        text.add("{clock(minute)}  {words}\n")
+      }
+    }
+  }
+
+  text + tell_end(bay, labels, extra_moves, events.size - arrivals.size)
+}
+
+pub fn worst_logged_day(study: LogStudy, standing: Standing) -> Text {
+  (name, rule) = (standing.entry.name, standing.entry.rule)
+  worst = standing.tally.worst else return no_bad_day(name)
+  played = study.ranked[worst.trial]
+  day = crane.play_log(study.shape, rule, played.events).worst_day
+  introduction(name, "{played.date(day)} in bay {printf.replace_control_chars(played.bay)}")
+    + tell_logged_day(study.shape, rule, played.events, day)
 }

@@ -1,7 +1,8 @@
 import sim
 import ./bay { Shape }
+import ./gate_log
 import ./rule { NamedRule }
-import ./samples { any_rule, any_shape }
+import ./samples { any_log, any_rule, any_shape }
 import ./stays { Span, Stays }
 import ./traffic { Traffic }
 
@@ -47,15 +48,23 @@ fn read_drawing(lines: [Str], shape: Shape) -> List<List<Text>> {
   stacks
 }
 
-// Follows the printed moves as a reader would, checks each, and returns how many were extra.
-fn audit(text: Str, shape: Shape, containers: Size) -> Int {
-  paragraphs = text.split_text("\n\n").list()[1..].map(paragraph => paragraph.lines())
+fn has_drawing(paragraph: [Str]) -> Bool { not paragraph[0].contains("arrives") }
+
+// Follows the printed moves as a reader would, from the first drawing on, checks each, and returns
+// how many were extra. A drawn trial always has the same number of containers.
+fn audit(text: Str, shape: Shape, containers: Size?) -> Int {
+  all = text.split_text("\n\n").list()[1..].map(paragraph => paragraph.lines())
+  paragraphs = if containers is none and not has_drawing(all[0]) { all[1..] } else { all[..] }
   var stacks = read_drawing(paragraphs[0][1..], shape), extra_moves = 0
   for lines in paragraphs {
-    expect read_drawing(lines[1..], shape) == stacks
-    expect Set.of(stacks.flat_map(stack => copy stack)).size == containers
-    for line in lines[1..] {
-      words = line.words().list()
+    if containers is not none or has_drawing(lines) {
+      expect read_drawing(lines[1..], shape) == stacks
+    }
+
+    labels = stacks.flat_map(stack => copy stack)
+    expect Set.of(labels).size == (containers else labels.size)
+    for line in lines[Int(has_drawing(lines))..] {
+      words = line.words().filter(word => not word.starts_with("("))
       verb = words.find_where(word => word is "moves" | "leaves" | "arrives") else continue
       (label, stack) = (words[verb - 1], Int(words[verb + 2][0] - 'A'))
       match words[verb] {
@@ -66,7 +75,7 @@ fn audit(text: Str, shape: Shape, containers: Size) -> Int {
         }
         "leaves" => {
           expect stacks[stack].pop() == label
-          expect lines[0].contains("comes for {label},")
+          expect lines[0].contains("comes for {label}{if containers is none { " (" } else { "," }}")
         }
         else => stacks[stack].push(label)
       }
@@ -89,5 +98,63 @@ test "a reader who follows the replay finds legal moves, and the report's count"
   match standing.tally.worst {
     some(worst) => expect audit(text, shape, level.containers) == worst.extra_moves
     none => expect text == "There's no bad day to replay: any at 50% full never had to dig.\n"
+  }
+}
+
+fn replay_of(study: LogStudy, rule: Rule) -> (Text, Int) {
+  standing = study.rank([NamedRule { name: "any", rule }]).standings[0]
+  (worst_logged_day(study, standing), standing.tally.worst_day_moves())
+}
+
+test "a log's first bad day is told with names, from the bay that the day before left" {
+  text = """
+    bay,container,arrived,booked,left
+    N\u{1b}1,C,2027-01-05 00:00,2027-01-04 23:59,
+    N\u{1b}1,"B\n",2027-01-05 01:00:59,2027-01-04 23:00,2027-01-05 23:59:59
+    N\u{1b}1,A,2027-01-04 23:59:59,2027-01-09 08:00,2027-01-05 23:59:59
+    N\u{1b}1,D,2027-01-05 23:59:59,2027-01-06 08:00,2027-01-06 00:00
+    N\u{1b}1,E,2027-01-05 23:59:59,2027-01-06 08:00,
+    2,F,2027-01-01 08:00,2027-01-02 08:00,2027-01-02 08:00
+    2,G,2027-01-01 08:00,2027-01-02 08:00,
+    """
+
+  expected = """
+    The worst day for any was 2027-01-05 in bay N\u{fffd}1.
+    Containers are numbered in the order of their bookings, so 1 is due first.
+
+    00:00  1 (C) arrives on A, booked for 23:00 yesterday
+    01:00  2 (B\u{fffd}) arrives on B, booked for 23:00 yesterday
+
+    23:59  A truck comes for 2 (B\u{fffd}), booked for 23:00 yesterday
+       1  .    2 leaves from B
+       5 [2]
+       A  B
+
+    23:59  A truck comes for 5 (A), booked for 08:00 in 4 days
+       1  .    1 moves from A to B
+      [5] .    5 leaves from A
+       A  B
+
+    23:59  3 (D) arrives on A, booked for 08:00 tomorrow
+    23:59  4 (E) arrives on A, booked for 08:00 tomorrow
+
+    24:00  The day ends, after 1 extra move for 2 pickups
+       4  .
+       3  1
+       A  B
+
+    """
+
+  study = LogStudy(Shape { stacks: 2, tiers: 2 }, gate_log.parse(text))
+  expect replay_of(study, Rule {}) == (expected, 1)
+}
+
+test "a reader who follows a log's replay finds legal moves, and the report's count" (_run: u8) {
+  shape = any_shape()
+  (text, extra_moves) = replay_of(LogStudy(shape, any_log(shape, 2)), any_rule())
+  if extra_moves > 0 {
+    expect audit(text, shape, none) == extra_moves
+  } else {
+    expect text == "There's no bad day to replay: any never had to dig.\n"
   }
 }
