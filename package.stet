@@ -1,5 +1,6 @@
 stet 55 sha384:26ddffcae810c9e652173bd82c143449b901fbec22662ef3d37be99e9c436ea6b13803723d2f2c6d0cbd96cded67af8a
 
-// The program reads only its options, and so needs no files, hosts or other programs.
+// The program reads only its options and the log that they name. It needs no hosts or other programs.
 limits src/main.stet
+  may read $--log
   may run nothing

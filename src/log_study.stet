@@ -9,12 +9,19 @@ import ./rule { NamedRule, Rule }
 import ./study { Level, Ranking }
 import ./tally { Tally }
 
-// Each ranked bay is a trial, whose number is its index.
-pub data LogStudy { shape: Shape, ranked: List<History> }
+pub data LogStudy {
+  shape: Shape,
+  stays: Size,
+  first: Moment,          // The whole log's first arrival,
+  last: Moment,           // and its last arrival or pickup.
+  ranked: List<History>,  // Each is a trial, whose number is its index.
+}
 
 pub fn LogStudy.new(shape: Shape, stays: [Stay]) -> LogStudy {
   gate_log.check(stays, shape)
-  LogStudy { shape, ranked: history.by_bay(stays) }
+  first = stays.map(stay => stay.arrived).min() else panic("a log has a stay")
+  last = stays.map(stay => stay.left else stay.arrived).max() else panic("a log has a stay")
+  LogStudy { shape, stays: stays.size, first, last, ranked: history.by_bay(stays) }
 }
 
 // The fullest that any ranked bay gets, to the nearest percent.

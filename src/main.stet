@@ -2,14 +2,16 @@
 import cli
 import io
 import system
-import ./options { Options, tuned_name }
+import ./gate_log
+import ./log_study { LogStudy }
+import ./options { Options, Refusal, check_goes_with_log, tuned_name }
 import ./replay
 import ./report
 import ./rule { NamedRule }
 import ./tuning
 
 // Prints each part as soon as it's known, since a large study takes a while.
-fn run(options: Options) {
+fn run_drawn(options: Options) {
   study = options.study()
   levels = options.levels()
   var entries = options.entries()
@@ -27,6 +29,25 @@ fn run(options: Options) {
       Console.print(replay.worst_day(study, level, options.replayed(ranking)).trim_end())
     }
   }
+}
+
+fn run_log(options: Options, file: cli.File) {
+  for argument in Env.args() { check_goes_with_log(argument) }
+  entries = options.entries()
+  options.check_names(entries)
+  bytes = io.read(file.path()) catch e { fail Refusal { message: "{e.unquoted()}" } }
+  study = LogStudy(options.shape(), gate_log.parse(bytes)) catch fault {
+    fail Refusal { message: "{file.text()}: {fault.message}" }
+  }
+
+  ranking = study.rank(entries)
+  Console.print(report.log_heading(study, entries))
+  Console.print(report.log_table(ranking))
+  Console.print(replay.worst_logged_day(study, options.replayed(ranking)).trim_end())
+}
+
+fn run(options: Options) {
+  if options.log is some(file) { run_log(options, file) } else { run_drawn(options) }
 }
 
 fn main() -> u8 {

@@ -1,5 +1,5 @@
 // These tests run the real main on a simulated machine.
-import server/scenarios { CommandResult, run_command }
+import server/scenarios { CommandResult, run_command, write_file }
 import ./bay { Shape }
 import ./crane
 import ./rule { built_in }
@@ -190,6 +190,65 @@ test "bad options are refused before anything is printed" with scenarios {
       == refusal("--fullness must be percentages, such as 50,70 (see --help)")
     expect run_command("--fullness 50,95") == refusal(
       "--fullness must be from 2 to 88, for this bay to have a container and room to dig"
+    )
+  })
+}
+
+const header = "bay,container,arrived,booked,left\n"
+const one_row = "1,A,2027-01-04 08:00,2027-01-09 09:00,\n"
+
+fn run_on_log(rows: Str, options: Str = "") -> CommandResult {
+  write_file("gate.csv", header + rows)
+  run_command("--log gate.csv {options}".trim_end())
+}
+
+test "a log's dates are those of its arrivals and pickups, and not of its bookings" with scenarios {
+  rows = """
+    1,A,2027-01-05 08:00,2027-01-01 09:00,2027-01-07 23:59:59
+    2,B,2027-01-04 00:00,2027-02-01 09:00,
+    """
+
+  with_tool(() => {
+    expect run_on_log(rows).stdout.lines()[1]
+      == "Log     2 stays in 2 bays, from 2027-01-04 to 2027-01-07"
+    expect run_on_log("{rows}\n2,C,2027-01-08 00:00,2027-01-09 09:00,").stdout.lines()[1]
+      == "Log     3 stays in 2 bays, from 2027-01-04 to 2027-01-08"
+  })
+}
+
+test "an option for drawn trials is refused with a log, even at its default" with scenarios {
+  (name, value) = each(
+    ("--fullness", "40,60,80"),
+    ("--stays", "1d-3d:60,3d-10d:40"),
+    ("--spread", "12h"),
+    ("--missed", "5"),
+    ("--trials", "4000"),
+    ("--days", "30"),
+    ("--seed", "1"),
+  )
+
+  expected = refusal("{name} is for drawn trials, and can't be used with --log")
+  with_tool(() => {
+    expect run_on_log(one_row, "{name} {value}") == expected
+    expect run_command("{name}={value} --log=gate.csv") == expected
+  })
+}
+
+test "a value that looks like one of those options isn't taken for it" with scenarios {
+  with_tool(() => {
+    expect run_on_log(one_row, "--rule=--seed: --replay=--seed").exit_code == 0
+  })
+}
+
+test "a bad log, or a bad rule with a log, is refused before anything is printed" with scenarios {
+  with_tool(() => {
+    expect run_command("--log gate.csv") == refusal("gate.csv: no such file or folder")
+    expect run_on_log("") == refusal("gate.csv: there are no stays")
+    expect run_on_log(one_row + one_row)
+      == refusal("gate.csv: line 3: A arrives while it's still in bay 1")
+    expect run_on_log(one_row, "--rule lowest:") == refusal("two rules are named lowest")
+    expect run_on_log(one_row, "--replay tuned") == refusal(
+      "--replay must be one of leftmost, lowest, fewest-buried, nearest-time, min-max, cautious"
     )
   })
 }

@@ -21,6 +21,7 @@ pub data Options {
   trials: TrialCount = 4000,  // sequences to play at each level
   days: DayCount = 30,  // days in each sequence
   seed: u64 = 1,  // chooses the sequences
+  log: cli.File?,  // a gate log to play instead: CSV with bay, container, arrived, booked and left
 }
 
 pub Options is cli.Cli {
@@ -28,7 +29,8 @@ pub Options is cli.Cli {
   stays as "--stays LIST",
   spread as "--spread TIME",
   rule as "--rule RULE",
-  replay as "--replay NAME"
+  replay as "--replay NAME",
+  log as "--log FILE"
 }
 
 pub data Percents { all: List<Percent> }
@@ -50,9 +52,24 @@ pub Percents is FromText {
 // A mistake in the options that their types can't catch.
 pub data Refusal { message: Text }
 
+const for_drawn_trials: List<Text> = [
+  "--fullness", "--stays", "--spread", "--missed", "--trials", "--days", "--seed", "--tune",
+]
+
+// Looks at an argument of a command line that has been read, since Options doesn't show whether a
+// default was typed. A value that looks like an option is always joined to its name by "=".
+pub fn check_goes_with_log(argument: Str) {
+  (name, _) = argument.cut('=')
+  if for_drawn_trials.any(each => each == name) {
+    fail Refusal { message: "{name} is for drawn trials, and can't be used with --log" }
+  }
+}
+
+pub fn Options.shape(self) -> Shape { Shape { stacks: @stacks, tiers: @tiers } }
+
 pub fn Options.study(self) -> Study {
   Study {
-    shape: Shape { stacks: @stacks, tiers: @tiers },
+    shape: @shape(),
     traffic: Traffic { stays: @stays, spread: @spread, missed: @missed, days: @days, seed: @seed },
     trials: @trials,
   }
@@ -62,7 +79,7 @@ const usual_percents: List<Percent> = [40, 60, 80]
 
 // Returns the levels from emptiest to fullest.
 pub fn Options.levels(self) -> List<Level> {
-  shape = @study().shape
+  shape = @shape()
   var levels = match @fullness {
     none => usual_percents.filter_map(percent => Level.of(shape, percent))
     some(chosen) => chosen.all.sorted().map(percent => chosen_level(shape, percent))

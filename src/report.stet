@@ -1,23 +1,41 @@
 // Words the rankings.
+import time
 import unicode
+import ./bay { Shape }
 import ./drift
+import ./log_study { LogStudy }
 import ./rule { NamedRule }
 import ./study { Ranking, Standing, Study }
 import ./terms
 import ./traffic { Traffic, max_days }
 
-pub fn heading(study: Study, entries: [NamedRule]) -> Text {
-  (shape, traffic) = (study.shape, study.traffic)
-  trials = "{counted(study.trials, "trial")} of {counted(traffic.days, "day")}"
+// `source` is the lines that say what was played.
+fn heading_with(shape: Shape, source: Str, entries: [NamedRule]) -> Text {
   rules = entries.map(entry => terms.written(entry)).join("\n        ")
   """
     Bay     {shape.stacks} stacks, {shape.tiers} high
-    Stays   {traffic.stays}
-    Trucks  up to {traffic.spread} early or late, and {traffic.missed}% miss their appointment
-    Trials  {trials} at each level, from seed {traffic.seed}
+    {source}
     Rules   {rules}
 
     """
+}
+
+pub fn heading(study: Study, entries: [NamedRule]) -> Text {
+  traffic = study.traffic
+  trials = "{counted(study.trials, "trial")} of {counted(traffic.days, "day")}"
+  source = """
+    Stays   {traffic.stays}
+    Trucks  up to {traffic.spread} early or late, and {traffic.missed}% miss their appointment
+    Trials  {trials} at each level, from seed {traffic.seed}
+    """
+
+  heading_with(study.shape, source, entries)
+}
+
+pub fn log_heading(study: LogStudy, entries: [NamedRule]) -> Text {
+  size = "{counted(study.stays, "stay")} in {counted(study.ranked.size, "bay")}"
+  dates = "from {time.date(study.first)} to {time.date(study.last)}"
+  heading_with(study.shape, "Log     {size}, {dates}", entries)
 }
 
 pub fn counted(count: Int, noun: Str) -> Text {
@@ -40,15 +58,24 @@ fn row(standing: Standing) -> List<Text> {
   ]
 }
 
-pub fn table(ranking: Ranking) -> Text {
-  level = ranking.level
+fn table_under(title: Str, ranking: Ranking) -> Text {
   pickups = ranking.standings[0].tally.pickups  // Every rule had the same ones.
   var rows: List<List<Text>> = [
     ["rank", "rule", "extra moves", "per 100 pickups", "+/-", "worst day"],
   ]
   rows.append(ranking.standings.map(row))
-  "{level.percent}% full: {counted(level.containers, "container")}, {counted(pickups, "pickup")}\n"
+  "{title}, {counted(pickups, "pickup")}\n"
     + unicode.format_table(rows, [:right, :left, :right, :right, :right, :right])
+}
+
+pub fn table(ranking: Ranking) -> Text {
+  level = ranking.level
+  table_under("{level.percent}% full: {counted(level.containers, "container")}", ranking)
+}
+
+pub fn log_table(ranking: Ranking) -> Text {
+  bays = ranking.standings[0].tally.trials
+  table_under("Up to {ranking.level.percent}% full: {counted(bays, "bay")}", ranking)
 }
 
 // Returns the line that goes under a level's table, or nothing if no rule drifts there.
