@@ -217,6 +217,7 @@ pub fn play(shape: Shape, rule: Rule, trial: Trial) -> Outcome {
 }
 
 // Stacks a log's arrival, which takes no other container's place.
+// allow(slow-guard): looking through the bay costs less than scoring its stacks.
 pub fn admit(edit bay: Bay, rule: Rule, container: Container) -> Size {
   require bay.size() < bay.shape.capacity(), bay.stack_of(container.ticket) is none
 

@@ -3,7 +3,7 @@
 import parallel
 import ./bay { Shape }
 import ./crane
-import ./gate_log { Stay }
+import ./gate_log { Fault, Stay }
 import ./history { History }
 import ./rule { NamedRule, Rule }
 import ./study { Level, Ranking }
@@ -15,13 +15,23 @@ pub data LogStudy {
   first: Moment,          // The whole log's first arrival,
   last: Moment,           // and its last arrival or pickup.
   ranked: List<History>,  // Each is a trial, whose number is its index.
+  kept: List<History>,    // The search for a tuned rule practices on these.
 }
 
-pub fn LogStudy.new(shape: Shape, stays: [Stay]) -> LogStudy {
+pub fn LogStudy.new(shape: Shape, stays: [Stay], tunes: Bool = false) -> LogStudy {
   gate_log.check(stays, shape)
   first = stays.map(stay => stay.arrived).min() else panic("a log has a stay")
   last = stays.map(stay => stay.left else stay.arrived).max() else panic("a log has a stay")
-  LogStudy { shape, stays: stays.size, first, last, ranked: history.by_bay(stays) }
+  var ranked = List<History>(), kept = List<History>()
+  for at, each in take history.by_bay(stays) {
+    if tunes and at % 2 == 0 { kept.push(each) } else { ranked.push(each) }
+  }
+
+  if ranked.is_empty() {
+    fail Fault { message: "there's only one bay, and --tune needs another to rank the rules on" }
+  }
+
+  LogStudy { shape, stays: stays.size, first, last, ranked, kept }
 }
 
 // The fullest that any ranked bay gets, to the nearest percent.

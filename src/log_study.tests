@@ -1,6 +1,6 @@
 import sim
 import time
-import ./samples { any_log, any_rule, any_shape }
+import ./samples { any_log, any_rule, any_shape, any_stays }
 import ./tally { BadDay }
 
 // A slow model, from the words of README.md. A stack holds the stays themselves.
@@ -83,4 +83,18 @@ test "the level is the fullest bay's, with half a percent rounded up" {
 
 test "every bay is a trial, even with no pickups" {
   expect LogStudy(Shape { stacks: 2, tiers: 2 }, filled([1; 30])).tally(Rule {}).trials == 30
+}
+
+test "tuning keeps the first, third and fifth bays, and the rest alone are ranked" {
+  study = LogStudy(Shape { stacks: 5, tiers: 2 }, filled([9, 2, 9, 3, 9]), tunes: true)
+  expect study.kept.map(each => each.bay) == ["0", "2", "4"]
+  expect study.ranked.map(each => each.bay) == ["1", "3"]
+  expect study.level() == Level { percent: 30, containers: 3 }
+}
+
+test "what's kept for tuning is the same whatever the ranked bay holds" (_run: u8) {
+  shape = any_shape()
+  (first, third) = (any_stays(shape, "first"), any_stays(shape, "third"))
+  kept = [0, 1].map(_ => LogStudy(shape, first + any_stays(shape, "2") + third, tunes: true).kept)
+  expect kept[0] == kept[1]
 }

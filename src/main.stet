@@ -33,11 +33,16 @@ fn run_drawn(options: Options) {
 
 fn run_log(options: Options, file: cli.File) {
   for argument in Env.args() { check_goes_with_log(argument) }
-  entries = options.entries()
+  var entries = options.entries()
   options.check_names(entries)
   bytes = io.read(file.path()) catch e { fail Refusal { message: "{e.unquoted()}" } }
-  study = LogStudy(options.shape(), gate_log.parse(bytes)) catch fault {
+  study = LogStudy(options.shape(), gate_log.parse(bytes), options.tune) catch fault {
     fail Refusal { message: "{file.text()}: {fault.message}" }
+  }
+
+  if options.tune {
+    rule = tuning.tuned_on_log(study.shape, study.kept, entries.map(entry => entry.rule))
+    entries.push(NamedRule { name: tuned_name, rule })
   }
 
   ranking = study.rank(entries)

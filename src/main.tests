@@ -246,9 +246,31 @@ test "a bad log, or a bad rule with a log, is refused before anything is printed
     expect run_on_log("") == refusal("gate.csv: there are no stays")
     expect run_on_log(one_row + one_row)
       == refusal("gate.csv: line 3: A arrives while it's still in bay 1")
+    expect run_on_log(one_row, "--tune")
+      == refusal("gate.csv: there's only one bay, and --tune needs another to rank the rules on")
     expect run_on_log(one_row, "--rule lowest:") == refusal("two rules are named lowest")
     expect run_on_log(one_row, "--replay tuned") == refusal(
       "--replay must be one of leftmost, lowest, fewest-buried, nearest-time, min-max, cautious"
     )
+  })
+}
+
+// This rule never digs in bay 1, and no search from a built-in rule finds one as good.
+test "on a log, tuning starts from a planner's rules too, and ignores the ranked bay"
+    with scenarios {
+  rows = """
+    1,A,2027-01-04 08:00,2027-01-05 09:00,2027-01-06 09:00
+    1,B,2027-01-04 08:00,2027-01-06 09:00,2027-01-05 09:00
+    1,C,2027-01-04 08:00,2027-01-07 09:00,2027-01-08 09:00
+    1,D,2027-01-04 08:00,2027-01-06 09:00,2027-01-07 09:00
+    2,E,2027-01-04 08:00,{each("2027-01-05", "2025-01-01")} 09:00,2027-01-05 09:00
+    2,F,2027-01-04 08:00,2027-01-06 09:00,{each("2027-01-04", "2027-01-06")} 09:00
+    """
+
+  options = "--stacks 2 --tiers 3 --tune --rule mine:empty=9,buried=7,slack=-9"
+  with_tool(() => {
+    output = run_on_log(rows, options).stdout
+    expect output.contains(" to 2027-01-08, with 1 bay kept for tuning\n")
+    expect output.contains(" tuned:empty=9,buried=7,slack=-9\n\nUp to 33% full: 1 bay, 2 pickups\n")
   })
 }

@@ -53,7 +53,7 @@ pub Percents is FromText {
 pub data Refusal { message: Text }
 
 const for_drawn_trials: List<Text> = [
-  "--fullness", "--stays", "--spread", "--missed", "--trials", "--days", "--seed", "--tune",
+  "--fullness", "--stays", "--spread", "--missed", "--trials", "--days", "--seed",
 ]
 
 // Looks at an argument of a command line that has been read, since Options doesn't show whether a

@@ -1,12 +1,15 @@
-// The trials that a search tries its rules on. They're drawn once, what each rule cost is
-// remembered, and a rule is given up as soon as it can't win.
+// The trials that a search tries its rules on, which are drawn once or come from a log. What each
+// rule cost is remembered, and a rule is given up as soon as it can't win.
 import parallel
+import ./bay { Hour, Shape }
+import ./crane
 import ./draws
+import ./history { History }
 import ./lanes
 import ./model { Game }
 import ./rule { Rule }
 import ./same_moves
-import ./scores { Signature, describes }
+import ./scores { Signature, describes, order_alike }
 import ./study { Level, Study }
 import ./tape { Tape }
 
@@ -31,63 +34,94 @@ fn Moves.settles(self, limit: Int) -> Bool {
 // Asks for a rule's extra moves, but only if they're below `limit`.
 pub data Question { rule: Rule, limit: Int = Int.max_value() }
 
-pub type Practice {
+type Drawn {
   study: Study,
   tape: Tape,                 // The trials of every level that fits a narrow tape.
   other_levels: List<Level>,  // These could take far more memory, so they're drawn for each use.
-  known: Map<Signature, Moves> = Map(),
 }
   claim @tape.is_sound()
 
-  // What's remembered under a signature is true of every rule that has it.
-  claim if @is_taped() {
-    every signature, moves in @known { holds_for_all(@study, @tape, signature, moves) }
-  }
-
-spec fn holds_for_all(study: Study, tape: Tape, signature: Signature, moves: Moves) -> Bool {
-  every rule: Rule {
-    if describes(signature, rule, study.shape.tiers, tape.span) {
-      moves.is_true_of(study.moves(rule, tape))
-    }
-  }
-}
-
-// Whether every level fits the tape. The claims say nothing of a practice that has other levels.
-pub spec fn Practice.is_taped(self) -> Bool {
+// Whether every level fits the tape.
+spec fn Drawn.is_taped(self) -> Bool {
   @other_levels.is_empty() and @tape.most_containers <= @study.shape.capacity()
 }
 
-// A rule's extra moves on the tape, in the model.
-pub spec fn Practice.moves(self, rule: Rule) -> Int { @study.moves(rule, @tape) }
+type Logged { shape: Shape, bays: List<History>, span: Hour }
 
-// The two differ only in what they remember.
-pub spec fn Practice.is_same_as(self, other: Practice) -> Bool {
-  @study == other.study and @tape == other.tape and @other_levels == other.other_levels
+type Trials = drawn(Drawn) | logged(Logged)
+
+fn Trials.shape(self) -> Shape {
+  match self {
+    :drawn(drawn) => drawn.study.shape
+    :logged(logged) => logged.shape
+  }
 }
 
-proof fn one_rule_speaks_for_all(
-  study: Study,
-  tape: Tape,
-  signature: Signature,
-  rule: Rule,
-  moves: Moves,
-) {
-  require tape.is_sound() and tape.most_containers <= study.shape.capacity()
-  require describes(signature, rule, study.shape.tiers, tape.span)
-    and moves.is_true_of(study.moves(rule, tape))
-  claim holds_for_all(study, tape, signature, moves)
+// No two bookings that are in a bay together are further apart.
+fn Trials.span(self) -> Hour {
+  match self {
+    :drawn(drawn) => drawn.tape.span
+    :logged(logged) => logged.span
+  }
+}
+
+spec fn Trials.are_modeled(self) -> Bool { self is :drawn(drawn) and drawn.is_taped() }
+
+spec fn Trials.moves(self, rule: Rule) -> Int {
+  match self {
+    :drawn(drawn) => drawn.study.moves(rule, drawn.tape)
+    :logged(_) => 0
+  }
+}
+
+pub type Practice { trials: Trials, known: Map<Signature, Moves> = Map() }
+  // What's remembered under a signature is true of every rule that has it.
+  claim if @is_modeled() {
+    every signature, moves in @known { holds_for_all(@trials, signature, moves) }
+  }
+
+spec fn holds_for_all(trials: Trials, signature: Signature, moves: Moves) -> Bool {
+  every rule: Rule {
+    if describes(signature, rule, trials.shape().tiers, trials.span()) {
+      moves.is_true_of(trials.moves(rule))
+    }
+  }
+}
+
+// Whether `moves` counts every trial. The claims say nothing of a practice for which it doesn't.
+pub spec fn Practice.is_modeled(self) -> Bool { @trials.are_modeled() }
+
+// A rule's extra moves in the model.
+pub spec fn Practice.moves(self, rule: Rule) -> Int { @trials.moves(rule) }
+
+// The two differ only in what they remember.
+pub spec fn Practice.is_same_as(self, other: Practice) -> Bool { @trials == other.trials }
+
+proof fn one_rule_speaks_for_all(trials: Trials, signature: Signature, rule: Rule, moves: Moves) {
+  spec (shape, span) = (trials.shape(), trials.span())
+
+  require trials.are_modeled()
+  require describes(signature, rule, shape.tiers, span) and moves.is_true_of(trials.moves(rule))
+
+  claim holds_for_all(trials, signature, moves)
 
   prove every other: Rule {
-    if describes(signature, other, study.shape.tiers, tape.span) {
-      study.moves(other, tape) == study.moves(rule, tape)
-    }
+    if describes(signature, other, shape.tiers, span) { trials.moves(other) == trials.moves(rule) }
   } by {
-    (a, b) = (Game { shape: study.shape, rule }, Game { shape: study.shape, rule: other })
-    prove every track in tape.tracks {
-      a.extra_moves(tape.steps(track)) == b.extra_moves(tape.steps(track))
-    } by {
-      same_moves.order_decides(a, b, tape, track)
-    }
+    (a, b) = (Game { shape, rule }, Game { shape, rule: other })
+    if trials is :drawn(drawn) { drawn.order_decides(a, b) }
+  }
+}
+
+proof fn Drawn.order_decides(self, a: Game, b: Game) {
+  require @is_taped() and a.shape == @study.shape and b.shape == @study.shape
+  require order_alike(a.rule, b.rule, a.shape.tiers, @tape.span)
+  claim @study.moves(a.rule, @tape) == @study.moves(b.rule, @tape)
+
+  prove every track in @tape.tracks {
+    a.extra_moves(@tape.steps(track)) == b.extra_moves(@tape.steps(track))
+  } by {
+    same_moves.order_decides(a, b, @tape, track)
   }
 }
 
@@ -117,14 +151,24 @@ pub fn Practice.new(study: Study, levels: [Level]) -> Practice {
 
   tape.put_longest_first()
   tape.check()
-  Practice { study, tape, other_levels }
+  Practice { trials: :drawn(Drawn { study, tape, other_levels }) }
 }
 
-fn Practice.play(self, questions: [Question]) -> List<Moves> {
+pub fn Practice.on_log(shape: Shape, take bays: List<History>) -> Practice {
+  // Each bay's hours run from 0, so no two bookings are further apart than the latest is from that.
+  var span: Hour = 0
+  for each in bays {
+    for event in each.events { span = max(span, event.container.booked) }
+  }
+
+  Practice { trials: :logged(Logged { shape, bays, span }) }
+}
+
+fn Drawn.play(self, questions: [Question]) -> List<Moves> {
   claim result.size == questions.size
   claim every at, question in questions { result[at].settles(question.limit) }
   claim if @is_taped() {
-    every at, question in questions { result[at].is_true_of(@moves(question.rule)) }
+    every at, question in questions { result[at].is_true_of(@study.moves(question.rule, @tape)) }
   }
 
   var untaped = List.filled(questions.size, 0)
@@ -139,12 +183,36 @@ fn Practice.play(self, questions: [Question]) -> List<Moves> {
 }
 
 // Adds the tape's moves to those of the other levels.
-fn Practice.play_tape(self, question: Question, untaped: Int) -> Moves {
-  claim result.settles(question.limit) and result.is_true_of(untaped + @moves(question.rule))
+fn Drawn.play_tape(self, question: Question, untaped: Int) -> Moves {
+  claim result.settles(question.limit)
+    and result.is_true_of(untaped + @study.moves(question.rule, @tape))
 
   Question { rule, limit } = question
   costs = lanes.play_below(@tape, @study.shape, rule, limit - untaped) else return :at_least(limit)
   :exactly(untaped + costs.sum(cost => cost.extra_moves))
+}
+
+fn Logged.play(self, question: Question) -> Moves {
+  var moves = 0
+  for each in @bays {
+    if moves >= question.limit { return :at_least(moves) }
+    moves += crane.play_log(@shape, question.rule, each.events).extra_moves
+  }
+
+  :exactly(moves)
+}
+
+fn Trials.play(self, questions: [Question]) -> List<Moves> {
+  claim result.size == questions.size
+  claim every at, question in questions { result[at].settles(question.limit) }
+  claim if @are_modeled() {
+    every at, question in questions { result[at].is_true_of(@moves(question.rule)) }
+  }
+
+  match self {
+    :drawn(drawn) => drawn.play(questions)
+    :logged(logged) => parallel.filled_by(questions.size, at => logged.play(questions[at]))
+  }
 }
 
 fn Practice.can_answer(self, signature: Signature, limit: Int) -> Bool {
@@ -157,7 +225,7 @@ pub fn Practice.answers(edit self, questions: [Question]) -> List<Int?> {
   claim result.size == questions.size and @is_same_as(old self)
 
   // No shortcut changes an answer.
-  claim if @is_taped() {
+  claim if @is_modeled() {
     every at, question in questions {
       moves = @moves(question.rule)
       if result[at] is some(answer) {
@@ -168,16 +236,13 @@ pub fn Practice.answers(edit self, questions: [Question]) -> List<Int?> {
     }
   }
 
-  signatures = questions.map(each => scores.signature(each.rule, @study.shape.tiers, @tape.span))
+  (tiers, span) = (@trials.shape().tiers, @trials.span())
+  signatures = questions.map(each => scores.signature(each.rule, tiers, span))
   var open = Map<Signature, Question>()
-  prove every at, question in questions {
-    describes(signatures[at], question.rule, @study.shape.tiers, @tape.span)
-  }
+  prove every at, question in questions { describes(signatures[at], question.rule, tiers, span) }
 
   for at, question in questions {
-    invariant every signature, asked in open {
-      describes(signature, asked.rule, @study.shape.tiers, @tape.span)
-    }
+    invariant every signature, asked in open { describes(signature, asked.rule, tiers, span) }
 
     invariant every done in 0..at {
       @can_answer(signatures[done], questions[done].limit)
@@ -191,10 +256,10 @@ pub fn Practice.answers(edit self, questions: [Question]) -> List<Int?> {
     asked.limit = max(asked.limit, question.limit)
   }
 
-  played = @play(open.values())
+  played = @trials.play(open.values())
   for at, signature in open.keys() {
-    invariant if @is_taped() {
-      every known, moves in @known { holds_for_all(@study, @tape, known, moves) }
+    invariant if @is_modeled() {
+      every known, moves in @known { holds_for_all(@trials, known, moves) }
     }
 
     invariant every other: Signature {
@@ -205,8 +270,8 @@ pub fn Practice.answers(edit self, questions: [Question]) -> List<Int?> {
       }
     }
 
-    proof if @is_taped() {
-      one_rule_speaks_for_all(@study, @tape, signature, open.values()[at].rule, played[at])
+    proof if @is_modeled() {
+      one_rule_speaks_for_all(@trials, signature, open.values()[at].rule, played[at])
     }
 
     @known[signature] = played[at]

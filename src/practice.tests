@@ -12,6 +12,11 @@ fn mixed_practice() -> Practice {
   Practice(study, levels)
 }
 
+fn Practice.drawn(self) -> read Drawn {
+  :drawn(drawn) = @trials else panic("it's a log")
+  drawn
+}
+
 const levels: List<Level> = [
   Level { percent: 13, containers: 2 },
   Level { percent: 87, containers: 13 },
@@ -35,16 +40,16 @@ fn plain_moves(study: Study, rule: Rule, played: [Level] = levels) -> Int {
 
 test "a rule's moves are the plain simulation's, whether or not a level is kept on tape" {
   var practice = mixed_practice()
-  expect practice.other_levels == [levels[1]] and practice.tape.tracks.size == 8
+  expect practice.drawn().other_levels == [levels[1]] and practice.drawn().tape.tracks.size == 8
   rules = [built_in[0].rule, built_in[4].rule, built_in[0].rule]
-  expected = rules.map(rule => some(plain_moves(practice.study, rule)))
+  expected = rules.map(rule => some(plain_moves(practice.drawn().study, rule)))
   questions = rules.map(rule => Question { rule })
   expect practice.answers(questions[..1]) == expected[..1]
   expect practice.answers(questions) == expected
 }
 
 test "levels that fit the tape only in part are each counted once" {
-  study = mixed_practice().study
+  study = mixed_practice().drawn().study
   crowded = [Level { percent: 33, containers: 5 }, Level { percent: 40, containers: 6 }]
   for level in crowded {
     var tape = draws.tape_for(study.traffic)
@@ -61,13 +66,13 @@ test "a planner's levels all fit the tape, which is the case that's proved" {
   stays = Stays.read("1d-3d:50,3d-7d:35,7d-21d:15") else panic("refused")
   traffic = Traffic { stays, spread: Span { hours: 8 }, missed: 10, days: 30, seed: 1 }
   study = Study { shape: Shape { stacks: 8, tiers: 5 }, traffic, trials: 16 }
-  expect Practice(study, [Level { percent: 85, containers: 34 }]).other_levels.is_empty()
+  expect Practice(study, [Level { percent: 85, containers: 34 }]).drawn().other_levels.is_empty()
 }
 
 test "an answer depends on its limit, and not on what else is asked" {
   var practice = mixed_practice()
   rule = built_in[1].rule
-  moves = plain_moves(practice.study, rule)
+  moves = plain_moves(practice.drawn().study, rule)
   limits: List<Int> = each([1, moves, moves + 1], [moves + 1, moves, 1], [moves, moves + 1, moves])
   questions = limits.map(limit => Question { rule, limit })
   expected = limits.map(limit => if limit > moves { some(moves) } else { none })

@@ -33,9 +33,15 @@ pub fn heading(study: Study, entries: [NamedRule]) -> Text {
 }
 
 pub fn log_heading(study: LogStudy, entries: [NamedRule]) -> Text {
-  size = "{counted(study.stays, "stay")} in {counted(study.ranked.size, "bay")}"
+  size = "{counted(study.stays, "stay")} in {counted(study.ranked.size + study.kept.size, "bay")}"
   dates = "from {time.date(study.first)} to {time.date(study.last)}"
-  heading_with(study.shape, "Log     {size}, {dates}", entries)
+  kept = if study.kept.is_empty() {
+    ""
+  } else {
+    ", with {counted(study.kept.size, "bay")} kept for tuning"
+  }
+
+  heading_with(study.shape, "Log     {size}, {dates}{kept}", entries)
 }
 
 pub fn counted(count: Int, noun: Str) -> Text {

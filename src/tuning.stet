@@ -1,4 +1,6 @@
 // Searches for the weights that dig least in this bay.
+import ./bay { Shape }
+import ./history { History }
 import ./practice { Practice, Question }
 import ./rule { Rule }
 import ./study { Level, Study }
@@ -24,7 +26,7 @@ spec fn are_true(bests: [Found], practice: Practice) -> Bool {
 
 spec fn is_progress(bests: [Found], starts: [Rule], practice: Practice) -> Bool {
   bests.size == starts.size
-    and if practice.is_taped() {
+    and if practice.is_modeled() {
       are_true(bests, practice)
         and every at, best in bests { best.extra_moves <= practice.moves(starts[at]) }
     }
@@ -35,7 +37,7 @@ spec fn is_progress(bests: [Found], starts: [Rule], practice: Practice) -> Bool 
 fn improve(edit practice: Practice, edit bests: [Found], term: Term) {
   claim practice.is_same_as(old practice)
   claim every at, best in bests { best.extra_moves <= (old bests)[at].extra_moves }
-  claim if practice.is_taped() and are_true(old bests, practice) { are_true(bests, practice) }
+  claim if practice.is_modeled() and are_true(old bests, practice) { are_true(bests, practice) }
 
   numbers = [0] + ladder + ladder.map(number => -number)
   var questions = List<Question>(), askers = List<Size>()
@@ -58,7 +60,7 @@ fn improve(edit practice: Practice, edit bests: [Found], term: Term) {
 // started, so it starts once from each of the rules.
 fn search(edit practice: Practice, starts: [Rule]) -> Rule {
   // On the practice trials, it does at least as well as each rule that it starts from.
-  claim if (old practice).is_taped() {
+  claim if (old practice).is_modeled() {
     every start in starts { (old practice).moves(result) <= (old practice).moves(start) }
   }
 
@@ -89,5 +91,11 @@ fn search(edit practice: Practice, starts: [Rule]) -> Rule {
 
 pub fn tuned(study: Study, levels: [Level], starts: [Rule]) -> Rule {
   var practice = Practice(practice_for(study), levels)
+  search(edit practice, starts)
+}
+
+// It's given only the bays that are kept for it, so it can't learn from those that it's ranked on.
+pub fn tuned_on_log(shape: Shape, bays: [History], starts: [Rule]) -> Rule {
+  var practice = Practice.on_log(shape, copy bays)
   search(edit practice, starts)
 }

@@ -1,7 +1,9 @@
 import ./bay { Shape }
 import ./crane
 import ./draws
+import ./history
 import ./rule { built_in }
+import ./samples { any_log, any_rule }
 import ./stays { Span, Stays }
 import ./traffic { Traffic }
 
@@ -14,28 +16,21 @@ test "tuning the leftmost rule makes it dig far less, on trials that the search 
   expect tallies[1].extra_moves * 2 < tallies[0].extra_moves
 }
 
-// Returns the first of the rules with the fewest extra moves, over all the levels.
-fn best_of(practice: Study, levels: [Level], rules: [Rule]) -> Found {
-  var found = rules.map(rule => Found { rule, extra_moves: 0 })
-  for level in levels {
-    for at, tally in practice.tallies(level, rules) { found[at].extra_moves += tally.extra_moves }
-  }
-
+// Returns the first of the rules with the fewest extra moves.
+fn best_of(rules: [Rule], play: fn([Rule]) -> List<Int>) -> Found {
+  moves = play(rules)
+  found = List.filled_by(rules.size, at => Found { rule: rules[at], extra_moves: moves[at] })
   found.min_by(each => each.extra_moves) else panic("there's at least one rule")
 }
 
 // Changes one term at a time, for as long as that helps.
-fn improved(practice: Study, levels: [Level], start: Rule) -> Found {
+fn improved(start: Rule, play: fn([Rule]) -> List<Int>) -> Found {
   numbers = [0] + ladder + ladder.map(number => -number)
-  var best = best_of(practice, levels, [start])
+  var best = best_of([start], play)
   loop {
     before = best.extra_moves
     for term in Term.all {
-      found = best_of(
-        practice,
-        levels,
-        numbers.filter_map(number => terms.changed(best.rule, term, number)),
-      )
+      found = best_of(numbers.filter_map(number => terms.changed(best.rule, term, number)), play)
       if found.extra_moves < best.extra_moves { best = found }
     }
 
@@ -44,11 +39,17 @@ fn improved(practice: Study, levels: [Level], start: Rule) -> Found {
 }
 
 // The search with no shortcuts, which plays every rule to the end whenever it comes up.
-fn plain_tuned(study: Study, levels: [Level], starts: [Rule]) -> Rule {
-  practice = practice_for(study)
-  results = starts.map(start => improved(practice, levels, start))
+fn plain_search(starts: [Rule], play: fn([Rule]) -> List<Int>) -> Rule {
+  results = starts.map(start => improved(start, play))
   best = results.min_by(found => found.extra_moves) else panic("there's at least one rule")
   best.rule
+}
+
+fn plain_tuned(study: Study, levels: [Level], starts: [Rule]) -> Rule {
+  plain_search(starts, rules => {
+    by_level = levels.map(level => practice_for(study).tallies(level, rules))
+    List.filled_by(rules.size, at => by_level.sum(tallies => tallies[at].extra_moves))
+  })
 }
 
 test "the search ends where the plain one does" {
@@ -81,4 +82,12 @@ test "the tuned rule digs no more on its practice trials than any that it starte
     rule => trials.sum(trial => crane.play(study.shape, rule, trial).extra_moves)
   )
   expect moves.min() == moves[0]
+}
+
+test "on a log too, the search ends where the plain one does" (_run: u8) {
+  shape = Shape { stacks: 3, tiers: 3 }
+  (bays, starts) = (history.by_bay(any_log(shape, 2)), [any_rule()])
+  expect tuned_on_log(shape, bays, starts) == plain_search(starts, rules => {
+    rules.map(rule => bays.sum(bay => crane.play_log(shape, rule, bay.events).extra_moves))
+  })
 }
