@@ -31,3 +31,29 @@ for weights in height=-7,empty=-20 \
   rules=$(for name in a b c d e f; do echo "--rule $name:$weights"; done)
   (ulimit -t 3 && ./optimized --fullness 80 $rules > out) || { echo "$weights is slow"; exit 1; }
 done
+
+# A year of 100 default bays, each of which a ship fills up again every two days.
+awk 'function below(n) { seed = seed * 16807 % 2147483647; return seed % n }
+  function stamp(minute) {
+    return sprintf("%s %02d:%02d", date[int(minute / 1440)], int(minute % 1440 / 60), minute % 60)
+  }
+  BEGIN {
+    seed = 1
+    split("31 28 31 30 31 30 31 31 30 31 30 31 31", month_days)
+    for (month = 0; month < 13; month++) for (day = 1; day <= month_days[month + 1]; day++)
+      date[days++] = sprintf("%d-%02d-%02d", 2027 + int(month / 12), month % 12 + 1, day)
+    print "bay,container,arrived,booked,left"
+    for (bay = 0; bay < 100; bay++) for (day = 0; day < 365; day += 2) for (k = 0; k < 26; k++) {
+      if (left[bay, k] > day * 1440) continue
+      booked = (day + 1 + below(8)) * 1440 + (6 + below(12)) * 60
+      left[bay, k] = booked - 180 + below(420) + (below(12) == 0) * below(5) * 1440
+      print bay ",C" bay "-" k "," stamp(day * 1440 + k) "," stamp(booked) "," stamp(left[bay, k])
+    }
+  }' > year.csv
+
+# It has to take under 2 s, or a minute with --tune. These are limits on the processor time of all
+# four cores, and the runs take about 0.4 s and 40 s of it.
+(ulimit -t 2 && ./optimized --log year.csv > out) || { echo "a year's log is slow"; exit 1; }
+grep -q '^Log     15[0-9],[0-9]* stays in 100 bays' out
+(ulimit -t 200 && ./optimized --log year.csv --tune > out) || { echo "tuning is slow"; exit 1; }
+grep -q '^   1  tuned ' out
