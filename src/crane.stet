@@ -226,8 +226,25 @@ pub fn admit(edit bay: Bay, rule: Rule, container: Container) -> Size {
 
 // Returns the extra moves that the event took.
 fn handle(edit bay: Bay, rule: Rule, event: Event) -> Size {
+  claim bay.shape == (old bay).shape
+  claim bay.stacks == Game { shape: bay.shape, rule }.handled((old bay).stacks, event)
+  claim result == model.extra_moves_for((old bay).stacks, event)
+
+  // The event's container comes or goes, and no other.
+  claim every each: Container {
+    change = if event.kind is :arrival { 1 } else { -1 }
+    bay.copies(each) == (old bay).copies(each) + if each == event.container { change } else { 0 }
+  }
+
   match event.kind {
-    :pickup => pick_up(edit bay, rule, event.container.ticket).shifts.size
+    :pickup => {
+      pickup = pick_up(edit bay, rule, event.container.ticket)
+      if pickup.container != event.container {
+        panic("a container keeps its ticket until it leaves")
+      }
+
+      pickup.shifts.size
+    }
     :arrival => {
       _ = admit(edit bay, rule, event.container)
       0
@@ -235,17 +252,52 @@ fn handle(edit bay: Bay, rule: Rule, event: Event) -> Size {
   }
 }
 
-// Returns the bay as it stands after these events of a log.
-pub fn bay_after_log(shape: Shape, rule: Rule, events: [Event]) -> Bay {
+// Returns the bay as it stands after the first `count` events of a log.
+pub fn bay_after_log(shape: Shape, rule: Rule, events: [Event], count: Size) -> Bay {
+  require count <= events.size
+
+  spec game = Game { shape, rule }
+  claim result.shape == shape and result.stacks == game.log_stacks(events, count)
+
+  // It has the containers that have arrived and not left, and no others.
+  claim every each: Container { result.copies(each) == model.balance(each, events[..count]) }
+
   var bay = Bay.new(shape)
-  for event in events { _ = handle(edit bay, rule, event) }
+  for at, event in events[..count] {
+    invariant bay.shape == shape and bay.stacks == game.log_stacks(events, at)
+    invariant every each: Container { bay.copies(each) == model.balance(each, events[..at]) }
+
+    _ = handle(edit bay, rule, event)
+  }
+
   bay
 }
 
 // Plays a log's events in a bay that starts empty. Every pickup counts.
 pub fn play_log(shape: Shape, rule: Rule, events: [Event]) -> Outcome {
+  spec game = Game { shape, rule }
+  spec is_in_order = model.are_in_order(events)
+
+  claim result.extra_moves == game.log_moves(events, events.size)
+  claim if is_in_order {
+    game.is_worst_day(result.worst_day, result.worst_day_moves, events, events.size)
+  }
+
   var bay = Bay.new(shape), outcome = Outcome {}, day = 0, today = 0
-  for event in events {
+  for at, event in events {
+    invariant bay.shape == shape and bay.stacks == game.log_stacks(events, at)
+    invariant outcome.extra_moves == game.log_moves(events, at)
+    invariant day == if at == 0 { 0 } else { events[at - 1].day() }
+    invariant if is_in_order {
+      today == game.moves_on(day, events, at)
+        and outcome.worst_day <= day
+        and every later: Int { later <= day or game.moves_on(later, events, at) == 0 }
+    }
+
+    invariant if is_in_order {
+      game.is_worst_day(outcome.worst_day, outcome.worst_day_moves, events, at)
+    }
+
     if event.day() != day { (day, today) = (event.day(), 0) }
     moves = handle(edit bay, rule, event)
     outcome.extra_moves += moves

@@ -5,6 +5,7 @@ import ./bay { Shape }
 import ./crane
 import ./gate_log { Fault, Stay }
 import ./history { History }
+import ./model { Game }
 import ./rule { NamedRule, Rule }
 import ./study { Level, Ranking }
 import ./tally { Tally }
@@ -41,8 +42,14 @@ fn LogStudy.level(self) -> Level {
 }
 
 fn LogStudy.tally(self, rule: Rule) -> Tally {
+  claim result.trials == @ranked.size
+  claim result.extra_moves == Game { shape: @shape, rule }.moves_in(@ranked)
+
   var total = Tally {}
   for number, each in @ranked {
+    invariant total.trials == number
+    invariant total.extra_moves == Game { shape: @shape, rule }.moves_in(@ranked[..number])
+
     total.add(Tally.of(number, each.pickups(), 0, crane.play_log(@shape, rule, each.events).cost()))
   }
 

@@ -1,10 +1,11 @@
 // What it means to play a trial, one move of the crane at a time. Nothing here runs. The plain
 // simulation and the lanes are each proved to follow it.
 import ./bay { Container, Shape, Ticket, holders_in }
+import ./history { Event, History }
 import ./rule { Rule }
 import ./trial { Cost, Trial, minutes_per_day }
 
-part proofs/model
+part log_model, proofs/model
 
 pub spec data Game { shape: Shape, rule: Rule }
 

@@ -160,7 +160,7 @@ fn tell_logged_day(shape: Shape, rule: Rule, all: [Event], day: Int) -> Text {
   first = all.partition_point(event => event.day() < day)
   events = all[first..all.partition_point(event => event.day() <= day)]
   arrivals = events.filter(event => event.kind is :arrival).map(event => event.container)
-  var bay = crane.bay_after_log(shape, rule, all[..first])
+  var bay = crane.bay_after_log(shape, rule, all, first)
   var labels = Labels.new(bay, arrivals), text = "", extra_moves = 0
   for at, event in events {
     Event { minute, container, .. } = event
