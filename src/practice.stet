@@ -8,7 +8,7 @@ import ./history { History }
 import ./lanes
 import ./model { Game }
 import ./rule { Rule }
-import ./same_moves
+import ./same_moves { are_booked_by }
 import ./scores { Signature, describes, order_alike }
 import ./study { Level, Study }
 import ./tape { Tape }
@@ -47,6 +47,7 @@ spec fn Drawn.is_taped(self) -> Bool {
 }
 
 type Logged { shape: Shape, bays: List<History>, span: Hour }
+  claim every each in @bays { are_booked_by(each.events, @span) }
 
 type Trials = drawn(Drawn) | logged(Logged)
 
@@ -65,12 +66,17 @@ fn Trials.span(self) -> Hour {
   }
 }
 
-spec fn Trials.are_modeled(self) -> Bool { self is :drawn(drawn) and drawn.is_taped() }
+spec fn Trials.are_modeled(self) -> Bool {
+  match self {
+    :drawn(drawn) => drawn.is_taped()
+    :logged(_) => true
+  }
+}
 
 spec fn Trials.moves(self, rule: Rule) -> Int {
   match self {
     :drawn(drawn) => drawn.study.moves(rule, drawn.tape)
-    :logged(_) => 0
+    :logged(logged) => Game { shape: logged.shape, rule }.moves_in(logged.bays)
   }
 }
 
@@ -109,7 +115,10 @@ proof fn one_rule_speaks_for_all(trials: Trials, signature: Signature, rule: Rul
     if describes(signature, other, shape.tiers, span) { trials.moves(other) == trials.moves(rule) }
   } by {
     (a, b) = (Game { shape, rule }, Game { shape, rule: other })
-    if trials is :drawn(drawn) { drawn.order_decides(a, b) }
+    match trials {
+      :drawn(drawn) => drawn.order_decides(a, b)
+      :logged(logged) => same_moves.order_decides_logs(a, b, logged.bays, span)
+    }
   }
 }
 
@@ -155,6 +164,9 @@ pub fn Practice.new(study: Study, levels: [Level]) -> Practice {
 }
 
 pub fn Practice.on_log(shape: Shape, take bays: List<History>) -> Practice {
+  claim result.is_modeled()
+  claim every rule: Rule { result.moves(rule) == Game { shape, rule }.moves_in(bays) }
+
   // Each bay's hours run from 0, so no two bookings are further apart than the latest is from that.
   var span: Hour = 0
   for each in bays {
@@ -193,8 +205,13 @@ fn Drawn.play_tape(self, question: Question, untaped: Int) -> Moves {
 }
 
 fn Logged.play(self, question: Question) -> Moves {
+  spec game = Game { shape: @shape, rule: question.rule }
+  claim result.settles(question.limit) and result.is_true_of(game.moves_in(@bays))
+
   var moves = 0
-  for each in @bays {
+  for at, each in @bays {
+    invariant moves == game.moves_in(@bays[..at])
+
     if moves >= question.limit { return :at_least(moves) }
     moves += crane.play_log(@shape, question.rule, each.events).extra_moves
   }

@@ -1,6 +1,7 @@
 // When two rules make the same moves, which is what the shortcuts of the lanes and the search rest
 // on.
 import ./bay { Container }
+import ./history { Event, History }
 import ./model {
   Game, Lift, Stacks, Step, are_within, has_exactly, have_same_trucks, lift, nowhere, present,
   spot_of,
@@ -182,5 +183,71 @@ proof fn stacks_stay_alike(a: Game, b: Game, tape: Tape, track: Track, done: Int
       tape.span,
       spot_of(stacks, arrival.ticket).depth + 1,
     )
+  }
+}
+
+// No booking is for an hour after `last`.
+pub spec fn are_booked_by(events: [Event], last: Int) -> Bool {
+  every event in events { event.container.booked <= last }
+}
+
+spec fn are_stacked_by(stacks: Stacks, last: Int) -> Bool {
+  every stack in stacks {
+    every each in stack { each.booked <= last }
+  }
+}
+
+// Rules that order alike all the stacks within a log's hours cost the same in its bays.
+pub proof fn order_decides_logs(a: Game, b: Game, bays: [History], last: Int) {
+  require a.shape == b.shape and order_alike(a.rule, b.rule, a.shape.tiers, last)
+  require every each in bays { are_booked_by(each.events, last) }
+  claim a.moves_in(bays) == b.moves_in(bays)
+
+  prove every each in bays {
+    a.log_moves(each.events, each.events.size) == b.log_moves(each.events, each.events.size)
+  } by {
+    logs_stay_alike(a, b, each.events, last, each.events.size)
+  }
+}
+
+proof fn logs_choose_alike(a: Game, b: Game, lifted: Lift, last: Int) {
+  require a.shape == b.shape and order_alike(a.rule, b.rule, a.shape.tiers, last)
+  require are_stacked_by(lifted.stacks, last) and lifted.load.booked <= last
+  claim a.destination(lifted) == b.destination(lifted)
+
+  orders_choose_alike(a, b, lifted, last, lifted.stacks.size)
+}
+
+proof fn logs_move_alike(
+  a: Game,
+  b: Game,
+  stacks: Stacks,
+  wanted: Container,
+  last: Int,
+  moves: Int,
+) {
+  require a.shape == b.shape and order_alike(a.rule, b.rule, a.shape.tiers, last)
+  require are_stacked_by(stacks, last) and wanted.booked <= last
+  claim a.moved(stacks, wanted, moves) == b.moved(stacks, wanted, moves)
+  claim are_stacked_by(a.moved(stacks, wanted, moves), last)
+
+  if moves > 0 {
+    logs_move_alike(a, b, stacks, wanted, last, moves - 1)
+    logs_choose_alike(a, b, lift(a.moved(stacks, wanted, moves - 1), wanted), last)
+  }
+}
+
+proof fn logs_stay_alike(a: Game, b: Game, events: [Event], last: Int, done: Int) {
+  require a.shape == b.shape and order_alike(a.rule, b.rule, a.shape.tiers, last)
+  require are_booked_by(events, last) and 0 <= done <= events.size
+  claim a.log_stacks(events, done) == b.log_stacks(events, done)
+  claim a.log_moves(events, done) == b.log_moves(events, done)
+  claim are_stacked_by(a.log_stacks(events, done), last)
+
+  if done > 0 {
+    logs_stay_alike(a, b, events, last, done - 1)
+    (stacks, container) = (a.log_stacks(events, done - 1), events[done - 1].container)
+    logs_move_alike(a, b, stacks, container, last, spot_of(stacks, container.ticket).depth)
+    logs_choose_alike(a, b, Lift { stacks, load: container, barred: nowhere }, last)
   }
 }

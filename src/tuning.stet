@@ -1,6 +1,7 @@
 // Searches for the weights that dig least in this bay.
 import ./bay { Shape }
 import ./history { History }
+import ./model { Game }
 import ./practice { Practice, Question }
 import ./rule { Rule }
 import ./study { Level, Study }
@@ -96,6 +97,10 @@ pub fn tuned(study: Study, levels: [Level], starts: [Rule]) -> Rule {
 
 // It's given only the bays that are kept for it, so it can't learn from those that it's ranked on.
 pub fn tuned_on_log(shape: Shape, bays: [History], starts: [Rule]) -> Rule {
+  claim every start in starts {
+    Game { shape, rule: result }.moves_in(bays) <= Game { shape, rule: start }.moves_in(bays)
+  }
+
   var practice = Practice.on_log(shape, copy bays)
   search(edit practice, starts)
 }
