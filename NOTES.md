@@ -62,7 +62,8 @@ The rules above about levels, the warm-up, drawn trucks and settling don't apply
 - The limit of 1,000 days is to the second, and covers bookings too. Exactly 1,000 is allowed.
 - A container may arrive in the second that it left, in any bay.
 - Of several faults, the first bad row is named, or else the earliest impossible arrival. A row that
-  takes up several lines is named by its first. Bays that are kept for tuning are checked too.
+  takes up several lines is named by its first, but a stray quote by its own. Bays that are kept for
+  tuning are checked too.
 - A ranked bay with no pickups still counts toward the 30 that `+/-` needs.
 - `--tune` practices on every odd-numbered bay, however many there are.
 - In the replay, arrivals that follow one another make one paragraph. A control character in a name

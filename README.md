@@ -2,7 +2,8 @@
 
 Finds the stacking rule that causes the least digging in a container bay. It plays thousands of
 arrival and pickup sequences, ranks the rules by their extra moves at each fullness level, and
-replays the winner's worst day move by move.
+replays the winner's worst day move by move. It can also play a terminal's own
+[gate log](#playing-your-own-gate-log).
 
     stet build -o stacktrials
     ./stacktrials --stacks 5 --tiers 4 --fullness 75 --stays 2d-6d --spread 6h
@@ -53,6 +54,99 @@ The check compares only two parts, so it can miss a slow drift or a swing, and w
 line now and then appears by chance. A level isn't judged at all with fewer than 30 trials, or if
 either part has no pickups, as with `--days 1`.
 
+## Playing your own gate log
+
+A real bay fills from a ship and then drains, and trucks keep gate hours, so a rule can dig far more
+than it does in drawn trials. `--log` plays your records instead. With this in gate.csv:
+
+```text
+bay,container,arrived,booked,left
+07,MSKU1,2027-01-04 08:00,2027-01-05 09:00,2027-01-06 10:10
+07,MSKU2,2027-01-04 08:02,2027-01-06 14:30,2027-01-06 07:45
+07,MSKU3,2027-01-04 08:04,2027-01-05 15:00,2027-01-05 15:20
+07,MSKU4,2027-01-04 08:06,2027-01-07 08:00,2027-01-07 08:05
+07,MSKU5,2027-01-04 08:08,2027-01-06 11:00,2027-01-06 11:40
+07,MSKU6,2027-01-04 08:10,2027-01-12 10:00,
+07,TGHU7,2027-01-06 09:00,2027-01-08 09:00,2027-01-07 16:00
+07,TGHU8,2027-01-06 09:02,2027-01-06 06:00,2027-01-07 06:30
+```
+
+    ./stacktrials --log gate.csv --stacks 3 --tiers 3
+
+```text
+Bay     3 stacks, 3 high
+Log     8 stays in 1 bay, from 2027-01-04 to 2027-01-07
+Rules   leftmost:
+        lowest:height=1
+        fewest-buried:height=1,buried=100
+        nearest-time:overrun=1,slack=1
+        min-max:empty=10000,buries=20000,overrun=1,slack=1
+        cautious:empty=10000,buries=20000,overrun=1,slack=1,margin=6
+
+Up to 67% full: 1 bay, 7 pickups
+rank  rule           extra moves  per 100 pickups  +/-  worst day
+   1  min-max                  1             14.3    -          1
+   1  cautious                 1             14.3    -          1
+   3  leftmost                 4             57.1    -          3
+   4  lowest                   6             85.7    -          4
+   4  fewest-buried            6             85.7    -          4
+   6  nearest-time             7            100.0    -          5
+
+The worst day for min-max was 2027-01-06 in bay 07.
+Containers are numbered in the order of their bookings, so 1 is due first.
+
+07:45  A truck comes for 4 (MSKU2), booked for 14:00 today
+   .  .  7    4 leaves from B
+   .  .  3
+   1 [4] 5
+   A  B  C
+
+09:00  6 (TGHU7) arrives on B, booked for 09:00 in 2 days
+09:02  2 (TGHU8) arrives on B, booked for 06:00 today
+
+10:10  A truck comes for 1 (MSKU1), booked for 09:00 yesterday
+   .  .  7    1 leaves from A
+   .  2  3
+  [1] 6  5
+   A  B  C
+
+11:40  A truck comes for 3 (MSKU5), booked for 11:00 today
+   .  .  7    7 moves from C to A
+   .  2 [3]   3 leaves from C
+   .  6  5
+   A  B  C
+
+24:00  The day ends, after 1 extra move for 3 pickups
+   .  .  .
+   .  2  .
+   7  6  5
+   A  B  C
+```
+
+The log is CSV in UTF-8. Its header names those five columns, in any order, and other columns are
+ignored. Each row is one stay, and rows come in any order. A time may have seconds, but no time
+zone. An empty `left` means that the container is still there, and one that has left may come back,
+to any bay.
+
+- Each bay is one trial of `--stacks` by `--tiers`, and bays are in the order of their first rows. A
+  bay starts empty and every pickup counts, so there's no warm-up and no "Not settled" line.
+- Events go in time order. At the same time, pickups go before arrivals, each in row order.
+- A rule sees `booked` rounded down to the hour, which may be before the arrival.
+- `--tune` practices on the first, third, fifth bay and so on. Every rule is then ranked and
+  replayed on the other bays alone.
+- The table is headed by the fullest that any ranked bay gets, and `+/-` needs 30 ranked bays. A day
+  is a calendar date. Of equally bad days, the first bay's earliest is replayed.
+
+These are refused, with exit code 2 and no report:
+- `--log` with `--fullness`, `--stays`, `--spread`, `--missed`, `--trials`, `--days` or `--seed`.
+- `--tune` with only one bay.
+- A file that can't be read, one of the five columns missing or repeated, no stays, or any two times
+  over 1,000 days apart.
+- A malformed row, an impossible time, an empty cell of the five other than `left`, or `left` not
+  after `arrived`. The message names the line.
+- The arrival of a container that's still in any bay, or one that leaves its bay fewer than
+  `tiers - 1` free slots. These name the line too.
+
 ## Options
 
 | Option | Default | Meaning |
@@ -69,6 +163,7 @@ either part has no pickups, as with `--days 1`.
 | `--trials N` | 4000 | Sequences to play at each level |
 | `--days N` | 30 | Days in each sequence, up to 365 |
 | `--seed N` | 1 | Chooses the sequences |
+| `--log FILE` | | A gate log to play instead of drawn trials |
 
 A mistake in the options exits with 2.
 
@@ -123,14 +218,19 @@ With only AVX2, the second and third take about five times as long.
 - `--tune` keeps its practice trials, plays only one of the rules that would make the same moves, and
   stops playing a rule once it can't win (src/practice.stet). None of that changes what it finds.
 
+A log isn't played in the lanes, which need an arrival after each pickup, but by the plain
+simulation, with a rule on each core. A year of 100 default bays, or 155,000 stays, takes 0.2 s and
+75 MB, or about 10 s with `--tune`.
+
 ## What's proved and what's tested
 
 There are two simulations. The lanes (src/lanes.stet) count the moves for the tables, and a plain
-one (src/crane.stet) plays the replay. Both are proved to follow one model (src/model.stet), which
-never runs, and is the place to read what a move and a count are. The proofs are about calls that
-return. They don't say that the program ends, or that it never stops at one of its own checks.
+one (src/crane.stet) plays the replay, and all of a log. Both are proved to follow one model
+(src/model.stet), which never runs, and is the place to read what a move and a count are. The proofs
+are about calls that return. They don't say that the program ends, or that it never stops at one of
+its own checks.
 
-**Proved, of the model, and so of both simulations:**
+**Proved, of the model of drawn trials, and so of both simulations:**
 - Only the top container of a stack ever moves, and no stack is higher than the limit.
 - No container is lost or doubled, and no two in a bay have the same number. A truck leaves with the
   one that it came for, and the crane always has room to set a container down.
@@ -160,6 +260,16 @@ return. They don't say that the program ends, or that it never stops at one of i
   same rate in both parts.
 - If any rules are found to drift, one of them is picked for the warning, and otherwise none is.
 
+**Proved, of a log,** once its rows have become each bay's events (src/log_model.stet):
+- Only top containers move, no stack is too high, and a rule picks a stack as above. After each
+  event, a bay has just the containers that have arrived and not left.
+- The bay after an event depends only on the order of the arrivals and pickups so far, and on their
+  booked hours. It's the same whichever trucks come later, and whenever any of them comes.
+- Each rule's total is the model's extra moves in all the ranked bays. If a bay's events are in time
+  order, its worst day is the earliest with the most extra moves.
+- None of `--tune`'s shortcuts changes a rule's count, and the tuned rule digs no more in the bays
+  that it practices on than any rule that it starts from.
+
 **Checked on every run,** which stops with a panic if one fails:
 - Every tape, before it's played (src/tape_check.stet). What leaves was in the bay, no two
   containers in a bay share a key, their bookings are within the span, a trial has few enough
@@ -168,8 +278,13 @@ return. They don't say that the program ends, or that it never stops at one of i
 - The sort of the trials that are drawn 16 at a time leaves each of them in order.
 - In the replayed trial, the plain simulation's worst day has as many extra moves as the lanes
   counted.
+- At each of a log's events, an arrival isn't in the bay already and leaves room to dig, and a truck
+  gets the container that it came for. A log that would fail these is refused first.
 
 **Only tested:**
+- Reading a log, its refusals, and turning its rows into events: their order, days and booked hours.
+  The counts and the worst day are compared with a slow model's, which works from the stays.
+- Which of a log's bays are kept for tuning, and that nothing of the ranked bays reaches the search.
 - The trials that are drawn 16 at a time, which are nearly all that aren't crowded, are the ones
   that plain code draws singly. Only their scaling of a random draw to a range is proved. A slip
   elsewhere could give other trials that pass the check, though every rule would still meet the same
