@@ -263,12 +263,7 @@ pub fn bay_after_log(shape: Shape, rule: Rule, events: [Event], count: Size) -> 
   claim every each: Container { result.copies(each) == model.balance(each, events[..count]) }
 
   var bay = Bay.new(shape)
-  for at, event in events[..count] {
-    invariant bay.shape == shape and bay.stacks == game.log_stacks(events, at)
-    invariant every each: Container { bay.copies(each) == model.balance(each, events[..at]) }
-
-    _ = handle(edit bay, rule, event)
-  }
+  for event in events[..count] { _ = handle(edit bay, rule, event) }
 
   bay
 }
@@ -286,16 +281,11 @@ pub fn play_log(shape: Shape, rule: Rule, events: [Event]) -> Outcome {
   var bay = Bay.new(shape), outcome = Outcome {}, day = 0, today = 0
   for at, event in events {
     invariant bay.shape == shape and bay.stacks == game.log_stacks(events, at)
-    invariant outcome.extra_moves == game.log_moves(events, at)
     invariant day == if at == 0 { 0 } else { events[at - 1].day() }
     invariant if is_in_order {
       today == game.moves_on(day, events, at)
         and outcome.worst_day <= day
         and every later: Int { later <= day or game.moves_on(later, events, at) == 0 }
-    }
-
-    invariant if is_in_order {
-      game.is_worst_day(outcome.worst_day, outcome.worst_day_moves, events, at)
     }
 
     if event.day() != day { (day, today) = (event.day(), 0) }

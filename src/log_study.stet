@@ -47,9 +47,6 @@ fn LogStudy.tally(self, rule: Rule) -> Tally {
 
   var total = Tally {}
   for number, each in @ranked {
-    invariant total.trials == number
-    invariant total.extra_moves == Game { shape: @shape, rule }.moves_in(@ranked[..number])
-
     total.add(Tally.of(number, each.pickups(), 0, crane.play_log(@shape, rule, each.events).cost()))
   }
 

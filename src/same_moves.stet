@@ -215,6 +215,7 @@ proof fn logs_choose_alike(a: Game, b: Game, lifted: Lift, last: Int) {
   require are_stacked_by(lifted.stacks, last) and lifted.load.booked <= last
   claim a.destination(lifted) == b.destination(lifted)
 
+  // Hours run from 0, so `last` is a span for these bookings.
   orders_choose_alike(a, b, lifted, last, lifted.stacks.size)
 }
 

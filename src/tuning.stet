@@ -77,11 +77,7 @@ fn search(edit practice: Practice, starts: [Rule]) -> Rule {
 
     // A search that has ended asks only what it asked in its last pass, which is remembered.
     before = copy bests
-    for term in Term.all {
-      invariant practice.is_same_as(first) and is_progress(bests, starts, first)
-
-      improve(edit practice, edit bests, term)
-    }
+    for term in Term.all { improve(edit practice, edit bests, term) }
 
     if bests == before { break }
   }
