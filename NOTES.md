@@ -1,7 +1,12 @@
 # Notes
 
 ## Open questions
-None.
+- **Is it right that a typical stay comes only from the stays that have finished when the unbooked
+  container arrives?** The ticket that allowed an empty `booked` says "the bay's finished stays",
+  which could mean those of the whole log. But that would show a rule when trucks will really come,
+  against SPEC.md and rule 5: if a bay's only finished stay is unbooked, its estimate would be the
+  very hour of its pickup. So rule 5 is kept. The ticket's cases come out the same either way, but
+  other logs don't, and a bay's unbooked arrivals get 3 days until its first pickup.
 
 ## Rules that must always hold
 The first seven hold on a gate log too, where each bay is a trial.
@@ -10,7 +15,8 @@ The first seven hold on a gate log too, where each bay is a trial.
 2. No stack is ever higher than the height limit.
 3. No container is lost or doubled, and a truck leaves with the one that it came for.
 4. The move counts in the report are those of a plain simulation of one bay at a time.
-5. A rule sees booked pickup times, and never when a truck will really come.
+5. A rule sees booked pickup times, and never when a truck will really come. An estimate that stands
+   for a booking owes nothing to any pickup after its container's arrival.
 6. The comparison is fair: every rule meets the same trucks, and the same options give the same
    report.
 7. On its practice trials, the tuned rule digs no more than any rule that it starts from.
@@ -20,6 +26,9 @@ The first seven hold on a gate log too, where each bay is a trial.
    or the replay.
 10. The weights that are tuned on a log never depend on the stays in the bays that they're ranked on.
 11. Without `--log`, nothing that's there for logs changes a report or slows it down.
+12. A container with no booking keeps one estimate for its whole stay, and every rule sees the same
+    one.
+13. Nothing that's there for unbooked stays changes the report of a log that has none.
 
 ## Other rules
 - Fullness is a share of all the slots, rounded to the nearest container. Levels that come to the
@@ -59,7 +68,15 @@ The rules above about levels, the warm-up, drawn trucks and settling don't apply
 - A line of only spaces is blank. Any other row has as many cells as the header, or is malformed.
 - A time has every digit, from `00:00` to `23:59:59`, and every day has 24 hours. Seconds order the
   events, but the replay doesn't show them.
-- The limit of 1,000 days is to the second, and covers bookings too. Exactly 1,000 is allowed.
+- The limit of 1,000 days is to the second, and covers bookings too, but not estimates. Exactly
+  1,000 is allowed.
+- A stay with an empty `booked` is played as if booked for its arrival plus its bay's typical stay,
+  rounded down to the hour after adding. A `booked` of only spaces isn't empty, and is refused.
+- The typical stay is the median, to the second, of the bay's stays that have finished by that
+  arrival, booked or not, including any that end in the same second. It's the shorter of two middle
+  ones, 3 days if there are none, and at most 90 days.
+- The `Log` line counts any unbooked stays, in the bays that are kept for tuning too. The replay says
+  that such a container is "expected at" its estimate, and numbers it by that.
 - A container may arrive in the second that it left, in any bay.
 - Of several faults, the first bad row is named, or else the earliest impossible arrival. A row that
   takes up several lines is named by its first, but a stray quote by its own. Bays that are kept for
