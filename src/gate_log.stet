@@ -3,13 +3,14 @@ import csv
 import time
 import ./bay { Shape }
 
-// `left` is none if the container is still there. A time has no zone, so it's kept as if in UTC.
+// `booked` is none if the truck has no appointment, and `left` if the container is still there. A
+// time has no zone, so it's kept as if in UTC.
 pub data Stay {
   line: Size,
   bay: Text,
   container: Text,
   arrived: Moment,
-  booked: Moment,
+  booked: Moment?,
   left: Moment?,
 }
 
@@ -54,14 +55,18 @@ fn Row.time(self, column: Column) -> Moment {
     else fail fault_at(@line, "{column.name} must be a real time, such as 2027-01-04 08:15")
 }
 
+fn Row.time_if_any(self, column: Column) -> Moment? {
+  if @cell(column).is_empty() { none } else { @time(column) }
+}
+
 fn Row.stay(self) -> Stay {
   stay = Stay {
     line: @line,
     bay: @text(:bay),
     container: @text(:container),
     arrived: @time(:arrived),
-    booked: @time(:booked),
-    left: if @cell(:left).is_empty() { none } else { @time(:left) },
+    booked: @time_if_any(:booked),
+    left: @time_if_any(:left),
   }
 
   if stay.left is some(left) and left <= stay.arrived {
@@ -122,9 +127,9 @@ pub fn passages(stays: [Stay]) -> List<Passage> {
   all
 }
 
-pub fn Stay.earliest(self) -> Moment { min(@arrived, @booked) }
+pub fn Stay.earliest(self) -> Moment { min(@arrived, @booked else @arrived) }
 
-fn Stay.latest(self) -> Moment { max(@left else @arrived, @booked) }
+fn Stay.latest(self) -> Moment { max(@left else @arrived, @booked else @arrived) }
 
 const max_days = 1000
 

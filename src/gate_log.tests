@@ -33,6 +33,11 @@ test "columns are found by name, among others, in a spreadsheet's CSV" {
   ]
 }
 
+test "a stay needn't be booked" {
+  stay = parse("{header}1,A,2027-01-04 08:00,{each("", "\"\"")},2027-01-05 09:00")[0]
+  expect stay.booked is none and stay.left == at("2027-01-05T09:00:00")
+}
+
 test "each of the five columns has to be there once" {
   name = each("bay", "container", "arrived", "booked", "left")
   expect fault_in(header.replace(name, name.upper_ascii()) + good_row)
@@ -55,7 +60,7 @@ test "a bad row is named by its line, counting blank lines and those inside quot
     (",B,2027-01-04 08:00,2027-01-05 09:00,", "bay is empty"),
     ("1,\"\",2027-01-04 08:00,2027-01-05 09:00,", "container is empty"),
     ("1,B,,2027-01-05 09:00,", "arrived is empty"),
-    ("1,\"B\nC\",2027-01-04 08:00,,", "booked is empty"),
+    ("1,\"B\nC\",,,", "arrived is empty"),
     ("1,B,2027-01-04 08:00,2027-01-05 09:00,2027-01-04 08:00:00", "left must be after arrived"),
     ("1,B,2027-01-04 08:00:01,2027-01-05 09:00,2027-01-04 08:00", "left must be after arrived"),
   )
@@ -114,6 +119,8 @@ test "two times can be 1,000 days apart, but not a second more" {
       "1,A,{start},{start},\n2,B,{end},{end}:{seconds},",
       "1,A,{end},{start},\n2,B,{start},{end},{end}:{seconds}",
       "1,A,{end},{start},\n2,B,{end}:{seconds},{end},",
+      "1,A,{start},,\n2,B,{end}:{seconds},,",
+      "1,A,{start},,\n2,B,{start},,{end}:{seconds}",
     ]
 
     expected = if seconds == "00" {

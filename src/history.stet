@@ -3,6 +3,7 @@ import time
 import ./bay { Container, Ticket }
 import ./gate_log { Kind, Stay }
 import ./trial { Minute, minutes_per_day }
+import ./typical_stay { Finished }
 
 // A container arrives, or its truck comes for it. `name` is what the log calls it.
 pub data Event { minute: Minute, kind: Kind, container: Container, name: Text }
@@ -24,22 +25,30 @@ fn History.of(stays: [Stay]) -> History {
   var history = History { bay: first.bay, start, events: [], fullest: 0 }
 
   // An arrival gets a ticket that has been handed back, or else a new one.
-  var tickets = List<Ticket>.filled(stays.size, 0), handed_back = List<Ticket>()
+  var containers = List.filled(stays.size, Container { ticket: 0, booked: 0 })
+  var handed_back = List<Ticket>(), finished = Finished()
   for passage in gate_log.passages(stays) {
-    edit ticket = tickets[passage.stay]
+    stay = stays[passage.stay]
+    edit container = containers[passage.stay]
     match passage.kind {
-      :pickup => handed_back.push(ticket)
+      :pickup => {
+        handed_back.push(container.ticket)
+        finished.add(passage.time - stay.arrived)
+      }
       :arrival => {
         ticket = handed_back.pop() else history.fullest
         history.fullest = max(history.fullest, ticket + 1)
+
+        // A rule will see this, so an estimate can draw only on the pickups so far.
+        booked = stay.booked else (stay.arrived + finished.typical())
+        container = Container { ticket, booked: (booked - start).seconds() / 3600 }
       }
     }
 
-    stay = stays[passage.stay]
     history.events.push(Event {
       minute: (passage.time - start).seconds() / 60,
       kind: passage.kind,
-      container: Container { ticket, booked: (stay.booked - start).seconds() / 3600 },
+      container,
       name: stay.container,
     })
   }

@@ -1,3 +1,6 @@
+import sim
+import ./samples { any_log, any_shape }
+
 fn histories(rows: Str) -> List<History> {
   by_bay(gate_log.parse("bay,container,arrived,booked,left\n{rows}"))
 }
@@ -31,4 +34,61 @@ test "times run from a midnight, bookings are rounded down, and tickets are used
 test "the longest log fits" {
   history = histories("1,A,2027-01-04 23:59:59,2029-09-30 23:59:59,2029-09-30 23:59:59")[0]
   expect (history.events[1].day(), history.events[1].container.booked) == (1000, 24_023)
+}
+
+// The hours that a rule sees for a container at each of its events, in any bay.
+fn hours_of(name: Str, rows: Str) -> List<Int> {
+  events = histories(rows).flat_map(each => copy each.events)
+  events.filter(event => event.name == name).map(event => event.container.booked)
+}
+
+test "an estimate is rounded down after the typical stay is added" {
+  (arrived, hour) = each(("08:29:29", 32), ("08:29:30", 33))
+  rows = """
+    1,A,2027-01-04 00:00,,2027-01-04 00:30:30
+    1,B,2027-01-05 {arrived},,
+    """
+
+  expect hours_of("B", rows) == [hour]
+}
+
+test "an estimate gives away neither its own pickup nor a later one, and never changes" {
+  rows = """
+    1,A,2027-01-04 00:00,,{each("2027-01-04 05:00", "2027-02-01 00:00")}
+    1,B,2027-01-04 00:00,2027-01-04 01:00,{each("2027-01-04 00:00:01", "2027-01-20 00:00", "")}
+    """
+
+  expect hours_of("A", rows) == [72, 72]
+}
+
+test "a stay counts from the second that it ends, and only in its own bay" {
+  (bay, left, hour) = each(("1", "10:00:00", 20), ("1", "10:00:01", 82), ("2", "10:00:00", 82))
+  rows = """
+    1,A,2027-01-04 10:00,,
+    {bay},B,2027-01-04 00:00,2027-01-09 00:00,2027-01-04 {left}
+    """
+
+  expect hours_of("A", rows) == [hour]
+}
+
+test "the latest estimate fits" {
+  rows = """
+    1,A,2027-01-04 23:59:59,,2029-09-30 23:59:59
+    1,B,2029-09-30 23:59:59,,
+    """
+
+  expect hours_of("B", rows) == [24_023 + 90 * 24]
+}
+
+test "the events so far are the same whenever the later trucks come, if they ever do" (_run: u8) {
+  stays = any_log(any_shape(), 1)
+  now = stays[Sim.below(stays.size)].arrived
+  changed = stays.map(stay => {
+    if stay.left is some(left) and left <= now { return copy stay }
+    later = max(now, stay.arrived) + sim.one_of([1s, 5h, 2400h])
+    Stay { ..stay, left: if Sim.below(4) == 0 { none } else { later } }
+  })
+
+  so_far = gate_log.passages(stays).count(passage => passage.time <= now)
+  expect by_bay(changed)[0].events[..so_far] == by_bay(stays)[0].events[..so_far]
 }

@@ -4,7 +4,21 @@ import ./samples { any_log, any_rule, any_shape, any_stays }
 import ./tally { BadDay }
 
 // A slow model, from the words of README.md. A stack holds the stays themselves.
-fn booked_hour(stay: Stay) -> Int { stay.booked.seconds().floor_div(3600) }
+fn slow_booking(stay: Stay, bay: [Stay]) -> Moment {
+  if stay.booked is some(booked) { return booked }
+  lengths = bay.filter_map(other => {
+    left = try other.left
+    if left <= stay.arrived { left - other.arrived } else { none }
+  })
+
+  if lengths.is_empty() { return stay.arrived + 72h }
+  stay.arrived + min(lengths.sorted()[(lengths.size - 1) / 2], 90 * 24h)
+}
+
+fn booked_hour(stay: Stay) -> Int {
+  booked = stay.booked else panic("it was given an estimate")
+  booked.seconds().floor_div(3600)
+}
 
 fn slow_score(rule: Rule, stack: [Stay], stay: Stay) -> Int {
   hours = stack.map(below => booked_hour(below) - (booked_hour(stay) + rule.margin))
@@ -21,7 +35,8 @@ fn slow_place(edit stacks: [List<Stay>], tiers: Int, rule: Rule, stay: Stay, dug
 }
 
 // Returns one bay's extra moves on each date.
-fn slow_days(shape: Shape, rule: Rule, stays: [Stay]) -> List<(time.Date, Int)> {
+fn slow_days(shape: Shape, rule: Rule, logged: [Stay]) -> List<(time.Date, Int)> {
+  stays = logged.map(stay => Stay { ..stay, booked: slow_booking(stay, logged) })
   var stacks = List.filled(shape.stacks, List<Stay>()), days = Map<time.Date, Int>()
   times = stays.map(stay => stay.arrived) + stays.filter_map(stay => stay.left)
   for now in Set.of(times.sorted()) {
@@ -60,6 +75,18 @@ test "the counts and the worst day are those of a slow model" (_run: u8) {
   if worst is some((date, day)) {
     bay = study.ranked[day.trial]
     expect bay.date(crane.play_log(shape, rule, bay.events).worst_day) == date
+  }
+}
+
+test "a container has the slow model's booked hour, as it arrives and as it leaves" (_run: u8) {
+  stays = any_log(any_shape(), 2)
+  for bay in history.by_bay(stays) {
+    own = stays.filter(stay => stay.bay == bay.bay)
+    for event in bay.events {
+      stay = own.first_where(each => each.container == event.name) else panic("it's made up")
+      hour = bay.start + 1h * event.container.booked
+      expect hour <= slow_booking(stay, own) < hour + 1h
+    }
   }
 }
 

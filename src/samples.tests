@@ -56,10 +56,12 @@ pub fn any_trial(shape: Shape, chosen_end: Int? = none) -> Trial {
   }
 }
 
-// One bay's stays, which often come and go in the same second, and around midnight.
+// One bay's stays, which often come and go in the same second, and around midnight. None, some or
+// all of them are unbooked.
 pub fn any_stays(shape: Shape, bay: Str) -> List<Stay> {
   var stays = List<Stay>(), inside = List<Size>()
   var now = time.parse("2028-02-27T23:59:59Z") else panic("refused")
+  unbooked_thirds = sim.one_of([0, 1, 1, 3])
   for number in 0..1 + Sim.below(20) {
     while not inside.is_empty() and (inside.size == shape.capacity() or Sim.below(3) == 0) {
       edit stay = stays[inside.swap_remove(Sim.below(inside.size))]
@@ -68,7 +70,8 @@ pub fn any_stays(shape: Shape, bay: Str) -> List<Stay> {
     }
 
     now += sim.one_of([0s, 0s, 1s, 6h])
-    booked = now + sim.one_of([-300 * 24h, -1s, 0s, 30m * Sim.below(200), 600 * 24h])
+    lead = sim.one_of([-300 * 24h, -1s, 0s, 30m * Sim.below(200), 600 * 24h])
+    booked: Moment? = if Sim.below(3) < unbooked_thirds { none } else { now + lead }
     inside.push(number)
     stays.push(Stay { line: 0, bay, container: "{bay}-{number}", arrived: now, booked, left: none })
   }
