@@ -5,8 +5,9 @@ import ./gate_log { Kind, Stay }
 import ./trial { Minute, minutes_per_day }
 import ./typical_stay { Finished }
 
-// A container arrives, or its truck comes for it. `name` is what the log calls it.
-pub data Event { minute: Minute, kind: Kind, container: Container, name: Text }
+// A container arrives, or its truck comes for it. `name` is what the log calls it. If it isn't
+// booked, its booked hour is an estimate.
+pub data Event { minute: Minute, kind: Kind, container: Container, name: Text, is_booked: Bool }
 
 pub fn Event.day(self) -> Size { @minute / minutes_per_day }
 
@@ -50,6 +51,7 @@ fn History.of(stays: [Stay]) -> History {
       kind: passage.kind,
       container,
       name: stay.container,
+      is_booked: stay.booked is not none,
     })
   }
 

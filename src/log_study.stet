@@ -13,6 +13,7 @@ import ./tally { Tally }
 pub data LogStudy {
   shape: Shape,
   stays: Size,
+  unbooked: Size,
   first: Moment,          // The whole log's first arrival,
   last: Moment,           // and its last arrival or pickup.
   ranked: List<History>,  // Each is a trial, whose number is its index.
@@ -32,7 +33,8 @@ pub fn LogStudy.new(shape: Shape, stays: [Stay], tunes: Bool = false) -> LogStud
     fail Fault { message: "there's only one bay, and --tune needs another to rank the rules on" }
   }
 
-  LogStudy { shape, stays: stays.size, first, last, ranked, kept }
+  unbooked = stays.count(stay => stay.booked is none)
+  LogStudy { shape, stays: stays.size, unbooked, first, last, ranked, kept }
 }
 
 // The fullest that any ranked bay gets, to the nearest percent.

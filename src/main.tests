@@ -216,6 +216,19 @@ test "a log's dates are those of its arrivals and pickups, and not of its bookin
   })
 }
 
+test "the unbooked stays are counted over the whole log, even in bays kept for tuning"
+    with scenarios {
+  many = List.filled_by(1200, at => "{at},U{at},2027-01-04 08:00,,\n").join("")
+  with_tool(() => {
+    expect run_on_log(one_row + many).stdout
+      .lines()[1]
+      .starts_with("Log     1,201 stays (1,200 unbooked) in 1,200 bays, from")
+    expect run_on_log("0,B,2027-01-04 08:00,,\n{one_row}", "--tune").stdout
+      .lines()[1]
+      .starts_with("Log     2 stays (1 unbooked) in 2 bays, from 2027-01-04 to 2027-01-04, with")
+  })
+}
+
 test "an option for drawn trials is refused with a log, even at its default" with scenarios {
   (name, value) = each(
     ("--fullness", "40,60,80"),

@@ -68,8 +68,9 @@ fn clock(minute: Size) -> Text {
   "{(minute % minutes_per_day / 60).zero_pad(2)}:{(minute % 60).zero_pad(2)}"
 }
 
-// Words a booked hour as it would be said at the minute `now`.
-fn booking(booked: Hour, now: Size) -> Text {
+// Words a booked hour, or the estimate that stands for one, as it would be said at the minute
+// `now`.
+fn booking(booked: Hour, now: Size, is_booked: Bool = true) -> Text {
   days = booked / 24 - now / minutes_per_day
   day = match days {
     0 => "today"
@@ -78,7 +79,7 @@ fn booking(booked: Hour, now: Size) -> Text {
     else => if days > 0 { "in {days} days" } else { "{-days} days ago" }
   }
 
-  "booked for {clock(booked * 60)} {day}"
+  "{if is_booked { "booked for" } else { "expected at" }} {clock(booked * 60)} {day}"
 }
 
 fn moves_of(pickup: Pickup, labels: Labels) -> List<Text> {
@@ -90,22 +91,22 @@ fn moves_of(pickup: Pickup, labels: Labels) -> List<Text> {
   moves
 }
 
-fn truck_line(minute: Size, wanted: Str, booked: Hour) -> Text {
-  "\n{clock(minute)}  A truck comes for {wanted}, {booking(booked, minute)}\n"
+fn truck_line(minute: Size, wanted: Str, due: Str) -> Text {
+  "\n{clock(minute)}  A truck comes for {wanted}, {due}\n"
 }
 
-fn arrival_words(minute: Size, arrival: Str, booked: Hour, to: Size) -> Text {
-  "{arrival} arrives on {letter(to)}, {booking(booked, minute)}"
+fn arrival_words(arrival: Str, due: Str, to: Size) -> Text {
+  "{arrival} arrives on {letter(to)}, {due}"
 }
 
 // Tells of one truck, with the crane's moves beside a picture of the bay as the truck found it.
 fn tell_visit(edit labels: Labels, visit: Visit, service: Service, picture: [Text]) -> Text {
   wanted = service.pickup.container
-  truck = truck_line(visit.minute, "{labels.of(wanted)}", wanted.booked)
+  truck = truck_line(visit.minute, "{labels.of(wanted)}", booking(wanted.booked, visit.minute))
   var moves = moves_of(service.pickup, labels)
   labels.admit(visit.arrival())
   arrival = "{labels.of(visit.arrival())}"
-  moves.push(arrival_words(visit.minute, arrival, visit.next_booked, service.arrival_to))
+  moves.push(arrival_words(arrival, booking(visit.next_booked, visit.minute), service.arrival_to))
   truck + side_by_side(picture, moves)
 }
 
@@ -164,11 +165,12 @@ fn tell_logged_day(shape: Shape, rule: Rule, all: [Event], day: Int) -> Text {
   var labels = Labels.new(bay, arrivals), text = "", extra_moves = 0
   for at, event in events {
     Event { minute, container, .. } = event
+    due = booking(container.booked, minute, event.is_booked)
     match event.kind {
       :pickup => {
         picture = drawing(bay, labels, container.ticket)
         pickup = crane.pick_up(edit bay, rule, container.ticket)
-        text.add(truck_line(minute, named(event, labels), container.booked))
+        text.add(truck_line(minute, named(event, labels), due))
         text.add(side_by_side(picture, moves_of(pickup, labels)))
         extra_moves += pickup.shifts.size
       }
@@ -176,8 +178,7 @@ fn tell_logged_day(shape: Shape, rule: Rule, all: [Event], day: Int) -> Text {
         to = crane.admit(edit bay, rule, container)
         labels.admit(container)
         if at == 0 or events[at - 1].kind is :pickup { text.add("\n") }
-        words = arrival_words(minute, named(event, labels), container.booked, to)
-        text.add("{clock(minute)}  {words}\n")
+        text.add("{clock(minute)}  {arrival_words(named(event, labels), due, to)}\n")
       }
     }
   }

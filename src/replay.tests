@@ -149,6 +149,23 @@ test "a log's first bad day is told with names, from the bay that the day before
   expect replay_of(study, Rule {}) == (expected, 1)
 }
 
+test "an unbooked container is expected at its estimate, and numbered by it" {
+  text = """
+    bay,container,arrived,booked,left
+    1,A,2027-01-04 08:30,,2027-01-05 09:00
+    1,B,2027-01-04 09:00,2027-01-06 12:00,
+    1,A,2027-01-05 10:30,2027-01-05 18:00,
+    1,C,2027-01-05 10:30,,
+    """
+
+  study = LogStudy(Shape { stacks: 2, tiers: 2 }, gate_log.parse(text))
+  expect replay_of(study, Rule {}).0.lines().filter(line => line.contains("(")) == [
+    "09:00  A truck comes for 4 (A), expected at 08:00 in 2 days",
+    "10:30  1 (A) arrives on A, booked for 18:00 today",
+    "10:30  2 (C) arrives on A, expected at 11:00 tomorrow",
+  ]
+}
+
 test "a reader who follows a log's replay finds legal moves, and the report's count" (_run: u8) {
   shape = any_shape()
   (text, extra_moves) = replay_of(LogStudy(shape, any_log(shape, 2)), any_rule())

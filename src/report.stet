@@ -33,7 +33,9 @@ pub fn heading(study: Study, entries: [NamedRule]) -> Text {
 }
 
 pub fn log_heading(study: LogStudy, entries: [NamedRule]) -> Text {
-  size = "{counted(study.stays, "stay")} in {counted(study.ranked.size + study.kept.size, "bay")}"
+  unbooked = if study.unbooked == 0 { "" } else { " ({study.unbooked.with_commas()} unbooked)" }
+  bays = counted(study.ranked.size + study.kept.size, "bay")
+  size = "{counted(study.stays, "stay")}{unbooked} in {bays}"
   dates = "from {time.date(study.first)} to {time.date(study.last)}"
   kept = if study.kept.is_empty() {
     ""
