@@ -25,10 +25,17 @@ expect_report spreadsheet --stacks 2 --tiers 2 --rule high:height=-1 --replay hi
 expect_report thirty-bays --stacks 2 --tiers 3
 expect_report tuned --stacks 3 --tiers 3 --tune
 expect_report one-stay --stacks 4 --tiers 2
+expect_report unbooked --stacks 3 --tiers 3
+expect_report unbooked-seconds --stacks 2 --tiers 3 --replay leftmost
+expect_report unbooked-long --stacks 2 --tiers 2 --replay leftmost
+expect_report unbooked-one-stay --stacks 4 --tiers 2
+expect_report unbooked-tuned --stacks 3 --tiers 3 --tune
 
 expect_refusal overfull 'line 3:' --stacks 2 --tiers 2
 expect_refusal still-there 'line 4:'
 expect_refusal no-such-day 'line 4:'
+expect_refusal booked-none 'line 3:'
+expect_refusal no-booked-column 'no column named booked'
 expect_refusal missing 'no such file'
 
 # Only ranked bays count toward the 30 that +/- needs.

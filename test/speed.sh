@@ -57,3 +57,8 @@ awk 'function below(n) { seed = seed * 16807 % 2147483647; return seed % n }
 grep -q '^Log     15[0-9],[0-9]* stays in 100 bays' out
 (ulimit -t 200 && ./optimized --log year.csv --tune > out) || { echo "tuning is slow"; exit 1; }
 grep -q '^   1  tuned ' out
+
+# So does the same year with no bookings at all.
+awk -F, -v OFS=, 'NR > 1 { $4 = "" } 1' year.csv > unbooked.csv
+(ulimit -t 2 && ./optimized --log unbooked.csv > out) || { echo "estimates are slow"; exit 1; }
+grep -q '^Log     \(15[0-9],[0-9]*\) stays (\1 unbooked) in 100 bays' out
