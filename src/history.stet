@@ -1,9 +1,9 @@
 // What happened in one bay of a gate log. It doesn't depend on any rule, or on any other bay.
 import time
 import ./bay { Container, Ticket }
-import ./gate_log { Kind, Stay }
+import ./gate_log { Kind, Passage, Stay }
 import ./trial { Minute, minutes_per_day }
-import ./typical_stay { Finished }
+import ./typical_stay { Finished, is_typical }
 
 // A container arrives, or its truck comes for it. `name` is what the log calls it. If it isn't
 // booked, its booked hour is an estimate.
@@ -19,8 +19,40 @@ pub fn History.date(self, day: Int) -> time.Date { time.date(@start + 24h * day)
 
 pub fn History.pickups(self) -> Int { @events.count(event => event.kind is :pickup) }
 
+// The lengths of the stays that end in the first `done` passages.
+spec fn lengths_by(stays: [Stay], passages: [Passage], done: Int) -> [Duration] {
+  if done <= 0 or done > passages.size { return [] }
+  (passage, earlier) = (passages[done - 1], lengths_by(stays, passages, done - 1))
+  if passage.kind is :arrival or passage.stay >= stays.size { return earlier }
+  earlier + [passage.time - stays[passage.stay].arrived]
+}
+
+spec fn is_in_hour(moment: Moment, start: Moment, hour: Int) -> Bool {
+  hour == (moment - start).seconds() / 3600
+}
+
+// `hour` is that of the stay's booking, or else of an estimate from these lengths alone.
+spec fn is_due(stay: Stay, lengths: [Duration], start: Moment, hour: Int) -> Bool {
+  if stay.booked is some(booked) { return is_in_hour(booked, start, hour) }
+  any typical: Duration {
+    is_typical(typical, lengths) and is_in_hour(stay.arrived + typical, start, hour)
+  }
+}
+
 // The stays are those of one bay, from a log that has passed its check.
 fn History.of(stays: [Stay]) -> History {
+  // Each passage is an event, and an arrival's hour owes nothing to the pickups after it.
+  spec in_order = gate_log.passages(stays)
+  claim result.events.size == in_order.size
+  claim every at, passage in in_order {
+    event = result.events[at]
+    event.kind == passage.kind
+      and if passage.kind is :arrival {
+        lengths = lengths_by(stays, in_order, at)
+        is_due(stays[passage.stay], lengths, result.start, event.container.booked)
+      }
+  }
+
   first = stays.min_by(stay => stay.earliest()) else panic("a bay has a stay")
   start = time.date(first.earliest()).start_of_day()
   var history = History { bay: first.bay, start, events: [], fullest: 0 }
@@ -28,7 +60,19 @@ fn History.of(stays: [Stay]) -> History {
   // An arrival gets a ticket that has been handed back, or else a new one.
   var containers = List.filled(stays.size, Container { ticket: 0, booked: 0 })
   var handed_back = List<Ticket>(), finished = Finished()
-  for passage in gate_log.passages(stays) {
+  passages = gate_log.passages(stays)
+  for done, passage in passages {
+    invariant history.start == start and history.events.size == done
+    invariant is_permutation(finished.lengths(), lengths_by(stays, passages, done))
+    invariant every at in 0..done {
+      (each, event) = (passages[at], history.events[at])
+      each.stay < stays.size
+        and event.kind == each.kind
+        and if each.kind is :arrival {
+          is_due(stays[each.stay], lengths_by(stays, passages, at), start, event.container.booked)
+        }
+    }
+
     stay = stays[passage.stay]
     edit container = containers[passage.stay]
     match passage.kind {
