@@ -70,13 +70,7 @@ The rules above about levels, the warm-up, drawn trucks and settling don't apply
   events, but the replay doesn't show them.
 - The limit of 1,000 days is to the second, and covers bookings too, but not estimates. Exactly
   1,000 is allowed.
-- A stay with an empty `booked` is played as if booked for its arrival plus its bay's typical stay,
-  rounded down to the hour after adding. A `booked` of only spaces isn't empty, and is refused.
-- The typical stay is the median, to the second, of the bay's stays that have finished by that
-  arrival, booked or not, including any that end in the same second. It's the shorter of two middle
-  ones, 3 days if there are none, and at most 90 days.
-- The `Log` line counts any unbooked stays, in the bays that are kept for tuning too. The replay says
-  that such a container is "expected at" its estimate, and numbers it by that.
+- A `booked` of only spaces isn't empty, and is refused.
 - A container may arrive in the second that it left, in any bay.
 - Of several faults, the first bad row is named, or else the earliest impossible arrival. A row that
   takes up several lines is named by its first, but a stray quote by its own. Bays that are kept for

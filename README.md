@@ -125,8 +125,8 @@ Containers are numbered in the order of their bookings, so 1 is due first.
 
 The log is CSV in UTF-8. Its header names those five columns, in any order, and other columns are
 ignored. Each row is one stay, and rows come in any order. A time may have seconds, but no time
-zone. An empty `left` means that the container is still there, and one that has left may come back,
-to any bay.
+zone. An empty `booked` means that the truck has [no appointment](#stays-with-no-booking). An empty
+`left` means that the container is still there, and one that has left may come back, to any bay.
 
 - Each bay is one trial of `--stacks` by `--tiers`, and bays are in the order of their first rows. A
   bay starts empty and every pickup counts, so there's no warm-up and no "Not settled" line.
@@ -142,10 +142,30 @@ These are refused, with exit code 2 and no report:
 - `--tune` with only one bay.
 - A file that can't be read, one of the five columns missing or repeated, no stays, or any two times
   over 1,000 days apart.
-- A malformed row, an impossible time, an empty cell of the five other than `left`, or `left` not
-  after `arrived`. The message names the line.
+- A malformed row, an impossible time, an empty `bay`, `container` or `arrived`, or `left` not after
+  `arrived`. The message names the line.
 - The arrival of a container that's still in any bay, or one that leaves its bay fewer than
   `tiers - 1` free slots. These name the line too.
+
+### Stays with no booking
+
+A stay with an empty `booked` is played as if it were booked for its arrival plus its bay's *typical
+stay*, rounded down to the hour after adding.
+
+The typical stay is the median time from `arrived` to `left`, to the second, of the bay's stays that
+have finished by the time that the container arrives, booked or not. One that ends in that same
+second counts. With an even number of them, it's the shorter of the middle two. With none it's 3
+days, and it's never over 90 days. Stays that finish later are left out, since they would tell a
+rule when trucks are really going to come.
+
+So if stays of 1, 2 and 6 days have finished, a container that arrives on Monday at 09:10 is
+expected on Wednesday at 09:00. It keeps that estimate for its whole stay, and every rule sees the
+same one.
+
+- The estimate stands for a booking in the scores, in `--tune` and in the replay's numbering. It
+  doesn't count toward the limit of 1,000 days.
+- The `Log` line counts these stays over the whole log: `12,000 stays (2,400 unbooked) in 8 bays`.
+- The replay says `expected at 09:00 tomorrow` in place of `booked for 09:00 tomorrow`.
 
 ## Options
 
@@ -220,7 +240,7 @@ With only AVX2, the second and third take about five times as long.
 
 A log isn't played in the lanes, which need an arrival after each pickup, but by the plain
 simulation, with a rule on each core. A year of 100 default bays, or 155,000 stays, takes 0.2 s and
-75 MB, or about 10 s with `--tune`.
+75 MB, with or without bookings, or about 10 s with `--tune`.
 
 ## What's proved and what's tested
 
@@ -264,11 +284,17 @@ its own checks.
 - Only top containers move, no stack is too high, and a rule picks a stack as above. After each
   event, a bay has just the containers that have arrived and not left.
 - The bay after an event depends only on the order of the arrivals and pickups so far, and on their
-  booked hours. It's the same whichever trucks come later, and whenever any of them comes.
+  booked or estimated hours. Given those, it's the same whichever trucks come later, and whenever
+  any of them comes.
 - Each rule's total is the model's extra moves in all the ranked bays. If a bay's events are in time
   order, its worst day is the earliest with the most extra moves.
 - None of `--tune`'s shortcuts changes a rule's count, and the tuned rule digs no more in the bays
   that it practices on than any rule that it starts from.
+
+**Proved, of an estimate,** once a bay's arrivals and pickups have been put in order:
+- A container arrives with the hour of its booking, or if it has none, of its arrival plus the
+  typical stay. That's the median described above, of just the stays whose pickups came earlier in
+  that order, so no later pickup has a part in it.
 
 **Checked on every run,** which stops with a panic if one fails:
 - Every tape, before it's played (src/tape_check.stet). What leaves was in the bay, no two
@@ -279,11 +305,14 @@ its own checks.
 - In the replayed trial, the plain simulation's worst day has as many extra moves as the lanes
   counted.
 - At each of a log's events, an arrival isn't in the bay already and leaves room to dig, and a truck
-  gets the container that it came for. A log that would fail these is refused first.
+  gets the container that it came for, with the booked or estimated hour that it arrived with. A log
+  that would fail these is refused first.
 
 **Only tested:**
-- Reading a log, its refusals, and turning its rows into events: their order, days and booked hours.
-  The counts and the worst day are compared with a slow model's, which works from the stays.
+- Reading a log, its refusals, and turning its rows into events: their bays, order and days, and the
+  midnight that their hours are counted from. The estimates, the counts and the worst day are
+  compared with a slow model's, which works from the stays. Another test moves the later pickups,
+  and finds the earlier events unchanged.
 - Which of a log's bays are kept for tuning, and that nothing of the ranked bays reaches the search.
 - The trials that are drawn 16 at a time, which are nearly all that aren't crowded, are the ones
   that plain code draws singly. Only their scaling of a random draw to a range is proved. A slip
