@@ -244,88 +244,84 @@ simulation, with a rule on each core. A year of 100 default bays, or 155,000 sta
 
 ## What's proved and what's tested
 
-There are two simulations. The lanes (src/lanes.stet) count the moves for the tables, and a plain
-one (src/crane.stet) plays the replay, and all of a log. Both are proved to follow one model
-(src/model.stet), which never runs, and is the place to read what a move and a count are. The proofs
-are about calls that return. They don't say that the program ends, or that it never stops at one of
-its own checks.
+There are two simulations. The SIMD lanes (src/lanes.stet) count the moves of drawn trials, which
+are first packed on a *tape* for them to read. A plain simulation (src/crane.stet) plays the replay,
+and all of a log. Both are proved to follow one *model* (src/model.stet and src/log_model.stet),
+which never runs, and is the place to read what a move and a count are.
 
-**Proved, of the model of drawn trials, and so of both simulations:**
+The proofs are about playing the arrivals and pickups that they're given. That those are the right
+ones for your options or your log is only tested, and so is turning the counts into a report. Nor is
+it proved that the program ends, or that it never stops at one of its own checks.
+
+**Proved, of the moves,** in drawn trials and in logs:
 - Only the top container of a stack ever moves, and no stack is higher than the limit.
-- No container is lost or doubled, and no two in a bay have the same number. A truck leaves with the
-  one that it came for, and the crane always has room to set a container down.
+- No container is lost or doubled. A truck leaves with the one that it came for, and the crane
+  always has room to set a container down.
 - A rule picks the leftmost of the lowest-scoring stacks that have room, apart from the one that's
-  being dug. A score comes from the weights, the stack's height and booked hours alone.
-- The bay after a truck is the same whichever trucks come later, and whenever they do.
+  being dug. A score comes from the weights, the stack's height and booked or estimated hours alone.
+- Where a rule puts containers depends only on those hours, and on the order of the arrivals and
+  pickups so far. It isn't proved that these give away nothing of the later pickups, and the order
+  can: a log's arrivals at the same time go in row order, so don't sort its rows by `left`.
 
-**Proved, of how the counts are made:**
-- The plain simulation has the model's stacks after each truck. It has the model's extra moves, in
-  all, in the second part of the days and on the worst day.
-- The lanes give those same three counts for each trial on a tape that has passed the check below.
-  That holds for every rule, bay and width of lane. So no score, due time or count is spoiled by
-  wrapping, and every rule has a width that fits it.
-- Playing a rule that ignores bookings with small weights, on a tape of tickets, changes no count.
-- Each rule's total goes up by the model's extra moves for every trial on a tape, in all and in the
-  second part. The first part has the rest of the moves and pickups, so none is in both or neither.
-- In a trial that's drawn singly, the span covers every two bookings that are in the bay together.
-  When it's packed on a tape, its track holds that trial, and splits it after the same day.
-- Rules that `--tune` takes to be alike put the stacks in the same order, and have the same extra
-  moves.
-- If no practice trial is crowded, none of `--tune`'s shortcuts changes a rule's count, and the tuned
-  rule digs no more on the practice tape than any rule that it starts from. If even one is crowded,
-  as with `--tune --days 180`, this is only tested, and the report doesn't say so.
-
-**Proved, of the warning:**
-- No rule is found to drift with fewer than 30 trials, with a part that has no pickups, or with the
-  same rate in both parts.
-- If any rules are found to drift, one of them is picked for the warning, and otherwise none is.
-
-**Proved, of a log,** once its rows have become each bay's events (src/log_model.stet):
-- Only top containers move, no stack is too high, and a rule picks a stack as above. After each
-  event, a bay has just the containers that have arrived and not left.
-- The bay after an event depends only on the order of the arrivals and pickups so far, and on their
-  booked or estimated hours. Given those, it's the same whichever trucks come later, and whenever
-  any of them comes.
-- Each rule's total is the model's extra moves in all the ranked bays. If a bay's events are in time
-  order, its worst day is the earliest with the most extra moves.
-- None of `--tune`'s shortcuts changes a rule's count, and the tuned rule digs no more in the bays
-  that it practices on than any rule that it starts from.
+**Proved, of the counts:**
+- For each drawn trial, both simulations count the model's extra moves: in all, on the worst day, and
+  in the second of the two parts that "Not settled" compares. That holds for every rule and size of
+  bay.
+- Each rule's totals, in all and in the second part, go up by those counts for every trial on a
+  tape. The first part has the rest of the moves and pickups, so none is in both or neither.
+- A trial that's drawn singly is the same trial once it's packed on a tape.
+- On a log, each rule's total is the model's extra moves in all the ranked bays. If a bay's events
+  are in time order, its worst day is the earliest with the most extra moves.
 
 **Proved, of an estimate,** once a bay's arrivals and pickups have been put in order:
 - A container arrives with the hour of its booking, or if it has none, of its arrival plus the
-  typical stay. That's the median described above, of just the stays whose pickups came earlier in
-  that order, so no later pickup has a part in it.
+  [typical stay](#stays-with-no-booking). That comes from just the stays whose pickups came earlier
+  in that order, so no later pickup has a part in it.
+
+**Proved, of `--tune`:**
+- None of the search's shortcuts changes a rule's count.
+- In total over the trials or bays that it practices on, the tuned rule digs no more than any rule
+  that it starts from. It can still lose in the report, which ranks it on other trials or bays.
+
+If even one practice trial is [crowded](#speed), as with `--tune --days 180`, those two are only
+tested, and the report doesn't say so. A log's bays never count as crowded.
+
+**Proved, of the "Not settled" line:**
+- No rule is found to drift with fewer than 30 trials, with a part that has no pickups, or with the
+  same rate in both parts.
+- If any rules are found to drift, one of them is picked for the line, and otherwise none is. That a
+  rule which drifts is found is only tested.
 
 **Checked on every run,** which stops with a panic if one fails:
-- Every tape, before it's played (src/tape_check.stet). What leaves was in the bay, no two
-  containers in a bay share a key, their bookings are within the span, a trial has few enough
-  steps for its counts, and its second part lies within it. It's proved that a tape which passes has
-  all that the lanes rely on. This takes about 4% of a large study's time.
-- The sort of the trials that are drawn 16 at a time leaves each of them in order.
-- In the replayed trial, the plain simulation's worst day has as many extra moves as the lanes
-  counted.
-- At each of a log's events, an arrival isn't in the bay already and leaves room to dig, and a truck
-  gets the container that it came for, with the booked or estimated hour that it arrived with. A log
-  that would fail these is refused first.
+- Every tape, before it's played (src/tape_check.stet). What leaves was in the bay, the containers in
+  a bay can be told apart, and the bookings and counts fit the lanes. It's proved that a tape which
+  passes has all that the lanes rely on. This takes about 4% of a large study's time.
+- The trucks are in time order in the trials that are drawn 16 at a time.
+- In a drawn trial that's replayed, the worst day has as many extra moves as the lanes counted.
+- In a log, an arrival isn't in the bay already and leaves room to dig. A truck's container is in the
+  bay, with the booked or estimated hour that it arrived with.
 
 **Only tested:**
-- Reading a log, its refusals, and turning its rows into events: their bays, order and days, and the
-  midnight that their hours are counted from. The estimates, the counts and the worst day are
-  compared with a slow model's, which works from the stays. Another test moves the later pickups,
-  and finds the earlier events unchanged.
+- A log is read rightly, and one that can't be played is refused before it could fail a check above.
+- A log's rows become the right events: their bays, containers, order and days, and the midnight
+  that their hours are counted from. The estimates, the counts and the worst day are compared with
+  those of slow code that works from the stays. Another test moves the later pickups, and finds the
+  earlier events unchanged.
 - Which of a log's bays are kept for tuning, and that nothing of the ranked bays reaches the search.
+- The drawn traffic follows the options, and the same options give the same report.
 - The trials that are drawn 16 at a time, which are nearly all that aren't crowded, are the ones
   that plain code draws singly. Only their scaling of a random draw to a range is proved. A slip
   elsewhere could give other trials that pass the check, though every rule would still meet the same
   ones.
-- Each trial is put on a tape once and stays there, and the totals of the tapes are added up. The
-  same goes for the pickups of each part, the `+/-`, and which day of which trial was the worst.
+- Each trial, for ranking or for practice, is put on a tape once and stays there, and the totals of
+  the tapes are added up.
+- The number of pickups, and so the rates and the `+/-`. Which trial or bay had the worst day, and
+  which day of a drawn trial that was.
 - The first part is half of the days, and the trials that are drawn 16 at a time are split there.
 - How far apart a rule's two rates are, the two limits on that, and which rule is named in a tie.
 - The model's score is the one in the table of weights above.
 - `--tune` practices at every level, starts from your rules too, and finds the rule that a search
   with no shortcuts finds.
-- The traffic follows the options, and the same options give the same report.
 - The ranking and the printed report. One test reads the replay back and follows its moves.
 - The vector code stays optimized. test/speed.sh reads the compiler's notes, and limits the time
   that each width of lane takes. It would miss a slowdown of a few times that had no note.
