@@ -61,3 +61,58 @@ Each of these is what README.md or a ticket says, but could hurt a planner. The 
    bookings are under 10,000 hours apart, as a comment in src/rule.stet says, but a log allows
    24,000. In a 2 by 2 bay with containers booked for 2029-06-01 and 2027-01-05, both put one that's
    booked for 2027-01-06 on the second, and have to dig.
+
+## 2027-01-08, of 1124292
+
+**No bug found.** The code is the same as above, so this review looked where that one didn't.
+
+### What was tried
+- The search. A separate one with no shortcuts found the same tuned rule in 300 drawn studies, 104 of
+  them with crowded practice trials, and on 300 logs. Changing the bookings in a log's ranked bays
+  never changed the rule.
+- The replay of drawn trials. In those 300 studies and 600 more, the tables and every move and
+  picture matched a separate simulation's. They included trials of about 4,096 containers, bays
+  holding 126 to 129, stays of a year, and shares that add up to over 32 bits.
+- Other machines. All 900 reports were the same on one core, and in a build with `--no-avx512`.
+- Whether `+/-` means 95%. In six studies of 30 or 200 trials, with 500 seeds each, it covered the
+  rate from 200,000 trials 93 to 95 times in 100.
+- Whether the tuned rule is luck. In eight studies of one level, with ten seeds each, its rate varied
+  by at most 5.4 per 100 pickups, and was always below the best built-in rule's with seed 1.
+- Repeated and misspelled options, times such as `08:15 PM` and `08:15+01`, escape codes and
+  direction marks in a refusal's names, and a full disk for the report.
+- Large jobs. 2,000 rules took 5 s, 3,000,000 trials 12 s, and `--tune` at every level 2 s. `--tune`
+  on a year's log of 100 bays, each 10 by 6, took 43 s.
+
+### For the owner to decide
+These too follow README.md, NOTES.md or a ticket, and the worst is first. The logs in 1 to 3 come from
+one made-up year of 100 default bays, where min-max makes 150.4 extra moves per 100 pickups.
+
+1. **A bay that's spelled two ways is played as two emptier bays.** With a space after the bay's name
+   in one row of 20, min-max got 127.0, and in half of the rows, 40.5. `07` and `7` are split too, as
+   when one of two joined files has been through a spreadsheet. The sign to look for is the count of
+   bays. Should names that differ only in spaces, case or leading zeros be warned of?
+2. **A short log makes the best rules look too good,** if it leaves out the containers that were
+   already there. A week of arrivals, with `left` empty for later pickups, gave min-max 79.8 +/- 8.1.
+   Two weeks gave 134.3, and four 147.7, while leftmost stayed near 190. README.md says that a bay
+   starts empty, but not how long a log should be.
+3. **`--tune` doesn't say when its bays taught it nothing.** With 20 bays, and at most six containers
+   in each odd-numbered one, `tuned` tied with lowest at 186.3, where min-max had 151.4. If the kept
+   bays have no pickups at all, the report gives `tuned:` with no weights, which is leftmost.
+4. **A level that's judged can be far off with no "Not settled" line.** `--stays 45d --spread 2d
+   --missed 20 --fullness 60` gives min-max 73.5 +/- 0.9, and with `--days 365` it's 92.0. This is rare:
+   of 500 studies chosen to settle slowly, 122 had no line, and only this one's winner was off by over 5.
+5. **Two lone quotes in an ignored column hide the rows between them.** This is valid CSV, but someone
+   could type them as ditto marks. The log below is played as 2 stays, with exit code 0.
+
+   ```text
+   bay,container,arrived,booked,left,note
+   1,A,2027-01-04 08:00,,2027-01-05 09:00,reefer
+   1,B,2027-01-04 08:01,,2027-01-06 09:00,"
+   1,C,2027-01-04 08:02,,2027-01-07 09:00,dry
+   1,D,2027-01-04 08:03,,2027-01-08 09:00,"
+   ```
+
+One more isn't written down anywhere, though many commands do the same. **Apart from `--rule`, an
+option that's given twice keeps only its last value.** So `--log jan.csv --log feb.csv` plays just
+February, and `--stays 1d-3d:60 --stays 3d-10d:40` just the long stays. The report's heading shows
+what was played. Should a repeat be refused?
