@@ -1,12 +1,7 @@
 # Notes
 
 ## Open questions
-- **Is it right that a typical stay comes only from the stays that have finished when the unbooked
-  container arrives?** The ticket that allowed an empty `booked` says "the bay's finished stays",
-  which could mean those of the whole log. But that would show a rule when trucks will really come,
-  against SPEC.md and rule 5: if a bay's only finished stay is unbooked, its estimate would be the
-  very hour of its pickup. So rule 5 is kept. The ticket's cases come out the same either way, but
-  other logs don't, and a bay's unbooked arrivals get 3 days until its first pickup.
+None.
 
 ## Rules that must always hold
 The first seven hold on a gate log too, where each bay is a trial.
