@@ -30,6 +30,8 @@ expect_report unbooked-seconds --stacks 2 --tiers 3 --replay leftmost
 expect_report unbooked-long --stacks 2 --tiers 2 --replay leftmost
 expect_report unbooked-one-stay --stacks 4 --tiers 2
 expect_report unbooked-tuned --stacks 3 --tiers 3 --tune
+expect_report one-ship --stacks 2 --tiers 3
+expect_report name-order --stacks 2 --tiers 2 --tune --replay leftmost
 
 expect_refusal overfull 'line 3:' --stacks 2 --tiers 2
 expect_refusal still-there 'line 4:'
