@@ -115,8 +115,21 @@ pub type Kind = pickup | arrival
 // A container passes the gate, at one end of the stay with this index.
 pub data Passage { time: Moment, kind: Kind, stay: Size }
 
-// At the same time, pickups go before arrivals, and each keep the order of their rows.
 pub fn passages(stays: [Stay]) -> List<Passage> {
+  // At the same time, pickups go before arrivals, and each go in the order of their containers'
+  // names. The order of the rows mustn't decide, since they may be sorted by when the trucks came.
+  claim every passage in result { passage.stay < stays.size }
+  claim every at in 1..result.size {
+    (a, b) = (result[at - 1], result[at])
+    if a.time != b.time {
+      a.time < b.time
+    } else if a.kind != b.kind {
+      a.kind is :pickup
+    } else {
+      stays[a.stay].container <= stays[b.stay].container
+    }
+  }
+
   var all = List<Passage>()
   for at, stay in stays {
     all.push(Passage { time: stay.arrived, kind: :arrival, stay: at })

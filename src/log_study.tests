@@ -36,7 +36,8 @@ fn slow_place(edit stacks: [List<Stay>], tiers: Int, rule: Rule, stay: Stay, dug
 
 // Returns one bay's extra moves on each date.
 fn slow_days(shape: Shape, rule: Rule, logged: [Stay]) -> List<(time.Date, Int)> {
-  stays = logged.map(stay => Stay { ..stay, booked: slow_booking(stay, logged) })
+  by_name = logged.sorted_by(stay => stay.container.char_list())
+  stays = by_name.map(stay => Stay { ..stay, booked: slow_booking(stay, logged) })
   var stacks = List.filled(shape.stacks, List<Stay>()), days = Map<time.Date, Int>()
   times = stays.map(stay => stay.arrived) + stays.filter_map(stay => stay.left)
   for now in Set.of(times.sorted()) {
@@ -62,7 +63,7 @@ test "the counts and the worst day are those of a slow model" (_run: u8) {
   study = LogStudy(shape, stays)
   tally = study.rank([NamedRule { name: "any", rule }]).standings[0].tally
   var days = List<(time.Date, BadDay)>()
-  for trial, bay in Set.of(stays.map(stay => stay.bay)).keys() {
+  for trial, bay in Set.of(stays.map(stay => stay.bay)).keys().sorted() {
     for (date, extra_moves) in slow_days(shape, rule, stays.filter(stay => stay.bay == bay)) {
       days.push((date, BadDay { trial, extra_moves }))
     }

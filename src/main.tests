@@ -1,8 +1,11 @@
 // These tests run the real main on a simulated machine.
+import sim
 import server/scenarios { CommandResult, run_command, write_file }
 import ./bay { Shape }
 import ./crane
+import ./gate_log { Stay }
 import ./rule { built_in }
+import ./samples { any_log, row_of, shuffled }
 import ./stays { Span, Stays }
 import ./terms
 import ./traffic { Traffic }
@@ -285,5 +288,28 @@ test "on a log, tuning starts from a planner's rules too, and ignores the ranked
     output = run_on_log(rows, options).stdout
     expect output.contains(" to 2027-01-08, with 1 bay kept for tuning\n")
     expect output.contains(" tuned:empty=9,buried=7,slack=-9\n\nUp to 33% full: 1 bay, 2 pickups\n")
+  })
+}
+
+test "reordering a log's rows never changes its report" (tunes: Bool, _run: u8) with scenarios {
+  rows = any_log(small_bay, 2 + Sim.below(3)).map(row_of)
+  options = "--stacks 3 --tiers 3 --replay {if tunes { "tuned --tune" } else { "leftmost" }}"
+  with_tool(() => {
+    result = run_on_log(rows.join(""), options)
+    expect result.exit_code == 0
+    expect run_on_log(shuffled(rows).join(""), options) == result
+  })
+}
+
+// The bay may be too small, and the added row may clash with another.
+test "reordering a log's rows never changes whether it's refused" (_run: u8) with scenarios {
+  var stays = any_log(small_bay, 2)
+  stays.push(Stay { ..sim.one_of(stays), container: sim.one_of(stays).container })
+  rows = stays.map(row_of)
+  options = "--stacks {2 + Sim.below(3)} --tiers 3"
+  with_tool(() => {
+    first = run_on_log(rows.join(""), options)
+    second = run_on_log(shuffled(rows).join(""), options)
+    expect first.exit_code == second.exit_code and first.stdout == second.stdout
   })
 }

@@ -79,9 +79,23 @@ pub fn any_stays(shape: Shape, bay: Str) -> List<Stay> {
   stays
 }
 
+pub fn shuffled<T>(take items: List<T>) -> List<T> {
+  for at in 1..items.size { items.swap(at, Sim.below(at + 1)) }
+  items
+}
+
 // The rows of all the bays are mixed up.
 pub fn any_log(shape: Shape, bays: Size) -> List<Stay> {
-  var stays = List.filled_by(bays, bay => any_stays(shape, "{bay}")).flat_map(own => copy own)
-  for at in 1..stays.size { stays.swap(at, Sim.below(at + 1)) }
-  stays
+  shuffled(List.filled_by(bays, bay => any_stays(shape, "{bay}")).flat_map(own => copy own))
+}
+
+fn cell_of(moment: Moment?) -> Text {
+  known = moment else return ""
+  "{time.date(known)} {time.time_of_day(known)}"
+}
+
+// The cells are in the order bay, container, arrived, booked, left.
+pub fn row_of(stay: Stay) -> Text {
+  times = "{cell_of(stay.arrived)},{cell_of(stay.booked)},{cell_of(stay.left)}"
+  "{stay.bay},{stay.container},{times}\n"
 }
