@@ -24,6 +24,7 @@ The first seven hold on a gate log too, where each bay is a trial.
 12. A container with no booking keeps one estimate for its whole stay, and every rule sees the same
     one.
 13. Nothing that's there for unbooked stays changes the report of a log that has none.
+14. Reordering a log's rows never changes its report, even with `--tune`, nor whether it's refused.
 
 ## Other rules
 - Fullness is a share of all the slots, rounded to the nearest container. Levels that come to the

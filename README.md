@@ -124,13 +124,16 @@ Containers are numbered in the order of their bookings, so 1 is due first.
 ```
 
 The log is CSV in UTF-8. Its header names those five columns, in any order, and other columns are
-ignored. Each row is one stay, and rows come in any order. A time may have seconds, but no time
-zone. An empty `booked` means that the truck has [no appointment](#stays-with-no-booking). An empty
-`left` means that the container is still there, and one that has left may come back, to any bay.
+ignored. Each row is one stay, and the order of the rows never changes the report. A time may have
+seconds, but no time zone. An empty `booked` means that the truck has
+[no appointment](#stays-with-no-booking). An empty `left` means that the container is still there,
+and one that has left may come back, to any bay.
 
-- Each bay is one trial of `--stacks` by `--tiers`, and bays are in the order of their first rows. A
+- Each bay is one trial of `--stacks` by `--tiers`, and bays are in the order of their names. A
   bay starts empty and every pickup counts, so there's no warm-up and no "Not settled" line.
-- Events go in time order. At the same time, pickups go before arrivals, each in row order.
+- Events go in time order. At the same time, pickups go before arrivals, each in the order of their
+  containers' names. That order is only a guess. To get the real one, give them distinct times.
+- Names are compared character by character, by Unicode code point: `10`, `9`, `B`, `a`.
 - A rule sees `booked` rounded down to the hour, which may be before the arrival.
 - `--tune` practices on the first, third, fifth bay and so on. Every rule is then ranked and
   replayed on the other bays alone.
@@ -260,8 +263,12 @@ it proved that the program ends, or that it never stops at one of its own checks
 - A rule picks the leftmost of the lowest-scoring stacks that have room, apart from the one that's
   being dug. A score comes from the weights, the stack's height and booked or estimated hours alone.
 - Where a rule puts containers depends only on those hours, and on the order of the arrivals and
-  pickups so far. It isn't proved that these give away nothing of the later pickups, and the order
-  can: a log's arrivals at the same time go in row order, so don't sort its rows by `left`.
+  pickups so far. It isn't proved that these give away nothing of the later pickups. In a log, the
+  order could, if containers that arrive together were named by when they left.
+
+**Proved, of a log's order,** once its rows have been read and split into bays:
+- Each of a bay's arrivals and pickups is put in time order. In the same second, pickups go before
+  arrivals, and each go in the order of their containers' names.
 
 **Proved, of the counts:**
 - For each drawn trial, both simulations count the model's extra moves: in all, on the worst day, and
@@ -303,7 +310,9 @@ tested, and the report doesn't say so. A log's bays never count as crowded.
 
 **Only tested:**
 - A log is read rightly, and one that can't be played is refused before it could fail a check above.
-- A log's rows become the right events: their bays, containers, order and days, and the midnight
+- Reordering a log's rows changes neither its report nor whether it's refused, and its bays are in
+  the order of their names.
+- A log's rows become the right events: their bays, containers and days, and the midnight
   that their hours are counted from. The estimates, the counts and the worst day are compared with
   those of slow code that works from the stays. Another test moves the later pickups, and finds the
   earlier events unchanged.

@@ -98,12 +98,12 @@ test "a line that isn't UTF-8 is named" {
   expect fault_in(concat([header, good_row, [0xfc], good_row])) == "line 3: the text isn't UTF-8"
 }
 
-test "at the same time, pickups go before arrivals, each in row order" {
+test "at the same time, pickups go before arrivals, each in the order of their names" {
   rows = """
-    1,A,2027-01-04 09:00,2027-01-05 09:00,
-    1,B,2027-01-04 08:00:01,2027-01-05 09:00,2027-01-04 09:00
-    1,C,2027-01-04 09:00:00,2027-01-05 09:00,2027-01-04 09:00:01
     1,D,2027-01-04 08:00,2027-01-05 09:00,2027-01-04 09:00
+    1,C,2027-01-04 09:00:00,2027-01-05 09:00,2027-01-04 09:00:01
+    1,B,2027-01-04 08:00:01,2027-01-05 09:00,2027-01-04 09:00
+    1,A,2027-01-04 09:00,2027-01-05 09:00,
     """
 
   stays = parse(header + rows)

@@ -102,7 +102,9 @@ fn History.of(stays: [Stay]) -> History {
   history
 }
 
-// Returns the bays in the order of their first rows.
+// Returns the bays in the order of their names.
 pub fn by_bay(stays: [Stay]) -> List<History> {
-  stays.group_by(stay => stay.bay).map((_, own) => History.of(own))
+  var bays = stays.group_by(stay => stay.bay).map((_, own) => History.of(own))
+  bays.sort_by(each => each.bay[..])
+  bays
 }

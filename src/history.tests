@@ -5,7 +5,7 @@ fn histories(rows: Str) -> List<History> {
   by_bay(gate_log.parse("bay,container,arrived,booked,left\n{rows}"))
 }
 
-test "bays are in the order of their first rows, and each has only its own stays" {
+test "bays are in the order of their names, and each has only its own stays" {
   rows = """
     7,A,2027-01-09 08:00,2027-01-10 09:00,
     07,B,2027-01-04 08:00,2027-01-10 09:00,2027-01-05 08:00
@@ -13,7 +13,16 @@ test "bays are in the order of their first rows, and each has only its own stays
     """
 
   expect histories(rows).map(each => "{each.bay} {each.date(0)} {each.fullest} {each.pickups()}")
-    == ["7 2027-01-06 2 0", "07 2027-01-04 1 1"]
+    == ["07 2027-01-04 1 1", "7 2027-01-06 2 0"]
+}
+
+test "the names of bays and of containers are compared by code point" {
+  names: List<Text> = [" z", "1", "10", "9", "B", "a", "é", "\u{ff21}", "\u{1f6a2}"]
+  bays = histories(names.reversed().map(name => "{name},{name},2027-01-04 08:00,,\n").join(""))
+  expect bays.map(each => each.bay) == names
+
+  ship = histories(names.reversed().map(name => "1,{name},2027-01-04 08:00,,\n").join(""))[0]
+  expect ship.events.map(event => event.name) == names
 }
 
 test "times run from a midnight, bookings are rounded down, and tickets are used again" {

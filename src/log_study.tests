@@ -123,6 +123,7 @@ test "tuning keeps the first, third and fifth bays, and the rest alone are ranke
 test "what's kept for tuning is the same whatever the ranked bay holds" (_run: u8) {
   shape = any_shape()
   (first, third) = (any_stays(shape, "first"), any_stays(shape, "third"))
-  kept = [0, 1].map(_ => LogStudy(shape, first + any_stays(shape, "2") + third, tunes: true).kept)
+  kept =
+    [0, 1].map(_ => LogStudy(shape, first + any_stays(shape, "second") + third, tunes: true).kept)
   expect kept[0] == kept[1]
 }

@@ -111,11 +111,11 @@ test "a log's first bad day is told with names, from the bay that the day before
     bay,container,arrived,booked,left
     N\u{1b}1,C,2027-01-05 00:00,2027-01-04 23:59,
     N\u{1b}1,"B\n",2027-01-05 01:00:59,2027-01-04 23:00,2027-01-05 23:59:59
-    N\u{1b}1,A,2027-01-04 23:59:59,2027-01-09 08:00,2027-01-05 23:59:59
+    N\u{1b}1,Z,2027-01-04 23:59:59,2027-01-09 08:00,2027-01-05 23:59:59
     N\u{1b}1,D,2027-01-05 23:59:59,2027-01-06 08:00,2027-01-06 00:00
     N\u{1b}1,E,2027-01-05 23:59:59,2027-01-06 08:00,
-    2,F,2027-01-01 08:00,2027-01-02 08:00,2027-01-02 08:00
-    2,G,2027-01-01 08:00,2027-01-02 08:00,
+    S2,F,2027-01-01 08:00,2027-01-02 08:00,2027-01-02 08:00
+    S2,G,2027-01-01 08:00,2027-01-02 08:00,
     """
 
   expected = """
@@ -130,7 +130,7 @@ test "a log's first bad day is told with names, from the bay that the day before
        5 [2]
        A  B
 
-    23:59  A truck comes for 5 (A), booked for 08:00 in 4 days
+    23:59  A truck comes for 5 (Z), booked for 08:00 in 4 days
        1  .    1 moves from A to B
       [5] .    5 leaves from A
        A  B

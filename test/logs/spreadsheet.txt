@@ -10,25 +10,23 @@ Rules   leftmost:
 
 Up to 75% full: 2 bays, 5 pickups
 rank  rule           extra moves  per 100 pickups  +/-  worst day
-   1  nearest-time             1             20.0    -          1
-   1  min-max                  1             20.0    -          1
-   1  cautious                 1             20.0    -          1
-   4  leftmost                 2             40.0    -          1
-   4  lowest                   2             40.0    -          1
-   4  fewest-buried            2             40.0    -          1
-   4  high                     2             40.0    -          1
+   1  nearest-time             0              0.0    -          0
+   2  lowest                   1             20.0    -          1
+   2  fewest-buried            1             20.0    -          1
+   4  min-max                  2             40.0    -          1
+   4  cautious                 2             40.0    -          1
+   6  leftmost                 3             60.0    -          1
+   6  high                     3             60.0    -          1
 
-The worst day for high was 2028-02-29 in bay North 2.
+The worst day for high was 2028-03-01 in bay 1.
 Containers are numbered in the order of their bookings, so 1 is due first.
 
-12:00  A truck comes for 4 (A1), booked for 08:00 in 3 days
-   1  .    1 moves from A to B
-  [4] 2    4 leaves from A
+07:00  A truck comes for 1 (E5), booked for 08:00 yesterday
+   2  .    2 moves from A to B
+  [1] .    1 leaves from A
    A  B
 
-12:00  3 (D4) arrives on A, booked for 10:00 in 2 days
-
 24:00  The day ends, after 1 extra move for 1 pickup
-   .  1
-   3  2
+   .  .
+   .  2
    A  B
