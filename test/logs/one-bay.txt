@@ -15,6 +15,7 @@ rank  rule           extra moves  per 100 pickups  +/-  worst day
    4  lowest                   6             85.7    -          4
    4  fewest-buried            6             85.7    -          4
    6  nearest-time             7            100.0    -          5
+Short log: each bay starts empty, so these rates may be too low. Try 60 days or more.
 
 The worst day for min-max was 2027-01-06 in bay 07.
 Containers are numbered in the order of their bookings, so 1 is due first.

@@ -15,5 +15,6 @@ rank  rule           extra moves  per 100 pickups  +/-  worst day
    1  nearest-time             0                -    -          0
    1  min-max                  0                -    -          0
    1  cautious                 0                -    -          0
+Short log: each bay starts empty, so these rates may be too low. Try 60 days or more.
 
 There's no bad day to replay: leftmost never had to dig.

@@ -17,6 +17,7 @@ rank  rule           extra moves  per 100 pickups  +/-  worst day
    4  cautious                 2             40.0    -          1
    6  leftmost                 3             60.0    -          1
    6  high                     3             60.0    -          1
+Short log: each bay starts empty, so these rates may be too low. Try 60 days or more.
 
 The worst day for high was 2028-03-01 in bay 1.
 Containers are numbered in the order of their bookings, so 1 is due first.

@@ -15,6 +15,7 @@ rank  rule           extra moves  per 100 pickups   +/-  worst day
    4  nearest-time            35             42.7  12.4          3
    5  lowest                  43             52.4  18.0          4
    6  leftmost                52             63.4  20.1          5
+Short log: each bay starts empty, so these rates may be too low. Try 60 days or more.
 
 The worst day for min-max was 2027-01-05 in bay B05.
 Containers are numbered in the order of their bookings, so 1 is due first.

@@ -17,6 +17,7 @@ rank  rule           extra moves  per 100 pickups  +/-  worst day
    5  lowest                  10             58.8    -          4
    5  fewest-buried           10             58.8    -          4
    7  leftmost                15             88.2    -          4
+Short log: each bay starts empty, so these rates may be too low. Try 60 days or more.
 
 The worst day for min-max was 2027-01-15 in bay B02.
 Containers are numbered in the order of their bookings, so 1 is due first.

@@ -15,6 +15,7 @@ rank  rule           extra moves  per 100 pickups  +/-  worst day
    4  lowest                   3             50.0    -          2
    4  fewest-buried            3             50.0    -          2
    6  nearest-time             4             66.7    -          2
+Short log: each bay starts empty, so these rates may be too low. Try 60 days or more.
 
 The worst day for leftmost was 2027-03-10 in bay 1.
 Containers are numbered in the order of their bookings, so 1 is due first.

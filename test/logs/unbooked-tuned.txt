@@ -17,6 +17,7 @@ rank  rule           extra moves  per 100 pickups  +/-  worst day
    4  nearest-time             7             38.9    -          4
    6  leftmost                 8             44.4    -          4
    6  lowest                   8             44.4    -          4
+Short log: each bay starts empty, so these rates may be too low. Try 60 days or more.
 
 The worst day for tuned was 2027-01-12 in bay 2.
 Containers are numbered in the order of their bookings, so 1 is due first.

@@ -15,6 +15,7 @@ rank  rule           extra moves  per 100 pickups  +/-  worst day
    4  leftmost                 5             71.4    -          3
    4  cautious                 5             71.4    -          3
    6  nearest-time             6             85.7    -          4
+Short log: each bay starts empty, so these rates may be too low. Try 60 days or more.
 
 The worst day for lowest was 2027-01-12 in bay 07.
 Containers are numbered in the order of their bookings, so 1 is due first.
