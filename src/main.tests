@@ -1,5 +1,6 @@
 // These tests run the real main on a simulated machine.
 import sim
+import time
 import server/scenarios { CommandResult, run_command, write_file }
 import ./bay { Shape }
 import ./crane
@@ -311,5 +312,30 @@ test "reordering a log's rows never changes whether it's refused" (_run: u8) wit
     first = run_on_log(rows.join(""), options)
     second = run_on_log(shuffled(rows).join(""), options)
     expect first.exit_code == second.exit_code and first.stdout == second.stdout
+  })
+}
+
+const short_log =
+  "Short log: each bay starts empty, so these rates may be too low. Try 60 days or more."
+
+// The last date is that of a pickup or an arrival. Times of day and bookings mustn't matter, nor
+// that the first date is only in the bay that's kept for tuning.
+test "a log gets a line under its table just if it has fewer than 60 dates" (tunes: Bool, _run: u8)
+    with scenarios {
+  dates = each(2, 59, 60, 61, 365)
+  new_year = time.Date { year: sim.one_of([1969, 2027, 2028]), month: 1, day: 1 }.start_of_day()
+  midnight = new_year + 24h * Sim.below(365)
+  [first, last] = [0, dates - 1].map(day => midnight + 24h * day + sim.one_of([0s, 12h, 24h - 1s]))
+    else panic("there are two")
+  booked = first + sim.one_of([-100 * 24h, 1h, 400 * 24h])
+  opening = Stay { line: 0, bay: "1", container: "A", arrived: first, booked, left: none }
+  other = Stay { ..opening, bay: "2", container: "B", arrived: last }
+  closing = sim.one_of([other, Stay { ..other, arrived: last - 1s, left: last }])
+  with_tool(() => {
+    result = run_on_log(row_of(opening) + row_of(closing), if tunes { "--tune" } else { "" })
+    ranking = result.stdout.split_text("\n\n").list()[1].lines()
+    expect result.exit_code == 0
+    expect ranking[2 + built_in.size + Int(tunes)..].join("\n")
+      == if dates < 60 { short_log } else { "" }
   })
 }
