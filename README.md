@@ -91,6 +91,7 @@ rank  rule           extra moves  per 100 pickups  +/-  worst day
    4  lowest                   6             85.7    -          4
    4  fewest-buried            6             85.7    -          4
    6  nearest-time             7            100.0    -          5
+Short log: each bay starts empty, so these rates may be too low. Try 60 days or more.
 
 The worst day for min-max was 2027-01-06 in bay 07.
 Containers are numbered in the order of their bookings, so 1 is due first.
@@ -149,6 +150,16 @@ These are refused, with exit code 2 and no report:
   `arrived`. The message names the line.
 - The arrival of a container that's still in any bay, or one that leaves its bay fewer than
   `tiers - 1` free slots. These name the line too.
+
+### A short log
+
+Each bay starts empty, so include the containers that were already there when your records begin.
+Without them, the first weeks have too little digging, which flatters the best rules and can change
+the winner.
+
+If the `Log` line's dates span fewer than 60 days, counting both, the table is followed by the
+"Short log" line above. The exit code is still 0. 60 is a rule of thumb, and a longer log can mislead
+too: the dates are those of the whole log, so one old container is enough to take the line away.
 
 ### Stays with no booking
 
@@ -331,6 +342,7 @@ tested, and the report doesn't say so. A log's bays never count as crowded.
 - The model's score is the one in the table of weights above.
 - `--tune` practices at every level, starts from your rules too, and finds the rule that a search
   with no shortcuts finds.
-- The ranking and the printed report. One test reads the replay back and follows its moves.
+- The ranking and the printed report, including when it has the "Short log" line. One test reads the
+  replay back and follows its moves.
 - The vector code stays optimized. test/speed.sh reads the compiler's notes, and limits the time
   that each width of lane takes. It would miss a slowdown of a few times that had no note.

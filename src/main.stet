@@ -47,7 +47,7 @@ fn run_log(options: Options, file: cli.File) {
 
   ranking = study.rank(entries)
   Console.print(report.log_heading(study, entries))
-  Console.print(report.log_table(ranking))
+  Console.print(report.log_table(ranking) + report.log_warning(study))
   Console.print(replay.worst_logged_day(study, options.replayed(ranking)).trim_end())
 }
 

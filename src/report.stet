@@ -95,3 +95,13 @@ pub fn warning(ranking: Ranking, traffic: Traffic) -> Text {
   advice = if traffic.days < max_days { " Try --days {max_days}." } else { "" }
   "Not settled: {standing.entry.name} goes {rates} after day {day}.{advice}\n"
 }
+
+const enough_days = 60  // This is a rule of thumb.
+
+// Returns the line that goes under a log's table, or nothing if the log is long enough.
+pub fn log_warning(study: LogStudy) -> Text {
+  days = time.date(study.last).day_number() - time.date(study.first).day_number() + 1
+  if days >= enough_days { return "" }
+  advice = "Try {enough_days} days or more."
+  "Short log: each bay starts empty, so these rates may be too low. {advice}\n"
+}
