@@ -38,6 +38,8 @@ expect_refusal still-there 'line 4:'
 expect_refusal no-such-day 'line 4:'
 expect_refusal booked-none 'line 3:'
 expect_refusal no-booked-column 'no column named booked'
+expect_refusal trailing-space 'line 4: .*"7 ".*"7"'
+expect_refusal leading-zeros 'line 3: .*"7A".*" 007a"'
 expect_refusal missing 'no such file'
 
 # Only ranked bays count toward the 30 that +/- needs.
