@@ -1,3 +1,5 @@
+import sim
+
 const header = "bay,container,arrived,booked,left\n"
 const good_row = "1,A,2027-01-04 08:00,2027-01-05 09:00,\n"
 
@@ -157,4 +159,59 @@ test "an arrival has to leave its own bay room to dig" {
   expect fault_in(header + rows) == "none"
   expect fault_in("{header}{rows}:01")
     == "line 2: D overfills bay 1: with these --stacks and --tiers, a bay holds 3 and has room to dig"
+}
+
+// The bays of a log with a row for each of these names, or else its fault.
+fn bays_read(names: [Text]) -> List<Text> {
+  rows = names.map(name => "{name},A,2027-01-04 08:00,,\n").join("")
+  parse(header + rows).map(stay => stay.bay) catch fault { [fault.message] }
+}
+
+fn second_spelling(line: Int, second: Str, first: Str) -> Text {
+  "line {line}: bay \"{second}\" looks like another spelling of \"{first}\""
+}
+
+const different_bays: List<Text> = [
+  "7",
+  "70",
+  "B7",
+  "B07",
+  "B 7",
+  "B  7",
+  "Az",
+  "é",
+  "É",
+  "\t7",
+  "7\u{a0}",
+]
+
+fn any_spelling(bay: Str) -> Text {
+  var spelling = " ".repeat(Sim.below(3)) + "0".repeat(Sim.below(3))
+  for letter in bay.chars {
+    spelling.add(sim.one_of(["{letter}".lower_ascii(), "{letter}".upper_ascii()]))
+  }
+
+  spelling + " ".repeat(Sim.below(3))
+}
+
+test "bays are read as written, until a row spells one of them a second way" (_run: u8) {
+  var first_spellings = Map<Text, Text>(), names = List<Text>()
+  for line in 2..12 {
+    bay = sim.one_of(different_bays)
+    first = copy first_spellings.get_or_insert(bay, any_spelling(bay))
+    name = if names.has(first) and Sim.below(3) == 0 { any_spelling(bay) } else { copy first }
+    names.push(name)
+    if name != first {
+      expect bays_read(names + [name, any_spelling(bay)]) == [second_spelling(line, name, first)]
+      return
+    }
+
+    expect bays_read(names) == names
+  }
+}
+
+test "spaces are dropped before zeros, and nothing need be left of a name" {
+  zero = each("00", "0 ", " ")
+  expect bays_read(["0", zero]) == [second_spelling(3, zero, "0")]
+  expect bays_read(["0 7", "7"]) == ["0 7", "7"]
 }
