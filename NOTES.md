@@ -59,8 +59,10 @@ The first seven hold on a gate log too, where each bay is a trial.
 ### With `--log`
 The rules above about levels, the warm-up, drawn trucks and settling don't apply to a log.
 
-- A log is UTF-8. Names of columns, bays and containers are compared exactly, with their case and
-  spaces, so `07` and `7` are two bays. A column that's ignored may be repeated.
+- A log is UTF-8. Names of columns and containers are compared exactly, with their case and spaces.
+  A column that's ignored may be repeated.
+- A bay's name is shown and ordered as written. In looking for a second spelling, only plain spaces
+  are dropped, so a tab or a no-break space makes another bay. `0` and `00` are two spellings of one.
 - A line of only spaces is blank. Any other row has as many cells as the header, or is malformed.
 - A time has every digit, from `00:00` to `23:59:59`, and every day has 24 hours. Seconds order the
   events, but the replay doesn't show them.

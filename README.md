@@ -148,6 +148,9 @@ These are refused, with exit code 2 and no report:
   over 1,000 days apart.
 - A malformed row, an impossible time, an empty `bay`, `container` or `arrived`, or `left` not after
   `arrived`. The message names the line.
+- A bay that's spelled two ways. That's two names which become equal on dropping the spaces at both
+  ends, then the zeros at the start, and ignoring the case of A to Z, as `07a` and `7A` do. The
+  message gives both, and the first line with the second. `B7`, `B07` and `B 7` are three bays.
 - The arrival of a container that's still in any bay, or one that leaves its bay fewer than
   `tiers - 1` free slots. These name the line too.
 

@@ -76,6 +76,17 @@ fn Row.stay(self) -> Stay {
   stay
 }
 
+// What all the spellings of one bay have in common.
+fn bay_key(name: Str) -> Text { name.trim_chars(" ").trim_start_chars("0").lower_ascii() }
+
+// `spellings` has the name of each bay so far, by its key.
+fn check_spelling(edit spellings: Map<Text, Text>, stay: Stay) {
+  first = spellings.get_or_insert(bay_key(stay.bay), stay.bay)
+  if stay.bay != first {
+    fail fault_at(stay.line, "bay \"{stay.bay}\" looks like another spelling of \"{first}\"")
+  }
+}
+
 // The reader skips empty lines, but not those that have only spaces.
 fn next_row(edit reader: csv.Reader) -> Bool {
   loop {
@@ -98,12 +109,15 @@ pub fn parse(file: [u8]) -> List<Stay> {
   var reader = csv.reader(text_of(file), ','), stays = List<Stay>()
   if not next_row(edit reader) { fail Fault { message: "there's no header, and no stays" } }
   (places, width) = (places_in(reader.row), reader.row.size)
+  var spellings = Map<Text, Text>()
   while next_row(edit reader) {
     if reader.row.size != width {
       fail fault_at(reader.line, "the header has {width} cells, but this row has {reader.row.size}")
     }
 
-    stays.push(Row { line: reader.line, cells: reader.row, places }.stay())
+    stay = Row { line: reader.line, cells: reader.row, places }.stay()
+    check_spelling(edit spellings, stay)
+    stays.push(stay)
   }
 
   if stays.is_empty() { fail Fault { message: "there are no stays" } }

@@ -8,12 +8,12 @@ fn histories(rows: Str) -> List<History> {
 test "bays are in the order of their names, and each has only its own stays" {
   rows = """
     7,A,2027-01-09 08:00,2027-01-10 09:00,
-    07,B,2027-01-04 08:00,2027-01-10 09:00,2027-01-05 08:00
+    10,B,2027-01-04 08:00,2027-01-10 09:00,2027-01-05 08:00
     7,C,2027-01-06 08:00,2027-01-10 09:00,
     """
 
   expect histories(rows).map(each => "{each.bay} {each.date(0)} {each.fullest} {each.pickups()}")
-    == ["07 2027-01-04 1 1", "7 2027-01-06 2 0"]
+    == ["10 2027-01-04 1 1", "7 2027-01-06 2 0"]
 }
 
 test "the names of bays and of containers are compared by code point" {
