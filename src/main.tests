@@ -339,3 +339,50 @@ test "a log gets a line under its table just if it has fewer than 60 dates" (tun
       == if dates < 60 { short_log } else { "" }
   })
 }
+
+fn given_twice(name: Str) -> CommandResult { refusal("{name} was given twice (see --help)") }
+
+test "a second --log or --stays doesn't replace the first" with scenarios {
+  with_tool(() => {
+    write_file("jan.csv", "{header}1,A,2027-01-04 08:00,,2027-01-05 09:00\n")
+    write_file("feb.csv", "{header}1,B,2027-02-04 08:00,,2027-02-05 09:00\n")
+    expect run_command("--log jan.csv --log feb.csv") == given_twice("--log")
+    expect run_command("--stays 1d-3d:60 --trials 30 --stays=3d-10d:40") == given_twice("--stays")
+  })
+}
+
+test "no option can be given twice, even with the same value, but help is still shown"
+    with scenarios {
+  option = each(
+    "--stacks 6",
+    "--tiers 5",
+    "--fullness 50",
+    "--stays 2d",
+    "--spread 12h",
+    "--missed 5",
+    "--tune",
+    "--replay lowest",
+    "--trials 1",
+    "--days 1",
+    "--seed 1",
+    "--log gate.csv",
+  )
+
+  joined = option.replace(" ", "=")
+  twice = each("{option} {option}", "{joined} --rule a: {joined}")
+  with_tool(() => {
+    expect run_command(twice) == given_twice(option.cut(' ').0)
+
+    help = run_command("--help")
+    for asking in ["{twice} --help", "-h {twice}", "--help {option} --help"] {
+      expect run_command(asking) == help
+    }
+  })
+}
+
+test "every --rule is ranked" with scenarios {
+  with_tool(() => {
+    output = run_command("{small} --rule first:height=5 --rule=second:").stdout
+    expect output.contains("   5  first ") and output.contains("   7  second ")
+  })
+}
