@@ -351,31 +351,29 @@ test "a second --log or --stays doesn't replace the first" with scenarios {
   })
 }
 
-test "no option can be given twice, even with the same value, but help is still shown"
+fn with_a_value(name: Str) -> Text {
+  match name {
+    "--tune" => name
+    "--stays" | "--spread" => "{name} 2d"
+    else => "{name} 5"
+  }
+}
+
+test "of the options in the help, only --rule can be given twice, and help is still shown"
     with scenarios {
-  option = each(
-    "--stacks 6",
-    "--tiers 5",
-    "--fullness 50",
-    "--stays 2d",
-    "--spread 12h",
-    "--missed 5",
-    "--tune",
-    "--replay lowest",
-    "--trials 1",
-    "--days 1",
-    "--seed 1",
-    "--log gate.csv",
-  )
-
-  joined = option.replace(" ", "=")
-  twice = each("{option} {option}", "{joined} --rule a: {joined}")
   with_tool(() => {
-    expect run_command(twice) == given_twice(option.cut(' ').0)
-
     help = run_command("--help")
-    for asking in ["{twice} --help", "-h {twice}", "--help {option} --help"] {
-      expect run_command(asking) == help
+    names = help.stdout.lines().filter_map(line => line.words().first())
+    expect names.has("--tune")
+    for name in names {
+      if not name.starts_with("--") or name is "--rule" | "--help" { continue }
+      option = with_a_value(name)
+      joined = option.replace(" ", "=")
+      for twice in ["{option} {option}", "{joined} --rule a: {option}", "{option} {joined}"] {
+        expect run_command(twice) == given_twice(name)
+        expect run_command("{twice} --help") == help
+        expect run_command("-h {twice} --help --help") == help
+      }
     }
   })
 }
