@@ -25,6 +25,7 @@ The first seven hold on a gate log too, where each bay is a trial.
     one.
 13. Nothing that's there for unbooked stays changes the report of a log that has none.
 14. Reordering a log's rows never changes its report, even with `--tune`, nor whether it's refused.
+15. No value on the command line is dropped for a later one.
 
 ## Other rules
 - Fullness is a share of all the slots, rounded to the nearest container. Levels that come to the

@@ -202,7 +202,7 @@ same one.
 | `--seed N` | 1 | Chooses the sequences |
 | `--log FILE` | | A gate log to play instead of drawn trials |
 
-A mistake in the options exits with 2.
+A mistake in the options exits with 2. So does giving any of them twice, apart from `--rule`.
 
 ## Stacking rules
 

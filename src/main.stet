@@ -4,7 +4,7 @@ import io
 import system
 import ./gate_log
 import ./log_study { LogStudy }
-import ./options { Options, Refusal, check_goes_with_log, tuned_name }
+import ./options { Options, Refusal, check_goes_with_log, check_no_repeats, tuned_name }
 import ./replay
 import ./report
 import ./rule { NamedRule }
@@ -52,6 +52,7 @@ fn run_log(options: Options, file: cli.File) {
 }
 
 fn run(options: Options) {
+  check_no_repeats(Env.args().map(argument => "{argument}"))
   if options.log is some(file) { run_log(options, file) } else { run_drawn(options) }
 }
 

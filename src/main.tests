@@ -64,7 +64,7 @@ test "the printed counts are those of the plain simulation" with scenarios {
 test "the winner's worst day is replayed at the fullest level, unless a rule is named"
     with scenarios {
   with_tool(() => {
-    winner = run_command("{small} --fullness 70,30").stdout
+    winner = run_command(small.replace("--fullness 70", "--fullness 70,30")).stdout
     expect winner.contains("The worst day for min-max at 70% full")
     expect winner.contains("The day ends, after 9 extra moves")
     expect run_command("{small} --replay leftmost").stdout.contains("ends, after 13 extra moves")

@@ -65,6 +65,21 @@ pub fn check_goes_with_log(argument: Str) {
   }
 }
 
+// This too needs a command line that has been read. The library's `reject_repeats` won't do, since
+// it allows a second --tune, and refuses a repeat even with --help.
+pub fn check_no_repeats(arguments: [Text]) {
+  var seen = List<Text>()
+  for argument in arguments {
+    (name, _) = argument.cut('=')
+    if not name.starts_with("--") or name == "--rule" { continue }
+    if seen.has(name) {
+      fail Refusal { message: "{name} was given twice (see --help)" }
+    }
+
+    seen.push(name)
+  }
+}
+
 pub fn Options.shape(self) -> Shape { Shape { stacks: @stacks, tiers: @tiers } }
 
 pub fn Options.study(self) -> Study {
