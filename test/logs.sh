@@ -32,6 +32,8 @@ expect_report unbooked-one-stay --stacks 4 --tiers 2
 expect_report unbooked-tuned --stacks 3 --tiers 3 --tune
 expect_report one-ship --stacks 2 --tiers 3
 expect_report name-order --stacks 2 --tiers 2 --tune --replay leftmost
+expect_report near-misses --stacks 2 --tiers 2 --rule high:height=-1 --rule wide:empty=-1 \
+  --replay high
 
 expect_refusal overfull 'line 3:' --stacks 2 --tiers 2
 expect_refusal still-there 'line 4:'
@@ -40,6 +42,7 @@ expect_refusal booked-none 'line 3:'
 expect_refusal no-booked-column 'no column named booked'
 expect_refusal trailing-space 'line 4: .*"7 ".*"7"'
 expect_refusal leading-zeros 'line 3: .*"7A".*" 007a"'
+expect_refusal ditto-marks 'line 3: a quote may be hiding rows'
 expect_refusal missing 'no such file'
 
 # Only ranked bays count toward the 30 that +/- needs.
