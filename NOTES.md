@@ -1,7 +1,10 @@
 # Notes
 
 ## Open questions
-None.
+- **Should the commas that show a hidden row be counted over the whole row, and not cell by cell?**
+  Ditto marks in three columns can still hide one. If a row's notes are `x,",x` and the next row's are
+  `",","`, the two are read as one row, with a cell that's one comma short of the limit. The ticket
+  says that other cells may still span lines, so that log is played.
 
 ## Rules that must always hold
 The first seven hold on a gate log too, where each bay is a trial.

@@ -215,3 +215,54 @@ test "spaces are dropped before zeros, and nothing need be left of a name" {
   expect bays_read(["0", zero]) == [second_spelling(3, zero, "0")]
   expect bays_read(["0 7", "7"]) == ["0 7", "7"]
 }
+
+fn hidden_rows(line: Int) -> Text {
+  "line {line}: a quote may be hiding rows: a cell has a line break and a row's worth of commas"
+}
+
+// Returns the lines of a log, header first, with ignored columns that may hold a lone quote.
+fn any_lines_with_dittos(notes: Size) -> List<Text> {
+  places = List.filled_by(notes, _ => Sim.below(6))
+  List.filled_by(2 + Sim.below(5), number => {
+    line = if number == 0 { header } else { good_row }
+    var cells = line.trim_end().split(',').map(cell => "{cell}")
+    for place in places { cells.insert(place, sim.one_of(["dry", "", "\""])) }
+    cells.join(",") + sim.one_of(["\n", "\r\n"])
+  })
+}
+
+// With three in one row, the limit on a cell can miss them. NOTES.md asks about that.
+test "a log with ditto marks in up to two columns is refused, or has all its rows read" (_run: u8) {
+  lines = any_lines_with_dittos(1 + Sim.below(2))
+  stays = parse(lines.join("")) catch _ {
+    expect lines.any(line => line.contains("\""))
+    return
+  }
+
+  expect stays.size == lines.size - 1
+}
+
+test "ditto marks in one column are refused at the first of them" (_run: u8) {
+  lines = any_lines_with_dittos(1)
+  first = lines.find_where(line => line.contains("\"")) else return
+  if lines.count(line => line.contains("\"")) > 1 {
+    expect fault_in(lines.join("")) == hidden_rows(first + 1)
+  }
+}
+
+test "any cell can have a line feed or a row's worth of commas, but not both" {
+  (words, hides) =
+    each(("\n,,,,", false), ("\r,,,,,,", false), ("\n,,,,,", true), (",,,,,,\n", true))
+  (cell, times) = ("\"{words}\"", "2027-01-04 08:00,,")
+  (file, line) = each(
+    ("\n{cell},{header}dry,1,A,{times}", 2),
+    ("note,{header}{cell},1,A,{times}", 2),
+    ("note,{header}\n\"two\nlines\",1,{cell},{times}", 3),
+  )
+
+  expect fault_in(file) == if hides { hidden_rows(line) } else { "none" }
+}
+
+test "hidden rows are blamed for the wrong number of cells that they leave" {
+  expect fault_in("a,b,{header}\",dry,{good_row}dry,\",{good_row}") == hidden_rows(2)
+}
