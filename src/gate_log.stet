@@ -87,6 +87,14 @@ fn check_spelling(edit spellings: Map<Text, Text>, stay: Stay) {
   }
 }
 
+// Two lone quotes, such as ditto marks, make one cell of the rows between them.
+fn check_no_hidden_rows(reader: csv.Reader, columns: Size) {
+  if reader.row.any(cell => cell.has('\n') and cell.count(",") >= columns - 1) {
+    sign = "a cell has a line break and a row's worth of commas"
+    fail fault_at(reader.line, "a quote may be hiding rows: {sign}")
+  }
+}
+
 // The reader skips empty lines, but not those that have only spaces.
 fn next_row(edit reader: csv.Reader) -> Bool {
   loop {
@@ -108,9 +116,12 @@ fn text_of(file: [u8]) -> Str {
 pub fn parse(file: [u8]) -> List<Stay> {
   var reader = csv.reader(text_of(file), ','), stays = List<Stay>()
   if not next_row(edit reader) { fail Fault { message: "there's no header, and no stays" } }
-  (places, width) = (places_in(reader.row), reader.row.size)
+  width = reader.row.size
+  check_no_hidden_rows(reader, width)
+  places = places_in(reader.row)
   var spellings = Map<Text, Text>()
   while next_row(edit reader) {
+    check_no_hidden_rows(reader, width)
     if reader.row.size != width {
       fail fault_at(reader.line, "the header has {width} cells, but this row has {reader.row.size}")
     }
