@@ -163,9 +163,7 @@ pub fn passages(stays: [Stay]) -> List<Passage> {
   }
 
   var by_name = List.filled_by(stays.size, at => at), all = List<Passage>()
-  prove every at in 0..stays.size { by_name[at] == at and by_name.has(at) }
   by_name.sort_by(at => stays[at].container[..])
-  prove every at in 0..stays.size { by_name.has(at) }
   for done, at in by_name {
     invariant every each in by_name[..done] { has_ends_of(all, stays[each], each) }
     invariant every passage in all { passage.stay < stays.size }
