@@ -62,3 +62,11 @@ grep -q '^   1  tuned ' out
 awk -F, -v OFS=, 'NR > 1 { $4 = "" } 1' year.csv > unbooked.csv
 (ulimit -t 2 && ./optimized --log unbooked.csv > out) || { echo "estimates are slow"; exit 1; }
 grep -q '^Log     \(15[0-9],[0-9]*\) stays (\1 unbooked) in 100 bays' out
+
+# And so does one where each ship's containers arrive together, with its rows sorted by left either
+# way. Both get the same report.
+for way in "" -r; do
+  { head -n 1 year.csv; sed '1d; s/ 00:..,/ 00:00,/' year.csv | sort $way -t, -k5; } > ships.csv
+  (ulimit -t 2 && ./optimized --log ships.csv > "ships$way") || { echo "ties are slow"; exit 1; }
+done
+cmp ships ships-r
