@@ -327,12 +327,13 @@ tested, and the report doesn't say so. A log's bays never count as crowded.
 
 **Only tested:**
 - A log is read rightly, and one that can't be played is refused before it could fail a check above.
+- A bay's second spelling, a cell that may be hiding rows and a repeated option are refused.
 - Reordering a log's rows changes neither its report nor whether it's refused, and its bays are in
   the order of their names.
-- A log's rows become the right events: their bays, containers and days, and the midnight
-  that their hours are counted from. The estimates, the counts and the worst day are compared with
-  those of slow code that works from the stays. Another test moves the later pickups, and finds the
-  earlier events unchanged.
+- A log's rows become the right events: their bays, containers and days, that none is doubled or
+  made up, and the midnight that their hours are counted from. The estimates, the counts and the
+  worst day are compared with those of slow code that works from the stays. Another test moves the
+  later pickups, and finds the earlier events unchanged.
 - Which of a log's bays are kept for tuning, and that nothing of the ranked bays reaches the search.
 - The drawn traffic follows the options, and the same options give the same report.
 - The trials that are drawn 16 at a time, which are nearly all that aren't crowded, are the ones
