@@ -1,10 +1,10 @@
 # Notes
 
 ## Open questions
-- **Should the commas that show a hidden row be counted over the whole row, and not cell by cell?**
-  Ditto marks in three columns can still hide one. If a row's notes are `x,",x` and the next row's are
-  `",","`, the two are read as one row, with a cell that's one comma short of the limit. The ticket
-  says that other cells may still span lines, so that log is played.
+- **Should more be done about ditto marks in several columns?** If a mark is closed by one further
+  left, their cell can have less than a row's worth of commas. Its row then has too many cells and is
+  refused, unless other marks make up for that. So notes of `x,",x` in one row and `",","` in the
+  next are read as one stay. The ticket lets other cells span lines, so such a log is played.
 
 ## Rules that must always hold
 The first seven hold on a gate log too, where each bay is a trial.

@@ -149,8 +149,8 @@ These are refused, with exit code 2 and no report:
 - A malformed row, an impossible time, an empty `bay`, `container` or `arrived`, or `left` not after
   `arrived`. The message names the line.
 - A cell, even in the header, with both a line feed and a row's worth of commas: at least the number
-  of columns less one. Two lone `"`, such as ditto marks, make such a cell of the rows between them.
-  The message names its row's first line. Other cells may span lines.
+  of columns less one. Two lone `"` in one column, such as ditto marks, make such a cell of the rows
+  between them. The message names its row's first line. Other cells may span lines.
 - A bay that's spelled two ways. That's two names which become equal on dropping the spaces at both
   ends, then the zeros at the start, and ignoring the case of A to Z, as `07a` and `7A` do. The
   message gives both, and the first line with the second. `B7`, `B07` and `B 7` are three bays.

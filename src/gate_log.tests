@@ -231,15 +231,35 @@ fn any_lines_with_dittos(notes: Size) -> List<Text> {
   })
 }
 
-// With three in one row, the limit on a cell can miss them. NOTES.md asks about that.
-test "a log with ditto marks in up to two columns is refused, or has all its rows read" (_run: u8) {
-  lines = any_lines_with_dittos(1 + Sim.below(2))
+// Marks pair up in order. If the second is further left, their cell can be under the limit.
+fn has_backward_pair(lines: [Text]) -> Bool {
+  var columns = List<Size>()
+  for line in lines {
+    for column, cell in line.trim_end().split(',').list() {
+      if cell == "\"" { columns.push(column) }
+    }
+  }
+
+  columns.chunks(2).any(pair => not pair.is_sorted())
+}
+
+test "a log that's read has lost no row to ditto marks, unless a pair goes backward" (_run: u8) {
+  lines = any_lines_with_dittos(1 + Sim.below(3))
   stays = parse(lines.join("")) catch _ {
     expect lines.any(line => line.contains("\""))
     return
   }
 
-  expect stays.size == lines.size - 1
+  expect stays.size == lines.size - 1 or has_backward_pair(lines)
+}
+
+// No cell here is over the limit. NOTES.md asks whether the last two should be refused as well.
+test "a backward pair leaves too many cells, unless other marks make up for it" {
+  (names, row) = (header.trim_end(), good_row.trim_end())
+  expect fault_in("{names},a,b\n{row},x,\"\n{row},\",x")
+    == "line 2: the header has 7 cells, but this row has 8"
+  expect parse("{names},a,b,c\n{row},x,\",x\n{row},\",\",\"").size == 1
+  expect parse("a,{names},\"\n\",{row},x\n\",{row},x\n\",{row},\"\n\",{row},x").size == 1
 }
 
 test "ditto marks in one column are refused at the first of them" (_run: u8) {
