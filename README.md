@@ -157,6 +157,10 @@ These are refused, with exit code 2 and no report:
 - The arrival of a container that's still in any bay, or one that leaves its bay fewer than
   `tiers - 1` free slots. These name the line too.
 
+Ditto marks in several columns can still hide rows. If a mark is closed by one further left, their
+cell can have less than a row's worth of commas, and other marks can make up the row's number of
+cells. So notes of `x,",x` in one row and `",","` in the next are read as one stay.
+
 ### A short log
 
 Each bay starts empty, so include the containers that were already there when your records begin.

@@ -253,7 +253,7 @@ test "a log that's read has lost no row to ditto marks, unless a pair goes backw
   expect stays.size == lines.size - 1 or has_backward_pair(lines)
 }
 
-// No cell here is over the limit. NOTES.md asks whether the last two should be refused as well.
+// No cell here is over the limit. The last two logs lose rows unnoticed, as README.md warns.
 test "a backward pair leaves too many cells, unless other marks make up for it" {
   (names, row) = (header.trim_end(), good_row.trim_end())
   expect fault_in("{names},a,b\n{row},x,\"\n{row},\",x")
