@@ -2,15 +2,12 @@
 # Runs the built program, $PROGRAM. In an optimized build its lanes are real vector instructions,
 # where the other tests run them one at a time.
 set -eu
+. "$(dirname "$0")/helpers.sh"
 
 "$PROGRAM" --help | grep -q usage
 "$PROGRAM" --help | grep -q -e '--missed .* a stay drawn afresh'
 
-code=0
-"$PROGRAM" --fullness 100 > out 2> err || code=$?
-test "$code" = 2
-test ! -s out
-grep -q 'room to dig' err
+expect_refusal 'room to dig' --fullness 100
 
 # The same options give the same report, however the cores share the work.
 "$PROGRAM" > first
@@ -20,11 +17,7 @@ grep -q '^   1  min-max  *1,042,957  *144.4  *0.3  *35$' first
 
 # The table comes from the lanes and the replay from the plain simulation. In a trial of one day,
 # the two have to agree on the whole count.
-# These rules get lanes of 8 bits, of 16, of 16 with two-word scores, and of 32.
-for weights in height=-7,empty=-20 \
-  height=-7,empty=40,buries=90,buried=25,overrun=2,slack=-1,margin=3 \
-  height=-7,empty=40,buries=90,buried=25,overrun=9000,slack=-5000,margin=3 \
-  height=-30000,empty=30000,buries=-30000,buried=25000,overrun=9000,slack=-5000,margin=3; do
+for weights in $weights_for_each_lane; do
   for tiers in 2 3 4 5 6 7 8 9 10; do
     for stacks in 3 24; do
       "$PROGRAM" --stacks $stacks --tiers $tiers --fullness 70 --stays 1h-9h --spread 3h \

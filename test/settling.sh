@@ -1,27 +1,21 @@
 #!/bin/sh
 # Compares whole reports, with and without a "Not settled" line, with those in test/reports.
 set -eu
-
-expect_report() {
-  name=$1
-  shift
-  "$PROGRAM" "$@" > out
-  diff "$(dirname "$0")/reports/$name.txt" out
-}
+. "$(dirname "$0")/helpers.sh"
 
 prompt="--spread 2h --missed 0"
 
-expect_report one-stay --stays 7d $prompt --fullness 80
+expect_report reports/one-stay --stays 7d $prompt --fullness 80
 
 # Each level is judged by itself. At the last, two rules tie for the largest drift.
-expect_report three-levels --stays 7d $prompt --fullness 10,60,80 --days 21 --trials 300 \
+expect_report reports/three-levels --stays 7d $prompt --fullness 10,60,80 --days 21 --trials 300 \
   --rule again:height=1,buried=100
 
-expect_report thirty-trials --stays 7d $prompt --fullness 60 --days 21 --trials 30 --seed 3
-expect_report too-few-trials --stays 7d $prompt --fullness 60 --days 21 --trials 29 --seed 3
-expect_report one-day --stays 7d $prompt --fullness 80 --days 1 --trials 300
-expect_report a-year --stays 60d $prompt --fullness 80 --days 365 --trials 300
-expect_report small-drift --stays 3d-5d --spread 2h --fullness 40 --trials 8000
+expect_report reports/thirty-trials --stays 7d $prompt --fullness 60 --days 21 --trials 30 --seed 3
+expect_report reports/too-few-trials --stays 7d $prompt --fullness 60 --days 21 --trials 29 --seed 3
+expect_report reports/one-day --stays 7d $prompt --fullness 80 --days 1 --trials 300
+expect_report reports/a-year --stays 60d $prompt --fullness 80 --days 365 --trials 300
+expect_report reports/small-drift --stays 3d-5d --spread 2h --fullness 40 --trials 8000
 
 # A day short of a year has the same first part, but there are still more days to try.
 "$PROGRAM" --stays 60d $prompt --fullness 80 --days 364 --trials 300 > out
