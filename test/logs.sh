@@ -26,6 +26,9 @@ expect_log_report name-order --stacks 2 --tiers 2 --tune --replay leftmost
 expect_log_report near-misses --stacks 2 --tiers 2 --rule high:height=-1 --rule wide:empty=-1 \
   --replay high
 
+# With bookings over 10,000 hours apart, min-max passes over a safe stack.
+expect_log_report far-bookings --stacks 2 --tiers 2 --replay min-max
+
 expect_refusal 'line 3:' --log "$logs/overfull.csv" --stacks 2 --tiers 2
 expect_refusal 'line 4:' --log "$logs/still-there.csv"
 expect_refusal 'line 4:' --log "$logs/no-such-day.csv"
@@ -34,6 +37,7 @@ expect_refusal 'no column named booked' --log "$logs/no-booked-column.csv"
 expect_refusal 'line 4: .*"7 ".*"7"' --log "$logs/trailing-space.csv"
 expect_refusal 'line 3: .*"7A".*" 007a"' --log "$logs/leading-zeros.csv"
 expect_refusal 'line 3: a quote may be hiding rows' --log "$logs/ditto-marks.csv"
+expect_refusal 'over 1,000 days' --log "$logs/too-long.csv" --stacks 2 --tiers 2 --replay min-max
 expect_refusal 'no such file' --log "$logs/missing.csv"
 
 # Only ranked bays count toward the 30 that +/- needs.
