@@ -1,5 +1,5 @@
 // Judges whether a level has settled, by each rule's rates in the two parts of the counted days.
-import ./study { Ranking, Standing }
+import ./ranking { Ranking, Standing }
 import ./tally { Tally }
 
 // How far apart a rule's two rates are, times the pickups of both parts. It's a whole number, so

@@ -1,5 +1,4 @@
 import ./rule { NamedRule, Rule }
-import ./study { Level }
 import ./trial { Cost }
 
 // Each pair is a trial's first part and its second. The trials are in turn `scatter` moves above
@@ -28,7 +27,7 @@ fn named(tallies: [Tally]) -> Int? {
     tally: tallies[at],
   })
 
-  largest(Ranking { level: Level { percent: 50, containers: 15 }, standings })?.rank
+  largest(Ranking { standings })?.rank
 }
 
 test "rates that differ by exactly 2 don't drift, and the least more does, either way" {

@@ -6,8 +6,8 @@ import ./crane
 import ./gate_log { Fault, Stay }
 import ./history { History }
 import ./model { Game }
+import ./ranking { Ranking }
 import ./rule { NamedRule, Rule }
-import ./study { Level, Ranking }
 import ./tally { Tally }
 
 pub data LogStudy {
@@ -38,9 +38,9 @@ pub fn LogStudy.new(shape: Shape, stays: [Stay], tunes: Bool = false) -> LogStud
 }
 
 // The fullest that any ranked bay gets, to the nearest percent.
-fn LogStudy.level(self) -> Level {
+pub fn LogStudy.fullest_percent(self) -> Int {
   containers = @ranked.map(each => each.fullest).max() else panic("a log has a bay to rank")
-  Level { percent: (200 * containers + @shape.slots()) / (2 * @shape.slots()), containers }
+  (200 * containers + @shape.slots()) / (2 * @shape.slots())
 }
 
 fn LogStudy.tally(self, rule: Rule) -> Tally {
@@ -56,5 +56,5 @@ fn LogStudy.tally(self, rule: Rule) -> Tally {
 }
 
 pub fn LogStudy.rank(self, entries: [NamedRule]) -> Ranking {
-  Ranking.of(@level(), entries, parallel.map(entries, entry => @tally(entry.rule)))
+  Ranking.of(entries, parallel.map(entries, entry => @tally(entry.rule)))
 }

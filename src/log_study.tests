@@ -103,10 +103,11 @@ fn filled(counts: [Int]) -> List<Stay> {
   gate_log.parse(text)
 }
 
-test "the level is the fullest bay's, with half a percent rounded up" {
+test "the fullness is the fullest bay's, with half a percent rounded up" {
   (stacks, containers, percent) = each((4, 1, 13), (4, 7, 88), (3, 2, 33), (3, 4, 67))
   study = LogStudy(Shape { stacks, tiers: 2 }, filled([1, containers, 1]))
-  expect study.level() == Level { percent, containers }
+  expect study.fullest_percent() == percent
+  expect study.ranked.map(each => each.fullest) == [1, containers, 1]
 }
 
 test "every bay is a trial, even with no pickups" {
@@ -117,7 +118,7 @@ test "tuning keeps the first, third and fifth bays, and the rest alone are ranke
   study = LogStudy(Shape { stacks: 5, tiers: 2 }, filled([9, 2, 9, 3, 9]), tunes: true)
   expect study.kept.map(each => each.bay) == ["0", "2", "4"]
   expect study.ranked.map(each => each.bay) == ["1", "3"]
-  expect study.level() == Level { percent: 30, containers: 3 }
+  expect study.fullest_percent() == 30 and study.ranked.map(each => each.fullest) == [2, 3]
 }
 
 test "what's kept for tuning is the same whatever the ranked bay holds" (_run: u8) {

@@ -24,7 +24,7 @@ fn run_drawn(options: Options) {
   Console.print(report.heading(study, entries))
   for at, level in levels {
     ranking = study.rank(level, entries)
-    Console.print(report.table(ranking) + report.warning(ranking, study.traffic))
+    Console.print(report.table(level, ranking) + report.warning(ranking, study.traffic))
     if at == levels.size - 1 {
       Console.print(replay.worst_day(study, level, options.replayed(ranking)).trim_end())
     }
@@ -47,7 +47,7 @@ fn run_log(options: Options, file: cli.File) {
 
   ranking = study.rank(entries)
   Console.print(report.log_heading(study, entries))
-  Console.print(report.log_table(ranking) + report.log_warning(study))
+  Console.print(report.log_table(study, ranking) + report.log_warning(study))
   Console.print(replay.worst_logged_day(study, options.replayed(ranking)).trim_end())
 }
 

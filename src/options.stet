@@ -1,9 +1,10 @@
 // The command line, and the checks that it has to pass before anything is played.
 import cli
 import ./bay { Shape, StackCount, TierCount }
+import ./ranking { Ranking, Standing }
 import ./rule { NamedRule, built_in }
 import ./stays { Span, Stays, usual }
-import ./study { Level, Ranking, Standing, Study, TrialCount }
+import ./study { Level, Study, TrialCount }
 import ./terms
 import ./traffic { DayCount, Percent, Traffic }
 

@@ -4,9 +4,10 @@ import ./bay { Bay, Container, Hour, Shape, Ticket }
 import ./crane { Pickup, Service }
 import ./history { Event }
 import ./log_study { LogStudy }
+import ./ranking { Standing }
 import ./report { counted }
 import ./rule { Rule }
-import ./study { Level, Standing, Study }
+import ./study { Level, Study }
 import ./trial { Trial, Visit, minutes_per_day }
 
 // Numbers the day's containers from 1 in the order of their bookings, so that a reader can see in a

@@ -4,8 +4,9 @@ import unicode
 import ./bay { Shape }
 import ./drift
 import ./log_study { LogStudy }
+import ./ranking { Ranking, Standing }
 import ./rule { NamedRule }
-import ./study { Ranking, Standing, Study }
+import ./study { Level, Study }
 import ./terms
 import ./traffic { Traffic, max_days }
 
@@ -76,14 +77,12 @@ fn table_under(title: Str, ranking: Ranking) -> Text {
     + unicode.format_table(rows, [:right, :left, :right, :right, :right, :right])
 }
 
-pub fn table(ranking: Ranking) -> Text {
-  level = ranking.level
+pub fn table(level: Level, ranking: Ranking) -> Text {
   table_under("{level.percent}% full: {counted(level.containers, "container")}", ranking)
 }
 
-pub fn log_table(ranking: Ranking) -> Text {
-  bays = ranking.standings[0].tally.trials
-  table_under("Up to {ranking.level.percent}% full: {counted(bays, "bay")}", ranking)
+pub fn log_table(study: LogStudy, ranking: Ranking) -> Text {
+  table_under("Up to {study.fullest_percent()}% full: {counted(study.ranked.size, "bay")}", ranking)
 }
 
 // Returns the line that goes under a level's table, or nothing if no rule drifts there.

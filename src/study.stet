@@ -4,6 +4,7 @@ import ./bay { Shape }
 import ./draws
 import ./lanes { wide_lanes }
 import ./model { Game, have_same_trucks }
+import ./ranking { Ranking }
 import ./rule { NamedRule, Rule }
 import ./same_moves
 import ./scores
@@ -165,22 +166,6 @@ pub fn Study.tallies(self, level: Level, rules: [Rule]) -> List<Tally> {
   )
 }
 
-pub data Standing { rank: Int, entry: NamedRule, tally: Tally }
-
-// The standings at one level, best first.
-pub data Ranking { level: Level, standings: List<Standing> }
-
-// Rules that tie share a rank, and keep their order.
-pub fn Ranking.of(level: Level, entries: [NamedRule], tallies: [Tally]) -> Ranking {
-  standings = List.filled_by(entries.size, at => Standing {
-    rank: 1 + tallies.count(other => other.extra_moves < tallies[at].extra_moves),
-    entry: entries[at],
-    tally: tallies[at],
-  })
-
-  Ranking { level, standings: standings.sorted_by(standing => standing.rank) }
-}
-
 pub fn Study.rank(self, level: Level, entries: [NamedRule]) -> Ranking {
-  Ranking.of(level, entries, @tallies(level, entries.map(entry => entry.rule)))
+  Ranking.of(entries, @tallies(level, entries.map(entry => entry.rule)))
 }
