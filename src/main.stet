@@ -4,23 +4,17 @@ import io
 import system
 import ./gate_log
 import ./log_study { LogStudy }
-import ./options { Options, Refusal, check_goes_with_log, check_no_repeats, tuned_name }
+import ./options { Options, Refusal, check_goes_with_log, check_no_repeats }
 import ./replay
 import ./report
-import ./rule { NamedRule }
 import ./tuning
 
 // Prints each part as soon as it's known, since a large study takes a while.
 fn run_drawn(options: Options) {
   study = options.study()
   levels = options.levels()
-  var entries = options.entries()
-  options.check_names(entries)
-  if options.tune {
-    rule = tuning.tuned(study, levels, entries.map(entry => entry.rule))
-    entries.push(NamedRule { name: tuned_name, rule })
-  }
-
+  given = options.given_rules()
+  entries = options.with_tuned(given, starts => tuning.tuned(study, levels, starts))
   Console.print(report.heading(study, entries))
   for at, level in levels {
     ranking = study.rank(level, entries)
@@ -31,20 +25,19 @@ fn run_drawn(options: Options) {
   }
 }
 
-fn run_log(options: Options, file: cli.File) {
-  for argument in Env.args() { check_goes_with_log(argument) }
-  var entries = options.entries()
-  options.check_names(entries)
+fn read_log(options: Options, file: cli.File) -> LogStudy {
   bytes = io.read(file.path()) catch e { fail Refusal { message: "{e.unquoted()}" } }
-  study = LogStudy(options.shape(), gate_log.parse(bytes), options.tune) catch fault {
+  LogStudy(options.shape(), gate_log.parse(bytes), options.tune) catch fault {
     fail Refusal { message: "{file.text()}: {fault.message}" }
   }
+}
 
-  if options.tune {
-    rule = tuning.tuned_on_log(study.shape, study.kept, entries.map(entry => entry.rule))
-    entries.push(NamedRule { name: tuned_name, rule })
-  }
-
+fn run_log(options: Options, file: cli.File) {
+  for argument in Env.args() { check_goes_with_log(argument) }
+  given = options.given_rules()
+  study = read_log(options, file)
+  entries =
+    options.with_tuned(given, starts => tuning.tuned_on_log(study.shape, study.kept, starts))
   ranking = study.rank(entries)
   Console.print(report.log_heading(study, entries))
   Console.print(report.log_table(study, ranking) + report.log_warning(study))

@@ -2,7 +2,7 @@
 import cli
 import ./bay { Shape, StackCount, TierCount }
 import ./ranking { Ranking, Standing }
-import ./rule { NamedRule, built_in }
+import ./rule { NamedRule, Rule, built_in }
 import ./stays { Span, Stays, usual }
 import ./study { Level, Study, TrialCount }
 import ./terms
@@ -114,8 +114,8 @@ fn chosen_level(shape: Shape, percent: Percent) -> Level {
   }
 }
 
-// Returns the built-in rules and then the planner's.
-pub fn Options.entries(self) -> List<NamedRule> {
+// Returns the built-in rules and then the planner's, once their names have been checked.
+pub fn Options.given_rules(self) -> List<NamedRule> {
   var entries = copy built_in
   for text in @rule {
     entries.push(terms.parse(text) catch mistake {
@@ -123,13 +123,28 @@ pub fn Options.entries(self) -> List<NamedRule> {
     })
   }
 
+  @check_names(entries)
   entries
 }
 
-pub const tuned_name = "tuned"
+const tuned_name = "tuned"
+
+// With --tune, adds the rule that `search` finds when it starts from these.
+pub fn Options.with_tuned(
+  self,
+  take entries: List<NamedRule>,
+  search: fn([Rule]) -> Rule,
+) -> List<NamedRule> {
+  if @tune {
+    rule = search(entries.map(entry => entry.rule))
+    entries.push(NamedRule { name: tuned_name, rule })
+  }
+
+  entries
+}
 
 // Checks that each rule will have its own name, and that --replay is one of them.
-pub fn Options.check_names(self, entries: [NamedRule]) {
+fn Options.check_names(self, entries: [NamedRule]) {
   var names = entries.map(entry => entry.name)
   if @tune { names.push(tuned_name) }
   for at, name in names {
