@@ -127,7 +127,7 @@ pub fn serve(edit bay: Bay, rule: Rule, ticket: Ticket, arrival: Container) -> S
 }
 
 // Returns the bay as it stands after the opening containers and the first `visit_count` trucks.
-pub fn bay_after(shape: Shape, rule: Rule, trial: Trial, visit_count: Size) -> Bay {
+pub fn drawn_bay_after(shape: Shape, rule: Rule, trial: Trial, visit_count: Size) -> Bay {
   require trial.opening.size <= shape.capacity(), visit_count <= trial.visits.size
 
   spec game = Game { shape, rule }
@@ -156,7 +156,7 @@ pub fn bay_after(shape: Shape, rule: Rule, trial: Trial, visit_count: Size) -> B
   bay
 }
 
-pub fn play(shape: Shape, rule: Rule, trial: Trial) -> Outcome {
+pub fn drawn_outcome(shape: Shape, rule: Rule, trial: Trial) -> Outcome {
   require trial.opening.size <= shape.capacity()
   spec game = Game { shape, rule }
   spec steps = steps_of(trial)
@@ -164,7 +164,9 @@ pub fn play(shape: Shape, rule: Rule, trial: Trial) -> Outcome {
 
   claim if is_in_order { game.costs(steps, result.cost()) }
 
-  var bay = bay_after(shape, rule, trial, 0), moves_by_day = Map<Int, Int>(), second_part_moves = 0
+  var bay = drawn_bay_after(shape, rule, trial, 0)
+  var moves_by_day = Map<Int, Int>()
+  var second_part_moves = 0
   proof model.opening_is_free(game, trial, trial.opening.size)
   for at, visit in trial.visits {
     spec count = game.count(steps, trial.opening.size + at)
@@ -253,7 +255,7 @@ fn handle(edit bay: Bay, rule: Rule, event: Event) -> Size {
 }
 
 // Returns the bay as it stands after the first `count` events of a log.
-pub fn bay_after_log(shape: Shape, rule: Rule, events: [Event], count: Size) -> Bay {
+pub fn log_bay_after(shape: Shape, rule: Rule, events: [Event], count: Size) -> Bay {
   require count <= events.size
 
   spec game = Game { shape, rule }
@@ -269,7 +271,7 @@ pub fn bay_after_log(shape: Shape, rule: Rule, events: [Event], count: Size) -> 
 }
 
 // Plays a log's events in a bay that starts empty. Every pickup counts.
-pub fn play_log(shape: Shape, rule: Rule, events: [Event]) -> Outcome {
+pub fn log_outcome(shape: Shape, rule: Rule, events: [Event]) -> Outcome {
   spec game = Game { shape, rule }
   spec is_in_order = model.are_in_order(events)
 

@@ -15,7 +15,7 @@ fn three_visits(warm_up_days: Size, first_part_days: Size = 2) -> Trial {
 }
 
 test "the containers above the wanted one move to other stacks, top first" {
-  var bay = bay_after(small, Rule {}, three_visits(0), 0)
+  var bay = drawn_bay_after(small, Rule {}, three_visits(0), 0)
   service = serve(edit bay, Rule {}, 0, Container { ticket: 0, booked: 50 })
   expect service.pickup.shifts.map(shift => (shift.container.ticket, shift.to)) == [(2, 1), (1, 1)]
   expect (service.pickup.from, service.pickup.container.booked, service.arrival_to) == (0, 10, 0)
@@ -23,11 +23,11 @@ test "the containers above the wanted one move to other stacks, top first" {
 }
 
 test "the first of two equally bad days is the worst, and the warm-up isn't counted" {
-  expect play(small, Rule {}, three_visits(0))
+  expect drawn_outcome(small, Rule {}, three_visits(0))
     == Outcome { extra_moves: 4, worst_day: 1, worst_day_moves: 2 }
-  expect play(small, Rule {}, three_visits(1))
+  expect drawn_outcome(small, Rule {}, three_visits(1))
     == Outcome { extra_moves: 2, worst_day: 1, worst_day_moves: 2 }
-  expect play(small, Rule {}, three_visits(2)) == Outcome {}
+  expect drawn_outcome(small, Rule {}, three_visits(2)) == Outcome {}
 }
 
 test "the second part begins at the midnight after the first part's last day" {
@@ -35,14 +35,14 @@ test "the second part begins at the midnight after the first part's last day" {
     each((0, 0, 3, 4), (0, 1, 2, 2), (0, 2, 0, 0), (1, 0, 2, 2), (1, 1, 0, 0))
   trial = three_visits(warm_up_days, first_part_days)
   expect trial.second_part_pickups() == pickups
-  expect play(small, Rule {}, trial).second_part_moves == moves
+  expect drawn_outcome(small, Rule {}, trial).second_part_moves == moves
 }
 
 test "the moves that are reported are legal, and are all that happened" (_run: u8) {
   shape = any_shape()
   rule = any_rule()
   trial = any_trial(shape)
-  var bay = bay_after(shape, rule, trial, 0), audit = copy bay.stacks
+  var bay = drawn_bay_after(shape, rule, trial, 0), audit = copy bay.stacks
   for visit in trial.visits {
     service = serve(edit bay, rule, visit.ticket, visit.arrival())
     for shift in service.pickup.shifts {

@@ -75,7 +75,7 @@ test "the counts and the worst day are those of a slow model" (_run: u8) {
   expect tally.worst == worst.map(day => day.1)
   if worst is some((date, day)) {
     bay = study.ranked[day.trial]
-    expect bay.date(crane.play_log(shape, rule, bay.events).worst_day) == date
+    expect bay.date(crane.log_outcome(shape, rule, bay.events).worst_day) == date
   }
 }
 

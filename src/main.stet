@@ -1,4 +1,7 @@
 // Plays thousands of arrival and pickup sequences in a container bay, and ranks stacking rules.
+//
+// The sequences are either drawn at random or read from a gate log. Wherever a job is done
+// differently for the two, its pair of names begin with `drawn` and `log`.
 import cli
 import io
 import system
@@ -10,17 +13,17 @@ import ./report
 import ./tuning
 
 // Prints each part as soon as it's known, since a large study takes a while.
-fn run_drawn(options: Options) {
+fn drawn_run(options: Options) {
   study = options.study()
   levels = options.levels()
   given = options.given_rules()
-  entries = options.with_tuned(given, starts => tuning.tuned(study, levels, starts))
-  Console.print(report.heading(study, entries))
+  entries = options.with_tuned(given, starts => tuning.drawn_search(study, levels, starts))
+  Console.print(report.drawn_heading(study, entries))
   for at, level in levels {
     ranking = study.rank(level, entries)
-    Console.print(report.table(level, ranking) + report.warning(ranking, study.traffic))
+    Console.print(report.drawn_table(level, ranking) + report.drawn_warning(ranking, study.traffic))
     if at == levels.size - 1 {
-      Console.print(replay.worst_day(study, level, options.replayed(ranking)).trim_end())
+      Console.print(replay.drawn_worst_day(study, level, options.replayed(ranking)).trim_end())
     }
   }
 }
@@ -32,21 +35,20 @@ fn read_log(options: Options, file: cli.File) -> LogStudy {
   }
 }
 
-fn run_log(options: Options, file: cli.File) {
+fn log_run(options: Options, file: cli.File) {
   for argument in Env.args() { check_goes_with_log(argument) }
   given = options.given_rules()
   study = read_log(options, file)
-  entries =
-    options.with_tuned(given, starts => tuning.tuned_on_log(study.shape, study.kept, starts))
+  entries = options.with_tuned(given, starts => tuning.log_search(study.shape, study.kept, starts))
   ranking = study.rank(entries)
   Console.print(report.log_heading(study, entries))
   Console.print(report.log_table(study, ranking) + report.log_warning(study))
-  Console.print(replay.worst_logged_day(study, options.replayed(ranking)).trim_end())
+  Console.print(replay.log_worst_day(study, options.replayed(ranking)).trim_end())
 }
 
 fn run(options: Options) {
   check_no_repeats(Env.args().map(argument => "{argument}"))
-  if options.log is some(file) { run_log(options, file) } else { run_drawn(options) }
+  if options.log is some(file) { log_run(options, file) } else { drawn_run(options) }
 }
 
 fn main() -> u8 {

@@ -53,7 +53,7 @@ test "the printed counts are those of the plain simulation" with scenarios {
   with_tool(() => {
     rows = run_command(small).stdout.lines().map(line => line.words().map(word => "{word}"))
     for entry in built_in {
-      outcomes = trials.map(trial => crane.play(small_bay, entry.rule, trial))
+      outcomes = trials.map(trial => crane.drawn_outcome(small_bay, entry.rule, trial))
       row = rows.first_where(words => words.get(1) == entry.name) else panic("a rule is missing")
       expect row[2].to_int() == outcomes.sum(outcome => outcome.extra_moves)
       expect row[5].to_int() == outcomes.map(outcome => outcome.worst_day_moves).max()
@@ -75,7 +75,7 @@ test "the replay names the first of the worst days, and counts trials from 1" wi
   entry = built_in[each(0..built_in.size)]
   outcomes = List.filled_by(
     40,
-    number => crane.play(small_bay, entry.rule, small_traffic().trial(number, 6)),
+    number => crane.drawn_outcome(small_bay, entry.rule, small_traffic().trial(number, 6)),
   )
   most = outcomes.map(outcome => outcome.worst_day_moves).max()
   first = outcomes.find_where(outcome => outcome.worst_day_moves == most) else panic("no trials")
@@ -114,7 +114,7 @@ test "the tuned rule digs no more than a planner's, over the practice trials of 
     output = run_command("{options} --rule {mine} --tune").stdout
     tuned = output.words().first_where(word => word.starts_with("tuned:")) else panic("not listed")
     moves = [terms.parse(tuned), terms.parse(mine)].map(
-      entry => practice.sum(trial => crane.play(small_bay, entry.rule, trial).extra_moves)
+      entry => practice.sum(trial => crane.drawn_outcome(small_bay, entry.rule, trial).extra_moves)
     )
     expect moves[0] <= moves[1]
   })
@@ -159,7 +159,7 @@ test "a warning's rates are those of the plain simulation, a truck at a time" wi
   var moves = [0, 0], pickups = [0, 0]
   for number in 0..30 {
     trial = traffic.trial(number, 18)
-    var bay = crane.bay_after(Shape { stacks: 6, tiers: 5 }, cautious, trial, 0)
+    var bay = crane.drawn_bay_after(Shape { stacks: 6, tiers: 5 }, cautious, trial, 0)
     for visit in trial.visits {
       service = crane.serve(edit bay, cautious, visit.ticket, visit.arrival())
       if visit.minute < 7 * 1440 { continue }

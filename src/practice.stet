@@ -34,7 +34,7 @@ fn Moves.settles(self, limit: Int) -> Bool {
 // Asks for a rule's extra moves, but only if they're below `limit`.
 pub data Question { rule: Rule, limit: Int = Int.max_value() }
 
-type Drawn {
+type DrawnTrials {
   study: Study,
   tape: Tape,                 // The trials of every level that fits a narrow tape.
   other_levels: List<Level>,  // These could take far more memory, so they're drawn for each use.
@@ -42,19 +42,19 @@ type Drawn {
   claim @tape.is_sound()
 
 // Whether every level fits the tape.
-spec fn Drawn.is_taped(self) -> Bool {
+spec fn DrawnTrials.is_taped(self) -> Bool {
   @other_levels.is_empty() and @tape.most_containers <= @study.shape.capacity()
 }
 
-type Logged { shape: Shape, bays: List<History>, span: Hour }
+type LogTrials { shape: Shape, bays: List<History>, span: Hour }
   claim every each in @bays { are_booked_by(each.events, @span) }
 
-type Trials = drawn(Drawn) | logged(Logged)
+type Trials = drawn(DrawnTrials) | log(LogTrials)
 
 fn Trials.shape(self) -> Shape {
   match self {
     :drawn(drawn) => drawn.study.shape
-    :logged(logged) => logged.shape
+    :log(log) => log.shape
   }
 }
 
@@ -62,21 +62,21 @@ fn Trials.shape(self) -> Shape {
 fn Trials.span(self) -> Hour {
   match self {
     :drawn(drawn) => drawn.tape.span
-    :logged(logged) => logged.span
+    :log(log) => log.span
   }
 }
 
 spec fn Trials.are_modeled(self) -> Bool {
   match self {
     :drawn(drawn) => drawn.is_taped()
-    :logged(_) => true
+    :log(_) => true
   }
 }
 
 spec fn Trials.moves(self, rule: Rule) -> Int {
   match self {
     :drawn(drawn) => drawn.study.moves(rule, drawn.tape)
-    :logged(logged) => Game { shape: logged.shape, rule }.moves_in(logged.bays)
+    :log(log) => Game { shape: log.shape, rule }.moves_in(log.bays)
   }
 }
 
@@ -117,12 +117,12 @@ proof fn one_rule_speaks_for_all(trials: Trials, signature: Signature, rule: Rul
     (a, b) = (Game { shape, rule }, Game { shape, rule: other })
     match trials {
       :drawn(drawn) => drawn.order_decides(a, b)
-      :logged(logged) => same_moves.order_decides_logs(a, b, logged.bays, span)
+      :log(log) => same_moves.order_decides_logs(a, b, log.bays, span)
     }
   }
 }
 
-proof fn Drawn.order_decides(self, a: Game, b: Game) {
+proof fn DrawnTrials.order_decides(self, a: Game, b: Game) {
   require @is_taped() and a.shape == @study.shape and b.shape == @study.shape
   require order_alike(a.rule, b.rule, a.shape.tiers, @tape.span)
   claim @study.moves(a.rule, @tape) == @study.moves(b.rule, @tape)
@@ -134,7 +134,7 @@ proof fn Drawn.order_decides(self, a: Game, b: Game) {
   }
 }
 
-pub fn Practice.new(study: Study, levels: [Level]) -> Practice {
+pub fn Practice.drawn(study: Study, levels: [Level]) -> Practice {
   require levels.size > 0
 
   mean_containers = levels.sum(level => level.containers).ceil_div(levels.size)
@@ -160,10 +160,10 @@ pub fn Practice.new(study: Study, levels: [Level]) -> Practice {
 
   tape.put_longest_first()
   tape.check()
-  Practice { trials: :drawn(Drawn { study, tape, other_levels }) }
+  Practice { trials: :drawn(DrawnTrials { study, tape, other_levels }) }
 }
 
-pub fn Practice.on_log(shape: Shape, take bays: List<History>) -> Practice {
+pub fn Practice.log(shape: Shape, take bays: List<History>) -> Practice {
   claim result.is_modeled()
   claim every rule: Rule { result.moves(rule) == Game { shape, rule }.moves_in(bays) }
 
@@ -173,10 +173,10 @@ pub fn Practice.on_log(shape: Shape, take bays: List<History>) -> Practice {
     for event in each.events { span = max(span, event.container.booked) }
   }
 
-  Practice { trials: :logged(Logged { shape, bays, span }) }
+  Practice { trials: :log(LogTrials { shape, bays, span }) }
 }
 
-fn Drawn.play(self, questions: [Question]) -> List<Moves> {
+fn DrawnTrials.play(self, questions: [Question]) -> List<Moves> {
   claim result.size == questions.size
   claim every at, question in questions { result[at].settles(question.limit) }
   claim if @is_taped() {
@@ -195,7 +195,7 @@ fn Drawn.play(self, questions: [Question]) -> List<Moves> {
 }
 
 // Adds the tape's moves to those of the other levels.
-fn Drawn.play_tape(self, question: Question, untaped: Int) -> Moves {
+fn DrawnTrials.play_tape(self, question: Question, untaped: Int) -> Moves {
   claim result.settles(question.limit)
     and result.is_true_of(untaped + @study.moves(question.rule, @tape))
 
@@ -204,7 +204,7 @@ fn Drawn.play_tape(self, question: Question, untaped: Int) -> Moves {
   :exactly(untaped + costs.sum(cost => cost.extra_moves))
 }
 
-fn Logged.play(self, question: Question) -> Moves {
+fn LogTrials.play(self, question: Question) -> Moves {
   spec game = Game { shape: @shape, rule: question.rule }
   claim result.settles(question.limit) and result.is_true_of(game.moves_in(@bays))
 
@@ -213,7 +213,7 @@ fn Logged.play(self, question: Question) -> Moves {
     invariant moves == game.moves_in(@bays[..at])
 
     if moves >= question.limit { return :at_least(moves) }
-    moves += crane.play_log(@shape, question.rule, each.events).extra_moves
+    moves += crane.log_outcome(@shape, question.rule, each.events).extra_moves
   }
 
   :exactly(moves)
@@ -228,7 +228,7 @@ fn Trials.play(self, questions: [Question]) -> List<Moves> {
 
   match self {
     :drawn(drawn) => drawn.play(questions)
-    :logged(logged) => parallel.filled_by(questions.size, at => logged.play(questions[at]))
+    :log(log) => parallel.filled_by(questions.size, at => log.play(questions[at]))
   }
 }
 

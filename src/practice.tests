@@ -9,10 +9,10 @@ fn mixed_practice() -> Practice {
   stays = Stays.read("2d-4d:999,300d") else panic("refused")
   traffic = Traffic { stays, spread: Span { hours: 0 }, missed: 0, days: 30, seed: 1 }
   study = Study { shape: Shape { stacks: 5, tiers: 3 }, traffic, trials: 4, first_trial: -4 }
-  Practice(study, levels)
+  Practice.drawn(study, levels)
 }
 
-fn Practice.drawn(self) -> read Drawn {
+fn Practice.drawn_trials(self) -> read DrawnTrials {
   :drawn(drawn) = @trials else panic("it's a log")
   drawn
 }
@@ -27,7 +27,7 @@ fn plain_moves(study: Study, rule: Rule, played: [Level] = levels) -> Int {
   var total = 0
   for level in played {
     for number in -4..0 {
-      total += crane.play(
+      total += crane.drawn_outcome(
         study.shape,
         rule,
         study.traffic.trial(number, level.containers),
@@ -40,16 +40,17 @@ fn plain_moves(study: Study, rule: Rule, played: [Level] = levels) -> Int {
 
 test "a rule's moves are the plain simulation's, whether or not a level is kept on tape" {
   var practice = mixed_practice()
-  expect practice.drawn().other_levels == [levels[1]] and practice.drawn().tape.tracks.size == 8
+  expect practice.drawn_trials().other_levels == [levels[1]]
+    and practice.drawn_trials().tape.tracks.size == 8
   rules = [built_in[0].rule, built_in[4].rule, built_in[0].rule]
-  expected = rules.map(rule => some(plain_moves(practice.drawn().study, rule)))
+  expected = rules.map(rule => some(plain_moves(practice.drawn_trials().study, rule)))
   questions = rules.map(rule => Question { rule })
   expect practice.answers(questions[..1]) == expected[..1]
   expect practice.answers(questions) == expected
 }
 
 test "levels that fit the tape only in part are each counted once" {
-  study = mixed_practice().drawn().study
+  study = mixed_practice().drawn_trials().study
   crowded = [Level { percent: 33, containers: 5 }, Level { percent: 40, containers: 6 }]
   for level in crowded {
     var tape = draws.tape_for(study.traffic)
@@ -57,7 +58,7 @@ test "levels that fit the tape only in part are each counted once" {
     expect 0 < tape.tracks.size < 4
   }
 
-  var practice = Practice(study, crowded)
+  var practice = Practice.drawn(study, crowded)
   rule = built_in[4].rule
   expect practice.answers([Question { rule }]) == [some(plain_moves(study, rule, crowded))]
 }
@@ -66,13 +67,15 @@ test "a planner's levels all fit the tape, which is the case that's proved" {
   stays = Stays.read("1d-3d:50,3d-7d:35,7d-21d:15") else panic("refused")
   traffic = Traffic { stays, spread: Span { hours: 8 }, missed: 10, days: 30, seed: 1 }
   study = Study { shape: Shape { stacks: 8, tiers: 5 }, traffic, trials: 16 }
-  expect Practice(study, [Level { percent: 85, containers: 34 }]).drawn().other_levels.is_empty()
+  expect Practice.drawn(study, [Level { percent: 85, containers: 34 }])
+    .drawn_trials().other_levels
+    .is_empty()
 }
 
 test "an answer depends on its limit, and not on what else is asked" {
   var practice = mixed_practice()
   rule = built_in[1].rule
-  moves = plain_moves(practice.drawn().study, rule)
+  moves = plain_moves(practice.drawn_trials().study, rule)
   limits: List<Int> = each([1, moves, moves + 1], [moves + 1, moves, 1], [moves, moves + 1, moves])
   questions = limits.map(limit => Question { rule, limit })
   expected = limits.map(limit => if limit > moves { some(moves) } else { none })

@@ -117,10 +117,10 @@ fn tell_end(bay: Bay, labels: Labels, extra_moves: Int, pickups: Int) -> Text {
 }
 
 // Returns the story of one day, and its number of extra moves.
-fn tell_day(shape: Shape, rule: Rule, trial: Trial, day: Int) -> (Text, Int) {
+fn drawn_story(shape: Shape, rule: Rule, trial: Trial, day: Int) -> (Text, Int) {
   first = trial.visits.partition_point(visit => trial.day_of(visit) < day)
   visits = trial.visits[first..trial.visits.partition_point(visit => trial.day_of(visit) <= day)]
-  var bay = crane.bay_after(shape, rule, trial, first)
+  var bay = crane.drawn_bay_after(shape, rule, trial, first)
   var labels = Labels.new(bay, visits.map(visit => visit.arrival())), text = "", extra_moves = 0
   for visit in visits {
     picture = drawing(bay, labels, visit.ticket)
@@ -141,12 +141,12 @@ fn introduction(subject: Str, day: Str) -> Text {
     + "Containers are numbered in the order of their bookings, so 1 is due first.\n"
 }
 
-pub fn worst_day(study: Study, level: Level, standing: Standing) -> Text {
+pub fn drawn_worst_day(study: Study, level: Level, standing: Standing) -> Text {
   subject = "{standing.entry.name} at {level.percent}% full"
   worst = standing.tally.worst else return no_bad_day(subject)
   trial = study.traffic.trial(worst.trial, level.containers)
-  day = crane.play(study.shape, standing.entry.rule, trial).worst_day
-  (story, extra_moves) = tell_day(study.shape, standing.entry.rule, trial, day)
+  day = crane.drawn_outcome(study.shape, standing.entry.rule, trial).worst_day
+  (story, extra_moves) = drawn_story(study.shape, standing.entry.rule, trial, day)
   if extra_moves != worst.extra_moves { panic("the lanes and the plain simulation disagree") }
 
   introduction(subject, "day {day} of trial {(worst.trial + 1).with_commas()}") + story
@@ -158,11 +158,11 @@ fn named(event: Event, labels: Labels) -> Text {
 }
 
 // Arrivals get no picture, and those that follow one another make one paragraph.
-fn tell_logged_day(shape: Shape, rule: Rule, all: [Event], day: Int) -> Text {
+fn log_story(shape: Shape, rule: Rule, all: [Event], day: Int) -> Text {
   first = all.partition_point(event => event.day() < day)
   events = all[first..all.partition_point(event => event.day() <= day)]
   arrivals = events.filter(event => event.kind is :arrival).map(event => event.container)
-  var bay = crane.bay_after_log(shape, rule, all, first)
+  var bay = crane.log_bay_after(shape, rule, all, first)
   var labels = Labels.new(bay, arrivals), text = "", extra_moves = 0
   for at, event in events {
     Event { minute, container, .. } = event
@@ -187,11 +187,11 @@ fn tell_logged_day(shape: Shape, rule: Rule, all: [Event], day: Int) -> Text {
   text + tell_end(bay, labels, extra_moves, events.size - arrivals.size)
 }
 
-pub fn worst_logged_day(study: LogStudy, standing: Standing) -> Text {
+pub fn log_worst_day(study: LogStudy, standing: Standing) -> Text {
   (name, rule) = (standing.entry.name, standing.entry.rule)
   worst = standing.tally.worst else return no_bad_day(name)
   played = study.ranked[worst.trial]
-  day = crane.play_log(study.shape, rule, played.events).worst_day
+  day = crane.log_outcome(study.shape, rule, played.events).worst_day
   introduction(name, "{played.date(day)} in bay {printf.replace_control_chars(played.bay)}")
-    + tell_logged_day(study.shape, rule, played.events, day)
+    + log_story(study.shape, rule, played.events, day)
 }

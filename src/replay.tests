@@ -30,7 +30,7 @@ test "a day is told move by move" {
 
     """
 
-  expect tell_day(Shape { stacks: 2, tiers: 3 }, Rule {}, trial, 1) == (expected, 2)
+  expect drawn_story(Shape { stacks: 2, tiers: 3 }, Rule {}, trial, 1) == (expected, 2)
 }
 
 // Reads a drawing back into stacks of labels, from the ground up.
@@ -94,7 +94,7 @@ test "a reader who follows the replay finds legal moves, and the report's count"
   study = Study { shape, traffic, trials: 2 }
   level = Level { percent: 50, containers: sim.one_of([shape.capacity(), shape.slots() / 2]) }
   standing = study.rank(level, [NamedRule { name: "any", rule: any_rule() }]).standings[0]
-  text = worst_day(study, level, standing)
+  text = drawn_worst_day(study, level, standing)
   match standing.tally.worst {
     some(worst) => expect audit(text, shape, level.containers) == worst.extra_moves
     none => expect text == "There's no bad day to replay: any at 50% full never had to dig.\n"
@@ -103,7 +103,7 @@ test "a reader who follows the replay finds legal moves, and the report's count"
 
 fn replay_of(study: LogStudy, rule: Rule) -> (Text, Int) {
   standing = study.rank([NamedRule { name: "any", rule }]).standings[0]
-  (worst_logged_day(study, standing), standing.tally.worst_day_moves())
+  (log_worst_day(study, standing), standing.tally.worst_day_moves())
 }
 
 test "a log's first bad day is told with names, from the bay that the day before left" {

@@ -21,7 +21,7 @@ fn heading_with(shape: Shape, source: Str, entries: [NamedRule]) -> Text {
     """
 }
 
-pub fn heading(study: Study, entries: [NamedRule]) -> Text {
+pub fn drawn_heading(study: Study, entries: [NamedRule]) -> Text {
   traffic = study.traffic
   trials = "{counted(study.trials, "trial")} of {counted(traffic.days, "day")}"
   source = """
@@ -77,7 +77,7 @@ fn table_under(title: Str, ranking: Ranking) -> Text {
     + unicode.format_table(rows, [:right, :left, :right, :right, :right, :right])
 }
 
-pub fn table(level: Level, ranking: Ranking) -> Text {
+pub fn drawn_table(level: Level, ranking: Ranking) -> Text {
   table_under("{level.percent}% full: {counted(level.containers, "container")}", ranking)
 }
 
@@ -86,7 +86,7 @@ pub fn log_table(study: LogStudy, ranking: Ranking) -> Text {
 }
 
 // Returns the line that goes under a level's table, or nothing if no rule drifts there.
-pub fn warning(ranking: Ranking, traffic: Traffic) -> Text {
+pub fn drawn_warning(ranking: Ranking, traffic: Traffic) -> Text {
   standing = drift.largest(ranking) else return ""
   (first, second) = standing.tally.parts()
   rates = "from {per_hundred(first.rate())} to {per_hundred(second.rate())} per 100 pickups"

@@ -86,17 +86,17 @@ fn search(edit practice: Practice, starts: [Rule]) -> Rule {
   best.rule
 }
 
-pub fn tuned(study: Study, levels: [Level], starts: [Rule]) -> Rule {
-  var practice = Practice(practice_for(study), levels)
+pub fn drawn_search(study: Study, levels: [Level], starts: [Rule]) -> Rule {
+  var practice = Practice.drawn(practice_for(study), levels)
   search(edit practice, starts)
 }
 
 // It's given only the bays that are kept for it, so it can't learn from those that it's ranked on.
-pub fn tuned_on_log(shape: Shape, bays: [History], starts: [Rule]) -> Rule {
+pub fn log_search(shape: Shape, bays: [History], starts: [Rule]) -> Rule {
   claim every start in starts {
     Game { shape, rule: result }.moves_in(bays) <= Game { shape, rule: start }.moves_in(bays)
   }
 
-  var practice = Practice.on_log(shape, copy bays)
+  var practice = Practice.log(shape, copy bays)
   search(edit practice, starts)
 }

@@ -12,7 +12,7 @@ test "tuning the leftmost rule makes it dig far less, on trials that the search 
   traffic = Traffic { stays, spread: Span { hours: 1 }, missed: 0, days: 1, seed: 3 }
   study = Study { shape: Shape { stacks: 4, tiers: 3 }, traffic, trials: 16 }
   level = Level { percent: 50, containers: 6 }
-  tallies = study.tallies(level, [Rule {}, tuned(study, [level], [Rule {}])])
+  tallies = study.tallies(level, [Rule {}, drawn_search(study, [level], [Rule {}])])
   expect tallies[1].extra_moves * 2 < tallies[0].extra_moves
 }
 
@@ -65,7 +65,7 @@ test "the search ends where the plain one does" {
   study = Study { shape: Shape { stacks: 3, tiers: 3 }, traffic, trials: 4 }
   levels = [Level { percent: 44, containers: 4 }, Level { percent: 67, containers: 6 }]
   starts = [built_in[0].rule, built_in[2].rule, built_in[5].rule]
-  expect tuned(study, levels, starts) == plain_tuned(study, levels, starts)
+  expect drawn_search(study, levels, starts) == plain_tuned(study, levels, starts)
 }
 
 // The proof of this leaves out a level that's too crowded for the tape, as the fuller one here is.
@@ -78,8 +78,8 @@ test "the tuned rule digs no more on its practice trials than any that it starte
   trials = [-2, -1].flat_map(number => levels.map(level => traffic.trial(number, level.containers)))
   var tape = draws.tape_for(traffic)
   expect not trials.all(trial => tape.add(0, trial))
-  moves = [tuned(study, levels, starts), starts[0], starts[1]].map(
-    rule => trials.sum(trial => crane.play(study.shape, rule, trial).extra_moves)
+  moves = [drawn_search(study, levels, starts), starts[0], starts[1]].map(
+    rule => trials.sum(trial => crane.drawn_outcome(study.shape, rule, trial).extra_moves)
   )
   expect moves.min() == moves[0]
 }
@@ -87,7 +87,7 @@ test "the tuned rule digs no more on its practice trials than any that it starte
 test "on a log too, the search ends where the plain one does" (_run: u8) {
   shape = Shape { stacks: 3, tiers: 3 }
   (bays, starts) = (history.by_bay(any_log(shape, 2)), [any_rule()])
-  expect tuned_on_log(shape, bays, starts) == plain_search(starts, rules => {
-    rules.map(rule => bays.sum(bay => crane.play_log(shape, rule, bay.events).extra_moves))
+  expect log_search(shape, bays, starts) == plain_search(starts, rules => {
+    rules.map(rule => bays.sum(bay => crane.log_outcome(shape, rule, bay.events).extra_moves))
   })
 }
