@@ -1,7 +1,7 @@
 // Plays thousands of arrival and pickup sequences in a container bay, and ranks stacking rules.
 //
-// The sequences are either drawn at random or read from a gate log. Wherever a job is done
-// differently for the two, its pair of names begin with `drawn` and `log`.
+// The sequences are either drawn at random or read from a gate log. Two names that differ only in
+// beginning with `drawn` or `log` do the same job for each.
 import cli
 import io
 import system
@@ -14,7 +14,7 @@ import ./tuning
 
 // Prints each part as soon as it's known, since a large study takes a while.
 fn drawn_run(options: Options) {
-  study = options.study()
+  study = options.drawn_study()
   levels = options.levels()
   given = options.given_rules()
   entries = options.with_tuned(given, starts => tuning.drawn_search(study, levels, starts))

@@ -1,10 +1,10 @@
 // The command line, and the checks that it has to pass before anything is played.
 import cli
 import ./bay { Shape, StackCount, TierCount }
+import ./drawn_study { DrawnStudy, Level, TrialCount }
 import ./ranking { Ranking, Standing }
 import ./rule { NamedRule, Rule, built_in }
 import ./stays { Span, Stays, usual }
-import ./study { Level, Study, TrialCount }
 import ./terms
 import ./traffic { DayCount, Percent, Traffic }
 
@@ -83,8 +83,8 @@ pub fn check_no_repeats(arguments: [Text]) {
 
 pub fn Options.shape(self) -> Shape { Shape { stacks: @stacks, tiers: @tiers } }
 
-pub fn Options.study(self) -> Study {
-  Study {
+pub fn Options.drawn_study(self) -> DrawnStudy {
+  DrawnStudy {
     shape: @shape(),
     traffic: Traffic { stays: @stays, spread: @spread, missed: @missed, days: @days, seed: @seed },
     trials: @trials,

@@ -3,6 +3,7 @@
 import parallel
 import ./bay { Hour, Shape }
 import ./crane
+import ./drawn_study { DrawnStudy, Level }
 import ./draws
 import ./history { History }
 import ./lanes
@@ -10,7 +11,6 @@ import ./model { Game }
 import ./rule { Rule }
 import ./same_moves { are_booked_by }
 import ./scores { Signature, describes, order_alike }
-import ./study { Level, Study }
 import ./tape { Tape }
 
 // What's known of a rule's extra moves over all the levels.
@@ -35,7 +35,7 @@ fn Moves.settles(self, limit: Int) -> Bool {
 pub data Question { rule: Rule, limit: Int = Int.max_value() }
 
 type DrawnTrials {
-  study: Study,
+  study: DrawnStudy,
   tape: Tape,                 // The trials of every level that fits a narrow tape.
   other_levels: List<Level>,  // These could take far more memory, so they're drawn for each use.
 }
@@ -134,7 +134,7 @@ proof fn DrawnTrials.order_decides(self, a: Game, b: Game) {
   }
 }
 
-pub fn Practice.drawn(study: Study, levels: [Level]) -> Practice {
+pub fn Practice.drawn(study: DrawnStudy, levels: [Level]) -> Practice {
   require levels.size > 0
 
   mean_containers = levels.sum(level => level.containers).ceil_div(levels.size)

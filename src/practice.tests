@@ -8,7 +8,7 @@ import ./traffic { Traffic }
 fn mixed_practice() -> Practice {
   stays = Stays.read("2d-4d:999,300d") else panic("refused")
   traffic = Traffic { stays, spread: Span { hours: 0 }, missed: 0, days: 30, seed: 1 }
-  study = Study { shape: Shape { stacks: 5, tiers: 3 }, traffic, trials: 4, first_trial: -4 }
+  study = DrawnStudy { shape: Shape { stacks: 5, tiers: 3 }, traffic, trials: 4, first_trial: -4 }
   Practice.drawn(study, levels)
 }
 
@@ -23,7 +23,7 @@ const levels: List<Level> = [
   Level { percent: 20, containers: 3 },
 ]
 
-fn plain_moves(study: Study, rule: Rule, played: [Level] = levels) -> Int {
+fn plain_moves(study: DrawnStudy, rule: Rule, played: [Level] = levels) -> Int {
   var total = 0
   for level in played {
     for number in -4..0 {
@@ -66,7 +66,7 @@ test "levels that fit the tape only in part are each counted once" {
 test "a planner's levels all fit the tape, which is the case that's proved" {
   stays = Stays.read("1d-3d:50,3d-7d:35,7d-21d:15") else panic("refused")
   traffic = Traffic { stays, spread: Span { hours: 8 }, missed: 10, days: 30, seed: 1 }
-  study = Study { shape: Shape { stacks: 8, tiers: 5 }, traffic, trials: 16 }
+  study = DrawnStudy { shape: Shape { stacks: 8, tiers: 5 }, traffic, trials: 16 }
   expect Practice.drawn(study, [Level { percent: 85, containers: 34 }])
     .drawn_trials().other_levels
     .is_empty()

@@ -2,12 +2,12 @@
 import printf
 import ./bay { Bay, Container, Hour, Shape, Ticket }
 import ./crane { Pickup, Service }
+import ./drawn_study { DrawnStudy, Level }
 import ./history { Event }
 import ./log_study { LogStudy }
 import ./ranking { Standing }
 import ./report { counted }
 import ./rule { Rule }
-import ./study { Level, Study }
 import ./trial { Trial, Visit, minutes_per_day }
 
 // Numbers the day's containers from 1 in the order of their bookings, so that a reader can see in a
@@ -141,7 +141,7 @@ fn introduction(subject: Str, day: Str) -> Text {
     + "Containers are numbered in the order of their bookings, so 1 is due first.\n"
 }
 
-pub fn drawn_worst_day(study: Study, level: Level, standing: Standing) -> Text {
+pub fn drawn_worst_day(study: DrawnStudy, level: Level, standing: Standing) -> Text {
   subject = "{standing.entry.name} at {level.percent}% full"
   worst = standing.tally.worst else return no_bad_day(subject)
   trial = study.traffic.trial(worst.trial, level.containers)

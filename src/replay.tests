@@ -91,7 +91,7 @@ test "a reader who follows the replay finds legal moves, and the report's count"
   shape = any_shape()
   stays = Stays.read(sim.one_of(["8h-20h", "1h:1,3d:1"])) else panic("refused")
   traffic = Traffic { stays, spread: Span { hours: Sim.below(9) }, missed: 10, days: 2, seed }
-  study = Study { shape, traffic, trials: 2 }
+  study = DrawnStudy { shape, traffic, trials: 2 }
   level = Level { percent: 50, containers: sim.one_of([shape.capacity(), shape.slots() / 2]) }
   standing = study.rank(level, [NamedRule { name: "any", rule: any_rule() }]).standings[0]
   text = drawn_worst_day(study, level, standing)

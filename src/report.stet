@@ -2,11 +2,11 @@
 import time
 import unicode
 import ./bay { Shape }
+import ./drawn_study { DrawnStudy, Level }
 import ./drift
 import ./log_study { LogStudy }
 import ./ranking { Ranking, Standing }
 import ./rule { NamedRule }
-import ./study { Level, Study }
 import ./terms
 import ./traffic { Traffic, max_days }
 
@@ -21,7 +21,7 @@ fn heading_with(shape: Shape, source: Str, entries: [NamedRule]) -> Text {
     """
 }
 
-pub fn drawn_heading(study: Study, entries: [NamedRule]) -> Text {
+pub fn drawn_heading(study: DrawnStudy, entries: [NamedRule]) -> Text {
   traffic = study.traffic
   trials = "{counted(study.trials, "trial")} of {counted(traffic.days, "day")}"
   source = """

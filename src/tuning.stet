@@ -1,10 +1,10 @@
 // Searches for the weights that dig least in this bay.
 import ./bay { Shape }
+import ./drawn_study { DrawnStudy, Level }
 import ./history { History }
 import ./model { Game }
 import ./practice { Practice, Question }
 import ./rule { Rule }
-import ./study { Level, Study }
 import ./terms { Term }
 
 // Each term is tried at 0, and at these values with either sign.
@@ -12,11 +12,11 @@ const ladder: List<Int> = [1, 2, 3, 5, 10, 20, 30, 50, 100, 200, 500, 1000, 3000
 
 // The search practices on trials of its own, so that it can't earn its rank by learning the ones
 // that it's ranked on. A few hundred are enough to tell its steps apart.
-fn practice_for(study: Study) -> Study {
+fn practice_for(study: DrawnStudy) -> DrawnStudy {
   claim result.first_trial + result.trials <= study.first_trial
 
   trials = min(study.trials, 256)
-  Study { ..study, trials, first_trial: study.first_trial - trials }
+  DrawnStudy { ..study, trials, first_trial: study.first_trial - trials }
 }
 
 data Found { rule: Rule, extra_moves: Int }
@@ -86,7 +86,7 @@ fn search(edit practice: Practice, starts: [Rule]) -> Rule {
   best.rule
 }
 
-pub fn drawn_search(study: Study, levels: [Level], starts: [Rule]) -> Rule {
+pub fn drawn_search(study: DrawnStudy, levels: [Level], starts: [Rule]) -> Rule {
   var practice = Practice.drawn(practice_for(study), levels)
   search(edit practice, starts)
 }

@@ -10,7 +10,7 @@ import ./traffic { Traffic }
 test "tuning the leftmost rule makes it dig far less, on trials that the search never saw" {
   stays = Stays.read("4h-20h") else panic("refused")
   traffic = Traffic { stays, spread: Span { hours: 1 }, missed: 0, days: 1, seed: 3 }
-  study = Study { shape: Shape { stacks: 4, tiers: 3 }, traffic, trials: 16 }
+  study = DrawnStudy { shape: Shape { stacks: 4, tiers: 3 }, traffic, trials: 16 }
   level = Level { percent: 50, containers: 6 }
   tallies = study.tallies(level, [Rule {}, drawn_search(study, [level], [Rule {}])])
   expect tallies[1].extra_moves * 2 < tallies[0].extra_moves
@@ -45,7 +45,7 @@ fn plain_search(starts: [Rule], play: fn([Rule]) -> List<Int>) -> Rule {
   best.rule
 }
 
-fn plain_tuned(study: Study, levels: [Level], starts: [Rule]) -> Rule {
+fn plain_tuned(study: DrawnStudy, levels: [Level], starts: [Rule]) -> Rule {
   plain_search(starts, rules => {
     by_level = levels.map(level => practice_for(study).tallies(level, rules))
     List.filled_by(rules.size, at => by_level.sum(tallies => tallies[at].extra_moves))
@@ -62,7 +62,7 @@ test "the search ends where the plain one does" {
     seed: u64(seed),
   }
 
-  study = Study { shape: Shape { stacks: 3, tiers: 3 }, traffic, trials: 4 }
+  study = DrawnStudy { shape: Shape { stacks: 3, tiers: 3 }, traffic, trials: 4 }
   levels = [Level { percent: 44, containers: 4 }, Level { percent: 67, containers: 6 }]
   starts = [built_in[0].rule, built_in[2].rule, built_in[5].rule]
   expect drawn_search(study, levels, starts) == plain_tuned(study, levels, starts)
@@ -72,7 +72,7 @@ test "the search ends where the plain one does" {
 test "the tuned rule digs no more on its practice trials than any that it started from" {
   stays = Stays.read("3d-4d:999,300d") else panic("refused")
   traffic = Traffic { stays, spread: Span { hours: 0 }, missed: 0, days: 30, seed: 1 }
-  study = Study { shape: Shape { stacks: 5, tiers: 2 }, traffic, trials: 2 }
+  study = DrawnStudy { shape: Shape { stacks: 5, tiers: 2 }, traffic, trials: 2 }
   levels = [Level { percent: 20, containers: 2 }, Level { percent: 90, containers: 9 }]
   starts = [built_in[1].rule, built_in[4].rule]
   trials = [-2, -1].flat_map(number => levels.map(level => traffic.trial(number, level.containers)))

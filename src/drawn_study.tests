@@ -2,15 +2,15 @@ import ./crane
 import ./rule { built_in }
 import ./stays { Span, Stays }
 
-fn study_of(trials: TrialCount, spread: Int = 3, days: Int = 2) -> Study {
+fn study_of(trials: TrialCount, spread: Int = 3, days: Int = 2) -> DrawnStudy {
   stays = Stays.read("4h-20h") else panic("refused")
   traffic = Traffic { stays, spread: Span { hours: spread }, missed: 0, days, seed: 9 }
-  Study { shape: Shape { stacks: 4, tiers: 3 }, traffic, trials }
+  DrawnStudy { shape: Shape { stacks: 4, tiers: 3 }, traffic, trials }
 }
 
 const two_thirds = Level { percent: 67, containers: 8 }
 
-fn plain_tally(study: Study, level: Level, rule: Rule) -> Tally {
+fn plain_tally(study: DrawnStudy, level: Level, rule: Rule) -> Tally {
   var tally = Tally {}
   for number in 0..study.trials {
     trial = study.traffic.trial(number, level.containers)
@@ -29,7 +29,7 @@ test "a level is rounded to whole containers, and has to leave room to dig" {
 }
 
 test "the totals are those of the plain simulation, whether or not the last batch is full" {
-  study = Study { ..study_of(each(1, 16, 35)), first_trial: each(0, -50) }
+  study = DrawnStudy { ..study_of(each(1, 16, 35)), first_trial: each(0, -50) }
   rules = [built_in[1].rule, built_in[4].rule]
   expected = rules.map(rule => {
     var tally = Tally {}
@@ -52,7 +52,7 @@ test "trials that are too crowded for a narrow tape count like the rest" {
   // A long warm-up leaves a key one bit for ties, which is enough for some of these trials.
   stays = Stays.read("2d-4d:999,300d") else panic("refused")
   traffic = Traffic { stays, spread: Span { hours: 0 }, missed: 0, days: 30, seed: 1 }
-  study = Study { ..study_of(20), traffic }
+  study = DrawnStudy { ..study_of(20), traffic }
   var narrow = draws.tape_for(traffic)
   for number in 0..20 { _ = narrow.add(number, traffic.trial(number, 8)) }
   expect 0 < narrow.tracks.size < 20
@@ -63,7 +63,7 @@ test "trials that are too crowded for a narrow tape count like the rest" {
 // The last of these has more batches than `tallies` has parts, so a part plays several.
 test "a large study counts each trial once, whatever the size of its batches" {
   (trials, batch_size) = each((257, 32), (513, 64), (16_500, 64))
-  study = Study { ..study_of(trials, days: 1), shape: Shape { stacks: 2, tiers: 2 } }
+  study = DrawnStudy { ..study_of(trials, days: 1), shape: Shape { stacks: 2, tiers: 2 } }
   (level, rule) = (Level { percent: 75, containers: 3 }, built_in[4].rule)
   expect study.batch_size() == batch_size
   expect study.tallies(level, [rule]) == [plain_tally(study, level, rule)]
@@ -72,7 +72,7 @@ test "a large study counts each trial once, whatever the size of its batches" {
 test "a batch that's too long for one wide tape counts each trial once" {
   stays = Stays.read("1h-3h") else panic("refused")
   traffic = Traffic { stays, spread: Span { hours: 0 }, missed: 0, days: 240, seed: 1 }
-  study = Study { shape: Shape { stacks: 2, tiers: 2 }, traffic, trials: wide_lanes + 1 }
+  study = DrawnStudy { shape: Shape { stacks: 2, tiers: 2 }, traffic, trials: wide_lanes + 1 }
   (level, rule) = (Level { percent: 75, containers: 3 }, built_in[4].rule)
   var wide = Tape.wide(), totals = [Tally {}]
   for number in 0..wide_lanes {
@@ -89,7 +89,7 @@ test "what the second part leaves is what the trials cost if they stop after the
   (days, first_part_days) = each((1, 0), (2, 1), (21, 10), (365, 182))
   stays = Stays.read("20d-40d") else panic("refused")
   traffic = Traffic { stays, spread: Span { hours: 2 }, missed: 5, days, seed: 1 }
-  study = Study { ..study_of(20), traffic }
+  study = DrawnStudy { ..study_of(20), traffic }
   stopped = List.filled_by(study.trials, number => {
     var trial = traffic.trial(number, two_thirds.containers)
     trial.visits.retain(visit => visit.minute < (40 + first_part_days) * 1440)

@@ -1,4 +1,4 @@
-// Plays every rule on the same trials, on all cores, and ranks the rules.
+// Plays every rule on the same drawn trials, on all cores, and ranks the rules.
 import parallel
 import ./bay { Shape }
 import ./draws
@@ -27,14 +27,14 @@ pub fn Level.of(shape: Shape, percent: Percent) -> Level? {
 }
 
 // The trials are numbered up from `first_trial`.
-pub data Study { shape: Shape, traffic: Traffic, trials: TrialCount, first_trial: Int = 0 }
+pub data DrawnStudy { shape: Shape, traffic: Traffic, trials: TrialCount, first_trial: Int = 0 }
 
 // The lanes idle only at the end of a tape, so a longer tape saves time, and a shorter one memory.
 const max_batch_size = 64
 const long_tape_words = 1 << 18
 
 // The model's extra moves under a rule, over all of a tape's tracks.
-pub spec fn Study.moves(self, rule: Rule, tape: Tape) -> Int {
+pub spec fn DrawnStudy.moves(self, rule: Rule, tape: Tape) -> Int {
   lanes.moves_by_track(Game { shape: @shape, rule }, tape).sum()
 }
 
@@ -44,13 +44,13 @@ spec fn second_parts(game: Game, tape: Tape) -> [Int] {
 }
 
 // A total has gone up by the model's moves on a tape, in all and in the second part.
-spec fn Study.has_charged(self, rule: Rule, tape: Tape, before: Tally, after: Tally) -> Bool {
+spec fn DrawnStudy.has_charged(self, rule: Rule, tape: Tape, before: Tally, after: Tally) -> Bool {
   after.extra_moves == before.extra_moves + @moves(rule, tape)
     and after.second_part_moves
       == before.second_part_moves + second_parts(Game { shape: @shape, rule }, tape).sum()
 }
 
-fn Study.charge(self, tape: Tape, rule: Rule, edit total: Tally) {
+fn DrawnStudy.charge(self, tape: Tape, rule: Rule, edit total: Tally) {
   proved require tape.is_sound()
   claim @has_charged(rule, tape, old total, total)
 
@@ -66,7 +66,7 @@ fn Study.charge(self, tape: Tape, rule: Rule, edit total: Tally) {
   }
 }
 
-fn Study.play(self, take tape: Tape, rules: [Rule], edit totals: [Tally]) {
+fn DrawnStudy.play(self, take tape: Tape, rules: [Rule], edit totals: [Tally]) {
   require totals.size == rules.size
 
   // Every rule is charged the model's moves for every track.
@@ -120,7 +120,7 @@ proof fn bookings_can_be_forgotten(game: Game, before: Tape, after: Tape) {
 }
 
 // Plays `count` trials from the one numbered `first`, each on a narrow tape if it fits.
-fn Study.play_batch(
+fn DrawnStudy.play_batch(
   self,
   level: Level,
   first: Int,
@@ -142,14 +142,14 @@ fn Study.play_batch(
 }
 
 // A small study has small batches, so that the cores can share it.
-fn Study.batch_size(self) -> Int {
+fn DrawnStudy.batch_size(self) -> Int {
   var size = max_batch_size
   while size > wide_lanes and size * 8 > @trials { size /= 2 }
   size
 }
 
 // Returns a tally for each rule.
-pub fn Study.tallies(self, level: Level, rules: [Rule]) -> List<Tally> {
+pub fn DrawnStudy.tallies(self, level: Level, rules: [Rule]) -> List<Tally> {
   parts = 256  // Enough to keep every core busy until the end.
   batch_size = @batch_size()
   parallel.fold(
@@ -166,6 +166,6 @@ pub fn Study.tallies(self, level: Level, rules: [Rule]) -> List<Tally> {
   )
 }
 
-pub fn Study.rank(self, level: Level, entries: [NamedRule]) -> Ranking {
+pub fn DrawnStudy.rank(self, level: Level, entries: [NamedRule]) -> Ranking {
   Ranking.of(entries, @tallies(level, entries.map(entry => entry.rule)))
 }
