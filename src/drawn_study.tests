@@ -1,10 +1,9 @@
 import ./crane
 import ./rule { built_in }
-import ./stays { Span, Stays }
+import ./samples { crowded_traffic, traffic_of }
 
 fn study_of(trials: TrialCount, spread: Int = 3, days: Int = 2) -> DrawnStudy {
-  stays = Stays.read("4h-20h") else panic("refused")
-  traffic = Traffic { stays, spread: Span { hours: spread }, missed: 0, days, seed: 9 }
+  traffic = traffic_of("4h-20h", spread, days: days, seed: 9)
   DrawnStudy { shape: Shape { stacks: 4, tiers: 3 }, traffic, trials }
 }
 
@@ -49,9 +48,7 @@ test "the totals are those of the plain simulation, whether or not the last batc
 }
 
 test "trials that are too crowded for a narrow tape count like the rest" {
-  // A long warm-up leaves a key one bit for ties, which is enough for some of these trials.
-  stays = Stays.read("2d-4d:999,300d") else panic("refused")
-  traffic = Traffic { stays, spread: Span { hours: 0 }, missed: 0, days: 30, seed: 1 }
+  traffic = crowded_traffic()
   study = DrawnStudy { ..study_of(20), traffic }
   var narrow = draws.tape_for(traffic)
   for number in 0..20 { _ = narrow.add(number, traffic.trial(number, 8)) }
@@ -70,8 +67,7 @@ test "a large study counts each trial once, whatever the size of its batches" {
 }
 
 test "a batch that's too long for one wide tape counts each trial once" {
-  stays = Stays.read("1h-3h") else panic("refused")
-  traffic = Traffic { stays, spread: Span { hours: 0 }, missed: 0, days: 240, seed: 1 }
+  traffic = traffic_of("1h-3h", days: 240)
   study = DrawnStudy { shape: Shape { stacks: 2, tiers: 2 }, traffic, trials: wide_lanes + 1 }
   (level, rule) = (Level { percent: 75, containers: 3 }, built_in[4].rule)
   var wide = Tape.wide(), totals = [Tally {}]
@@ -87,8 +83,7 @@ test "a batch that's too long for one wide tape counts each trial once" {
 // Most days have no truck here, and a tape doesn't mark those.
 test "what the second part leaves is what the trials cost if they stop after the first" {
   (days, first_part_days) = each((1, 0), (2, 1), (21, 10), (365, 182))
-  stays = Stays.read("20d-40d") else panic("refused")
-  traffic = Traffic { stays, spread: Span { hours: 2 }, missed: 5, days, seed: 1 }
+  traffic = traffic_of("20d-40d", spread: 2, missed: 5, days: days)
   study = DrawnStudy { ..study_of(20), traffic }
   stopped = List.filled_by(study.trials, number => {
     var trial = traffic.trial(number, two_thirds.containers)

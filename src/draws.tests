@@ -1,10 +1,5 @@
 import sim
-import ./stays { Span }
-
-fn traffic_of(stays: Str, spread: Int, missed: Int, days: Int, seed: u64 = 1) -> Traffic {
-  parsed = Stays.read(stays) else panic("refused")
-  Traffic { stays: parsed, spread: Span { hours: spread }, missed, days, seed }
-}
+import ./samples { planners_traffic, traffic_of }
 
 // A step without the bits that break ties, which the two ways of drawing number differently.
 data Meaning { leaving_since_step: Int?, booked: Int, day_ends: Bool }
@@ -49,13 +44,11 @@ fn expect_plain_trials(traffic: Traffic, first: Int, count: Size, containers: Si
 }
 
 test "a planner's traffic is drawn in lanes, and gives the plain trials" {
-  traffic = traffic_of("1d-3d:50,3d-7d:35,7d-21d:15", spread: 8, missed: 10, days: 30)
-  expect expect_plain_trials(traffic, each(-20, 0), 21, 34) == (21, 21)
+  expect expect_plain_trials(planners_traffic(), each(-20, 0), 21, 34) == (21, 21)
 }
 
 test "the longest trials that the lanes draw are the plain ones" {
-  busy = traffic_of("1d-3d:50,3d-7d:35,7d-21d:15", spread: 8, missed: 10, days: 120)
-  expect expect_plain_trials(busy, 0, 3, 120) == (3, 3)
+  expect expect_plain_trials(planners_traffic(days: 120), 0, 3, 120) == (3, 3)
 
   // An arrival's minute has 20 bits, which is 728 days. A key then has none for ties, so a trial
   // that books an hour twice is a misfit.

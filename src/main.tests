@@ -6,8 +6,7 @@ import ./bay { Shape }
 import ./crane
 import ./gate_log { Stay }
 import ./rule { built_in }
-import ./samples { any_log, row_of, shuffled }
-import ./stays { Span, Stays }
+import ./samples { any_log, row_of, shuffled, traffic_of }
 import ./terms
 import ./traffic { Traffic }
 
@@ -16,10 +15,7 @@ fn with_tool(scene: fn()) { scenarios.run(main, autostart: false, scene) }
 const small = "--stacks 3 --tiers 3 --fullness 70 --stays 6h-1d --spread 2h --missed 10 --trials 40 --days 2 --seed 7"
 const small_bay = Shape { stacks: 3, tiers: 3 }
 
-fn small_traffic() -> Traffic {
-  stays = Stays.read("6h-1d") else panic("refused")
-  Traffic { stays, spread: Span { hours: 2 }, missed: 10, days: 2, seed: 7 }
-}
+fn small_traffic() -> Traffic { traffic_of("6h-1d", spread: 2, missed: 10, days: 2, seed: 7) }
 
 test "a small study's report" with scenarios {
   expected = """
@@ -107,7 +103,7 @@ test "the tuned rule digs no more than a planner's, over the practice trials of 
     with scenarios {
   mine = "mine:height=9,empty=9,buries=9,buried=-9,overrun=7"
   options = "--stacks 3 --tiers 3 --fullness 45,70 --stays 6h-1d --trials 4 --days 1 --seed 3"
-  traffic = Traffic { ..small_traffic(), spread: Span { hours: 12 }, missed: 5, days: 1, seed: 3 }
+  traffic = traffic_of("6h-1d", spread: 12, missed: 5, days: 1, seed: 3)
   practice =
     [4, 6].flat_map(containers => List.filled_by(4, at => traffic.trial(at - 4, containers)))
   with_tool(() => {
@@ -153,8 +149,7 @@ test "a level that hasn't settled gets a line under its table, from 30 trials on
 }
 
 test "a warning's rates are those of the plain simulation, a truck at a time" with scenarios {
-  stays = Stays.read("7d") else panic("refused")
-  traffic = Traffic { stays, spread: Span { hours: 2 }, missed: 0, days: 21, seed: 3 }
+  traffic = traffic_of("7d", spread: 2, days: 21, seed: 3)
   cautious = built_in[5].rule
   var moves = [0, 0], pickups = [0, 0]
   for number in 0..30 {

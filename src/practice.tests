@@ -1,13 +1,11 @@
 import ./bay { Shape }
 import ./crane
 import ./rule { built_in }
-import ./stays { Span, Stays }
-import ./traffic { Traffic }
+import ./samples { crowded_traffic, planners_traffic }
 
-// A long warm-up leaves a key one bit for ties, which is too few for the fullest level.
+// Only the fullest level is too crowded for the tape.
 fn mixed_practice() -> Practice {
-  stays = Stays.read("2d-4d:999,300d") else panic("refused")
-  traffic = Traffic { stays, spread: Span { hours: 0 }, missed: 0, days: 30, seed: 1 }
+  traffic = crowded_traffic()
   study = DrawnStudy { shape: Shape { stacks: 5, tiers: 3 }, traffic, trials: 4, first_trial: -4 }
   Practice.drawn(study, levels)
 }
@@ -64,8 +62,7 @@ test "levels that fit the tape only in part are each counted once" {
 }
 
 test "a planner's levels all fit the tape, which is the case that's proved" {
-  stays = Stays.read("1d-3d:50,3d-7d:35,7d-21d:15") else panic("refused")
-  traffic = Traffic { stays, spread: Span { hours: 8 }, missed: 10, days: 30, seed: 1 }
+  traffic = planners_traffic()
   study = DrawnStudy { shape: Shape { stacks: 8, tiers: 5 }, traffic, trials: 16 }
   expect Practice.drawn(study, [Level { percent: 85, containers: 34 }])
     .drawn_trials().other_levels

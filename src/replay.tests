@@ -2,9 +2,7 @@ import sim
 import ./bay { Shape }
 import ./gate_log
 import ./rule { NamedRule }
-import ./samples { any_log, any_rule, any_shape }
-import ./stays { Span, Stays }
-import ./traffic { Traffic }
+import ./samples { any_log, any_rule, any_shape, traffic_of }
 
 test "a day is told move by move" {
   visits: List<Visit> = [
@@ -89,8 +87,8 @@ fn audit(text: Str, shape: Shape, containers: Size?) -> Int {
 
 test "a reader who follows the replay finds legal moves, and the report's count" (seed: u64) {
   shape = any_shape()
-  stays = Stays.read(sim.one_of(["8h-20h", "1h:1,3d:1"])) else panic("refused")
-  traffic = Traffic { stays, spread: Span { hours: Sim.below(9) }, missed: 10, days: 2, seed }
+  traffic =
+    traffic_of(sim.one_of(["8h-20h", "1h:1,3d:1"]), spread: Sim.below(9), missed: 10, days: 2, seed)
   study = DrawnStudy { shape, traffic, trials: 2 }
   level = Level { percent: 50, containers: sim.one_of([shape.capacity(), shape.slots() / 2]) }
   standing = study.rank(level, [NamedRule { name: "any", rule: any_rule() }]).standings[0]

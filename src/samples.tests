@@ -1,9 +1,12 @@
-// Generated bays, rules, trials and logs, which favor ties, full bays and the ends of each range.
+// The bays, rules, traffic, trials and logs that the tests share. The generated ones favor ties,
+// full bays and the ends of each range.
 import sim
 import time
 import ./bay { Hour, Shape, max_stacks, max_tiers }
 import ./gate_log { Stay }
 import ./rule { Rule, Weight, built_in, max_weight }
+import ./stays { HourCount, Span, Stays }
+import ./traffic { DayCount, Percent, Traffic }
 import ./trial { Trial, Visit }
 
 pub fn any_shape() -> Shape {
@@ -29,6 +32,29 @@ pub fn any_rule() -> Rule {
     slack: any_weight(),
     margin: sim.one_of([0, 0, 1, 5, 365 * 24]),
   }
+}
+
+// `stays` is written as for --stays. By default the trucks are reliable.
+pub fn traffic_of(
+  stays: Str,
+  spread: HourCount = 0,
+  missed: Percent = 0,
+  days: DayCount = 30,
+  seed: u64 = 1,
+) -> Traffic {
+  parsed = Stays.read(stays) else panic("refused")
+  Traffic { stays: parsed, spread: Span { hours: spread }, missed, days, seed }
+}
+
+// What a real terminal might see.
+pub fn planners_traffic(days: DayCount = 30) -> Traffic {
+  traffic_of("1d-3d:50,3d-7d:35,7d-21d:15", spread: 8, missed: 10, days)
+}
+
+// A rare long stay makes a long warm-up, which leaves a key one bit for ties. So the fuller the
+// bay, the more of its trials are too crowded for a narrow tape.
+pub fn crowded_traffic(usual_stays: Str = "2d-4d") -> Traffic {
+  traffic_of("{usual_stays}:999,300d")
 }
 
 // An hour for all the bookings to come before. The first two suit a narrow tape.

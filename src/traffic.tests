@@ -1,7 +1,4 @@
-fn traffic_of(stays: Str, spread: Int = 0, missed: Percent = 0, days: DayCount = 30) -> Traffic {
-  parsed = Stays.read(stays) else panic("refused")
-  Traffic { stays: parsed, spread: Span { hours: spread }, missed, days, seed: 1 }
-}
+import ./samples { traffic_of }
 
 // For each truck, the minutes from the start of its booked hour until it came.
 fn delays(trial: Trial) -> List<Int> {

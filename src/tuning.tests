@@ -3,13 +3,10 @@ import ./crane
 import ./draws
 import ./history
 import ./rule { built_in }
-import ./samples { any_log, any_rule }
-import ./stays { Span, Stays }
-import ./traffic { Traffic }
+import ./samples { any_log, any_rule, crowded_traffic, traffic_of }
 
 test "tuning the leftmost rule makes it dig far less, on trials that the search never saw" {
-  stays = Stays.read("4h-20h") else panic("refused")
-  traffic = Traffic { stays, spread: Span { hours: 1 }, missed: 0, days: 1, seed: 3 }
+  traffic = traffic_of("4h-20h", spread: 1, days: 1, seed: 3)
   study = DrawnStudy { shape: Shape { stacks: 4, tiers: 3 }, traffic, trials: 16 }
   level = Level { percent: 50, containers: 6 }
   tallies = study.tallies(level, [Rule {}, drawn_search(study, [level], [Rule {}])])
@@ -54,14 +51,7 @@ fn plain_tuned(study: DrawnStudy, levels: [Level], starts: [Rule]) -> Rule {
 
 test "the search ends where the plain one does" {
   (stays, missed, seed) = each(("4h-20h", 0, 3), ("2h-5h:3,1d", 30, 4))
-  traffic = Traffic {
-    stays: Stays.read(stays) else panic("refused"),
-    spread: Span { hours: 2 },
-    missed,
-    days: 1,
-    seed: u64(seed),
-  }
-
+  traffic = traffic_of(stays, spread: 2, missed, days: 1, seed: u64(seed))
   study = DrawnStudy { shape: Shape { stacks: 3, tiers: 3 }, traffic, trials: 4 }
   levels = [Level { percent: 44, containers: 4 }, Level { percent: 67, containers: 6 }]
   starts = [built_in[0].rule, built_in[2].rule, built_in[5].rule]
@@ -70,8 +60,7 @@ test "the search ends where the plain one does" {
 
 // The proof of this leaves out a level that's too crowded for the tape, as the fuller one here is.
 test "the tuned rule digs no more on its practice trials than any that it started from" {
-  stays = Stays.read("3d-4d:999,300d") else panic("refused")
-  traffic = Traffic { stays, spread: Span { hours: 0 }, missed: 0, days: 30, seed: 1 }
+  traffic = crowded_traffic("3d-4d")
   study = DrawnStudy { shape: Shape { stacks: 5, tiers: 2 }, traffic, trials: 2 }
   levels = [Level { percent: 20, containers: 2 }, Level { percent: 90, containers: 9 }]
   starts = [built_in[1].rule, built_in[4].rule]
