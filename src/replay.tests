@@ -46,21 +46,21 @@ fn read_drawing(lines: [Str], shape: Shape) -> List<List<Text>> {
   stacks
 }
 
+// The lines of each paragraph after the introduction.
+fn paragraphs_of(text: Str) -> List<List<Str>> {
+  text.split_text("\n\n").list()[1..].map(paragraph => paragraph.lines())
+}
+
 fn has_drawing(paragraph: [Str]) -> Bool { not paragraph[0].contains("arrives") }
 
 // Follows the printed moves as a reader would, from the first drawing on, checks each, and returns
-// how many were extra. A drawn trial always has the same number of containers.
-fn audit(text: Str, shape: Shape, containers: Size?) -> Int {
-  all = text.split_text("\n\n").list()[1..].map(paragraph => paragraph.lines())
-  paragraphs = if containers is none and not has_drawing(all[0]) { all[1..] } else { all[..] }
+// how many were extra. `after_label` is what follows a container's number in its truck's line.
+fn audit(paragraphs: [List<Str>], shape: Shape, after_label: Str) -> Int {
   var stacks = read_drawing(paragraphs[0][1..], shape), extra_moves = 0
   for lines in paragraphs {
-    if containers is not none or has_drawing(lines) {
-      expect read_drawing(lines[1..], shape) == stacks
-    }
-
+    if has_drawing(lines) { expect read_drawing(lines[1..], shape) == stacks }
     labels = stacks.flat_map(stack => copy stack)
-    expect Set.of(labels).size == (containers else labels.size)
+    expect Set.of(labels).size == labels.size
     for line in lines[Int(has_drawing(lines))..] {
       words = line.words().filter(word => not word.starts_with("("))
       verb = words.find_where(word => word is "moves" | "leaves" | "arrives") else continue
@@ -73,7 +73,7 @@ fn audit(text: Str, shape: Shape, containers: Size?) -> Int {
         }
         "leaves" => {
           expect stacks[stack].pop() == label
-          expect lines[0].contains("comes for {label}{if containers is none { " (" } else { "," }}")
+          expect lines[0].contains("comes for {label}{after_label}")
         }
         else => stacks[stack].push(label)
       }
@@ -85,6 +85,24 @@ fn audit(text: Str, shape: Shape, containers: Size?) -> Int {
   extra_moves
 }
 
+// In a drawn trial, every paragraph has a drawing, with the same number of containers.
+fn drawn_audit(text: Str, shape: Shape, containers: Size) -> Int {
+  paragraphs = paragraphs_of(text)
+  for lines in paragraphs {
+    expect has_drawing(lines)
+    expect read_drawing(lines[1..], shape).sum(stack => stack.size) == containers
+  }
+
+  audit(paragraphs, shape, after_label: ",")
+}
+
+// A log's day may begin with arrivals, which its first drawing already shows.
+fn log_audit(text: Str, shape: Shape) -> Int {
+  paragraphs = paragraphs_of(text)
+  first_drawing = if has_drawing(paragraphs[0]) { 0 } else { 1 }
+  audit(paragraphs[first_drawing..], shape, after_label: " (")
+}
+
 test "a reader who follows the replay finds legal moves, and the report's count" (seed: u64) {
   shape = any_shape()
   traffic =
@@ -94,7 +112,7 @@ test "a reader who follows the replay finds legal moves, and the report's count"
   standing = study.rank(level, [NamedRule { name: "any", rule: any_rule() }]).standings[0]
   text = drawn_worst_day(study, level, standing)
   match standing.tally.worst {
-    some(worst) => expect audit(text, shape, level.containers) == worst.extra_moves
+    some(worst) => expect drawn_audit(text, shape, level.containers) == worst.extra_moves
     none => expect text == "There's no bad day to replay: any at 50% full never had to dig.\n"
   }
 }
@@ -168,7 +186,7 @@ test "a reader who follows a log's replay finds legal moves, and the report's co
   shape = any_shape()
   (text, extra_moves) = replay_of(LogStudy(shape, any_log(shape, 2)), any_rule())
   if extra_moves > 0 {
-    expect audit(text, shape, none) == extra_moves
+    expect log_audit(text, shape) == extra_moves
   } else {
     expect text == "There's no bad day to replay: any never had to dig.\n"
   }
