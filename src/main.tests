@@ -17,6 +17,109 @@ const small_bay = Shape { stacks: 3, tiers: 3 }
 
 fn small_traffic() -> Traffic { traffic_of("6h-1d", spread: 2, missed: 10, days: 2, seed: 7) }
 
+const header = "bay,container,arrived,booked,left\n"
+const one_row = "1,A,2027-01-04 08:00,2027-01-09 09:00,\n"
+
+fn run_on_log(rows: Str, options: Str = "") -> CommandResult {
+  write_file("gate.csv", header + rows)
+  run_command("--log gate.csv {options}".trim_end())
+}
+
+fn refusal(message: Str) -> CommandResult {
+  CommandResult { exit_code: 2, stderr: "stacktrials: {message}\n" }
+}
+
+// ---- Options ----
+
+test "bad options are refused before anything is printed" with scenarios {
+  with_tool(() => {
+    expect run_command("--stacks 1") == refusal("--stacks must be 2 to 24 (see --help)")
+    expect run_command("--replay best") == refusal(
+      "--replay must be one of leftmost, lowest, fewest-buried, nearest-time, min-max, cautious"
+    )
+    expect run_command("--rule lowest:height=2") == refusal("two rules are named lowest")
+    expect run_command("--rule a:slack=1,slack=2") == refusal("--rule sets a term twice")
+    expect run_command("--tune --rule tuned:") == refusal("two rules are named tuned")
+    expect run_command("--trials 0") == refusal("--trials must be at least 1 (see --help)")
+    expect run_command("--fullness 50,101")
+      == refusal("--fullness must be percentages, such as 50,70 (see --help)")
+    expect run_command("--fullness 50,95") == refusal(
+      "--fullness must be from 2 to 88, for this bay to have a container and room to dig"
+    )
+  })
+}
+
+fn given_twice(name: Str) -> CommandResult { refusal("{name} was given twice (see --help)") }
+
+test "a second --log or --stays doesn't replace the first" with scenarios {
+  with_tool(() => {
+    write_file("jan.csv", "{header}1,A,2027-01-04 08:00,,2027-01-05 09:00\n")
+    write_file("feb.csv", "{header}1,B,2027-02-04 08:00,,2027-02-05 09:00\n")
+    expect run_command("--log jan.csv --log feb.csv") == given_twice("--log")
+    expect run_command("--stays 1d-3d:60 --trials 30 --stays=3d-10d:40") == given_twice("--stays")
+  })
+}
+
+fn with_a_value(name: Str) -> Text {
+  match name {
+    "--tune" => name
+    "--stays" | "--spread" => "{name} 2d"
+    else => "{name} 5"
+  }
+}
+
+test "of the options in the help, only --rule can be given twice, and help is still shown"
+    with scenarios {
+  with_tool(() => {
+    help = run_command("--help")
+    names = help.stdout.lines().filter_map(line => line.words().first())
+    expect names.has("--tune")
+    for name in names {
+      if not name.starts_with("--") or name is "--rule" | "--help" { continue }
+      option = with_a_value(name)
+      joined = option.replace(" ", "=")
+      for twice in ["{option} {option}", "{joined} --rule a: {option}", "{option} {joined}"] {
+        expect run_command(twice) == given_twice(name)
+        expect run_command("{twice} --help") == help
+        expect run_command("-h {twice} --help --help") == help
+      }
+    }
+  })
+}
+
+test "every --rule is ranked" with scenarios {
+  with_tool(() => {
+    output = run_command("{small} --rule first:height=5 --rule=second:").stdout
+    expect output.contains("   5  first ") and output.contains("   7  second ")
+  })
+}
+
+test "an option for drawn trials is refused with a log, even at its default" with scenarios {
+  (name, value) = each(
+    ("--fullness", "40,60,80"),
+    ("--stays", "1d-3d:60,3d-10d:40"),
+    ("--spread", "12h"),
+    ("--missed", "5"),
+    ("--trials", "4000"),
+    ("--days", "30"),
+    ("--seed", "1"),
+  )
+
+  expected = refusal("{name} is for drawn trials, and can't be used with --log")
+  with_tool(() => {
+    expect run_on_log(one_row, "{name} {value}") == expected
+    expect run_command("{name}={value} --log=gate.csv") == expected
+  })
+}
+
+test "a value that looks like one of those options isn't taken for it" with scenarios {
+  with_tool(() => {
+    expect run_on_log(one_row, "--rule=--seed: --replay=--seed").exit_code == 0
+  })
+}
+
+// ---- Drawn trials ----
+
 test "a small study's report" with scenarios {
   expected = """
     Bay     3 stacks, 3 high
@@ -171,34 +274,21 @@ test "a warning's rates are those of the plain simulation, a truck at a time" wi
   })
 }
 
-fn refusal(message: Str) -> CommandResult {
-  CommandResult { exit_code: 2, stderr: "stacktrials: {message}\n" }
-}
+// ---- Logs ----
 
-test "bad options are refused before anything is printed" with scenarios {
+test "a bad log, or a bad rule with a log, is refused before anything is printed" with scenarios {
   with_tool(() => {
-    expect run_command("--stacks 1") == refusal("--stacks must be 2 to 24 (see --help)")
-    expect run_command("--replay best") == refusal(
+    expect run_command("--log gate.csv") == refusal("gate.csv: no such file or folder")
+    expect run_on_log("") == refusal("gate.csv: there are no stays")
+    expect run_on_log(one_row + one_row)
+      == refusal("gate.csv: line 3: A arrives while it's still in bay 1")
+    expect run_on_log(one_row, "--tune")
+      == refusal("gate.csv: there's only one bay, and --tune needs another to rank the rules on")
+    expect run_on_log(one_row, "--rule lowest:") == refusal("two rules are named lowest")
+    expect run_on_log(one_row, "--replay tuned") == refusal(
       "--replay must be one of leftmost, lowest, fewest-buried, nearest-time, min-max, cautious"
     )
-    expect run_command("--rule lowest:height=2") == refusal("two rules are named lowest")
-    expect run_command("--rule a:slack=1,slack=2") == refusal("--rule sets a term twice")
-    expect run_command("--tune --rule tuned:") == refusal("two rules are named tuned")
-    expect run_command("--trials 0") == refusal("--trials must be at least 1 (see --help)")
-    expect run_command("--fullness 50,101")
-      == refusal("--fullness must be percentages, such as 50,70 (see --help)")
-    expect run_command("--fullness 50,95") == refusal(
-      "--fullness must be from 2 to 88, for this bay to have a container and room to dig"
-    )
   })
-}
-
-const header = "bay,container,arrived,booked,left\n"
-const one_row = "1,A,2027-01-04 08:00,2027-01-09 09:00,\n"
-
-fn run_on_log(rows: Str, options: Str = "") -> CommandResult {
-  write_file("gate.csv", header + rows)
-  run_command("--log gate.csv {options}".trim_end())
 }
 
 test "a log's dates are those of its arrivals and pickups, and not of its bookings" with scenarios {
@@ -228,42 +318,28 @@ test "the unbooked stays are counted over the whole log, even in bays kept for t
   })
 }
 
-test "an option for drawn trials is refused with a log, even at its default" with scenarios {
-  (name, value) = each(
-    ("--fullness", "40,60,80"),
-    ("--stays", "1d-3d:60,3d-10d:40"),
-    ("--spread", "12h"),
-    ("--missed", "5"),
-    ("--trials", "4000"),
-    ("--days", "30"),
-    ("--seed", "1"),
-  )
+const short_log =
+  "Short log: each bay starts empty, so these rates may be too low. Try 60 days or more."
 
-  expected = refusal("{name} is for drawn trials, and can't be used with --log")
+// The last date is that of a pickup or an arrival. Times of day and bookings mustn't matter, nor
+// that the first date is only in the bay that's kept for tuning.
+test "a log gets a line under its table just if it has fewer than 60 dates" (tunes: Bool, _run: u8)
+    with scenarios {
+  dates = each(2, 59, 60, 61, 365)
+  new_year = time.Date { year: sim.one_of([1969, 2027, 2028]), month: 1, day: 1 }.start_of_day()
+  midnight = new_year + 24h * Sim.below(365)
+  [first, last] = [0, dates - 1].map(day => midnight + 24h * day + sim.one_of([0s, 12h, 24h - 1s]))
+    else panic("there are two")
+  booked = first + sim.one_of([-100 * 24h, 1h, 400 * 24h])
+  opening = Stay { line: 0, bay: "1", container: "A", arrived: first, booked, left: none }
+  other = Stay { ..opening, bay: "2", container: "B", arrived: last }
+  closing = sim.one_of([other, Stay { ..other, arrived: last - 1s, left: last }])
   with_tool(() => {
-    expect run_on_log(one_row, "{name} {value}") == expected
-    expect run_command("{name}={value} --log=gate.csv") == expected
-  })
-}
-
-test "a value that looks like one of those options isn't taken for it" with scenarios {
-  with_tool(() => {
-    expect run_on_log(one_row, "--rule=--seed: --replay=--seed").exit_code == 0
-  })
-}
-
-test "a bad log, or a bad rule with a log, is refused before anything is printed" with scenarios {
-  with_tool(() => {
-    expect run_command("--log gate.csv") == refusal("gate.csv: no such file or folder")
-    expect run_on_log("") == refusal("gate.csv: there are no stays")
-    expect run_on_log(one_row + one_row)
-      == refusal("gate.csv: line 3: A arrives while it's still in bay 1")
-    expect run_on_log(one_row, "--tune")
-      == refusal("gate.csv: there's only one bay, and --tune needs another to rank the rules on")
-    expect run_on_log(one_row, "--rule lowest:") == refusal("two rules are named lowest")
-    expect run_on_log(one_row, "--replay tuned") == refusal(
-      "--replay must be one of leftmost, lowest, fewest-buried, nearest-time, min-max, cautious"
-    )
+    result = run_on_log(row_of(opening) + row_of(closing), if tunes { "--tune" } else { "" })
+    ranking = result.stdout.split_text("\n\n").list()[1].lines()
+    expect result.exit_code == 0
+    expect ranking[2 + built_in.size + Int(tunes)..].join("\n")
+      == if dates < 60 { short_log } else { "" }
   })
 }
 
@@ -307,75 +383,5 @@ test "reordering a log's rows never changes whether it's refused" (_run: u8) wit
     first = run_on_log(rows.join(""), options)
     second = run_on_log(shuffled(rows).join(""), options)
     expect first.exit_code == second.exit_code and first.stdout == second.stdout
-  })
-}
-
-const short_log =
-  "Short log: each bay starts empty, so these rates may be too low. Try 60 days or more."
-
-// The last date is that of a pickup or an arrival. Times of day and bookings mustn't matter, nor
-// that the first date is only in the bay that's kept for tuning.
-test "a log gets a line under its table just if it has fewer than 60 dates" (tunes: Bool, _run: u8)
-    with scenarios {
-  dates = each(2, 59, 60, 61, 365)
-  new_year = time.Date { year: sim.one_of([1969, 2027, 2028]), month: 1, day: 1 }.start_of_day()
-  midnight = new_year + 24h * Sim.below(365)
-  [first, last] = [0, dates - 1].map(day => midnight + 24h * day + sim.one_of([0s, 12h, 24h - 1s]))
-    else panic("there are two")
-  booked = first + sim.one_of([-100 * 24h, 1h, 400 * 24h])
-  opening = Stay { line: 0, bay: "1", container: "A", arrived: first, booked, left: none }
-  other = Stay { ..opening, bay: "2", container: "B", arrived: last }
-  closing = sim.one_of([other, Stay { ..other, arrived: last - 1s, left: last }])
-  with_tool(() => {
-    result = run_on_log(row_of(opening) + row_of(closing), if tunes { "--tune" } else { "" })
-    ranking = result.stdout.split_text("\n\n").list()[1].lines()
-    expect result.exit_code == 0
-    expect ranking[2 + built_in.size + Int(tunes)..].join("\n")
-      == if dates < 60 { short_log } else { "" }
-  })
-}
-
-fn given_twice(name: Str) -> CommandResult { refusal("{name} was given twice (see --help)") }
-
-test "a second --log or --stays doesn't replace the first" with scenarios {
-  with_tool(() => {
-    write_file("jan.csv", "{header}1,A,2027-01-04 08:00,,2027-01-05 09:00\n")
-    write_file("feb.csv", "{header}1,B,2027-02-04 08:00,,2027-02-05 09:00\n")
-    expect run_command("--log jan.csv --log feb.csv") == given_twice("--log")
-    expect run_command("--stays 1d-3d:60 --trials 30 --stays=3d-10d:40") == given_twice("--stays")
-  })
-}
-
-fn with_a_value(name: Str) -> Text {
-  match name {
-    "--tune" => name
-    "--stays" | "--spread" => "{name} 2d"
-    else => "{name} 5"
-  }
-}
-
-test "of the options in the help, only --rule can be given twice, and help is still shown"
-    with scenarios {
-  with_tool(() => {
-    help = run_command("--help")
-    names = help.stdout.lines().filter_map(line => line.words().first())
-    expect names.has("--tune")
-    for name in names {
-      if not name.starts_with("--") or name is "--rule" | "--help" { continue }
-      option = with_a_value(name)
-      joined = option.replace(" ", "=")
-      for twice in ["{option} {option}", "{joined} --rule a: {option}", "{option} {joined}"] {
-        expect run_command(twice) == given_twice(name)
-        expect run_command("{twice} --help") == help
-        expect run_command("-h {twice} --help --help") == help
-      }
-    }
-  })
-}
-
-test "every --rule is ranked" with scenarios {
-  with_tool(() => {
-    output = run_command("{small} --rule first:height=5 --rule=second:").stdout
-    expect output.contains("   5  first ") and output.contains("   7  second ")
   })
 }
