@@ -1,6 +1,6 @@
 import sim
+import ./log_samples { header, stays_of }
 
-const header = "bay,container,arrived,booked,left\n"
 const good_row = "1,A,2027-01-04 08:00,2027-01-05 09:00,\n"
 
 fn at(timestamp: Str) -> Moment { time.parse("{timestamp}Z") else panic("refused") }
@@ -36,7 +36,7 @@ test "columns are found by name, among others, in a spreadsheet's CSV" {
 }
 
 test "a stay needn't be booked" {
-  stay = parse("{header}1,A,2027-01-04 08:00,{each("", "\"\"")},2027-01-05 09:00")[0]
+  stay = stays_of("1,A,2027-01-04 08:00,{each("", "\"\"")},2027-01-05 09:00")[0]
   expect stay.booked is none and stay.left == at("2027-01-05T09:00:00")
 }
 
@@ -108,7 +108,7 @@ test "at the same time, pickups go before arrivals, each in the order of their n
     1,A,2027-01-04 09:00,2027-01-05 09:00,
     """
 
-  stays = parse(header + rows)
+  stays = stays_of(rows)
   expect passages(stays).map(each => "{each.kind} {stays[each.stay].container}").join(", ")
     == "arrival D, arrival B, pickup B, pickup D, arrival A, arrival C, pickup C"
 }
@@ -164,7 +164,7 @@ test "an arrival has to leave its own bay room to dig" {
 // The bays of a log with a row for each of these names, or else its fault.
 fn bays_read(names: [Text]) -> List<Text> {
   rows = names.map(name => "{name},A,2027-01-04 08:00,,\n").join("")
-  parse(header + rows).map(stay => stay.bay) catch fault { [fault.message] }
+  stays_of(rows).map(stay => stay.bay) catch fault { [fault.message] }
 }
 
 fn second_spelling(line: Int, second: Str, first: Str) -> Text {

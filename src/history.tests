@@ -1,9 +1,8 @@
 import sim
-import ./samples { any_log, any_shape }
+import ./log_samples { any_log, stays_of }
+import ./samples { any_shape }
 
-fn histories(rows: Str) -> List<History> {
-  by_bay(gate_log.parse("bay,container,arrived,booked,left\n{rows}"))
-}
+fn histories(rows: Str) -> List<History> { by_bay(stays_of(rows)) }
 
 test "bays are in the order of their names, and each has only its own stays" {
   rows = """

@@ -1,6 +1,7 @@
 import sim
 import time
-import ./samples { any_log, any_rule, any_shape, any_stays }
+import ./log_samples { any_log, any_stays, stays_of }
+import ./samples { any_rule, any_shape }
 import ./tally { BadDay }
 
 // A slow model, from the words of README.md. A stack holds the stays themselves.
@@ -93,14 +94,14 @@ test "a container has the slow model's booked hour, as it arrives and as it leav
 
 // A log in which each bay gets so many containers, which stay.
 fn filled(counts: [Int]) -> List<Stay> {
-  var text = "bay,container,arrived,booked,left\n"
+  var rows = ""
   for bay, count in counts {
     for at in 0..count {
-      text.add("{bay},{bay}-{at},2027-01-04 08:00,2027-01-05 08:00,\n")
+      rows.add("{bay},{bay}-{at},2027-01-04 08:00,2027-01-05 08:00,\n")
     }
   }
 
-  gate_log.parse(text)
+  stays_of(rows)
 }
 
 test "the fullness is the fullest bay's, with half a percent rounded up" {

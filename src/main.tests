@@ -5,8 +5,9 @@ import server/scenarios { CommandResult, run_command, write_file }
 import ./bay { Shape }
 import ./crane
 import ./gate_log { Stay }
+import ./log_samples { any_log, header, row_of, shuffled }
 import ./rule { built_in }
-import ./samples { any_log, row_of, shuffled, traffic_of }
+import ./samples { traffic_of }
 import ./terms
 import ./traffic { Traffic }
 
@@ -17,7 +18,6 @@ const small_bay = Shape { stacks: 3, tiers: 3 }
 
 fn small_traffic() -> Traffic { traffic_of("6h-1d", spread: 2, missed: 10, days: 2, seed: 7) }
 
-const header = "bay,container,arrived,booked,left\n"
 const one_row = "1,A,2027-01-04 08:00,2027-01-09 09:00,\n"
 
 fn run_on_log(rows: Str, options: Str = "") -> CommandResult {

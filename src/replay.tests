@@ -1,8 +1,8 @@
 import sim
 import ./bay { Shape }
-import ./gate_log
+import ./log_samples { any_log, stays_of }
 import ./rule { NamedRule }
-import ./samples { any_log, any_rule, any_shape, traffic_of }
+import ./samples { any_rule, any_shape, traffic_of }
 
 test "a day is told move by move" {
   visits: List<Visit> = [
@@ -123,8 +123,7 @@ fn replay_of(study: LogStudy, rule: Rule) -> (Text, Int) {
 }
 
 test "a log's first bad day is told with names, from the bay that the day before left" {
-  text = """
-    bay,container,arrived,booked,left
+  rows = """
     N\u{1b}1,C,2027-01-05 00:00,2027-01-04 23:59,
     N\u{1b}1,"B\n",2027-01-05 01:00:59,2027-01-04 23:00,2027-01-05 23:59:59
     N\u{1b}1,Z,2027-01-04 23:59:59,2027-01-09 08:00,2027-01-05 23:59:59
@@ -161,20 +160,19 @@ test "a log's first bad day is told with names, from the bay that the day before
 
     """
 
-  study = LogStudy(Shape { stacks: 2, tiers: 2 }, gate_log.parse(text))
+  study = LogStudy(Shape { stacks: 2, tiers: 2 }, stays_of(rows))
   expect replay_of(study, Rule {}) == (expected, 1)
 }
 
 test "an unbooked container is expected at its estimate, and numbered by it" {
-  text = """
-    bay,container,arrived,booked,left
+  rows = """
     1,A,2027-01-04 08:30,,2027-01-05 09:00
     1,B,2027-01-04 09:00,2027-01-06 12:00,
     1,A,2027-01-05 10:30,2027-01-05 18:00,
     1,C,2027-01-05 10:30,,
     """
 
-  study = LogStudy(Shape { stacks: 2, tiers: 2 }, gate_log.parse(text))
+  study = LogStudy(Shape { stacks: 2, tiers: 2 }, stays_of(rows))
   expect replay_of(study, Rule {}).0.lines().filter(line => line.contains("(")) == [
     "09:00  A truck comes for 4 (A), expected at 08:00 in 2 days",
     "10:30  1 (A) arrives on A, booked for 18:00 today",

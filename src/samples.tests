@@ -1,9 +1,7 @@
-// The bays, rules, traffic, trials and logs that the tests share. The generated ones favor ties,
-// full bays and the ends of each range.
+// The bays, rules, traffic and trials that the tests share. The generated ones favor ties, full
+// bays and the ends of each range.
 import sim
-import time
 import ./bay { Hour, Shape, max_stacks, max_tiers }
-import ./gate_log { Stay }
 import ./rule { Rule, Weight, built_in, max_weight }
 import ./stays { HourCount, Span, Stays }
 import ./traffic { DayCount, Percent, Traffic }
@@ -80,48 +78,4 @@ pub fn any_trial(shape: Shape, chosen_end: Int? = none) -> Trial {
     warm_up_days: Sim.below(3),
     first_part_days: Sim.below(5),
   }
-}
-
-// One bay's stays, which often come and go in the same second, and around midnight. None, some or
-// all of them are unbooked.
-pub fn any_stays(shape: Shape, bay: Str) -> List<Stay> {
-  var stays = List<Stay>(), inside = List<Size>()
-  var now = time.parse("2028-02-27T23:59:59Z") else panic("refused")
-  unbooked_thirds = sim.one_of([0, 1, 1, 3])
-  for number in 0..1 + Sim.below(20) {
-    while not inside.is_empty() and (inside.size == shape.capacity() or Sim.below(3) == 0) {
-      edit stay = stays[inside.swap_remove(Sim.below(inside.size))]
-      now = max(now + sim.one_of([0s, 1s, 6h, 24h]), stay.arrived + 1s)
-      stay.left = now
-    }
-
-    now += sim.one_of([0s, 0s, 1s, 6h])
-    lead = sim.one_of([-300 * 24h, -1s, 0s, 30m * Sim.below(200), 600 * 24h])
-    booked: Moment? = if Sim.below(3) < unbooked_thirds { none } else { now + lead }
-    inside.push(number)
-    stays.push(Stay { line: 0, bay, container: "{bay}-{number}", arrived: now, booked, left: none })
-  }
-
-  stays
-}
-
-pub fn shuffled<T>(take items: List<T>) -> List<T> {
-  for at in 1..items.size { items.swap(at, Sim.below(at + 1)) }
-  items
-}
-
-// The rows of all the bays are mixed up.
-pub fn any_log(shape: Shape, bays: Size) -> List<Stay> {
-  shuffled(List.filled_by(bays, bay => any_stays(shape, "{bay}")).flat_map(own => copy own))
-}
-
-fn cell_of(moment: Moment?) -> Text {
-  known = moment else return ""
-  "{time.date(known)} {time.time_of_day(known)}"
-}
-
-// The cells are in the order bay, container, arrived, booked, left.
-pub fn row_of(stay: Stay) -> Text {
-  times = "{cell_of(stay.arrived)},{cell_of(stay.booked)},{cell_of(stay.left)}"
-  "{stay.bay},{stay.container},{times}\n"
 }

@@ -2,8 +2,9 @@ import ./bay { Shape }
 import ./crane
 import ./draws
 import ./history
+import ./log_samples { any_log }
 import ./rule { built_in }
-import ./samples { any_log, any_rule, crowded_traffic, traffic_of }
+import ./samples { any_rule, crowded_traffic, traffic_of }
 
 test "tuning the leftmost rule makes it dig far less, on trials that the search never saw" {
   traffic = traffic_of("4h-20h", spread: 1, days: 1, seed: 3)
