@@ -1,7 +1,6 @@
 // A terminal's own records, as CSV with a row for each stay.
 import csv
 import time
-import ./bay { Shape }
 
 // `booked` is none if the truck has no appointment, and `left` if the container is still there. A
 // time has no zone, so it's kept as if in UTC.
@@ -17,7 +16,7 @@ pub data Stay {
 // What's wrong with a log.
 pub data Fault { message: Text }
 
-fn fault_at(line: Size, problem: Str) -> Fault { Fault { message: "line {line}: {problem}" } }
+pub fn fault_at(line: Size, problem: Str) -> Fault { Fault { message: "line {line}: {problem}" } }
 
 type Column = bay | container | arrived | booked | left
 
@@ -135,95 +134,6 @@ pub fn parse(file: [u8]) -> List<Stay> {
   stays
 }
 
-pub type Kind = pickup | arrival
-
-// A container passes the gate, at one end of the stay with this index.
-pub data Passage { time: Moment, kind: Kind, stay: Size }
-
-spec fn has_ends_of(all: [Passage], stay: Stay, at: Size) -> Bool {
-  all.has(Passage { time: stay.arrived, kind: :arrival, stay: at })
-    and if stay.left is some(left) { all.has(Passage { time: left, kind: :pickup, stay: at }) }
-}
-
-pub fn passages(stays: [Stay]) -> List<Passage> {
-  claim every at, stay in stays { has_ends_of(result, stay, at) }
-
-  // In the same second, pickups go before arrivals, and each go in the order of their containers'
-  // names. The order of the rows mustn't decide, since they may be sorted by when the trucks came.
-  claim every passage in result { passage.stay < stays.size }
-  claim every at in 1..result.size {
-    (a, b) = (result[at - 1], result[at])
-    if a.time.seconds() != b.time.seconds() {
-      a.time < b.time
-    } else if a.kind != b.kind {
-      a.kind is :pickup
-    } else {
-      stays[a.stay].container <= stays[b.stay].container
-    }
-  }
-
-  var by_name = List.filled_by(stays.size, at => at), all = List<Passage>()
-  by_name.sort_by(at => stays[at].container[..])
-  for done, at in by_name {
-    invariant every each in by_name[..done] { has_ends_of(all, stays[each], each) }
-    invariant every passage in all { passage.stay < stays.size }
-    invariant every passage in all {
-      every later in by_name[done..] { stays[passage.stay].container <= stays[later].container }
-    }
-
-    invariant all.sorted((a, b) => stays[a.stay].container < stays[b.stay].container)
-
-    stay = stays[at]
-    all.push(Passage { time: stay.arrived, kind: :arrival, stay: at })
-    if stay.left is some(left) { all.push(Passage { time: left, kind: :pickup, stay: at }) }
-  }
-
-  // This leaves ties in the order of their names, and is faster than one sort that compares both.
-  all.sort_by_int(passage => 2 * passage.time.seconds() + Int(passage.kind is :arrival))
-  all
-}
-
 pub fn Stay.earliest(self) -> Moment { min(@arrived, @booked else @arrived) }
 
-fn Stay.latest(self) -> Moment { max(@left else @arrived, @booked else @arrived) }
-
-const max_days = 1000
-
-fn check_span(stays: [Stay]) {
-  first = stays.min_by(stay => stay.earliest()) else return
-  last = stays.max_by(stay => stay.latest()) else return
-  if last.latest() - first.earliest() > 24h * max_days {
-    (from, to) = (time.date(first.earliest()), time.date(last.latest()))
-    times = "{from} on line {first.line} and {to} on line {last.line}"
-    fail Fault { message: "{times} are over {max_days.with_commas()} days apart" }
-  }
-}
-
-// Checks that the stays can all be played in bays of this shape.
-pub fn check(stays: [Stay], shape: Shape) {
-  check_span(stays)
-  var bay_of = Map<Text, Text>(), containers_in = Map<Text, Int>()
-  for passage in passages(stays) {
-    stay = stays[passage.stay]
-    edit containers = containers_in.get_or_insert(stay.bay, 0)
-    match passage.kind {
-      :pickup => {
-        _ = bay_of.swap_remove(stay.container)
-        containers -= 1
-      }
-      :arrival => {
-        if bay_of.get(stay.container) is some(bay) {
-          fail fault_at(stay.line, "{stay.container} arrives while it's still in bay {bay}")
-        }
-
-        if containers == shape.capacity() {
-          limit = "with these --stacks and --tiers, a bay holds {containers} and has room to dig"
-          fail fault_at(stay.line, "{stay.container} overfills bay {stay.bay}: {limit}")
-        }
-
-        bay_of[stay.container] = stay.bay
-        containers += 1
-      }
-    }
-  }
-}
+pub fn Stay.latest(self) -> Moment { max(@left else @arrived, @booked else @arrived) }

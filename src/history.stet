@@ -1,7 +1,8 @@
 // What happened in one bay of a gate log. It doesn't depend on any rule, or on any other bay.
 import time
 import ./bay { Container, Ticket }
-import ./gate_log { Kind, Passage, Stay }
+import ./gate_log { Stay }
+import ./log_order { Kind, Passage }
 import ./trial { Minute, minutes_per_day }
 import ./typical_stay { Finished, is_typical }
 
@@ -42,7 +43,7 @@ spec fn is_due(stay: Stay, lengths: [Duration], start: Moment, hour: Int) -> Boo
 // The stays are those of one bay, from a log that has passed its check.
 fn History.of(stays: [Stay]) -> History {
   // Each passage is an event, and an arrival's hour owes nothing to the pickups after it.
-  spec in_order = gate_log.passages(stays)
+  spec in_order = log_order.passages(stays)
   claim result.events.size == in_order.size
   claim every at, passage in in_order {
     event = result.events[at]
@@ -60,7 +61,7 @@ fn History.of(stays: [Stay]) -> History {
   // An arrival gets a ticket that has been handed back, or else a new one.
   var containers = List.filled(stays.size, Container { ticket: 0, booked: 0 })
   var handed_back = List<Ticket>(), finished = Finished()
-  passages = gate_log.passages(stays)
+  passages = log_order.passages(stays)
   for done, passage in passages {
     invariant history.start == start and history.events.size == done
     invariant is_permutation(finished.lengths(), lengths_by(stays, passages, done))

@@ -97,6 +97,6 @@ test "the events so far are the same whenever the later trucks come, if they eve
     Stay { ..stay, left: if Sim.below(4) == 0 { none } else { later } }
   })
 
-  so_far = gate_log.passages(stays).count(passage => passage.time <= now)
+  so_far = log_order.passages(stays).count(passage => passage.time <= now)
   expect by_bay(changed)[0].events[..so_far] == by_bay(stays)[0].events[..so_far]
 }

@@ -5,6 +5,7 @@ import ./bay { Shape }
 import ./crane
 import ./gate_log { Fault, Stay }
 import ./history { History }
+import ./log_check
 import ./model { Game }
 import ./ranking { Ranking }
 import ./rule { NamedRule, Rule }
@@ -21,7 +22,7 @@ pub data LogStudy {
 }
 
 pub fn LogStudy.new(shape: Shape, stays: [Stay], tunes: Bool = false) -> LogStudy {
-  gate_log.check(stays, shape)
+  log_check.check(stays, shape)
   first = stays.map(stay => stay.arrived).min() else panic("a log has a stay")
   last = stays.map(stay => stay.left else stay.arrived).max() else panic("a log has a stay")
   var ranked = List<History>(), kept = List<History>()
