@@ -1,6 +1,5 @@
-// A terminal's own records, as CSV with a row for each stay.
-import csv
-import time
+// A terminal's own records, as a list of stays. log_csv.stet reads them, log_check.stet checks that
+// they can be played, and history.stet turns them into each bay's events.
 
 // `booked` is none if the truck has no appointment, and `left` if the container is still there. A
 // time has no zone, so it's kept as if in UTC.
@@ -13,127 +12,11 @@ pub data Stay {
   left: Moment?,
 }
 
+pub fn Stay.earliest(self) -> Moment { min(@arrived, @booked else @arrived) }
+
+pub fn Stay.latest(self) -> Moment { max(@left else @arrived, @booked else @arrived) }
+
 // What's wrong with a log.
 pub data Fault { message: Text }
 
 pub fn fault_at(line: Size, problem: Str) -> Fault { Fault { message: "line {line}: {problem}" } }
-
-type Column = bay | container | arrived | booked | left
-
-// Returns the place in a row of each Column.
-fn places_in(header: [Text]) -> List<Size> {
-  Column.all.map(column => {
-    place = header.find_where(name => name == column.name)
-      else fail Fault { message: "the header has no column named {column.name}" }
-    if header[place + 1..].any(name => name == column.name) {
-      fail Fault { message: "the header has more than one column named {column.name}" }
-    }
-
-    place
-  })
-}
-
-// Reads "2027-01-04 08:15", with or without seconds.
-fn parse_time(text: Str) -> Moment? {
-  (date, some(clock)) = text.cut(' ') else return none
-  if clock.size > "08:15:00".size { return none }  // The library would take a fraction too.
-  (try time.Date.parse(date)).at(try time.TimeOfDay.parse(clock))
-}
-
-data Row { line: Size, cells: [Text], places: [Size] }
-
-fn Row.cell(self, column: Column) -> Str { @cells[@places[Int(column)]] }
-
-fn Row.text(self, column: Column) -> Text {
-  if @cell(column).is_empty() { fail fault_at(@line, "{column.name} is empty") }
-  @cell(column)
-}
-
-fn Row.time(self, column: Column) -> Moment {
-  parse_time(@text(column))
-    else fail fault_at(@line, "{column.name} must be a real time, such as 2027-01-04 08:15")
-}
-
-fn Row.time_if_any(self, column: Column) -> Moment? {
-  if @cell(column).is_empty() { none } else { @time(column) }
-}
-
-fn Row.stay(self) -> Stay {
-  stay = Stay {
-    line: @line,
-    bay: @text(:bay),
-    container: @text(:container),
-    arrived: @time(:arrived),
-    booked: @time_if_any(:booked),
-    left: @time_if_any(:left),
-  }
-
-  if stay.left is some(left) and left <= stay.arrived {
-    fail fault_at(@line, "left must be after arrived")
-  }
-
-  stay
-}
-
-// What all the spellings of one bay have in common.
-fn bay_key(name: Str) -> Text { name.trim_chars(" ").trim_start_chars("0").lower_ascii() }
-
-// `spellings` has the name of each bay so far, by its key.
-fn check_spelling(edit spellings: Map<Text, Text>, stay: Stay) {
-  first = spellings.get_or_insert(bay_key(stay.bay), stay.bay)
-  if stay.bay != first {
-    fail fault_at(stay.line, "bay \"{stay.bay}\" looks like another spelling of \"{first}\"")
-  }
-}
-
-// Two lone quotes, such as ditto marks, make one cell of the rows between them.
-fn check_no_hidden_rows(reader: csv.Reader, columns: Size) {
-  if reader.row.any(cell => cell.has('\n') and cell.count(",") >= columns - 1) {
-    sign = "a cell has a line break and a row's worth of commas"
-    fail fault_at(reader.line, "a quote may be hiding rows: {sign}")
-  }
-}
-
-// The reader skips empty lines, but not those that have only spaces.
-fn next_row(edit reader: csv.Reader) -> Bool {
-  loop {
-    has_row = reader.next() catch e { fail fault_at(e.line, "{e.kind.message()}") }
-    if not has_row { return false }
-    [only] = reader.row else return true
-    if only.is_empty() or not only.is_blank() { return true }
-  }
-}
-
-fn text_of(file: [u8]) -> Str {
-  if file.utf8() is some(text) { return text }
-  at = file.split('\n').list().find_where(line => line.utf8() is none)
-    else panic("a line break is never inside a character")
-  fail fault_at(at + 1, "the text isn't UTF-8")
-}
-
-// Returns the stays in the order of their rows.
-pub fn parse(file: [u8]) -> List<Stay> {
-  var reader = csv.reader(text_of(file), ','), stays = List<Stay>()
-  if not next_row(edit reader) { fail Fault { message: "there's no header, and no stays" } }
-  width = reader.row.size
-  check_no_hidden_rows(reader, width)
-  places = places_in(reader.row)
-  var spellings = Map<Text, Text>()
-  while next_row(edit reader) {
-    check_no_hidden_rows(reader, width)
-    if reader.row.size != width {
-      fail fault_at(reader.line, "the header has {width} cells, but this row has {reader.row.size}")
-    }
-
-    stay = Row { line: reader.line, cells: reader.row, places }.stay()
-    check_spelling(edit spellings, stay)
-    stays.push(stay)
-  }
-
-  if stays.is_empty() { fail Fault { message: "there are no stays" } }
-  stays
-}
-
-pub fn Stay.earliest(self) -> Moment { min(@arrived, @booked else @arrived) }
-
-pub fn Stay.latest(self) -> Moment { max(@left else @arrived, @booked else @arrived) }

@@ -4,16 +4,17 @@ import time
 import ./bay { Shape }
 import ./gate_log { Stay }
 import ./log_check
+import ./log_csv
 
 pub const header = "bay,container,arrived,booked,left\n"
 pub const good_row = "1,A,2027-01-04 08:00,2027-01-05 09:00,\n"
 
 // Reads rows that have no header.
-pub fn stays_of(rows: Str) -> List<Stay> { gate_log.parse(header + rows) }
+pub fn stays_of(rows: Str) -> List<Stay> { log_csv.parse(header + rows) }
 
 // Why the log can't be played in bays of 2 by 2, or "none" if it can.
 pub fn fault_in(file: [u8]) -> Text {
-  log_check.check(gate_log.parse(file), Shape { stacks: 2, tiers: 2 }) catch fault {
+  log_check.check(log_csv.parse(file), Shape { stacks: 2, tiers: 2 }) catch fault {
     return fault.message
   }
 

@@ -5,7 +5,7 @@
 import cli
 import io
 import system
-import ./gate_log
+import ./log_csv
 import ./log_study { LogStudy }
 import ./options { Options, Refusal, check_goes_with_log, check_no_repeats }
 import ./replay
@@ -30,7 +30,7 @@ fn drawn_run(options: Options) {
 
 fn read_log(options: Options, file: cli.File) -> LogStudy {
   bytes = io.read(file.path()) catch e { fail Refusal { message: "{e.unquoted()}" } }
-  LogStudy(options.shape(), gate_log.parse(bytes), options.tune) catch fault {
+  LogStudy(options.shape(), log_csv.parse(bytes), options.tune) catch fault {
     fail Refusal { message: "{file.text()}: {fault.message}" }
   }
 }
