@@ -7,7 +7,7 @@ import ./model { Game, have_same_trucks }
 import ./ranking { Ranking }
 import ./rule { NamedRule, Rule }
 import ./same_moves
-import ./scores
+import ./small_weights { ignores_bookings }
 import ./tally { Tally }
 import ./tape { Tape }
 import ./traffic { Percent, Traffic }
@@ -79,27 +79,27 @@ fn DrawnStudy.play(self, take tape: Tape, rules: [Rule], edit totals: [Tally]) {
   // The rules that ignore bookings go last, since they play faster once the tape has none.
   for at, rule in rules {
     invariant every other, each in rules {
-      if other < at and not scores.ignores_bookings(each) {
+      if other < at and not ignores_bookings(each) {
         @has_charged(each, drawn, (old totals)[other], totals[other])
       } else {
         totals[other] == (old totals)[other]
       }
     }
 
-    if not scores.ignores_bookings(rule) { @charge(tape, rule, edit totals[at]) }
+    if not ignores_bookings(rule) { @charge(tape, rule, edit totals[at]) }
   }
 
   tape.forget_bookings()
   for at, rule in rules {
     invariant every other, each in rules {
-      if other < at or not scores.ignores_bookings(each) {
+      if other < at or not ignores_bookings(each) {
         @has_charged(each, drawn, (old totals)[other], totals[other])
       } else {
         totals[other] == (old totals)[other]
       }
     }
 
-    if scores.ignores_bookings(rule) {
+    if ignores_bookings(rule) {
       proof bookings_can_be_forgotten(Game { shape: @shape, rule }, drawn, tape)
       @charge(tape, rule, edit totals[at])
     }
@@ -107,7 +107,7 @@ fn DrawnStudy.play(self, take tape: Tape, rules: [Rule], edit totals: [Tally]) {
 }
 
 proof fn bookings_can_be_forgotten(game: Game, before: Tape, after: Tape) {
-  require scores.ignores_bookings(game.rule) and after.tracks == before.tracks
+  require ignores_bookings(game.rule) and after.tracks == before.tracks
   require every track in after.tracks { have_same_trucks(after.steps(track), before.steps(track)) }
   claim lanes.moves_by_track(game, after) == lanes.moves_by_track(game, before)
   claim second_parts(game, after) == second_parts(game, before)

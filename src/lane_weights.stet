@@ -32,7 +32,7 @@ fn weights_for<W: Word>(rule: Rule, shape: Shape, tape: Tape) -> Weights<W>? {
   claim if result is some(weights) {
     tape.width.trial_ends() <= W.most.number()
       and (W.most.number() == 0xffff or not weights.needs_high_word)
-      and (weights.needs_count or weights.needs_soonest) != scores.ignores_bookings(rule)
+      and (weights.needs_count or weights.needs_soonest) != ignores_bookings(rule)
   }
 
   claim if result is some(weights) {

@@ -17,6 +17,7 @@ import ./model { Count, Game, Lift, Stacks, Step, has_exactly, lift, nowhere, sp
 import ./rule { Outlook, Rule, outlook }
 import ./same_moves
 import ./scores { is_possible }
+import ./small_weights { ignores_bookings, order_heights_alike, with_small_weights }
 import ./tape { Tape, Track }
 import ./trial { Cost }
 import ./word { Shift, Word }
@@ -478,12 +479,12 @@ fn play_in<W: Word, C: Word, n>(
 // `limit`.
 pub fn play_below(tape: Tape, shape: Shape, rule: Rule, limit: Int) -> List<Cost>? {
   require tape.most_containers <= shape.capacity()
-  require tape.width is not :tickets or scores.ignores_bookings(rule)
+  require tape.width is not :tickets or ignores_bookings(rule)
   proved require tape.is_sound()
   claim is_answer(Game { shape, rule }, tape, limit, result)
 
   if tape.width is :tickets {
-    small = scores.with_small_weights(rule)
+    small = with_small_weights(rule)
     found = weights_for<u8>(small, shape, tape)
 
     // The panic below can't happen.

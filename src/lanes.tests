@@ -170,7 +170,7 @@ test "a rule that ignores bookings makes the same moves with only tickets" (_run
   expect play(tape, shape, rule)
     == trials.map(trial => crane.drawn_outcome(shape, rule, trial).cost())
   if tape.width is not :tickets or trials.size > ticket_lanes { return }
-  small = scores.with_small_weights(rule)
+  small = with_small_weights(rule)
   found = histories_in<u8, u16, ticket_lanes>(shape, small, tape, trials) else panic("it's small")
   expect found.map(tickets_in) == histories(shape, rule, trials).map(tickets_in)
 }

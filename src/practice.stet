@@ -10,7 +10,7 @@ import ./lanes
 import ./model { Game }
 import ./rule { Rule }
 import ./same_moves { are_booked_by }
-import ./scores { Signature, describes, order_alike }
+import ./signatures { Signature, describes, one_signature_one_order, order_alike, signature_of }
 import ./tape { Tape }
 
 // What's known of a rule's extra moves over all the levels.
@@ -115,6 +115,9 @@ proof fn one_rule_speaks_for_all(trials: Trials, signature: Signature, rule: Rul
     if describes(signature, other, shape.tiers, span) { trials.moves(other) == trials.moves(rule) }
   } by {
     (a, b) = (Game { shape, rule }, Game { shape, rule: other })
+
+    // The prover can find this step by itself, but it's the link from signatures to moves.
+    one_signature_one_order(signature, rule, other, shape.tiers, span)
     match trials {
       :drawn(drawn) => drawn.order_decides(a, b)
       :log(log) => same_moves.order_decides_logs(a, b, log.bays, span)
@@ -254,7 +257,7 @@ pub fn Practice.answers(edit self, questions: [Question]) -> List<Int?> {
   }
 
   (tiers, span) = (@trials.shape().tiers, @trials.span())
-  signatures = questions.map(each => scores.signature(each.rule, tiers, span))
+  signatures = questions.map(each => signature_of(each.rule, tiers, span))
   var open = Map<Signature, Question>()
   prove every at, question in questions { describes(signatures[at], question.rule, tiers, span) }
 

@@ -7,7 +7,9 @@ import ./model {
   spot_of,
 }
 import ./rule { outlook }
-import ./scores { at_height, is_possible, order_alike, order_heights_alike }
+import ./scores { is_possible }
+import ./signatures { order_alike }
+import ./small_weights { at_height, order_heights_alike }
 import ./tape { Tape, Track, has_its_tickets, keys_match }
 
 // Rules that order alike all the stacks within a tape's span cost the same on each of its tracks.

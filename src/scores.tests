@@ -1,8 +1,6 @@
 import sim
 import ./bay { Container }
-import ./rule { max_weight }
 import ./samples { any_rule }
-import ./terms { Term }
 
 test "a stack's score is in the run for its height and what it would bury" (_run: u8) {
   (rule, span, height) = (any_rule(), Sim.below(9), Sim.below(4))
@@ -16,63 +14,3 @@ test "a stack's score is in the run for its height and what it would bury" (_run
 }
 
 expect range(Rule { height: -2, empty: 7, overrun: 3, margin: 1 }, 3, 10) == (-4, 31)
-
-// Scores each stack of up to three containers, for each container, with bookings from 0 to `span`.
-// Returns how many different scores are below each.
-fn order_of_stacks(rule: Rule, span: Hour) -> List<Size> {
-  containers = List.filled_by(span + 1, booked => Container { ticket: 0, booked })
-  var stacks: List<List<Container>> = [[]]
-  for at, a in containers {
-    stacks.push([a])
-    for b in containers[at..] {
-      stacks.push([a, b])
-      for c in containers[b.booked..] { stacks.push([a, b, c]) }
-    }
-  }
-
-  containers.flat_map(container => {
-    all = stacks.map(stack => rule.score(stack, container))
-    different = Set.of(all).keys().sorted()
-    all.map(score => different.partition_point(other => other < score))
-  })
-}
-
-fn small_weight() -> Int { sim.one_of([0, Sim.below(7) - 3, Sim.below(61) - 30]) }
-
-test "rules that have the same signature put the stacks in the same order" (_run: u8) {
-  var rule = any_rule()
-  if Sim.below(4) > 0 {
-    for term in Term.all {
-      rule = terms.changed(rule, term, small_weight()) else continue
-    }
-
-    rule.margin = Sim.below(3)
-  }
-
-  (term, span) = (sim.one_of(Term.all), Sim.below(4))
-  var seen = Map<Signature, List<Size>>()
-  for number in [0, 1, 2, 3, 4, 6, 10, 30, 60, 200, max_weight] {
-    for signed in [number, -number] {
-      other = terms.changed(rule, term, signed) else continue
-      order = order_of_stacks(other, span)
-      expect seen.get_or_insert(signature(other, 4, span), order) == order
-    }
-  }
-}
-
-fn are_alike(a: Rule, b: Rule) -> Bool { signature(a, 5, 1000) == signature(b, 5, 1000) }
-
-expect are_alike(Rule { height: 1 }, Rule { height: 500, empty: -7 })
-expect are_alike(Rule { overrun: 1, buried: 3000 }, Rule { overrun: 1, buried: 30_000 })
-expect are_alike(Rule { height: 1, overrun: 10 }, Rule { height: 1, overrun: 10_000 })
-expect not are_alike(Rule { overrun: 1, buried: 500 }, Rule { overrun: 1, buried: 3000 })
-expect not are_alike(Rule { buried: 1 }, Rule { buried: 1, margin: 1 })
-
-test "small weights put the stacks in the order that the large ones did" {
-  for height in [-max_weight, -3, -1, 0, 1, 3, max_weight] {
-    for empty in [-max_weight, max_weight].list() + List.filled_by(71, at => at - 35) {
-      rule = Rule { height, empty }
-      expect signature(with_small_weights(rule), max_tiers, 0) == signature(rule, max_tiers, 0)
-    }
-  }
-}

@@ -147,7 +147,7 @@ proof fn ledger_is_closed(
 }
 
 proof fn small_weights_cost_the_same(small: Game, game: Game, tape: Tape) {
-  require small.shape == game.shape and scores.order_heights_alike(small.rule, game.rule)
+  require small.shape == game.shape and order_heights_alike(small.rule, game.rule)
   claim every track in tape.tracks {
     small.count(tape.steps(track), track.steps) == game.count(tape.steps(track), track.steps)
   } by {
