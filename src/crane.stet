@@ -4,7 +4,7 @@ import ./bay { Bay, Container, Shape, Ticket, has_room_somewhere }
 import ./history { Event }
 import ./model { Game, Lift, arrival_at, day_at, nowhere, spot_of, steps_of, with_top }
 import ./rule { Rule }
-import ./trial { Outcome, Trial }
+import ./trial { Cost, Outcome, Trial }
 
 // An extra move, which takes a container off the one that a truck has come for.
 pub data Shift { container: Container, to: Size }
@@ -162,7 +162,7 @@ pub fn drawn_outcome(shape: Shape, rule: Rule, trial: Trial) -> Outcome {
   spec steps = steps_of(trial)
   spec is_in_order = trial.is_in_order()
 
-  claim if is_in_order { game.costs(steps, result.cost()) }
+  claim if is_in_order { game.costs(steps, result.cost) }
 
   var bay = drawn_bay_after(shape, rule, trial, 0)
   var moves_by_day = Map<Int, Int>()
@@ -198,24 +198,22 @@ pub fn drawn_outcome(shape: Shape, rule: Rule, trial: Trial) -> Outcome {
     if day > trial.first_part_days { second_part_moves += service.pickup.shifts.size }
   }
 
-  var outcome = Outcome { second_part_moves }
+  var cost = Cost { second_part_moves }, worst_day = 0
   for day, moves in moves_by_day {
     invariant every each, moves_then in moves_by_day {
-      _rest.has(each) or moves_then <= outcome.worst_day_moves
+      _rest.has(each) or moves_then <= cost.worst_day_moves
     }
 
-    invariant outcome.worst_day_moves == 0
-      or any _, moves_then in moves_by_day { moves_then == outcome.worst_day_moves }
+    invariant cost.worst_day_moves == 0
+      or any _, moves_then in moves_by_day { moves_then == cost.worst_day_moves }
 
-    outcome.extra_moves += moves
-    if moves > outcome.worst_day_moves {
-      (outcome.worst_day, outcome.worst_day_moves) = (day, moves)
-    }
+    cost.extra_moves += moves
+    if moves > cost.worst_day_moves { (worst_day, cost.worst_day_moves) = (day, moves) }
   }
 
-  prove outcome.extra_moves == moves_by_day.values().sum()
+  prove cost.extra_moves == moves_by_day.values().sum()
 
-  outcome
+  Outcome { cost, worst_day }
 }
 
 // Stacks a log's arrival, which takes no other container's place.
@@ -275,29 +273,27 @@ pub fn log_outcome(shape: Shape, rule: Rule, events: [Event]) -> Outcome {
   spec game = Game { shape, rule }
   spec is_in_order = model.are_in_order(events)
 
-  claim result.extra_moves == game.log_moves(events, events.size)
+  claim result.cost.extra_moves == game.log_moves(events, events.size)
   claim if is_in_order {
-    game.is_worst_day(result.worst_day, result.worst_day_moves, events, events.size)
+    game.is_worst_day(result.worst_day, result.cost.worst_day_moves, events, events.size)
   }
 
-  var bay = Bay.new(shape), outcome = Outcome {}, day = 0, today = 0
+  var bay = Bay.new(shape), cost = Cost {}, worst_day = 0, day = 0, today = 0
   for at, event in events {
     invariant bay.shape == shape and bay.stacks == game.log_stacks(events, at)
     invariant day == if at == 0 { 0 } else { events[at - 1].day() }
     invariant if is_in_order {
       today == game.moves_on(day, events, at)
-        and outcome.worst_day <= day
+        and worst_day <= day
         and every later: Int { later <= day or game.moves_on(later, events, at) == 0 }
     }
 
     if event.day() != day { (day, today) = (event.day(), 0) }
     moves = handle(edit bay, rule, event)
-    outcome.extra_moves += moves
+    cost.extra_moves += moves
     today += moves
-    if today > outcome.worst_day_moves {
-      (outcome.worst_day, outcome.worst_day_moves) = (day, today)
-    }
+    if today > cost.worst_day_moves { (worst_day, cost.worst_day_moves) = (day, today) }
   }
 
-  outcome
+  Outcome { cost, worst_day }
 }

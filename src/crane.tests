@@ -24,10 +24,10 @@ test "the containers above the wanted one move to other stacks, top first" {
 
 test "the first of two equally bad days is the worst, and the warm-up isn't counted" {
   expect drawn_outcome(small, Rule {}, three_visits(0))
-    == Outcome { extra_moves: 4, worst_day: 1, worst_day_moves: 2 }
+    == Outcome { cost: Cost { extra_moves: 4, worst_day_moves: 2 }, worst_day: 1 }
   expect drawn_outcome(small, Rule {}, three_visits(1))
-    == Outcome { extra_moves: 2, worst_day: 1, worst_day_moves: 2 }
-  expect drawn_outcome(small, Rule {}, three_visits(2)) == Outcome {}
+    == Outcome { cost: Cost { extra_moves: 2, worst_day_moves: 2 }, worst_day: 1 }
+  expect drawn_outcome(small, Rule {}, three_visits(2)) == Outcome { cost: Cost {}, worst_day: 0 }
 }
 
 test "the second part begins at the midnight after the first part's last day" {
@@ -35,7 +35,7 @@ test "the second part begins at the midnight after the first part's last day" {
     each((0, 0, 3, 4), (0, 1, 2, 2), (0, 2, 0, 0), (1, 0, 2, 2), (1, 1, 0, 0))
   trial = three_visits(warm_up_days, first_part_days)
   expect trial.second_part_pickups() == pickups
-  expect drawn_outcome(small, Rule {}, trial).second_part_moves == moves
+  expect drawn_outcome(small, Rule {}, trial).cost.second_part_moves == moves
 }
 
 test "the moves that are reported are legal, and are all that happened" (_run: u8) {

@@ -14,7 +14,7 @@ fn plain_tally(study: DrawnStudy, level: Level, rule: Rule) -> Tally {
   for number in 0..study.trials {
     trial = study.traffic.trial(number, level.containers)
     second_part = trial.visits.count(visit => trial.day_of(visit) * 2 > study.traffic.days)
-    cost = crane.drawn_outcome(study.shape, rule, trial).cost()
+    cost = crane.drawn_outcome(study.shape, rule, trial).cost
     tally.add(Tally.of(number, trial.pickups(), second_part, cost))
   }
 
@@ -37,7 +37,7 @@ test "the totals are those of the plain simulation, whether or not the last batc
       pickups = trial.visits.count(visit => visit.minute >= 1440)
       second_part = trial.visits.count(visit => visit.minute >= 2880)
       tally.add(
-        Tally.of(number, pickups, second_part, crane.drawn_outcome(study.shape, rule, trial).cost())
+        Tally.of(number, pickups, second_part, crane.drawn_outcome(study.shape, rule, trial).cost)
       )
     }
 
@@ -95,7 +95,7 @@ test "what the second part leaves is what the trials cost if they stop after the
   for at, tally in study.tallies(two_thirds, rules) {
     expect tally.pickups - tally.second_part_pickups == stopped.sum(trial => trial.pickups())
     expect tally.extra_moves - tally.second_part_moves
-      == stopped.sum(trial => crane.drawn_outcome(study.shape, rules[at], trial).extra_moves)
+      == stopped.sum(trial => crane.drawn_outcome(study.shape, rules[at], trial).cost.extra_moves)
   }
 }
 

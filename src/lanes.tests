@@ -117,7 +117,7 @@ fn histories(shape: Shape, rule: Rule, trials: [Trial]) -> List<List<Bay>> {
 }
 
 fn expect_plain_costs(shape: Shape, rule: Rule, trials: [Trial]) {
-  expected = trials.map(trial => crane.drawn_outcome(shape, rule, trial).cost())
+  expected = trials.map(trial => crane.drawn_outcome(shape, rule, trial).cost)
   moves = expected.sum(cost => cost.extra_moves)
   for tape in tapes_of(trials) {
     expect play_below(tape, shape, rule, moves + 1) == expected
@@ -168,7 +168,7 @@ test "a rule that ignores bookings makes the same moves with only tickets" (_run
   tape.forget_bookings()
   expect (tape.width is :tickets) == trials.all(trial => trial.opening.size <= 127)
   expect play(tape, shape, rule)
-    == trials.map(trial => crane.drawn_outcome(shape, rule, trial).cost())
+    == trials.map(trial => crane.drawn_outcome(shape, rule, trial).cost)
   if tape.width is not :tickets or trials.size > ticket_lanes { return }
   small = with_small_weights(rule)
   found = histories_in<u8, u16, ticket_lanes>(shape, small, tape, trials) else panic("it's small")
@@ -196,7 +196,7 @@ test "tickets are used for as many containers as a byte has room for" {
   tape.forget_bookings()
   expect (tape.width is :tickets) == (containers == 127)
   rule = Rule { height: each(-1, 0, 1) }
-  expect play(tape, shape, rule) == [crane.drawn_outcome(shape, rule, trial).cost()]
+  expect play(tape, shape, rule) == [crane.drawn_outcome(shape, rule, trial).cost]
 }
 
 test "the bays agree after every truck" (_run: u8) {

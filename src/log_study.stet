@@ -51,7 +51,7 @@ fn LogStudy.tally(self, rule: Rule) -> Tally {
   var total = Tally {}
   for number, each in @ranked {
     total.add(
-      Tally.of(number, each.pickups(), 0, crane.log_outcome(@shape, rule, each.events).cost())
+      Tally.of(number, each.pickups(), 0, crane.log_outcome(@shape, rule, each.events).cost)
     )
   }
 

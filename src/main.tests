@@ -154,8 +154,8 @@ test "the printed counts are those of the plain simulation" with scenarios {
     for entry in built_in {
       outcomes = trials.map(trial => crane.drawn_outcome(small_bay, entry.rule, trial))
       row = rows.first_where(words => words.get(1) == entry.name) else panic("a rule is missing")
-      expect row[2].to_int() == outcomes.sum(outcome => outcome.extra_moves)
-      expect row[5].to_int() == outcomes.map(outcome => outcome.worst_day_moves).max()
+      expect row[2].to_int() == outcomes.sum(outcome => outcome.cost.extra_moves)
+      expect row[5].to_int() == outcomes.map(outcome => outcome.cost.worst_day_moves).max()
     }
   })
 }
@@ -176,8 +176,9 @@ test "the replay names the first of the worst days, and counts trials from 1" wi
     40,
     number => crane.drawn_outcome(small_bay, entry.rule, small_traffic().trial(number, 6)),
   )
-  most = outcomes.map(outcome => outcome.worst_day_moves).max()
-  first = outcomes.find_where(outcome => outcome.worst_day_moves == most) else panic("no trials")
+  most = outcomes.map(outcome => outcome.cost.worst_day_moves).max()
+  first =
+    outcomes.find_where(outcome => outcome.cost.worst_day_moves == most) else panic("no trials")
   with_tool(() => {
     output = run_command("{small} --replay {entry.name}").stdout
     expect output.contains(" was day {outcomes[first].worst_day} of trial {first + 1}.\n")
@@ -213,7 +214,9 @@ test "the tuned rule digs no more than a planner's, over the practice trials of 
     output = run_command("{options} --rule {mine} --tune").stdout
     tuned = output.words().first_where(word => word.starts_with("tuned:")) else panic("not listed")
     moves = [terms.parse(tuned), terms.parse(mine)].map(
-      entry => practice.sum(trial => crane.drawn_outcome(small_bay, entry.rule, trial).extra_moves)
+      entry => practice.sum(
+        trial => crane.drawn_outcome(small_bay, entry.rule, trial).cost.extra_moves
+      )
     )
     expect moves[0] <= moves[1]
   })

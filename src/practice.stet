@@ -216,7 +216,7 @@ fn LogTrials.play(self, question: Question) -> Moves {
     invariant moves == game.moves_in(@bays[..at])
 
     if moves >= question.limit { return :at_least(moves) }
-    moves += crane.log_outcome(@shape, question.rule, each.events).extra_moves
+    moves += crane.log_outcome(@shape, question.rule, each.events).cost.extra_moves
   }
 
   :exactly(moves)

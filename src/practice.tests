@@ -29,7 +29,7 @@ fn plain_moves(study: DrawnStudy, rule: Rule, played: [Level] = levels) -> Int {
         study.shape,
         rule,
         study.traffic.trial(number, level.containers),
-      ).extra_moves
+      ).cost.extra_moves
     }
   }
 

@@ -47,22 +47,9 @@ pub fn Trial.second_part_pickups(self) -> Size {
   @visits.size - @visits.partition_point(visit => @day_of(visit) <= @first_part_days)
 }
 
-// What a trial cost under one rule. The worst day is the first that had the most extra moves, or 0
-// if none had any.
-pub data Outcome {
-  extra_moves: Int = 0,
-  second_part_moves: Int = 0,
-  worst_day: Int = 0,
-  worst_day_moves: Int = 0,
-}
-
-// The part of an outcome that the lanes count. Only a replay needs to know which day was the worst.
+// What a trial cost under one rule, which both simulations count.
 pub data Cost { extra_moves: Int = 0, second_part_moves: Int = 0, worst_day_moves: Int = 0 }
 
-pub fn Outcome.cost(self) -> Cost {
-  Cost {
-    extra_moves: @extra_moves,
-    second_part_moves: @second_part_moves,
-    worst_day_moves: @worst_day_moves,
-  }
-}
+// The plain simulation also finds which day was the worst, for a replay. That's the first that had
+// the most extra moves, or 0 if none had any.
+pub data Outcome { cost: Cost, worst_day: Int }

@@ -69,7 +69,7 @@ test "the tuned rule digs no more on its practice trials than any that it starte
   var tape = draws.tape_for(traffic)
   expect not trials.all(trial => tape.add(0, trial))
   moves = [drawn_search(study, levels, starts), starts[0], starts[1]].map(
-    rule => trials.sum(trial => crane.drawn_outcome(study.shape, rule, trial).extra_moves)
+    rule => trials.sum(trial => crane.drawn_outcome(study.shape, rule, trial).cost.extra_moves)
   )
   expect moves.min() == moves[0]
 }
@@ -78,6 +78,6 @@ test "on a log too, the search ends where the plain one does" (_run: u8) {
   shape = Shape { stacks: 3, tiers: 3 }
   (bays, starts) = (history.by_bay(any_log(shape, 2)), [any_rule()])
   expect log_search(shape, bays, starts) == plain_search(starts, rules => {
-    rules.map(rule => bays.sum(bay => crane.log_outcome(shape, rule, bay.events).extra_moves))
+    rules.map(rule => bays.sum(bay => crane.log_outcome(shape, rule, bay.events).cost.extra_moves))
   })
 }
