@@ -34,7 +34,7 @@ test "the second part begins at the midnight after the first part's last day" {
   (warm_up_days, first_part_days, pickups, moves) =
     each((0, 0, 3, 4), (0, 1, 2, 2), (0, 2, 0, 0), (1, 0, 2, 2), (1, 1, 0, 0))
   trial = three_visits(warm_up_days, first_part_days)
-  expect trial.second_part_pickups() == pickups
+  expect trial.pickups().second_part == pickups
   expect drawn_outcome(small, Rule {}, trial).cost.second_part_moves == moves
 }
 

@@ -62,7 +62,7 @@ fn DrawnStudy.charge(self, tape: Tape, rule: Rule, edit total: Tally) {
       == old total.second_part_moves + second_parts(Game { shape: @shape, rule }, tape)[..at].sum()
 
     track = tape.tracks[at]
-    total.add(Tally.of(track.number, track.pickups, track.second_part_pickups, cost))
+    total.add(Tally.of(track.number, track.pickups, cost))
   }
 }
 

@@ -1,6 +1,7 @@
 import ./crane
 import ./rule { built_in }
 import ./samples { crowded_traffic, traffic_of }
+import ./trial { Pickups }
 
 fn study_of(trials: TrialCount, spread: Int = 3, days: Int = 2) -> DrawnStudy {
   traffic = traffic_of("4h-20h", spread, days: days, seed: 9)
@@ -15,7 +16,7 @@ fn plain_tally(study: DrawnStudy, level: Level, rule: Rule) -> Tally {
     trial = study.traffic.trial(number, level.containers)
     second_part = trial.visits.count(visit => trial.day_of(visit) * 2 > study.traffic.days)
     cost = crane.drawn_outcome(study.shape, rule, trial).cost
-    tally.add(Tally.of(number, trial.pickups(), second_part, cost))
+    tally.add(Tally.of(number, Pickups { all: trial.pickups().all, second_part }, cost))
   }
 
   tally
@@ -34,11 +35,10 @@ test "the totals are those of the plain simulation, whether or not the last batc
     var tally = Tally {}
     for number in study.first_trial..study.first_trial + study.trials {
       trial = study.traffic.trial(number, 8)
-      pickups = trial.visits.count(visit => visit.minute >= 1440)
+      all = trial.visits.count(visit => visit.minute >= 1440)
       second_part = trial.visits.count(visit => visit.minute >= 2880)
-      tally.add(
-        Tally.of(number, pickups, second_part, crane.drawn_outcome(study.shape, rule, trial).cost)
-      )
+      cost = crane.drawn_outcome(study.shape, rule, trial).cost
+      tally.add(Tally.of(number, Pickups { all, second_part }, cost))
     }
 
     tally
@@ -83,7 +83,7 @@ test "a batch that's too long for one wide tape counts each trial once" {
 // Most days have no truck here, and a tape doesn't mark those.
 test "what the second part leaves is what the trials cost if they stop after the first" {
   (days, first_part_days) = each((1, 0), (2, 1), (21, 10), (365, 182))
-  traffic = traffic_of("20d-40d", spread: 2, missed: 5, days: days)
+  traffic = traffic_of("20d-40d", spread: 2, missed: 5, days)
   study = DrawnStudy { ..study_of(20), traffic }
   stopped = List.filled_by(study.trials, number => {
     var trial = traffic.trial(number, two_thirds.containers)
@@ -93,7 +93,7 @@ test "what the second part leaves is what the trials cost if they stop after the
 
   rules = built_in.map(entry => entry.rule)
   for at, tally in study.tallies(two_thirds, rules) {
-    expect tally.pickups - tally.second_part_pickups == stopped.sum(trial => trial.pickups())
+    expect tally.pickups - tally.second_part_pickups == stopped.sum(trial => trial.pickups().all)
     expect tally.extra_moves - tally.second_part_moves
       == stopped.sum(trial => crane.drawn_outcome(study.shape, rules[at], trial).cost.extra_moves)
   }

@@ -9,7 +9,7 @@ import cpu/simd512
 import ./mask { has, lanes_where }
 import ./row_sort { Row, lane_count }
 import ./stays { Stays }
-import ./tape { Column, Tape, Width, max_narrow_steps }
+import ./tape { ColumnCounts, Tape, Width, max_narrow_steps }
 import ./traffic { Traffic }
 import ./trial { Trial, minutes_per_day }
 import ./word { Shift }
@@ -244,13 +244,8 @@ simd fn Drawn.draw(
   generators.doubtful | unfinished | lanes_where<lane_count>(k => most_ties[k] >> tie_bits != 0)
 }
 
-// Replaces each of the sorted arrivals by its step, and marks the days. Returns each lane's number
-// of steps, of pickups, and of pickups in the second part.
-simd fn Drawn.put_in_order(
-  edit self,
-  warm_up_days: Size,
-  first_part_days: Size,
-) -> (Row, Row, Row) {
+// Replaces each of the sorted arrivals by its step, and marks the days.
+simd fn Drawn.put_in_order(edit self, warm_up_days: Size, first_part_days: Size) -> ColumnCounts {
   simd512.enable()
   simd.enable_gathers()
   (warm_up, last_place) = (u32(warm_up_days), u32(@arrivals.size - 1))
@@ -278,7 +273,7 @@ simd fn Drawn.put_in_order(
     }
   }
 
-  (step_count, pickups, second_part)
+  ColumnCounts { steps: step_count, pickups, second_part_pickups: second_part }
 }
 
 // Adds the trials that can be drawn in lanes, and returns the numbers of the rest.
@@ -298,25 +293,13 @@ fn add_in_lanes(
   for done in 0..count by lane_count {
     failed = drawn.draw(traffic, stays, first + done, containers, tape.tie_bits)
     row_sort.sort(edit drawn.arrivals)
-    (steps, pickups, second_part) =
-      drawn.put_in_order(traffic.warm_up_days(), traffic.first_part_days())
-    var columns = List<Column>()
+    counts = drawn.put_in_order(traffic.warm_up_days(), traffic.first_part_days())
+    var lanes = List<Size>()
     for lane in 0..min(lane_count, count - done) {
-      number = first + done + lane
-      if has(failed, lane) {
-        left_out.push(number)
-      } else {
-        columns.push(Column {
-          lane,
-          number,
-          steps: steps[lane],
-          pickups: pickups[lane],
-          second_part_pickups: second_part[lane],
-        })
-      }
+      if has(failed, lane) { left_out.push(first + done + lane) } else { lanes.push(lane) }
     }
 
-    tape.add_columns(drawn.arrivals, columns, containers)
+    tape.add_columns(drawn.arrivals, counts, lanes, first + done, containers)
   }
 
   left_out

@@ -1,11 +1,12 @@
 import sim
 import ./samples { planners_traffic, traffic_of }
+import ./trial { Pickups }
 
 // A step without the bits that break ties, which the two ways of drawing number differently.
 data Meaning { leaving_since_step: Int?, booked: Int, day_ends: Bool }
 
-// Returns each trial's pickups, in all and in the second part, and its steps, by its number.
-fn meanings(tape: Tape) -> Map<Int, (Int, Int, List<Meaning>)> {
+// Returns each trial's pickups and its steps, by its number.
+fn meanings(tape: Tape) -> Map<Int, (Pickups, List<Meaning>)> {
   Map.of(tape.tracks, track => {
     var arrivals = Map<u32, Int>(), steps = List<Meaning>()
     for at in 0..track.steps {
@@ -23,7 +24,7 @@ fn meanings(tape: Tape) -> Map<Int, (Int, Int, List<Meaning>)> {
 
     expect tape.step(track.start + track.steps) == (mark, tape.width.trial_ends())
     expect track.start + track.steps + 1 < tape.words.size
-    (track.number, (track.pickups, track.second_part_pickups, steps))
+    (track.number, (track.pickups, steps))
   })
 }
 

@@ -1,5 +1,5 @@
 import ./rule { NamedRule, Rule }
-import ./trial { Cost }
+import ./trial { Cost, Pickups }
 
 // Each pair is a trial's first part and its second. The trials are in turn `scatter` moves above
 // that in each part, and as many below.
@@ -13,7 +13,9 @@ fn tally_of(
   for number in 0..trials {
     more = if number % 2 == 0 { scatter } else { -scatter }
     cost = Cost { extra_moves: moves.0 + moves.1 + 2 * more, second_part_moves: moves.1 + more }
-    tally.add(Tally.of(number, pickups.0 + pickups.1, pickups.1, cost))
+    tally.add(
+      Tally.of(number, Pickups { all: pickups.0 + pickups.1, second_part: pickups.1 }, cost)
+    )
   }
 
   tally

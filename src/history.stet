@@ -3,7 +3,7 @@ import time
 import ./bay { Container, Ticket }
 import ./gate_log { Stay }
 import ./log_order { Kind, Passage }
-import ./trial { Minute, minutes_per_day }
+import ./trial { Minute, Pickups, minutes_per_day }
 import ./typical_stay { Finished, is_typical }
 
 // A container arrives, or its truck comes for it. `name` is what the log calls it. If it isn't
@@ -18,7 +18,9 @@ pub data History { bay: Text, start: Moment, events: List<Event>, fullest: Size 
 
 pub fn History.date(self, day: Int) -> time.Date { time.date(@start + 24h * day) }
 
-pub fn History.pickups(self) -> Int { @events.count(event => event.kind is :pickup) }
+pub fn History.pickups(self) -> Pickups {
+  Pickups.unsplit(@events.count(event => event.kind is :pickup))
+}
 
 // The lengths of the stays that end in the first `done` passages.
 spec fn lengths_by(stays: [Stay], passages: [Passage], done: Int) -> [Duration] {

@@ -11,7 +11,8 @@ test "bays are in the order of their names, and each has only its own stays" {
     7,C,2027-01-06 08:00,2027-01-10 09:00,
     """
 
-  expect histories(rows).map(each => "{each.bay} {each.date(0)} {each.fullest} {each.pickups()}")
+  expect histories(rows)
+      .map(each => "{each.bay} {each.date(0)} {each.fullest} {each.pickups().all}")
     == ["10 2027-01-04 1 1", "7 2027-01-06 2 0"]
 }
 

@@ -19,7 +19,7 @@ import ./same_moves
 import ./scores { is_possible }
 import ./small_weights { ignores_bookings, order_heights_alike, with_small_weights }
 import ./tape { Tape, Track }
-import ./trial { Cost }
+import ./trial { Cost, Pickups }
 import ./word { Shift, Word }
 
 part lane_weights, lane_bays
@@ -396,7 +396,13 @@ simd fn run<W: Word, C: Word, tiers, n>(
     left: moves_by_track(game, tape),
   }
 
-  spec no_track = Track { number: 0, start: 0, steps: 0, pickups: 0, second_part_pickups: 0 }
+  spec no_track = Track {
+    number: 0,
+    start: 0,
+    steps: 0,
+    pickups: Pickups { all: 0, second_part: 0 },
+  }
+
   spec var progress = range_list(0, n).map(_ => Progress { game, tape, track: no_track })
   while finished < costs.size {
     invariant free != 0

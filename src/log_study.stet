@@ -50,9 +50,8 @@ fn LogStudy.tally(self, rule: Rule) -> Tally {
 
   var total = Tally {}
   for number, each in @ranked {
-    total.add(
-      Tally.of(number, each.pickups(), 0, crane.log_outcome(@shape, rule, each.events).cost)
-    )
+    cost = crane.log_outcome(@shape, rule, each.events).cost
+    total.add(Tally.of(number, each.pickups(), cost))
   }
 
   total

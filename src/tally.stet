@@ -1,5 +1,5 @@
 // What one rule cost over many trials. The sums are exact, so their order doesn't matter.
-import ./trial { Cost }
+import ./trial { Cost, Pickups }
 
 pub data BadDay { trial: Int, extra_moves: Int }
 
@@ -24,18 +24,18 @@ pub data Tally {
   pickups_by_moves: i128 = 0,
 }
 
-pub fn Tally.of(trial: Int, pickups: Int, second_part_pickups: Int, cost: Cost) -> Tally {
+pub fn Tally.of(trial: Int, pickups: Pickups, cost: Cost) -> Tally {
   worst = BadDay { trial, extra_moves: cost.worst_day_moves }
   Tally {
     trials: 1,
-    pickups,
+    pickups: pickups.all,
     extra_moves: cost.extra_moves,
     worst: if worst.extra_moves > 0 { worst } else { none },
-    second_part_pickups,
+    second_part_pickups: pickups.second_part,
     second_part_moves: cost.second_part_moves,
-    pickups_squared: i128(pickups) * pickups,
+    pickups_squared: i128(pickups.all) * pickups.all,
     moves_squared: i128(cost.extra_moves) * cost.extra_moves,
-    pickups_by_moves: i128(pickups) * cost.extra_moves,
+    pickups_by_moves: i128(pickups.all) * cost.extra_moves,
   }
 }
 

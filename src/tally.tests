@@ -2,7 +2,8 @@
 fn tally_of(trials: [(Int, Int)]) -> Tally {
   var tally = Tally {}
   for number, (pickups, moves) in trials {
-    tally.add(Tally.of(number, pickups, 0, Cost { extra_moves: moves, worst_day_moves: moves }))
+    cost = Cost { extra_moves: moves, worst_day_moves: moves }
+    tally.add(Tally.of(number, Pickups.unsplit(pickups), cost))
   }
 
   tally
@@ -16,7 +17,7 @@ test "the worst day is the first with the most moves" {
 test "the worst day is the same whichever order the trials are added in" {
   var tally = Tally {}
   for number in [7, 3, 5] {
-    tally.add(Tally.of(number, 5, 0, Cost { worst_day_moves: 4 }))
+    tally.add(Tally.of(number, Pickups.unsplit(5), Cost { worst_day_moves: 4 }))
   }
 
   expect tally.worst?.trial == 3

@@ -8,7 +8,7 @@ import cpu/simd512
 import ./bay { Container, Hour }
 import ./model { Step, arrival_at, day_at, has_tickets, have_same_trucks, present, steps_of }
 import ./row_sort { Row, lane_count }
-import ./trial { Trial }
+import ./trial { Pickups, Trial }
 import ./word { Shift }
 
 part tape_check, proofs/tape, proofs/packing
@@ -37,10 +37,10 @@ pub fn Width.trial_ends(self) -> u32 { @key_mask + @mark() }
 pub const max_narrow_steps = 4096
 
 // Where a trial's steps are, and what a tally needs to know of it.
-pub data Track { number: Int, start: Size, steps: Size, pickups: Int, second_part_pickups: Size }
+pub data Track { number: Int, start: Size, steps: Size, pickups: Pickups }
 
 // How many steps come before the second part.
-pub fn Track.split(self) -> Int { @steps - @second_part_pickups }
+pub fn Track.split(self) -> Int { @steps - @pickups.second_part }
 
 fn Track.is_apart_from(self, other: Track) -> Bool {
   @start + @steps < other.start or other.start + other.steps < @start
@@ -160,14 +160,7 @@ pub fn Tape.add(edit self, number: Int, trial: Trial) -> Bool {
   keys = @keys(trial) else return false
   @words.truncate(@words.size - @width.words_per_step)
   start = @words.size / @width.words_per_step
-  @tracks.push(Track {
-    number,
-    start,
-    steps: keys.size,
-    pickups: trial.pickups(),
-    second_part_pickups: trial.second_part_pickups(),
-  })
-
+  @tracks.push(Track { number, start, steps: keys.size, pickups: trial.pickups() })
   @most_containers = max(@most_containers, trial.opening.size)
   var by_ticket = copy keys[..trial.opening.size], day = 0
   for at, key in keys {
@@ -196,28 +189,36 @@ pub fn Tape.add(edit self, number: Int, trial: Trial) -> Bool {
   true
 }
 
-// A trial whose narrow steps run down one lane of some rows.
-pub data Column { lane: Size, number: Int, steps: Size, pickups: Int, second_part_pickups: Size }
+// The counts of some trials that were drawn side by side, with a trial in each lane.
+pub data ColumnCounts { steps: Row, pickups: Row, second_part_pickups: Row }
 
-pub simd fn Tape.add_columns(edit self, rows: [Row], columns: [Column], containers: Size) {
+fn ColumnCounts.track(self, lane: Size, number: Int, start: Size) -> Track {
+  pickups = Pickups { all: @pickups[lane], second_part: @second_part_pickups[lane] }
+  Track { number, start, steps: @steps[lane], pickups }
+}
+
+// Adds the trials whose narrow steps run down these lanes of the rows. The trials are numbered
+// across the lanes, up from `first` in lane 0.
+pub simd fn Tape.add_columns(
+  edit self,
+  rows: [Row],
+  counts: ColumnCounts,
+  lanes: [Size],
+  first: Int,
+  containers: Size,
+) {
   require @width is :narrow
 
   simd512.enable()
   simd.enable_gathers()
   @most_containers = max(@most_containers, containers)
-  spare = @words.size - 1 + columns.sum(column => column.steps + 1)
+  spare = @words.size - 1 + lanes.sum(lane => Int(counts.steps[lane]) + 1)
   var at = [i32(spare); lane_count], end = [i32(spare); lane_count], start = @words.size - 1
-  for column in columns {
-    @tracks.push(Track {
-      number: column.number,
-      start,
-      steps: column.steps,
-      pickups: column.pickups,
-      second_part_pickups: column.second_part_pickups,
-    })
-
-    (at[column.lane], end[column.lane]) = (i32(start), i32(start + column.steps))
-    start += column.steps + 1
+  for lane in lanes {
+    track = counts.track(lane, first + lane, start)
+    @tracks.push(track)
+    (at[lane], end[lane]) = (i32(start), i32(start + track.steps))
+    start += track.steps + 1
   }
 
   // A lane that has no more steps writes over its trial's end, or the spare step.

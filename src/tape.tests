@@ -14,7 +14,7 @@ test "a narrow tape numbers each hour's bookings, and marks the days that count"
   var tape = Tape.narrow(0x7ff, 100)
   expect tape.add(7, Trial { opening: [3, 3], visits, warm_up_days: 1, first_part_days: 1 })
   expect tape.tracks
-    == [Track { number: 7, start: 0, steps: 5, pickups: 2, second_part_pickups: 0 }]
+    == [Track { number: 7, start: 0, steps: 5, pickups: Pickups { all: 2, second_part: 0 } }]
   expect packed_steps(tape) == [
     (0x8000, 0x30),
     (0x8000, 0x31),
@@ -84,7 +84,7 @@ test "the check passes a sound tape, and catches each kind of fault" {
     :no_end => tape.set_step(4, tape.width.mark(), 0)
     :too_many => tape.most_containers = 1
     :no_steps => tape.tracks[0].steps = 0
-    :long_second_part => tape.tracks[0].second_part_pickups = 5
+    :long_second_part => tape.tracks[0].pickups.second_part = 5
   }
 
   expect not tape.passes_all()
@@ -107,6 +107,6 @@ test "a narrow track can't have more steps than 16 bits can count the moves of" 
     List.filled_by(steps, at => u32(if at == 0 { 0x8000 } else { at - 1 }) | (u32(at) << 16))
   tape.words.extend([0xffff_8000, 0])
   (tape.tracks, tape.most_containers) =
-    ([Track { number: 0, start: 0, steps, pickups: 0, second_part_pickups: 0 }], 1)
+    ([Track { number: 0, start: 0, steps, pickups: Pickups { all: 0, second_part: 0 } }], 1)
   expect tape.passes_all() == is_sound
 }

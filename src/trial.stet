@@ -32,19 +32,25 @@ pub fn Trial.day_of(self, visit: Visit) -> Int {
   visit.minute / minutes_per_day + 1 - @warm_up_days
 }
 
-// The pickups that come after the warm-up.
-pub fn Trial.pickups(self) -> Int { @visits.count(visit => @day_of(visit) >= 1) }
+// How many of a trial's pickups count, and how many of those are in the second part of its days.
+pub data Pickups { all: Size, second_part: Size }
 
-// The pickups of the second part, which are the last of a trial that's in order.
-pub fn Trial.second_part_pickups(self) -> Size {
-  claim result <= @visits.size
+// A log's days aren't split in two parts, since it isn't judged for whether it has settled.
+pub fn Pickups.unsplit(all: Size) -> Pickups { Pickups { all, second_part: 0 } }
+
+// Counts the pickups that come after the warm-up.
+pub fn Trial.pickups(self) -> Pickups {
+  claim result.second_part <= @visits.size
+
+  // The second part's are the last of a trial that's in order.
   claim if @is_in_order() {
     every at, visit in @visits {
-      (@day_of(visit) > @first_part_days) == (at >= @visits.size - result)
+      (@day_of(visit) > @first_part_days) == (at >= @visits.size - result.second_part)
     }
   }
 
-  @visits.size - @visits.partition_point(visit => @day_of(visit) <= @first_part_days)
+  split = @visits.partition_point(visit => @day_of(visit) <= @first_part_days)
+  Pickups { all: @visits.count(visit => @day_of(visit) >= 1), second_part: @visits.size - split }
 }
 
 // What a trial cost under one rule, which both simulations count.
