@@ -6,11 +6,11 @@ import ./model { Game, Lift, arrival_at, day_at, nowhere, spot_of, steps_of, wit
 import ./rule { Rule }
 import ./trial { Cost, Outcome, Trial }
 
-// An extra move, which takes a container off the one that a truck has come for.
-pub data Shift { container: Container, to: Size }
+// An extra move takes a container off the one that a truck has come for.
+pub data ExtraMove { container: Container, to: Size }
 
 // All that the crane did to hand over one container, in order. It was all from stack `from`.
-pub data Pickup { from: Size, shifts: List<Shift>, container: Container }
+pub data Pickup { from: Size, extra_moves: List<ExtraMove>, container: Container }
 
 // A pickup, and where the arrival that followed it was stacked.
 pub data Service { pickup: Pickup, arrival_to: Size }
@@ -56,7 +56,7 @@ pub fn pick_up(edit bay: Bay, rule: Rule, ticket: Ticket) -> Pickup {
   // It makes the model's moves, which are the same whatever arrives next.
   spec game = Game { shape: (old bay).shape, rule }
   spec spot = spot_of((old bay).stacks, ticket)
-  claim result.shifts.size == spot.depth
+  claim result.extra_moves.size == spot.depth
   claim every next: Container {
     if next.ticket == ticket {
       game.dug_out((old bay).stacks, next)
@@ -77,26 +77,26 @@ pub fn pick_up(edit bay: Bay, rule: Rule, ticket: Ticket) -> Pickup {
 
   from = bay.stack_of(ticket) else panic("a truck comes only for a container that's in the bay")
 
-  var shifts = List<Shift>()
+  var extra_moves = List<ExtraMove>()
   loop {
     invariant every each: Container { bay.copies(each) == (old bay).copies(each) }
     invariant every each: Ticket { bay.holders(each) == (old bay).holders(each) }
     invariant every next: Container {
       if next.ticket == ticket {
-        bay.stacks == game.moved((old bay).stacks, next, shifts.size)
+        bay.stacks == game.moved((old bay).stacks, next, extra_moves.size)
       }
     }
 
     invariant spot_of(bay.stacks, ticket).stack == from
-      and spot_of(bay.stacks, ticket).depth == spot.depth - shifts.size
+      and spot_of(bay.stacks, ticket).depth == spot.depth - extra_moves.size
     decreases bay.stacks[from].size
 
     spec before = bay.stacks
     proof model.is_found(before, from, before[from].size - 1)
     container = bay.lift(from)
     prove bay.stacks == model.without_top(before, from)
-    if container.ticket == ticket { return Pickup { from, shifts, container } }
-    shifts.push(Shift { container, to: place(edit bay, rule, container, from) })
+    if container.ticket == ticket { return Pickup { from, extra_moves, container } }
+    extra_moves.push(ExtraMove { container, to: place(edit bay, rule, container, from) })
     proof model.digging_gets_closer(game, before, Container { ticket, booked: 0 })
   }
 }
@@ -110,7 +110,7 @@ pub fn serve(edit bay: Bay, rule: Rule, ticket: Ticket, arrival: Container) -> S
   spec game = Game { shape: (old bay).shape, rule }
   spec spot = spot_of((old bay).stacks, ticket)
   claim bay.stacks == game.served((old bay).stacks, arrival)
-    and result.pickup.shifts.size == spot.depth
+    and result.pickup.extra_moves.size == spot.depth
 
   // The truck leaves with the only container that has its ticket.
   claim result.pickup.container.ticket == ticket and (old bay).holders(ticket) == 1
@@ -192,10 +192,10 @@ pub fn drawn_outcome(shape: Shape, rule: Rule, trial: Trial) -> Outcome {
     service = serve(edit bay, rule, visit.ticket, visit.arrival())
     day = trial.day_of(visit)
     if day >= 1 {
-      moves_by_day.get_or_insert(day, 0) += service.pickup.shifts.size
+      moves_by_day.get_or_insert(day, 0) += service.pickup.extra_moves.size
     }
 
-    if day > trial.first_part_days { second_part_moves += service.pickup.shifts.size }
+    if day > trial.first_part_days { second_part_moves += service.pickup.extra_moves.size }
   }
 
   var cost = Cost { second_part_moves }, worst_day = 0
@@ -243,7 +243,7 @@ fn handle(edit bay: Bay, rule: Rule, event: Event) -> Size {
         panic("a container keeps its ticket until it leaves")
       }
 
-      pickup.shifts.size
+      pickup.extra_moves.size
     }
     :arrival => {
       _ = admit(edit bay, rule, event.container)

@@ -17,7 +17,8 @@ fn three_visits(warm_up_days: Size, first_part_days: Size = 2) -> Trial {
 test "the containers above the wanted one move to other stacks, top first" {
   var bay = drawn_bay_after(small, Rule {}, three_visits(0), 0)
   service = serve(edit bay, Rule {}, 0, Container { ticket: 0, booked: 50 })
-  expect service.pickup.shifts.map(shift => (shift.container.ticket, shift.to)) == [(2, 1), (1, 1)]
+  expect service.pickup.extra_moves.map(move => (move.container.ticket, move.to))
+    == [(2, 1), (1, 1)]
   expect (service.pickup.from, service.pickup.container.booked, service.arrival_to) == (0, 10, 0)
   expect bay.stacks.map(stack => stack.map(container => container.booked)) == [[50], [30, 20]]
 }
@@ -45,10 +46,10 @@ test "the moves that are reported are legal, and are all that happened" (_run: u
   var bay = drawn_bay_after(shape, rule, trial, 0), audit = copy bay.stacks
   for visit in trial.visits {
     service = serve(edit bay, rule, visit.ticket, visit.arrival())
-    for shift in service.pickup.shifts {
-      expect audit[service.pickup.from].pop() == shift.container
-      expect shift.to != service.pickup.from and audit[shift.to].size < shape.tiers
-      audit[shift.to].push(shift.container)
+    for move in service.pickup.extra_moves {
+      expect audit[service.pickup.from].pop() == move.container
+      expect move.to != service.pickup.from and audit[move.to].size < shape.tiers
+      audit[move.to].push(move.container)
     }
 
     expect audit[service.pickup.from].pop() == service.pickup.container

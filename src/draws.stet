@@ -94,22 +94,22 @@ inline fn Generators.below(edit self, bound: Row, drawing: u64 = every_lane) -> 
 }
 
 // A band of stays is chosen by the picks from `first_pick` to the next band's.
-data Band { first_pick: u32, shortest: u32, choices: u32 }
-data Bands { all: List<Band>, picks: u32 }
+data LaneBand { first_pick: u32, shortest: u32, choices: u32 }
+data LaneBands { all: List<LaneBand>, picks: u32 }
 
 // Returns none if the shares add up to too much for a lane.
-fn Bands.of(stays: Stays) -> Bands? {
-  var bands = Bands { all: [], picks: 0 }
+fn LaneBands.of(stays: Stays) -> LaneBands? {
+  var bands = LaneBands { all: [], picks: 0 }
   for band in stays.bands {
     (shortest, longest) = (u32(band.shortest.hours), u32(band.longest.hours))
-    bands.all.push(Band { first_pick: bands.picks, shortest, choices: longest - shortest + 1 })
+    bands.all.push(LaneBand { first_pick: bands.picks, shortest, choices: longest - shortest + 1 })
     bands.picks = try bands.picks.checked_add(band.share)
   }
 
   bands
 }
 
-inline fn Generators.stay(edit self, bands: Bands, drawing: u64 = every_lane) -> Row {
+inline fn Generators.stay(edit self, bands: LaneBands, drawing: u64 = every_lane) -> Row {
   pick = @below([bands.picks; lane_count], drawing)
   var shortest = [bands.all[0].shortest; lane_count], choices = [bands.all[0].choices; lane_count]
   for band in bands.all[1..] {
@@ -128,7 +128,7 @@ inline fn Generators.stay(edit self, bands: Bands, drawing: u64 = every_lane) ->
 inline fn Generators.truck_minute(
   edit self,
   traffic: Traffic,
-  bands: Bands,
+  bands: LaneBands,
   arrived: [i32; lane_count],
   booked: Row,
 ) -> [i32; lane_count] {
@@ -184,13 +184,13 @@ const mark = Width.narrow.mark()
 // Each lane's steps, a row at a time in the order that they were drawn, which follows one ticket
 // after another. An arrival has its row's place in the low bits, and above them 1 + its minute, or
 // 0 at the opening. After a lane's last step it's `row_sort.last`.
-type Drawn { steps: List<Row> = [], arrivals: List<Row> = [], ties: Ties = Ties {} }
+type Sheet { steps: List<Row> = [], arrivals: List<Row> = [], ties: Ties = Ties {} }
 
 // Returns the lanes whose trials don't fit the tape, or may not have been drawn exactly.
-simd fn Drawn.draw(
+simd fn Sheet.draw(
   edit self,
   traffic: Traffic,
-  bands: Bands,
+  bands: LaneBands,
   first: Int,
   containers: Size,
   tie_bits: Shift,
@@ -245,7 +245,7 @@ simd fn Drawn.draw(
 }
 
 // Replaces each of the sorted arrivals by its step, and marks the days.
-simd fn Drawn.put_in_order(edit self, warm_up_days: Size, first_part_days: Size) -> ColumnCounts {
+simd fn Sheet.put_in_order(edit self, warm_up_days: Size, first_part_days: Size) -> ColumnCounts {
   simd512.enable()
   simd.enable_gathers()
   (warm_up, last_place) = (u32(warm_up_days), u32(@arrivals.size - 1))
@@ -285,21 +285,21 @@ fn add_in_lanes(
   containers: Size,
 ) -> List<Int> {
   minutes = (traffic.warm_up_days() + traffic.days) * minutes_per_day
-  bands = if minutes + 1 < 1 << (32 - place_bits) { Bands.of(traffic.stays) } else { none }
+  bands = if minutes + 1 < 1 << (32 - place_bits) { LaneBands.of(traffic.stays) } else { none }
   some(stays) = bands else return List.filled_by(count, at => first + at)
-  var left_out = List<Int>(), drawn = Drawn {}
-  drawn.steps.reserve(max_narrow_steps)
-  drawn.arrivals.reserve(max_narrow_steps)
+  var left_out = List<Int>(), sheet = Sheet {}
+  sheet.steps.reserve(max_narrow_steps)
+  sheet.arrivals.reserve(max_narrow_steps)
   for done in 0..count by lane_count {
-    failed = drawn.draw(traffic, stays, first + done, containers, tape.tie_bits)
-    row_sort.sort(edit drawn.arrivals)
-    counts = drawn.put_in_order(traffic.warm_up_days(), traffic.first_part_days())
+    failed = sheet.draw(traffic, stays, first + done, containers, tape.tie_bits)
+    row_sort.sort(edit sheet.arrivals)
+    counts = sheet.put_in_order(traffic.warm_up_days(), traffic.first_part_days())
     var lanes = List<Size>()
     for lane in 0..min(lane_count, count - done) {
       if has(failed, lane) { left_out.push(first + done + lane) } else { lanes.push(lane) }
     }
 
-    tape.add_columns(drawn.arrivals, counts, lanes, first + done, containers)
+    tape.add_columns(sheet.arrivals, counts, lanes, first + done, containers)
   }
 
   left_out

@@ -5,8 +5,6 @@ import ./rule { max_weight }
 import ./samples { any_end, any_rule, any_shape, any_trial }
 import ./trial { Trial, Visit }
 
-type Bay = List<List<Container>>
-
 fn with_trials(take tape: Tape, trials: [Trial]) -> Tape? {
   for number, trial in trials {
     if not tape.add(number, trial) { return none }
@@ -26,7 +24,7 @@ fn tapes_of(trials: [Trial]) -> List<Tape> {
 }
 
 // Unpacks a lane's stacks from the ground up, as they'll be once its crane has set its load down.
-fn Lanes.stacks(self, count: StackCount, lane: Size, containers: Map<Int, Container>) -> Bay {
+fn Lanes.stacks(self, count: StackCount, lane: Size, containers: Map<Int, Container>) -> Stacks {
   List.filled_by(count, at => {
     slots = @bays.stacks[at].slots.map(row => row[lane])
     height = slots.count(slot => slot != W.most)
@@ -58,9 +56,11 @@ fn bays_by_round<W: Word, C: Word, tiers, n>(
   weights: Weights<W>,
   tape: Tape,
   trials: [Trial],
-) -> List<List<Bay>> {
+) -> List<List<Stacks>> {
   containers = List.filled_by(trials.size, track => containers_by_key(tape, track, trials[track]))
-  var lanes = new_lanes<W, C, tiers, n>(tape), bays = trials.map(_ => List<Bay>()), ended: u64 = 0
+  var lanes = new_lanes<W, C, tiers, n>(tape)
+  var bays = trials.map(_ => List<Stacks>())
+  var ended: u64 = 0
   var free = lanes_where<n>(_ => true)
   while ended.count_ones() < trials.size {
     for lane in 0..n {
@@ -83,7 +83,7 @@ fn histories_in<W: Word, C: Word, n>(
   rule: Rule,
   tape: Tape,
   trials: [Trial],
-) -> List<List<Bay>>? {
+) -> List<List<Stacks>>? {
   weights = try weights_for<W>(rule, shape, tape)
   match shape.tiers {
     2 => bays_by_round<W, C, 2, n>(shape.stacks, weights, tape, trials)
@@ -101,8 +101,8 @@ fn histories_in<W: Word, C: Word, n>(
 
 // Returns each trial's bay after each round, having checked that every kind of tape and of lane
 // that can play the trials gives the same.
-fn histories(shape: Shape, rule: Rule, trials: [Trial]) -> List<List<Bay>> {
-  var all = List<List<List<Bay>>>()
+fn histories(shape: Shape, rule: Rule, trials: [Trial]) -> List<List<Stacks>> {
+  var all = List<List<List<Stacks>>>()
   for tape in tapes_of(trials) {
     all.push(
       histories_in<u32, u32, wide_lanes>(shape, rule, tape, trials) else panic("any rule fits")
@@ -175,7 +175,7 @@ test "a rule that ignores bookings makes the same moves with only tickets" (_run
   expect found.map(tickets_in) == histories(shape, rule, trials).map(tickets_in)
 }
 
-fn tickets_in(history: List<Bay>) -> List<List<List<Int>>> {
+fn tickets_in(history: List<Stacks>) -> List<List<List<Int>>> {
   history.map(bay => bay.map(stack => stack.map(container => Int(container.ticket))))
 }
 

@@ -26,25 +26,25 @@ fn parse_time(text: Str) -> Moment? {
   (try time.Date.parse(date)).at(try time.TimeOfDay.parse(clock))
 }
 
-data Row { line: Size, cells: [Text], places: [Size] }
+data CsvRow { line: Size, cells: [Text], places: [Size] }
 
-fn Row.cell(self, column: Column) -> Str { @cells[@places[Int(column)]] }
+fn CsvRow.cell(self, column: Column) -> Str { @cells[@places[Int(column)]] }
 
-fn Row.text(self, column: Column) -> Text {
+fn CsvRow.text(self, column: Column) -> Text {
   if @cell(column).is_empty() { fail fault_at(@line, "{column.name} is empty") }
   @cell(column)
 }
 
-fn Row.time(self, column: Column) -> Moment {
+fn CsvRow.time(self, column: Column) -> Moment {
   parse_time(@text(column))
     else fail fault_at(@line, "{column.name} must be a real time, such as 2027-01-04 08:15")
 }
 
-fn Row.time_if_any(self, column: Column) -> Moment? {
+fn CsvRow.time_if_any(self, column: Column) -> Moment? {
   if @cell(column).is_empty() { none } else { @time(column) }
 }
 
-fn Row.stay(self) -> Stay {
+fn CsvRow.stay(self) -> Stay {
   stay = Stay {
     line: @line,
     bay: @text(:bay),
@@ -92,7 +92,7 @@ pub fn parse(file: [u8]) -> List<Stay> {
       fail fault_at(reader.line, "the header has {width} cells, but this row has {reader.row.size}")
     }
 
-    stay = Row { line: reader.line, cells: reader.row, places }.stay()
+    stay = CsvRow { line: reader.line, cells: reader.row, places }.stay()
     check_spelling(edit spellings, stay)
     stays.push(stay)
   }

@@ -265,7 +265,7 @@ test "a warning's rates are those of the plain simulation, a truck at a time" wi
       service = crane.serve(edit bay, cautious, visit.ticket, visit.arrival())
       if visit.minute < 7 * 1440 { continue }
       which = Int(visit.minute >= (7 + 10) * 1440)
-      moves[which] += service.pickup.shifts.size
+      moves[which] += service.pickup.extra_moves.size
       pickups[which] += 1
     }
   }

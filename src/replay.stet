@@ -85,8 +85,8 @@ fn booking(booked: Hour, now: Size, is_booked: Bool = true) -> Text {
 
 fn moves_of(pickup: Pickup, labels: Labels) -> List<Text> {
   from = letter(pickup.from)
-  var moves = pickup.shifts.map(
-    shift => "{labels.of(shift.container)} moves from {from} to {letter(shift.to)}"
+  var moves = pickup.extra_moves.map(
+    move => "{labels.of(move.container)} moves from {from} to {letter(move.to)}"
   )
   moves.push("{labels.of(pickup.container)} leaves from {from}")
   moves
@@ -126,7 +126,7 @@ fn drawn_story(shape: Shape, rule: Rule, trial: Trial, day: Int) -> (Text, Int) 
     picture = drawing(bay, labels, visit.ticket)
     service = crane.serve(edit bay, rule, visit.ticket, visit.arrival())
     text.add(tell_visit(edit labels, visit, service, picture))
-    extra_moves += service.pickup.shifts.size
+    extra_moves += service.pickup.extra_moves.size
   }
 
   (text + tell_end(bay, labels, extra_moves, visits.size), extra_moves)
@@ -173,7 +173,7 @@ fn log_story(shape: Shape, rule: Rule, all: [Event], day: Int) -> Text {
         pickup = crane.pick_up(edit bay, rule, container.ticket)
         text.add(truck_line(minute, named(event, labels), due))
         text.add(side_by_side(picture, moves_of(pickup, labels)))
-        extra_moves += pickup.shifts.size
+        extra_moves += pickup.extra_moves.size
       }
       :arrival => {
         to = crane.admit(edit bay, rule, container)

@@ -62,7 +62,7 @@ fn Tape.set_step(edit self, at: Size, leaving: u32, arriving: u32) {
   }
 }
 
-type Fault =
+type Damage =
   | absent_leaves
   | leaves_twice
   | shared_key
@@ -76,7 +76,7 @@ test "the check passes a sound tape, and catches each kind of fault" {
   var tape = short_tape(each(Width.narrow, :wide))
   expect tape.passes_all()
   (first, replaced, last) = (tape.step(0).1, tape.step(2), tape.step(3))
-  match each(Fault.all) {
+  match each(Damage.all) {
     :absent_leaves => tape.set_step(3, last.0 + 1, last.1)
     :leaves_twice => tape.set_step(3, replaced.0, last.1)
     :shared_key => tape.set_step(2, replaced.0, first)

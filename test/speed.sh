@@ -17,7 +17,7 @@ then
 fi
 
 if [ "$(uname -m)" = x86_64 ]; then
-  for name in run sort Drawn.draw Drawn.put_in_order Tape.add_columns; do
+  for name in run sort Sheet.draw Sheet.put_in_order Tape.add_columns; do
     grep '^a version for AVX-512:' notes | grep -q " $name (" || { echo "$name lost AVX-512"; exit 1; }
   done
 fi
