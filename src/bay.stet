@@ -7,8 +7,9 @@ pub const max_tiers = 10
 pub type StackCount = Int where 2 <= it <= max_stacks
 pub type TierCount = Int where 2 <= it <= max_tiers
 
-// Tells apart the containers that are in the bay together. When one leaves, the next to arrive
-// gets its ticket.
+// Tells apart the containers that are in the bay together, and is used again once its container has
+// left. In a drawn trial it goes straight to the arrival that follows the pickup. In a log, an
+// arrival gets any that has been handed back, or else a new one.
 pub type Ticket = Int where 0 <= it < 256
 
 // Whole hours since a trial began.

@@ -1,5 +1,6 @@
-// The plain simulation, which plays one bay a move at a time. It's what the lanes are checked
-// against, so it must share no logic with them.
+// The plain simulation, which plays one bay a move at a time. It gives all of a log's counts, and
+// the moves of every replay. The lanes, which count drawn trials, are checked against it, so it
+// must share no logic with them.
 import ./bay { Bay, Container, Shape, Ticket, has_room_somewhere }
 import ./history { Event }
 import ./model { Game, Lift, arrival_at, day_at, nowhere, spot_of, steps_of, with_top }

@@ -58,17 +58,17 @@ fn History.of(stays: [Stay]) -> History {
 
   first = stays.min_by(stay => stay.earliest()) else panic("a bay has a stay")
   start = time.date(first.earliest()).start_of_day()
-  var history = History { bay: first.bay, start, events: [], fullest: 0 }
+  var events = List<Event>(), finished = Finished()
 
   // An arrival gets a ticket that has been handed back, or else a new one.
   var containers = List.filled(stays.size, Container { ticket: 0, booked: 0 })
-  var handed_back = List<Ticket>(), finished = Finished()
+  var handed_back = List<Ticket>(), tickets_made: Size = 0
   passages = log_order.passages(stays)
   for done, passage in passages {
-    invariant history.start == start and history.events.size == done
+    invariant events.size == done
     invariant is_permutation(finished.lengths(), lengths_by(stays, passages, done))
     invariant every at in 0..done {
-      (each, event) = (passages[at], history.events[at])
+      (each, event) = (passages[at], events[at])
       each.stay < stays.size
         and event.kind == each.kind
         and if each.kind is :arrival {
@@ -84,8 +84,8 @@ fn History.of(stays: [Stay]) -> History {
         finished.add(passage.time - stay.arrived)
       }
       :arrival => {
-        ticket = handed_back.pop() else history.fullest
-        history.fullest = max(history.fullest, ticket + 1)
+        ticket = handed_back.pop() else tickets_made
+        if ticket == tickets_made { tickets_made += 1 }
 
         // A rule will see this, so an estimate can draw only on the pickups so far.
         booked = stay.booked else (stay.arrived + finished.typical())
@@ -93,7 +93,7 @@ fn History.of(stays: [Stay]) -> History {
       }
     }
 
-    history.events.push(Event {
+    events.push(Event {
       minute: (passage.time - start).seconds() / 60,
       kind: passage.kind,
       container,
@@ -102,7 +102,8 @@ fn History.of(stays: [Stay]) -> History {
     })
   }
 
-  history
+  // A ticket is made only when all the others are in the bay, so their number is the most it held.
+  History { bay: first.bay, start, events, fullest: tickets_made }
 }
 
 // Returns the bays in the order of their names.

@@ -316,6 +316,9 @@ inline fn Bays.choose(
   }
 
   due = weights.dues(container)
+
+  // The best score starts above any real one. Its high word is one below the largest signed word,
+  // since `consider` adds a borrow to it, which would wrap the largest around to the lowest.
   high = W.most.shifted_down(1).minus(W.modulo(1))
   var best = Best { stack: [W.most; n], score: Scores { low: [W.most; n], high: [high; n] } }
   for at in 0..count {

@@ -16,7 +16,7 @@ pub type DayCount = Int where 1 <= it <= max_days
 pub data Traffic {
   stays: Stays,
   spread: Span,     // How far a truck can be from its booked hour, early or late.
-  missed: Percent,  // The trucks that miss their appointment, and come a whole stay later.
+  missed: Percent,  // These miss their appointment, and are late by a stay that's drawn afresh.
   days: DayCount,
   seed: u64,
 }

@@ -24,7 +24,7 @@ test "the spread is as often early as late, and is usually small" {
   expect 72 <= 100 * found.count(delay => (delay - 30).abs() <= 120) / found.size <= 77
 }
 
-test "a missed appointment is a whole stay late" {
+test "a missed appointment is late by a drawn stay" {
   found = delays(traffic_of("10h", missed: 20).trial(0, 50))
   expect found.all(delay => delay / 60 is 0 | 10)
   expect 18 <= 100 * found.count(delay => delay >= 600) / found.size <= 22
