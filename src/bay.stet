@@ -1,8 +1,17 @@
 // One bay of containers. Only this module can change a stack, and only at its top.
 
-// A wide lane keeps a container in 32 bits, which is where the ranges of Ticket and Hour come from.
+// A wide lane keeps a container in 32 bits, with its booked hour above its ticket. A score has to
+// fit in 32 bits too, and can be a weight times a number of hours, so hours get only 15.
+pub const ticket_bits = 8
+pub const ticket_count = 1 << ticket_bits
+pub const max_hour = (1 << 15) - 1
+
+// The largest bay has fewer slots than there are tickets.
 pub const max_stacks = 24
 pub const max_tiers = 10
+
+// The most containers that can be above one that's wanted, or under one that's being placed.
+pub const max_depth = max_tiers - 1
 
 pub type StackCount = Int where 2 <= it <= max_stacks
 pub type TierCount = Int where 2 <= it <= max_tiers
@@ -10,10 +19,10 @@ pub type TierCount = Int where 2 <= it <= max_tiers
 // Tells apart the containers that are in the bay together, and is used again once its container has
 // left. In a drawn trial it goes straight to the arrival that follows the pickup. In a log, an
 // arrival gets any that has been handed back, or else a new one.
-pub type Ticket = Int where 0 <= it < 256
+pub type Ticket = Int where 0 <= it < ticket_count
 
 // Whole hours since a trial began.
-pub type Hour = Int where 0 <= it < 1 << 15
+pub type Hour = Int where 0 <= it <= max_hour
 
 // This is all that a rule can learn of a container, so the time at which its truck will really come
 // must never be added here.

@@ -11,10 +11,10 @@
 import masks
 import cpu/simd
 import cpu/simd512
-import ./bay { Container, Shape, StackCount, max_stacks }
+import ./bay { Container, Shape, StackCount, max_depth, max_stacks }
 import ./mask { blend, has, lanes_where }
 import ./model { Count, Game, Lift, Stacks, Step, has_exactly, lift, nowhere, spot_of }
-import ./rule { Outlook, Rule, outlook }
+import ./rule { Outlook, Rule, max_weight, outlook }
 import ./same_moves
 import ./scores { is_possible }
 import ./small_weights { ignores_bookings, order_heights_alike, with_small_weights }

@@ -1,7 +1,6 @@
 import sim
 import ./bay { Container, max_tiers }
 import ./crane
-import ./rule { max_weight }
 import ./samples { any_end, any_rule, any_shape, any_trial }
 import ./trial { Trial, Visit }
 

@@ -1,6 +1,6 @@
 // What it means to play a trial, one move of the crane at a time. Nothing here runs. The plain
 // simulation and the lanes are each proved to follow it.
-import ./bay { Container, Shape, Ticket, holders_in }
+import ./bay { Container, Shape, Ticket, holders_in, max_depth, ticket_count }
 import ./history { Event, History }
 import ./rule { Rule }
 import ./trial { Cost, Trial, minutes_per_day }
@@ -178,7 +178,7 @@ pub spec fn day_at(trial: Trial, at: Int) -> Int {
 }
 
 pub spec fn arrival_at(trial: Trial, at: Int) -> Container {
-  require 0 <= at < trial.opening.size + trial.visits.size and trial.opening.size <= 256
+  require 0 <= at < trial.opening.size + trial.visits.size and trial.opening.size <= ticket_count
 
   if at < trial.opening.size { return Container { ticket: at, booked: trial.opening[at] } }
   visit = trial.visits[at - trial.opening.size]
@@ -188,7 +188,7 @@ pub spec fn arrival_at(trial: Trial, at: Int) -> Container {
 // A trial's opening containers, and then its visits. All that's left of the trucks' real times is
 // their order, and where the days and the first part end.
 pub spec fn steps_of(trial: Trial) -> [Step] {
-  require trial.opening.size <= 256
+  require trial.opening.size <= ticket_count
 
   range_list(0, trial.opening.size + trial.visits.size).map(at => Step {
     arrival: arrival_at(trial, at),

@@ -3,8 +3,9 @@ import ./bay { Bay, Container }
 
 // These ranges keep every score within the 32 bits of a lane.
 pub const max_weight = 30_000
+pub const max_margin = 365 * 24
 pub type Weight = Int where -max_weight <= it <= max_weight
-pub type Margin = Int where 0 <= it <= 365 * 24
+pub type Margin = Int where 0 <= it <= max_margin
 
 // The container that's being placed is "due" `margin` hours after its booked hour. It "buries" each
 // container in the stack that's booked before then.

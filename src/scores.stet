@@ -1,6 +1,6 @@
 // Every score that a rule can give to a stack that has room, worked out ahead of any trial.
-import ./bay { Hour, TierCount }
-import ./rule { Outlook, Rule }
+import ./bay { Hour, TierCount, max_depth, max_hour }
+import ./rule { Outlook, Rule, max_margin }
 
 part proofs/scores
 
@@ -21,8 +21,8 @@ pub data Run { low: Int, high: Int, step: Int }
 pub spec fn reach(rule: Rule) -> Int {
   rule.empty.abs()
     + rule.buries.abs()
-    + 9 * (rule.height.abs() + rule.buried.abs())
-    + max(rule.overrun.abs(), rule.slack.abs()) * (32_767 + 8760)
+    + max_depth * (rule.height.abs() + rule.buried.abs())
+    + max(rule.overrun.abs(), rule.slack.abs()) * (max_hour + max_margin)
 }
 
 spec fn is_modest(run: Run, rule: Rule) -> Bool {

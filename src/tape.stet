@@ -5,7 +5,7 @@
 // the key that leaves and the key that arrives.
 import cpu/simd
 import cpu/simd512
-import ./bay { Container, Hour }
+import ./bay { Container, Hour, max_hour, ticket_bits, ticket_count }
 import ./model { Step, arrival_at, day_at, has_tickets, have_same_trucks, present, steps_of }
 import ./row_sort { Row, lane_count }
 import ./trial { Pickups, Trial }
@@ -25,6 +25,9 @@ pub table Width | key_mask: u32 | words_per_step: Size | max_steps: Size {
   // Breaks ties by ticket, which suits any trial.
   wide          | 0x7f_ffff     | 2                    | 1 << 28
 }
+
+// With its mark, a narrow key fills half a word.
+const narrow_key_bits = 15
 
 // The bit above a key marks the special cases. Alone, it's what leaves when an opening container
 // arrives. It's also added to the last arrival before each day that counts.
@@ -54,16 +57,18 @@ pub type Tape {
   pub readonly tracks: List<Track> = [],
   pub readonly most_containers: Size = 0,
 }
-  claim @width is not :wide or (@tie_bits == 8 and @words.size % 2 == 0)
+  claim @width is not :wide or (@tie_bits == ticket_bits and @words.size % 2 == 0)
 
 pub fn Tape.wide() -> Tape {
-  Tape { width: :wide, tie_bits: 8, span: 32_767, words: [0, 0] }
+  Tape { width: :wide, tie_bits: ticket_bits, span: max_hour, words: [0, 0] }
 }
 
 // Returns a tape for trials whose bookings are all before `end`, and within `span` of each other
 // while they're in the bay.
 pub fn Tape.narrow(end: Hour, span: Hour) -> Tape {
-  Tape { width: :narrow, tie_bits: min(15 - end.bit_width(), 7), span, words: [0] }
+  // Ties get the bits that the hours leave, but at most 7, since they're counted in a byte.
+  tie_bits = min(narrow_key_bits - end.bit_width(), 7)
+  Tape { width: :narrow, tie_bits, span, words: [0] }
 }
 
 // Makes room ahead of time, since a list that grows leaves its old copies in memory.
@@ -89,13 +94,14 @@ inline fn Width.step_in(self, words: [u32], at: Size) -> (u32, u32) {
 // Returns a key for each container of the trial, in the order of their arrivals, if they all fit.
 fn Tape.keys(self, trial: Trial) -> List<u32>? {
   claim result is not none or @width is :narrow
-  proved require @width is not :tickets and trial.opening.size <= 256
+  proved require @width is not :tickets and trial.opening.size <= ticket_count
   claim if result is some(keys) {
     keys.size == steps_of(trial).size and @are_keys_for(trial, keys)
   }
 
   var keys = List<u32>()
-  var bookings = List.filled(if @width is :narrow { 1 << (15 - @tie_bits) } else { 0 }, u8(0))
+  var bookings =
+    List.filled(if @width is :narrow { 1 << (narrow_key_bits - @tie_bits) } else { 0 }, u8(0))
   for at in 0..trial.opening.size + trial.visits.size {
     invariant keys.size == at and @are_keys_for(trial, keys)
     invariant every done, key in keys {
@@ -143,7 +149,7 @@ fn Tape.push(edit self, leaving: u32, arriving: u32) {
 
 // Returns false, and adds nothing, if the tape is too narrow for the trial.
 pub fn Tape.add(edit self, number: Int, trial: Trial) -> Bool {
-  require 0 < trial.opening.size <= 256, @width is not :tickets
+  require 0 < trial.opening.size <= ticket_count, @width is not :tickets
 
   // A wide tape takes any trial, so a study can't drop one.
   claim result or @width is :narrow
@@ -241,7 +247,7 @@ pub fn Tape.keep_first(edit self, count: Size) {
 // Turns one track's keys into tickets. `narrow` is the tape as it was.
 fn forget_in(
   edit words: [u32],
-  edit ticket_of: [u8; 1 << 15],
+  edit ticket_of: [u8; 1 << narrow_key_bits],
   narrow: ProofOnly<Tape>,
   track: ProofOnly<Track>,
 ) {
@@ -295,7 +301,7 @@ pub fn Tape.forget_bookings(edit self) {
   // A ticket takes all of its key's bits, so every container is booked for hour 0.
   spec narrow = self
   (@width, @tie_bits, @span) = (:tickets, 7, 0)
-  var ticket_of = [u8(0); 1 << 15]
+  var ticket_of = [u8(0); 1 << narrow_key_bits]
   for at, track in @tracks {
     // The tracks before this one have tickets, and the rest still have their keys.
     invariant every done in 0..at { has_ticket_words(@words, narrow, @tracks[done]) }

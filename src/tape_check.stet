@@ -39,8 +39,8 @@ pub spec fn Tape.steps(self, track: Track) -> [Step] {
 
   range_list(0, track.steps).map(at => Step {
     arrival: Container {
-      ticket: min(@ticket(track, at), 255),
-      booked: min(@key(track.start + at) >> @tie_bits, 32_767),
+      ticket: min(@ticket(track, at), ticket_count - 1),
+      booked: min(@key(track.start + at) >> @tie_bits, max_hour),
     },
     day_ends: @arriving(track.start + at) > @width.key_mask,
     in_second_part: at >= track.split(),
@@ -85,8 +85,8 @@ pub spec fn Tape.is_sound_track(self, track: Track) -> Bool {
     and track.split() >= 0
     and track.start + track.steps < max_tape_steps
     and @arriving(track.start + track.steps) == @width.trial_ends()
-    and @most_containers < 256
-    and @width.key_mask >> @tie_bits <= 32_767
+    and @most_containers < ticket_count
+    and @width.key_mask >> @tie_bits <= max_hour
     and (every at in 0..track.steps { @is_sound_step(track, at) })
     and (every done in 0..track.steps + 1 { @are_within_span(@keys_after(track, done)) })
 }
@@ -104,11 +104,11 @@ const no_key = u32.max_value()
 
 // A bay's containers, without their places. `ticket_of` is never cleared, since `keys` shows
 // whether an entry still holds.
-type Roster { keys: [u32; 256], ticket_of: [u8; low_bits + 1] }
+type Roster { keys: [u32; ticket_count], ticket_of: [u8; low_bits + 1] }
 
 spec fn Roster.lists(self, keys: [Int]) -> Bool {
-  keys.size < 256
-    and (every ticket in 0..256 { @keys[ticket] == (keys.get(ticket) else no_key) })
+  keys.size < ticket_count
+    and (every ticket in 0..ticket_count { @keys[ticket] == (keys.get(ticket) else no_key) })
     and (every ticket in 0..keys.size { @ticket_of[@keys[ticket] & low_bits] == ticket })
 }
 
@@ -128,13 +128,13 @@ inline fn Tape.passes(self, track: Track, edit roster: Roster, width: Width) -> 
     return false
   }
 
-  if last != trial_ends or @most_containers >= 256 or key_mask >> @tie_bits > 32_767 {
+  if last != trial_ends or @most_containers >= ticket_count or key_mask >> @tie_bits > max_hour {
     return false
   }
 
   if track.split() < 0 { return false }
 
-  roster.keys = [no_key; 256]
+  roster.keys = [no_key; ticket_count]
   words = @words[track.start * width.words_per_step..][..track.steps * width.words_per_step]
   var containers: Size = 0, latest = 0
   for at in 0..track.steps {
@@ -184,7 +184,7 @@ inline fn Tape.passes(self, track: Track, edit roster: Roster, width: Width) -> 
 fn Tape.passes_all(self) -> Bool {
   claim if result { @is_sound() }
 
-  var roster = Roster { keys: [no_key; 256], ticket_of: [0; low_bits + 1] }
+  var roster = Roster { keys: [no_key; ticket_count], ticket_of: [0; low_bits + 1] }
   for track in @tracks {
     // Nearly all tapes are narrow, and the check is faster if it knows that.
     passes = if @width is :narrow {

@@ -1,6 +1,6 @@
 // Makes up trials from what the planner knows of the terminal's traffic.
 import random
-import ./bay { Hour }
+import ./bay { Hour, ticket_count }
 import ./model { are_within, present, steps_of }
 import ./stays { Span, Stays }
 import ./trial { Trial, Visit, minutes_per_day }
@@ -51,7 +51,7 @@ fn Traffic.truck_minute(self, edit rng: random.Rng, arrived: Int, booked: Hour) 
 
 // Returns the trial with this number, for a bay that always has this many containers.
 pub fn Traffic.trial(self, number: Int, containers: Size) -> Trial {
-  require containers <= 256
+  require containers <= ticket_count
   claim result.opening.size == containers and result.is_in_order()
 
   // The span covers every two bookings that are ever in the bay together.

@@ -1,10 +1,10 @@
 // One sequence of arrivals and pickups. It doesn't depend on any rule, so all of them can play it.
-import ./bay { Container, Hour, Ticket }
+import ./bay { Container, Hour, Ticket, max_hour }
 
 pub const minutes_per_day = 24 * 60
 
 // Minutes since a trial began.
-pub type Minute = Int where 0 <= it < 60 << 15
+pub type Minute = Int where 0 <= it < (max_hour + 1) * 60
 
 // A truck really comes at `minute`, for the container that has `ticket`. The container that arrives
 // in its place is booked for `next_booked`.

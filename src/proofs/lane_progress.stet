@@ -270,7 +270,7 @@ proof fn plan_is_right(now: Progress) {
   plan_leads_on(now.game, plan, now.next().keys())
 }
 
-// A count never passes the trial's own, nor nine for each step.
+// A count never passes the trial's own, nor `max_depth` for each step.
 proof fn count_is_bounded(now: Progress) {
   require now.is_valid()
 
@@ -280,7 +280,7 @@ proof fn count_is_bounded(now: Progress) {
     <= count.worst_day
     <= count.extra_moves
     <= now.game.extra_moves(now.steps())
-  claim 0 <= count.second_part <= count.extra_moves <= 9 * now.track.steps
+  claim 0 <= count.second_part <= count.extra_moves <= max_depth * now.track.steps
   claim not now.is_over() or count == now.game.count(now.steps(), now.track.steps)
 
   tape.has_its_tickets(now.tape, now.track, now.game.shape.capacity())
@@ -345,7 +345,7 @@ spec fn Counts.show(self, k: Int, count: Count) -> Bool {
 // These lanes are wide enough for the weights' tape and its counts, and have code for the weights.
 spec fn suits<W: Word, C: Word, n>(weights: Weights<W>) -> Bool {
   weights.fit()
-    and 9 * weights.tape.width.max_steps <= C.most.number()
+    and max_depth * weights.tape.width.max_steps <= C.most.number()
     and weights.tape.width.trial_ends() <= W.most.number()
     and (n == wide_lanes or weights.tape.width is not :wide)
     and (n == narrow_lanes or not weights.needs_high_word)

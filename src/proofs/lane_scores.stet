@@ -107,8 +107,8 @@ proof fn products_wrap<W: Word>(x: W, y: W, a: Int, b: Int) {
 
 // `high_times` and `times` are the two halves of a signed product.
 proof fn products_are_whole<W: Word>(x: W, y: W, a: Int, b: Int) {
-  require wraps(x, a) and wraps(y, b) and a.abs() <= 0x7fff and b.abs() <= 30_000
-  claim (a * b).abs() <= 0x7fff * 30_000
+  require wraps(x, a) and wraps(y, b) and a.abs() <= 0x7fff and b.abs() <= max_weight
+  claim (a * b).abs() <= 0x7fff * max_weight
   claim W.most.number() != 0xffff
     or signed(x.high_times(y)) * 0x1_0000 + x.times(y).number() == a * b
 }

@@ -151,17 +151,17 @@ pub proof fn steps_keep_all(game: Game, steps: [Step], done: Int) {
 
 // Stacking the opening containers takes no extra moves.
 pub proof fn opening_is_free(game: Game, trial: Trial, done: Int) {
-  require 0 <= done <= trial.opening.size <= 256
+  require 0 <= done <= trial.opening.size <= ticket_count
   claim game.count(steps_of(trial), done)
     == Count { is_counting: done > 0 and day_at(trial, done) > 0 }
 
   if done > 0 { opening_is_free(game, trial, done - 1) }
 }
 
-// A truck takes at most nine extra moves, and none is ever taken off the count.
+// A truck takes at most `max_depth` extra moves, and none is ever taken off the count.
 pub proof fn counts_are_bounded(game: Game, steps: [Step], done: Int) {
   require has_tickets(steps, game.shape.capacity()) and 0 <= done <= steps.size
-  claim game.count(steps, done).extra_moves <= 9 * done
+  claim game.count(steps, done).extra_moves <= max_depth * done
 
   if done > 0 {
     counts_are_bounded(game, steps, done - 1)

@@ -14,7 +14,7 @@ pub spec fn Tape.agrees_with(self, other: Tape, steps: Int) -> Bool {
 
 proof fn key_is_packed(booked: Hour, tie: Int, tie_bits: Shift, width: Width) {
   require 0 <= tie < 1 << tie_bits
-    and (width is :wide or (width is :narrow and booked < 1 << (15 - tie_bits)))
+    and (width is :wide or (width is :narrow and booked < 1 << (narrow_key_bits - tie_bits)))
 
   spec key = (booked << tie_bits) | tie
   claim key == (booked << tie_bits) + tie and key >> tie_bits == booked and key <= width.key_mask
@@ -24,7 +24,7 @@ proof fn key_is_packed(booked: Hour, tie: Int, tie_bits: Shift, width: Width) {
 
 // Each key has its arrival's booking, and containers with different tickets have different keys.
 spec fn Tape.are_keys_for(self, trial: Trial, keys: [u32]) -> Bool {
-  trial.opening.size <= 256
+  trial.opening.size <= ticket_count
     and keys.size <= trial.opening.size + trial.visits.size
     and (every at, key in keys {
       key <= @width.key_mask and key >> @tie_bits == arrival_at(trial, at).booked
@@ -38,7 +38,7 @@ spec fn Tape.are_keys_for(self, trial: Trial, keys: [u32]) -> Bool {
 
 // The keys in the bay after the first `done` steps, by ticket.
 spec fn held(trial: Trial, keys: [u32], done: Int) -> [u32] {
-  require trial.opening.size <= 256
+  require trial.opening.size <= ticket_count
     and 0 <= done <= keys.size
     and keys.size == trial.opening.size + trial.visits.size
   claim result.size == min(done, trial.opening.size)
@@ -51,7 +51,7 @@ spec fn held(trial: Trial, keys: [u32], done: Int) -> [u32] {
 }
 
 spec fn Tape.has_step(self, trial: Trial, keys: [u32], start: Int, at: Int) -> Bool {
-  require trial.opening.size <= 256
+  require trial.opening.size <= ticket_count
     and 0 <= at < keys.size
     and keys.size == trial.opening.size + trial.visits.size
 

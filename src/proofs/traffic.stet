@@ -50,7 +50,7 @@ spec fn Traffic.is_awaited(self, ticket: Int, booked: Int, trial: Trial, first: 
 }
 
 proof fn bookings_are_near(traffic: Traffic, trial: Trial, done: Int) {
-  require trial.opening.size <= 256 and 0 <= done <= trial.opening.size + trial.visits.size
+  require trial.opening.size <= ticket_count and 0 <= done <= trial.opening.size + trial.visits.size
   require trial.is_in_order() and traffic.is_followed(trial.opening, trial.visits, none)
 
   spec containers = present(steps_of(trial), done)
@@ -64,7 +64,7 @@ proof fn bookings_are_near(traffic: Traffic, trial: Trial, done: Int) {
 }
 
 proof fn span_is_kept(traffic: Traffic, trial: Trial, done: Int) {
-  require trial.opening.size <= 256 and 0 <= done <= trial.opening.size + trial.visits.size
+  require trial.opening.size <= ticket_count and 0 <= done <= trial.opening.size + trial.visits.size
   require trial.is_in_order() and traffic.is_followed(trial.opening, trial.visits, none)
   claim are_within(present(steps_of(trial), done), traffic.booking_span())
 
