@@ -1,14 +1,34 @@
 # stacktrials
 
-Finds the stacking rule that causes the least digging in a container bay. It plays thousands of
-arrival and pickup sequences, ranks the rules by their extra moves at each fullness level, and
-replays the winner's worst day move by move. It can also play a terminal's own
-[gate log](#playing-your-own-gate-log).
+When a truck comes for a buried container, the crane has to move everything above it. This command
+helps a terminal's planner to find the stacking rule that causes the least of that digging.
+
+You describe a bay, how long containers stay and how unreliable the trucks are. The program draws
+thousands of random sequences of arrivals and pickups, called *trials*, and plays every rule on the
+same ones. It ranks the rules at each level of fullness, and replays the winner's worst day move by
+move. It can also play your terminal's own [gate log](#playing-your-own-gate-log).
+
+## Running a study
+
+Build the program in this folder, and then try a bay of 5 stacks, 4 high, that's kept 75% full.
 
     stet build -o stacktrials
     ./stacktrials --stacks 5 --tiers 4 --fullness 75 --stays 2d-6d --spread 6h
 
+The report has 120 lines. Only the first 29 are shown here, and the rest go on with the replay.
+
 ```text
+Bay     5 stacks, 4 high
+Stays   2d-6d
+Trucks  up to 6h early or late, and 5% miss their appointment
+Trials  4,000 trials of 30 days at each level, from seed 1
+Rules   leftmost:
+        lowest:height=1
+        fewest-buried:height=1,buried=100
+        nearest-time:overrun=1,slack=1
+        min-max:empty=10000,buries=20000,overrun=1,slack=1
+        cautious:empty=10000,buries=20000,overrun=1,slack=1,margin=6
+
 75% full: 15 containers, 429,037 pickups
 rank  rule           extra moves  per 100 pickups  +/-  worst day
    1  min-max            396,058             92.3  0.3         19
@@ -29,15 +49,97 @@ Containers are numbered in the order of their bookings, so 1 is due first.
     A   B   C   D   E
 ```
 
-An extra move takes a container off the one that a truck has come for. `+/-` is the 95% confidence
-interval of the rate beside it, and `worst day` is the most extra moves in one day of any trial.
+An *extra move* takes a container off the one that a truck has come for, and the rule with the fewest
+wins. `+/-` is the 95% confidence interval of the rate beside it, and `worst day` is the most extra
+moves in one day of any trial. Each picture shows the bay as a truck finds it, with the wanted
+container in brackets and the crane's moves beside it.
+
+The moves and their counts are proved, but the traffic and the report are only tested. The
+[last section](#whats-proved-and-whats-tested) says how far you can rely on each.
+
+## Options
+
+None of these is required. A time is written in whole hours or days, such as `6h` or `2d`.
+
+| Option | Default | Meaning |
+|-|-|-|
+| `--stacks N` | 6 | Stacks in the bay, from 2 to 24 |
+| `--tiers N` | 5 | The height limit, from 2 to 10 |
+| `--fullness LIST` | `40,60,80` | Percentages of the slots to keep filled |
+| `--stays LIST` | `1d-3d:60,3d-10d:40` | Booked stays, from `1h` to `365d`. Here 60 in 100 are for 1 to 3 days |
+| `--spread TIME` | `12h` | How early or late a truck can be. Small errors are likelier |
+| `--missed N` | 5 | The percentage of trucks that miss their appointment. Each is late by a stay that's drawn afresh from `--stays`, not by its own container's, and isn't booked again |
+| `--rule RULE` | | A rule of your own to rank as well. It can be repeated |
+| `--tune` | | Search for better weights, and rank them as `tuned` |
+| `--replay NAME` | the winner | The rule whose worst day is replayed, at the fullest level |
+| `--trials N` | 4000 | Sequences to play at each level |
+| `--days N` | 30 | Days in each sequence, up to 365 |
+| `--seed N` | 1 | Chooses the sequences |
+| `--log FILE` | | A gate log to play instead of drawn trials |
+
+A mistake in the options exits with 2. So does giving any of them twice, apart from `--rule`.
+
+## Stacking rules
+
+A rule decides which stack a container goes on. It sees when each pickup is booked, but never when
+the truck will really come. These six rules are always ranked.
+
+| Rule | What it tries to do |
+|-|-|
+| `leftmost` | It takes the first stack that has room. This is the baseline, with no planning at all. |
+| `lowest` | It takes the lowest stack, to keep the bay flat. |
+| `fewest-buried` | It buries the fewest containers that are booked to leave sooner, and in a tie takes the lowest stack. |
+| `nearest-time` | It takes an empty stack if it can, and otherwise the one whose soonest booking is nearest to the container's, before or after. |
+| `min-max` | It buries nothing if it can, on the stack where the container fits most tightly in time. Failing that, it takes an empty stack, or else buries the one that's needed last. |
+| `cautious` | It's min-max with 6 hours to spare, in case trucks come out of order. |
+
+Both min-max and cautious assume that bookings are under 10,000 hours apart, which is about 14
+months. Beyond that, they can pass over a safe stack and bury a container instead.
+
+### Writing your own rule
+
+Every rule is a set of weights. It scores each stack that has room, and the container goes on the
+lowest score, or the leftmost in a tie. That holds both for an arrival and for a container that's dug
+out. The container is *due* `margin` hours after its booking, and it *buries* those in the stack that
+are booked before then.
+
+| Weight | Is added |
+|-|-|
+| `height` | for each container in the stack |
+| `empty` | if the stack is empty |
+| `buries` | if it would bury any container |
+| `buried` | for each container that it would bury |
+| `overrun` | if it would bury any, for each hour that it's due after the stack's soonest booking |
+| `slack` | if it would bury none, for each hour that it's due before the stack's soonest booking |
+
+Weights are whole numbers from -30000 to 30000, and `margin` is a whole number of hours from
+0 to 8760. Any that you leave out are 0. The report lists every rule in the form that `--rule` takes,
+so you can start from one of them.
+
+    ./stacktrials --rule mine:height=-5,buried=300,overrun=1,margin=2 --replay mine
+
+### Searching for a better rule
+
+    ./stacktrials --spread 3d --missed 20 --fullness 70 --tune
+
+`--tune` looks for one rule with the fewest extra moves over all the levels, so give it one level to
+get a rule for that level. It starts from each built-in rule and each of yours, and practices on
+other trials than those that it's ranked on. It finds a good rule, which may not be the best.
+
+The search learns little from nearly empty bays, where almost any rule avoids digging, and the report
+doesn't say when that has happened. This matters most on a log, if the bays that it practices on are
+much emptier than the rest.
 
 ## When a level hasn't settled
 
 The rates are for the days that are played, after a warm-up of the longest stay. If the stays are
 nearly all the same, or a few are far longer than the rest, the bay may not have settled by then.
 `+/-` doesn't allow for that, and even the winner can change. So a level's table may be followed
-by a warning, as it is with `--stays 7d --spread 2h --missed 0 --fullness 80`:
+by a warning.
+
+    ./stacktrials --stays 7d --spread 2h --missed 0 --fullness 80
+
+Of that report, only the warning is shown here.
 
 ```text
 Not settled: lowest goes from 145.1 to 125.3 per 100 pickups after day 15. Try --days 365.
@@ -47,8 +149,8 @@ The counted days are split in two parts: half of `--days`, rounded down, and the
 *drifts* if its rates in the two, over all the trials, differ by more than 2 and also by more than
 four times its `+/-`. Of the rules that drift, the line names the one whose rates differ most, but
 it puts the whole ranking in doubt. Counting more days is the remedy: here nearest-time wins over 30
-days, and cautious over 365. The line can still appear with `--days 365`, without the advice. The
-exit code is 0 either way.
+days, and cautious over 365. The line can still appear with `--days 365`, without the advice. It
+changes nothing else in the report, and the exit code is still 0.
 
 The check compares only two parts, so it can miss a slow drift or a swing, and with few trials the
 line now and then appears by chance. A level isn't judged at all with fewer than 30 trials, or if
@@ -57,7 +159,7 @@ either part has no pickups, as with `--days 1`.
 ## Playing your own gate log
 
 A real bay fills from a ship and then drains, and trucks keep gate hours, so a rule can dig far more
-than it does in drawn trials. `--log` plays your records instead. With this in gate.csv:
+than it does in drawn trials. `--log` plays your records instead. To try it, save this as gate.csv.
 
 ```text
 bay,container,arrived,booked,left
@@ -70,6 +172,8 @@ bay,container,arrived,booked,left
 07,TGHU7,2027-01-06 09:00,2027-01-08 09:00,2027-01-07 16:00
 07,TGHU8,2027-01-06 09:02,2027-01-06 06:00,2027-01-07 06:30
 ```
+
+This command then prints the whole report below.
 
     ./stacktrials --log gate.csv --stacks 3 --tiers 3
 
@@ -157,6 +261,13 @@ These are refused, with exit code 2 and no report:
 - The arrival of a container that's still in any bay, or one that leaves its bay fewer than
   `tiers - 1` free slots. These name the line too.
 
+### Missing rows that go unnoticed
+
+Check the number of stays in the `Log` line against your records, since two kinds of damage aren't
+refused, and either can change the winner.
+
+A log that's cut at the end of a row, or just after a row's last comma, passes as whole.
+
 Ditto marks in several columns can still hide rows. If a mark is closed by one further left, their
 cell can have less than a row's worth of commas, and other marks can make up the row's number of
 cells. So notes of `x,",x` in one row and `",","` in the next are read as one stay.
@@ -191,54 +302,10 @@ same one.
 - The `Log` line counts these stays over the whole log: `12,000 stays (2,400 unbooked) in 8 bays`.
 - The replay says `expected at 09:00 tomorrow` in place of `booked for 09:00 tomorrow`.
 
-## Options
-
-| Option | Default | Meaning |
-|-|-|-|
-| `--stacks N` | 6 | Stacks in the bay, from 2 to 24 |
-| `--tiers N` | 5 | The height limit, from 2 to 10 |
-| `--fullness LIST` | `40,60,80` | Percentages of the slots to keep filled |
-| `--stays LIST` | `1d-3d:60,3d-10d:40` | Booked stays, from `1h` to `365d`. Here 60 in 100 are for 1 to 3 days |
-| `--spread TIME` | `12h` | How early or late a truck can be. Small errors are likelier |
-| `--missed N` | 5 | The percentage of trucks that miss their appointment. Each is late by a stay that's drawn afresh from `--stays`, not by its own container's, and isn't booked again |
-| `--rule RULE` | | A rule of your own to rank as well. It can be repeated |
-| `--tune` | | Search for better weights, and rank them as `tuned` |
-| `--replay NAME` | the winner | The rule whose worst day is replayed, at the fullest level |
-| `--trials N` | 4000 | Sequences to play at each level |
-| `--days N` | 30 | Days in each sequence, up to 365 |
-| `--seed N` | 1 | Chooses the sequences |
-| `--log FILE` | | A gate log to play instead of drawn trials |
-
-A mistake in the options exits with 2. So does giving any of them twice, apart from `--rule`.
-
-## Stacking rules
-
-A rule scores each stack that has room, and the container goes on the lowest score, or the leftmost
-in a tie. That holds both for an arrival and for a container that's dug out. The container is *due*
-`margin` hours after its booking, and it *buries* those in the stack that are booked before then.
-
-| Weight | Is added |
-|-|-|
-| `height` | for each container in the stack |
-| `empty` | if the stack is empty |
-| `buries` | if it would bury any container |
-| `buried` | for each container that it would bury |
-| `overrun` | if it would bury any, for each hour that it's due after the stack's soonest booking |
-| `slack` | if it would bury none, for each hour that it's due before the stack's soonest booking |
-
-Weights are whole numbers from -30000 to 30000, and any that you leave out are 0. The report lists
-every rule in the form that `--rule` takes, so you can start from one of them.
-
-    ./stacktrials --rule mine:height=-5,buried=300,overrun=1,margin=2 --replay mine
-    ./stacktrials --spread 3d --missed 20 --fullness 70 --tune
-
-`--tune` looks for one rule with the fewest extra moves over all the levels, so give it one level to
-get a rule for that level. It starts from each built-in rule and each of yours, and practices on
-other trials than those that it's ranked on. It finds a good rule, which may not be the best.
-
 ## Speed
 
-Each SIMD lane plays its own bay, on every core. These times are for four cores with AVX-512.
+A processor's vector (SIMD) instructions work on many numbers at once, each in its own *lane*. Here
+each lane plays its own bay, on every core. These times are for four cores with AVX-512.
 
 | Job | Time | Memory |
 |-|-|-|
@@ -267,6 +334,20 @@ simulation, with a rule on each core. A year of 100 default bays, or 155,000 sta
 75 MB, with or without bookings, or about 10 s with `--tune`.
 
 ## What's proved and what's tested
+
+*Proved* means that the compiler has shown it to hold for every input. *Tested* means that it held
+in the cases that were tried.
+
+It's proved that the crane moves only top containers, keeps to the height limit and loses nothing.
+It's also proved that the only times a rule sees are booked or estimated ones, and that each trial's
+extra moves are counted correctly. On the trials that it practices on, a tuned rule digs no more than
+the rules that it starts from. That's proved too, unless one of those trials is [crowded](#speed).
+
+What comes before and after the playing is, for the most part, only tested. That includes drawing
+traffic that follows your options, reading your log, adding up the trials, and working out the rates,
+the `+/-` and the ranking. Nothing here can show that drawn traffic is like your terminal's.
+
+### In detail
 
 There are two simulations. The SIMD lanes (src/lanes.stet) count the moves of drawn trials, which
 are first packed on a *tape* for them to read. A plain simulation (src/crane.stet) plays the replay,
